@@ -1,0 +1,59 @@
+// A manifest describes one edition of a table: its shards, and which keys belong in each.
+import bytes { Bytes }
+import crc
+import ./hashing { Hasher, Route }
+import ./perfect_hash { SlotCount }
+import ./shard { Summary }
+
+pub type Edition = Size
+pub type ShardBytes = Int where it >= 1
+
+// What's fixed when a table is made. The bytes are those of a shard's keys and values.
+pub data Settings { seed: u64, max_shard_keys: SlotCount, max_shard_bytes: ShardBytes }
+
+// A shard has the keys from its `first_route` up to the next shard's. No shard is empty.
+pub data Listing { first_route: Route, built_in: Edition, summary: Summary }
+
+pub data Manifest { edition: Edition, settings: Settings, shards: List<Listing> }
+  where are_in_order(shards)
+
+pub Manifest is Bytes { is_saved = true }
+
+// The contents of the file that says which edition is published.
+pub data Current { edition: Edition }
+pub Current is Bytes { is_saved = true }
+
+pub fn are_in_order(shards: [Listing]) -> Bool {
+  every i in 1..shards.size { shards[i - 1].first_route < shards[i].first_route }
+}
+
+pub fn Manifest.hasher(self) -> Hasher { Hasher.new(@settings.seed) }
+
+pub fn Manifest.key_count(self) -> Int { @shards.sum(listing => Int(listing.summary.key_count)) }
+
+// Returns the position of the only shard that can have a key with this route, if any can.
+pub fn Manifest.shard_for(self, route: Route) -> Size? {
+  claim match result {
+    some(at) => at < @shards.size
+      and @shards[at].first_route <= route
+      and (at + 1 == @shards.size or route < @shards[at + 1].first_route)
+    none => @shards.is_empty() or route < @shards[0].first_route
+  }
+
+  Size.of(@shards.partition_point(listing => listing.first_route <= route) - 1)
+}
+
+// Returns the bytes to save for a Manifest or a Current: the value, and then its CRC-32C.
+pub fn encode<T: Bytes<bytes.Anywhere>>(value: T) -> List<u8> {
+  var saved = bytes.encode(value)
+  saved.put_le32(crc.crc32c(0, saved))
+  saved
+}
+
+// Undoes `encode`, or returns none if the bytes are damaged.
+pub fn decode<T: Bytes<bytes.Anywhere>>(saved: [u8]) -> T? {
+  checksum = try saved.le32(saved.size - 4)
+  body = saved[..saved.size - 4]
+  if crc.crc32c(0, body) != checksum { return none }
+  bytes.try_decode<T>(body)
+}
