@@ -1,0 +1,40 @@
+// The files in a table's folder. Only `current` is ever replaced, and none is changed in place.
+//
+//   current           says which edition is published
+//   edition-N         the manifest of edition N
+//   shard-N-ROUTE     a shard that was built for edition N, and may be in later ones too
+import io
+import ./manifest { Current, Edition, Listing, Manifest }
+
+pub const current_name = "current"
+
+pub data NotATable {}
+
+// One of the table's files is missing, or isn't as it was written.
+pub data Damaged { name: Text }
+
+pub fn manifest_name(edition: Edition) -> Text { "edition-{edition}" }
+
+pub fn shard_name(listing: Listing) -> Text {
+  "shard-{listing.built_in}-{listing.first_route.hex(16)}"
+}
+
+pub fn published_edition(folder: Path) -> Edition {
+  saved = io.read("{folder}/current") catch io.Error { reason: :missing, .. } { fail NotATable {} }
+  current = manifest.decode<Current>(saved) else fail Damaged { name: current_name }
+  current.edition
+}
+
+// Opens a file that the table has to have.
+pub fn open(folder: Path, name: Str) -> io.File {
+  io.open("{folder}/{name}") catch io.Error { reason: :missing, .. } { fail Damaged { name } }
+}
+
+pub fn read_manifest(file: io.File, edition: Edition) -> Manifest {
+  claim if succeeds { result.edition == edition }
+
+  found = manifest.decode<Manifest>(file.read_all())
+    else fail Damaged { name: manifest_name(edition) }
+  if found.edition != edition { fail Damaged { name: manifest_name(edition) } }
+  found
+}
