@@ -5,6 +5,7 @@
 //   shard-N-ROUTE     a shard that was built for edition N, and may be in later ones too
 import io
 import ./manifest { Current, Edition, Listing, Manifest }
+import ./shard { Record }
 
 pub const current_name = "current"
 
@@ -37,4 +38,13 @@ pub fn read_manifest(file: io.File, edition: Edition) -> Manifest {
     else fail Damaged { name: manifest_name(edition) }
   if found.edition != edition { fail Damaged { name: manifest_name(edition) } }
   found
+}
+
+pub fn read_shard(folder: Path, listing: Listing) -> List<u8> {
+  open(folder, shard_name(listing)).read_all()
+}
+
+// Checks the whole of a shard's file, and returns its records in the order of their slots.
+pub fn records_in(file: [u8], listing: Listing) -> List<Record> {
+  shard.decode_records(file, listing.summary) catch _ { fail Damaged { name: shard_name(listing) } }
 }

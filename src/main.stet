@@ -2,21 +2,34 @@
 import cli
 import io
 import system
-import ./builder
+import ./batch
+import ./builder { Applied }
+import ./hashing { Attempt }
 import ./layout
 import ./manifest { Settings, ShardBytes }
-import ./perfect_hash { SlotCount }
+import ./perfect_hash { SlotCount, Tries }
 import ./reader { Reader }
+import ./rebuild { Draft }
+import ./shard { Effort }
+import ./splitting { Search }
 
 // Builds and reads immutable lookup tables. Each table is a folder.
 type Command =
-  | init(folder: cli.File, InitOptions)  // make an empty table
-  | stat(folder: cli.File, StatOptions)  // describe the published edition
+  | init(folder: cli.File, InitOptions)                      // make an empty table
+  | apply(folder: cli.File, batch: cli.File?, ApplyOptions)  // publish a batch of changes
+  | dump(folder: cli.File)                                   // print the whole table, as a batch
+  | stat(folder: cli.File, StatOptions)                      // describe the published edition
 
 data InitOptions {
   shard_keys: SlotCount = 16_384,        // split a shard that has more keys than this
   shard_bytes: ShardBytes = 16_777_216,  // or whose keys and values have more bytes than this
   seed: u64?,                            // the hashes' seed, which is random by default
+}
+
+data ApplyOptions {
+  attempts: Attempt = 8,  // how many times to start the search for a shard's hash
+  tries: Tries = 32_768,  // how many placements an attempt may try for each few keys
+  no_split: Bool,         // fail if a shard's hash isn't found, and don't split the shard
 }
 
 data StatOptions {
@@ -28,6 +41,7 @@ Command is cli.Cli
 table Exit    | code: u8 {
   done        | 0
   bad_request | 2
+  no_hash     | 3
   damaged     | 4
   io_failed   | 5
 }
@@ -39,6 +53,35 @@ fn init(folder: Path, options: InitOptions) {
     max_shard_keys: options.shard_keys,
     max_shard_bytes: options.shard_bytes,
   })
+}
+
+// The batch is read before the table is locked, so that a slow pipe holds up no other builder.
+fn apply(folder: Path, batch_file: Path?, options: ApplyOptions) {
+  effort = Effort { attempts: options.attempts, tries: options.tries }
+  text = io.reader_or_stdin(batch_file).read_all()
+  applied = builder.apply(folder, text, Search { effort, splits_on_failure: not options.no_split })
+  Console.print(describe(applied))
+}
+
+fn describe(applied: Applied) -> Text {
+  match applied {
+    :unchanged(edition) => "edition {edition} is unchanged"
+    :published(Draft { next, keys, shards }) => """
+      published edition {next.edition}
+      keys: {keys.added} added, {keys.replaced} replaced, {keys.deleted} deleted
+      shards: {shards.kept} kept, {shards.retired} retired, {shards.built} built
+      """
+  }
+}
+
+fn dump(folder: Path) {
+  edition = Reader.open(folder)
+  var lines = List<u8>()
+  io.with_stdout(add => edition.each_shard(records => {
+    lines.clear()
+    for record in records { batch.write_put(edit lines, record) }
+    add(lines)
+  }))
 }
 
 fn stat(folder: Path, options: StatOptions) {
@@ -57,6 +100,8 @@ fn stat(folder: Path, options: StatOptions) {
 fn run(command: Command) -> Exit {
   match command {
     :init(folder, options) => init(folder.path(), options)
+    :apply(folder, file, options) => apply(folder.path(), file?.path(), options)
+    :dump(folder) => dump(folder.path())
     :stat(folder, options) => stat(folder.path(), options)
   }
 
@@ -73,6 +118,11 @@ fn main() -> u8 {
     return match failure {
       builder.FolderInUse(_) => report(:bad_request, "a new table needs an empty folder")
       layout.NotATable(_) => report(:bad_request, "there's no table in that folder")
+      batch.BadLine(e) => report(:bad_request, "line {e.number}: {e.problem.message}")
+      splitting.NoHashFound(e) =>
+        report(:no_hash, "no hash was found for a shard of {e.key_count} keys")
+      builder.Unconfirmed(e) =>
+        report(:io_failed, "edition {e.edition} may not be published: {e.cause}")
       layout.Damaged(e) => report(:damaged, "the file {e.name} is damaged or missing")
       io.Error(e) => report(:io_failed, "{e}")
     }

@@ -19,6 +19,33 @@ fn refused(exit_code: Int, message: Str) -> CommandResult {
   CommandResult { exit_code, stderr: "sealed: {message}\n" }
 }
 
+// The lines that give the keys from k`first` up to k`end` a value.
+fn puts(first: Int, end: Int, value: Str = "v") -> List<Text> {
+  List.filled_by(end - first, n => "put\tk{first + n}\t{value}\n")
+}
+
+// Applies a batch that has to succeed, and returns the lines of its report.
+fn apply_lines(lines: [Text], options: Str = "") -> List<Text> {
+  outcome = run_command("apply t {options}", input: lines.join(""))
+  expect outcome.exit_code == 0 and outcome.stderr == ""
+  outcome.stdout.lines().map(line => copy line)
+}
+
+fn expect_contents(lines: [Text]) {
+  dumped = run_command("dump t")
+  expect dumped.exit_code == 0
+  expect dumped.stdout.lines().map(line => "{line}\n").sorted() == lines.sorted()
+}
+
+data ListedShard { name: Text, key_count: Int }
+
+fn listed_shards() -> List<ListedShard> {
+  run_command("stat t --shards").stdout.lines()[3..].map(line => {
+    [name, "keys", count, ..] = line.words().list() else panic("not a shard's line")
+    ListedShard { name, key_count: count.to_int() else panic("not a number") }
+  })
+}
+
 test "a new table is empty" with scenarios {
   with_table(() => {
     expect run_command("stat t --shards") == printed("edition 0\nkeys 0\nshards 0\n")
@@ -52,5 +79,81 @@ test "a damaged or missing manifest is reported" with scenarios {
     expect run_command("stat t") == refused(4, "the file edition-0 is damaged or missing")
     write_file("t/current", "0\n")
     expect run_command("stat t") == refused(4, "the file current is damaged or missing")
+  })
+}
+
+test "a batch adds, replaces and deletes keys" with scenarios {
+  with_table(() => {
+    write_file("batch", puts(0, 3).join(""))
+    expect run_command("apply t batch") == printed(
+      "published edition 1\nkeys: 3 added, 0 replaced, 0 deleted\nshards: 0 kept, 0 retired, 1 built\n"
+    )
+
+    expect apply_lines(["del\tk0\n"] + puts(2, 5, "new"))[1]
+      == "keys: 2 added, 1 replaced, 1 deleted"
+    expect_contents(puts(1, 2) + puts(2, 5, "new"))
+    expect run_command("stat t") == printed("edition 2\nkeys 4\nshards 1\n")
+  })
+}
+
+test "a batch that changes nothing publishes nothing" with scenarios {
+  with_table(() => {
+    expect apply_lines([]) == ["edition 0 is unchanged"]
+    _ = apply_lines(puts(0, 9))
+    expect apply_lines(puts(0, 9) + ["del\tother\n"]) == ["edition 1 is unchanged"]
+  })
+}
+
+test "only a shard that changes is rebuilt, and it's split if it has grown too large"
+    with scenarios {
+  with_table(() => {
+    expect apply_lines(puts(0, 16))[2] == "shards: 0 kept, 0 retired, 4 built"
+    expect apply_lines(puts(0, 15) + puts(15, 16, "new"))[2] == "shards: 3 kept, 1 retired, 1 built"
+    expect apply_lines(puts(16, 17))[2] == "shards: 3 kept, 1 retired, 2 built"
+    expect listed_shards().map(listed => listed.key_count).sorted() == [2, 3, 4, 4, 4]
+  })
+}
+
+test "a shard that a batch doesn't touch isn't even read" with scenarios {
+  with_table(() => {
+    _ = apply_lines(puts(0, 16))
+    first_line = copy run_command("dump t").stdout.lines()[0]
+    for listed in listed_shards()[1..] { remove_file("t/{listed.name}") }
+    expect apply_lines(["{first_line} again\n"])[2] == "shards: 3 kept, 1 retired, 1 built"
+  })
+}
+
+test "a shard that loses all its keys is dropped" with scenarios {
+  with_table(() => {
+    _ = apply_lines(puts(0, 9))
+    expect apply_lines(List.filled_by(9, n => "del\tk{n}\n"))[2]
+      == "shards: 0 kept, 3 retired, 0 built"
+    _ = apply_lines(puts(0, 1))
+    expect_contents(puts(0, 1))
+  })
+}
+
+test "a batch with a bad line changes nothing" with scenarios {
+  with_table(() => {
+    expect run_command("apply t", input: "put\ta\t1\nput b 2\n")
+      == refused(2, "line 2: expected put<TAB>KEY<TAB>VALUE or del<TAB>KEY")
+    expect run_command("apply t nothing") == refused(5, `"nothing": no such file or folder`)
+    expect run_command("apply u") == refused(2, "there's no table in that folder")
+    expect_contents([])
+  })
+}
+
+test "if no hash is found, the shard is split or the edition stays as it was" with scenarios {
+  on_new_machine(() => {
+    _ = run_command("init t --seed 1")
+    _ = apply_lines(puts(0, 39))
+    expect run_command("apply t --attempts 2 --tries 1 --no-split", input: puts(39, 40)[0])
+      == refused(3, "no hash was found for a shard of 40 keys")
+    expect run_command("stat t") == printed("edition 1\nkeys 39\nshards 1\n")
+    expect_contents(puts(0, 39))
+
+    _ = apply_lines(puts(39, 40), "--attempts 2 --tries 1")
+    expect listed_shards().size > 1
+    expect_contents(puts(0, 40))
   })
 }

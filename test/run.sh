@@ -19,3 +19,8 @@ expect() {
 expect 2 '' stat airports
 expect 0 '' init airports
 expect 0 'edition 0\nkeys 0\nshards 0\n' stat airports
+
+printf 'put\tLHR\tHeathrow\nput\tTXL\tTegel\ndel\tTXL\n' > monday
+"$PROGRAM" apply airports monday > /dev/null
+expect 0 'edition 1 is unchanged\n' apply airports < monday
+expect 0 'put\tLHR\tHeathrow\n' dump airports
