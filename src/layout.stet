@@ -20,6 +20,8 @@ pub fn shard_name(listing: Listing) -> Text {
   "shard-{listing.built_in}-{listing.first_route.hex(16)}"
 }
 
+pub fn damaged_shard(listing: Listing) -> Damaged { Damaged { name: shard_name(listing) } }
+
 pub fn published_edition(folder: Path) -> Edition {
   saved = io.read("{folder}/current") catch io.Error { reason: :missing, .. } { fail NotATable {} }
   current = manifest.decode<Current>(saved) else fail Damaged { name: current_name }
@@ -46,5 +48,5 @@ pub fn read_shard(folder: Path, listing: Listing) -> List<u8> {
 
 // Checks the whole of a shard's file, and returns its records in the order of their slots.
 pub fn records_in(file: [u8], listing: Listing) -> List<Record> {
-  shard.decode_records(file, listing.summary) catch _ { fail Damaged { name: shard_name(listing) } }
+  shard.decode_records(file, listing.summary) catch _ { fail damaged_shard(listing) }
 }

@@ -1,6 +1,7 @@
 // The `sealed` command: its options, what it prints and its exit codes.
 import cli
 import io
+import streams
 import system
 import ./batch
 import ./builder { Applied }
@@ -17,6 +18,8 @@ import ./splitting { Search }
 type Command =
   | init(folder: cli.File, InitOptions)                      // make an empty table
   | apply(folder: cli.File, batch: cli.File?, ApplyOptions)  // publish a batch of changes
+  | get(folder: cli.File, key: Text)                         // print a key's value
+  | lookup(folder: cli.File)                                 // answer each key on standard input
   | dump(folder: cli.File)                                   // print the whole table, as a batch
   | stat(folder: cli.File, StatOptions)                      // describe the published edition
 
@@ -40,6 +43,7 @@ Command is cli.Cli
 
 table Exit    | code: u8 {
   done        | 0
+  absent      | 1
   bad_request | 2
   no_hash     | 3
   damaged     | 4
@@ -74,6 +78,39 @@ fn describe(applied: Applied) -> Text {
   }
 }
 
+fn get(folder: Path, key: Str) -> Exit {
+  var edition = Reader.open(folder)
+  value = edition.get(system.raw_name_bytes(key)) else return :absent
+  io.with_stdout(add => add(concat([value, "\n"])))
+  :done
+}
+
+// Output is flushed before each read, so another program can ask for one key at a time.
+fn lookup(folder: Path) {
+  var edition = Reader.open(folder), keys = streams.LineReader.new(system.no_limit)
+  var answer = List<u8>()
+  io.with_stdout(
+    add => while next_line(edit keys) {
+      line = keys.line_with_ending()
+      answer.clear()
+      if edition.get(batch.without_ending(line.strip_suffix("\n") else line)) is some(value) {
+        answer.extend("found\t")
+        answer.extend(value)
+      } else {
+        answer.extend("absent")
+      }
+
+      answer.push('\n')
+      add(answer)
+    }
+  )
+}
+
+// `io.each_stdin_line` would drop a byte-order mark, and so answer for a different key.
+fn next_line(edit lines: streams.LineReader) -> Bool {
+  lines.next(() => io.read_stdin_chunk()) catch streams.LineTooLong(_) { panic("there's no limit") }
+}
+
 fn dump(folder: Path) {
   edition = Reader.open(folder)
   var lines = List<u8>()
@@ -85,7 +122,8 @@ fn dump(folder: Path) {
 }
 
 fn stat(folder: Path, options: StatOptions) {
-  edition = Reader.open(folder).manifest
+  opened = Reader.open(folder)
+  edition = opened.manifest
   io.with_stdout(add => {
     add("edition {edition.edition}\nkeys {edition.key_count()}\nshards {edition.shards.size}\n")
     if options.shards {
@@ -101,6 +139,8 @@ fn run(command: Command) -> Exit {
   match command {
     :init(folder, options) => init(folder.path(), options)
     :apply(folder, file, options) => apply(folder.path(), file?.path(), options)
+    :get(folder, key) => return get(folder.path(), key)
+    :lookup(folder) => lookup(folder.path())
     :dump(folder) => dump(folder.path())
     :stat(folder, options) => stat(folder.path(), options)
   }

@@ -157,3 +157,66 @@ test "if no hash is found, the shard is split or the edition stays as it was" wi
     expect_contents(puts(0, 40))
   })
 }
+
+test "get prints a value, and exits with 1 for a key that's absent" with scenarios {
+  with_table(() => {
+    expect run_command("get t a") == CommandResult { exit_code: 1 }
+    _ = apply_lines(["put\ta\tone\ttwo\n", "put\t-b\t\n", "put\té\tacute\n"])
+    expect run_command("get t a") == printed("one\ttwo\n")
+    expect run_command("get t -- -b") == printed("\n")
+    expect run_command("get t é") == printed("acute\n")
+    expect run_command("get t A") == CommandResult { exit_code: 1 }
+  })
+}
+
+test "lookup answers each line, and takes its bytes as they are" with scenarios {
+  with_table(() => {
+    _ = apply_lines(["put\ta\t1\n", "put\t\tblank\n"])
+    expect run_command("lookup t", input: "\u{feff}a\na\r\n\na \na")
+      == printed("absent\nfound\t1\nfound\tblank\nabsent\nfound\t1\n")
+  })
+}
+
+type KeyNumber = Int where 0 <= it < 24
+type ValueSize = u8
+
+// `fill` stores a run of keys, so that tables grow large enough to split.
+type Step = put(KeyNumber, ValueSize) | fill(KeyNumber) | del(KeyNumber)
+type Batches = List<List<Step>> where it.size <= 5
+
+test "after any batches, a table answers as a Map does" (batches: Batches, is_feeble: Bool)
+    with scenarios {
+  with_table(() => {
+    var model = Map<Int, Text>()
+    for steps in batches {
+      var lines = List<Text>()
+      for step in steps {
+        match step {
+          :put(key, size) => {
+            model[key] = "x".repeat(size)
+            lines += puts(key, key + 1, "x".repeat(size))
+          }
+          :fill(end) => {
+            for key in 0..end { model[key] = "v" }
+            lines += puts(0, end)
+          }
+          :del(key) => {
+            _ = model.swap_remove(key)
+            lines.push("del\tk{key}\n")
+          }
+        }
+      }
+
+      _ = apply_lines(lines, if is_feeble { "--attempts 1 --tries 1" } else { "" })
+      keys = List.filled_by(40, key => "k{key}\n")
+      answers =
+        List.filled_by(40, key => model.get(key).map(value => "found\t{value}\n") else "absent\n")
+      expect run_command("lookup t", input: keys.join("")) == printed(answers.join(""))
+      expect_contents(model.map((key, value) => "put\tk{key}\t{value}\n"))
+
+      shards = listed_shards()
+      expect shards.sum(listed => listed.key_count) == model.size
+      expect shards.all(listed => 1 <= listed.key_count <= 4)
+    }
+  })
+}

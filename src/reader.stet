@@ -1,15 +1,75 @@
 // Reads one edition of a table.
+import io
+import ./hashing { Hasher }
 import ./layout
-import ./manifest { Manifest }
-import ./shard { Record }
+import ./manifest { Listing, Manifest }
+import ./shard { Header, Record }
 
-pub type Reader { folder: Path, pub readonly manifest: Manifest }
+// A shard's file is opened when a key first needs it. Its header is kept even if the file has to be
+// closed. `headers` and `files` have an item for each shard.
+pub type Reader {
+  folder: Path,
+  pub readonly manifest: Manifest,
+  hasher: Hasher,
+  headers: List<Header?>,
+  files: List<io.File?>,
+  open_order: Deque<Size> = Deque(),
+}
 
 // Opens the edition that's published now.
 pub fn Reader.open(folder: Path) -> Reader {
   edition = layout.published_edition(folder)
   file = layout.open(folder, layout.manifest_name(edition))
-  Reader { folder, manifest: layout.read_manifest(file, edition) }
+  manifest = layout.read_manifest(file, edition)
+  Reader {
+    folder,
+    hasher: manifest.hasher(),
+    headers: List.filled_by(manifest.shards.size, _ => none),
+    files: List.filled_by(manifest.shards.size, _ => none),
+    manifest,
+  }
+}
+
+// Returns a key's value, or none if it's absent.
+pub fn Reader.get(edit self, key: [u8]) -> List<u8>? {
+  at = try @manifest.shard_for(@hasher.route(key))
+  if @files[at] is none { @open_shard(at) }
+
+  file = @files[at] else panic("the shard was just opened")
+  header = @headers[at] else panic("an open shard has its header")
+  header.look_up(
+    key,
+    @hasher,
+    (offset, size) => file.read_exact(offset, size),
+  ) catch shard.Corrupt(_) {
+    fail layout.damaged_shard(@manifest.shards[at])
+  }
+}
+
+fn Reader.open_shard(edit self, at: Size) {
+  listing = @manifest.shards[at]
+  file = @open_making_room(layout.shard_name(listing))
+  if @headers[at] is none { @headers[at] = read_header(file, listing) }
+  @files[at] = file
+  @open_order.push_back(at)
+}
+
+// A table can have more shards than a process may have open files.
+fn Reader.open_making_room(edit self, name: Str) -> io.File {
+  loop {
+    return layout.open(@folder, name) catch io.Error(e) {
+      if e.reason is not :too_many { fail e }
+      oldest = @open_order.pop_front() else fail e
+      @files[oldest] = none
+      continue
+    }
+  }
+}
+
+fn read_header(file: io.File, listing: Listing) -> Header {
+  size = shard.header_size(listing.summary.key_count)
+  start = file.read_exact(0, size) else fail layout.damaged_shard(listing)
+  Header.decode(start, listing.summary) catch _ { fail layout.damaged_shard(listing) }
 }
 
 // Passes on the records of each shard in turn.

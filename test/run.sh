@@ -24,3 +24,16 @@ printf 'put\tLHR\tHeathrow\nput\tTXL\tTegel\ndel\tTXL\n' > monday
 "$PROGRAM" apply airports monday > /dev/null
 expect 0 'edition 1 is unchanged\n' apply airports < monday
 expect 0 'put\tLHR\tHeathrow\n' dump airports
+expect 0 'Heathrow\n' get airports LHR
+expect 1 '' get airports TXL
+
+# Keys and values needn't be UTF-8.
+printf 'put\t\377\t\376\n' | "$PROGRAM" apply airports > /dev/null
+expect 0 '\376\n' get airports "$(printf '\377')"
+
+# A reader copes with more shards than it may have open files.
+expect 0 '' init crowded --shard-keys 2
+seq 1000 | awk '{ print "put\t" $1 "\t" $1 }' | "$PROGRAM" apply crowded > /dev/null
+(seq 1000; seq 1000) > keys
+(ulimit -n 64; "$PROGRAM" lookup crowded < keys > answers)
+awk '{ print "found\t" $1 }' keys | diff - answers
