@@ -6,6 +6,7 @@ import ./layout
 import ./manifest { Current, Edition, Manifest, Settings }
 import ./rebuild { Draft }
 import ./splitting { Search }
+import ./sweep { Swept }
 
 pub data FolderInUse {}
 
@@ -26,7 +27,8 @@ pub fn create(folder: Path, settings: Settings) {
     }
   }
 
-  publish(folder, Manifest { edition: 0, settings, shards: [] })
+  save_manifest(folder, Manifest { edition: 0, settings, shards: [] })
+  publish(folder, 0)
 }
 
 // Publishes an edition with the changes in a batch, unless they change nothing.
@@ -36,10 +38,30 @@ pub fn apply(folder: Path, batch_text: [u8], search: Search) -> Applied {
   hasher = published.hasher()
   changes = Batch.parse(batch_text, key => hasher.route(key))
 
-  draft = rebuild.draft(folder, published, changes, search)
+  // A builder that was killed may have left enough behind to fill the disk.
+  sweep_or_warn(folder, published)
+  draft = save_draft(folder, published, changes, search) catch e {
+    sweep_or_warn(folder, published)
+    fail e
+  }
+
   if draft.keys == Tally {} { return :unchanged(published.edition) }
-  publish(folder, draft.next)
+
+  // If this fails, either edition may be the one that lasts, so both keep their files.
+  publish(folder, draft.next.edition)
+  sweep_or_warn(folder, draft.next)
   :published(draft)
+}
+
+// Removes the files that were kept for readers that have since finished.
+pub fn clean(folder: Path) -> Swept {
+  _turn = take_turn(folder)
+  sweep.sweep(folder, load_published(folder))
+}
+
+// Files that can't be removed only take up room, which is no reason to fail a batch.
+fn sweep_or_warn(folder: Path, published: Manifest) {
+  _ = sweep.sweep(folder, published) catch e { Log.line("sealed: old files weren't removed: {e}") }
 }
 
 fn take_turn(folder: Path) -> io.Lock {
@@ -54,19 +76,34 @@ fn load_published(folder: Path) -> Manifest {
   layout.read_manifest(layout.open(folder, layout.manifest_name(edition)), edition)
 }
 
-// The new edition takes over in one step, when `current` is replaced. All its files are durable
-// before that.
-fn publish(folder: Path, next: Manifest) {
-  var new_shards = List<Path>()
-  for listing in next.shards {
-    if listing.built_in == next.edition { new_shards.push("{folder}/{layout.shard_name(listing)}") }
+// Writes all the files of the next edition durably, unless the batch changes nothing.
+fn save_draft(folder: Path, published: Manifest, changes: Batch, search: Search) -> Draft {
+  draft = rebuild.draft(folder, published, changes, search)
+  if draft.keys != Tally {} {
+    sync_new_shards(folder, draft.next)
+    save_manifest(folder, draft.next)
   }
 
-  io.sync_all(new_shards)
+  draft
+}
 
-  // This syncs the folder, which makes the shards' names durable too.
+fn sync_new_shards(folder: Path, next: Manifest) {
+  var paths = List<Path>()
+  for listing in next.shards {
+    if listing.built_in == next.edition { paths.push("{folder}/{layout.shard_name(listing)}") }
+  }
+
+  io.sync_all(paths)
+}
+
+// This syncs the folder, which makes the names of the new shards durable too.
+fn save_manifest(folder: Path, next: Manifest) {
   io.save("{folder}/{layout.manifest_name(next.edition)}", manifest.encode(next))
-  io.save("{folder}/current", manifest.encode(Current { edition: next.edition })) catch cause {
-    fail Unconfirmed { edition: next.edition, cause }
+}
+
+// The new edition takes over in one step, when `current` is replaced.
+fn publish(folder: Path, edition: Edition) {
+  io.save("{folder}/current", manifest.encode(Current { edition })) catch cause {
+    fail Unconfirmed { edition, cause }
   }
 }

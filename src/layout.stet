@@ -14,10 +14,25 @@ pub data NotATable {}
 // One of the table's files is missing, or isn't as it was written.
 pub data Damaged { name: Text }
 
+pub Damaged is Shown {
+  fn text(self) -> LogLine { "the file {@name} is damaged or missing" }
+}
+
 pub fn manifest_name(edition: Edition) -> Text { "edition-{edition}" }
 
 pub fn shard_name(listing: Listing) -> Text {
   "shard-{listing.built_in}-{listing.first_route.hex(16)}"
+}
+
+// Returns the edition that a manifest's name stands for, or none for any other name.
+pub fn edition_named(name: Str) -> Edition? {
+  edition = try Edition.of(try name.trim_prefix("edition-").parse_digits(10))
+  if manifest_name(edition) == name { edition } else { none }
+}
+
+pub fn is_shard_name(name: Str) -> Bool {
+  ["shard", edition, route] = name.split('-').list() else return false
+  edition.parse_digits(10) is not none and route.size == 16 and route.parse_digits(16) is not none
 }
 
 pub fn damaged_shard(listing: Listing) -> Damaged { Damaged { name: shard_name(listing) } }

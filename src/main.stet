@@ -16,12 +16,13 @@ import ./splitting { Search }
 
 // Builds and reads immutable lookup tables. Each table is a folder.
 type Command =
-  | init(folder: cli.File, InitOptions)                      // make an empty table
+  | init(folder: cli.File, InitOptions)  // make an empty table
   | apply(folder: cli.File, batch: cli.File?, ApplyOptions)  // publish a batch of changes
-  | get(folder: cli.File, key: Text)                         // print a key's value
-  | lookup(folder: cli.File)                                 // answer each key on standard input
-  | dump(folder: cli.File)                                   // print the whole table, as a batch
-  | stat(folder: cli.File, StatOptions)                      // describe the published edition
+  | get(folder: cli.File, key: Text)  // print a key's value
+  | lookup(folder: cli.File)  // answer each key on standard input
+  | dump(folder: cli.File)  // print the whole table, as a batch
+  | stat(folder: cli.File, StatOptions)  // describe the published edition
+  | clean(folder: cli.File)  // remove old editions that no reader has open
 
 data InitOptions {
   shard_keys: SlotCount = 16_384,        // split a shard that has more keys than this
@@ -135,6 +136,14 @@ fn stat(folder: Path, options: StatOptions) {
   })
 }
 
+fn clean(folder: Path) {
+  swept = builder.clean(folder)
+  Console.print("removed {swept.removed_count.with_noun("file", "files")}")
+  for edition in swept.editions_in_use.sorted() {
+    Console.print("edition {edition} is still in use")
+  }
+}
+
 fn run(command: Command) -> Exit {
   match command {
     :init(folder, options) => init(folder.path(), options)
@@ -143,6 +152,7 @@ fn run(command: Command) -> Exit {
     :lookup(folder) => lookup(folder.path())
     :dump(folder) => dump(folder.path())
     :stat(folder, options) => stat(folder.path(), options)
+    :clean(folder) => clean(folder.path())
   }
 
   :done
@@ -163,7 +173,7 @@ fn main() -> u8 {
         report(:no_hash, "no hash was found for a shard of {e.key_count} keys")
       builder.Unconfirmed(e) =>
         report(:io_failed, "edition {e.edition} may not be published: {e.cause}")
-      layout.Damaged(e) => report(:damaged, "the file {e.name} is damaged or missing")
+      layout.Damaged(e) => report(:damaged, "{e}")
       io.Error(e) => report(:io_failed, "{e}")
     }
   }

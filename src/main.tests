@@ -1,6 +1,8 @@
 // These tests run the real main on a simulated machine. The table is in the folder t.
+import io
 import server/scenarios {
-  CommandResult, check_all_or_nothing, read_file, remove_file, run_command, write_file,
+  CommandResult, HostProcess, becomes_true, main_host, start_command, check_all_or_nothing,
+  read_file, remove_file, run_command, write_file,
 }
 
 fn on_new_machine(scene: fn()) { scenarios.run(main, autostart: false, scene) }
@@ -44,6 +46,12 @@ fn listed_shards() -> List<ListedShard> {
     [name, "keys", count, ..] = line.words().list() else panic("not a shard's line")
     ListedShard { name, key_count: count.to_int() else panic("not a number") }
   })
+}
+
+// Expects the folder to have the published edition's files, and no others.
+fn expect_no_leftovers(edition: Int) {
+  expect main_host().run_function(() => io.list_names("t") catch e { panic("{e}") })
+    == ["current", "edition-{edition}"] + listed_shards().map(listed => listed.name).sorted()
 }
 
 test "a new table is empty" with scenarios {
@@ -151,6 +159,7 @@ test "if no hash is found, the shard is split or the edition stays as it was" wi
       == refused(3, "no hash was found for a shard of 40 keys")
     expect run_command("stat t") == printed("edition 1\nkeys 39\nshards 1\n")
     expect_contents(puts(0, 39))
+    expect_no_leftovers(1)
 
     _ = apply_lines(puts(39, 40), "--attempts 2 --tries 1")
     expect listed_shards().size > 1
@@ -218,5 +227,74 @@ test "after any batches, a table answers as a Map does" (batches: Batches, is_fe
       expect shards.sum(listed => listed.key_count) == model.size
       expect shards.all(listed => 1 <= listed.key_count <= 4)
     }
+  })
+}
+
+// Starts a `lookup`, and waits until it has opened the table. It hasn't opened most shards yet.
+fn start_reader() -> HostProcess {
+  reader = start_command("lookup t")
+  reader.type_text("nothing\n")
+  expect becomes_true(1s, () => reader.stdout() == "absent\n")
+  reader
+}
+
+// Expects the keys from k0 up to k16 to have this value, and then ends the reader.
+fn finish_reader(reader: HostProcess, value: Str) {
+  for n in 0..16 { reader.type_text("k{n}\n") }
+  reader.close_input()
+  expect reader.wait_for_exit(1s) == 0
+  expect reader.stdout() == "absent\n" + "found\t{value}\n".repeat(16)
+}
+
+test "each open reader finishes with the edition that it opened" with scenarios {
+  with_table(() => {
+    _ = apply_lines(puts(0, 16, "monday"))
+    early = start_reader()
+    _ = apply_lines(puts(0, 16, "tuesday"))
+    late = start_reader()
+    _ = apply_lines(puts(0, 16, "wednesday"))
+    _ = apply_lines(puts(0, 16, "thursday"))
+    expect run_command("get t k0") == printed("thursday\n")
+    expect run_command("clean t")
+      == printed("removed 0 files\nedition 1 is still in use\nedition 2 is still in use\n")
+
+    finish_reader(late, "tuesday")
+    expect run_command("clean t") == printed("removed 5 files\nedition 1 is still in use\n")
+    finish_reader(early, "monday")
+    _ = apply_lines([])
+    expect_no_leftovers(4)
+  })
+}
+
+test "a reader that's killed holds nothing back" with scenarios {
+  with_table(() => {
+    _ = apply_lines(puts(0, 16))
+    reader = start_reader()
+    _ = apply_lines(puts(0, 1, "new"))
+    reader.signal(:kill)
+    _ = reader.wait_for_exit(1s)
+    expect run_command("clean t") == printed("removed 2 files\n")
+    expect_no_leftovers(2)
+  })
+}
+
+test "a sweep leaves other people's files alone" with scenarios {
+  with_table(() => {
+    for name in ["README", "7", "edition-07", "edition-1.bak", "shard-notes", "shard-1-2"] {
+      write_file("t/{name}", "mine")
+    }
+
+    expect run_command("clean t") == printed("removed 0 files\n")
+  })
+}
+
+test "a batch that fails partway leaves no files behind" with scenarios {
+  with_table(() => {
+    _ = apply_lines(puts(0, 16))
+    last = listed_shards()[3].name
+    write_file("t/{last}", "damaged")
+    expect run_command("apply t", input: puts(0, 16, "new").join(""))
+      == refused(4, "the file {last} is damaged or missing")
+    expect_no_leftovers(1)
   })
 }

@@ -2,13 +2,14 @@
 import io
 import ./hashing { Hasher }
 import ./layout
-import ./manifest { Listing, Manifest }
+import ./manifest { Edition, Listing, Manifest }
 import ./shard { Header, Record }
 
 // A shard's file is opened when a key first needs it. Its header is kept even if the file has to be
 // closed. `headers` and `files` have an item for each shard.
 pub type Reader {
   folder: Path,
+  locked_manifest: io.File,  // While this is open, no sweep removes the edition's files.
   pub readonly manifest: Manifest,
   hasher: Hasher,
   headers: List<Header?>,
@@ -18,16 +19,36 @@ pub type Reader {
 
 // Opens the edition that's published now.
 pub fn Reader.open(folder: Path) -> Reader {
-  edition = layout.published_edition(folder)
-  file = layout.open(folder, layout.manifest_name(edition))
-  manifest = layout.read_manifest(file, edition)
+  (edition, locked_manifest) = lock_published(folder)
+  manifest = layout.read_manifest(locked_manifest, edition)
   Reader {
     folder,
+    locked_manifest,
     hasher: manifest.hasher(),
     headers: List.filled_by(manifest.shards.size, _ => none),
     files: List.filled_by(manifest.shards.size, _ => none),
     manifest,
   }
+}
+
+// A builder may replace an edition and sweep it away at any time before its manifest is locked. So
+// neither the lock nor a failure counts unless the edition is still the published one afterward.
+fn lock_published(folder: Path) -> (Edition, io.File) {
+  loop {
+    edition = layout.published_edition(folder)
+    file = lock_manifest(folder, edition) catch e {
+      if layout.published_edition(folder) == edition { fail e }
+      continue
+    }
+
+    if layout.published_edition(folder) == edition { return (edition, file) }
+  }
+}
+
+fn lock_manifest(folder: Path, edition: Edition) -> io.File {
+  file = layout.open(folder, layout.manifest_name(edition))
+  file.lock(wait: 0s, shared: true)
+  file
 }
 
 // Returns a key's value, or none if it's absent.
