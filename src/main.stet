@@ -22,6 +22,7 @@ type Command =
   | lookup(folder: cli.File)  // answer each key on standard input
   | dump(folder: cli.File)  // print the whole table, as a batch
   | stat(folder: cli.File, StatOptions)  // describe the published edition
+  | verify(folder: cli.File)  // check every file of the published edition
   | clean(folder: cli.File)  // remove old editions that no reader has open
 
 data InitOptions {
@@ -136,6 +137,16 @@ fn stat(folder: Path, options: StatOptions) {
   })
 }
 
+fn verify(folder: Path) -> Exit {
+  opened = Reader.open(folder)
+  damage = opened.find_damage()
+  for file in damage { Log.line("sealed: {file}") }
+  if not damage.is_empty() { return :damaged }
+
+  Console.print("edition {opened.manifest.edition} is sound")
+  :done
+}
+
 fn clean(folder: Path) {
   swept = builder.clean(folder)
   Console.print("removed {swept.removed_count.with_noun("file", "files")}")
@@ -152,6 +163,7 @@ fn run(command: Command) -> Exit {
     :lookup(folder) => lookup(folder.path())
     :dump(folder) => dump(folder.path())
     :stat(folder, options) => stat(folder.path(), options)
+    :verify(folder) => return verify(folder.path())
     :clean(folder) => clean(folder.path())
   }
 

@@ -1,8 +1,9 @@
 // These tests run the real main on a simulated machine. The table is in the folder t.
 import io
+import ./manifest { Manifest }
 import server/scenarios {
   CommandResult, HostProcess, becomes_true, main_host, start_command, check_all_or_nothing,
-  read_file, remove_file, run_command, write_file,
+  read_file, read_file_bytes, remove_file, run_command, write_file,
 }
 
 fn on_new_machine(scene: fn()) { scenarios.run(main, autostart: false, scene) }
@@ -223,6 +224,7 @@ test "after any batches, a table answers as a Map does" (batches: Batches, is_fe
       expect run_command("lookup t", input: keys.join("")) == printed(answers.join(""))
       expect_contents(model.map((key, value) => "put\tk{key}\t{value}\n"))
 
+      expect run_command("verify t").exit_code == 0
       shards = listed_shards()
       expect shards.sum(listed => listed.key_count) == model.size
       expect shards.all(listed => 1 <= listed.key_count <= 4)
@@ -296,5 +298,56 @@ test "a batch that fails partway leaves no files behind" with scenarios {
     expect run_command("apply t", input: puts(0, 16, "new").join(""))
       == refused(4, "the file {last} is damaged or missing")
     expect_no_leftovers(1)
+  })
+}
+
+test "verify names each shard that's damaged or missing" with scenarios {
+  with_table(() => {
+    _ = apply_lines(puts(0, 16))
+    expect run_command("verify t") == printed("edition 1 is sound\n")
+
+    names = listed_shards().map(listed => listed.name)
+    remove_file("t/{names[0]}")
+    write_file("t/{names[2]}", read_file_bytes("t/{names[3]}") else panic("it's listed"))
+    messages = [names[0], names[2]].map(name => "sealed: the file {name} is damaged or missing\n")
+    expect run_command("verify t") == CommandResult { exit_code: 4, stderr: messages.join("") }
+  })
+}
+
+test "verify notices keys that a lookup wouldn't find, though every checksum is right"
+    with scenarios {
+  with_table(() => {
+    _ = apply_lines(puts(0, 16))
+    saved = read_file_bytes("t/edition-1") else panic("it's published")
+    var forged = manifest.decode<Manifest>(saved) else panic("it's sound")
+    forged.settings.seed = 2
+    write_file("t/edition-1", manifest.encode(forged))
+    expect run_command("verify t").exit_code == 4
+  })
+}
+
+test "a changed bit in any file is reported, and gives no wrong answer" (which: u8, position: u16)
+    with scenarios {
+  with_table(() => {
+    long = "x".repeat(300)
+    _ = apply_lines(puts(0, 7) + puts(7, 8, long))
+    names = ["current", "edition-1"] + listed_shards().map(listed => listed.name)
+    name = names[Int(which) % names.size]
+    var contents = read_file_bytes("t/{name}") else panic("it's listed")
+    contents[Int(position) / 8 % contents.size] ^= 1 << (position % 8)
+    write_file("t/{name}", contents)
+
+    complaint = refused(4, "the file {name} is damaged or missing")
+    expect run_command("verify t") == complaint
+    expect run_command("apply t", input: puts(0, 8, "new").join("")) == complaint
+    for n in 0..10 {
+      right = match n {
+        0..=6 => printed("v\n")
+        7 => printed("{long}\n")
+        else => CommandResult { exit_code: 1 }
+      }
+
+      expect [right, complaint].has(run_command("get t k{n}"))
+    }
   })
 }

@@ -100,3 +100,26 @@ pub fn Reader.each_shard<E>(self, visit: fn([Record]) fails E) {
     visit(layout.records_in(file, listing))
   }
 }
+
+// Reads every shard, and returns what's wrong with each one that isn't sound.
+pub fn Reader.find_damage(self) -> List<layout.Damaged> {
+  var found = List<layout.Damaged>()
+  for at in 0..@manifest.shards.size {
+    @check_shard(at) catch layout.Damaged(damage) { found.push(damage) }
+  }
+
+  found
+}
+
+// Beyond the checksums, a lookup of each key has to lead to this shard, and to the key's own slot.
+fn Reader.check_shard(self, at: Size) {
+  listing = @manifest.shards[at]
+  file = layout.read_shard(@folder, listing)
+  header = Header.decode(file, listing.summary) catch _ { fail layout.damaged_shard(listing) }
+  for slot, record in layout.records_in(file, listing) {
+    if @manifest.shard_for(@hasher.route(record.key)) != at
+        or header.slot_of(record.key, @hasher) != slot {
+      fail layout.damaged_shard(listing)
+    }
+  }
+}

@@ -37,3 +37,4 @@ seq 1000 | awk '{ print "put\t" $1 "\t" $1 }' | "$PROGRAM" apply crowded > /dev/
 (seq 1000; seq 1000) > keys
 (ulimit -n 64; "$PROGRAM" lookup crowded < keys > answers)
 awk '{ print "found\t" $1 }' keys | diff - answers
+expect 0 'edition 1 is sound\n' verify crowded
