@@ -3,7 +3,7 @@ import io
 import ./manifest { Manifest }
 import server/scenarios {
   CommandResult, HostProcess, becomes_true, main_host, start_command, check_all_or_nothing,
-  read_file, read_file_bytes, remove_file, run_command, write_file,
+  check_concurrent, power_loss, read_file, read_file_bytes, remove_file, run_command, write_file,
 }
 
 fn on_new_machine(scene: fn()) { scenarios.run(main, autostart: false, scene) }
@@ -350,4 +350,55 @@ test "a changed bit in any file is reported, and gives no wrong answer" (which: 
       expect [right, complaint].has(run_command("get t k{n}"))
     }
   })
+}
+
+// Runs a scene on a table of two full shards. The file `grow` has a batch that splits one of them,
+// and `renew` has one that changes both.
+fn with_batches(scene: fn()) {
+  with_table(() => {
+    _ = apply_lines(puts(0, 8))
+    write_file("grow", puts(8, 9).join(""))
+    write_file("renew", (puts(0, 7, "new") + ["del\tk7\n"]).join(""))
+    scene()
+  })
+}
+
+test "whatever fails, a batch is published whole or not at all" with scenarios {
+  set_time_limit(120s)
+  batch_file = each("grow", "renew")
+  with_batches(() => check_all_or_nothing("apply t {batch_file}", reads: ["dump t", "stat t"]))
+}
+
+test "whatever fails, the next builder removes what was left, and nothing else" with scenarios {
+  with_batches(() => {
+    _ = simulate(() => run_command("apply t renew"))
+    expect run_command("clean t").exit_code == 0
+    is_published = run_command("get t k0") == printed("new\n")
+    expect_no_leftovers(if is_published { 2 } else { 1 })
+
+    power_loss()
+    expect_contents(if is_published { puts(0, 7, "new") } else { puts(0, 8) })
+  })
+}
+
+table Concurrent | arguments: Str {
+  grow           | "apply t grow"
+  renew          | "apply t renew"
+  clean          | "clean t"
+  dump           | "dump t"
+  get            | "get t k7"
+  verify         | "verify t"
+}
+
+test "two commands at once act as if one ran after the other" with scenarios {
+  set_time_limit(120s)
+  first = each(Concurrent.all)
+  second = each(Concurrent.renew, :clean, :dump)
+  with_batches(() => check_concurrent(first.arguments, second.arguments, reads: [
+    "dump t", "stat t",
+  ]))
+}
+
+test "of two inits at once, one makes the table" with scenarios {
+  on_new_machine(() => check_concurrent("init t --seed 1", "init t --seed 2"))
 }

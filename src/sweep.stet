@@ -8,8 +8,7 @@ import ./manifest { Edition, Manifest }
 pub data Swept { removed_count: Int, editions_in_use: List<Edition> }
 
 // The caller has to hold the folder's lock, and to have made `published` durable, or a power cut
-// could bring back an edition whose files are gone. The removals aren't synced, since any that a
-// power cut undoes are made again by the next sweep.
+// could bring back an edition whose files are gone.
 pub fn sweep(folder: Path, published: Manifest) -> Swept {
   var swept = Swept { removed_count: file_changes.remove_temps(folder), editions_in_use: [] }
   var needed = Set.of(shard_names(published))
@@ -35,6 +34,7 @@ pub fn sweep(folder: Path, published: Manifest) -> Swept {
     }
   }
 
+  if swept.removed_count > 0 { io.sync(folder) }
   swept
 }
 
