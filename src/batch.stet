@@ -111,6 +111,8 @@ pub fn Batch.count_before(self, route: Route) -> Size {
 // Applies some of the changes to the entries of a shard, which may be in any order. The entries
 // that it returns are in order of route.
 pub fn Batch.merge(self, span: Span, take stored: List<Entry>) -> Merged {
+  claim result.entries.size == (old stored).size + result.tally.added - result.tally.deleted
+
   stored.sort_by_int(entry => entry.route)
   sort_ties_by_key(edit stored)
 

@@ -33,6 +33,22 @@ pub fn create(folder: Path, settings: Settings) {
 
 // Publishes an edition with the changes in a batch, unless they change nothing.
 pub fn apply(folder: Path, batch_text: [u8], search: Search) -> Applied {
+  // A batch that's refused, or whose hashes aren't found, or that can't be saved, isn't published.
+  claim before publish(_, edition) {
+    last save_draft returned saved and saved.keys != Tally {} and saved.next.edition == edition
+  }
+
+  claim if succeeds and result is :published(_) { publish returned _ }
+
+  // The published edition's files aren't swept away unless another has taken over.
+  claim before sweep.sweep(_, kept) {
+    if publish called {
+      publish returned _ and last save_draft returned saved and saved.next == kept
+    } else {
+      last load_published returned loaded and loaded == kept
+    }
+  }
+
   _turn = take_turn(folder)
   published = load_published(folder)
   hasher = published.hasher()
@@ -78,6 +94,9 @@ fn load_published(folder: Path) -> Manifest {
 
 // Writes all the files of the next edition durably, unless the batch changes nothing.
 fn save_draft(folder: Path, published: Manifest, changes: Batch, search: Search) -> Draft {
+  claim before save_manifest(_, _) { io.sync_all returned _ }
+  claim if succeeds and result.keys != Tally {} { save_manifest(_, result.next) returned _ }
+
   draft = rebuild.draft(folder, published, changes, search)
   if draft.keys != Tally {} {
     sync_new_shards(folder, draft.next)

@@ -67,6 +67,14 @@ fn divide(shards: [Listing], changes: Batch) -> List<Job> {
 }
 
 fn run_job(folder: Path, published: Manifest, changes: Batch, search: Search, job: Job) -> Outcome {
+  // A shard that has no changes is kept, and its file isn't touched.
+  claim if job.span.start == job.span.end and job.listing is some(listing) {
+    succeeds
+      and result.listings == [listing]
+      and layout.read_shard never called
+      and io.save never called
+  }
+
   unchanged = Outcome { listings: if job.listing is some(listing) { [listing] } else { [] } }
   if job.span.start == job.span.end { return unchanged }
 

@@ -167,6 +167,11 @@ pub fn Header.look_up<E>(
   hasher: Hasher,
   fetch: fn(Int, Int) -> List<u8>? fails E | Corrupt,
 ) -> List<u8>? fails E | Corrupt {
+  // A value only ever comes from a record that has exactly this key.
+  claim if succeeds and result is some(value) {
+    any decode_record(_) returned stored { stored.key == key and stored.value == value }
+  }
+
   slot = @slot_of(key, hasher)
   bytes = fetch(@slot_offset(slot), @slot_width) else fail Corrupt {}
   match decode_slot(bytes, slot) {

@@ -13,8 +13,9 @@ pub data NoHashFound { key_count: Size }
 
 // Halves the entries until each part is within the table's limits, or can't be divided.
 pub fn split_to_size(entries: [Entry], settings: Settings) -> List<[Entry]> {
-  claim result.sum(part => part.size) == entries.size
+  claim result.flat_map(part => part) == entries
   claim every part in result { part.size > 0 }
+  claim every part in result { part.size <= settings.max_shard_keys or all_tie(part) }
 
   if entries.is_empty() { return [] }
   if is_within_limits(entries, settings) { return [entries] }
@@ -52,6 +53,8 @@ fn split_point(entries: [Entry]) -> Size? {
     0 < at < entries.size and entries[at - 1].route != entries[at].route
   }
 
+  claim if result is none { all_tie(entries) }
+
   middle = entries.size / 2
   for distance in 0..=middle {
     for at in [middle - distance, middle + distance] {
@@ -60,4 +63,8 @@ fn split_point(entries: [Entry]) -> Size? {
   }
 
   none
+}
+
+spec fn all_tie(entries: [Entry]) -> Bool {
+  every at in 1..entries.size { entries[at - 1].route == entries[at].route }
 }

@@ -10,26 +10,45 @@ pub data Swept { removed_count: Int, editions_in_use: List<Edition> }
 // The caller has to hold the folder's lock, and to have made `published` durable, or a power cut
 // could bring back an edition whose files are gone.
 pub fn sweep(folder: Path, published: Manifest) -> Swept {
+  // Nothing is removed from the published edition, or from one that was found to have a reader.
+  claim before remove_manifest(_, edition) {
+    edition != published.edition and last has_readers(_, edition) returned false
+  }
+
+  claim before remove_shard(_, name) {
+    not lists(published, name)
+      and (every has_readers(_, edition) returned is_open {
+        if is_open { layout.read_manifest(_, edition) returned _ }
+      })
+      and (every layout.read_manifest(_, _) returned in_use { not lists(in_use, name) })
+  }
+
+  claim never uses io.remove except [remove_manifest, remove_shard, file_changes.remove_temps]
+
   var swept = Swept { removed_count: file_changes.remove_temps(folder), editions_in_use: [] }
-  var needed = Set.of(shard_names(published))
+  var needed = Set<Text>()
+  add_shard_names(edit needed, published)
   names = io.list_names(folder)
 
   for name in names {
+    invariant covers(needed, published)
+    invariant every layout.read_manifest(_, _) returned in_use { covers(needed, in_use) }
+
     edition = layout.edition_named(name) else continue
     if edition == published.edition { continue }
 
-    if has_readers("{folder}/{name}") {
-      needed.extend(shard_names(layout.read_manifest(layout.open(folder, name), edition)))
+    if has_readers(folder, edition) {
+      add_shard_names(edit needed, layout.read_manifest(layout.open(folder, name), edition))
       swept.editions_in_use.push(edition)
     } else {
-      io.remove("{folder}/{name}", durable: false)
+      remove_manifest(folder, edition)
       swept.removed_count += 1
     }
   }
 
   for name in names {
     if layout.is_shard_name(name) and not needed.has(name) {
-      io.remove("{folder}/{name}", durable: false)
+      remove_shard(folder, name)
       swept.removed_count += 1
     }
   }
@@ -39,11 +58,29 @@ pub fn sweep(folder: Path, published: Manifest) -> Swept {
 }
 
 // An old edition gets no new readers, so once this is false, it stays false.
-fn has_readers(manifest_path: Path) -> Bool {
-  _lock = io.lock(manifest_path, wait: 0s) catch io.Error { reason: :busy, .. } { return true }
+fn has_readers(folder: Path, edition: Edition) -> Bool {
+  path: Path = "{folder}/{layout.manifest_name(edition)}"
+  _lock = io.lock(path, wait: 0s) catch io.Error { reason: :busy, .. } { return true }
   false
 }
 
-fn shard_names(edition: Manifest) -> List<Text> {
-  edition.shards.map(listing => layout.shard_name(listing))
+fn remove_manifest(folder: Path, edition: Edition) {
+  io.remove("{folder}/{layout.manifest_name(edition)}", durable: false)
+}
+
+fn remove_shard(folder: Path, name: Str) { io.remove("{folder}/{name}", durable: false) }
+
+fn add_shard_names(edit names: Set<Text>, edition: Manifest) {
+  claim every name in old names { names.has(name) }
+  claim covers(names, edition)
+
+  for listing in edition.shards { names.add(layout.shard_name(listing)) }
+}
+
+spec fn lists(edition: Manifest, name: Str) -> Bool {
+  any listing in edition.shards { layout.shard_name(listing) == name }
+}
+
+spec fn covers(names: Set<Text>, edition: Manifest) -> Bool {
+  every listing in edition.shards { names.has(layout.shard_name(listing)) }
 }
