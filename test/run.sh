@@ -31,10 +31,14 @@ expect 1 '' get airports TXL
 printf 'put\t\377\t\376\n' | "$PROGRAM" apply airports > /dev/null
 expect 0 '\376\n' get airports "$(printf '\377')"
 
-# A reader copes with more shards than it may have open files.
+# A builder and a reader cope with more shards than they may have open files.
 expect 0 '' init crowded --shard-keys 2
-seq 1000 | awk '{ print "put\t" $1 "\t" $1 }' | "$PROGRAM" apply crowded > /dev/null
+seq 1000 | awk '{ print "put\t" $1 "\t" $1 }' > batch
 (seq 1000; seq 1000) > keys
-(ulimit -n 64; "$PROGRAM" lookup crowded < keys > answers)
+(
+  ulimit -n 128
+  "$PROGRAM" apply crowded batch > /dev/null
+  cat keys | "$PROGRAM" lookup crowded > answers
+)
 awk '{ print "found\t" $1 }' keys | diff - answers
 expect 0 'edition 1 is sound\n' verify crowded
