@@ -402,3 +402,17 @@ test "two commands at once act as if one ran after the other" with scenarios {
 test "of two inits at once, one makes the table" with scenarios {
   on_new_machine(() => check_concurrent("init t --seed 1", "init t --seed 2"))
 }
+
+// Written by the first release. Tables outlive programs, so don't make it again to get a pass.
+const golden_table = embed "../test/golden/"
+
+test "a table that an earlier release wrote can still be read and changed" with scenarios {
+  on_new_machine(() => {
+    for (name, contents) in golden_table { write_file("t/{name}", contents) }
+    expect run_command("verify t") == printed("edition 1 is sound\n")
+    expect run_command("get t k15") == printed("x".repeat(300) + "\n")
+
+    expect apply_lines(puts(15, 16))[1] == "keys: 0 added, 1 replaced, 0 deleted"
+    expect_contents(puts(0, 16))
+  })
+}
