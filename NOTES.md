@@ -15,3 +15,21 @@
 4. A reader that's open keeps getting the edition that it opened, whatever is published meanwhile.
 5. A batch rebuilds only the shards that it changes, and splits those that have grown too large.
 6. A damaged file is reported. It never gives me a wrong value, or a wrong "absent".
+
+## Other rules that a user would notice
+- One bad line refuses the whole batch. A blank line is bad, and so is a last line with no ending,
+  since the batch may have been cut short. Lines may end in CR LF.
+- Keys are compared byte for byte. The empty key and the empty value are allowed.
+- Deleting an absent key, or storing the value that a key has, isn't a change. A batch with no
+  changes publishes no edition, so it's safe to apply a batch again.
+- If the very last step of publishing fails, `apply` exits with 5 and says that the edition may not
+  be published. The table is then wholly the old edition or wholly the new one.
+- A table's shard limits and seed are fixed by `init`, which needs a folder that's new or empty.
+- A record that's larger than `--shard-bytes` gets a shard to itself. Keys whose 63-bit hashes tie
+  always share a shard, even if that takes it over a limit.
+- Builders wait for each other. Readers wait for nobody, and write nothing.
+- An old edition is kept only while a reader has it open, so there's no going back to one. Its files
+  go at the first `apply` or `clean` after that. If `apply` can't remove them, it warns and succeeds.
+- Files in a table's folder that aren't named like its own are left alone.
+- A damaged shard fails only the commands that read the damage. `lookup` and `dump` stop there, after
+  what they've already printed, and `apply` refuses a batch that touches that shard.
