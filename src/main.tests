@@ -95,7 +95,8 @@ test "a batch adds, replaces and deletes keys" with scenarios {
   with_table(() => {
     write_file("batch", puts(0, 3).join(""))
     expect run_command("apply t batch") == printed(
-      "published edition 1\nkeys: 3 added, 0 replaced, 0 deleted\nshards: 0 kept, 0 retired, 1 built\n"
+      "published edition 1\nkeys: 3 added, 0 replaced, 0 deleted\n"
+        + "shards: 0 kept, 0 retired, 1 built\n"
     )
 
     expect apply_lines(["del\tk0\n"] + puts(2, 5, "new"))[1]

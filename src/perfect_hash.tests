@@ -12,8 +12,16 @@ fn expect_a_slot_each(hashes: [u64]) {
   expect slots.sorted() == List.filled_by(hashes.size, slot => slot)
 }
 
-test "the keys fill the slots, one to each" (extra: u8, seed: u64) {
-  expect_a_slot_each(random_hashes(1 + Int(extra), seed))
+test "the keys fill the slots, one to each, by the second attempt" (extra: u8, seed: u64) {
+  first = random_hashes(1 + Int(extra), seed)
+  second = random_hashes(first.size, splitmix.mix(seed +% 1))
+  expect_a_slot_each(if find(first, max_tries) is not none { first } else { second })
+}
+
+// No bucket has just one key, so the last pair has to hit the last two slots, and would need pilot
+// 34,386. This is why a shard gets several attempts.
+test "an attempt can be unlucky even with every try" {
+  expect find(random_hashes(107, 18_439_226_551_642_760_801), max_tries) is none
 }
 
 test "a function is found at the largest size" { expect_a_slot_each(random_hashes(max_slots, 1)) }
