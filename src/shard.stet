@@ -14,7 +14,8 @@ import bytes { Bytes }
 import crc
 import cursor
 import ./hashing { Attempt, Hasher }
-import ./perfect_hash { PerfectHash, Placement, SlotCount, Tries }
+import ./first_hash { PerfectHash, Placement }
+import ./perfect_hash { SlotCount, Tries }
 
 const magic = "SEALSHD1"
 const attempt_at = 8
@@ -61,7 +62,7 @@ pub fn seal(records: [Record], hasher: Hasher, effort: Effort) -> Sealed? {
 
   for attempt in 1..=effort.attempts {
     hashes = records.map(record => hasher.slot_hash(u32(attempt), record.key))
-    placement = perfect_hash.find(hashes, effort.tries) else continue
+    placement = first_hash.find(hashes, effort.tries) else continue
     return lay_out(records, u32(attempt), placement)
   }
 
@@ -132,7 +133,7 @@ fn best_slot_width(records: [Record]) -> SlotWidth {
 fn prefixed_size(field: [u8]) -> Int { u64(field.size | 1).bit_width().ceil_div(7) + field.size }
 
 pub fn header_size(key_count: SlotCount) -> Size {
-  pilots_at + 2 * perfect_hash.bucket_count(key_count)
+  pilots_at + 2 * first_hash.bucket_count(key_count)
 }
 
 // Reads the header from the start of a file.

@@ -1,0 +1,123 @@
+// The bytes of one bucket, which is all that a lookup has to read. Numbers are little-endian.
+//
+//   checksum: u32   CRC-32C of the rest, starting from the bucket's number
+//   taken: u64      the bucket's function
+//   pilot: u16
+//   offsets         where each slot starts, and where the last ends: u16s, or u64s in a bucket
+//                   that's too long for those
+//   slots           one record each: the key's size as a varint, the key and the value
+//
+// A bucket with no keys has no bytes.
+import crc
+import leb128
+import ./perfect_hash { PerfectHash, Slot, Tries }
+
+const taken_at = 4
+const pilot_at = 12
+const offsets_at = 14
+const max_short_size = 0xffff
+
+pub data Record { key: [u8], value: [u8] }
+
+// The bytes aren't those that the builder wrote.
+pub data Corrupt {}
+
+pub fn Record.size(self) -> Int { @key.size + @value.size }
+
+// Appends a bucket whose keys have these hashes, or returns false if no function is found for them.
+// `record_of(i)` is the record for `hashes[i]`.
+pub inline fn write(
+  edit out: List<u8>,
+  number: Size,
+  hashes: [u64],
+  tries: Tries,
+  record_of: fn(Size) -> Record,
+) -> Bool {
+  if hashes.is_empty() { return true }
+  placement = perfect_hash.find(hashes, tries) else return false
+
+  var slots_size = 0
+  for i in 0..hashes.size {
+    record = record_of(i)
+    slots_size += varint_size(record.key.size) + record.size()
+  }
+
+  is_short = offsets_at + 2 * (hashes.size + 1) + slots_size <= max_short_size
+  start = out.size
+  out.grow_by(offsets_at + (hashes.size + 1) * if is_short { 2 } else { 8 }, 0)
+  out.store_le64(start + taken_at, placement.function.taken)
+  out.store_le16(start + pilot_at, placement.function.pilot)
+  for slot in 0..=hashes.size {
+    if is_short {
+      out.store_le16(start + offsets_at + 2 * slot, u16(out.size - start))
+    } else {
+      out.store_le64(start + offsets_at + 8 * slot, u64(out.size - start))
+    }
+
+    if slot == hashes.size { break }
+    record = record_of(placement.occupants[slot])
+    leb128.put(edit out, u64(record.key.size))
+    out.extend(record.key)
+    out.extend(record.value)
+  }
+
+  out.store_le32(start, checksum(out[start..], number))
+  true
+}
+
+fn varint_size(n: Size) -> Int {
+  if n < 128 { 1 } else { u64(n).bit_width().ceil_div(7) }
+}
+
+// Starting from the bucket's number catches a good bucket that's in the wrong place.
+fn checksum(bytes: [u8], number: Size) -> u32 { crc.crc32c(u32(number), bytes[taken_at..]) }
+
+// The functions below this one trust a bucket's checksum, so call this first, unless a checksum of
+// the whole file has been checked.
+pub fn check(bytes: [u8], number: Size) {
+  if bytes.is_empty() { return }
+  if bytes.size < offsets_at or bytes.load_le32(0) != checksum(bytes, number) { fail Corrupt {} }
+}
+
+// Returns the value of a key that has this hash. The function may send a key that was never stored
+// to some other key's slot, so every lookup ends by comparing the whole key.
+pub inline fn look_up(bytes: [u8], key: [u8], hash: u64) -> [u8]? {
+  from bytes
+
+  // A value only ever comes from a record that has exactly this key.
+  tested claim if succeeds and result is some(value) {
+    any record_in(_, _) returned stored { stored.key == key and stored.value == value }
+  }
+
+  stored = record_in(bytes, try function_of(bytes).slot(hash))
+  if stored.key == key { stored.value } else { none }
+}
+
+// Returns a bucket's records, in the order of their slots.
+pub fn records_in(bytes: [u8]) -> List<Record> {
+  List.filled_by(function_of(bytes).slot_count(), slot => record_in(bytes, slot))
+}
+
+inline fn function_of(bytes: [u8]) -> PerfectHash {
+  if bytes.is_empty() { return PerfectHash { pilot: 0, taken: 0 } }
+  if bytes.size < offsets_at { fail Corrupt {} }
+  PerfectHash { pilot: bytes.load_le16(pilot_at), taken: bytes.load_le64(taken_at) }
+}
+
+inline fn record_in(bytes: [u8], slot: Slot) -> Record {
+  encoded = slot_in(bytes, slot) else fail Corrupt {}
+  var at = 0
+  key_size = leb128.read(encoded, edit at) else fail Corrupt {}
+  if key_size > u64(encoded.size - at) { fail Corrupt {} }
+  Record { key: encoded[at..][..Int(key_size)], value: encoded[at + Int(key_size)..] }
+}
+
+inline fn slot_in(bytes: [u8], slot: Slot) -> [u8]? {
+  if bytes.size <= max_short_size {
+    both = try bytes.le32(offsets_at + 2 * slot)
+    return bytes.slice(both & 0xffff, both >> 16)
+  }
+
+  at = offsets_at + 8 * slot
+  bytes.slice(try bytes.le_i64(at), try bytes.le_i64(at + 8))
+}
