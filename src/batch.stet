@@ -1,8 +1,8 @@
 // A batch of changes, as text. Each line is "put", a key and a value, or "del" and a key, with tabs
 // between them.
 import parallel
+import ./bucket { Record }
 import ./hashing { Route }
-import ./shard { Record }
 
 pub table Problem | message: Str {
   not_a_change    | "expected put<TAB>KEY<TAB>VALUE or del<TAB>KEY"

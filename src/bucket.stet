@@ -89,9 +89,12 @@ pub inline fn look_up(bytes: [u8], key: [u8], hash: u64) -> [u8]? {
     any record_in(_, _) returned stored { stored.key == key and stored.value == value }
   }
 
-  stored = record_in(bytes, try function_of(bytes).slot(hash))
+  stored = record_in(bytes, try slot_for(bytes, hash))
   if stored.key == key { stored.value } else { none }
 }
+
+// The only slot that can hold a key with this hash, if any can.
+pub inline fn slot_for(bytes: [u8], hash: u64) -> Slot? { function_of(bytes).slot(hash) }
 
 // Returns a bucket's records, in the order of their slots.
 pub fn records_in(bytes: [u8]) -> List<Record> {

@@ -4,8 +4,10 @@
 //   edition-N         the manifest of edition N
 //   shard-N-ROUTE     a shard that was built for edition N, and may be in later ones too
 import io
+import ./bucket { Record }
+import ./first_shard
 import ./manifest { Current, Edition, Listing, Manifest }
-import ./shard { Record }
+import ./shard { Contents }
 
 pub const current_name = "current"
 
@@ -63,5 +65,12 @@ pub fn read_shard(folder: Path, listing: Listing) -> List<u8> {
 
 // Checks the whole of a shard's file, and returns its records in the order of their slots.
 pub fn records_in(file: [u8], listing: Listing) -> List<Record> {
-  shard.decode_records(file, listing.summary) catch _ { fail damaged_shard(listing) }
+  records = decode_records(file, listing) catch _ { fail damaged_shard(listing) }
+  if records.size != listing.summary.key_count { fail damaged_shard(listing) }
+  records
+}
+
+fn decode_records(file: [u8], listing: Listing) -> List<Record> {
+  if listing.summary.is_first_format() { return first_shard.decode_records(file, listing.summary) }
+  Contents.decode(file, listing.summary).records()
 }

@@ -1,9 +1,12 @@
 // Reads one edition of a table.
 import io
+import ./bucket { Corrupt, Record }
+import ./first_shard
 import ./hashing { Hasher }
+import ./headers { Header }
 import ./layout
 import ./manifest { Edition, Listing, Manifest }
-import ./shard { Header, Record }
+import ./shard { Contents }
 
 // A shard's file is opened when a key first needs it. Its header is kept even if the file has to be
 // closed. `headers` and `files` have an item for each shard.
@@ -58,11 +61,7 @@ pub fn Reader.get(edit self, key: [u8]) -> List<u8>? {
 
   file = @files[at] else panic("the shard was just opened")
   header = @headers[at] else panic("an open shard has its header")
-  header.look_up(
-    key,
-    @hasher,
-    (offset, size) => file.read_exact(offset, size),
-  ) catch shard.Corrupt(_) {
+  header.look_up(key, @hasher, (offset, size) => file.read_exact(offset, size)) catch Corrupt(_) {
     fail layout.damaged_shard(@manifest.shards[at])
   }
 }
@@ -88,9 +87,9 @@ fn Reader.open_making_room(edit self, name: Str) -> io.File {
 }
 
 fn read_header(file: io.File, listing: Listing) -> Header {
-  size = shard.header_size(listing.summary.key_count)
-  start = file.read_exact(0, size) else fail layout.damaged_shard(listing)
-  Header.decode(start, listing.summary) catch _ { fail layout.damaged_shard(listing) }
+  Header.read(listing.summary, (offset, size) => file.read_exact(offset, size)) catch Corrupt(_) {
+    fail layout.damaged_shard(listing)
+  }
 }
 
 // Passes on the records of each shard in turn.
@@ -115,11 +114,21 @@ pub fn Reader.find_damage(self) -> List<layout.Damaged> {
 fn Reader.check_shard(self, at: Size) {
   listing = @manifest.shards[at]
   file = layout.read_shard(@folder, listing)
-  header = Header.decode(file, listing.summary) catch _ { fail layout.damaged_shard(listing) }
-  for slot, record in layout.records_in(file, listing) {
-    if @manifest.shard_for(@hasher.route(record.key)) != at
-        or header.slot_of(record.key, @hasher) != slot {
-      fail layout.damaged_shard(listing)
+  records = layout.records_in(file, listing)
+  {
+    if records.any(record => @manifest.shard_for(@hasher.route(record.key)) != at) {
+      fail Corrupt {}
     }
+
+    if listing.summary.is_first_format() {
+      header = first_shard.Header.decode(file, listing.summary)
+      for slot, record in records {
+        if header.slot_of(record.key, @hasher) != slot { fail Corrupt {} }
+      }
+    } else {
+      Contents.decode(file, listing.summary).check_buckets(@hasher)
+    }
+  } catch _ {
+    fail layout.damaged_shard(listing)
   }
 }

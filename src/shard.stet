@@ -1,257 +1,211 @@
 // The file that holds one shard. Its numbers are little-endian, and its checksums are CRC-32C.
 //
-//   header    "SEALSHD1", attempt: u32, slot width: u16, checksum of the rest of the file: u32,
-//             and a u16 pilot for each bucket
-//   slots     one for each key, all of the same width: checksum: u32, then either
-//               1, a record and padding, or
-//               2, and the offset: u64, size: u64 and checksum: u32 of a record in the overflow
-//   overflow  the records that are too long for a slot
+//   header    "SEALSHD2", attempt: u32, checksum of the rest of the file: u32, and a u64 for where
+//             each bucket starts, and for where the last ends
+//   buckets   as in bucket.stet
 //
-// A record is a key and a value, each after its size as a varint. The manifest has the header's
-// checksum, and so vouches for the whole file. A reader keeps only the header in memory, and a
-// lookup reads one slot, and sometimes one record in the overflow.
+// The manifest has the header's checksum, and so vouches for the whole file.
 import bytes { Bytes }
 import crc
-import cursor
+import ./bucket { Corrupt, Record }
 import ./hashing { Attempt, Hasher }
-import ./first_hash { PerfectHash, Placement }
-import ./perfect_hash { SlotCount, Tries }
+import ./perfect_hash { BucketCount, SlotCount, Tries }
 
-const magic = "SEALSHD1"
+const magic = "SEALSHD2"
 const attempt_at = 8
-const slot_width_at = 12
-const body_checksum_at = 14
-const pilots_at = 18
+const body_checksum_at = 12
+const offsets_at = 16
 
-const slot_kind_at = 4
-const slot_contents_at = 5
-const holds_record: u8 = 1  // Neither kind is 0, so a slot that has been wiped is never valid.
-const holds_pointer: u8 = 2
-const min_slot_width = slot_contents_at + 20  // A pointer has to fit.
-const max_slot_width = 1024
+// More keys would make the search slow, and more bytes would make a lookup's read slow.
+const keys_per_bucket = 10
+const bytes_per_bucket = 1024
+const max_buckets_per_key = 4
 
-// The bytes of padding that it's worth adding to a file to spare one record a second read.
-const second_read_cost = 64
+// What the manifest says of a shard. The first release's shards have only the first three fields.
+pub data Summary {
+  key_count: SlotCount,
+  file_size: Size,
+  header_checksum: u32,
+  bucket_count: BucketCount? = none,
+  record_bytes: Size = 0,  // of its keys and values
+}
 
-type SlotWidth = Int where min_slot_width <= it <= max_slot_width
-
-pub data Record { key: [u8], value: [u8] }
-
-// What the manifest says of a shard's file.
-pub data Summary { key_count: SlotCount, file_size: Size, header_checksum: u32 }
 pub Summary is Bytes
+
+pub fn Summary.is_first_format(self) -> Bool { @bucket_count is none }
 
 pub data Sealed { summary: Summary, file: List<u8> }
 
 // How hard to look for a shard's function.
 pub data Effort { attempts: Attempt, tries: Tries }
 
-// The file isn't the one that the builder wrote.
-pub data Corrupt {}
-
-pub type Header {
-  attempt: Attempt,
-  slot_width: SlotWidth,
-  body_checksum: u32,
-  function: PerfectHash,
-}
-
 // Makes the file for records whose keys all differ. Returns none if no attempt finds a function.
 pub fn seal(records: [Record], hasher: Hasher, effort: Effort) -> Sealed? {
-  claim if result is some(sealed) { sealed.summary.key_count == records.size }
+  tested claim if result is some(sealed) { sealed.summary.key_count == records.size }
+
+  key_count = try SlotCount.of(records.size)
+  record_bytes = records.sum(record => record.size())
+  bucket_count = max(
+    key_count.ceil_div(keys_per_bucket),
+    min(record_bytes / bytes_per_bucket, key_count * max_buckets_per_key),
+  )
 
   for attempt in 1..=effort.attempts {
-    hashes = records.map(record => hasher.slot_hash(u32(attempt), record.key))
-    placement = first_hash.find(hashes, effort.tries) else continue
-    return lay_out(records, u32(attempt), placement)
+    buckets = Buckets.of(records.map(it => hasher.slot_hash(u32(attempt), it.key)), bucket_count)
+    file = lay_out(records, record_bytes, buckets, u32(attempt), effort.tries) else continue
+    summary = Summary {
+      key_count,
+      file_size: file.size,
+      header_checksum: checksum(file[..header_size(bucket_count)]),
+      bucket_count,
+      record_bytes,
+    }
+
+    return Sealed { summary, file }
   }
 
   none
 }
 
-fn lay_out(records: [Record], attempt: Attempt, placement: Placement) -> Sealed {
-  key_count = placement.function.slot_count
-  slots_at = header_size(key_count)
-  width = best_slot_width(records)
-  var file = List<u8>.filled(slots_at + key_count * width, 0), encoded = List<u8>()
-  for slot, occupant in placement.occupants {
-    encoded.clear()
-    cursor.put_length_prefixed(edit encoded, records[occupant].key)
-    cursor.put_length_prefixed(edit encoded, records[occupant].value)
-    overflow_at = file.size
-    edit bytes = file[slots_at + slot * width..][..width]
-    if fill_slot(edit bytes, slot, encoded, overflow_at) == holds_pointer { file.extend(encoded) }
+// Keys grouped by bucket. Those of bucket b are from `starts[b]` up to `starts[b + 1]`.
+type Buckets { count: BucketCount, starts: List<u16>, hashes: List<u64>, members: List<u16> }
+
+fn Buckets.of(hashes: [u64], count: BucketCount) -> Buckets {
+  var starts = List<u16>.filled(count + 1, 0)
+  for hash in hashes { starts[perfect_hash.bucket_of(hash, count)] += 1 }
+  for number in 1..=count { starts[number] += starts[number - 1] }
+
+  // Each start is now at its bucket's end, and moves back as the bucket is filled.
+  var grouped = List<u64>.filled(hashes.size, 0), members = List<u16>.filled(hashes.size, 0)
+  for member, hash in hashes {
+    edit start = starts[perfect_hash.bucket_of(hash, count)]
+    start -= 1
+    grouped[start] = hash
+    members[start] = u16(member)
+  }
+
+  Buckets { count, starts, hashes: grouped, members }
+}
+
+fn lay_out(
+  records: [Record],
+  record_bytes: Size,
+  buckets: Buckets,
+  attempt: Attempt,
+  tries: Tries,
+) -> List<u8>? {
+  var file = List<u8>()
+  file.reserve(header_size(buckets.count) + 16 * buckets.count + 4 * records.size + record_bytes)
+  file.grow_by(header_size(buckets.count), 0)
+  for number in 0..buckets.count {
+    file.store_le64(offsets_at + 8 * number, u64(file.size))
+    (start, end) = (buckets.starts[number], buckets.starts[number + 1])
+    members = buckets.members[start..end]
+    if not bucket.write(
+      edit file,
+      number,
+      buckets.hashes[start..end],
+      tries,
+      i => records[members[i]],
+    ) {
+      return none
+    }
   }
 
   file[..magic.size].copy_from(magic)
   file.store_le32(attempt_at, attempt)
-  file.store_le16(slot_width_at, u16(width))
-  file.store_le32(body_checksum_at, checksum(file[slots_at..]))
-  for bucket, pilot in placement.function.pilots { file.store_le16(pilots_at + 2 * bucket, pilot) }
-
-  summary = Summary { key_count, file_size: file.size, header_checksum: checksum(file[..slots_at]) }
-  Sealed { summary, file }
+  file.store_le32(body_checksum_at, checksum(file[header_size(buckets.count)..]))
+  file.store_le64(offsets_at + 8 * buckets.count, u64(file.size))
+  file
 }
 
-// Writes a record in a slot, or else a pointer to `overflow_at`, and returns which it was.
-fn fill_slot(edit bytes: [u8], slot: Size, encoded: [u8], overflow_at: Size) -> u8 {
-  edit contents = bytes[slot_contents_at..]
-  kind = if encoded.size <= contents.size { holds_record } else { holds_pointer }
-  if kind == holds_record {
-    contents[..encoded.size].copy_from(encoded)
-  } else {
-    contents.store_le64(0, u64(overflow_at))
-    contents.store_le64(8, u64(encoded.size))
-    contents.store_le32(16, checksum(encoded))
-  }
+pub fn header_size(bucket_count: BucketCount) -> Size { offsets_at + 8 * (bucket_count + 1) }
 
-  bytes[slot_kind_at] = kind
-  bytes.store_le32(0, slot_checksum(bytes, slot))
-  kind
+pub fn checksum(bytes: [u8]) -> u32 { crc.crc32c(0, bytes) }
+
+// A part of a file.
+pub data Extent { at: Size, size: Size }
+
+pub fn Extent.within(self, file: [u8]) -> [u8] {
+  from file
+
+  file.slice(@at, @at + @size) else fail Corrupt {}
 }
 
-// Returns the width that makes the file smallest, after a charge for each record that overflows.
-fn best_slot_width(records: [Record]) -> SlotWidth {
-  var saving_at_width = [0; max_slot_width + 1]
-  for record in records {
-    size = prefixed_size(record.key) + prefixed_size(record.value)
-    needed = max(slot_contents_at + size, min_slot_width)
-    if needed <= max_slot_width { saving_at_width[needed] += size + second_read_cost }
-  }
+// Reads a list of offsets, which have to be in order and to end at `end`.
+pub fn decode_offsets(bytes: [u8], end: Size) -> List<Size> {
+  require bytes.size % 8 == 0
 
-  var best: SlotWidth = min_slot_width
-  var best_cost = Int.max_value(), saved = 0
-  for width in min_slot_width..=max_slot_width {
-    saved += saving_at_width[width]
-    cost = width * records.size - saved
-    if cost < best_cost { (best, best_cost) = (width, cost) }
-  }
-
-  best
+  offsets = bytes.load_le64s(offset => Size.of(offset) else fail Corrupt {})
+  if not offsets.is_sorted() or offsets.last() != end { fail Corrupt {} }
+  offsets
 }
 
-fn prefixed_size(field: [u8]) -> Int { u64(field.size | 1).bit_width().ceil_div(7) + field.size }
-
-pub fn header_size(key_count: SlotCount) -> Size {
-  pilots_at + 2 * first_hash.bucket_count(key_count)
+pub type Header {
+  pub readonly attempt: Attempt,
+  body_checksum: u32,
+  bucket_count: BucketCount,
+  offsets: List<Size>,
 }
 
 // Reads the header from the start of a file.
 pub fn Header.decode(start: [u8], summary: Summary) -> Header {
-  claim if succeeds { result.function.slot_count == summary.key_count }
-
-  bytes = start.slice(0, header_size(summary.key_count)) else fail Corrupt {}
+  bucket_count = summary.bucket_count else fail Corrupt {}
+  bytes = start.slice(0, header_size(bucket_count)) else fail Corrupt {}
   if checksum(bytes) != summary.header_checksum or not bytes.starts_with(magic) { fail Corrupt {} }
 
-  attempt = Attempt.of(bytes.load_le32(attempt_at)) else fail Corrupt {}
-  slot_width = SlotWidth.of(bytes.load_le16(slot_width_at)) else fail Corrupt {}
-  pilots = bytes[pilots_at..].load_le16s(pilot => pilot)
   Header {
-    attempt,
-    slot_width,
+    attempt: Attempt.of(bytes.load_le32(attempt_at)) else fail Corrupt {},
     body_checksum: bytes.load_le32(body_checksum_at),
-    function: PerfectHash { slot_count: summary.key_count, pilots },
+    bucket_count,
+    offsets: decode_offsets(bytes[offsets_at..], summary.file_size),
   }
 }
 
-// The only slot that can hold this key.
-pub fn Header.slot_of(self, key: [u8], hasher: Hasher) -> Size {
-  claim result < @function.slot_count
+// The only bucket that can hold a key with this hash.
+pub fn Header.bucket_for(self, hash: u64) -> Size { perfect_hash.bucket_of(hash, @bucket_count) }
 
-  @function.slot(hasher.slot_hash(@attempt, key))
+pub fn Header.extent(self, number: Size) -> Extent {
+  Extent { at: @offsets[number], size: @offsets[number + 1] - @offsets[number] }
 }
 
-// Returns a key's value. `fetch(at, size)` reads part of the file, or none if the file ends first.
-pub fn Header.look_up<E>(
-  self,
-  key: [u8],
-  hasher: Hasher,
-  fetch: fn(Int, Int) -> List<u8>? fails E | Corrupt,
-) -> List<u8>? fails E | Corrupt {
-  // A value only ever comes from a record that has exactly this key.
-  claim if succeeds and result is some(value) {
-    any decode_record(_) returned stored { stored.key == key and stored.value == value }
-  }
+// A whole shard that has been read and checked.
+pub data Contents { attempt: Attempt, buckets: List<[u8]> }
 
-  slot = @slot_of(key, hasher)
-  bytes = fetch(@slot_offset(slot), @slot_width) else fail Corrupt {}
-  match decode_slot(bytes, slot) {
-    :record(record) => record.value_for(key)
-    :pointer(pointer) => {
-      encoded = fetch(pointer.at, pointer.size) else fail Corrupt {}
-      pointer.follow(encoded).value_for(key)
-    }
-  }
-}
-
-// The function sends a key that was never stored to some other key's slot, so every lookup ends by
-// comparing the whole key.
-fn Record.value_for(self, key: [u8]) -> List<u8>? {
-  claim (result is none) == (@key != key)
-  claim if result is some(value) { value == @value }
-
-  if @key == key { copy @value } else { none }
-}
-
-// Checks a whole file, and returns its records in the order of their slots.
-pub fn decode_records(file: [u8], summary: Summary) -> List<Record> {
-  claim if succeeds { result.size == summary.key_count }
+pub fn Contents.decode(file: [u8], summary: Summary) -> Contents {
+  from file
 
   header = Header.decode(file, summary)
   if file.size != summary.file_size { fail Corrupt {} }
-  if checksum(file[header.slot_offset(0)..]) != header.body_checksum { fail Corrupt {} }
+  if checksum(file[header_size(header.bucket_count)..]) != header.body_checksum { fail Corrupt {} }
 
-  var records = List<Record>()
-  for slot in 0..summary.key_count {
-    bytes = part_of(file, header.slot_offset(slot), header.slot_width)
-    records.push(match decode_slot(bytes, slot) {
-      :record(record) => record
-      :pointer(pointer) => pointer.follow(part_of(file, pointer.at, pointer.size))
-    })
+  buckets = List.filled_by(header.bucket_count, number => header.extent(number).within(file))
+  Contents { attempt: header.attempt, buckets }
+}
+
+pub fn Contents.bucket_for(self, hash: u64) -> Size { perfect_hash.bucket_of(hash, @buckets.size) }
+
+// Returns a key's value, or none if it's absent.
+pub inline fn Contents.look_up(self, key: [u8], hasher: Hasher) -> [u8]? {
+  from self
+
+  hash = hasher.slot_hash(@attempt, key)
+  bucket.look_up(@buckets[@bucket_for(hash)], key, hash)
+}
+
+// Returns the records in the order of their slots.
+pub fn Contents.records(self) -> List<Record> {
+  @buckets.flat_map(bytes => bucket.records_in(bytes))
+}
+
+// Checks what the file's checksum takes on trust: that each bucket's own checksum is right, and
+// that a lookup of each key would go to that key's own slot.
+pub fn Contents.check_buckets(self, hasher: Hasher) {
+  for number, bytes in @buckets {
+    bucket.check(bytes, number)
+    for slot, record in bucket.records_in(bytes) {
+      hash = hasher.slot_hash(@attempt, record.key)
+      if @bucket_for(hash) != number or bucket.slot_for(bytes, hash) != slot { fail Corrupt {} }
+    }
   }
-
-  records
 }
-
-fn part_of(file: [u8], at: Size, size: Size) -> [u8] {
-  file.slice(at, at + size) else fail Corrupt {}
-}
-
-fn Header.slot_offset(self, slot: Size) -> Size {
-  header_size(@function.slot_count) + slot * @slot_width
-}
-
-type SlotContents = record(Record) | pointer(Pointer)
-data Pointer { at: Size, size: Size, checksum: u32 }
-
-fn decode_slot(bytes: [u8], slot: Size) -> SlotContents {
-  require bytes.size >= min_slot_width
-
-  if bytes.load_le32(0) != slot_checksum(bytes, slot) { fail Corrupt {} }
-  contents = bytes[slot_contents_at..]
-  if bytes[slot_kind_at] == holds_record { return :record(decode_record(contents)) }
-  if bytes[slot_kind_at] != holds_pointer { fail Corrupt {} }
-
-  at = Size.of(contents.load_le64(0)) else fail Corrupt {}
-  size = Size.of(contents.load_le64(8)) else fail Corrupt {}
-  :pointer(Pointer { at, size, checksum: contents.load_le32(16) })
-}
-
-fn Pointer.follow(self, encoded: [u8]) -> Record {
-  from encoded
-
-  if checksum(encoded) != @checksum { fail Corrupt {} }
-  decode_record(encoded)
-}
-
-fn decode_record(encoded: [u8]) -> Record {
-  var fields = cursor.new(encoded)
-  key = fields.length_prefixed() catch _ { fail Corrupt {} }
-  value = fields.length_prefixed() catch _ { fail Corrupt {} }
-  Record { key, value }
-}
-
-fn checksum(bytes: [u8]) -> u32 { crc.crc32c(0, bytes) }
-
-// Starting from the slot's number catches a good slot that's in the wrong place.
-fn slot_checksum(bytes: [u8], slot: Size) -> u32 { crc.crc32c(u32(slot), bytes[slot_kind_at..]) }

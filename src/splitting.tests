@@ -1,4 +1,4 @@
-import ./shard { Record }
+import ./bucket { Record }
 
 const hasher = Hasher.new(1)
 const keys: List<Text> = List.filled_by(256, n => n.zero_pad(3))
@@ -56,7 +56,7 @@ test "a shard whose function isn't found is split, and keeps every key" {
   var next = 0
   for made in shards {
     expect made.first_route == next
-    records = shard.decode_records(made.sealed.file, made.sealed.summary)
+    records = shard.Contents.decode(made.sealed.file, made.sealed.summary).records()
     expect records.sorted_by(record => record.key)
       == entries[next..][..records.size].map(entry => entry.record)
     next += records.size
