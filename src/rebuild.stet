@@ -82,8 +82,9 @@ fn run_job(folder: Path, published: Manifest, changes: Batch, search: Search, jo
   var file = List<u8>(), stored = List<Entry>()
   if job.listing is some(listing) {
     file = layout.read_shard(folder, listing)
-    stored = layout.records_in(file, listing)
-      .map(record => Entry { route: hasher.route(record.key), record })
+    records = layout.records_in(file, listing)
+    routes = hasher.routes(records.size, i => records[i].key)
+    stored = List.filled_by(records.size, i => Entry { route: routes[i], record: records[i] })
   }
 
   merged = changes.merge(job.span, stored)
