@@ -65,7 +65,7 @@ pub inline fn write(
   true
 }
 
-fn varint_size(n: Size) -> Int {
+pub fn varint_size(n: Size) -> Int {
   if n < 128 { 1 } else { u64(n).bit_width().ceil_div(7) }
 }
 

@@ -1,17 +1,19 @@
 // The `sealed` command: its options, what it prints and its exit codes.
 import cli
 import io
-import streams
 import system
 import ./batch
 import ./builder { Applied }
 import ./hashing { Attempt }
 import ./layout
+import ./lookup
 import ./manifest { Settings, ShardBytes }
 import ./perfect_hash { SlotCount, Tries }
+import ./probe { Probe }
 import ./reader { Reader }
 import ./rebuild { Draft }
 import ./shard { Effort }
+import ./sizes { Sizes }
 import ./splitting { Search }
 
 // Builds and reads immutable lookup tables. Each table is a folder.
@@ -81,36 +83,11 @@ fn describe(applied: Applied) -> Text {
 }
 
 fn get(folder: Path, key: Str) -> Exit {
-  var edition = Reader.open(folder)
-  value = edition.get(system.raw_name_bytes(key)) else return :absent
+  var probe = Probe.new()
+  edition = Reader.open(folder)
+  value = probe.get(edition, system.raw_name_bytes(key)) else return :absent
   io.with_stdout(add => add(concat([value, "\n"])))
   :done
-}
-
-// Output is flushed before each read, so another program can ask for one key at a time.
-fn lookup(folder: Path) {
-  var edition = Reader.open(folder), keys = streams.LineReader.new(system.no_limit)
-  var answer = List<u8>()
-  io.with_stdout(
-    add => while next_line(edit keys) {
-      line = keys.line_with_ending()
-      answer.clear()
-      if edition.get(batch.without_ending(line.strip_suffix("\n") else line)) is some(value) {
-        answer.extend("found\t")
-        answer.extend(value)
-      } else {
-        answer.extend("absent")
-      }
-
-      answer.push('\n')
-      add(answer)
-    }
-  )
-}
-
-// `io.each_stdin_line` would drop a byte-order mark, and so answer for a different key.
-fn next_line(edit lines: streams.LineReader) -> Bool {
-  lines.next(() => io.read_stdin_chunk()) catch streams.LineTooLong(_) { panic("there's no limit") }
 }
 
 fn dump(folder: Path) {
@@ -155,12 +132,12 @@ fn clean(folder: Path) {
   }
 }
 
-fn run(command: Command) -> Exit {
+fn run(command: Command, sizes: Sizes) -> Exit {
   match command {
     :init(folder, options) => init(folder.path(), options)
     :apply(folder, file, options) => apply(folder.path(), file?.path(), options)
     :get(folder, key) => return get(folder.path(), key)
-    :lookup(folder) => lookup(folder.path())
+    :lookup(folder) => lookup.answer_all(Reader.open(folder.path()), sizes)
     :dump(folder) => dump(folder.path())
     :stat(folder, options) => stat(folder.path(), options)
     :verify(folder) => return verify(folder.path())
@@ -174,9 +151,11 @@ fn report(exit: Exit, message: Str) -> u8 {
   io.report(exit.code, "sealed: {system.unquoted_line(message)}")
 }
 
-fn main() -> u8 {
+fn main() -> u8 { main_with(Sizes {}) }
+
+fn main_with(sizes: Sizes) -> u8 {
   command = cli.read<Command>("sealed") catch e { return cli.report(e) }
-  exit = run(command) catch failure {
+  exit = run(command, sizes) catch failure {
     return match failure {
       builder.FolderInUse(_) => report(:bad_request, "a new table needs an empty folder")
       layout.NotATable(_) => report(:bad_request, "there's no table in that folder")

@@ -9,11 +9,27 @@ import server/scenarios {
 fn on_new_machine(scene: fn()) { scenarios.run(main, autostart: false, scene) }
 
 // Runs a scene that starts with an empty table, whose shards hold up to four keys.
-fn with_table(scene: fn()) {
-  on_new_machine(() => {
-    expect run_command("init t --seed 1 --shard-keys 4") == CommandResult {}
-    scene()
-  })
+fn with_table(scene: fn()) { with_table_in(false, "--shard-keys 4", scene) }
+
+// With these, a few keys take the paths that a few million would.
+const tiny_sizes = Sizes {
+  keys_piece: 24,
+  min_round: 1,
+  min_round_memory: 600,
+  max_round_memory: 600,
+}
+
+fn main_in_tiny_pieces() -> u8 { main_with(tiny_sizes) }
+
+fn with_table_in(is_in_tiny_pieces: Bool, options: Str, scene: fn()) {
+  scenarios.run(
+    () => if is_in_tiny_pieces { main_in_tiny_pieces() } else { main() },
+    autostart: false,
+    () => {
+      expect run_command("init t --seed 1 {options}") == CommandResult {}
+      scene()
+    },
+  )
 }
 
 fn printed(stdout: Str) -> CommandResult { CommandResult { stdout } }
@@ -181,10 +197,57 @@ test "get prints a value, and exits with 1 for a key that's absent" with scenari
 }
 
 test "lookup answers each line, and takes its bytes as they are" with scenarios {
-  with_table(() => {
+  with_table_in(each(false, true), "--shard-keys 4", () => {
     _ = apply_lines(["put\ta\t1\n", "put\t\tblank\n"])
     expect run_command("lookup t", input: "\u{feff}a\na\r\n\na \na")
       == printed("absent\nfound\t1\nfound\tblank\nabsent\nfound\t1\n")
+  })
+}
+
+test "a round has room for long keys, and for a long value that's asked for again and again"
+    with scenarios {
+  with_table_in(true, "--shard-keys 4", () => {
+    (key, value) = ("k".repeat(each(7, 8, 16, 17, 128, 200)), "x".repeat(500))
+    _ = apply_lines(puts(0, 40) + ["put\t{key}\t{value}\n"])
+    expect run_command("lookup t", input: "{key}\nk1\n{key}s\n".repeat(20))
+      == printed("found\t{value}\nfound\tv\nabsent\n".repeat(20))
+  })
+}
+
+test "a round stops at damage just where single lookups do" (which: u8, position: u16)
+    with scenarios {
+  with_table_in(true, "--shard-keys 30", () => {
+    _ = apply_lines(puts(0, 50))
+    name = listed_shards()[Int(which) % 2].name
+    var contents = read_file_bytes("t/{name}") else panic("it's listed")
+    contents[Int(position) % contents.size] ^= 1
+    write_file("t/{name}", contents)
+
+    var expected = CommandResult {}
+    for n in 0..50 {
+      single = run_command("get t k{n}")
+      if single != printed("v\n") {
+        expected = CommandResult { ..single, stdout: expected.stdout }
+        break
+      }
+
+      expected.stdout.add("found\tv\n")
+    }
+
+    expect expected.exit_code == 4 or expected.stdout.count("\n") == 50
+    expect run_command("lookup t", input: List.filled_by(50, n => "k{n}\n").join("")) == expected
+  })
+}
+
+test "lookup answers a flood of keys without waiting for more, even if it ends in half a line"
+    with scenarios {
+  with_table_in(each(false, true), "", () => {
+    _ = apply_lines(puts(0, 2))
+    reader = start_command("lookup t")
+    reader.type_text("k0\n".repeat(2000) + "k")
+    expect becomes_true(1s, () => reader.stdout() == "found\tv\n".repeat(2000))
+    reader.type_text("1\n")
+    expect becomes_true(1s, () => reader.stdout() == "found\tv\n".repeat(2001))
   })
 }
 
@@ -195,9 +258,12 @@ type ValueSize = u8
 type Step = put(KeyNumber, ValueSize) | fill(KeyNumber) | del(KeyNumber)
 type Batches = List<List<Step>> where it.size <= 5
 
-test "after any batches, a table answers as a Map does" (batches: Batches, is_feeble: Bool)
-    with scenarios {
-  with_table(() => {
+test "after any batches, a table answers as a Map does" (
+  batches: Batches,
+  is_feeble: Bool,
+  is_in_tiny_pieces: Bool,
+) with scenarios {
+  with_table_in(is_in_tiny_pieces, "--shard-keys 4", () => {
     var model = Map<Int, Text>()
     for steps in batches {
       var lines = List<Text>()
@@ -408,10 +474,12 @@ test "of two inits at once, one makes the table" with scenarios {
 const golden_table = embed "../test/golden/"
 
 test "a table that an earlier release wrote can still be read and changed" with scenarios {
-  on_new_machine(() => {
+  scenarios.run(main_in_tiny_pieces, autostart: false, () => {
     for (name, contents) in golden_table { write_file("t/{name}", contents) }
     expect run_command("verify t") == printed("edition 1 is sound\n")
     expect run_command("get t k15") == printed("x".repeat(300) + "\n")
+    expect run_command("lookup t", input: "k0\nk16\nk15\n")
+      == printed("found\tv\nabsent\nfound\t{"x".repeat(300)}\n")
 
     expect apply_lines(puts(15, 16))[1] == "keys: 0 added, 1 replaced, 0 deleted"
     expect_contents(puts(0, 16))

@@ -3,35 +3,22 @@ import io
 import ./bucket { Corrupt, Record }
 import ./first_shard
 import ./hashing { Hasher }
-import ./headers { Header }
 import ./layout
-import ./manifest { Edition, Listing, Manifest }
+import ./manifest { Edition, Manifest }
 import ./shard { Contents }
 
-// A shard's file is opened when a key first needs it. Its header is kept even if the file has to be
-// closed. `headers` and `files` have an item for each shard.
 pub type Reader {
-  folder: Path,
+  pub readonly folder: Path,
   locked_manifest: io.File,  // While this is open, no sweep removes the edition's files.
   pub readonly manifest: Manifest,
-  hasher: Hasher,
-  headers: List<Header?>,
-  files: List<io.File?>,
-  open_order: Deque<Size> = Deque(),
+  pub readonly hasher: Hasher,
 }
 
 // Opens the edition that's published now.
 pub fn Reader.open(folder: Path) -> Reader {
   (edition, locked_manifest) = lock_published(folder)
   manifest = layout.read_manifest(locked_manifest, edition)
-  Reader {
-    folder,
-    locked_manifest,
-    hasher: manifest.hasher(),
-    headers: List.filled_by(manifest.shards.size, _ => none),
-    files: List.filled_by(manifest.shards.size, _ => none),
-    manifest,
-  }
+  Reader { folder, locked_manifest, hasher: manifest.hasher(), manifest }
 }
 
 // A builder may replace an edition and sweep it away at any time before its manifest is locked. So
@@ -52,44 +39,6 @@ fn lock_manifest(folder: Path, edition: Edition) -> io.File {
   file = layout.open(folder, layout.manifest_name(edition))
   file.lock(wait: 0s, shared: true)
   file
-}
-
-// Returns a key's value, or none if it's absent.
-pub fn Reader.get(edit self, key: [u8]) -> List<u8>? {
-  at = try @manifest.shard_for(@hasher.route(key))
-  if @files[at] is none { @open_shard(at) }
-
-  file = @files[at] else panic("the shard was just opened")
-  header = @headers[at] else panic("an open shard has its header")
-  header.look_up(key, @hasher, (offset, size) => file.read_exact(offset, size)) catch Corrupt(_) {
-    fail layout.damaged_shard(@manifest.shards[at])
-  }
-}
-
-fn Reader.open_shard(edit self, at: Size) {
-  listing = @manifest.shards[at]
-  file = @open_making_room(layout.shard_name(listing))
-  if @headers[at] is none { @headers[at] = read_header(file, listing) }
-  @files[at] = file
-  @open_order.push_back(at)
-}
-
-// A table can have more shards than a process may have open files.
-fn Reader.open_making_room(edit self, name: Str) -> io.File {
-  loop {
-    return layout.open(@folder, name) catch io.Error(e) {
-      if e.reason is not :too_many { fail e }
-      oldest = @open_order.pop_front() else fail e
-      @files[oldest] = none
-      continue
-    }
-  }
-}
-
-fn read_header(file: io.File, listing: Listing) -> Header {
-  Header.read(listing.summary, (offset, size) => file.read_exact(offset, size)) catch Corrupt(_) {
-    fail layout.damaged_shard(listing)
-  }
 }
 
 // Passes on the records of each shard in turn.

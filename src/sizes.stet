@@ -1,0 +1,13 @@
+// How work is cut up. These change only speed and memory, and tests make them tiny.
+
+pub data Sizes {
+  // The bytes of keys that one core sorts at a time.
+  keys_piece: Size = 1 << 20,
+
+  // Fewer bytes of keys than this are answered one at a time.
+  min_round: Size = 1 << 16,
+
+  // The range of the memory that a round of lookups may use.
+  min_round_memory: Size = 1 << 24,
+  max_round_memory: Size = 1 << 30,
+}
