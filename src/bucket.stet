@@ -22,6 +22,15 @@ pub data Record { key: [u8], value: [u8] }
 // The bytes aren't those that the builder wrote.
 pub data Corrupt {}
 
+// A part of a file.
+pub data Extent { at: Size, size: Size }
+
+pub fn Extent.within(self, file: [u8]) -> [u8] {
+  from file
+
+  file.slice(@at, @at + @size) else fail Corrupt {}
+}
+
 pub fn Record.size(self) -> Int { @key.size + @value.size }
 
 // Appends a bucket whose keys have these hashes, or returns false if no function is found for them.
@@ -108,19 +117,62 @@ inline fn function_of(bytes: [u8]) -> PerfectHash {
 }
 
 inline fn record_in(bytes: [u8], slot: Slot) -> Record {
-  encoded = slot_in(bytes, slot) else fail Corrupt {}
+  (start, end) = bounds_of(bytes, slot) else fail Corrupt {}
+  decode_record(bytes.slice(start, end) else fail Corrupt {})
+}
+
+inline fn decode_record(encoded: [u8]) -> Record {
   var at = 0
   key_size = leb128.read(encoded, edit at) else fail Corrupt {}
   if key_size > u64(encoded.size - at) { fail Corrupt {} }
   Record { key: encoded[at..][..Int(key_size)], value: encoded[at + Int(key_size)..] }
 }
 
-inline fn slot_in(bytes: [u8], slot: Slot) -> [u8]? {
+inline fn bounds_of(bytes: [u8], slot: Slot) -> (Int, Int)? {
   if bytes.size <= max_short_size {
     both = try bytes.le32(offsets_at + 2 * slot)
-    return bytes.slice(both & 0xffff, both >> 16)
+    return (Int(both & 0xffff), Int(both >> 16))
   }
 
   at = offsets_at + 8 * slot
-  bytes.slice(try bytes.le_i64(at), try bytes.le_i64(at + 8))
+  (try bytes.le_i64(at), try bytes.le_i64(at + 8))
+}
+
+// The rest of this file is `look_up` in two stages, for a caller that takes many keys through each.
+// Neither has a branch that depends on whether a key is there, so their waits for memory overlap.
+
+// Returns the only record of a file's bucket that can have this hash, or any if none can.
+pub inline fn candidate_in(file: [u8], bucket: Extent, hash: u64) -> Extent {
+  if bucket.size == 0 { return bucket }
+  bytes = bucket.within(file)
+  slot = function_of(bytes).slot_or_first(hash)
+  (start, end) = bounds_of(bytes, slot) else fail Corrupt {}
+  if not (0 <= start < end <= bytes.size) { fail Corrupt {} }
+  Extent { at: bucket.at + start, size: end - start }
+}
+
+// Where a value is in a file. If the key is absent, the size is 0.
+pub data Found { is_present: Bool, value: Extent }
+
+// Returns the value in a candidate, if its key is exactly this one.
+pub inline fn match_in(file: [u8], candidate: Extent, key: [u8]) -> Found {
+  at = candidate.at
+  if 8 <= key.size <= 16 and at + 17 <= file.size {
+    difference = (u64(file[at]) ^ u64(key.size))
+      | (file.load_le64(at + 1) ^ key.load_le64(0))
+      | (file.load_le64(at + key.size - 7) ^ key.load_le64(key.size - 8))
+    is_present = (difference == 0) & (candidate.size > key.size)
+    size = (candidate.size - 1 - key.size) * Int(is_present)
+    return Found { is_present, value: Extent { at: at + 1 + key.size, size } }
+  }
+
+  if candidate.size > 0 {
+    stored = decode_record(candidate.within(file))
+    if stored.key == key {
+      size = stored.value.size
+      return Found { is_present: true, value: Extent { at: at + candidate.size - size, size } }
+    }
+  }
+
+  Found { is_present: false, value: Extent { at, size: 0 } }
 }

@@ -11,7 +11,17 @@ fn bucket_of(records: [Record]) -> List<u8> {
 
 fn get(bytes: [u8], key: [u8]) -> List<u8>? {
   check(bytes, 7)
-  look_up(bytes, key, hash_of(key)).map(value => copy value)
+  value = look_up(bytes, key, hash_of(key))
+
+  // The two stages have to agree with it, whether or not the file goes on after the bucket.
+  for file in [concat(["before", bytes]), concat(["before", bytes, key, key, key])] {
+    candidate = candidate_in(file, Extent { at: 6, size: bytes.size }, hash_of(key))
+    found = match_in(file, candidate, key)
+    expect found.is_present == (value is not none)
+    expect file.slice(found.value.at, found.value.at + found.value.size) == (value else "".bytes)
+  }
+
+  value.map(present => copy present)
 }
 
 type FewPairs = Map<List<u8>, List<u8>> where it.size <= 20
@@ -31,6 +41,18 @@ test "a record comes back at each size where its form changes" {
   expect get(bucket_of([Record { key, value }]), key) == value
 }
 
+test "a key that differs in any one byte, or only in its size, is absent" {
+  key = List<u8>.filled(each(7..19), 'k')
+  bytes = bucket_of([Record { key, value: "kkkkkkkkkkkk".bytes }])
+  expect get(bytes, key) is not none
+  expect get(bytes, key[1..]) is none and get(bytes, concat([key, "k"])) is none
+  for at in 0..key.size {
+    var other = copy key
+    other[at] = 'x'
+    expect get(bytes, other) is none
+  }
+}
+
 test "a bucket that's changed, cut short or out of place is refused" {
   good = bucket_of([Record { key: "a".bytes, value: "1".bytes }])
   expect check(good, 8) fails Corrupt {}
@@ -47,5 +69,13 @@ test "no bytes make a reader panic, even if they get past the checksum" (
   hash: u64,
 ) {
   _ = look_up(bytes, "a", hash) catch Corrupt(_) { none }
+  _ = match_in(
+    bytes,
+    candidate_in(bytes, Extent { at: 0, size: bytes.size }, hash),
+    "12345678",
+  ) catch Corrupt(_) {
+    return
+  }
+
   _ = records_in(bytes) catch Corrupt(_) { [] }
 }

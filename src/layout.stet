@@ -59,8 +59,14 @@ pub fn read_manifest(file: io.File, edition: Edition) -> Manifest {
   found
 }
 
-pub fn read_shard(folder: Path, listing: Listing) -> List<u8> {
-  open(folder, shard_name(listing)).read_all()
+// Reads a shard into `buffer`, which is quicker to use again than to make, and returns its size.
+pub fn read_shard(folder: Path, listing: Listing, edit buffer: List<u8>) -> Size {
+  file = open(folder, shard_name(listing))
+  size = listing.summary.file_size
+  if file.size() != size { fail damaged_shard(listing) }
+  if buffer.size < size { buffer = List.filled(size + size / 8, 0) }
+  if file.read_at(0, edit buffer[..size]) != size { fail damaged_shard(listing) }
+  size
 }
 
 // Checks the whole of a shard's file, and returns its records in the order of their slots.

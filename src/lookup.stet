@@ -73,6 +73,7 @@ fn answer_round(
   take probe: Probe,
   sizes: Sizes,
 ) -> (Input, Probe) {
+  cores.use_huge_pages()
   shards = edition.manifest.shards
   router = Router.of(edition.manifest)
 

@@ -40,6 +40,14 @@ pub fn PerfectHash.slot(self, hash: u64) -> Slot? {
   (@taken & ((u64(1) << place) - 1)).count_ones()
 }
 
+// Like `slot`, but with no branch, and gives 0 in place of none.
+pub inline fn PerfectHash.slot_or_first(self, hash: u64) -> Slot {
+  tested claim result == (@slot(hash) else 0)
+
+  place = place_of(hash, @pilot)
+  (@taken & (((@taken >> place & 1) << place) -% (@taken >> place & 1))).count_ones()
+}
+
 // Looks for a function that gives each hash its own slot. Returns none if it runs out of tries, as
 // it always does if two hashes are equal, or if there are too many.
 pub fn find(hashes: [u64], tries: Tries) -> Placement? {

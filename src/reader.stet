@@ -43,26 +43,28 @@ fn lock_manifest(folder: Path, edition: Edition) -> io.File {
 
 // Passes on the records of each shard in turn.
 pub fn Reader.each_shard<E>(self, visit: fn([Record]) fails E) {
+  var buffer = List<u8>()
   for listing in @manifest.shards {
-    file = layout.read_shard(@folder, listing)
-    visit(layout.records_in(file, listing))
+    size = layout.read_shard(@folder, listing, edit buffer)
+    visit(layout.records_in(buffer[..size], listing))
   }
 }
 
 // Reads every shard, and returns what's wrong with each one that isn't sound.
 pub fn Reader.find_damage(self) -> List<layout.Damaged> {
-  var found = List<layout.Damaged>()
+  var found = List<layout.Damaged>(), buffer = List<u8>()
   for at in 0..@manifest.shards.size {
-    @check_shard(at) catch layout.Damaged(damage) { found.push(damage) }
+    @check_shard(at, edit buffer) catch layout.Damaged(damage) { found.push(damage) }
   }
 
   found
 }
 
 // Beyond the checksums, a lookup of each key has to lead to this shard, and to the key's own slot.
-fn Reader.check_shard(self, at: Size) {
+fn Reader.check_shard(self, at: Size, edit buffer: List<u8>) {
   listing = @manifest.shards[at]
-  file = layout.read_shard(@folder, listing)
+  size = layout.read_shard(@folder, listing, edit buffer)
+  file = buffer[..size]
   records = layout.records_in(file, listing)
   {
     if records.any(record => @manifest.shard_for(@hasher.route(record.key)) != at) {

@@ -81,8 +81,8 @@ fn run_job(folder: Path, published: Manifest, changes: Batch, search: Search, jo
   hasher = published.hasher()
   var file = List<u8>(), stored = List<Entry>()
   if job.listing is some(listing) {
-    file = layout.read_shard(folder, listing)
-    records = layout.records_in(file, listing)
+    size = layout.read_shard(folder, listing, edit file)
+    records = layout.records_in(file[..size], listing)
     routes = hasher.routes(records.size, i => records[i].key)
     stored = List.filled_by(records.size, i => Entry { route: routes[i], record: records[i] })
   }

@@ -5,7 +5,7 @@ import cores
 import leb128
 import masks
 import ./batch
-import ./bucket
+import ./bucket { Extent, Found }
 import ./hashing { Hasher, Route }
 import ./layout
 import ./manifest { Manifest }
@@ -14,7 +14,7 @@ import ./reader { Reader }
 import ./shard { Contents }
 
 // One small read takes about as long as this many bytes of a long one.
-const bytes_per_read = 6000
+const bytes_per_read = 6000.0
 
 // Appends the line that answers a key.
 pub inline fn write_line(edit out: List<u8>, value: [u8]?) {
@@ -125,144 +125,239 @@ inline fn put_key(edit out: [u8], key: [u8]) -> Size {
 
 fn Questions.for_shard(self, at: Size) -> [u8] { @keys[@starts[at]..@starts[at + 1]] }
 
-inline fn read_size(bytes: [u8], edit at: Int) -> Size {
-  first = bytes[at]
-  if first >= 128 {
-    return Int(leb128.read(bytes, edit at) else panic("a size was written here"))
-  }
-
-  at += 1
-  first
-}
-
-inline fn read_key(bytes: [u8], edit at: Int) -> [u8] {
+// Reads a varint, and returns that many bytes.
+inline fn read_field(bytes: [u8], edit at: Int) -> [u8] {
   from bytes
 
-  size = read_size(bytes, edit at)
+  var size = Int(bytes[at])
+  if size < 128 {
+    at += 1
+  } else {
+    size = Int(leb128.read(bytes, edit at) else panic("it's a varint"))
+  }
+
   at += size
   bytes[at - size..at]
 }
 
 // One shard's answers, in the order of its questions. Those for piece p start at `starts[p]`. Each
-// is a varint: `absent`, `deferred` and then the key, or `found` plus a size and then the value.
+// begins with a byte: `absent`, or `found` plus the size of a short value, which follows. After
+// `long` or `deferred` there's a varint, and a value or a key of that size.
 pub type Answers { bytes: List<u8>, starts: List<Size> }
 
 const absent = 0
-const deferred = 1
-const found = 2
+const found = 1
+const long = 254
+const deferred = 255
+
+// A value of up to this size is copied with whatever follows it, which is then cut off. That's far
+// quicker than a branch on its size, which can't be predicted.
+const short_size = 96
+
+const shards_per_job = 16
+
+// What a job uses for one shard after another.
+type Scratch { file: List<u8> = [], answers: List<u8> = [], asked: List<Asked> = [] }
+
+// A key on its way through a shard. `extent` is its bucket, and then its candidate.
+data Asked { key: Extent, hash: u64, extent: Extent }
 
 // Asks each shard its questions. An answer is deferred if there's no room for it, since one long
 // value may be asked for any number of times. So is one that fails, to fail again in its turn.
 pub fn answer(edition: Reader, pieces: [Questions], memory_limit: Size) -> List<Answers> {
-  var counts = List<Size>.filled(edition.manifest.shards.size, 0)
+  var sizes = List<Size>.filled(edition.manifest.shards.size, 0)
   for piece in pieces {
-    for at in 0..counts.size { counts[at] += piece.for_shard(at).size }
+    for at in 0..sizes.size { sizes[at] += piece.for_shard(at).size }
   }
 
-  total = counts.sum()
+  total = sizes.sum()
   key_count = pieces.sum(piece => piece.shards.size)
-  cores.map(List.filled_by(counts.size, at => at), at => {
-    share = F64(counts[at]) / F64(total)
-    expected_keys = (share * F64(key_count)).to_int_clamped(0, key_count)
-    room = (share * F64(memory_limit)).to_int_clamped(0, memory_limit)
-    answer_in_shard(edition, at, pieces, expected_keys, room)
+  positions = List.filled_by(sizes.size, at => at)
+  jobs = positions.chunks((sizes.size / 32).clamp(1, shards_per_job)).list()
+  results = cores.map(jobs, job => {
+    var scratch = Scratch {}
+    job.map(at => {
+      share = F64(sizes[at]) / F64(total)
+      room = (share * F64(memory_limit)).to_int_clamped(0, memory_limit)
+      file_size = edition.manifest.shards[at].summary.file_size
+      if share * F64(key_count) * bytes_per_read >= F64(file_size) {
+        // If this fails, the shard is in the first format, or is damaged and may still answer some.
+        {
+          return answer_from_whole(edition, at, pieces, room, edit scratch)
+        } catch _ {}
+      }
+
+      answer_by_probing(edition, at, pieces, room)
+    })
   })
+
+  var answers = List<Answers>()
+  for result in take results { answers.append(result) }
+  answers
 }
 
-fn answer_in_shard(
-  edition: Reader,
-  at: Size,
-  pieces: [Questions],
-  key_count: Size,
-  room: Size,
-) -> Answers {
-  listing = edition.manifest.shards[at]
-  if key_count * bytes_per_read >= listing.summary.file_size {
-    {
-      file = layout.read_shard(edition.folder, listing)
-      return answer_from(Contents.decode(file, listing.summary), edition.hasher, at, pieces, room)
-    } catch _ {}  // The shard is in the first format, or it's damaged and may still answer some.
-  }
-
-  var probe = Probe.new(), answers = Answers { bytes: [], starts: [] }
+fn answer_by_probing(edition: Reader, at: Size, pieces: [Questions], room: Size) -> Answers {
+  var probe = Probe.new(), bytes = List<u8>(), starts = List<Size>()
   for piece in pieces {
-    answers.starts.push(answers.bytes.size)
+    starts.push(bytes.size)
     var keys = piece.for_shard(at), next = 0
     while next < keys.size {
-      key = read_key(keys, edit next)
+      key = read_field(keys, edit next)
       value = probe.get(edition, key) catch _ {
-        answers.defer(key)
+        put_field(edit bytes, deferred, key)
         continue
       }
 
-      answers.add(key, value, room)
+      if value is some(present) {
+        put_value(edit bytes, key, present, room)
+      } else {
+        bytes.push(absent)
+      }
     }
   }
 
-  answers
+  Answers { bytes, starts }
 }
 
-simd fn answer_from(
-  contents: Contents,
-  hasher: Hasher,
+fn answer_from_whole(
+  edition: Reader,
   at: Size,
   pieces: [Questions],
   room: Size,
+  edit scratch: Scratch,
 ) -> Answers {
-  var answers = Answers { bytes: [], starts: [] }
-  answers.bytes.reserve_exact(room)
-  for piece in pieces {
-    answers.starts.push(answers.bytes.size)
-    var keys = piece.for_shard(at), next = 0
-    while next < keys.size {
-      key = read_key(keys, edit next)
-      answers.add(key, contents.look_up(key, hasher), room)
+  listing = edition.manifest.shards[at]
+  size = layout.read_shard(edition.folder, listing, edit scratch.file)
+  contents = Contents.decode(scratch.file[..size], listing.summary)
+
+  var starts = List<Size>()
+  starts.reserve_exact(pieces.size)
+  scratch.answers.clear()
+  for p, piece in pieces {
+    if pieces.get(p + 2) is some(later) { later.starts.prefetch(at) }
+    if pieces.get(p + 1) is some(later) {
+      keys = later.for_shard(at)
+      for offset in 0..min(keys.size, 1024) by 64 { keys.prefetch(offset) }
     }
+
+    starts.push(scratch.answers.size)
+    answer_keys(
+      contents,
+      edition.hasher,
+      piece.for_shard(at),
+      room,
+      edit scratch.asked,
+      edit scratch.answers,
+    )
   }
 
-  answers.bytes.shrink_to_fit()
-  answers
+  Answers { bytes: copy scratch.answers, starts }
 }
 
-inline fn Answers.add(edit self, key: [u8], value: [u8]?, room: Size) {
-  bytes = value else return @bytes.push(absent)
-  if @bytes.size + bytes.size > room and bytes.size > key.size { return @defer(key) }
-  leb128.put(edit @bytes, u64(found + bytes.size))
-  @bytes.extend(bytes)
+simd fn answer_keys(
+  contents: Contents,
+  hasher: Hasher,
+  keys: [u8],
+  room: Size,
+  edit asked: List<Asked>,
+  edit out: List<u8>,
+) {
+  file = contents.file
+  asked.clear()
+  var next = 0
+  while next < keys.size {
+    key = read_field(keys, edit next)
+    hash = hasher.slot_hash(contents.attempt, key)
+    extent = contents.buckets[contents.bucket_for(hash)]
+    file.prefetch(extent.at)
+    asked.push(Asked { key: Extent { at: next - key.size, size: key.size }, hash, extent })
+  }
+
+  for edit one in asked {
+    one.extent = bucket.candidate_in(file, one.extent, one.hash)
+    file.prefetch(one.extent.at)
+    file.prefetch(one.extent.at + 64)
+  }
+
+  for one in asked {
+    key = keys[one.key.at..][..one.key.size]
+    Found { is_present, value } = bucket.match_in(file, one.extent, key)
+    end = out.size + 1 + value.size
+    if value.size <= short_size and value.at + short_size <= file.size and end <= room {
+      out.push(u8(Int(is_present) + value.size))
+      out.extend(file[value.at..][..short_size])
+      out.truncate(end)
+    } else if is_present {
+      put_value(edit out, key, value.within(file), room)
+    } else {
+      out.push(absent)
+    }
+  }
 }
 
-fn Answers.defer(edit self, key: [u8]) {
-  @bytes.push(deferred)
-  leb128.put(edit @bytes, u64(key.size))
-  @bytes.extend(key)
+fn put_value(edit out: List<u8>, key: [u8], value: [u8], room: Size) {
+  if out.size + value.size > room and value.size > key.size {
+    put_field(edit out, deferred, key)
+  } else if value.size > short_size {
+    put_field(edit out, long, value)
+  } else {
+    out.push(u8(found + value.size))
+    out.extend(value)
+  }
+}
+
+fn put_field(edit out: List<u8>, kind: u8, field: [u8]) {
+  out.push(kind)
+  leb128.put(edit out, u64(field.size))
+  out.extend(field)
 }
 
 // The lines that answer a piece, but for the deferred keys, each of which has an offset in `text`.
 pub data Reply { text: List<u8>, deferred: List<(Size, List<u8>)> }
 
-pub simd fn reply(questions: Questions, piece: Size, answers: [Answers]) -> Reply {
-  var unread = answers.map(shard => {
-    shard.bytes[shard.starts[piece]..(shard.starts.get(piece + 1) else shard.bytes.size)]
-  })
+// How a line starts, for an absent key and for one that's found.
+const openings = ["absent\0\0".bytes.load_le64(0), "found\t\0\0".bytes.load_le64(0)]
+const opening_size = 6
 
+pub simd fn reply(questions: Questions, piece: Size, answers: [Answers]) -> Reply {
+  var unread = answers.map(shard => shard.bytes[shard.starts[piece]..])
   var text = List<u8>(), left_out = List<(Size, List<u8>)>()
-  text.reserve_exact(unread.sum(bytes => bytes.size) + 7 * questions.shards.size)
-  for bytes in unread { bytes.prefetch(0) }
-  for shard in questions.shards {
+  values_size =
+    answers.sum(shard => (shard.starts.get(piece + 1) else shard.bytes.size) - shard.starts[piece])
+  text.reserve_exact(values_size + opening_size * questions.shards.size + short_size + 8)
+
+  shards = questions.shards[..]
+  for i, shard in shards {
+    if i + 24 < shards.size {
+      soon = unread[shards[i + 24]]
+      soon.prefetch(0)
+      soon.prefetch(64)
+      soon.prefetch(128)
+    }
+
     bytes = unread[shard]
-    var at = 0
-    kind = read_size(bytes, edit at)
-    if kind >= found {
-      write_line(edit text, bytes[at..][..kind - found])
-      at += kind - found
+    kind = Int(bytes[0])
+    var at = 1
+    if kind < long and bytes.size > short_size {
+      size = kind - Int(kind != absent)
+      start = text.size
+      text.put_le64(openings[Int(kind != absent)])
+      text.truncate(start + opening_size)
+      text.extend(bytes[1..][..short_size])
+      text.truncate(start + opening_size + size)
+      text.push('\n')
+      at += size
+    } else if kind == deferred {
+      left_out.push((text.size, copy read_field(bytes, edit at)))
+    } else if kind == long {
+      write_line(edit text, read_field(bytes, edit at))
     } else if kind == absent {
       write_line(edit text, none)
     } else {
-      left_out.push((text.size, copy read_key(bytes, edit at)))
+      at += kind - found
+      write_line(edit text, bytes[1..at])
     }
 
-    bytes.prefetch(at + 64)
-    bytes.prefetch(at + 128)
     unread[shard] = bytes[at..]
   }
 

@@ -7,7 +7,7 @@
 // The manifest has the header's checksum, and so vouches for the whole file.
 import bytes { Bytes }
 import crc
-import ./bucket { Corrupt, Record }
+import ./bucket { Corrupt, Extent, Record }
 import ./hashing { Attempt, Hasher }
 import ./perfect_hash { BucketCount, SlotCount, Tries }
 
@@ -123,15 +123,6 @@ pub fn header_size(bucket_count: BucketCount) -> Size { offsets_at + 8 * (bucket
 
 pub fn checksum(bytes: [u8]) -> u32 { crc.crc32c(0, bytes) }
 
-// A part of a file.
-pub data Extent { at: Size, size: Size }
-
-pub fn Extent.within(self, file: [u8]) -> [u8] {
-  from file
-
-  file.slice(@at, @at + @size) else fail Corrupt {}
-}
-
 // Reads a list of offsets, which have to be in order and to end at `end`.
 pub fn decode_offsets(bytes: [u8], end: Size) -> List<Size> {
   require bytes.size % 8 == 0
@@ -170,7 +161,7 @@ pub fn Header.extent(self, number: Size) -> Extent {
 }
 
 // A whole shard that has been read and checked.
-pub data Contents { attempt: Attempt, buckets: List<[u8]> }
+pub data Contents { file: [u8], attempt: Attempt, buckets: List<Extent> }
 
 pub fn Contents.decode(file: [u8], summary: Summary) -> Contents {
   from file
@@ -179,29 +170,30 @@ pub fn Contents.decode(file: [u8], summary: Summary) -> Contents {
   if file.size != summary.file_size { fail Corrupt {} }
   if checksum(file[header_size(header.bucket_count)..]) != header.body_checksum { fail Corrupt {} }
 
-  buckets = List.filled_by(header.bucket_count, number => header.extent(number).within(file))
-  Contents { attempt: header.attempt, buckets }
+  buckets = List.filled_by(header.bucket_count, number => header.extent(number))
+  Contents { file, attempt: header.attempt, buckets }
 }
 
 pub fn Contents.bucket_for(self, hash: u64) -> Size { perfect_hash.bucket_of(hash, @buckets.size) }
 
 // Returns a key's value, or none if it's absent.
-pub inline fn Contents.look_up(self, key: [u8], hasher: Hasher) -> [u8]? {
+pub fn Contents.look_up(self, key: [u8], hasher: Hasher) -> [u8]? {
   from self
 
   hash = hasher.slot_hash(@attempt, key)
-  bucket.look_up(@buckets[@bucket_for(hash)], key, hash)
+  bucket.look_up(@buckets[@bucket_for(hash)].within(@file), key, hash)
 }
 
 // Returns the records in the order of their slots.
 pub fn Contents.records(self) -> List<Record> {
-  @buckets.flat_map(bytes => bucket.records_in(bytes))
+  @buckets.flat_map(extent => bucket.records_in(extent.within(@file)))
 }
 
 // Checks what the file's checksum takes on trust: that each bucket's own checksum is right, and
 // that a lookup of each key would go to that key's own slot.
 pub fn Contents.check_buckets(self, hasher: Hasher) {
-  for number, bytes in @buckets {
+  for number, extent in @buckets {
+    bytes = extent.within(@file)
     bucket.check(bytes, number)
     for slot, record in bucket.records_in(bytes) {
       hash = hasher.slot_hash(@attempt, record.key)
