@@ -13,7 +13,7 @@ pub table Problem | message: Str {
 pub data BadLine { number: Int, problem: Problem }
 
 // A key's new value, or none if it's deleted.
-data Change { key: [u8], value: [u8]? }
+pub data Change { key: [u8], value: [u8]? }
 
 // A line is kept as its offset, which is much smaller than a Change, since a first batch has a line
 // for every key in the table.
@@ -38,6 +38,13 @@ pub fn Tally.plus(self, other: Tally) -> Tally {
     replaced: @replaced + other.replaced,
     deleted: @deleted + other.deleted,
   }
+}
+
+// Counts a change from one value to another, where none is an absent key.
+pub fn Tally.count(edit self, before: [u8]?, after: [u8]?) {
+  if before is none and after is not none { @added += 1 }
+  if before is not none and after is none { @deleted += 1 }
+  if before is some(old_value) and after is some(value) and old_value != value { @replaced += 1 }
 }
 
 pub fn Batch.parse(text: [u8], route_of: fn([u8]) -> Route) -> Batch {
@@ -106,6 +113,10 @@ pub fn Batch.size(self) -> Size { @lines.size }
 // Returns how many changes have a lower route than this.
 pub fn Batch.count_before(self, route: Route) -> Size {
   @lines.partition_point(line => line.route < route)
+}
+
+pub fn Batch.changes(self, span: Span) -> List<Change> {
+  @lines[span.start..span.end].map(line => change_at(@text, line.at))
 }
 
 // Applies some of the changes to the entries of a shard, which may be in any order. The entries

@@ -107,11 +107,16 @@ fn save_draft(folder: Path, published: Manifest, changes: Batch, search: Search)
 }
 
 fn sync_new_shards(folder: Path, next: Manifest) {
-  var paths = List<Path>()
+  var names = Set<Text>()
   for listing in next.shards {
-    if listing.built_in == next.edition { paths.push("{folder}/{layout.shard_name(listing)}") }
+    if listing.built_in == next.edition { names.add(layout.shard_name(listing)) }
+    if listing.patch is some(its) and its.file.built_in == next.edition {
+      names.add(layout.patch_name(its.file))
+    }
   }
 
+  var paths = List<Path>()
+  for name in names { paths.push("{folder}/{name}") }
   io.sync_all(paths)
 }
 

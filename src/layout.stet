@@ -3,10 +3,13 @@
 //   current           says which edition is published
 //   edition-N         the manifest of edition N
 //   shard-N-ROUTE     a shard that was built for edition N, and may be in later ones too
+//   patch-N-ROUTE     the patches that were made for edition N to a few shards, from ROUTE on
+import file_changes
 import io
 import ./bucket { Record }
 import ./first_shard
-import ./manifest { Current, Edition, Listing, Manifest }
+import ./manifest { Current, Edition, Listing, Manifest, PatchFile }
+import ./patch
 import ./shard { Contents }
 
 pub const current_name = "current"
@@ -26,18 +29,23 @@ pub fn shard_name(listing: Listing) -> Text {
   "shard-{listing.built_in}-{listing.first_route.hex(16)}"
 }
 
+pub fn patch_name(file: PatchFile) -> Text { "patch-{file.built_in}-{file.first_route.hex(16)}" }
+
 // Returns the edition that a manifest's name stands for, or none for any other name.
 pub fn edition_named(name: Str) -> Edition? {
   edition = try Edition.of(try name.trim_prefix("edition-").parse_digits(10))
   if manifest_name(edition) == name { edition } else { none }
 }
 
+// Returns whether a name is like that of a shard's file or a file of patches.
 pub fn is_shard_name(name: Str) -> Bool {
-  ["shard", edition, route] = name.split('-').list() else return false
+  ["shard" | "patch", edition, route] = name.split('-').list() else return false
   edition.parse_digits(10) is not none and route.size == 16 and route.parse_digits(16) is not none
 }
 
 pub fn damaged_shard(listing: Listing) -> Damaged { Damaged { name: shard_name(listing) } }
+
+pub fn damaged_patch(file: PatchFile) -> Damaged { Damaged { name: patch_name(file) } }
 
 pub fn published_edition(folder: Path) -> Edition {
   saved = io.read("{folder}/current") catch io.Error { reason: :missing, .. } { fail NotATable {} }
@@ -59,24 +67,53 @@ pub fn read_manifest(file: io.File, edition: Edition) -> Manifest {
   found
 }
 
-// Reads a shard into `buffer`, which is quicker to use again than to make, and returns its size.
+// Writes a file of a draft, which isn't durable until it's synced. No reader knows its name yet.
+pub fn write(folder: Path, name: Str, bytes: [u8]) {
+  file = file_changes.create("{folder}/{name}", durable: false)
+
+  // On ext4, a file that has been cut to nothing starts on its way to the disk when it's closed. So
+  // the disk works while the next shards are built, and the sync has little left to wait for.
+  file.resize(0)
+  file.write_at(0, bytes)
+  file.close()
+}
+
+// Reads a shard's file and then any patch into `buffer`, which is quicker to use again than to
+// make. Returns their size.
 pub fn read_shard(folder: Path, listing: Listing, edit buffer: List<u8>) -> Size {
   file = open(folder, shard_name(listing))
-  size = listing.summary.file_size
-  if file.size() != size { fail damaged_shard(listing) }
-  if buffer.size < size { buffer = List.filled(size + size / 8, 0) }
-  if file.read_at(0, edit buffer[..size]) != size { fail damaged_shard(listing) }
-  size
+  file_size = listing.summary.file_size
+  if file.size() != file_size { fail damaged_shard(listing) }
+  if buffer.size < file_size { buffer = List.filled(file_size + file_size / 8, 0) }
+  if file.read_at(0, edit buffer[..file_size]) != file_size { fail damaged_shard(listing) }
+
+  its = listing.patch else return file_size
+  bytes = open(folder, patch_name(its.file)).read_exact(its.at, its.summary.size)
+    else fail damaged_patch(its.file)
+  buffer.grow_to(file_size + bytes.size, 0)
+  buffer[file_size..][..bytes.size].copy_from(bytes)
+  file_size + bytes.size
 }
 
-// Checks the whole of a shard's file, and returns its records in the order of their slots.
-pub fn records_in(file: [u8], listing: Listing) -> List<Record> {
-  records = decode_records(file, listing) catch _ { fail damaged_shard(listing) }
+// Checks all that `read_shard` read of a shard in the present format.
+pub fn contents_of(bytes: [u8], listing: Listing) -> Contents {
+  var contents = Contents.decode(bytes, listing.summary) catch _ { fail damaged_shard(listing) }
+  if listing.patch is some(its) {
+    patch.apply(edit contents, its.summary) catch _ { fail damaged_patch(its.file) }
+  }
+
+  contents
+}
+
+// Checks all that `read_shard` read, and returns the records in the order of their slots.
+pub fn records_in(bytes: [u8], listing: Listing) -> List<Record> {
+  records = if listing.summary.is_first_format() {
+    first_shard.decode_records(bytes, listing.summary) catch _ { fail damaged_shard(listing) }
+  } else {
+    contents = contents_of(bytes, listing)
+    contents.records() catch _ { fail damaged_shard(listing) }
+  }
+
   if records.size != listing.summary.key_count { fail damaged_shard(listing) }
   records
-}
-
-fn decode_records(file: [u8], listing: Listing) -> List<Record> {
-  if listing.summary.is_first_format() { return first_shard.decode_records(file, listing.summary) }
-  Contents.decode(file, listing.summary).records()
 }

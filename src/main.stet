@@ -107,8 +107,8 @@ fn stat(folder: Path, options: StatOptions) {
     add("edition {edition.edition}\nkeys {edition.key_count()}\nshards {edition.shards.size}\n")
     if options.shards {
       for listing in edition.shards {
-        summary = listing.summary
-        add("{layout.shard_name(listing)} keys {summary.key_count} bytes {summary.file_size}\n")
+        name = layout.shard_name(listing)
+        add("{name} keys {listing.summary.key_count} bytes {listing.size()}\n")
       }
     }
   })

@@ -67,7 +67,7 @@ fn listed_shards() -> List<ListedShard> {
 
 // Expects the folder to have the published edition's files, and no others.
 fn expect_no_leftovers(edition: Int) {
-  expect main_host().run_function(() => io.list_names("t") catch e { panic("{e}") })
+  expect file_names()
     == ["current", "edition-{edition}"] + listed_shards().map(listed => listed.name).sorted()
 }
 
@@ -445,6 +445,115 @@ test "whatever fails, the next builder removes what was left, and nothing else" 
 
     power_loss()
     expect_contents(if is_published { puts(0, 7, "new") } else { puts(0, 8) })
+  })
+}
+
+fn file_names() -> List<Text> {
+  main_host().run_function(() => io.list_names("t") catch e { panic("{e}") })
+}
+
+fn patch_names() -> List<Text> { file_names().filter(name => name.starts_with("patch-")) }
+
+// Runs a scene on a table of one shard that's large enough to patch, and is two keys from full. The
+// first key has been changed since its file was written.
+fn with_patched_table(is_in_tiny_pieces: Bool, scene: fn()) {
+  with_table_in(is_in_tiny_pieces, "--shard-keys 402", () => {
+    _ = apply_lines(puts(0, 400))
+    expect apply_lines(puts(0, 1, "new"))[2] == "shards: 0 kept, 1 retired, 1 built"
+    expect patch_names().size == 1
+    scene()
+  })
+}
+
+test "a patch replaces the last one, until the shard is written whole again" with scenarios {
+  with_patched_table(each(false, true), () => {
+    written_first = listed_shards()[0].name
+    _ = apply_lines(["del\tk1\n"] + puts(400, 401))
+    expect listed_shards() == [ListedShard { name: written_first, key_count: 400 }]
+    expect patch_names().size == 1 and patch_names()[0].starts_with("patch-3-")
+    expect run_command("lookup t", input: "k0\nk1\nk2\nk400\n")
+      == printed("found\tnew\nabsent\nfound\tv\nfound\tv\n")
+    expect run_command("verify t") == printed("edition 3 is sound\n")
+    expect apply_lines(puts(0, 1, "new")) == ["edition 3 is unchanged"]
+
+    var end = 2
+    while not patch_names().is_empty() {
+      _ = apply_lines(puts(end, end + 1, "new"))
+      end += 1
+    }
+
+    expect end < 10
+    expect_no_leftovers(end + 1)
+    expect_contents(puts(0, 1, "new") + puts(2, end, "new") + puts(end, 401))
+  })
+}
+
+test "a patched shard is split when it has too many keys" with scenarios {
+  with_patched_table(false, () => {
+    _ = apply_lines(puts(400, 402))
+    expect patch_names().size == 1
+    expect apply_lines(puts(402, 403))[2] == "shards: 0 kept, 1 retired, 2 built"
+    expect_no_leftovers(4)
+  })
+}
+
+test "a patched shard is split when it has too many bytes" with scenarios {
+  with_table_in(false, "--shard-bytes 1892", () => {
+    _ = apply_lines(puts(0, 400))  // These have 1,890 bytes.
+    for value in ["vv", "vvv"] { _ = apply_lines(puts(0, 1, value)) }
+    expect patch_names().size == 1
+    expect apply_lines(puts(0, 1, "vvvv"))[2] == "shards: 0 kept, 1 retired, 2 built"
+  })
+}
+
+test "an open reader keeps its edition's patches" with scenarios {
+  with_patched_table(false, () => {
+    reader = start_reader()
+    _ = apply_lines(puts(0, 400, "later"))
+    reader.type_text("k0\n")
+    reader.close_input()
+    expect reader.wait_for_exit(1s) == 0 and reader.stdout() == "absent\nfound\tnew\n"
+    expect run_command("clean t") == printed("removed 3 files\n")
+  })
+}
+
+test "a patch that's damaged or missing is reported, and the old value doesn't come back"
+    with scenarios {
+  with_patched_table(each(false, true), () => {
+    name = patch_names()[0]
+    var contents = read_file_bytes("t/{name}") else panic("it's listed")
+    match each("header", "bucket", "cut", "missing") {
+      "header" => contents[4] ^= 1
+      "bucket" => contents[contents.size - 1] ^= 1
+      "cut" => contents.truncate(contents.size - 1)
+      else => contents.clear()
+    }
+
+    if contents.is_empty() { remove_file("t/{name}") } else { write_file("t/{name}", contents) }
+    complaint = refused(4, "the file {name} is damaged or missing")
+    for command in ["verify t", "dump t", "get t k0"] { expect run_command(command) == complaint }
+    expect run_command("lookup t", input: "k0\n") == complaint
+    expect run_command("apply t", input: puts(9, 10, "new")[0]) == complaint
+  })
+}
+
+test "a shard isn't patched if any part of its file is damaged" with scenarios {
+  with_patched_table(false, () => {
+    name = listed_shards()[0].name
+    var contents = read_file_bytes("t/{name}") else panic("it's listed")
+    contents[contents.size / each(2, 3)] ^= 1
+    write_file("t/{name}", contents)
+    expect run_command("apply t", input: puts(0, 1, "newer")[0])
+      == refused(4, "the file {name} is damaged or missing")
+  })
+}
+
+test "whatever fails, a patch is published whole or not at all" with scenarios {
+  set_time_limit(120s)
+  with_patched_table(false, () => {
+    check_all_or_nothing("apply t", input: puts(1, 2, "new")[0], reads: [
+      "get t k0", "get t k1", "stat t",
+    ])
   })
 }
 

@@ -2,6 +2,7 @@
 import bytes { Bytes }
 import crc
 import ./hashing { Hasher, Route }
+import ./patch { PatchSummary }
 import ./perfect_hash { SlotCount }
 import ./shard { Summary }
 
@@ -12,7 +13,19 @@ pub type ShardBytes = Int where it >= 1
 pub data Settings { seed: u64, max_shard_keys: SlotCount, max_shard_bytes: ShardBytes }
 
 // A shard has the keys from its `first_route` up to the next shard's. No shard is empty.
-pub data Listing { first_route: Route, built_in: Edition, summary: Summary }
+// `built_in` is the edition that its file was written for.
+pub data Listing { first_route: Route, built_in: Edition, summary: Summary, patch: Patch? = none }
+
+// Where a shard's patch is. A few neighboring shards' patches share a file, since making and
+// removing a file for each would take longer than the rest of a batch.
+pub data Patch { file: PatchFile, at: Size, summary: PatchSummary }
+pub data PatchFile { built_in: Edition, first_route: Route }
+
+// The edition in which the shard last changed.
+pub fn Listing.changed_in(self) -> Edition { @patch?.file.built_in else @built_in }
+
+// The bytes of the shard's file and its patch.
+pub fn Listing.size(self) -> Int { @summary.file_size + (@patch?.summary.size else 0) }
 
 pub data Manifest { edition: Edition, settings: Settings, shards: List<Listing> }
   where are_in_order(shards)

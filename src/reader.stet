@@ -5,7 +5,6 @@ import ./first_shard
 import ./hashing { Hasher }
 import ./layout
 import ./manifest { Edition, Manifest }
-import ./shard { Contents }
 
 pub type Reader {
   pub readonly folder: Path,
@@ -50,11 +49,11 @@ pub fn Reader.each_shard<E>(self, visit: fn([Record]) fails E) {
   }
 }
 
-// Reads every shard, and returns what's wrong with each one that isn't sound.
+// Reads every shard, and returns each file that isn't sound.
 pub fn Reader.find_damage(self) -> List<layout.Damaged> {
   var found = List<layout.Damaged>(), buffer = List<u8>()
   for at in 0..@manifest.shards.size {
-    @check_shard(at, edit buffer) catch layout.Damaged(damage) { found.push(damage) }
+    @check_shard(at, edit buffer) catch layout.Damaged(damage) { found.push_unique(damage) }
   }
 
   found
@@ -77,7 +76,7 @@ fn Reader.check_shard(self, at: Size, edit buffer: List<u8>) {
         if header.slot_of(record.key, @hasher) != slot { fail Corrupt {} }
       }
     } else {
-      Contents.decode(file, listing.summary).check_buckets(@hasher)
+      layout.contents_of(file, listing).check_buckets(@hasher)
     }
   } catch _ {
     fail layout.damaged_shard(listing)

@@ -1,15 +1,22 @@
 // Drafts the next edition, by writing new files for the shards that a batch changes. No reader
 // knows of those files until the draft is published.
 import cores
-import io
 import parallel
-import ./batch { Batch, Entry, Span, Tally }
+import ./batch { Batch, Change, Entry, Span, Tally }
 import ./layout
-import ./manifest { Edition, Listing, Manifest }
+import ./manifest { Edition, Listing, Manifest, Patch, PatchFile }
+import ./patch
+import ./shard { Summary }
 import ./splitting { Search }
 
 // How many new shards are made at once, and so held in memory, when one shard turns into many.
 const shards_per_round = 32
+
+// How many changed shards a core takes at a time, and so how many patches can share a file.
+const max_jobs_per_group = 32
+
+// A shard is written whole again once its patch would be larger than this part of its file.
+const patch_divisor = 8
 
 pub data Draft { next: Manifest, keys: Tally, shards: ShardCounts }
 
@@ -24,7 +31,8 @@ data Outcome { listings: List<Listing>, tally: Tally = Tally {} }
 
 pub fn draft(folder: Path, published: Manifest, changes: Batch, search: Search) -> Draft {
   jobs = divide(published.shards, changes)
-  outcomes = cores.map(jobs, job => run_job(folder, published, changes, search, job))
+  outcomes =
+    cores.map(group(jobs), some_jobs => run_jobs(folder, published, changes, search, some_jobs))
 
   var shards = List<Listing>(), tally = Tally {}
   for outcome in outcomes {
@@ -33,7 +41,7 @@ pub fn draft(folder: Path, published: Manifest, changes: Batch, search: Search) 
   }
 
   next = Manifest { ..published, edition: next_edition(published), shards }
-  kept = next.shards.count(listing => listing.built_in != next.edition)
+  kept = next.shards.count(listing => listing.changed_in() != next.edition)
   counts = ShardCounts {
     kept,
     retired: published.shards.size - kept,
@@ -66,23 +74,89 @@ fn divide(shards: [Listing], changes: Batch) -> List<Job> {
   jobs
 }
 
-fn run_job(folder: Path, published: Manifest, changes: Batch, search: Search, job: Job) -> Outcome {
+// Shares the jobs out evenly, by how many have changes.
+fn group(jobs: [Job]) -> List<[Job]> {
+  limit = (jobs.count(job => job.span.start < job.span.end) / 8).clamp(1, max_jobs_per_group)
+  var groups = List<[Job]>(), start = 0, count = 0
+  for i, job in jobs {
+    if job.span.start < job.span.end { count += 1 }
+    if count == limit or i + 1 == jobs.size {
+      groups.push(jobs[start..=i])
+      (start, count) = (i + 1, 0)
+    }
+  }
+
+  groups
+}
+
+// What a group's jobs share: a buffer for reading shards, and the file that their patches go in.
+type Workspace { buffer: List<u8> = [], patch_file: PatchFile, patches: List<u8> = [] }
+
+fn run_jobs(
+  folder: Path,
+  published: Manifest,
+  changes: Batch,
+  search: Search,
+  jobs: [Job],
+) -> Outcome {
+  first_route = jobs[0].listing?.first_route else 0
+  var space = Workspace { patch_file: PatchFile { built_in: next_edition(published), first_route } }
+  var all = Outcome { listings: [] }
+  for job in jobs {
+    outcome = run_job(folder, published, changes, search, job, edit space)
+    all.listings.extend(outcome.listings)
+    all.tally = all.tally.plus(outcome.tally)
+  }
+
+  if not space.patches.is_empty() {
+    layout.write(folder, layout.patch_name(space.patch_file), space.patches)
+  }
+
+  all
+}
+
+fn run_job(
+  folder: Path,
+  published: Manifest,
+  changes: Batch,
+  search: Search,
+  job: Job,
+  edit space: Workspace,
+) -> Outcome {
   // A shard that has no changes is kept, and its file isn't touched.
-  claim if job.span.start == job.span.end and job.listing is some(listing) {
+  tested claim if job.span.start == job.span.end and job.listing is some(listing) {
     succeeds
       and result.listings == [listing]
       and layout.read_shard never called
-      and io.save never called
+      and layout.write never called
+      and space.patches == old space.patches
   }
 
   unchanged = Outcome { listings: if job.listing is some(listing) { [listing] } else { [] } }
   if job.span.start == job.span.end { return unchanged }
 
   hasher = published.hasher()
-  var file = List<u8>(), stored = List<Entry>()
+  var stored = List<Entry>()
   if job.listing is some(listing) {
-    size = layout.read_shard(folder, listing, edit file)
-    records = layout.records_in(file[..size], listing)
+    size = layout.read_shard(folder, listing, edit space.buffer)
+    bytes = space.buffer[..size]
+
+    // A shard is named for its lowest route, so it's written whole if that might change.
+    if job.span.start >= changes.count_before(listing.first_route + 1)
+        and is_worth_patching(listing, job.span.end - job.span.start) {
+      patched = try_patch(
+        published,
+        listing,
+        bytes,
+        changes.changes(job.span),
+        search,
+        space.patch_file,
+        edit space.patches,
+      )
+      if patched is some(outcome) { return outcome }
+    }
+
+    records = layout.records_in(bytes, listing)
     routes = hasher.routes(records.size, i => records[i].key)
     stored = List.filled_by(records.size, i => Entry { route: routes[i], record: records[i] })
   }
@@ -90,6 +164,49 @@ fn run_job(folder: Path, published: Manifest, changes: Batch, search: Search, jo
   merged = changes.merge(job.span, stored)
   if merged.tally == Tally {} { return unchanged }
   Outcome { listings: write_shards(folder, published, merged.entries, search), tally: merged.tally }
+}
+
+fn is_worth_patching(listing: Listing, change_count: Size) -> Bool {
+  listing.summary.bucket_count is some(count) and change_count * patch_divisor <= count
+}
+
+// Adds a shard's patch to `patches`, or returns none if the shard has to be written whole or split.
+fn try_patch(
+  published: Manifest,
+  listing: Listing,
+  bytes: [u8],
+  changes: [Change],
+  search: Search,
+  file: PatchFile,
+  edit patches: List<u8>,
+) -> Outcome? {
+  contents = layout.contents_of(bytes, listing)
+  outcome = patch.make(contents, changes, published.hasher(), search.effort.tries) catch _ {
+    fail layout.damaged_shard(listing)
+  }
+
+  made = match outcome {
+    :unchanged => return Outcome { listings: [listing] }
+    :no_function => return none
+    :patched(patched) => patched
+  }
+
+  key_count = listing.summary.key_count + made.tally.added - made.tally.deleted
+  record_bytes = listing.summary.record_bytes + made.added_bytes
+  if not (1 <= key_count <= published.settings.max_shard_keys)
+      or not (0 <= record_bytes <= published.settings.max_shard_bytes)
+      or made.bytes.size * patch_divisor > listing.summary.file_size {
+    return none
+  }
+
+  next = Listing {
+    ..listing,
+    summary: Summary { ..listing.summary, key_count, record_bytes },
+    patch: Patch { file, at: patches.size, summary: made.summary },
+  }
+
+  patches.extend(made.bytes)
+  Outcome { listings: [next], tally: made.tally }
 }
 
 // The files aren't synced yet, since it's much quicker to sync them all together.
@@ -110,7 +227,7 @@ fn write_shards(
           summary: made.sealed.summary,
         }
 
-        io.save("{folder}/{layout.shard_name(listing)}", made.sealed.file, durable: false)
+        layout.write(folder, layout.shard_name(listing), made.sealed.file)
         listings.push(listing)
       }
     }

@@ -179,8 +179,8 @@ pub fn answer(edition: Reader, pieces: [Questions], memory_limit: Size) -> List<
     job.map(at => {
       share = F64(sizes[at]) / F64(total)
       room = (share * F64(memory_limit)).to_int_clamped(0, memory_limit)
-      file_size = edition.manifest.shards[at].summary.file_size
-      if share * F64(key_count) * bytes_per_read >= F64(file_size) {
+      size = edition.manifest.shards[at].size()
+      if share * F64(key_count) * bytes_per_read >= F64(size) {
         // If this fails, the shard is in the first format, or is damaged and may still answer some.
         {
           return answer_from_whole(edition, at, pieces, room, edit scratch)
@@ -228,7 +228,7 @@ fn answer_from_whole(
 ) -> Answers {
   listing = edition.manifest.shards[at]
   size = layout.read_shard(edition.folder, listing, edit scratch.file)
-  contents = Contents.decode(scratch.file[..size], listing.summary)
+  contents = layout.contents_of(scratch.file[..size], listing)
 
   var starts = List<Size>()
   starts.reserve_exact(pieces.size)

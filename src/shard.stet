@@ -22,6 +22,7 @@ const bytes_per_bucket = 1024
 const max_buckets_per_key = 4
 
 // What the manifest says of a shard. The first release's shards have only the first three fields.
+// `key_count` and `record_bytes` are as they stand after any patch.
 pub data Summary {
   key_count: SlotCount,
   file_size: Size,
@@ -160,19 +161,21 @@ pub fn Header.extent(self, number: Size) -> Extent {
   Extent { at: @offsets[number], size: @offsets[number + 1] - @offsets[number] }
 }
 
-// A whole shard that has been read and checked.
-pub data Contents { file: [u8], attempt: Attempt, buckets: List<Extent> }
+// A whole shard that has been read and checked. `file` has the shard's file, and then any patch.
+pub data Contents { file: [u8], patch_at: Size, attempt: Attempt, buckets: List<Extent> }
 
 pub fn Contents.decode(file: [u8], summary: Summary) -> Contents {
   from file
 
   header = Header.decode(file, summary)
-  if file.size != summary.file_size { fail Corrupt {} }
-  if checksum(file[header_size(header.bucket_count)..]) != header.body_checksum { fail Corrupt {} }
+  body = file.slice(header_size(header.bucket_count), summary.file_size) else fail Corrupt {}
+  if checksum(body) != header.body_checksum { fail Corrupt {} }
 
   buckets = List.filled_by(header.bucket_count, number => header.extent(number))
-  Contents { file, attempt: header.attempt, buckets }
+  Contents { file, patch_at: summary.file_size, attempt: header.attempt, buckets }
 }
+
+pub fn Contents.is_patched(self, number: Size) -> Bool { @buckets[number].at > @patch_at }
 
 pub fn Contents.bucket_for(self, hash: u64) -> Size { perfect_hash.bucket_of(hash, @buckets.size) }
 

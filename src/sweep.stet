@@ -74,13 +74,22 @@ fn add_shard_names(edit names: Set<Text>, edition: Manifest) {
   claim every name in old names { names.has(name) }
   claim covers(names, edition)
 
-  for listing in edition.shards { names.add(layout.shard_name(listing)) }
+  for listing in edition.shards {
+    names.add(layout.shard_name(listing))
+    if listing.patch is some(its) { names.add(layout.patch_name(its.file)) }
+  }
 }
 
 spec fn lists(edition: Manifest, name: Str) -> Bool {
-  any listing in edition.shards { layout.shard_name(listing) == name }
+  any listing in edition.shards {
+    layout.shard_name(listing) == name
+      or (listing.patch is some(its) and layout.patch_name(its.file) == name)
+  }
 }
 
 spec fn covers(names: Set<Text>, edition: Manifest) -> Bool {
-  every listing in edition.shards { names.has(layout.shard_name(listing)) }
+  every listing in edition.shards {
+    names.has(layout.shard_name(listing))
+      and (if listing.patch is some(its) { names.has(layout.patch_name(its.file)) })
+  }
 }

@@ -1,0 +1,133 @@
+// Rebuilds a shard that has a few changes by solving only the buckets that they fall in. The result
+// is a patch, which has every bucket that differs from those in the shard's file, and so replaces
+// any earlier patch. Its numbers are little-endian, and its offsets count from its own start.
+//
+//   header    checksum of the rest of the patch: u32, a u32 for each bucket's number, in order,
+//             and a u64 for where each starts, and for where the last ends
+//   buckets   as in bucket.stet
+import bytes { Bytes }
+import ./batch { Change, Tally }
+import ./bucket { Corrupt, Extent, Record }
+import ./hashing { Hasher }
+import ./perfect_hash { BucketCount, Tries }
+import ./shard { Contents }
+
+const numbers_at = 4
+
+// What the manifest says of a patch.
+pub data PatchSummary { bucket_count: BucketCount, size: Size, header_checksum: u32 }
+pub PatchSummary is Bytes
+
+// `added_bytes` is the change in the size of the shard's keys and values.
+pub data Patched { summary: PatchSummary, bytes: List<u8>, tally: Tally, added_bytes: Int }
+
+pub type Outcome = unchanged | no_function | patched(Patched)
+
+// Applies changes whose keys all differ.
+pub fn make(contents: Contents, changes: [Change], hasher: Hasher, tries: Tries) -> Outcome {
+  hash_of = changes.map(change => hasher.slot_hash(contents.attempt, change.key))
+  order = List.filled_by(changes.size, i => i).sorted_by(i => hash_of[i])
+
+  var body = List<u8>(), numbers = List<Size>(), offsets = List<Size>()
+  var tally = Tally {}, added_bytes = 0, next = 0
+  for number, extent in contents.buckets {
+    first = next
+    while next < order.size and contents.bucket_for(hash_of[order[next]]) == number { next += 1 }
+    if first == next and not contents.is_patched(number) { continue }
+
+    before = tally
+    bytes = extent.within(contents.file)
+    var records = if first == next { [] } else { bucket.records_in(bytes) }
+    for i in order[first..next] {
+      added_bytes += change_records(edit records, changes[i], edit tally)
+    }
+
+    if tally == before and not contents.is_patched(number) { continue }
+
+    numbers.push(number)
+    offsets.push(body.size)
+    if tally == before {
+      body.extend(bytes)
+    } else {
+      hashes = records.map(record => hasher.slot_hash(contents.attempt, record.key))
+      if not bucket.write(edit body, number, hashes, tries, i => records[i]) { return :no_function }
+    }
+  }
+
+  if tally == Tally {} { return :unchanged }
+  offsets.push(body.size)
+  (summary, bytes) = lay_out(numbers, offsets, body)
+  :patched(Patched { summary, bytes, tally, added_bytes })
+}
+
+// Applies one change to a bucket's records, and returns how many bytes that added.
+inline fn change_records(edit records: List<Record>, change: Change, edit tally: Tally) -> Int {
+  from change
+
+  var added = 0, old_value: [u8]? = none
+  if records.find_where(record => record.key == change.key) is some(at) {
+    removed = records.swap_remove(at)
+    added -= removed.size()
+    old_value = removed.value
+  }
+
+  if change.value is some(value) {
+    records.push(Record { key: change.key, value })
+    added += change.key.size + value.size
+  }
+
+  tally.count(old_value, change.value)
+  added
+}
+
+fn lay_out(numbers: [Size], offsets: [Size], body: [u8]) -> (PatchSummary, List<u8>) {
+  var bytes = List<u8>()
+  bytes.put_le32(shard.checksum(body))
+  bytes.put_le32s(numbers, number => u32(number))
+  bytes.put_le64s(offsets, offset => u64(header_size(numbers.size) + offset))
+  header_checksum = shard.checksum(bytes)
+  bytes.extend(body)
+  (PatchSummary { bucket_count: numbers.size, size: bytes.size, header_checksum }, bytes)
+}
+
+pub fn header_size(bucket_count: BucketCount) -> Size { numbers_at + 12 * bucket_count + 8 }
+
+pub type Header { body_checksum: u32, numbers: List<u32>, offsets: List<Size> }
+
+// Reads the header from the start of a patch.
+pub fn Header.decode(start: [u8], summary: PatchSummary) -> Header {
+  bytes = start.slice(0, header_size(summary.bucket_count)) else fail Corrupt {}
+  if shard.checksum(bytes) != summary.header_checksum { fail Corrupt {} }
+
+  offsets_at = numbers_at + 4 * summary.bucket_count
+  numbers = bytes[numbers_at..offsets_at].load_le32s(number => number)
+  if any i in 1..numbers.size { numbers[i - 1] >= numbers[i] } { fail Corrupt {} }
+  Header {
+    body_checksum: bytes.load_le32(0),
+    numbers,
+    offsets: shard.decode_offsets(bytes[offsets_at..], summary.size),
+  }
+}
+
+// Returns where a bucket is in the patch, or none if the one in the shard's file still stands.
+pub fn Header.extent(self, number: Size) -> Extent? {
+  at = @numbers.partition_point(other => other < number)
+  if at == @numbers.size or @numbers[at] != number { return none }
+  Extent { at: @offsets[at], size: @offsets[at + 1] - @offsets[at] }
+}
+
+// Checks the patch that follows a shard's file in `contents.file`, and puts its buckets in place.
+pub fn apply(edit contents: Contents, summary: PatchSummary) {
+  bytes = contents.file[contents.patch_at..]
+  header = Header.decode(bytes, summary)
+  body = bytes[header_size(summary.bucket_count)..]
+  if bytes.size != summary.size or shard.checksum(body) != header.body_checksum { fail Corrupt {} }
+
+  for i, number in header.numbers {
+    edit extent = contents.buckets.get(number) else fail Corrupt {}
+    extent = Extent {
+      at: contents.patch_at + header.offsets[i],
+      size: header.offsets[i + 1] - header.offsets[i],
+    }
+  }
+}
