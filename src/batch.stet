@@ -1,8 +1,8 @@
 // A batch of changes, as text. Each line is "put", a key and a value, or "del" and a key, with tabs
 // between them.
-import parallel
 import ./bucket { Record }
 import ./hashing { Route }
+import ./input
 
 pub table Problem | message: Str {
   not_a_change    | "expected put<TAB>KEY<TAB>VALUE or del<TAB>KEY"
@@ -15,12 +15,11 @@ pub data BadLine { number: Int, problem: Problem }
 // A key's new value, or none if it's deleted.
 pub data Change { key: [u8], value: [u8]? }
 
-// A line is kept as its offset, which is much smaller than a Change, since a first batch has a line
-// for every key in the table.
-data Line { route: Route, at: Size }
+data Line { route: Route, index: Size }
 
-// The last change to each key, in order of route, and then of key.
-pub type Batch { text: [u8], lines: List<Line> }
+// `lines` has the index in `changes` of the last change to each key, in order of route, and then of
+// key. A large batch is only ever in this form a few routes at a time (see intake.stet).
+pub type Batch { changes: List<Change>, lines: List<Line> }
 
 // Some neighboring changes in a batch.
 pub data Span { start: Size, end: Size } where start <= end
@@ -47,45 +46,53 @@ pub fn Tally.count(edit self, before: [u8]?, after: [u8]?) {
   if before is some(old_value) and after is some(value) and old_value != value { @replaced += 1 }
 }
 
-pub fn Batch.parse(text: [u8], route_of: fn([u8]) -> Route) -> Batch {
-  from text
+// Returns each line's change.
+pub simd fn parse(text: [u8]) -> List<Change> {
+  whole = text[..text.find_last('\n').map(at => at + 1) else 0]
+  has_returns = whole.has('\r')
+  lines = input.lines_in(whole)
+  changes = List.filled_by(lines.size, i => {
+    if has_returns and lines[i].has('\r') {
+      fail BadLine { number: i + 1, problem: :carriage_return }
+    }
 
-  var lines = List<Line>(), at: Size = 0
-  while at < text.size {
-    number = lines.size + 1
-    size = text[at..].find('\n') else fail BadLine { number, problem: :unfinished }
-    line = without_ending(text[at..][..size])
-    if line.has('\r') { fail BadLine { number, problem: :carriage_return } }
-    change = parse_change(line) else fail BadLine { number, problem: :not_a_change }
-    lines.push(Line { route: route_of(change.key), at })
-    at += size + 1
-  }
-
-  // Of the changes to one key, the latest comes first, which is the one that's kept.
-  parallel.sort_with(edit lines, (a, b) => {
-    if a.route != b.route { return a.route < b.route }
-    (change_at(text, a.at).key, b.at) < (change_at(text, b.at).key, a.at)
+    parse_change(lines[i]) else fail BadLine { number: i + 1, problem: :not_a_change }
   })
 
-  var kept = 0
-  for i in 0..lines.size {
-    if kept > 0 and is_same_key(text, lines[kept - 1], lines[i]) { continue }
-    lines[kept] = lines[i]
-    kept += 1
+  if whole.size < text.size {
+    fail BadLine { number: changes.size + 1, problem: :unfinished }
+  }
+
+  changes
+}
+
+// Takes changes in the order that they were given, and each one's route.
+pub fn Batch.of(take changes: List<Change>, routes: [Route]) -> Batch {
+  require routes.size == changes.size
+
+  var lines = List.filled_by(changes.size, index => Line { route: routes[index], index })
+  lines.sort_by_int(line => line.route)
+
+  // Of the changes to one key, the latest comes last, which is the one that's kept.
+  var kept = 0, start = 0
+  while start < lines.size {
+    var end = start + 1
+    while end < lines.size and lines[end].route == lines[start].route { end += 1 }
+    if end > start + 1 { lines[start..end].sort_by(line => changes[line.index].key) }
+    for i in start..end {
+      if i + 1 < end and changes[lines[i].index].key == changes[lines[i + 1].index].key { continue }
+      lines[kept] = lines[i]
+      kept += 1
+    }
+
+    start = end
   }
 
   lines.truncate(kept)
-  Batch { text, lines }
+  Batch { changes, lines }
 }
 
-fn is_same_key(text: [u8], a: Line, b: Line) -> Bool {
-  a.route == b.route and change_at(text, a.at).key == change_at(text, b.at).key
-}
-
-// Takes the CR of a CR LF off a line that has lost its LF.
-pub fn without_ending(line: [u8]) -> [u8] { line.strip_suffix("\r") else line }
-
-fn parse_change(line: [u8]) -> Change? {
+inline fn parse_change(line: [u8]) -> Change? {
   if line.strip_prefix("put\t") is some(fields) {
     (key, some(value)) = fields.cut('\t') else return none
     return Change { key, value }
@@ -93,10 +100,6 @@ fn parse_change(line: [u8]) -> Change? {
 
   key = try line.strip_prefix("del\t")
   if key.has('\t') { none } else { Change { key, value: none } }
-}
-
-fn change_at(text: [u8], at: Size) -> Change {
-  parse_change(without_ending(text[at..].cut('\n').0)) else panic("the line was checked")
 }
 
 // Appends the line that stores a record.
@@ -115,8 +118,8 @@ pub fn Batch.count_before(self, route: Route) -> Size {
   @lines.partition_point(line => line.route < route)
 }
 
-pub fn Batch.changes(self, span: Span) -> List<Change> {
-  @lines[span.start..span.end].map(line => change_at(@text, line.at))
+pub fn Batch.changes_in(self, span: Span) -> List<Change> {
+  @lines[span.start..span.end].map(line => @changes[line.index])
 }
 
 // Applies some of the changes to the entries of a shard, which may be in any order. The entries
@@ -130,7 +133,7 @@ pub fn Batch.merge(self, span: Span, take stored: List<Entry>) -> Merged {
   var entries = List<Entry>(), tally = Tally {}, next = 0
   entries.reserve(stored.size + span.end - span.start)
   for line in @lines[span.start..span.end] {
-    change = change_at(@text, line.at)
+    change = @changes[line.index]
     while next < stored.size
         and (stored[next].route, stored[next].record.key) < (line.route, change.key) {
       entries.push(stored[next])

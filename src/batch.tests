@@ -1,7 +1,10 @@
 // Keys of one length tie, which real routes almost never do.
 fn route_by_size(key: [u8]) -> Route { key.size }
 
-fn parse(text: Str) -> Batch { Batch.parse(text, route_by_size) }
+fn batch_of(text: Str) -> Batch {
+  changes = parse(text)
+  Batch.of(changes, changes.map(change => route_by_size(change.key)))
+}
 
 fn as_text(entries: [Entry]) -> Text {
   var out = List<u8>()
@@ -10,7 +13,7 @@ fn as_text(entries: [Entry]) -> Text {
 }
 
 fn applied_to_nothing(text: Str) -> Text {
-  batch = parse(text)
+  batch = batch_of(text)
   as_text(batch.merge(Span { start: 0, end: batch.size() }, []).entries)
 }
 
@@ -29,6 +32,43 @@ test "a bad line is refused, with its number" {
   expect parse("del\tx\n{line}\n") fails BadLine { number: 2, problem: :not_a_change }
   expect parse("put\ta\t1\r\r\n") fails BadLine { number: 1, problem: :carriage_return }
   expect parse("del\tx\nput\ta\t1") fails BadLine { number: 2, problem: :unfinished }
+}
+
+fn plain_parse(text: [u8]) -> List<Change> {
+  var changes = List<Change>()
+  for ended in text.split_inclusive('\n') {
+    number = changes.size + 1
+    with_return = ended.strip_suffix("\n") else fail BadLine { number, problem: :unfinished }
+    line = with_return.strip_suffix("\r") else with_return
+    if line.has('\r') { fail BadLine { number, problem: :carriage_return } }
+    changes.push(match line.split('\t').list() {
+      ["put", key, _, ..] => Change { key, value: line[5 + key.size..] }
+      ["del", key] => Change { key, value: none }
+      else => fail BadLine { number, problem: :not_a_change }
+    })
+  }
+
+  changes
+}
+
+const scraps = [
+  "put\tkey\t", "\ndel\t", "\nput\t\t", "\r\nput\t", "\t", "\r", "\n", "0123456789abc",
+]
+
+test "a text is parsed as a plain loop would parse it" (good_count: u8, choices: List<u8>) {
+  text = "put\t0123456789abc\tvalue\n".repeat(good_count % 8)
+    + choices.map(choice => scraps[choice % 8]).join("")
+    + each("", "\n")
+  expected = plain_parse(text) catch bad {
+    _ = parse(text) catch e {
+      expect e == bad
+      return
+    }
+
+    panic("a bad line was accepted")
+  }
+
+  expect parse(text) == expected
 }
 
 table Word | text: Str {
@@ -57,7 +97,7 @@ test "a merge agrees with a Map" (before: Map<Word, Word>, changes: List<(Word, 
     stored.push(Entry { route: route_by_size(record.key), record })
   }
 
-  batch = parse(text)
+  batch = batch_of(text)
   merged = batch.merge(Span { start: 0, end: batch.size() }, stored)
   lines = Word.all.filter_map(key => after.get(key).map(value => "put\t{key.text}\t{value.text}\n"))
   expect as_text(merged.entries) == lines.join("")

@@ -1,10 +1,12 @@
 // Everything that changes a table. Builders take turns, by a lock on its folder.
 import file_trees
 import io
-import ./batch { Batch, Tally }
+import ./batch { Tally }
+import ./intake { Intake }
 import ./layout
 import ./manifest { Current, Edition, Manifest, Settings }
 import ./rebuild { Draft }
+import ./sizes { Sizes }
 import ./splitting { Search }
 import ./sweep { Swept }
 
@@ -32,7 +34,7 @@ pub fn create(folder: Path, settings: Settings) {
 }
 
 // Publishes an edition with the changes in a batch, unless they change nothing.
-pub fn apply(folder: Path, batch_text: [u8], search: Search) -> Applied {
+pub fn apply(folder: Path, take changes: Intake, search: Search, sizes: Sizes) -> Applied {
   // A batch that's refused, or whose hashes aren't found, or that can't be saved, isn't published.
   claim before publish(_, edition) {
     last save_draft returned saved and saved.keys != Tally {} and saved.next.edition == edition
@@ -51,12 +53,11 @@ pub fn apply(folder: Path, batch_text: [u8], search: Search) -> Applied {
 
   _turn = take_turn(folder)
   published = load_published(folder)
-  hasher = published.hasher()
-  changes = Batch.parse(batch_text, key => hasher.route(key))
+  changes.prepare_for(published.settings.seed)
 
   // A builder that was killed may have left enough behind to fill the disk.
   sweep_or_warn(folder, published)
-  draft = save_draft(folder, published, changes, search) catch e {
+  draft = save_draft(folder, published, changes, search, sizes) catch e {
     sweep_or_warn(folder, published)
     fail e
   }
@@ -93,11 +94,17 @@ fn load_published(folder: Path) -> Manifest {
 }
 
 // Writes all the files of the next edition durably, unless the batch changes nothing.
-fn save_draft(folder: Path, published: Manifest, changes: Batch, search: Search) -> Draft {
+fn save_draft(
+  folder: Path,
+  published: Manifest,
+  take changes: Intake,
+  search: Search,
+  sizes: Sizes,
+) -> Draft {
   claim before save_manifest(_, _) { io.sync_all returned _ }
   claim if succeeds and result.keys != Tally {} { save_manifest(_, result.next) returned _ }
 
-  draft = rebuild.draft(folder, published, changes, search)
+  draft = rebuild.draft(folder, published, changes, search, sizes)
   if draft.keys != Tally {} {
     sync_new_shards(folder, draft.next)
     save_manifest(folder, draft.next)

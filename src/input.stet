@@ -1,5 +1,6 @@
 // Cuts standard input into pieces of whole lines, so that cores can work on them side by side.
 import io
+import masks
 
 // `buffer[..filled]` has been read and not passed on, and its whole lines end at `lines_end`.
 pub type Input {
@@ -59,3 +60,30 @@ pub fn Input.take_piece(edit self) -> List<u8> {
   piece.truncate(size)
   piece
 }
+
+// Returns the lines of a text, each without its LF or CR LF. The last needn't have an ending.
+pub simd fn lines_in(text: [u8]) -> List<[u8]> {
+  var lines = List<[u8]>(), start: Size = 0, at: Size = 0
+  while at + 64 <= text.size {
+    block = text[at..][..64]
+    var endings = masks.bitmask_x64(k => block[k] == '\n')
+    while endings != 0 {
+      end = at + masks.first_set_bit(endings)
+      lines.push(without_return(text[start..end]))
+      start = end + 1
+      endings = masks.clear_first_set_bit(endings)
+    }
+
+    at += 64
+  }
+
+  while start < text.size {
+    size = text[start..].find_or_end('\n')
+    lines.push(without_return(text[start..][..size]))
+    start += size + 1
+  }
+
+  lines
+}
+
+fn without_return(line: [u8]) -> [u8] { line.strip_suffix("\r") else line }

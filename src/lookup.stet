@@ -59,7 +59,7 @@ fn Backlog.fill_piece(edit self) {
 fn answer_singly(edition: Reader, edit probe: Probe, piece: [u8]) {
   var line = List<u8>()
   io.with_stdout(
-    add => for key in rounds.keys_in(piece) {
+    add => for key in input.lines_in(piece) {
       line.clear()
       rounds.write_line(edit line, probe.get(edition, key))
       add(line)

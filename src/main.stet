@@ -5,6 +5,7 @@ import system
 import ./batch
 import ./builder { Applied }
 import ./hashing { Attempt }
+import ./intake { Intake }
 import ./layout
 import ./lookup
 import ./manifest { Settings, ShardBytes }
@@ -64,10 +65,10 @@ fn init(folder: Path, options: InitOptions) {
 }
 
 // The batch is read before the table is locked, so that a slow pipe holds up no other builder.
-fn apply(folder: Path, batch_file: Path?, options: ApplyOptions) {
+fn apply(folder: Path, batch_file: Path?, options: ApplyOptions, sizes: Sizes) {
   effort = Effort { attempts: options.attempts, tries: options.tries }
-  text = io.reader_or_stdin(batch_file).read_all()
-  applied = builder.apply(folder, text, Search { effort, splits_on_failure: not options.no_split })
+  search = Search { effort, splits_on_failure: not options.no_split }
+  applied = builder.apply(folder, Intake.read(batch_file, folder, sizes), search, sizes)
   Console.print(describe(applied))
 }
 
@@ -135,7 +136,7 @@ fn clean(folder: Path) {
 fn run(command: Command, sizes: Sizes) -> Exit {
   match command {
     :init(folder, options) => init(folder.path(), options)
-    :apply(folder, file, options) => apply(folder.path(), file?.path(), options)
+    :apply(folder, file, options) => apply(folder.path(), file?.path(), options, sizes)
     :get(folder, key) => return get(folder.path(), key)
     :lookup(folder) => lookup.answer_all(Reader.open(folder.path()), sizes)
     :dump(folder) => dump(folder.path())

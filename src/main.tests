@@ -13,6 +13,9 @@ fn with_table(scene: fn()) { with_table_in(false, "--shard-keys 4", scene) }
 
 // With these, a few keys take the paths that a few million would.
 const tiny_sizes = Sizes {
+  batch_piece: 24,
+  part_count: 16,
+  job_changes: 2,
   keys_piece: 24,
   min_round: 1,
   min_round_memory: 600,
@@ -592,5 +595,31 @@ test "a table that an earlier release wrote can still be read and changed" with 
 
     expect apply_lines(puts(15, 16))[1] == "keys: 0 added, 1 replaced, 0 deleted"
     expect_contents(puts(0, 16))
+  })
+}
+
+test "a bad line's number counts the lines of every piece before it" with scenarios {
+  with_table_in(true, "", () => {
+    write_file("batch", puts(0, 20).join("") + "put\tk\n" + puts(0, 9).join("") + "other\n")
+    expect run_command("apply t batch")
+      == refused(2, "line 21: expected put<TAB>KEY<TAB>VALUE or del<TAB>KEY")
+    expect run_command("apply t", input: puts(0, 20).join("") + "put\tk\tv")
+      == refused(2, "line 21: the line has no ending, so the batch may have been cut short")
+  })
+}
+
+test "a table may be made, or made again, while its batch is arriving" with scenarios {
+  scenarios.run(main_in_tiny_pieces, autostart: false, () => {
+    if each(false, true) { _ = run_command("init t --seed 1") }
+    builder = start_command("apply t")
+    builder.type_text(puts(0, 20).join(""))
+    expect builder.wait_for_exit(1s) is none
+    main_host().run_function(() => io.remove_tree("t") catch e { panic("{e}") })
+    expect run_command("init t --seed 2 --shard-keys 4") == CommandResult {}
+    builder.type_text(puts(10, 30, "new").join(""))
+    builder.close_input()
+    expect builder.wait_for_exit(1s) == 0
+    expect run_command("verify t") == printed("edition 1 is sound\n")
+    expect_contents(puts(0, 10) + puts(10, 30, "new"))
   })
 }

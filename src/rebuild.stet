@@ -3,10 +3,13 @@
 import cores
 import parallel
 import ./batch { Batch, Change, Entry, Span, Tally }
+import ./hashing { Route }
+import ./intake { Intake }
 import ./layout
 import ./manifest { Edition, Listing, Manifest, Patch, PatchFile }
 import ./patch
 import ./shard { Summary }
+import ./sizes { Sizes }
 import ./splitting { Search }
 
 // How many new shards are made at once, and so held in memory, when one shard turns into many.
@@ -29,10 +32,15 @@ data Job { listing: Listing?, span: Span }
 // The shards that take a job's place in the next edition.
 data Outcome { listings: List<Listing>, tally: Tally = Tally {} }
 
-pub fn draft(folder: Path, published: Manifest, changes: Batch, search: Search) -> Draft {
-  jobs = divide(published.shards, changes)
-  outcomes =
-    cores.map(group(jobs), some_jobs => run_jobs(folder, published, changes, search, some_jobs))
+pub fn draft(
+  folder: Path,
+  published: Manifest,
+  changes: Intake,
+  search: Search,
+  sizes: Sizes,
+) -> Draft {
+  groups = group(published.shards, changes, sizes)
+  outcomes = cores.map(groups, which => run_group(folder, published, changes, search, which))
 
   var shards = List<Listing>(), tally = Tally {}
   for outcome in outcomes {
@@ -53,52 +61,75 @@ pub fn draft(folder: Path, published: Manifest, changes: Batch, search: Search) 
 
 fn next_edition(published: Manifest) -> Edition { published.edition + 1 }
 
-// Gives each change to its shard. The first shard also takes the routes below its own.
-fn divide(shards: [Listing], changes: Batch) -> List<Job> {
-  if shards.is_empty() {
-    return [Job { listing: none, span: Span { start: 0, end: changes.size() } }]
-  }
-
-  var jobs = List<Job>(), start: Size = 0
-  for i, listing in shards {
-    end = if shards.get(i + 1) is some(after) {
-      changes.count_before(after.first_route)
-    } else {
-      changes.size()
-    }
-
-    jobs.push(Job { listing, span: Span { start, end } })
-    start = end
-  }
-
-  jobs
+// The first shard also takes the routes below its own.
+fn lowest_route(shards: [Listing], at: Size) -> Route {
+  if at == 0 { 0 } else { shards[at].first_route }
 }
 
-// Shares the jobs out evenly, by how many have changes.
-fn group(jobs: [Job]) -> List<[Job]> {
-  limit = (jobs.count(job => job.span.start < job.span.end) / 8).clamp(1, max_jobs_per_group)
-  var groups = List<[Job]>(), start = 0, count = 0
-  for i, job in jobs {
-    if job.span.start < job.span.end { count += 1 }
-    if count == limit or i + 1 == jobs.size {
-      groups.push(jobs[start..=i])
-      (start, count) = (i + 1, 0)
+// The parts of a batch that may have changes for some neighboring shards.
+fn parts_for(shards: [Listing], which: Span, changes: Intake) -> Span {
+  highest = shards.get(which.end).map(after => after.first_route - 1) else Int.max_value()
+  Span {
+    start: changes.part_of(lowest_route(shards, which.start)),
+    end: changes.part_of(highest) + 1,
+  }
+}
+
+// Shares the shards out evenly, by how many may have changes, and so that no group has too many
+// changes to hold in memory. A table with no shards has one group, which is empty.
+fn group(shards: [Listing], changes: Intake, sizes: Sizes) -> List<Span> {
+  may_change = List.filled_by(shards.size, at => {
+    changes.count_in(parts_for(shards, Span { start: at, end: at + 1 }, changes)) > 0
+  })
+
+  limit = (may_change.count(it => it) / 8).clamp(1, max_jobs_per_group)
+  var groups = List<Span>(), start = 0, count = 0
+  for end in 1..shards.size {
+    if may_change[end - 1] { count += 1 }
+
+    // A part is loaded whole, so the last one isn't a reason to end a group.
+    parts = parts_for(shards, Span { start, end }, changes)
+    is_full = changes.count_in(Span { ..parts, end: parts.end - 1 }) >= sizes.job_changes
+    if count == limit or is_full {
+      groups.push(Span { start, end })
+      (start, count) = (end, 0)
     }
   }
 
+  groups.push(Span { start, end: shards.size })
   groups
+}
+
+// Gives each of some neighboring shards its changes.
+fn divide(shards: [Listing], which: Span, changes: Batch) -> List<Job> {
+  starts = List.filled_by(max(which.end - which.start, 1) + 1, i => {
+    at = which.start + i
+    if i > 0 and at >= shards.size {
+      changes.size()
+    } else {
+      changes.count_before(lowest_route(shards, at))
+    }
+  })
+
+  List.filled_by(starts.size - 1, i => Job {
+    listing: shards.get(which.start + i),
+    span: Span { start: starts[i], end: starts[i + 1] },
+  })
 }
 
 // What a group's jobs share: a buffer for reading shards, and the file that their patches go in.
 type Workspace { buffer: List<u8> = [], patch_file: PatchFile, patches: List<u8> = [] }
 
-fn run_jobs(
+fn run_group(
   folder: Path,
   published: Manifest,
-  changes: Batch,
+  all_changes: Intake,
   search: Search,
-  jobs: [Job],
+  which: Span,
 ) -> Outcome {
+  loaded = all_changes.load(parts_for(published.shards, which, all_changes))
+  changes = intake.batch_of(loaded, published.hasher())
+  jobs = divide(published.shards, which, changes)
   first_route = jobs[0].listing?.first_route else 0
   var space = Workspace { patch_file: PatchFile { built_in: next_edition(published), first_route } }
   var all = Outcome { listings: [] }
@@ -148,7 +179,7 @@ fn run_job(
         published,
         listing,
         bytes,
-        changes.changes(job.span),
+        changes.changes_in(job.span),
         search,
         space.patch_file,
         edit space.patches,

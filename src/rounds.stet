@@ -3,10 +3,10 @@
 // answers its keys from all the pieces, and each piece's answers are put back in order.
 import cores
 import leb128
-import masks
-import ./batch
 import ./bucket { Extent, Found }
+import ./fields
 import ./hashing { Hasher, Route }
+import ./input
 import ./layout
 import ./manifest { Manifest }
 import ./probe { Probe }
@@ -25,31 +25,6 @@ pub inline fn write_line(edit out: List<u8>, value: [u8]?) {
   } else {
     out.extend("absent\n")
   }
-}
-
-// Returns the lines of a text, without their endings.
-pub simd fn keys_in(text: [u8]) -> List<[u8]> {
-  var keys = List<[u8]>(), start: Size = 0, at: Size = 0
-  while at + 64 <= text.size {
-    block = text[at..][..64]
-    var endings = masks.bitmask_x64(k => block[k] == '\n')
-    while endings != 0 {
-      end = at + masks.first_set_bit(endings)
-      keys.push(batch.without_ending(text[start..end]))
-      start = end + 1
-      endings = masks.clear_first_set_bit(endings)
-    }
-
-    at += 64
-  }
-
-  while start < text.size {
-    size = text[start..].find_or_end('\n')
-    keys.push(batch.without_ending(text[start..][..size]))
-    start += size + 1
-  }
-
-  keys
 }
 
 // Finds shards as `Manifest.shard_for` does, but from a guess. `guesses` has the shard for the
@@ -84,61 +59,24 @@ inline fn Router.shard_for(self, route: Route) -> Size {
 pub type Questions { keys: List<u8>, starts: List<Size>, shards: List<u32> }
 
 pub fn Questions.of(text: [u8], hasher: Hasher, router: Router) -> Questions {
-  lines = keys_in(text)
+  lines = input.lines_in(text)
   shards = hasher.routes(lines.size, i => lines[i]).map(route => u32(router.shard_for(route)))
 
   var starts = List<Size>.filled(router.firsts.size + 1, 0)
-  for i, key in lines {
-    starts[shards[i] + 1] += bucket.varint_size(key.size) + key.size
-  }
+  for i, key in lines { starts[shards[i] + 1] += fields.size_of(key) }
 
   for at in 1..starts.size { starts[at] += starts[at - 1] }
 
   var keys = List<u8>.filled(starts[starts.size - 1], 0), ends = copy starts
   for i, key in lines {
     edit end = ends[shards[i]]
-    end += put_key(edit keys[end..], key)
+    end += fields.store(edit keys[end..], key)
   }
 
   Questions { keys, starts, shards }
 }
 
-// Writes a key after its size, and returns how many bytes that took.
-inline fn put_key(edit out: [u8], key: [u8]) -> Size {
-  if 8 <= key.size <= 16 {
-    out[0] = u8(key.size)
-    out.store_le64(1, key.load_le64(0))
-    out.store_le64(key.size - 7, key.load_le64(key.size - 8))
-    return 1 + key.size
-  }
-
-  var at = 0, size = key.size
-  while size >= 128 {
-    out[at] = u8(128 + size % 128)
-    (at, size) = (at + 1, size / 128)
-  }
-
-  out[at] = u8(size)
-  out[at + 1..][..key.size].copy_from(key)
-  at + 1 + key.size
-}
-
 fn Questions.for_shard(self, at: Size) -> [u8] { @keys[@starts[at]..@starts[at + 1]] }
-
-// Reads a varint, and returns that many bytes.
-inline fn read_field(bytes: [u8], edit at: Int) -> [u8] {
-  from bytes
-
-  var size = Int(bytes[at])
-  if size < 128 {
-    at += 1
-  } else {
-    size = Int(leb128.read(bytes, edit at) else panic("it's a varint"))
-  }
-
-  at += size
-  bytes[at - size..at]
-}
 
 // One shard's answers, in the order of its questions. Those for piece p start at `starts[p]`. Each
 // begins with a byte: `absent`, or `found` plus the size of a short value, which follows. After
@@ -202,7 +140,7 @@ fn answer_by_probing(edition: Reader, at: Size, pieces: [Questions], room: Size)
     starts.push(bytes.size)
     var keys = piece.for_shard(at), next = 0
     while next < keys.size {
-      key = read_field(keys, edit next)
+      key = fields.read(keys, edit next)
       value = probe.get(edition, key) catch _ {
         put_field(edit bytes, deferred, key)
         continue
@@ -266,7 +204,7 @@ simd fn answer_keys(
   asked.clear()
   var next = 0
   while next < keys.size {
-    key = read_field(keys, edit next)
+    key = fields.read(keys, edit next)
     hash = hasher.slot_hash(contents.attempt, key)
     extent = contents.buckets[contents.bucket_for(hash)]
     file.prefetch(extent.at)
@@ -348,9 +286,9 @@ pub simd fn reply(questions: Questions, piece: Size, answers: [Answers]) -> Repl
       text.push('\n')
       at += size
     } else if kind == deferred {
-      left_out.push((text.size, copy read_field(bytes, edit at)))
+      left_out.push((text.size, copy fields.read(bytes, edit at)))
     } else if kind == long {
-      write_line(edit text, read_field(bytes, edit at))
+      write_line(edit text, fields.read(bytes, edit at))
     } else if kind == absent {
       write_line(edit text, none)
     } else {

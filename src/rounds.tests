@@ -1,15 +1,6 @@
 import ./manifest { Listing, Settings }
 import ./shard { Summary }
 
-fn plain_keys_in(text: [u8]) -> List<[u8]> {
-  text.split_inclusive('\n').map(line => batch.without_ending(line.strip_suffix("\n") else line))
-}
-
-test "keys are split as a plain loop would split them" (choices: List<u8>, copies: u8) {
-  text = choices.map(choice => "\n\rab"[choice % 4]).repeat(1 + copies % 20)
-  expect keys_in(text) == plain_keys_in(text)
-}
-
 test "a router finds the shard that the manifest does" (
   spread: Set<u64>,
   close: Set<Route>,

@@ -1,6 +1,15 @@
 // How work is cut up. These change only speed and memory, and tests make them tiny.
 
 pub data Sizes {
+  // The bytes of a batch that one core parses at a time.
+  batch_piece: Size = 1 << 21,
+
+  // How many equal ranges of routes a batch is sorted into.
+  part_count: Size = 1024,
+
+  // About how many changes one core applies at a time.
+  job_changes: Size = 1 << 17,
+
   // The bytes of keys that one core sorts at a time.
   keys_piece: Size = 1 << 20,
 

@@ -1,0 +1,57 @@
+// A piece of a batch, sorted into parts, which are equal ranges of routes. Within a part, changes
+// stay in the order that they were given. Each is a field with its key, and a field with its value.
+import ./batch { Change, Span }
+import ./fields
+import ./hashing { Hasher, Route }
+
+// A deletion has this as its value, which no real value can be.
+const deletion = "\n"
+
+// Where a part starts, in bytes and in changes. A piece has one for each part, and one for its end.
+pub data Mark { at: Size, count: Size }
+
+pub data Piece { bytes: List<u8>, marks: List<Mark> }
+
+pub fn part_of(route: Route, part_count: Size) -> Size {
+  Int((u64(route) << 1).mul_high(u64(part_count)))
+}
+
+pub fn Piece.of(changes: [Change], hasher: Hasher, part_count: Size) -> Piece {
+  routes = hasher.routes(changes.size, i => changes[i].key)
+  var marks = List.filled(part_count + 1, Mark { at: 0, count: 0 })
+  for i, change in changes {
+    edit after = marks[part_of(routes[i], part_count) + 1]
+    after.at += fields.size_of(change.key) + fields.size_of(change.value else deletion.bytes)
+    after.count += 1
+  }
+
+  for part in 1..=part_count {
+    marks[part].at += marks[part - 1].at
+    marks[part].count += marks[part - 1].count
+  }
+
+  var bytes = List<u8>.filled(marks[part_count].at, 0), ends = copy marks
+  for i, change in changes {
+    edit end = ends[part_of(routes[i], part_count)]
+    end.at += fields.store(edit bytes[end.at..], change.key)
+    end.at += fields.store(edit bytes[end.at..], change.value else deletion.bytes)
+  }
+
+  Piece { bytes, marks }
+}
+
+pub fn Piece.bytes_in(self, parts: Span) -> [u8] {
+  @bytes[@marks[parts.start].at..@marks[parts.end].at]
+}
+
+// Reads the bytes of any parts of any pieces.
+pub fn changes_in(bytes: [u8]) -> List<Change> {
+  var changes = List<Change>(), at = 0
+  while at < bytes.size {
+    key = fields.read(bytes, edit at)
+    value = fields.read(bytes, edit at)
+    changes.push(Change { key, value: if value == deletion.bytes { none } else { value } })
+  }
+
+  changes
+}
