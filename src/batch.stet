@@ -21,8 +21,10 @@ data Line { route: Route, index: Size }
 // key. A large batch is only ever in this form a few routes at a time (see intake.stet).
 pub type Batch { changes: List<Change>, lines: List<Line> }
 
-// Some neighboring changes in a batch.
+// Some neighboring changes, entries, parts or shards.
 pub data Span { start: Size, end: Size } where start <= end
+
+pub fn Span.size(self) -> Size { @end - @start }
 
 pub data Entry { route: Route, record: Record }
 

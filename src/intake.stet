@@ -90,6 +90,25 @@ pub fn Intake.part_of(self, route: Route) -> Size { piece.part_of(route, @part_c
 // How many lines are in some parts, counting any that a later line overrides.
 pub fn Intake.count_in(self, parts: Span) -> Size { @counts[parts.end] - @counts[parts.start] }
 
+// Returns true only if a part has no deletions, and no two lines with the same route. Tags are
+// short, so it's sometimes false when it needn't be.
+pub fn Intake.has_only_distinct_puts(self, part: Size) -> Bool {
+  var seen = List.filled(4 * @count_in(Span { start: part, end: part + 1 }), piece.no_tag)
+  for one in @pieces {
+    for tag in one.tags_in(part) {
+      var at = Int((u64(tag) << 32).mul_high(u64(seen.size)))
+      while seen[at] != piece.no_tag and seen[at] != tag {
+        at = if at + 1 == seen.size { 0 } else { at + 1 }
+      }
+
+      if seen[at] == tag { return false }
+      seen[at] = tag
+    }
+  }
+
+  true
+}
+
 // Returns the changes in some parts, for `batch_of`.
 pub fn Intake.load(self, parts: Span) -> List<u8> {
   var bytes = List<u8>()

@@ -623,3 +623,43 @@ test "a table may be made, or made again, while its batch is arriving" with scen
     expect_contents(puts(0, 10) + puts(10, 30, "new"))
   })
 }
+
+type WideKey = Int where 0 <= it < 200
+type Run = put(WideKey, WideKey, u8) | del(WideKey, WideKey)
+type FewRuns = List<Run> where it.size <= 3
+type RunBatches = List<FewRuns> where it.size <= 3
+
+// Returns all that's printed by applying each batch, and listing the shards and keys after it.
+fn transcript(is_in_tiny_pieces: Bool, options: Str, batches: RunBatches) -> List<Text> {
+  var lines = List<Text>()
+  with_table_in(is_in_tiny_pieces, options, () => {
+    for runs in batches {
+      lines += apply_lines(runs.flat_map(run => match run {
+        :put(first, count, size) => puts(first, first + count, "x".repeat(size % 8))
+        :del(first, count) => List.filled_by(count, n => "del\tk{first + n}\n")
+      }))
+
+      lines += listed_shards().map(listed => "{listed.name} {listed.key_count}")
+      lines += run_command("dump t").stdout.lines().sorted().map(line => copy line)
+    }
+  })
+
+  lines
+}
+
+test "a rebuild in bulk makes the same shards as a plain one" (batches: RunBatches, limit: u8)
+    with scenarios {
+  options = "--shard-keys {[7, 30, 100][limit % 3]} --shard-bytes {[150, 9999][limit % 2]}"
+  expect transcript(true, options, batches) == transcript(false, options, batches)
+}
+
+test "that holds for a first batch, and for one that overrides, deletes or changes nothing"
+    with scenarios {
+  batches: RunBatches = [
+    [:put(0, 120, 1)],
+    each([:put(0, 120, 1)], [:del(0, 199)], [:put(90, 199, 2), :del(100, 9), :put(105, 50, 3)]),
+  ]
+
+  options = "--shard-keys {each(7, 60)}"
+  expect transcript(true, options, batches) == transcript(false, options, batches)
+}

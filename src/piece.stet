@@ -10,7 +10,10 @@ const deletion = "\n"
 // Where a part starts, in bytes and in changes. A piece has one for each part, and one for its end.
 pub data Mark { at: Size, count: Size }
 
-pub data Piece { bytes: List<u8>, marks: List<Mark> }
+// Each change has a tag, which is the low bits of its route, or else `no_tag` if it's a deletion.
+pub data Piece { bytes: List<u8>, marks: List<Mark>, tags: List<u32> }
+
+pub const no_tag: u32 = 0
 
 pub fn part_of(route: Route, part_count: Size) -> Size {
   Int((u64(route) << 1).mul_high(u64(part_count)))
@@ -31,13 +34,20 @@ pub fn Piece.of(changes: [Change], hasher: Hasher, part_count: Size) -> Piece {
   }
 
   var bytes = List<u8>.filled(marks[part_count].at, 0), ends = copy marks
+  var tags = List.filled(changes.size, no_tag)
   for i, change in changes {
     edit end = ends[part_of(routes[i], part_count)]
     end.at += fields.store(edit bytes[end.at..], change.key)
     end.at += fields.store(edit bytes[end.at..], change.value else deletion.bytes)
+    if change.value is not none { tags[end.count] = u32.wrap(routes[i]) }
+    end.count += 1
   }
 
-  Piece { bytes, marks }
+  Piece { bytes, marks, tags }
+}
+
+pub fn Piece.tags_in(self, part: Size) -> [u32] {
+  @tags[@marks[part].count..@marks[part + 1].count]
 }
 
 pub fn Piece.bytes_in(self, parts: Span) -> [u8] {

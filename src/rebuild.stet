@@ -3,7 +3,8 @@
 import cores
 import parallel
 import ./batch { Batch, Change, Entry, Span, Tally }
-import ./hashing { Route }
+import ./bulk { Bulk }
+import ./hashing { Hasher, Route }
 import ./intake { Intake }
 import ./layout
 import ./manifest { Edition, Listing, Manifest, Patch, PatchFile }
@@ -17,6 +18,9 @@ const shards_per_round = 32
 
 // How many changed shards a core takes at a time, and so how many patches can share a file.
 const max_jobs_per_group = 32
+
+// A shard is rebuilt in bulk if it has this many times more changes than a job should.
+const bulk_factor = 4
 
 // A shard is written whole again once its patch would be larger than this part of its file.
 const patch_divisor = 8
@@ -40,10 +44,15 @@ pub fn draft(
   sizes: Sizes,
 ) -> Draft {
   groups = group(published.shards, changes, sizes)
-  outcomes = cores.map(groups, which => run_group(folder, published, changes, search, which))
+  outcomes = cores.map(groups, which => {
+    if needs_bulk(published.shards, which.start, changes, sizes) { return none }
+    some(run_group(folder, published, changes, search, which))
+  })
 
   var shards = List<Listing>(), tally = Tally {}
-  for outcome in outcomes {
+  for i, done in outcomes {
+    // A shard that's rebuilt in bulk gets all the cores.
+    outcome = done else run_bulk(folder, published, changes, search, sizes, groups[i].start)
     shards.extend(outcome.listings)
     tally = tally.plus(outcome.tally)
   }
@@ -66,17 +75,29 @@ fn lowest_route(shards: [Listing], at: Size) -> Route {
   if at == 0 { 0 } else { shards[at].first_route }
 }
 
+fn highest_route(shards: [Listing], at: Size) -> Route {
+  shards.get(at + 1).map(after => after.first_route - 1) else Int.max_value()
+}
+
 // The parts of a batch that may have changes for some neighboring shards.
 fn parts_for(shards: [Listing], which: Span, changes: Intake) -> Span {
-  highest = shards.get(which.end).map(after => after.first_route - 1) else Int.max_value()
   Span {
     start: changes.part_of(lowest_route(shards, which.start)),
-    end: changes.part_of(highest) + 1,
+    end: changes.part_of(highest_route(shards, which.end - 1)) + 1,
   }
 }
 
+// The first and last parts don't count, since they're loaded whole anyway.
+fn needs_bulk(shards: [Listing], at: Size, changes: Intake, sizes: Sizes) -> Bool {
+  parts = parts_for(shards, Span { start: at, end: at + 1 }, changes)
+  parts.size() > 2
+    and changes.count_in(Span { start: parts.start + 1, end: parts.end - 1 })
+      > bulk_factor * sizes.job_changes
+}
+
 // Shares the shards out evenly, by how many may have changes, and so that no group has too many
-// changes to hold in memory. A table with no shards has one group, which is empty.
+// changes to hold in memory. A shard that needs bulk is in a group by itself, and a table with no
+// shards has one group, for the shard that it would have.
 fn group(shards: [Listing], changes: Intake, sizes: Sizes) -> List<Span> {
   may_change = List.filled_by(shards.size, at => {
     changes.count_in(parts_for(shards, Span { start: at, end: at + 1 }, changes)) > 0
@@ -90,24 +111,25 @@ fn group(shards: [Listing], changes: Intake, sizes: Sizes) -> List<Span> {
     // A part is loaded whole, so the last one isn't a reason to end a group.
     parts = parts_for(shards, Span { start, end }, changes)
     is_full = changes.count_in(Span { ..parts, end: parts.end - 1 }) >= sizes.job_changes
-    if count == limit or is_full {
+    is_apart = [end - 1, end].any(at => needs_bulk(shards, at, changes, sizes))
+    if count == limit or is_full or is_apart {
       groups.push(Span { start, end })
       (start, count) = (end, 0)
     }
   }
 
-  groups.push(Span { start, end: shards.size })
+  groups.push(Span { start, end: max(shards.size, 1) })
   groups
 }
 
 // Gives each of some neighboring shards its changes.
 fn divide(shards: [Listing], which: Span, changes: Batch) -> List<Job> {
-  starts = List.filled_by(max(which.end - which.start, 1) + 1, i => {
+  starts = List.filled_by(which.size() + 1, i => {
     at = which.start + i
-    if i > 0 and at >= shards.size {
-      changes.size()
-    } else {
+    if at < max(shards.size, 1) {
       changes.count_before(lowest_route(shards, at))
+    } else {
+      changes.size()
     }
   })
 
@@ -166,7 +188,6 @@ fn run_job(
   unchanged = Outcome { listings: if job.listing is some(listing) { [listing] } else { [] } }
   if job.span.start == job.span.end { return unchanged }
 
-  hasher = published.hasher()
   var stored = List<Entry>()
   if job.listing is some(listing) {
     size = layout.read_shard(folder, listing, edit space.buffer)
@@ -187,14 +208,50 @@ fn run_job(
       if patched is some(outcome) { return outcome }
     }
 
-    records = layout.records_in(bytes, listing)
-    routes = hasher.routes(records.size, i => records[i].key)
-    stored = List.filled_by(records.size, i => Entry { route: routes[i], record: records[i] })
+    stored = entries_in(bytes, listing, published.hasher())
   }
 
   merged = changes.merge(job.span, stored)
   if merged.tally == Tally {} { return unchanged }
   Outcome { listings: write_shards(folder, published, merged.entries, search), tally: merged.tally }
+}
+
+fn entries_in(bytes: [u8], listing: Listing, hasher: Hasher) -> List<Entry> {
+  from bytes
+
+  records = layout.records_in(bytes, listing)
+  routes = hasher.routes(records.size, i => records[i].key)
+  List.filled_by(records.size, i => Entry { route: routes[i], record: records[i] })
+}
+
+fn run_bulk(
+  folder: Path,
+  published: Manifest,
+  changes: Intake,
+  search: Search,
+  sizes: Sizes,
+  at: Size,
+) -> Outcome {
+  hasher = published.hasher()
+  var buffer = List<u8>(), stored = List<Entry>(), unchanged = Outcome { listings: [] }
+  if published.shards.get(at) is some(listing) {
+    size = layout.read_shard(folder, listing, edit buffer)
+    stored = entries_in(buffer[..size], listing, hasher)
+    stored.sort_by_int(entry => entry.route)
+    unchanged.listings.push(listing)
+  }
+
+  (lowest, highest) = (lowest_route(published.shards, at), highest_route(published.shards, at))
+  whole = Bulk { stored, lowest, highest, changes, hasher }
+  census = whole.census()
+  if census.tally == Tally {} { return unchanged }
+
+  stretches = census.stretches(max(sizes.job_changes, published.settings.max_shard_keys))
+  listings = cores.map(stretches, stretch => {
+    whole.with_entries(census, stretch, entries => write_shards(folder, published, entries, search))
+  })
+
+  Outcome { listings: listings.flatten(), tally: census.tally }
 }
 
 fn is_worth_patching(listing: Listing, change_count: Size) -> Bool {

@@ -1,0 +1,133 @@
+// Rebuilds a shard that has too many changes to hold at once, as a first batch does. A census finds
+// how many entries each part will have, which tells where `splitting.split_to_size` would make its
+// first cuts. The stretches between those are then merged and built side by side.
+import cores
+import ./batch { Entry, Merged, Span, Tally }
+import ./hashing { Hasher, Route }
+import ./intake { Intake }
+
+const parts_per_job = 4
+
+// A shard's entries, in order of route, and the routes whose changes are its own.
+pub data Bulk {
+  stored: [Entry],
+  lowest: Route,
+  highest: Route,
+  changes: read Intake,
+  hasher: Hasher,
+}
+
+// `starts` has the number of entries before each of the shard's parts, and in all.
+pub type Census {
+  first_part: Size,
+  starts: List<Size>,
+  has_ties: List<Bool>,
+  pub readonly tally: Tally,
+}
+
+data PartCount { count: Size, has_ties: Bool }
+
+pub fn Bulk.census(self) -> Census {
+  (first, end) = (@changes.part_of(@lowest), @changes.part_of(@highest) + 1)
+  jobs = List.filled_by((end - first).ceil_div(parts_per_job), job => {
+    start = first + job * parts_per_job
+    Span { start, end: min(start + parts_per_job, end) }
+  })
+
+  var census = Census { first_part: first, starts: [0], has_ties: [], tally: Tally {} }
+  for (counts, tally) in cores.map(jobs, parts => @count(parts)) {
+    census.tally = census.tally.plus(tally)
+    for part in counts {
+      census.starts.push(census.size() + part.count)
+      census.has_ties.push(part.has_ties)
+    }
+  }
+
+  census
+}
+
+// Only the parts that aren't plain, and any between them, have to be merged to be counted.
+fn Bulk.count(self, parts: Span) -> (List<PartCount>, Tally) {
+  is_plain = List.filled_by(parts.size(), i => @is_plain(parts.start + i))
+  to_merge = Span {
+    start: parts.start + (is_plain.find(false) else parts.size()),
+    end: parts.start + (is_plain.find_last(false).map(i => i + 1) else parts.size()),
+  }
+
+  loaded = @changes.load(to_merge)
+  var Merged { entries, tally } = @merge(to_merge, loaded)
+  var counts = List<PartCount>()
+  for part in parts.start..parts.end {
+    alone = Span { start: part, end: part + 1 }
+    if to_merge.start <= part < to_merge.end {
+      own = @entries_in(entries, alone)
+      has_ties = any i in 1..own.size { own[i - 1].route == own[i].route }
+      counts.push(PartCount { count: own.size, has_ties })
+    } else {
+      counts.push(PartCount { count: @changes.count_in(alone), has_ties: false })
+      tally.added += @changes.count_in(alone)
+    }
+  }
+
+  (counts, tally)
+}
+
+// Returns true only if each line in a part adds a key to this shard, with a route of its own.
+fn Bulk.is_plain(self, part: Size) -> Bool {
+  @changes.part_of(@lowest) < part < @changes.part_of(@highest)
+    and @entries_in(@stored, Span { start: part, end: part + 1 }).is_empty()
+    and @changes.has_only_distinct_puts(part)
+}
+
+fn Bulk.entries_in(self, entries: [Entry], parts: Span) -> [Entry] {
+  from entries
+
+  start = entries.partition_point(entry => @changes.part_of(entry.route) < parts.start)
+  end = entries.partition_point(entry => @changes.part_of(entry.route) < parts.end)
+  entries[start..end]
+}
+
+fn Bulk.merge(self, parts: Span, loaded: [u8]) -> Merged {
+  changes = intake.batch_of(loaded, @hasher)
+  own = Span {
+    start: changes.count_before(@lowest),
+    end: @highest.checked_add(1).map(route => changes.count_before(route)) else changes.size(),
+  }
+
+  changes.merge(own, copy @entries_in(@stored, parts))
+}
+
+// Passes on the entries in a stretch.
+pub fn Bulk.with_entries<R: Owned, E>(
+  self,
+  census: Census,
+  stretch: Span,
+  use: fn([Entry]) -> R fails E,
+) -> R {
+  (first, last) = (census.position_of(stretch.start), census.position_of(stretch.end - 1))
+  parts = Span { start: census.first_part + first, end: census.first_part + last + 1 }
+  loaded = @changes.load(parts)
+  entries = @merge(parts, loaded).entries
+  if entries.size != census.starts[last + 1] - census.starts[first] { panic("the census is wrong") }
+  use(entries[stretch.start - census.starts[first]..][..stretch.size()])
+}
+
+fn Census.size(self) -> Size { @starts[@starts.size - 1] }
+
+// Which of the shard's parts has an entry.
+fn Census.position_of(self, entry: Size) -> Size {
+  @starts.partition_point(start => start <= entry) - 1
+}
+
+// Halves the entries until each stretch has at most `limit`, which is no less than a shard may
+// have.
+pub fn Census.stretches(self, limit: Size) -> List<Span> {
+  if @size() == 0 { [] } else { @halve(Span { start: 0, end: @size() }, limit) }
+}
+
+// A cut can't part keys whose routes tie, so one that might is left to `split_to_size`.
+fn Census.halve(self, stretch: Span, limit: Size) -> List<Span> {
+  middle = stretch.start + stretch.size() / 2
+  if stretch.size() <= limit or @has_ties[@position_of(middle)] { return [stretch] }
+  @halve(Span { ..stretch, end: middle }, limit) + @halve(Span { ..stretch, start: middle }, limit)
+}
