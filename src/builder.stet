@@ -105,6 +105,9 @@ fn save_draft(
   claim if succeeds and result.keys != Tally {} { save_manifest(_, result.next) returned _ }
 
   draft = rebuild.draft(folder, published, changes, search, sizes)
+
+  // This drops any temporary files, which a sync of the whole disk would have to write out.
+  _ = take changes
   if draft.keys != Tally {} {
     sync_new_shards(folder, draft.next)
     save_manifest(folder, draft.next)

@@ -1,18 +1,21 @@
 // Takes in a whole batch, on every core, as pieces. Its changes can then be loaded a few parts at a
-// time, with no need to sort them all.
+// time, with no need to sort them all. All but the first few pieces wait in temporary files.
 import cores
+import io
 import ./batch { BadLine, Batch, Span }
 import ./hashing { Hasher, Route }
 import ./layout
 import ./piece { Piece }
 import ./sizes { Sizes }
-import ./source { Chunk, Opened }
+import ./source { Chunk, Opened, Source }
+import ./spill { Place, Spill }
 
 // `counts` has the number of changes before each part, and in all. A bad line is kept and not
 // reported at once, since a missing or damaged table is reported first.
 pub type Intake {
   seed: u64,
   pieces: List<Piece> = [],
+  spill: Spill = Spill.nowhere(),
   counts: List<Size>,
   bad_line: BadLine? = none,
 }
@@ -26,18 +29,48 @@ fn Intake.new(seed: u64, part_count: Size) -> Intake {
 // Reads a batch from a file or standard input, for the table in `folder`, which isn't locked yet.
 pub fn Intake.read(path: Path?, folder: Path, sizes: Sizes) -> Intake {
   Opened { file, source: chunks } = source.open(path)
-  seed = likely_seed(folder) else 0
-  hasher = Hasher.new(seed)
-  (intake, _) = cores.fold_stream(
-    chunks,
-    (edit rest) => rest.next(file, sizes.batch_piece),
+  seed = likely_seed(folder)
+  (start, rest) = Intake.new(seed else 0, sizes.part_count)
+    .read_on(file, Feed { chunks, room: sizes.batch_memory }, Spill.nowhere(), sizes)
+  if rest.room > 0 { return start }
+
+  spill = if seed is none { Spill.nowhere() } else { Spill.in_folder(folder) }
+  var (whole, _) = start.read_on(file, Feed { chunks: take rest.chunks }, spill, sizes)
+  whole.spill = spill
+  whole
+}
+
+// Stops after `room` bytes. `ends` is for `Spill.reserve`.
+type Feed { chunks: Source, room: Int = Int.max_value(), ends: List<Size> = [] }
+
+fn Intake.read_on(
+  take self,
+  file: io.File?,
+  take feed: Feed,
+  spill: Spill,
+  sizes: Sizes,
+) -> (Intake, Feed) {
+  hasher = Hasher.new(@seed)
+  cores.fold_stream(
+    feed,
+    (edit rest) => {
+      if rest.room <= 0 { return none }
+      chunk = try rest.chunks.next(file, sizes.batch_piece)
+      rest.room -= chunk.size()
+      some((spill.reserve(edit rest.ends, chunk.size()), chunk))
+    },
     :in_order,
-    Intake.new(seed, sizes.part_count),
-    (take chunk) => parse(source.text_of(chunk, file), hasher, sizes.part_count),
+    self,
+    (take job) => {
+      (place, chunk) = take job
+      text = source.text_of(chunk, file)
+      changes = batch.parse(text) catch bad_line { return Parsed.bad(bad_line) }
+      var made = Piece.of(changes, hasher, sizes.part_count)
+      if place is some(reserved) { made.move_to(spill, reserved) }
+      Parsed.piece(made)
+    },
     (edit all, take parsed) => all.add(parsed),
   )
-
-  intake
 }
 
 // A table's seed never changes, so this is only wrong if the table is being made or replaced. Any
@@ -49,11 +82,6 @@ fn likely_seed(folder: Path) -> u64? {
   } catch _ {
     none
   }
-}
-
-fn parse(text: [u8], hasher: Hasher, part_count: Size) -> Parsed {
-  changes = batch.parse(text) catch bad_line { return :bad(bad_line) }
-  :piece(Piece.of(changes, hasher, part_count))
 }
 
 fn Intake.add(edit self, take parsed: Parsed) {
@@ -73,9 +101,10 @@ pub fn Intake.prepare_for(edit self, seed: u64) {
   if seed == @seed { return }
 
   var again = Intake.new(seed, @part_count())
-  while not @pieces.is_empty() {
-    changes = @pieces.remove(0)
-    again.add(:piece(Piece.of(piece.changes_in(changes.bytes), Hasher.new(seed), @part_count())))
+  for one in @pieces {
+    var bytes = List<u8>.filled(one.size_of(@all_parts()), 0)
+    one.load(@all_parts(), @spill, edit bytes)
+    again.add(:piece(Piece.of(piece.changes_in(bytes), Hasher.new(seed), @part_count())))
   }
 
   self = again
@@ -111,9 +140,13 @@ pub fn Intake.has_only_distinct_puts(self, part: Size) -> Bool {
 
 // Returns the changes in some parts, for `batch_of`.
 pub fn Intake.load(self, parts: Span) -> List<u8> {
-  var bytes = List<u8>()
-  bytes.reserve_exact(@pieces.sum(one => one.bytes_in(parts).size))
-  for one in @pieces { bytes.extend(one.bytes_in(parts)) }
+  var bytes = List<u8>.filled(@pieces.sum(one => one.size_of(parts)), 0), at = 0
+  for one in @pieces {
+    size = one.size_of(parts)
+    if size > 0 { one.load(parts, @spill, edit bytes[at..][..size]) }
+    at += size
+  }
+
   bytes
 }
 

@@ -14,6 +14,7 @@ fn with_table(scene: fn()) { with_table_in(false, "--shard-keys 4", scene) }
 // With these, a few keys take the paths that a few million would.
 const tiny_sizes = Sizes {
   batch_piece: 24,
+  batch_memory: 40,
   part_count: 16,
   job_changes: 2,
   keys_piece: 24,
@@ -662,4 +663,13 @@ test "that holds for a first batch, and for one that overrides, deletes or chang
 
   options = "--shard-keys {each(7, 60)}"
   expect transcript(true, options, batches) == transcript(false, options, batches)
+}
+
+test "whatever fails, a batch that waits in temporary files is published whole or not at all"
+    with scenarios {
+  set_time_limit(120s)
+  with_table_in(true, "--shard-keys 12", () => {
+    write_file("batch", puts(0, 16).join(""))
+    check_all_or_nothing("apply t batch", reads: ["dump t", "stat t"])
+  })
 }

@@ -1,8 +1,10 @@
 // A piece of a batch, sorted into parts, which are equal ranges of routes. Within a part, changes
 // stay in the order that they were given. Each is a field with its key, and a field with its value.
+import crc
 import ./batch { Change, Span }
 import ./fields
 import ./hashing { Hasher, Route }
+import ./spill { Place, Spill }
 
 // A deletion has this as its value, which no real value can be.
 const deletion = "\n"
@@ -11,7 +13,10 @@ const deletion = "\n"
 pub data Mark { at: Size, count: Size }
 
 // Each change has a tag, which is the low bits of its route, or else `no_tag` if it's a deletion.
-pub data Piece { bytes: List<u8>, marks: List<Mark>, tags: List<u32> }
+pub type Piece { bytes: Bytes, pub readonly marks: List<Mark>, tags: List<u32> }
+
+// `checksums` has the CRC-32C of the bytes before each mark.
+type Bytes = held(List<u8>) | spilled(place: Place, checksums: List<u32>)
 
 pub const no_tag: u32 = 0
 
@@ -43,15 +48,42 @@ pub fn Piece.of(changes: [Change], hasher: Hasher, part_count: Size) -> Piece {
     end.count += 1
   }
 
-  Piece { bytes, marks, tags }
+  Piece { bytes: :held(bytes), marks, tags }
 }
 
 pub fn Piece.tags_in(self, part: Size) -> [u32] {
   @tags[@marks[part].count..@marks[part + 1].count]
 }
 
-pub fn Piece.bytes_in(self, parts: Span) -> [u8] {
-  @bytes[@marks[parts.start].at..@marks[parts.end].at]
+// Spilling only saves memory, so a piece that can't be written stays where it is.
+pub fn Piece.move_to(edit self, spill: Spill, place: Place) {
+  :held(bytes) = @bytes else return
+  if not spill.write(place, bytes) { return }
+
+  var checksums: List<u32> = [0]
+  for part in 1..@marks.size {
+    checksums.push(crc.crc32c(checksums[part - 1], bytes[@marks[part - 1].at..@marks[part].at]))
+  }
+
+  @bytes = :spilled(place, checksums)
+}
+
+pub fn Piece.size_of(self, parts: Span) -> Size { @marks[parts.end].at - @marks[parts.start].at }
+
+// Fills `into` with the bytes of some parts.
+pub fn Piece.load(self, parts: Span, spill: Spill, edit into: [u8]) {
+  require into.size == @size_of(parts)
+
+  at = @marks[parts.start].at
+  match @bytes {
+    :held(bytes) => into.copy_from(bytes[at..][..into.size])
+    :spilled(place, checksums) => {
+      spill.read(place, at, edit into)
+      if crc.crc32c(checksums[parts.start], into) != checksums[parts.end] {
+        fail spill.damage(place)
+      }
+    }
+  }
 }
 
 // Reads the bytes of any parts of any pieces.

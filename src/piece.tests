@@ -1,3 +1,15 @@
+import io
+import system { FakeDisk }
+
+with Fs, Disk, FileInfo, FileControl = FakeDisk.new()
+
+fn loaded(made: Piece, part: Size, spill: Spill) -> List<u8> {
+  parts = Span { start: part, end: part + 1 }
+  var bytes = List<u8>.filled(made.size_of(parts), 0)
+  made.load(parts, spill, edit bytes)
+  bytes
+}
+
 test "each part has its own changes, in the order that they were given" (
   steps: List<(u8, u8?)>,
   extra_parts: u8,
@@ -10,9 +22,37 @@ test "each part has its own changes, in the order that they were given" (
   made = Piece.of(changes, hasher, part_count)
   for part in 0..part_count {
     expected = changes.filter(change => part_of(hasher.route(change.key), part_count) == part)
-    expect changes_in(made.bytes_in(Span { start: part, end: part + 1 })) == expected
+    expect changes_in(loaded(made, part, Spill.nowhere())) == expected
     expect made.marks[part + 1].count - made.marks[part].count == expected.size
   }
 
   expect made.marks[part_count].count == changes.size
+}
+
+test "a piece comes back from a spill as it was, or fails if it was damaged there" {
+  io.make_folders("t")
+  spill = Spill.in_folder("t")
+  text = List.filled_by(20, n => "put\tk{n}\tvalue\n").join("")
+  held = Piece.of(batch.parse(text), Hasher.new(1), 2)
+  var ends = List<Size>(), moved = copy held
+  place = spill.reserve(edit ends, text.size) else panic("there's no spill")
+  moved.move_to(spill, place)
+  expect moved.bytes is :spilled(..)
+  for part in 0..2 {
+    expect loaded(moved, part, spill) == loaded(held, part, spill)
+  }
+
+  expect spill.write(place, "x")
+  expect loaded(moved, 0, spill) fails io.Error { .. }
+}
+
+test "a piece stays in memory if it can't be spilled" {
+  io.make_folders("t")
+  spill = Spill.in_folder("t")
+  var ends = List<Size>(), made = Piece.of(batch.parse("put\tkey\tvalue\n"), Hasher.new(1), 1)
+  is_full = each(false, true)
+  place = spill.reserve(edit ends, if is_full { 99 } else { 1 }) else panic("there's no spill")
+  if is_full { Disk.write_at.answer_next(:failed(:full)) }
+  made.move_to(spill, place)
+  expect made.bytes is :held(_)
 }

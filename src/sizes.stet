@@ -4,6 +4,9 @@ pub data Sizes {
   // The bytes of a batch that one core parses at a time.
   batch_piece: Size = 1 << 21,
 
+  // The bytes of a batch that are kept in memory. The rest wait in temporary files.
+  batch_memory: Size = 1 << 23,
+
   // How many equal ranges of routes a batch is sorted into.
   part_count: Size = 1024,
 

@@ -4,6 +4,13 @@ import io
 // A chunk of a file is only a range, so that cores can read their own side by side.
 pub type Chunk = text(List<u8>) | range(at: Size, size: Size)
 
+pub fn Chunk.size(self) -> Size {
+  match self {
+    :text(text) => text.size
+    :range(_, size) => size
+  }
+}
+
 // `file` is the batch if it's a plain file, and otherwise `stream` is.
 pub data Opened { file: io.File?, source: Source }
 pub type Source { stream: io.Reader?, at: Size = 0, file_size: Size = 0 }

@@ -1,0 +1,44 @@
+// Temporary files that hold most of a large batch. They have no names, so they go when the program
+// ends, and they seldom last long enough to leave the system's cache.
+import file_changes
+import io
+
+// Only one core at a time can write to a file.
+const file_count = 8
+
+pub type Spill { files: List<io.File> }
+
+// Some room in one of the files.
+pub data Place { file: Size, at: Size, size: Size }
+
+// Returns a spill that has no room.
+pub fn Spill.nowhere() -> Spill { Spill { files: [] } }
+
+// A batch can do without a spill, so this has no room if its files can't be made.
+pub fn Spill.in_folder(folder: Path) -> Spill {
+  Spill {
+    files: List.filled_by(file_count, _ => file_changes.create_unnamed(folder)) catch _ { [] },
+  }
+}
+
+// Sets room aside in the shortest file. `ends` starts empty, and keeps track of what's taken.
+pub fn Spill.reserve(self, edit ends: List<Size>, size: Size) -> Place? {
+  ends.grow_to(@files.size, 0)
+  file = try ends.find_min_by(end => end)
+  ends[file] += size
+  Place { file, at: ends[file] - size, size }
+}
+
+// Returns false if the bytes don't fit, or can't be written.
+pub fn Spill.write(self, place: Place, bytes: [u8]) -> Bool {
+  if bytes.size > place.size { return false }
+  @files[place.file].write_at(place.at, bytes) catch _ { return false }
+  true
+}
+
+pub fn Spill.read(self, place: Place, at: Size, edit into: [u8]) {
+  if @files[place.file].read_at(place.at + at, edit into) != into.size { fail @damage(place) }
+}
+
+// The failure for bytes that didn't come back as they were written.
+pub fn Spill.damage(self, place: Place) -> io.Error { @files[place.file].error(:changed) }
