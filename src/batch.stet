@@ -4,6 +4,9 @@ import ./bucket { Record }
 import ./hashing { Route }
 import ./input
 
+// More routes than this in one place would be slow to sort by insertion.
+const max_crowd = 32
+
 pub table Problem | message: Str {
   not_a_change    | "expected put<TAB>KEY<TAB>VALUE or del<TAB>KEY"
   carriage_return | "a key or a value can't contain a carriage return"
@@ -23,6 +26,8 @@ pub type Batch { changes: List<Change>, lines: List<Line> }
 
 // Some neighboring changes, entries, parts or shards.
 pub data Span { start: Size, end: Size } where start <= end
+
+pub fn Span.only(at: Size) -> Span { Span { start: at, end: at + 1 } }
 
 pub fn Span.size(self) -> Size { @end - @start }
 
@@ -72,8 +77,7 @@ pub simd fn parse(text: [u8]) -> List<Change> {
 pub fn Batch.of(take changes: List<Change>, routes: [Route]) -> Batch {
   require routes.size == changes.size
 
-  var lines = List.filled_by(changes.size, index => Line { route: routes[index], index })
-  lines.sort_by_int(line => line.route)
+  var lines = sort_routes(routes)
 
   // Of the changes to one key, the latest comes last, which is the one that's kept.
   var kept = 0, start = 0
@@ -92,6 +96,56 @@ pub fn Batch.of(take changes: List<Change>, routes: [Route]) -> Batch {
 
   lines.truncate(kept)
   Batch { changes, lines }
+}
+
+// A stable sort. Routes are spread evenly, so one pass puts each very near its place, unless many
+// are the same.
+fn sort_routes(routes: [Route]) -> List<Line> {
+  var lowest = Int.max_value(), highest = 0
+  for route in routes {
+    (lowest, highest) = (min(lowest, route), max(highest, route))
+  }
+
+  if routes.is_empty() { return [] }
+
+  shift = max(u64(highest - lowest).bit_width() - u64(routes.size).bit_width() - 1, 0)
+  var starts = List<u32>.filled(((highest - lowest) >> shift) + 2, 0)
+  var is_crowded = u32.of(routes.size) is none
+  for route in routes {
+    if is_crowded { break }
+    edit count = starts[((route - lowest) >> shift) + 1]
+    count += 1
+    is_crowded = count > max_crowd
+  }
+
+  if is_crowded {
+    var lines = List.filled_by(routes.size, index => Line { route: routes[index], index })
+    lines.sort_by_int(line => line.route)
+    return lines
+  }
+
+  var total: u32 = 0
+  for edit start in starts {
+    total += start
+    start = total
+  }
+
+  var lines = List.filled(routes.size, Line { route: 0, index: 0 })
+  for index, route in routes {
+    edit start = starts[(route - lowest) >> shift]
+    lines[start] = Line { route, index }
+    start += 1
+  }
+
+  for i in 1..lines.size {
+    var at = i
+    while at > 0 and lines[at - 1].route > lines[at].route {
+      lines.swap(at - 1, at)
+      at -= 1
+    }
+  }
+
+  lines
 }
 
 inline fn parse_change(line: [u8]) -> Change? {

@@ -107,3 +107,12 @@ test "a merge agrees with a Map" (before: Map<Word, Word>, changes: List<(Word, 
     deleted: before.count((key, _) => not after.has(key)),
   }
 }
+
+test "routes are sorted as a plain stable sort would" (seeds: List<u64>, shift: u8, copies: u8) {
+  distinct = seeds.map(seed => Route((seed *% 0x9e37_79b9_7f4a_7c15) >> 1 >> (shift % 64)))
+  routes = distinct.repeat(each(1, 2, 1 + copies % 40))
+  expect sort_routes(routes)
+    == List
+      .filled_by(routes.size, index => Line { route: routes[index], index })
+      .sorted_by(line => line.route)
+}

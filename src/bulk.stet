@@ -55,17 +55,17 @@ fn Bulk.count(self, parts: Span) -> (List<PartCount>, Tally) {
   }
 
   loaded = @changes.load(to_merge)
-  var Merged { entries, tally } = @merge(to_merge, loaded)
-  var counts = List<PartCount>()
+  var counts = List<PartCount>(), tally = Tally {}
   for part in parts.start..parts.end {
-    alone = Span { start: part, end: part + 1 }
     if to_merge.start <= part < to_merge.end {
-      own = @entries_in(entries, alone)
-      has_ties = any i in 1..own.size { own[i - 1].route == own[i].route }
-      counts.push(PartCount { count: own.size, has_ties })
+      Merged { entries, tally: more } = @merge(part, loaded[part - to_merge.start..][..1])
+      has_ties = any i in 1..entries.size { entries[i - 1].route == entries[i].route }
+      counts.push(PartCount { count: entries.size, has_ties })
+      tally = tally.plus(more)
     } else {
-      counts.push(PartCount { count: @changes.count_in(alone), has_ties: false })
-      tally.added += @changes.count_in(alone)
+      count = @changes.count_in(Span.only(part))
+      counts.push(PartCount { count, has_ties: false })
+      tally.added += count
     }
   }
 
@@ -75,41 +75,53 @@ fn Bulk.count(self, parts: Span) -> (List<PartCount>, Tally) {
 // Returns true only if each line in a part adds a key to this shard, with a route of its own.
 fn Bulk.is_plain(self, part: Size) -> Bool {
   @changes.part_of(@lowest) < part < @changes.part_of(@highest)
-    and @entries_in(@stored, Span { start: part, end: part + 1 }).is_empty()
+    and @stored_in(part).is_empty()
     and @changes.has_only_distinct_puts(part)
 }
 
-fn Bulk.entries_in(self, entries: [Entry], parts: Span) -> [Entry] {
-  from entries
-
-  start = entries.partition_point(entry => @changes.part_of(entry.route) < parts.start)
-  end = entries.partition_point(entry => @changes.part_of(entry.route) < parts.end)
-  entries[start..end]
+fn Bulk.stored_in(self, part: Size) -> [Entry] {
+  start = @stored.partition_point(entry => @changes.part_of(entry.route) < part)
+  end = @stored.partition_point(entry => @changes.part_of(entry.route) <= part)
+  @stored[start..end]
 }
 
-fn Bulk.merge(self, parts: Span, loaded: [u8]) -> Merged {
-  changes = intake.batch_of(loaded, @hasher)
+fn Bulk.merge(self, part: Size, loaded: [List<u8>]) -> Merged {
+  changes = @changes.batch_of(loaded)
   own = Span {
     start: changes.count_before(@lowest),
     end: @highest.checked_add(1).map(route => changes.count_before(route)) else changes.size(),
   }
 
-  changes.merge(own, copy @entries_in(@stored, parts))
+  changes.merge(own, copy @stored_in(part))
 }
 
-// Passes on the entries in a stretch.
-pub fn Bulk.with_entries<R: Owned, E>(
+// Passes on a stretch's entries in runs, which are its halves, or theirs, until they're within
+// `limit`. Each part is merged just before it's needed, so that it's still in the core's cache.
+pub fn Bulk.each_run<E>(
   self,
   census: Census,
   stretch: Span,
-  use: fn([Entry]) -> R fails E,
-) -> R {
+  limit: Size,
+  use: fn([Entry]) fails E,
+) {
   (first, last) = (census.position_of(stretch.start), census.position_of(stretch.end - 1))
-  parts = Span { start: census.first_part + first, end: census.first_part + last + 1 }
-  loaded = @changes.load(parts)
-  entries = @merge(parts, loaded).entries
-  if entries.size != census.starts[last + 1] - census.starts[first] { panic("the census is wrong") }
-  use(entries[stretch.start - census.starts[first]..][..stretch.size()])
+  loaded =
+    @changes.load(Span { start: census.first_part + first, end: census.first_part + last + 1 })
+
+  // These are the entries from `start` on, of the parts before `next`.
+  var entries = List<Entry>(), start = census.starts[first], next = first
+  for run in census.halve(stretch, limit) {
+    while start + entries.size < run.end {
+      passed = min(run.start - start, entries.size)
+      entries.remove_range(0, passed)
+      start += passed
+      entries.append(@merge(census.first_part + next, loaded[next - first..][..1]).entries)
+      next += 1
+      if start + entries.size != census.starts[next] { panic("the census is wrong") }
+    }
+
+    use(entries[run.start - start..run.end - start])
+  }
 }
 
 fn Census.size(self) -> Size { @starts[@starts.size - 1] }

@@ -5,25 +5,25 @@ import io
 import ./batch { BadLine, Batch, Span }
 import ./hashing { Hasher, Route }
 import ./layout
-import ./piece { Piece }
+import ./piece { Mark, Piece }
 import ./sizes { Sizes }
 import ./source { Chunk, Opened, Source }
 import ./spill { Place, Spill }
 
-// `counts` has the number of changes before each part, and in all. A bad line is kept and not
+// `totals` has the sums of the pieces' marks. A bad line is kept and not
 // reported at once, since a missing or damaged table is reported first.
 pub type Intake {
   seed: u64,
   pieces: List<Piece> = [],
   spill: Spill = Spill.nowhere(),
-  counts: List<Size>,
+  totals: List<Mark>,
   bad_line: BadLine? = none,
 }
 
 type Parsed = piece(Piece) | bad(BadLine)
 
 fn Intake.new(seed: u64, part_count: Size) -> Intake {
-  Intake { seed, counts: List.filled(part_count + 1, 0) }
+  Intake { seed, totals: List.filled(part_count + 1, Mark {}) }
 }
 
 // Reads a batch from a file or standard input, for the table in `folder`, which isn't locked yet.
@@ -89,7 +89,7 @@ fn Intake.add(edit self, take parsed: Parsed) {
   match take parsed {
     :bad(bad) => @bad_line = BadLine { ..bad, number: @count_in(@all_parts()) + bad.number }
     :piece(made) => {
-      for part, mark in made.marks { @counts[part] += mark.count }
+      for part, mark in made.marks { @totals[part].add(mark) }
       @pieces.push(made)
     }
   }
@@ -102,28 +102,36 @@ pub fn Intake.prepare_for(edit self, seed: u64) {
 
   var again = Intake.new(seed, @part_count())
   for one in @pieces {
-    var bytes = List<u8>.filled(one.size_of(@all_parts()), 0)
-    one.load(@all_parts(), @spill, edit bytes)
-    again.add(:piece(Piece.of(piece.changes_in(bytes), Hasher.new(seed), @part_count())))
+    var loaded = List.filled(@part_count(), List<u8>()), buffer = List<u8>()
+    one.load(@all_parts(), @spill, edit buffer, edit loaded)
+    again.add(:piece(Piece.of(piece.changes_in(loaded), Hasher.new(seed), @part_count())))
   }
 
   self = again
 }
 
-fn Intake.part_count(self) -> Size { @counts.size - 1 }
+fn Intake.part_count(self) -> Size { @totals.size - 1 }
 
 fn Intake.all_parts(self) -> Span { Span { start: 0, end: @part_count() } }
 
 pub fn Intake.part_of(self, route: Route) -> Size { piece.part_of(route, @part_count()) }
 
 // How many lines are in some parts, counting any that a later line overrides.
-pub fn Intake.count_in(self, parts: Span) -> Size { @counts[parts.end] - @counts[parts.start] }
+pub fn Intake.count_in(self, parts: Span) -> Size {
+  @totals[parts.end].count - @totals[parts.start].count
+}
 
 // Returns true only if a part has no deletions, and no two lines with the same route. Tags are
 // short, so it's sometimes false when it needn't be.
 pub fn Intake.has_only_distinct_puts(self, part: Size) -> Bool {
-  var seen = List.filled(4 * @count_in(Span { start: part, end: part + 1 }), piece.no_tag)
-  for one in @pieces {
+  var seen = List.filled(4 * @count_in(Span.only(part)), piece.no_tag)
+  for i, one in @pieces {
+    if @pieces.get(i + 8) is some(later) { later.marks.prefetch(part) }
+    if @pieces.get(i + 4) is some(soon) {
+      soon.tags_in(part).prefetch(0)
+      soon.tags_in(part).prefetch(16)
+    }
+
     for tag in one.tags_in(part) {
       var at = Int((u64(tag) << 32).mul_high(u64(seen.size)))
       while seen[at] != piece.no_tag and seen[at] != tag {
@@ -138,22 +146,23 @@ pub fn Intake.has_only_distinct_puts(self, part: Size) -> Bool {
   true
 }
 
-// Returns the changes in some parts, for `batch_of`.
-pub fn Intake.load(self, parts: Span) -> List<u8> {
-  var bytes = List<u8>.filled(@pieces.sum(one => one.size_of(parts)), 0), at = 0
-  for one in @pieces {
-    size = one.size_of(parts)
-    if size > 0 { one.load(parts, @spill, edit bytes[at..][..size]) }
-    at += size
-  }
+// Returns the bytes of each of some parts, for `batch_of`.
+pub fn Intake.load(self, parts: Span) -> List<List<u8>> {
+  var loaded = List.filled_by(parts.size(), i => {
+    var bytes = List<u8>()
+    bytes.reserve_exact(@totals[parts.start + i + 1].at - @totals[parts.start + i].at)
+    bytes
+  })
 
-  bytes
+  var buffer = List<u8>()
+  for one in @pieces { one.load(parts, @spill, edit buffer, edit loaded) }
+  loaded
 }
 
-pub fn batch_of(loaded: [u8], hasher: Hasher) -> Batch {
+pub fn Intake.batch_of(self, loaded: [List<u8>]) -> Batch {
   from loaded
 
   changes = piece.changes_in(loaded)
-  routes = hasher.routes(changes.size, i => changes[i].key)
+  routes = Hasher.new(@seed).routes(changes.size, i => changes[i].key)
   Batch.of(changes, routes)
 }

@@ -10,7 +10,12 @@ import ./spill { Place, Spill }
 const deletion = "\n"
 
 // Where a part starts, in bytes and in changes. A piece has one for each part, and one for its end.
-pub data Mark { at: Size, count: Size }
+pub data Mark { at: Size = 0, count: Size = 0 }
+
+pub fn Mark.add(edit self, other: Mark) {
+  @at += other.at
+  @count += other.count
+}
 
 // Each change has a tag, which is the low bits of its route, or else `no_tag` if it's a deletion.
 pub type Piece { bytes: Bytes, pub readonly marks: List<Mark>, tags: List<u32> }
@@ -26,17 +31,14 @@ pub fn part_of(route: Route, part_count: Size) -> Size {
 
 pub fn Piece.of(changes: [Change], hasher: Hasher, part_count: Size) -> Piece {
   routes = hasher.routes(changes.size, i => changes[i].key)
-  var marks = List.filled(part_count + 1, Mark { at: 0, count: 0 })
+  var marks = List.filled(part_count + 1, Mark {})
   for i, change in changes {
     edit after = marks[part_of(routes[i], part_count) + 1]
     after.at += fields.size_of(change.key) + fields.size_of(change.value else deletion.bytes)
     after.count += 1
   }
 
-  for part in 1..=part_count {
-    marks[part].at += marks[part - 1].at
-    marks[part].count += marks[part - 1].count
-  }
+  for part in 1..=part_count { marks[part].add(marks[part - 1]) }
 
   var bytes = List<u8>.filled(marks[part_count].at, 0), ends = copy marks
   var tags = List.filled(changes.size, no_tag)
@@ -68,31 +70,41 @@ pub fn Piece.move_to(edit self, spill: Spill, place: Place) {
   @bytes = :spilled(place, checksums)
 }
 
-pub fn Piece.size_of(self, parts: Span) -> Size { @marks[parts.end].at - @marks[parts.start].at }
+// Appends each of some parts to its own list.
+pub fn Piece.load(self, parts: Span, spill: Spill, edit buffer: List<u8>, edit lists: [List<u8>]) {
+  require lists.size == parts.size()
 
-// Fills `into` with the bytes of some parts.
-pub fn Piece.load(self, parts: Span, spill: Spill, edit into: [u8]) {
-  require into.size == @size_of(parts)
-
-  at = @marks[parts.start].at
-  match @bytes {
-    :held(bytes) => into.copy_from(bytes[at..][..into.size])
+  (start, end) = (@marks[parts.start].at, @marks[parts.end].at)
+  if start == end { return }
+  bytes = match @bytes {
+    :held(held) => held[start..end]
     :spilled(place, checksums) => {
-      spill.read(place, at, edit into)
-      if crc.crc32c(checksums[parts.start], into) != checksums[parts.end] {
+      buffer.grow_to(end - start, 0)
+      spill.read(place, start, edit buffer[..end - start])
+      if crc.crc32c(checksums[parts.start], buffer[..end - start]) != checksums[parts.end] {
         fail spill.damage(place)
       }
+
+      buffer[..end - start]
     }
+  }
+
+  for i, edit list in lists {
+    list.extend(bytes[@marks[parts.start + i].at - start..@marks[parts.start + i + 1].at - start])
   }
 }
 
-// Reads the bytes of any parts of any pieces.
-pub fn changes_in(bytes: [u8]) -> List<Change> {
-  var changes = List<Change>(), at = 0
-  while at < bytes.size {
-    key = fields.read(bytes, edit at)
-    value = fields.read(bytes, edit at)
-    changes.push(Change { key, value: if value == deletion.bytes { none } else { value } })
+// Returns the changes in some parts that have been loaded.
+pub fn changes_in(loaded: [List<u8>]) -> List<Change> {
+  var changes = List<Change>()
+  for bytes in loaded {
+    var at = 0
+    while at < bytes.size {
+      bytes.prefetch(at + 1024)
+      key = fields.read(bytes, edit at)
+      value = fields.read(bytes, edit at)
+      changes.push(Change { key, value: if value == deletion.bytes { none } else { value } })
+    }
   }
 
   changes

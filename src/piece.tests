@@ -3,11 +3,10 @@ import system { FakeDisk }
 
 with Fs, Disk, FileInfo, FileControl = FakeDisk.new()
 
-fn loaded(made: Piece, part: Size, spill: Spill) -> List<u8> {
-  parts = Span { start: part, end: part + 1 }
-  var bytes = List<u8>.filled(made.size_of(parts), 0)
-  made.load(parts, spill, edit bytes)
-  bytes
+fn loaded(made: Piece, part: Size, spill: Spill) -> List<List<u8>> {
+  var lists = [List<u8>()].list(), buffer = List<u8>()
+  made.load(Span.only(part), spill, edit buffer, edit lists)
+  lists
 }
 
 test "each part has its own changes, in the order that they were given" (

@@ -89,7 +89,7 @@ fn parts_for(shards: [Listing], which: Span, changes: Intake) -> Span {
 
 // The first and last parts don't count, since they're loaded whole anyway.
 fn needs_bulk(shards: [Listing], at: Size, changes: Intake, sizes: Sizes) -> Bool {
-  parts = parts_for(shards, Span { start: at, end: at + 1 }, changes)
+  parts = parts_for(shards, Span.only(at), changes)
   parts.size() > 2
     and changes.count_in(Span { start: parts.start + 1, end: parts.end - 1 })
       > bulk_factor * sizes.job_changes
@@ -100,7 +100,7 @@ fn needs_bulk(shards: [Listing], at: Size, changes: Intake, sizes: Sizes) -> Boo
 // shards has one group, for the shard that it would have.
 fn group(shards: [Listing], changes: Intake, sizes: Sizes) -> List<Span> {
   may_change = List.filled_by(shards.size, at => {
-    changes.count_in(parts_for(shards, Span { start: at, end: at + 1 }, changes)) > 0
+    changes.count_in(parts_for(shards, Span.only(at), changes)) > 0
   })
 
   limit = (may_change.count(it => it) / 8).clamp(1, max_jobs_per_group)
@@ -150,7 +150,7 @@ fn run_group(
   which: Span,
 ) -> Outcome {
   loaded = all_changes.load(parts_for(published.shards, which, all_changes))
-  changes = intake.batch_of(loaded, published.hasher())
+  changes = all_changes.batch_of(loaded)
   jobs = divide(published.shards, which, changes)
   first_route = jobs[0].listing?.first_route else 0
   var space = Workspace { patch_file: PatchFile { built_in: next_edition(published), first_route } }
@@ -248,7 +248,12 @@ fn run_bulk(
 
   stretches = census.stretches(max(sizes.job_changes, published.settings.max_shard_keys))
   listings = cores.map(stretches, stretch => {
-    whole.with_entries(census, stretch, entries => write_shards(folder, published, entries, search))
+    var made = List<Listing>()
+    whole.each_run(census, stretch, published.settings.max_shard_keys, entries => {
+      made.append(write_shards(folder, published, entries, search))
+    })
+
+    made
   })
 
   Outcome { listings: listings.flatten(), tally: census.tally }

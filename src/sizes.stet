@@ -8,7 +8,7 @@ pub data Sizes {
   batch_memory: Size = 1 << 23,
 
   // How many equal ranges of routes a batch is sorted into.
-  part_count: Size = 1024,
+  part_count: Size = 2048,
 
   // About how many changes one core applies at a time.
   job_changes: Size = 1 << 17,
