@@ -58,13 +58,12 @@ pub simd fn parse(text: [u8]) -> List<Change> {
   whole = text[..text.find_last('\n').map(at => at + 1) else 0]
   has_returns = whole.has('\r')
   lines = input.lines_in(whole)
-  changes = List.filled_by(lines.size, i => {
-    if has_returns and lines[i].has('\r') {
-      fail BadLine { number: i + 1, problem: :carriage_return }
-    }
-
-    parse_change(lines[i]) else fail BadLine { number: i + 1, problem: :not_a_change }
-  })
+  var changes = List<Change>()
+  changes.reserve_exact(lines.size)
+  for i, line in lines {
+    if has_returns and line.has('\r') { fail BadLine { number: i + 1, problem: :carriage_return } }
+    changes.push(parse_change(line) else fail BadLine { number: i + 1, problem: :not_a_change })
+  }
 
   if whole.size < text.size {
     fail BadLine { number: changes.size + 1, problem: :unfinished }

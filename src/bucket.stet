@@ -10,6 +10,7 @@
 // A bucket with no keys has no bytes.
 import crc
 import leb128
+import ./fields
 import ./perfect_hash { PerfectHash, Slot, Tries }
 
 const taken_at = 4
@@ -33,6 +34,11 @@ pub fn Extent.within(self, file: [u8]) -> [u8] {
 
 pub fn Record.size(self) -> Int { @key.size + @value.size }
 
+pub inline fn Record.prefetch(self) {
+  @key.prefetch(0)
+  @value.prefetch(@value.size - 1)
+}
+
 // Appends a bucket whose keys have these hashes, or returns false if no function is found for them.
 // `record_of(i)` is the record for `hashes[i]`.
 pub inline fn write(
@@ -48,34 +54,32 @@ pub inline fn write(
   var slots_size = 0
   for i in 0..hashes.size {
     record = record_of(i)
-    slots_size += varint_size(record.key.size) + record.size()
+    slots_size += fields.size_of(record.key) + record.value.size
   }
 
   is_short = offsets_at + 2 * (hashes.size + 1) + slots_size <= max_short_size
+  var at = offsets_at + (hashes.size + 1) * if is_short { 2 } else { 8 }
   start = out.size
-  out.grow_by(offsets_at + (hashes.size + 1) * if is_short { 2 } else { 8 }, 0)
-  out.store_le64(start + taken_at, placement.function.taken)
-  out.store_le16(start + pilot_at, placement.function.pilot)
+  out.grow_by(at + slots_size, 0)
+  edit bytes = out[start..]
+  bytes.store_le64(taken_at, placement.function.taken)
+  bytes.store_le16(pilot_at, placement.function.pilot)
   for slot in 0..=hashes.size {
     if is_short {
-      out.store_le16(start + offsets_at + 2 * slot, u16(out.size - start))
+      bytes.store_le16(offsets_at + 2 * slot, u16(at))
     } else {
-      out.store_le64(start + offsets_at + 8 * slot, u64(out.size - start))
+      bytes.store_le64(offsets_at + 8 * slot, u64(at))
     }
 
     if slot == hashes.size { break }
     record = record_of(placement.occupants[slot])
-    leb128.put(edit out, u64(record.key.size))
-    out.extend(record.key)
-    out.extend(record.value)
+    at += fields.store(edit bytes[at..], record.key)
+    fields.copy_short(edit bytes[at..][..record.value.size], record.value)
+    at += record.value.size
   }
 
-  out.store_le32(start, checksum(out[start..], number))
+  bytes.store_le32(0, checksum(bytes, number))
   true
-}
-
-pub fn varint_size(n: Size) -> Int {
-  if n < 128 { 1 } else { u64(n).bit_width().ceil_div(7) }
 }
 
 // Starting from the bucket's number catches a good bucket that's in the wrong place.

@@ -1,19 +1,14 @@
-// A field is some bytes after their size, as a varint. These trust what they read, so they're only
-// for fields that this run has written.
+// A field is some bytes after their size, as a varint.
 import leb128
-import ./bucket
 
-pub inline fn size_of(bytes: [u8]) -> Int { bucket.varint_size(bytes.size) + bytes.size }
+pub inline fn size_of(bytes: [u8]) -> Int { varint_size(bytes.size) + bytes.size }
+
+inline fn varint_size(n: Size) -> Int {
+  if n < 128 { 1 } else { u64(n).bit_width().ceil_div(7) }
+}
 
 // Writes a field at the start of `out`, and returns how many bytes that took.
 pub inline fn store(edit out: [u8], bytes: [u8]) -> Size {
-  if 8 <= bytes.size <= 16 {
-    out[0] = u8(bytes.size)
-    out.store_le64(1, bytes.load_le64(0))
-    out.store_le64(bytes.size - 7, bytes.load_le64(bytes.size - 8))
-    return 1 + bytes.size
-  }
-
   var at = 0, size = bytes.size
   while size >= 128 {
     out[at] = u8(128 + size % 128)
@@ -21,11 +16,29 @@ pub inline fn store(edit out: [u8], bytes: [u8]) -> Size {
   }
 
   out[at] = u8(size)
-  out[at + 1..][..bytes.size].copy_from(bytes)
+  copy_short(edit out[at + 1..][..bytes.size], bytes)
   at + 1 + bytes.size
 }
 
-// Reads the field at `at`, and moves past it.
+// Like `copy_from`, but quicker for short runs whose size can't be predicted. It copies a fixed
+// number of blocks, which overlap as much as they have to.
+pub inline fn copy_short(edit out: [u8], bytes: [u8]) {
+  require out.size == bytes.size
+
+  if 16 <= bytes.size <= 128 {
+    for block in 0..8 {
+      at = min(16 * block, bytes.size - 16)
+      out[at..][..16].copy_from(bytes[at..][..16])
+    }
+  } else if 8 <= bytes.size < 16 {
+    out.store_le64(0, bytes.load_le64(0))
+    out.store_le64(bytes.size - 8, bytes.load_le64(bytes.size - 8))
+  } else {
+    out.copy_from(bytes)
+  }
+}
+
+// Reads the field at `at`, and moves past it. It's only for fields that this run has written.
 pub inline fn read(bytes: [u8], edit at: Int) -> [u8] {
   from bytes
 

@@ -34,6 +34,7 @@ pub fn Intake.read(path: Path?, folder: Path, sizes: Sizes) -> Intake {
     .read_on(file, Feed { chunks, room: sizes.batch_memory }, Spill.nowhere(), sizes)
   if rest.room > 0 { return start }
 
+  cores.use_huge_pages()
   spill = if seed is none { Spill.nowhere() } else { Spill.in_folder(folder) }
   var (whole, _) = start.read_on(file, Feed { chunks: take rest.chunks }, spill, sizes)
   whole.spill = spill

@@ -9,6 +9,9 @@ import ./spill { Place, Spill }
 // A deletion has this as its value, which no real value can be.
 const deletion = "\n"
 
+// How many changes ahead to start fetching from memory.
+const lookahead = 12
+
 // Where a part starts, in bytes and in changes. A piece has one for each part, and one for its end.
 pub data Mark { at: Size = 0, count: Size = 0 }
 
@@ -43,6 +46,13 @@ pub fn Piece.of(changes: [Change], hasher: Hasher, part_count: Size) -> Piece {
   var bytes = List<u8>.filled(marks[part_count].at, 0), ends = copy marks
   var tags = List.filled(changes.size, no_tag)
   for i, change in changes {
+    if i + lookahead < changes.size {
+      soon = ends[part_of(routes[i + lookahead], part_count)].at
+      bytes.prefetch(soon)
+      bytes.prefetch(soon + 64)
+      changes[i + lookahead].key.prefetch(0)
+    }
+
     edit end = ends[part_of(routes[i], part_count)]
     end.at += fields.store(edit bytes[end.at..], change.key)
     end.at += fields.store(edit bytes[end.at..], change.value else deletion.bytes)

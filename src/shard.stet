@@ -21,6 +21,9 @@ const keys_per_bucket = 10
 const bytes_per_bucket = 1024
 const max_buckets_per_key = 4
 
+// How many records ahead to start fetching from memory.
+const lookahead = 16
+
 // What the manifest says of a shard. The first release's shards have only the first three fields.
 // `key_count` and `record_bytes` are as they stand after any patch.
 pub data Summary {
@@ -52,7 +55,12 @@ pub fn seal(records: [Record], hasher: Hasher, effort: Effort) -> Sealed? {
   )
 
   for attempt in 1..=effort.attempts {
-    buckets = Buckets.of(records.map(it => hasher.slot_hash(u32(attempt), it.key)), bucket_count)
+    hashes = List.filled_by(records.size, i => {
+      if records.get(i + lookahead) is some(soon) { soon.prefetch() }
+      hasher.slot_hash(u32(attempt), records[i].key)
+    })
+
+    buckets = Buckets.of(hashes, bucket_count)
     file = lay_out(records, record_bytes, buckets, u32(attempt), effort.tries) else continue
     summary = Summary {
       key_count,
@@ -101,6 +109,11 @@ fn lay_out(
   for number in 0..buckets.count {
     file.store_le64(offsets_at + 8 * number, u64(file.size))
     (start, end) = (buckets.starts[number], buckets.starts[number + 1])
+    for soon in start + lookahead..min(end + lookahead, records.size) {
+      records[buckets.members[soon]].prefetch()
+      if soon + lookahead < records.size { records.prefetch(buckets.members[soon + lookahead]) }
+    }
+
     members = buckets.members[start..end]
     if not bucket.write(
       edit file,
