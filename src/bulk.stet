@@ -2,30 +2,32 @@
 // how many entries each part will have, which tells where `splitting.split_to_size` would make its
 // first cuts. The stretches between those are then merged and built side by side.
 import cores
+import sorted
 import ./batch { Entry, Merged, Span, Tally }
-import ./hashing { Hasher, Route }
+import ./hashing { Route }
 import ./intake { Intake }
 
 const parts_per_job = 4
 
+// With more cuts than this, it's quicker to sort a part than to select each one.
+const max_cuts_per_part = 4
+
 // A shard's entries, in order of route, and the routes whose changes are its own.
-pub data Bulk {
-  stored: [Entry],
-  lowest: Route,
-  highest: Route,
-  changes: read Intake,
-  hasher: Hasher,
-}
+pub data Bulk { stored: [Entry], lowest: Route, highest: Route, changes: read Intake }
 
 // `starts` has the number of entries before each of the shard's parts, and in all.
 pub type Census {
   first_part: Size,
   starts: List<Size>,
-  has_ties: List<Bool>,
+  kinds: List<Kind>,
   pub readonly tally: Tally,
 }
 
-data PartCount { count: Size, has_ties: Bool }
+// In a plain part, each line adds a key to the shard, with a route of its own. The others have to
+// be merged, after which some entries' routes may tie.
+type Kind = plain | merged | tied
+
+data PartCount { count: Size, kind: Kind }
 
 pub fn Bulk.census(self) -> Census {
   (first, end) = (@changes.part_of(@lowest), @changes.part_of(@highest) + 1)
@@ -34,12 +36,12 @@ pub fn Bulk.census(self) -> Census {
     Span { start, end: min(start + parts_per_job, end) }
   })
 
-  var census = Census { first_part: first, starts: [0], has_ties: [], tally: Tally {} }
+  var census = Census { first_part: first, starts: [0], kinds: [], tally: Tally {} }
   for (counts, tally) in cores.map(jobs, parts => @count(parts)) {
     census.tally = census.tally.plus(tally)
     for part in counts {
       census.starts.push(census.size() + part.count)
-      census.has_ties.push(part.has_ties)
+      census.kinds.push(part.kind)
     }
   }
 
@@ -60,11 +62,11 @@ fn Bulk.count(self, parts: Span) -> (List<PartCount>, Tally) {
     if to_merge.start <= part < to_merge.end {
       Merged { entries, tally: more } = @merge(part, loaded[part - to_merge.start..][..1])
       has_ties = any i in 1..entries.size { entries[i - 1].route == entries[i].route }
-      counts.push(PartCount { count: entries.size, has_ties })
+      counts.push(PartCount { count: entries.size, kind: if has_ties { :tied } else { :merged } })
       tally = tally.plus(more)
     } else {
       count = @changes.count_in(Span.only(part))
-      counts.push(PartCount { count, has_ties: false })
+      counts.push(PartCount { count, kind: :plain })
       tally.added += count
     }
   }
@@ -72,7 +74,6 @@ fn Bulk.count(self, parts: Span) -> (List<PartCount>, Tally) {
   (counts, tally)
 }
 
-// Returns true only if each line in a part adds a key to this shard, with a route of its own.
 fn Bulk.is_plain(self, part: Size) -> Bool {
   @changes.part_of(@lowest) < part < @changes.part_of(@highest)
     and @stored_in(part).is_empty()
@@ -96,31 +97,53 @@ fn Bulk.merge(self, part: Size, loaded: [List<u8>]) -> Merged {
 }
 
 // Passes on a stretch's entries in runs, which are its halves, or theirs, until they're within
-// `limit`. Each part is merged just before it's needed, so that it's still in the core's cache.
+// `limit`. A run's entries are in any order. Each part is decoded just before it's needed, so that
+// it's still in the core's cache.
 pub fn Bulk.each_run<E>(
   self,
   census: Census,
   stretch: Span,
   limit: Size,
-  use: fn([Entry]) fails E,
+  use: fn(edit [Entry]) fails E,
 ) {
   (first, last) = (census.position_of(stretch.start), census.position_of(stretch.end - 1))
   loaded =
     @changes.load(Span { start: census.first_part + first, end: census.first_part + last + 1 })
 
   // These are the entries from `start` on, of the parts before `next`.
-  var entries = List<Entry>(), start = census.starts[first], next = first
+  var entries = List<Entry>(), start = census.starts[first], next = first, is_sorted = true
   for run in census.halve(stretch, limit) {
     while start + entries.size < run.end {
       passed = min(run.start - start, entries.size)
       entries.remove_range(0, passed)
       start += passed
-      entries.append(@merge(census.first_part + next, loaded[next - first..][..1]).entries)
+
+      is_sorted = census.kinds[next] != :plain
+        or census.starts[next + 1] - census.starts[next] > max_cuts_per_part * limit
+      if is_sorted {
+        entries.append(@merge(census.first_part + next, loaded[next - first..][..1]).entries)
+      } else {
+        @changes.append_puts(loaded[next - first], edit entries)
+        if next == first { cut(edit entries, stretch.start - start) }
+      }
+
       next += 1
       if start + entries.size != census.starts[next] { panic("the census is wrong") }
     }
 
-    use(entries[run.start - start..run.end - start])
+    if not is_sorted {
+      uncut = max(run.start, census.starts[next - 1])
+      cut(edit entries[uncut - start..], run.end - uncut)
+    }
+
+    use(edit entries[run.start - start..run.end - start])
+  }
+}
+
+// Moves the `count` entries that have the lowest routes to the front.
+fn cut(edit entries: [Entry], count: Size) {
+  if 0 < count < entries.size {
+    sorted.select_nth(edit entries, count, (a, b) => a.route < b.route)
   }
 }
 
@@ -140,6 +163,6 @@ pub fn Census.stretches(self, limit: Size) -> List<Span> {
 // A cut can't part keys whose routes tie, so one that might is left to `split_to_size`.
 fn Census.halve(self, stretch: Span, limit: Size) -> List<Span> {
   middle = stretch.start + stretch.size() / 2
-  if stretch.size() <= limit or @has_ties[@position_of(middle)] { return [stretch] }
+  if stretch.size() <= limit or @kinds[@position_of(middle)] == :tied { return [stretch] }
   @halve(Span { ..stretch, end: middle }, limit) + @halve(Span { ..stretch, start: middle }, limit)
 }

@@ -7,8 +7,9 @@ fn census_of(routes: [u8]) -> Census {
   Census {
     first_part: 0,
     starts: List.filled_by(17, part => routes.count(route => route / 16 < part)),
-    has_ties: List.filled_by(16, part => any i in 1..routes.size {
-      routes[i] / 16 == part and routes[i - 1] == routes[i]
+    kinds: List.filled_by(16, part => {
+      has_ties = any i in 1..routes.size { routes[i] / 16 == part and routes[i - 1] == routes[i] }
+      if has_ties { Kind.tied } else { Kind.plain }
     }),
     tally: Tally {},
   }

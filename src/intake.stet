@@ -2,7 +2,7 @@
 // time, with no need to sort them all. All but the first few pieces wait in temporary files.
 import cores
 import io
-import ./batch { BadLine, Batch, Span }
+import ./batch { BadLine, Batch, Entry, Span }
 import ./hashing { Hasher, Route }
 import ./layout
 import ./piece { Mark, Piece }
@@ -166,4 +166,18 @@ pub fn Intake.batch_of(self, loaded: [List<u8>]) -> Batch {
   changes = piece.changes_in(loaded)
   routes = Hasher.new(@seed).routes(changes.size, i => changes[i].key)
   Batch.of(changes, routes)
+}
+
+// Appends an entry for each line of a part that has no deletions.
+pub fn Intake.append_puts(self, bytes: [u8], edit entries: List<Entry>) {
+  from bytes
+
+  start = entries.size
+  var at = 0
+  while at < bytes.size {
+    entries.push(Entry { route: 0, record: piece.read_record(bytes, edit at) })
+  }
+
+  routes = Hasher.new(@seed).routes(entries.size - start, i => entries[start + i].record.key)
+  for i, edit entry in entries[start..] { entry.route = routes[i] }
 }

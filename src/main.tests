@@ -661,7 +661,7 @@ test "that holds for a first batch, and for one that overrides, deletes or chang
     each([:put(0, 120, 1)], [:del(0, 199)], [:put(90, 199, 2), :del(100, 9), :put(105, 50, 3)]),
   ]
 
-  options = "--shard-keys {each(7, 60)}"
+  options = "--shard-keys {each(1, 3, 7, 60)}"
   expect transcript(true, options, batches) == transcript(false, options, batches)
 }
 

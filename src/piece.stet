@@ -2,6 +2,7 @@
 // stay in the order that they were given. Each is a field with its key, and a field with its value.
 import crc
 import ./batch { Change, Span }
+import ./bucket { Record }
 import ./fields
 import ./hashing { Hasher, Route }
 import ./spill { Place, Spill }
@@ -110,12 +111,18 @@ pub fn changes_in(loaded: [List<u8>]) -> List<Change> {
   for bytes in loaded {
     var at = 0
     while at < bytes.size {
-      bytes.prefetch(at + 1024)
-      key = fields.read(bytes, edit at)
-      value = fields.read(bytes, edit at)
+      Record { key, value } = read_record(bytes, edit at)
       changes.push(Change { key, value: if value == deletion.bytes { none } else { value } })
     }
   }
 
   changes
+}
+
+pub inline fn read_record(bytes: [u8], edit at: Int) -> Record {
+  from bytes
+
+  bytes.prefetch(at + 1024)
+  key = fields.read(bytes, edit at)
+  Record { key, value: fields.read(bytes, edit at) }
 }

@@ -11,7 +11,7 @@ import ./manifest { Edition, Listing, Manifest, Patch, PatchFile }
 import ./patch
 import ./shard { Summary }
 import ./sizes { Sizes }
-import ./splitting { Search }
+import ./splitting { NewShard, Search }
 
 // How many new shards are made at once, and so held in memory, when one shard turns into many.
 const shards_per_round = 32
@@ -242,15 +242,20 @@ fn run_bulk(
   }
 
   (lowest, highest) = (lowest_route(published.shards, at), highest_route(published.shards, at))
-  whole = Bulk { stored, lowest, highest, changes, hasher }
+  whole = Bulk { stored, lowest, highest, changes }
   census = whole.census()
   if census.tally == Tally {} { return unchanged }
 
   stretches = census.stretches(max(sizes.job_changes, published.settings.max_shard_keys))
   listings = cores.map(stretches, stretch => {
     var made = List<Listing>()
-    whole.each_run(census, stretch, published.settings.max_shard_keys, entries => {
-      made.append(write_shards(folder, published, entries, search))
+    whole.each_run(census, stretch, published.settings.max_shard_keys, (edit entries) => {
+      if splitting.seal_whole(entries, published.settings, hasher, search) is some(only) {
+        made.push(write_shard(folder, published, only))
+      } else {
+        entries.sort_by_int(entry => entry.route)
+        made.append(write_shards(folder, published, entries, search))
+      }
     })
 
     made
@@ -313,18 +318,20 @@ fn write_shards(
   var listings = List<Listing>()
   for parts in splitting.split_to_size(entries, published.settings).chunks(shards_per_round) {
     for shards in parallel.map(parts, part => splitting.seal_or_split(part, hasher, search)) {
-      for made in shards {
-        listing = Listing {
-          first_route: made.first_route,
-          built_in: next_edition(published),
-          summary: made.sealed.summary,
-        }
-
-        layout.write(folder, layout.shard_name(listing), made.sealed.file)
-        listings.push(listing)
-      }
+      for made in shards { listings.push(write_shard(folder, published, made)) }
     }
   }
 
   listings
+}
+
+fn write_shard(folder: Path, published: Manifest, made: NewShard) -> Listing {
+  listing = Listing {
+    first_route: made.first_route,
+    built_in: next_edition(published),
+    summary: made.sealed.summary,
+  }
+
+  layout.write(folder, layout.shard_name(listing), made.sealed.file)
+  listing
 }

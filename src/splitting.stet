@@ -29,6 +29,23 @@ fn is_within_limits(entries: [Entry], settings: Settings) -> Bool {
       <= settings.max_shard_bytes
 }
 
+// Makes one shard of entries that are in any order, or returns none if they have to be split.
+pub fn seal_whole(
+  entries: [Entry],
+  settings: Settings,
+  hasher: Hasher,
+  search: Search,
+) -> NewShard? {
+  claim if result is some(made) {
+    made.sealed.summary.key_count == entries.size <= settings.max_shard_keys
+  }
+
+  if not is_within_limits(entries, settings) { return none }
+  lowest = try entries.min_by(entry => entry.route)
+  sealed = try shard.seal(entries.map(entry => entry.record), hasher, search.effort)
+  NewShard { first_route: lowest.route, sealed }
+}
+
 // Makes one shard of the entries, or if no function is found for it, tries each half.
 pub fn seal_or_split(entries: [Entry], hasher: Hasher, search: Search) -> List<NewShard> {
   require entries.size > 0
