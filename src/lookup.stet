@@ -82,7 +82,7 @@ fn answer_round(
   memory_limit = (table_bytes * 6 / 10).clamp(sizes.min_round_memory, sizes.max_round_memory)
   bytes_per_key = table_bytes / edition.manifest.key_count()
 
-  (pieces, rest) = cores.fold_stream(
+  var (pieces, rest) = cores.fold_stream(
     backlog,
     (edit source) => source.next_piece(memory_limit, bytes_per_key),
     :in_order,
@@ -91,7 +91,7 @@ fn answer_round(
     (edit all, take questions) => all.push(questions),
   )
 
-  answers = rounds.answer(edition, pieces, memory_limit)
+  answers = rounds.answer(edition, edit pieces, memory_limit)
   finished = cores.fold(
     List.filled_by(pieces.size, piece => piece),
     :in_order,

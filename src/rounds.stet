@@ -102,7 +102,7 @@ data Asked { key: Extent, hash: u64, extent: Extent }
 
 // Asks each shard its questions. An answer is deferred if there's no room for it, since one long
 // value may be asked for any number of times. So is one that fails, to fail again in its turn.
-pub fn answer(edition: Reader, pieces: [Questions], memory_limit: Size) -> List<Answers> {
+pub fn answer(edition: Reader, edit pieces: [Questions], memory_limit: Size) -> List<Answers> {
   var sizes = List<Size>.filled(edition.manifest.shards.size, 0)
   for piece in pieces {
     for at in 0..sizes.size { sizes[at] += piece.for_shard(at).size }
@@ -128,6 +128,8 @@ pub fn answer(edition: Reader, pieces: [Questions], memory_limit: Size) -> List<
       answer_by_probing(edition, at, pieces, room)
     })
   })
+
+  for edit piece in pieces { piece.keys = [] }  // This makes room for the replies.
 
   var answers = List<Answers>()
   for result in take results { answers.append(result) }
