@@ -28,7 +28,7 @@ fn Intake.new(seed: u64, part_count: Size) -> Intake {
 
 // Reads a batch from a file or standard input, for the table in `folder`, which isn't locked yet.
 pub fn Intake.read(path: Path?, folder: Path, sizes: Sizes) -> Intake {
-  Opened { file, source: chunks } = source.open(path)
+  Opened { file, source: chunks } = source.open(path, sizes.batch_piece)
   seed = likely_seed(folder)
   (start, rest) = Intake.new(seed else 0, sizes.part_count)
     .read_on(file, Feed { chunks, room: sizes.batch_memory }, Spill.nowhere(), sizes)

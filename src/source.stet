@@ -1,5 +1,6 @@
 // Cuts a batch's file or pipe into chunks of whole lines.
 import io
+import ./input { Input }
 
 // A chunk of a file is only a range, so that cores can read their own side by side.
 pub type Chunk = text(List<u8>) | range(at: Size, size: Size)
@@ -11,57 +12,72 @@ pub fn Chunk.size(self) -> Size {
   }
 }
 
-// `file` is the batch if it's a plain file, and otherwise `stream` is.
+// `file` is the batch, if it's a plain file.
 pub data Opened { file: io.File?, source: Source }
-pub type Source { stream: io.Reader?, at: Size = 0, file_size: Size = 0 }
 
-// Opens standard input if there's no path. Some special files say that they're empty, and aren't.
-pub fn open(path: Path?) -> Opened {
-  file: io.File? = match path {
-    some(named) => if io.stat(named)?.kind == :file { io.open(named) } else { none }
-    none => io.open_stdin()
+// A `stream` is a named pipe or a device. Standard input is quicker to read without a Reader.
+pub type Source = file(at: Size, size: Size) | stream(io.Reader) | stdin(Input)
+
+// Opens standard input if there's no path. A chunk has about `chunk_size` bytes.
+pub fn open(path: Path?, chunk_size: Size) -> Opened {
+  file = match path {
+    some(named) if io.stat(named)?.kind == :file => io.open(named)
+    some(named) => return Opened { file: none, source: :stream(io.reader(named)) }
+    none => io.open_stdin() else return Opened { file: none, source: :stdin(Input.new(chunk_size)) }
   }
 
-  plain = take file
-    else return Opened { file: none, source: Source { stream: io.reader_or_stdin(path) } }
-
-  file_size = plain.size()
-  if file_size == 0 {
-    return Opened { file: none, source: Source { stream: plain.into_reader() } }
+  // Some special files say that they're empty, and aren't.
+  size = file.size()
+  if size == 0 {
+    return Opened { file: none, source: :stream(file.into_reader()) }
   }
 
-  Opened { file: plain, source: Source { stream: none, file_size } }
+  Opened { file, source: :file(0, size) }
 }
 
-// Returns at least `size` bytes, up to the end of a line, or else all that's left.
-pub fn Source.next(edit self, file: io.File?, size: Size) -> Chunk? {
-  if edit @stream is some(stream) {
-    var text = List<u8>()
-    while text.size < size and stream.fill(1) > 0 {
-      count = min(stream.buffered().size, size - text.size)
-      text.extend(stream.buffered()[..count])
-      stream.skip(count)
+// Returns the next chunk. Only the last can end in an unfinished line.
+pub fn Source.next(edit self, file: io.File?, chunk_size: Size) -> Chunk? {
+  chunk: Chunk = match edit self {
+    :file(at, size) => {
+      start = at
+      at = end_of_line(file, min(start + chunk_size - 1, size), size)
+      :range(start, at - start)
     }
+    :stream(reader) => :text(read_lines(edit reader, chunk_size))
+    :stdin(input) => {
+      while not input.is_piece_full() {
+        if not input.read_more() { fail io.Error { path: "standard input", reason: :canceled } }
+      }
 
-    while not text.ends_with("\n") and stream.fill(1) > 0 {
-      count = min(stream.buffered().find_or_end('\n') + 1, stream.buffered().size)
-      text.extend(stream.buffered()[..count])
-      stream.skip(count)
+      :text(input.take_piece())
     }
-
-    return if text.is_empty() { none } else { :text(text) }
   }
 
-  start = @at
-  if start == @file_size { return none }
-  @at = min(start + size - 1, @file_size)
-  while @at < @file_size {
-    ahead = text_of(:range(@at, min(@file_size - @at, 4096)), file)
-    @at += min(ahead.find_or_end('\n') + 1, ahead.size)
-    if ahead.has('\n') { break }
+  if chunk.size() == 0 { none } else { chunk }
+}
+
+fn end_of_line(file: io.File?, from: Size, file_size: Size) -> Size {
+  var at = from
+  while at < file_size {
+    ahead = text_of(:range(at, min(file_size - at, 4096)), file)
+    if ahead.find('\n') is some(ending) { return at + ending + 1 }
+    at += ahead.size
   }
 
-  :range(start, @at - start)
+  file_size
+}
+
+// Reads at least `size` bytes, up to the end of a line, or else all that's left.
+fn read_lines(edit reader: io.Reader, size: Size) -> List<u8> {
+  var text = List<u8>()
+  while (text.size < size or not text.ends_with("\n")) and reader.fill(1) > 0 {
+    ready = reader.buffered()
+    count = ready.find_last('\n').map(at => at + 1) else ready.size
+    text.extend(ready[..count])
+    reader.skip(count)
+  }
+
+  text
 }
 
 pub fn text_of(take chunk: Chunk, file: io.File?) -> List<u8> {

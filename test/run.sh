@@ -27,6 +27,14 @@ expect 0 'put\tLHR\tHeathrow\n' dump airports
 expect 0 'Heathrow\n' get airports LHR
 expect 1 '' get airports TXL
 
+# A batch may be a named pipe, and one that's cut short is refused.
+mkfifo pipe
+cat monday > pipe &
+expect 0 'edition 1 is unchanged\n' apply airports pipe
+printf 'put\tBER\tBranden' > pipe &
+expect 2 '' apply airports pipe
+wait
+
 # Keys and values needn't be UTF-8.
 printf 'put\t\377\t\376\n' | "$PROGRAM" apply airports > /dev/null
 expect 0 '\376\n' get airports "$(printf '\377')"
