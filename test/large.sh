@@ -35,10 +35,22 @@ found 2 1000000 monday > expected
 cmp - expected <&4
 wait
 
-"$PROGRAM" clean big | grep -qx 'removed 65 files'
+# That edition had a manifest, 64 shards and a patch.
+"$PROGRAM" clean big | grep -qx 'removed 66 files'
 "$PROGRAM" verify big > /dev/null
 puts 1 1200000 wednesday | LC_ALL=C sort > expected
 "$PROGRAM" dump big | LC_ALL=C sort | cmp - expected
+
+# A batch that waits in temporary files gives the same table from a file as from a pipe.
+(puts 1 600000 monday; puts 300001 900000 tuesday; keys 1 1000 | sed 's/^/del\t/') > batch
+"$PROGRAM" init filed --seed 1
+"$PROGRAM" init piped --seed 1
+"$PROGRAM" apply filed batch | grep -qx 'keys: 899000 added, 0 replaced, 0 deleted'
+cat batch | "$PROGRAM" apply piped > /dev/null
+diff -r filed piped
+(yes absent | head -n 1000; found 1001 300000 monday; found 300001 900000 tuesday) > expected
+keys 1 900000 > asked
+"$PROGRAM" lookup filed < asked | cmp - expected
 
 # A shard of the largest size needs no split.
 "$PROGRAM" init full --shard-keys 32768
