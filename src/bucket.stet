@@ -98,7 +98,7 @@ pub inline fn look_up(bytes: [u8], key: [u8], hash: u64) -> [u8]? {
   from bytes
 
   // A value only ever comes from a record that has exactly this key.
-  tested claim if succeeds and result is some(value) {
+  claim if succeeds and result is some(value) {
     any record_in(_, _) returned stored { stored.key == key and stored.value == value }
   }
 

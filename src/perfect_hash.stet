@@ -42,7 +42,7 @@ pub fn PerfectHash.slot(self, hash: u64) -> Slot? {
 
 // Like `slot`, but with no branch, and gives 0 in place of none.
 pub inline fn PerfectHash.slot_or_first(self, hash: u64) -> Slot {
-  tested claim result == (@slot(hash) else 0)
+  claim result == (@slot(hash) else 0)
 
   place = place_of(hash, @pilot)
   (@taken & (((@taken >> place & 1) << place) -% (@taken >> place & 1))).count_ones()
@@ -51,7 +51,7 @@ pub inline fn PerfectHash.slot_or_first(self, hash: u64) -> Slot {
 // Looks for a function that gives each hash its own slot. Returns none if it runs out of tries, as
 // it always does if two hashes are equal, or if there are too many.
 pub fn find(hashes: [u64], tries: Tries) -> Placement? {
-  tested claim if result is some(placement) { is_one_to_one(placement, hashes) }
+  claim if result is some(placement) { is_one_to_one(placement, hashes) }
 
   if hashes.size > place_count { return none }
   for pilot in 0..tries {
@@ -83,7 +83,7 @@ pub spec fn is_one_to_one(placement: Placement, hashes: [u64]) -> Bool {
 // function as a reader would, and so takes nothing on trust from the search.
 fn check(function: PerfectHash, hashes: [u64]) -> Placement? {
   require hashes.size <= place_count
-  tested claim if result is some(placement) { is_one_to_one(placement, hashes) }
+  claim if result is some(placement) { is_one_to_one(placement, hashes) }
 
   if function.slot_count() != hashes.size { return none }
   var slots = [u8(0); place_count], occupants = [u8(0); place_count]

@@ -177,7 +177,7 @@ fn run_job(
   edit space: Workspace,
 ) -> Outcome {
   // A shard that has no changes is kept, and its file isn't touched.
-  tested claim if job.span.start == job.span.end and job.listing is some(listing) {
+  claim if job.span.start == job.span.end and job.listing is some(listing) {
     succeeds
       and result.listings == [listing]
       and layout.read_shard never called

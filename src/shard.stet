@@ -45,7 +45,7 @@ pub data Effort { attempts: Attempt, tries: Tries }
 
 // Makes the file for records whose keys all differ. Returns none if no attempt finds a function.
 pub fn seal(records: [Record], hasher: Hasher, effort: Effort) -> Sealed? {
-  tested claim if result is some(sealed) { sealed.summary.key_count == records.size }
+  claim if result is some(sealed) { sealed.summary.key_count == records.size }
 
   key_count = try SlotCount.of(records.size)
   record_bytes = records.sum(record => record.size())
