@@ -160,12 +160,20 @@ pub data Found { is_present: Bool, value: Extent }
 
 // Returns the value in a candidate, if its key is exactly this one.
 pub inline fn match_in(file: [u8], candidate: Extent, key: [u8]) -> Found {
+  // A value only ever comes from a record that has exactly this key.
+  claim if succeeds
+      and result.is_present
+      and file.slice(candidate.at, candidate.at + candidate.size) is some(encoded) {
+    decode_record(encoded) == Record { key, value: file[result.value.at..][..result.value.size] }
+  }
+
   at = candidate.at
   if 8 <= key.size <= 16 and at + 17 <= file.size {
     difference = (u64(file[at]) ^ u64(key.size))
       | (file.load_le64(at + 1) ^ key.load_le64(0))
       | (file.load_le64(at + key.size - 7) ^ key.load_le64(key.size - 8))
     is_present = (difference == 0) & (candidate.size > key.size)
+    prove if is_present { file[at] == key.size and file[at + 1..][..key.size] == key }
     size = (candidate.size - 1 - key.size) * Int(is_present)
     return Found { is_present, value: Extent { at: at + 1 + key.size, size } }
   }

@@ -30,6 +30,7 @@ pub inline fn write_line(edit out: List<u8>, value: [u8]?) {
 // Finds shards as `Manifest.shard_for` does, but from a guess. `guesses` has the shard for the
 // start of each of some equal ranges of routes.
 pub type Router { manifest: read Manifest, firsts: List<Route>, guesses: List<u32> }
+  claim @firsts == @manifest.shards.map(listing => listing.first_route)
 
 pub fn Router.of(manifest: Manifest) -> Router {
   from manifest
@@ -45,6 +46,10 @@ pub fn Router.of(manifest: Manifest) -> Router {
 
 // No shard has a route that's below the first one's, so that shard will do for those.
 inline fn Router.shard_for(self, route: Route) -> Size {
+  claim result < @manifest.shards.size or @manifest.shards.is_empty()
+  claim result == 0 or @manifest.shards[result].first_route <= route
+  claim result + 1 >= @manifest.shards.size or route < @manifest.shards[result + 1].first_route
+
   guess = Int(@guesses[Int((u64(route) << 1).mul_high(u64(@guesses.size)))])
   if guess + 2 < @firsts.size {
     at = guess + Int(@firsts[guess + 1] <= route)
