@@ -673,3 +673,20 @@ test "whatever fails, a batch that waits in temporary files is published whole o
     check_all_or_nothing("apply t batch", reads: ["dump t", "stat t"])
   })
 }
+
+// Written by the release that brought in buckets and patches. Don't make this one again either.
+const golden_patched_table = embed "../test/golden_patched/"
+
+test "so can one that has buckets and a patch" with scenarios {
+  scenarios.run(main_in_tiny_pieces, autostart: false, () => {
+    for (name, contents) in golden_patched_table { write_file("t/{name}", contents) }
+    expect patch_names().size == 1
+    expect run_command("verify t") == printed("edition 2 is sound\n")
+    expect run_command("get t k0") == printed("new\n")
+    expect run_command("lookup t", input: "k0\nk1\nk399\n")
+      == printed("found\tnew\nabsent\nfound\t{"x".repeat(300)}\n")
+
+    expect apply_lines(puts(399, 400))[1] == "keys: 0 added, 1 replaced, 0 deleted"
+    expect_contents(puts(0, 1, "new") + puts(2, 400))
+  })
+}
