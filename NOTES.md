@@ -5,6 +5,10 @@
   Here it's split, unless `apply` is given `--no-split` or the shard can't be divided.
 - The spec doesn't say what happens to shards that shrink. An empty one is dropped, and small ones
   are never merged.
+- The spec says that a batch *rebuilds* the shards that it affects. Here a shard with few changes has
+  only the affected buckets of its hash solved again, and saved in a new, immutable patch. It counts
+  as retired and built, and still has exactly as many slots as keys. If a shard has to be a single
+  file, make `is_worth_patching` return false, and a daily batch takes about 20 times as long.
 
 ## Rules that must always hold
 1. A key that I stored comes back with its latest value, and one that I never stored, or deleted,
@@ -33,3 +37,12 @@
 - Files in a table's folder that aren't named like its own are left alone.
 - A damaged shard fails only the commands that read the damage. `lookup` and `dump` stop there, after
   what they've already printed, and `apply` refuses a batch that touches that shard.
+- A value that's replaced or deleted can't be read, but its bytes may stay on disk until its shard is
+  written whole again. Shards share files of patches, and one stays until no shard needs it. `verify`
+  doesn't check the patches in it that have been replaced.
+- `stat --shards` names a shard for its own file, which a patch doesn't change. Its bytes include the
+  patch.
+- A large batch waits in unnamed files in the table's folder. If they can't be written, it's kept in
+  memory. If they don't read back as written, `apply` exits with 5 and publishes nothing.
+- While keys are pouring in, `lookup` gathers them for up to a second before it answers. A pause of
+  20 ms at most ends that, and a few keys on their own are answered at once.

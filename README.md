@@ -5,6 +5,9 @@ table is a folder of immutable shards, each with a minimal perfect hash, so a lo
 one small read. A batch rebuilds only the shards that it changes, and publishes them as a new
 edition. Readers that are already open finish with the old one.
 
+A shard's hash is made of small buckets. If a batch changes only a few, just those are solved again,
+and are saved as a patch to the shard. It's written whole again when the patch grows too large.
+
 ## Using it
 
 Build it with `stet build -o tmp/sealed`, and put tmp/ on your PATH.
@@ -29,7 +32,7 @@ Build it with `stet build -o tmp/sealed`, and put tmp/ on your PATH.
 | `init FOLDER` | Makes an empty table. A shard is split when it has over `--shard-keys` keys (16,384, at most 32,768) or `--shard-bytes` bytes of keys and values (16 MiB). `--seed` makes builds repeatable. |
 | `apply FOLDER [BATCH]` | Publishes a batch, from a file or standard input. A shard whose hash isn't found in `--attempts` attempts (8), of up to `--tries` placements for each few keys (32,768), is split. With `--no-split`, the batch fails instead. |
 | `get FOLDER KEY` | Prints a value. Put `--` before a key that starts with a dash. |
-| `lookup FOLDER` | Answers each line of standard input as it arrives, all from one edition. |
+| `lookup FOLDER` | Answers each line of standard input, in order and all from one edition. It never waits long for more input, so another program can ask for one key at a time. |
 | `dump FOLDER` | Prints the table as a batch, in no useful order. |
 | `stat FOLDER` | Prints the edition and its counts. `--shards` lists the shards. |
 | `verify FOLDER` | Checks every file of the published edition. |
@@ -43,41 +46,55 @@ hash wasn't found, 4 for a damaged table and 5 for any other failure of a file.
 
 ## Size and speed
 
-On four cores, with records of about 45 bytes and the files in the page cache:
+On four cores, with 13-byte keys, values of about 45 bytes and the files in the page cache:
 
-| | 10 million keys | 100 million keys |
+| | 20 million keys | 100 million keys |
 |-|-|-|
-| Size on disk | 0.5 GB | 4.9 GB |
-| First batch, with every key | 2.9 s, 1 GB of memory | 30 s, 10 GB |
-| Batch of 100 changes | 0.15 s | 0.2 s |
-| Batch that touches every shard | 1.4 s, 16 MB | 11 s, 25 MB |
-| One `get` | 2 ms | 3 ms |
-| `lookup`, on one core | 670,000 keys a second, 13 MB | 420,000 keys a second, 83 MB |
+| Size on disk | 1.3 GB | 6.5 GB |
+| First batch, with every key | 1.3 to 1.9 s, 190 MB of memory | 16 s, 720 MB |
+| Batch of 20,000 changes | 0.13 s, 15 MB | 0.5 s, 13 MB |
+| Batch of 100 changes | 0.02 s, 8 MB | 0.06 s, 13 MB |
+| One `get` | 2 ms | 5 ms |
+| `lookup` of 10 million keys | 0.4 s, 615 MB | 0.7 s, 620 MB |
 
-A batch has to fit in memory, but a table doesn't, so load a very large one in several batches.
-`lookup` is about three times slower when `ulimit -n` is far below the number of shards.
-src/layout.stet describes the folder, and src/shard.stet a shard's file.
+Those times are with input from a file. Pipes add about 0.7 s to the smaller first batch, and 0.2 s
+to the lookups. A batch that has to write every shard whole again takes about 3 s for 20 million
+keys. With 20,000 changes a day, each shard needs that about once in two weeks.
+
+A table needn't fit in memory, and nor need a batch: all but 8 MB of one waits in temporary files in
+the table's folder, so leave room there for it. `lookup` answers a flood of keys in rounds, reading
+each shard once for all of its keys. A round's keys and answers take up to about 60% of the table's
+size in memory, or 1 GB if that's less.
+
+src/layout.stet describes the folder, src/shard.stet a shard's file, and src/patch.stet a patch.
+Tables from the first release still open, and each shard changes format when a batch changes it.
+The first release can't read a table after that.
 
 ## How sure it is
 
-**Checked whenever a shard is built:** its hash gives each key its own slot, and leaves none empty.
-It's proved that the search returns no hash that fails this check.
+**Checked whenever a bucket is built:** its hash gives each of its keys its own slot, and leaves none
+empty. It's proved that the search returns no hash that fails this check. Sharing a shard's keys out
+among its buckets is only tested.
 
 **Proved:**
 - A shard gives a value only from a record that has exactly the key that you asked for. That
-  records read back as they were written, and that a stored key is found, is only tested.
-- A key is looked for in the shard whose range has its hash.
+  records read back as they were written, that a stored key is found, and that a round puts its
+  answers back in order, is only tested.
+- A key is looked for in the shard whose range has its hash. That a round works out the same hashes
+  as `get` does is only tested.
 - Splitting a shard for its size keeps every record, and leaves no part with too many keys, unless
-  their hashes all tie. Splitting after a failed search keeps the number of keys.
+  their hashes all tie. Splitting after a failed search keeps the number of keys. The first cuts in
+  a very large batch, and noticing that a patched shard has grown too large, are only tested.
 - A shard that's given no changes is kept, and isn't read or written. Sharing a batch out among the
   shards, and merging it into them, is only tested.
 - `apply` publishes an edition only after the steps that build it, sync its shards and save its
   manifest have all succeeded. That those cover every file is only tested.
-- Cleaning up removes no manifest or shard of the published edition, or of one that it found a
-  reader on. Finding the readers, by file locks, is only tested.
+- Cleaning up removes no manifest, shard or patch of the published edition, or of one that it found
+  a reader on. Finding the readers, by file locks, is only tested.
 
 **Only tested:**
 - After any batches, a table answers as a plain map would.
+- A very large batch makes the same shards as it would if it were split in one piece.
 - A batch is published whole or not at all, through a kill, a power cut or a disk fault at each file
   operation, on a simulated disk.
 - Two commands at once act as if one ran after the other, and an open reader keeps its edition.

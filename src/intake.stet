@@ -7,11 +7,11 @@ import ./hashing { Hasher, Route }
 import ./layout
 import ./piece { Mark, Piece }
 import ./sizes { Sizes }
-import ./source { Chunk, Opened, Source }
-import ./spill { Place, Spill }
+import ./source { Opened, Source }
+import ./spill { Spill }
 
-// `totals` has the sums of the pieces' marks. A bad line is kept and not
-// reported at once, since a missing or damaged table is reported first.
+// `totals` has the sums of the pieces' marks. A bad line is kept and not reported at once,
+// since a missing or damaged table is reported first.
 pub type Intake {
   seed: u64,
   pieces: List<Piece> = [],
