@@ -1,6 +1,7 @@
 // These tests run the real main on a simulated machine. The table is in the folder t.
 import io
-import ./manifest { Manifest }
+import ./hashing { Hasher }
+import ./manifest { Listing, Manifest }
 import server/scenarios {
   CommandResult, HostProcess, becomes_true, main_host, start_command, check_all_or_nothing,
   check_concurrent, power_loss, read_file, read_file_bytes, remove_file, run_command, write_file,
@@ -389,8 +390,7 @@ test "verify notices keys that a lookup wouldn't find, though every checksum is 
     with scenarios {
   with_table(() => {
     _ = apply_lines(puts(0, 16))
-    saved = read_file_bytes("t/edition-1") else panic("it's published")
-    var forged = manifest.decode<Manifest>(saved) else panic("it's sound")
+    var forged = saved_manifest(1)
     forged.settings.seed = 2
     write_file("t/edition-1", manifest.encode(forged))
     expect run_command("verify t").exit_code == 4
@@ -558,6 +558,142 @@ test "whatever fails, a patch is published whole or not at all" with scenarios {
     check_all_or_nothing("apply t", input: puts(1, 2, "new")[0], reads: [
       "get t k0", "get t k1", "stat t",
     ])
+  })
+}
+
+test "a shard is written whole if a patch's hash isn't found, and no change is lost"
+    with scenarios {
+  with_patched_table(each(false, true), () => {
+    lines = puts(1, 4, "new")
+    expect run_command("apply t --attempts 1 --tries 1 --no-split", input: lines.join(""))
+      == refused(3, "no hash was found for a shard of 400 keys")
+    expect_contents(puts(0, 1, "new") + puts(1, 400))
+
+    expect apply_lines(lines, "--attempts 1 --tries 1")[1] == "keys: 0 added, 3 replaced, 0 deleted"
+    expect_contents(puts(0, 4, "new") + puts(4, 400))
+  })
+}
+
+fn saved_manifest(edition: Int) -> Manifest {
+  saved = read_file_bytes("t/edition-{edition}") else panic("it's published")
+  manifest.decode<Manifest>(saved) else panic("it's sound")
+}
+
+// Returns the first number, from `start` on, whose key has a route of at most `highest`.
+fn key_with_route_up_to(highest: Int, start: Int) -> Int {
+  var key = start
+  while Hasher.new(1).route("k{key}") > highest { key += 1 }
+  key
+}
+
+test "a shard isn't patched for a change at or below its first route" with scenarios {
+  with_patched_table(each(false, true), () => {
+    first_route = saved_manifest(2).shards[0].first_route
+    if each("below", "at") == "below" {
+      key = key_with_route_up_to(first_route - 1, 400)
+      _ = apply_lines(puts(key, key + 1, "lowest"))
+      expect run_command("get t k{key}") == printed("lowest\n")
+    } else {
+      _ = apply_lines(["del\tk{key_with_route_up_to(first_route, 0)}\n"])
+      expect saved_manifest(3).shards[0].first_route > first_route
+    }
+
+    expect run_command("verify t") == printed("edition 3 is sound\n")
+    expect_no_leftovers(3)
+  })
+}
+
+const wide_key_count = 3200
+
+// Expects the table to have just what the model does, by single lookups, by a round and by `dump`.
+fn expect_wide_table(model: Map<Int, Text>) {
+  keys = List.filled_by(wide_key_count + 100, key => key)
+  questions = keys.map(key => "k{key}\n").join("")
+  answers =
+    keys.map(key => model.get(key).map(value => "found\t{value}\n") else "absent\n").join("")
+  expect questions.size < Sizes {}.min_round
+  expect run_command("lookup t", input: questions) == printed(answers)
+
+  // One long key makes the input large enough for a round.
+  expect run_command("lookup t", input: "x".repeat(Sizes {}.min_round) + "\n" + questions)
+    == printed("absent\n" + answers)
+  expect_contents(model.map((key, value) => "put\tk{key}\t{value}\n"))
+  expect run_command("verify t").exit_code == 0
+}
+
+// Runs a scene on a table of 16 shards that are large enough to patch, and passes it a model of
+// that. With so few tries, most of their hashes aren't found at the first attempt.
+fn with_wide_table(scene: fn(edit Map<Int, Text>)) {
+  with_table_in(false, "--shard-keys 210", () => {
+    _ = apply_lines(puts(0, wide_key_count), "--attempts 999 --tries 8")
+    var model = Map.of_pairs(List.filled_by(wide_key_count, key => (key, copy "v")))
+    scene(edit model)
+  })
+}
+
+// Applies a batch to the table and to its model. A key with no value is deleted.
+fn apply_to_both(edit model: Map<Int, Text>, changes: [(Int, Text?)], options: Str = "") {
+  var lines = List<Text>()
+  for (key, change) in changes {
+    if change is some(value) {
+      model[key] = value
+      lines += puts(key, key + 1, value)
+    } else {
+      _ = model.swap_remove(key)
+      lines.push("del\tk{key}\n")
+    }
+  }
+
+  _ = apply_lines(lines, options)
+}
+
+fn attempt_of(listing: Listing) -> Int {
+  file = read_file_bytes("t/{layout.shard_name(listing)}") else panic("it's listed")
+  header = shard.Header.decode(file, listing.summary) catch _ { panic("it's sound") }
+  header.attempt
+}
+
+test "shards can share a file of patches, whichever attempt found their hashes" with scenarios {
+  set_time_limit(120s)
+  with_wide_table(
+    (edit model) => for edition in 2..=3 {
+      // With a change for each shard, they're grouped in pairs.
+      before = saved_manifest(edition - 1)
+      changes = List.filled_by(before.shards.size, at => {
+        var key = 1000 * edition
+        while before.shard_for(Hasher.new(1).route("k{key}")) != at { key += 1 }
+        (key, some(copy "day {edition}"))
+      })
+
+      apply_to_both(edit model, changes)
+      expect saved_manifest(edition).shards.any(listing => {
+        listing.patch is some(its) and its.at > 0 and attempt_of(listing) > 1
+      })
+
+      expect_wide_table(model)
+    }
+  )
+}
+
+// A change's key is spread over the wide table, and a little beyond it.
+type SmallBatch = List<(u16, u8?)> where it.size <= 40
+type SmallBatches = List<(SmallBatch, Bool)> where it.size <= 4
+
+test "after any small batches, a table of patched shards answers as a Map does" (
+  batches: SmallBatches,
+) with scenarios {
+  set_time_limit(120s)
+  with_wide_table((edit model) => {
+    for (steps, is_feeble) in batches {
+      changes = steps.map(((key, value)) => {
+        (Int(key) * 997 % (wide_key_count + 100), value.map(size => "x".repeat(size % 4)))
+      })
+
+      apply_to_both(edit model, changes, if is_feeble { "--tries 2" } else { "" })
+    }
+
+    expect_wide_table(model)
+    expect listed_shards().all(listed => listed.key_count <= 210)
   })
 }
 
