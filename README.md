@@ -67,8 +67,9 @@ each shard once for all of its keys. A round's keys and answers take up to about
 size in memory, or 1 GB if that's less.
 
 src/layout.stet describes the folder, src/shard.stet a shard's file, and src/patch.stet a patch.
-Tables from the first release still open, and each shard changes format when a batch changes it.
-The first release can't read a table after that.
+Tables from earlier releases still open, and each shard changes format when a batch changes it. Until
+then, a command reads all of that shard to check it before it answers a key from it. An earlier
+release can't read a table that this one has changed.
 
 ## How sure it is
 

@@ -85,9 +85,14 @@ pub inline fn write(
 // Starting from the bucket's number catches a good bucket that's in the wrong place.
 fn checksum(bytes: [u8], number: Size) -> u32 { crc.crc32c(u32(number), bytes[taken_at..]) }
 
+// The checksum that a bucket starts with, for a header to list.
+pub fn own_checksum(bytes: [u8]) -> u32 { bytes.le32(0) else 0 }
+
 // The functions below this one trust a bucket's checksum, so call this first, unless a checksum of
-// the whole file has been checked.
-pub fn check(bytes: [u8], number: Size) {
+// the whole file has been checked. A bucket from another edition is sound in itself, and only
+// `listed`, the checksum that its header has for it, can tell that it's the wrong one.
+pub fn check(bytes: [u8], number: Size, listed: u32) {
+  if own_checksum(bytes) != listed { fail Corrupt {} }
   if bytes.is_empty() { return }
   if bytes.size < offsets_at or bytes.load_le32(0) != checksum(bytes, number) { fail Corrupt {} }
 }

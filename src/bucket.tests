@@ -10,7 +10,7 @@ fn bucket_of(records: [Record]) -> List<u8> {
 }
 
 fn get(bytes: [u8], key: [u8]) -> List<u8>? {
-  check(bytes, 7)
+  check(bytes, 7, own_checksum(bytes))
   value = look_up(bytes, key, hash_of(key))
 
   // The two stages have to agree with it, whether or not the file goes on after the bucket.
@@ -53,14 +53,16 @@ test "a key that differs in any one byte, or only in its size, is absent" {
   }
 }
 
-test "a bucket that's changed, cut short or out of place is refused" {
+test "a bucket that's changed, cut short, out of place or out of date is refused" {
   good = bucket_of([Record { key: "a".bytes, value: "1".bytes }])
-  expect check(good, 8) fails Corrupt {}
+  listed = own_checksum(good)
+  expect check(good, 8, listed) fails Corrupt {}
+  expect check(bucket_of([Record { key: "a".bytes, value: "2".bytes }]), 7, listed) fails Corrupt {}
   for at in 0..good.size {
     var flipped = copy good
     flipped[at] ^= 1 << (at % 8)
-    expect check(flipped, 7) fails Corrupt {}
-    if at > 0 { expect check(good[..at], 7) fails Corrupt {} }
+    expect check(flipped, 7, listed) fails Corrupt {}
+    if at > 0 { expect check(good[..at], 7, listed) fails Corrupt {} }
   }
 }
 

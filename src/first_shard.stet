@@ -9,8 +9,9 @@
 //   overflow  the records that are too long for a slot
 //
 // A record is a key and a value, each after its size as a varint. The manifest has the header's
-// checksum, and so vouches for the whole file. A reader keeps only the header in memory, and a
-// lookup reads one slot, and sometimes one record in the overflow.
+// checksum, and so vouches for the whole file, but not for any slot by itself. So a reader checks
+// the whole file once, and keeps the header and each slot's checksum in memory. A lookup then reads
+// one slot, and sometimes one record in the overflow.
 import crc
 import cursor
 import ./bucket { Corrupt, Record }
@@ -36,27 +37,29 @@ type SlotWidth = Int where min_slot_width <= it <= max_slot_width
 pub type Header {
   attempt: Attempt,
   slot_width: SlotWidth,
-  body_checksum: u32,
   function: PerfectHash,
+  slot_checksums: List<u32>,
 }
 
-pub fn header_size(key_count: SlotCount) -> Size { pilots_at + 2 * bucket_count(key_count) }
+fn header_size(key_count: SlotCount) -> Size { pilots_at + 2 * bucket_count(key_count) }
 
-// Reads the header from the start of a file.
-pub fn Header.decode(start: [u8], summary: Summary) -> Header {
+// Checks a whole file, and reads its header.
+pub fn Header.decode(file: [u8], summary: Summary) -> Header {
   claim if succeeds { result.function.slot_count == summary.key_count }
 
-  bytes = start.slice(0, header_size(summary.key_count)) else fail Corrupt {}
+  bytes = file.slice(0, header_size(summary.key_count)) else fail Corrupt {}
   if checksum(bytes) != summary.header_checksum or not bytes.starts_with(magic) { fail Corrupt {} }
 
   attempt = Attempt.of(bytes.load_le32(attempt_at)) else fail Corrupt {}
   slot_width = SlotWidth.of(bytes.load_le16(slot_width_at)) else fail Corrupt {}
   pilots = bytes[pilots_at..].load_le16s(pilot => pilot)
+  shard.check_body(file, bytes.size, summary.file_size, bytes.load_le32(body_checksum_at))
+  slots = part_of(file, bytes.size, summary.key_count * slot_width)
   Header {
     attempt,
     slot_width,
-    body_checksum: bytes.load_le32(body_checksum_at),
     function: PerfectHash { slot_count: summary.key_count, pilots },
+    slot_checksums: List.filled_by(summary.key_count, slot => slots.load_le32(slot * slot_width)),
   }
 }
 
@@ -81,6 +84,7 @@ pub fn Header.look_up<E>(
 
   slot = @slot_of(key, hasher)
   bytes = fetch(@slot_offset(slot), @slot_width) else fail Corrupt {}
+  if bytes.le32(0) != @slot_checksums[slot] { fail Corrupt {} }
   match decode_slot(bytes, slot) {
     :record(record) => value_for(record, key)
     :pointer(pointer) => {
@@ -105,7 +109,6 @@ pub fn decode_records(file: [u8], summary: Summary) -> List<Record> {
 
   header = Header.decode(file, summary)
   if file.size != summary.file_size { fail Corrupt {} }
-  if checksum(file[header.slot_offset(0)..]) != header.body_checksum { fail Corrupt {} }
 
   var records = List<Record>()
   for slot in 0..summary.key_count {

@@ -245,10 +245,14 @@ fn numbered_pairs(count: Size, value_size: fn(Int) -> Size) -> Map<Text, Text> {
 
 // Returns a key's value, and how many reads it took.
 fn get(sealed: Sealed, key: Str) -> (Text?, Int) {
+  get_with(Header.decode(sealed.file, sealed.summary), sealed.file, key)
+}
+
+fn get_with(header: Header, file: [u8], key: Str) -> (Text?, Int) {
   var reads = 0
-  value = Header.decode(sealed.file, sealed.summary).look_up(key, hasher, (at, size) => {
+  value = header.look_up(key, hasher, (at, size) => {
     reads += 1
-    sealed.file.slice(at, at + size).map(bytes => copy bytes)
+    file.slice(at, at + size).map(bytes => copy bytes)
   })
 
   (value.map(bytes => bytes.utf8_lossy()), reads)
@@ -291,14 +295,18 @@ test "a later attempt can find what the first one didn't" {
 test "damage anywhere is noticed, and never changes an answer" {
   pairs = numbered_pairs(4, n => if n == 0 { 200 } else { 3 })
   good = seal_pairs(pairs)
+  header = Header.decode(good.file, good.summary)
   for at in 0..good.file.size {
     var flipped = copy good, cut = copy good
     flipped.file[at] ^= 1 << (at % 8)
     cut.file.truncate(at)
     for damaged in [flipped, cut] {
       expect decode_records(damaged.file, damaged.summary) fails Corrupt {}
+      expect Header.decode(damaged.file, damaged.summary) fails Corrupt {}
+
+      // The damage may also come after the header has been read.
       for key in pairs.keys() + ["other"] {
-        (value, _) = get(damaged, key) catch _ { continue }
+        (value, _) = get_with(header, damaged.file, key) catch _ { continue }
         expect value == pairs.get(key)
       }
     }
@@ -321,4 +329,18 @@ test "the present format gives the same answers" (pairs: Map<Text, Text>, others
 
   expect contents.records().sorted_by(record => record.key)
     == decode_records(first.file, first.summary).sorted_by(record => record.key)
+}
+
+test "a sound slot from another edition is refused, even if it comes after the header is read" {
+  good = seal_pairs(Map.of_pairs([("a", "1")]))
+  stale = seal_pairs(Map.of_pairs([("a", "2")]))
+  damaged = concat([good.file[..header_size(1)], stale.file[header_size(1)..]])
+  expect Header.decode(damaged, good.summary) fails Corrupt {}
+
+  header = Header.decode(good.file, good.summary)
+  expect header.look_up(
+    "a",
+    hasher,
+    (at, size) => some(copy damaged[at..][..size]),
+  ) fails Corrupt {}
 }

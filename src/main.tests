@@ -1,5 +1,6 @@
 // These tests run the real main on a simulated machine. The table is in the folder t.
 import io
+import ./bucket
 import ./hashing { Hasher }
 import ./manifest { Listing, Manifest }
 import server/scenarios {
@@ -423,6 +424,48 @@ test "a changed bit in any file is reported, and gives no wrong answer" (which: 
   })
 }
 
+// Overwrites part of a file with the same part of another, as a disk does when it loses a write.
+fn bring_back(name: Str, earlier: [u8], start: Size, end: Size) {
+  var contents = read_file_bytes("t/{name}") else panic("it's listed")
+  expect contents[start..end] != earlier[start..end]
+  contents[start..end].copy_from(earlier[start..end])
+  write_file("t/{name}", contents)
+}
+
+// Expects each of the first keys to give this value or to report the file, and some to report it.
+fn expect_value_or_damage(key_count: Size, value: Str, name: Str) {
+  complaint = refused(4, "the file {name} is damaged or missing")
+  expect run_command("verify t") == complaint
+  outcomes = List.filled_by(key_count, n => run_command("get t k{n}"))
+  expect outcomes.all(outcome => outcome == printed("{value}\n") or outcome == complaint)
+
+  answered = outcomes.find(complaint) else panic("no key is in the damaged part")
+  expect run_command("lookup t", input: List.filled_by(key_count, n => "k{n}\n").join(""))
+    == CommandResult { ..complaint, stdout: "found\t{value}\n".repeat(answered) }
+}
+
+test "a block from a shard's earlier edition is reported, and its old values don't come back"
+    with scenarios {
+  with_table_in(each(false, true), "--shard-keys 50", () => {
+    _ = apply_lines(puts(0, 100, "mon"))
+    earlier = read_file_bytes("t/{listed_shards()[0].name}") else panic("it's listed")
+    _ = apply_lines(puts(0, 100, "tue"))
+    name = listed_shards()[0].name
+    bring_back(name, earlier, 200, 550)
+    expect_value_or_damage(100, "tue", name)
+  })
+}
+
+test "so is a bucket from a shard's earlier patch" with scenarios {
+  with_patched_table(each(false, true), () => {
+    earlier = read_file_bytes("t/{patch_names()[0]}") else panic("it's listed")
+    _ = apply_lines(puts(0, 1, "now"))
+    its = saved_manifest(3).shards[0].patch else panic("it's patched")
+    bring_back(patch_names()[0], earlier, its.summary.header_size(), earlier.size)
+    expect_value_or_damage(1, "now", patch_names()[0])
+  })
+}
+
 // Runs a scene on a table of two full shards. The file `grow` has a batch that splits one of them,
 // and `renew` has one that changes both.
 fn with_batches(scene: fn()) {
@@ -813,9 +856,13 @@ test "whatever fails, a batch that waits in temporary files is published whole o
 // Written by the release that brought in buckets and patches. Don't make this one again either.
 const golden_patched_table = embed "../test/golden_patched/"
 
+// The same table, from the release whose headers first listed checksums. Nor this one.
+const golden_listed_table = embed "../test/golden_listed/"
+
 test "so can one that has buckets and a patch" with scenarios {
+  files = if each(false, true) { golden_listed_table } else { golden_patched_table }
   scenarios.run(main_in_tiny_pieces, autostart: false, () => {
-    for (name, contents) in golden_patched_table { write_file("t/{name}", contents) }
+    for (name, contents) in files { write_file("t/{name}", contents) }
     expect patch_names().size == 1
     expect run_command("verify t") == printed("edition 2 is sound\n")
     expect run_command("get t k0") == printed("new\n")
@@ -824,5 +871,43 @@ test "so can one that has buckets and a patch" with scenarios {
 
     expect apply_lines(puts(399, 400))[1] == "keys: 0 added, 1 replaced, 0 deleted"
     expect_contents(puts(0, 1, "new") + puts(2, 400))
+    expect saved_manifest(3).shards[0].summary.lists_checksums
   })
+}
+
+test "a sound bucket from another edition is reported, even if no header lists its checksum"
+    with scenarios {
+  with_table_in(each(false, true), "", () => {
+    for (name, contents) in golden_patched_table { write_file("t/{name}", contents) }
+    listing = saved_manifest(2).shards[0]
+    (shard_name, patch_name) = (layout.shard_name(listing), patch_names()[0])
+    var both = [shard_name, patch_name].flat_map(name => read_file_bytes("t/{name}") else [])
+    (key, name) = each((copy "k0", patch_name), (copy "k399", shard_name))
+    give_other_values(edit both, listing, saved_manifest(2).hasher(), key) catch _ {
+      panic("the table is sound")
+    }
+
+    write_file("t/{shard_name}", both[..listing.summary.file_size])
+    write_file("t/{patch_name}", both[listing.summary.file_size..])
+    complaint = refused(4, "the file {name} is damaged or missing")
+    expect run_command("get t {key}") == complaint
+    expect run_command("lookup t", input: "{key}\n") == complaint
+  })
+}
+
+// Replaces a key's bucket with a sound one of the same size, whose values are all different.
+fn give_other_values(edit bytes: List<u8>, listing: Listing, hasher: Hasher, key: Str) {
+  original = copy bytes
+  contents = layout.contents_of(original, listing)
+  number = contents.bucket_for(hasher.slot_hash(contents.attempt, key))
+  extent = contents.buckets[number]
+  records = bucket.records_in(extent.within(original))
+  hashes = records.map(record => hasher.slot_hash(contents.attempt, record.key))
+  filler = List<u8>.filled(extent.size, '?')
+  var other = List<u8>()
+  expect bucket.write(edit other, number, hashes, perfect_hash.max_tries, i => {
+    bucket.Record { ..records[i], value: filler[..records[i].value.size] }
+  })
+
+  bytes[extent.at..][..extent.size].copy_from(other)
 }

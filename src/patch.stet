@@ -3,7 +3,8 @@
 // any earlier patch. Its numbers are little-endian, and its offsets count from its own start.
 //
 //   header    checksum of the rest of the patch: u32, a u32 for each bucket's number, in order,
-//             and a u64 for where each starts, and for where the last ends
+//             a u64 for where each starts, and for where the last ends, and each one's
+//             checksum: u32, which the second release left out
 //   buckets   as in bucket.stet
 import bytes { Bytes }
 import ./batch { Change, Tally }
@@ -15,8 +16,23 @@ import ./shard { Contents }
 const numbers_at = 4
 
 // What the manifest says of a patch.
-pub data PatchSummary { bucket_count: BucketCount, size: Size, header_checksum: u32 }
+pub data PatchSummary {
+  bucket_count: BucketCount,
+  size: Size,
+  header_checksum: u32,
+  lists_checksums: Bool = false,
+}
+
 pub PatchSummary is Bytes
+
+pub fn PatchSummary.header_size(self) -> Size {
+  checksums_at(@bucket_count) + if @lists_checksums { 4 * @bucket_count } else { 0 }
+}
+
+// How much of the patch has to be read before any one bucket can be checked.
+pub fn PatchSummary.opening_size(self) -> Size {
+  if @lists_checksums { @header_size() } else { @size }
+}
 
 // `added_bytes` is the change in the size of the shard's keys and values.
 pub data Patched { summary: PatchSummary, bytes: List<u8>, tally: Tally, added_bytes: Int }
@@ -81,53 +97,78 @@ inline fn change_records(edit records: List<Record>, change: Change, edit tally:
 }
 
 fn lay_out(numbers: [Size], offsets: [Size], body: [u8]) -> (PatchSummary, List<u8>) {
+  body_at = checksums_at(numbers.size) + 4 * numbers.size
   var bytes = List<u8>()
   bytes.put_le32(shard.checksum(body))
   bytes.put_le32s(numbers, number => u32(number))
-  bytes.put_le64s(offsets, offset => u64(header_size(numbers.size) + offset))
+  bytes.put_le64s(offsets, offset => u64(body_at + offset))
+  bytes.put_le32s(shard.own_checksums(body, offsets), checksum => checksum)
   header_checksum = shard.checksum(bytes)
   bytes.extend(body)
-  (PatchSummary { bucket_count: numbers.size, size: bytes.size, header_checksum }, bytes)
+  summary = PatchSummary {
+    bucket_count: numbers.size,
+    size: bytes.size,
+    header_checksum,
+    lists_checksums: true,
+  }
+
+  (summary, bytes)
 }
 
-pub fn header_size(bucket_count: BucketCount) -> Size { numbers_at + 12 * bucket_count + 8 }
+fn offsets_at(bucket_count: BucketCount) -> Size { numbers_at + 4 * bucket_count }
 
-pub type Header { body_checksum: u32, numbers: List<u32>, offsets: List<Size> }
+fn checksums_at(bucket_count: BucketCount) -> Size {
+  offsets_at(bucket_count) + 8 * (bucket_count + 1)
+}
 
-// Reads the header from the start of a patch.
+pub type Header {
+  body_checksum: u32,
+  numbers: List<u32>,
+  offsets: List<Size>,
+  pub readonly checksums: List<u32>,
+}
+
+// Reads the header from the first `opening_size` bytes of a patch.
 pub fn Header.decode(start: [u8], summary: PatchSummary) -> Header {
-  bytes = start.slice(0, header_size(summary.bucket_count)) else fail Corrupt {}
+  bytes = start.slice(0, summary.header_size()) else fail Corrupt {}
   if shard.checksum(bytes) != summary.header_checksum { fail Corrupt {} }
 
-  offsets_at = numbers_at + 4 * summary.bucket_count
-  numbers = bytes[numbers_at..offsets_at].load_le32s(number => number)
+  count = summary.bucket_count
+  body_checksum = bytes.load_le32(0)
+  numbers = bytes[numbers_at..offsets_at(count)].load_le32s(number => number)
   if any i in 1..numbers.size { numbers[i - 1] >= numbers[i] } { fail Corrupt {} }
-  Header {
-    body_checksum: bytes.load_le32(0),
-    numbers,
-    offsets: shard.decode_offsets(bytes[offsets_at..], summary.size),
+  offsets = shard.decode_offsets(bytes[offsets_at(count)..checksums_at(count)], summary.size)
+  checksums = if summary.lists_checksums {
+    bytes[checksums_at(count)..].load_le32s(listed => listed)
+  } else {
+    shard.check_body(start, bytes.size, summary.size, body_checksum)
+    shard.own_checksums(start, offsets)
   }
+
+  Header { body_checksum, numbers, offsets, checksums }
 }
 
-// Returns where a bucket is in the patch, or none if the one in the shard's file still stands.
-pub fn Header.extent(self, number: Size) -> Extent? {
+// Returns a bucket's position in the patch, or none if the one in the shard's file still stands.
+pub fn Header.find(self, number: Size) -> Size? {
   at = @numbers.partition_point(other => other < number)
-  if at == @numbers.size or @numbers[at] != number { return none }
-  Extent { at: @offsets[at], size: @offsets[at + 1] - @offsets[at] }
+  if at == @numbers.size or @numbers[at] != number { none } else { at }
+}
+
+pub fn Header.extent(self, position: Size) -> Extent {
+  Extent { at: @offsets[position], size: @offsets[position + 1] - @offsets[position] }
 }
 
 // Checks the patch that follows a shard's file in `contents.file`, and puts its buckets in place.
 pub fn apply(edit contents: Contents, summary: PatchSummary) {
   bytes = contents.file[contents.patch_at..]
   header = Header.decode(bytes, summary)
-  body = bytes[header_size(summary.bucket_count)..]
-  if bytes.size != summary.size or shard.checksum(body) != header.body_checksum { fail Corrupt {} }
+  if bytes.size != summary.size { fail Corrupt {} }
+  shard.check_body(bytes, summary.header_size(), summary.size, header.body_checksum)
 
   for i, number in header.numbers {
-    edit extent = contents.buckets.get(number) else fail Corrupt {}
-    extent = Extent {
-      at: contents.patch_at + header.offsets[i],
-      size: header.offsets[i + 1] - header.offsets[i],
-    }
+    if number >= contents.buckets.size { fail Corrupt {} }
+    extent = header.extent(i)
+    contents.buckets[number] = Extent { ..extent, at: contents.patch_at + extent.at }
+    contents.checksums[number] = header.checksums[i]
   }
 }

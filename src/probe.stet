@@ -52,9 +52,11 @@ fn Probe.get_in_shard(edit self, edition: Reader, at: Size, key: [u8]) -> List<u
         @patch_headers[at] = read_patch_header(edit @files, edition, its)
       }
 
-      if @patch_headers.get(at)?.extent(number) is some(extent) {
+      patched = @patch_headers.get(at) else panic("the header was just read")
+      if patched.find(number) is some(position) {
+        extent = patched.extent(position)
         bytes = @files.read(edition, :patches(its.file), its.at + extent.at, extent.size)
-        return value_in(bytes, number, key, hash)
+        return value_in(bytes, number, patched.checksums[position], key, hash)
       }
     } catch Corrupt(_) {
       fail layout.damaged_patch(its.file)
@@ -62,28 +64,27 @@ fn Probe.get_in_shard(edit self, edition: Reader, at: Size, key: [u8]) -> List<u
   }
 
   extent = header.extent(number)
-  value_in(@files.read(edition, :shard(at), extent.at, extent.size), number, key, hash)
+  bytes = @files.read(edition, :shard(at), extent.at, extent.size)
+  value_in(bytes, number, header.checksums[number], key, hash)
 }
 
-fn value_in(bytes: [u8], number: Size, key: [u8], hash: u64) -> List<u8>? {
-  bucket.check(bytes, number)
+fn value_in(bytes: [u8], number: Size, listed: u32, key: [u8], hash: u64) -> List<u8>? {
+  bucket.check(bytes, number, listed)
   bucket.look_up(bytes, key, hash).map(value => copy value)
 }
 
 fn read_header(edit files: Files, edition: Reader, at: Size, listing: Listing) -> Header {
   summary = listing.summary
-  if summary.bucket_count is some(count) {
-    start = files.read(edition, :shard(at), 0, shard.header_size(count))
-    return :present(shard.Header.decode(start, summary))
+  start = files.read(edition, :shard(at), 0, summary.opening_size())
+  if summary.is_first_format() {
+    :first(first_shard.Header.decode(start, summary))
+  } else {
+    :present(shard.Header.decode(start, summary))
   }
-
-  start = files.read(edition, :shard(at), 0, first_shard.header_size(summary.key_count))
-  :first(first_shard.Header.decode(start, summary))
 }
 
 fn read_patch_header(edit files: Files, edition: Reader, its: Patch) -> patch.Header {
-  start =
-    files.read(edition, :patches(its.file), its.at, patch.header_size(its.summary.bucket_count))
+  start = files.read(edition, :patches(its.file), its.at, its.summary.opening_size())
   patch.Header.decode(start, its.summary)
 }
 

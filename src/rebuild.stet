@@ -264,8 +264,11 @@ fn run_bulk(
   Outcome { listings: listings.flatten(), tally: census.tally }
 }
 
+// A shard in an earlier format is written whole, since a lookup has to read all of one to check it.
 fn is_worth_patching(listing: Listing, change_count: Size) -> Bool {
-  listing.summary.bucket_count is some(count) and change_count * patch_divisor <= count
+  listing.summary.lists_checksums
+    and listing.summary.bucket_count is some(count)
+    and change_count * patch_divisor <= count
 }
 
 // Adds a shard's patch to `patches`, or returns none if the shard has to be written whole or split.

@@ -1,17 +1,19 @@
 // The file that holds one shard. Its numbers are little-endian, and its checksums are CRC-32C.
 //
-//   header    "SEALSHD2", attempt: u32, checksum of the rest of the file: u32, and a u64 for where
-//             each bucket starts, and for where the last ends
+//   header    "SEALSHD3", attempt: u32, checksum of the rest of the file: u32, a u64 for where
+//             each bucket starts, and for where the last ends, and each bucket's checksum: u32
 //   buckets   as in bucket.stet
 //
-// The manifest has the header's checksum, and so vouches for the whole file.
+// The manifest has the header's checksum, and so vouches for the whole file, and for each bucket
+// by itself. The second release wrote "SEALSHD2", whose header doesn't list the buckets' checksums.
 import bytes { Bytes }
 import crc
 import ./bucket { Corrupt, Extent, Record }
 import ./hashing { Attempt, Hasher }
 import ./perfect_hash { BucketCount, SlotCount, Tries }
 
-const magic = "SEALSHD2"
+const magic = "SEALSHD3"
+const second_magic = "SEALSHD2"
 const attempt_at = 8
 const body_checksum_at = 12
 const offsets_at = 16
@@ -31,12 +33,18 @@ pub data Summary {
   file_size: Size,
   header_checksum: u32,
   bucket_count: BucketCount? = none,
-  record_bytes: Size = 0,  // of its keys and values
+  record_bytes: Size = 0,         // of its keys and values
+  lists_checksums: Bool = false,  // It doesn't if the first or second release wrote it.
 }
 
 pub Summary is Bytes
 
 pub fn Summary.is_first_format(self) -> Bool { @bucket_count is none }
+
+// How much of the file has to be read before any one part of it can be checked.
+pub fn Summary.opening_size(self) -> Size {
+  if @lists_checksums and @bucket_count is some(count) { header_size(count) } else { @file_size }
+}
 
 pub data Sealed { summary: Summary, file: List<u8> }
 
@@ -68,6 +76,7 @@ pub fn seal(records: [Record], hasher: Hasher, effort: Effort) -> Sealed? {
       header_checksum: checksum(file[..header_size(bucket_count)]),
       bucket_count,
       record_bytes,
+      lists_checksums: true,
     }
 
     return Sealed { summary, file }
@@ -107,7 +116,8 @@ fn lay_out(
   file.reserve(header_size(buckets.count) + 16 * buckets.count + 4 * records.size + record_bytes)
   file.grow_by(header_size(buckets.count), 0)
   for number in 0..buckets.count {
-    file.store_le64(offsets_at + 8 * number, u64(file.size))
+    at = file.size
+    file.store_le64(offsets_at + 8 * number, u64(at))
     (start, end) = (buckets.starts[number], buckets.starts[number + 1])
     for soon in start + lookahead..min(end + lookahead, records.size) {
       records[buckets.members[soon]].prefetch()
@@ -124,6 +134,8 @@ fn lay_out(
     ) {
       return none
     }
+
+    file.store_le32(checksums_at(buckets.count) + 4 * number, bucket.own_checksum(file[at..]))
   }
 
   file[..magic.size].copy_from(magic)
@@ -133,7 +145,9 @@ fn lay_out(
   file
 }
 
-pub fn header_size(bucket_count: BucketCount) -> Size { offsets_at + 8 * (bucket_count + 1) }
+fn checksums_at(bucket_count: BucketCount) -> Size { offsets_at + 8 * (bucket_count + 1) }
+
+fn header_size(bucket_count: BucketCount) -> Size { checksums_at(bucket_count) + 4 * bucket_count }
 
 pub fn checksum(bytes: [u8]) -> u32 { crc.crc32c(0, bytes) }
 
@@ -146,25 +160,46 @@ pub fn decode_offsets(bytes: [u8], end: Size) -> List<Size> {
   offsets
 }
 
+// Returns the checksum that each of some buckets starts with.
+pub fn own_checksums(bytes: [u8], offsets: [Size]) -> List<u32> {
+  List.filled_by(offsets.size - 1, i => bucket.own_checksum(bytes[offsets[i]..offsets[i + 1]]))
+}
+
+// Checks all that follows the header of a shard's file or of a patch.
+pub fn check_body(bytes: [u8], start: Size, end: Size, expected: u32) {
+  if checksum(bytes.slice(start, end) else fail Corrupt {}) != expected { fail Corrupt {} }
+}
+
 pub type Header {
   pub readonly attempt: Attempt,
   body_checksum: u32,
   bucket_count: BucketCount,
   offsets: List<Size>,
+  pub readonly checksums: List<u32>,
 }
 
-// Reads the header from the start of a file.
+// Reads the header from the first `opening_size` bytes of a file.
 pub fn Header.decode(start: [u8], summary: Summary) -> Header {
   bucket_count = summary.bucket_count else fail Corrupt {}
-  bytes = start.slice(0, header_size(bucket_count)) else fail Corrupt {}
-  if checksum(bytes) != summary.header_checksum or not bytes.starts_with(magic) { fail Corrupt {} }
-
-  Header {
-    attempt: Attempt.of(bytes.load_le32(attempt_at)) else fail Corrupt {},
-    body_checksum: bytes.load_le32(body_checksum_at),
-    bucket_count,
-    offsets: decode_offsets(bytes[offsets_at..], summary.file_size),
+  offsets_end = checksums_at(bucket_count)
+  size = if summary.lists_checksums { header_size(bucket_count) } else { offsets_end }
+  bytes = start.slice(0, size) else fail Corrupt {}
+  if checksum(bytes) != summary.header_checksum { fail Corrupt {} }
+  if not bytes.starts_with(if summary.lists_checksums { magic } else { second_magic }) {
+    fail Corrupt {}
   }
+
+  attempt = Attempt.of(bytes.load_le32(attempt_at)) else fail Corrupt {}
+  body_checksum = bytes.load_le32(body_checksum_at)
+  offsets = decode_offsets(bytes[offsets_at..offsets_end], summary.file_size)
+  checksums = if summary.lists_checksums {
+    bytes[offsets_end..].load_le32s(listed => listed)
+  } else {
+    check_body(start, size, summary.file_size, body_checksum)
+    own_checksums(start, offsets)
+  }
+
+  Header { attempt, body_checksum, bucket_count, offsets, checksums }
 }
 
 // The only bucket that can hold a key with this hash.
@@ -175,17 +210,30 @@ pub fn Header.extent(self, number: Size) -> Extent {
 }
 
 // A whole shard that has been read and checked. `file` has the shard's file, and then any patch.
-pub data Contents { file: [u8], patch_at: Size, attempt: Attempt, buckets: List<Extent> }
+pub data Contents {
+  file: [u8],
+  patch_at: Size,
+  attempt: Attempt,
+  buckets: List<Extent>,
+  checksums: List<u32>,
+}
 
 pub fn Contents.decode(file: [u8], summary: Summary) -> Contents {
   from file
 
   header = Header.decode(file, summary)
-  body = file.slice(header_size(header.bucket_count), summary.file_size) else fail Corrupt {}
-  if checksum(body) != header.body_checksum { fail Corrupt {} }
+  if summary.lists_checksums {  // Otherwise it was checked along with the header.
+    check_body(file, header_size(header.bucket_count), summary.file_size, header.body_checksum)
+  }
 
   buckets = List.filled_by(header.bucket_count, number => header.extent(number))
-  Contents { file, patch_at: summary.file_size, attempt: header.attempt, buckets }
+  Contents {
+    file,
+    patch_at: summary.file_size,
+    attempt: header.attempt,
+    buckets,
+    checksums: header.checksums,
+  }
 }
 
 pub fn Contents.is_patched(self, number: Size) -> Bool { @buckets[number].at > @patch_at }
@@ -210,7 +258,7 @@ pub fn Contents.records(self) -> List<Record> {
 pub fn Contents.check_buckets(self, hasher: Hasher) {
   for number, extent in @buckets {
     bytes = extent.within(@file)
-    bucket.check(bytes, number)
+    bucket.check(bytes, number, @checksums[number])
     for slot, record in bucket.records_in(bytes) {
       hash = hasher.slot_hash(@attempt, record.key)
       if @bucket_for(hash) != number or bucket.slot_for(bytes, hash) != slot { fail Corrupt {} }

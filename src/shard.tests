@@ -21,7 +21,7 @@ fn get(sealed: Sealed, key: Str) -> Text? {
   hash = hasher.slot_hash(header.attempt, key)
   number = header.bucket_for(hash)
   bytes = header.extent(number).within(sealed.file)
-  bucket.check(bytes, number)
+  bucket.check(bytes, number, header.checksums[number])
   bucket.look_up(bytes, key, hash).map(value => value.utf8_lossy())
 }
 
@@ -78,4 +78,24 @@ test "damage anywhere is noticed, and never changes an answer" {
 test "a file with the same keys and other values isn't taken for this one" {
   summary = seal_pairs(Map.of_pairs([("a", "1")])).summary
   expect Header.decode(seal_pairs(Map.of_pairs([("a", "2")])).file, summary) fails Corrupt {}
+}
+
+test "no run of bytes from an earlier edition brings back a value, or hides a key" (
+  one_end: u16,
+  other_end: u16,
+) {
+  var earlier = Map.of_pairs(List.filled_by(30, n => ("key {n}", copy "mon")))
+  pairs = Map.of(earlier.keys(), key => (key, copy "tue"))
+  if each(false, true) {
+    earlier["key 30"] = earlier.swap_remove("key 29") else panic("it's there")
+  }
+
+  stale = seal_pairs(earlier).file
+  var damaged = seal_pairs(pairs)
+  ends = [one_end, other_end].map(end => Int(end) % (stale.size + 1)).sorted()
+  damaged.file[ends[0]..ends[1]].copy_from(stale[ends[0]..ends[1]])
+  for key in pairs.keys() + ["key 30"] {
+    value = get(damaged, key) catch _ { continue }
+    expect value == pairs.get(key)
+  }
 }

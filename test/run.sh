@@ -50,3 +50,16 @@ seq 1000 | awk '{ print "put\t" $1 "\t" $1 }' > batch
 )
 awk '{ print "found\t" $1 }' keys | diff - answers
 expect 0 'edition 1 is sound\n' verify crowded
+
+# A block from a shard's earlier edition brings back no old value.
+expect 0 '' init stale --seed 1 --shard-keys 1000
+for day in mon tue; do
+  seq 0 1999 | awk -v day=$day '{ print "put\tk" $1 "\t" day }' | "$PROGRAM" apply stale > /dev/null
+  first=$(ls stale/shard-* | head -n 1)
+  cp "$first" $day
+done
+dd if=mon of="$first" bs=4096 skip=1 seek=1 count=1 conv=notrunc 2> /dev/null
+for n in $(seq 0 1999); do
+  "$PROGRAM" get stale "k$n" 2> /dev/null || echo "exit $?"
+done | sort -u > answers
+printf 'exit 4\ntue\n' | diff - answers

@@ -1,0 +1,1 @@
+Å-p#ñ
