@@ -8,9 +8,12 @@
 //   slots           one record each: the key's size as a varint, the key and the value
 //
 // A bucket with no keys has no bytes.
+part proofs/bucket
+
 import crc
 import leb128
 import ./fields
+import ./meaning { Pair }
 import ./perfect_hash { PerfectHash, Slot, Tries }
 
 const taken_at = 4
@@ -31,6 +34,10 @@ pub fn Extent.within(self, file: [u8]) -> [u8] {
 
   file.slice(@at, @at + @size) else fail Corrupt {}
 }
+
+pub spec fn Extent.of(self, file: [u8]) -> List<u8> { meaning.part(file, @at, @at + @size) }
+
+pub spec fn Record.pair(self) -> Pair { Pair { key: @key, value: @value } }
 
 pub fn Record.size(self) -> Int { @key.size + @value.size }
 
@@ -107,6 +114,8 @@ pub inline fn look_up(bytes: [u8], key: [u8], hash: u64) -> [u8]? {
     any record_in(_, _) returned stored { stored.key == key and stored.value == value }
   }
 
+  claim if succeeds { result == meaning.value_in(bytes, key, hash) }
+
   stored = record_in(bytes, try slot_for(bytes, hash))
   if stored.key == key { stored.value } else { none }
 }
@@ -116,24 +125,53 @@ pub inline fn slot_for(bytes: [u8], hash: u64) -> Slot? { function_of(bytes).slo
 
 // Returns a bucket's records, in the order of their slots.
 pub fn records_in(bytes: [u8]) -> List<Record> {
-  List.filled_by(function_of(bytes).slot_count(), slot => record_in(bytes, slot))
+  claim if succeeds {
+    result.map(record => record.pair()) == meaning.pairs_in(bytes)
+  }
+
+  count = function_of(bytes).slot_count()
+  var records = List<Record>()
+  records.reserve_exact(count)
+  for slot in 0..count {
+    invariant records.size == slot
+    invariant every i, record in records { meaning.pair_at(bytes, i) == record.pair() }
+
+    records.push(record_in(bytes, slot))
+  }
+
+  records
 }
 
 inline fn function_of(bytes: [u8]) -> PerfectHash {
+  claim if succeeds { result == meaning.function_in(bytes) }
+
   if bytes.is_empty() { return PerfectHash { pilot: 0, taken: 0 } }
   if bytes.size < offsets_at { fail Corrupt {} }
   PerfectHash { pilot: bytes.load_le16(pilot_at), taken: bytes.load_le64(taken_at) }
 }
 
 inline fn record_in(bytes: [u8], slot: Slot) -> Record {
+  claim if succeeds {
+    meaning.pair_at(bytes, slot) == result.pair()
+  } else {
+    meaning.pair_at(bytes, slot) is none
+  }
+
   (start, end) = bounds_of(bytes, slot) else fail Corrupt {}
   decode_record(bytes.slice(start, end) else fail Corrupt {})
 }
 
 inline fn decode_record(encoded: [u8]) -> Record {
+  claim if succeeds {
+    meaning.pair_in(encoded) == result.pair()
+  } else {
+    meaning.pair_in(encoded) is none
+  }
+
   var at = 0
   key_size = leb128.read(encoded, edit at) else fail Corrupt {}
   if key_size > u64(encoded.size - at) { fail Corrupt {} }
+  if at > 1 and key_size < 128 { fail Corrupt {} }  // `match_in` wouldn't find a padded size.
   Record { key: encoded[at..][..Int(key_size)], value: encoded[at + Int(key_size)..] }
 }
 
@@ -152,12 +190,21 @@ inline fn bounds_of(bytes: [u8], slot: Slot) -> (Int, Int)? {
 
 // Returns the only record of a file's bucket that can have this hash, or any if none can.
 pub inline fn candidate_in(file: [u8], bucket: Extent, hash: u64) -> Extent {
+  claim if succeeds { is_candidate(file, bucket, hash, result) }
+
   if bucket.size == 0 { return bucket }
   bytes = bucket.within(file)
   slot = function_of(bytes).slot_or_first(hash)
   (start, end) = bounds_of(bytes, slot) else fail Corrupt {}
   if not (0 <= start < end <= bytes.size) { fail Corrupt {} }
   Extent { at: bucket.at + start, size: end - start }
+}
+
+pub spec fn is_candidate(file: [u8], bucket: Extent, hash: u64, candidate: Extent) -> Bool {
+  if bucket.size == 0 { return candidate.size == 0 }
+  slot = meaning.function_in(bucket.of(file)).slot(hash) else 0
+  candidate.at + candidate.size <= file.size
+    and meaning.pair_in(candidate.of(file)) == meaning.pair_at(bucket.of(file), slot)
 }
 
 // Where a value is in a file. If the key is absent, the size is 0.
@@ -172,13 +219,24 @@ pub inline fn match_in(file: [u8], candidate: Extent, key: [u8]) -> Found {
     decode_record(encoded) == Record { key, value: file[result.value.at..][..result.value.size] }
   }
 
+  // It's only absent if that record has another key.
+  claim if succeeds and (candidate.size == 0 or candidate.at + candidate.size <= file.size) {
+    if meaning.pair_in(candidate.of(file)) is some(pair) and pair.key == key {
+      result.is_present and result.value.of(file) == pair.value
+    } else {
+      not result.is_present and result.value.size == 0
+    }
+  }
+
   at = candidate.at
   if 8 <= key.size <= 16 and at + 17 <= file.size {
     difference = (u64(file[at]) ^ u64(key.size))
       | (file.load_le64(at + 1) ^ key.load_le64(0))
       | (file.load_le64(at + key.size - 7) ^ key.load_le64(key.size - 8))
     is_present = (difference == 0) & (candidate.size > key.size)
-    prove if is_present { file[at] == key.size and file[at + 1..][..key.size] == key }
+    prove (difference == 0) == (file[at] == key.size and file[at + 1..][..key.size] == key)
+    proof short_key_follows_its_size(candidate.of(file), key)
+
     size = (candidate.size - 1 - key.size) * Int(is_present)
     return Found { is_present, value: Extent { at: at + 1 + key.size, size } }
   }

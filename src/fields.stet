@@ -1,6 +1,8 @@
 // A field is some bytes after their size, as a varint.
 import leb128
 
+pub spec fn encoding(bytes: [u8]) -> [u8] { leb128.encoding(bytes.size) + bytes }
+
 pub inline fn size_of(bytes: [u8]) -> Int { varint_size(bytes.size) + bytes.size }
 
 inline fn varint_size(n: Size) -> Int {
@@ -9,8 +11,14 @@ inline fn varint_size(n: Size) -> Int {
 
 // Writes a field at the start of `out`, and returns how many bytes that took.
 pub inline fn store(edit out: [u8], bytes: [u8]) -> Size {
+  claim result <= out.size and out[..result] == encoding(bytes)
+  claim out[result..] == (old out)[result..]
+
   var at = 0, size = bytes.size
   while size >= 128 {
+    invariant at <= out.size and out[at..] == (old out)[at..]
+    invariant out[..at] + leb128.encoding(size) == leb128.encoding(bytes.size)
+
     out[at] = u8(128 + size % 128)
     (at, size) = (at + 1, size / 128)
   }
@@ -24,6 +32,7 @@ pub inline fn store(edit out: [u8], bytes: [u8]) -> Size {
 // number of blocks, which overlap as much as they have to.
 pub inline fn copy_short(edit out: [u8], bytes: [u8]) {
   require out.size == bytes.size
+  claim out == bytes
 
   if 16 <= bytes.size <= 128 {
     for block in 0..8 {

@@ -50,6 +50,16 @@ pub inline fn Hasher.routes(self, count: Size, key_of: fn(Size) -> [u8]) -> List
 // The first attempt nearly always succeeds, so it has a quick hash. If anyone found keys that
 // collide in that one, they'd only cost their shard a second attempt.
 pub inline fn Hasher.slot_hash(self, attempt: Attempt, key: [u8]) -> u64 {
+  claim result == @hash_of(attempt, key)
+
+  if attempt == 1 { @quick_hash(key) } else { @strong_hash(attempt, key) }
+}
+
+// `slot_hash`, for claims, whose keys may be longer than any real one.
+pub spec fn Hasher.hash_of(self, attempt: Attempt, key: [u8]) -> u64 {
+  opaque
+
+  if key.size > 1 << 48 { return 0 }
   if attempt == 1 { @quick_hash(key) } else { @strong_hash(attempt, key) }
 }
 
@@ -59,6 +69,9 @@ pub fn Hasher.strong_hash(self, attempt: Attempt, key: [u8]) -> u64 {
 
 // Takes 16 bytes in each multiplication, as wyhash does.
 inline fn Hasher.quick_hash(self, key: [u8]) -> u64 {
+  claim never panics
+  claim terminates
+
   var state = @mixers[0], rest = key
   while rest.size > 16 {
     state = fold(rest.load_le64(0) ^ @mixers[1], rest.load_le64(8) ^ state)

@@ -35,6 +35,8 @@ pub fn PerfectHash.slot_count(self) -> Size { @taken.count_ones() }
 
 // Returns the slot for a key's hash. A key that the function wasn't made for may get one too.
 pub fn PerfectHash.slot(self, hash: u64) -> Slot? {
+  claim if result is some(slot) { slot < @slot_count() }
+
   place = place_of(hash, @pilot)
   if (@taken >> place) & 1 == 0 { return none }
   (@taken & ((u64(1) << place) - 1)).count_ones()
