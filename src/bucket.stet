@@ -14,7 +14,7 @@ import crc
 import leb128
 import ./fields
 import ./meaning { Pair }
-import ./perfect_hash { PerfectHash, Slot, Tries }
+import ./perfect_hash { PerfectHash, Placement, Slot, Tries, place_count }
 
 const taken_at = 4
 const pilot_at = 12
@@ -47,46 +47,124 @@ pub inline fn Record.prefetch(self) {
 }
 
 // Appends a bucket whose keys have these hashes, or returns false if no function is found for them.
-// `record_of(i)` is the record for `hashes[i]`.
+// `records[members[i]]` is the record for `hashes[i]`.
 pub inline fn write(
   edit out: List<u8>,
   number: Size,
+  records: [Record],
+  members: [u16],
   hashes: [u64],
   tries: Tries,
-  record_of: fn(Size) -> Record,
 ) -> Bool {
+  require members.size == hashes.size
+  claim out.size >= old out.size and out[..old out.size] == old out
+  claim if result {
+    meaning.holds(out[old out.size..], pairs_of(records, members), hashes)
+  }
+
   if hashes.is_empty() { return true }
   placement = perfect_hash.find(hashes, tries) else return false
 
   var slots_size = 0
-  for i in 0..hashes.size {
-    record = record_of(i)
-    slots_size += fields.size_of(record.key) + record.value.size
+  for member in members {
+    slots_size += fields.size_of(records[member].key) + records[member].value.size
   }
 
   is_short = offsets_at + 2 * (hashes.size + 1) + slots_size <= max_short_size
-  var at = offsets_at + (hashes.size + 1) * if is_short { 2 } else { 8 }
   start = out.size
-  out.grow_by(at + slots_size, 0)
+  out.grow_by(offsets_at + (hashes.size + 1) * (if is_short { 2 } else { 8 }) + slots_size, 0)
   edit bytes = out[start..]
-  bytes.store_le64(taken_at, placement.function.taken)
-  bytes.store_le16(pilot_at, placement.function.pilot)
-  for slot in 0..=hashes.size {
-    if is_short {
-      bytes.store_le16(offsets_at + 2 * slot, u16(at))
-    } else {
-      bytes.store_le64(offsets_at + 8 * slot, u64(at))
-    }
-
-    if slot == hashes.size { break }
-    record = record_of(placement.occupants[slot])
-    at += fields.store(edit bytes[at..], record.key)
-    fields.copy_short(edit bytes[at..][..record.value.size], record.value)
-    at += record.value.size
+  fill(edit bytes, placement, records, members)
+  spec filled = bytes
+  bytes.store_le32(0, checksum(bytes, number))
+  proof {
+    slots = in_slot_order(placement, records, members)
+    checksum_is_apart(filled, bytes, placement.function, slots)
+    laid_out_reads_back(bytes, placement.function, slots)
+    placed_is_held(bytes, placement, records, members, hashes)
   }
 
-  bytes.store_le32(0, checksum(bytes, number))
   true
+}
+
+// Like `write`, for a bucket that has all of the records.
+pub fn write_all(
+  edit out: List<u8>,
+  number: Size,
+  records: [Record],
+  hashes: [u64],
+  tries: Tries,
+) -> Bool {
+  require records.size == hashes.size
+  claim out.size >= old out.size and out[..old out.size] == old out
+  claim if result {
+    meaning.holds(out[old out.size..], records.map(record => record.pair()), hashes)
+  }
+
+  if records.size > place_count { return false }
+  members = List.filled_by(records.size, i => u16(i))
+  prove pairs_of(records, members) == records.map(record => record.pair())
+  write(edit out, number, records, members, hashes, tries)
+}
+
+pub spec fn pairs_of(records: [Record], members: [u16]) -> List<Pair> {
+  members.map(member => records.get(member)?.pair() else Pair {})
+}
+
+// Writes all of a bucket but its checksum.
+inline fn fill(edit bytes: [u8], placement: Placement, records: [Record], members: [u16]) {
+  require members.size <= place_count
+  spec slots = in_slot_order(placement, records, members)
+  claim is_laid_out(bytes, placement.function, slots)
+
+  first = offsets_at + (members.size + 1) * offset_width(bytes)
+  var at = first
+  bytes.store_le64(taken_at, placement.function.taken)
+  bytes.store_le16(pilot_at, placement.function.pilot)
+  store_offset(edit bytes, 0, at)
+  for slot in 0..members.size {
+    invariant at == first + encoded(slots, slot).size
+    invariant slot == 0 or (at <= bytes.size and bytes[first..at] == encoded(slots, slot))
+    invariant has_start(bytes, placement.function, slots, slot)
+
+    spec before = bytes
+    spec start = at
+    at += store_record(edit bytes[at..], records[members[placement.occupants[slot]]])
+    prove bytes[start..at] == encoding(slots[slot])
+    prove bytes[first..at] == encoded(slots, slot + 1)
+    proof start_is_kept(before, bytes, placement.function, slots, slot)
+    spec stored = bytes
+    store_offset(edit bytes, slot + 1, at)
+    proof start_is_kept(stored, bytes, placement.function, slots, slot)
+  }
+}
+
+inline fn offset_width(bytes: [u8]) -> Size {
+  if bytes.size <= max_short_size { 2 } else { 8 }
+}
+
+inline fn store_offset(edit bytes: [u8], slot: Size, offset: Size) {
+  spec start = offsets_at + slot * width_for(old bytes.size)
+  spec end = start + width_for(old bytes.size)
+  claim meaning.slot_start(bytes, slot) == offset
+  claim end <= bytes.size
+    and bytes[..start] == (old bytes)[..start]
+    and bytes[end..] == (old bytes)[end..]
+
+  if bytes.size <= max_short_size {
+    bytes.store_le16(offsets_at + 2 * slot, u16(offset))
+  } else {
+    bytes.store_le64(offsets_at + 8 * slot, u64(offset))
+  }
+}
+
+// Writes a record at the start of `out`, and returns how many bytes that took.
+inline fn store_record(edit out: [u8], record: Record) -> Size {
+  claim result <= out.size and out[..result] == encoding(record.pair())
+
+  at = fields.store(edit out, record.key)
+  fields.copy_short(edit out[at..][..record.value.size], record.value)
+  at + record.value.size
 }
 
 // Starting from the bucket's number catches a good bucket that's in the wrong place.

@@ -5,7 +5,7 @@ fn hash_of(key: [u8]) -> u64 { xxh.xxh64(key) }
 fn bucket_of(records: [Record]) -> List<u8> {
   var bytes = List<u8>()
   hashes = records.map(record => hash_of(record.key))
-  expect write(edit bytes, 7, hashes, perfect_hash.max_tries, i => records[i])
+  expect write_all(edit bytes, 7, records, hashes, perfect_hash.max_tries)
   bytes
 }
 

@@ -904,10 +904,8 @@ fn give_other_values(edit bytes: List<u8>, listing: Listing, hasher: Hasher, key
   records = bucket.records_in(extent.within(original))
   hashes = records.map(record => hasher.slot_hash(contents.attempt, record.key))
   filler = List<u8>.filled(extent.size, '?')
+  others = records.map(record => bucket.Record { ..record, value: filler[..record.value.size] })
   var other = List<u8>()
-  expect bucket.write(edit other, number, hashes, perfect_hash.max_tries, i => {
-    bucket.Record { ..records[i], value: filler[..records[i].value.size] }
-  })
-
+  expect bucket.write_all(edit other, number, others, hashes, perfect_hash.max_tries)
   bytes[extent.at..][..extent.size].copy_from(other)
 }

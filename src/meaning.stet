@@ -50,6 +50,20 @@ pub spec fn value_in(bucket: [u8], key: [u8], hash: u64) -> List<u8>? {
   if pair.key == key { pair.value } else { none }
 }
 
+// The bucket has these pairs and no others, each in the slot that its hash leads to.
+pub spec fn holds(bucket: [u8], pairs: [Pair], hashes: [u64]) -> Bool {
+  opaque
+
+  function = function_in(bucket)
+  slot_count(bucket) == pairs.size == hashes.size
+    and (every i, hash in hashes {
+      function.slot(hash) is some(slot) and pair_at(bucket, slot) == pairs[i]
+    })
+    and (every slot in 0..pairs.size {
+      any hash in hashes { function.slot(hash) == slot }
+    })
+}
+
 // A part of a file, or no bytes if the file hasn't all of that part.
 pub spec fn part(file: [u8], start: Int, end: Int) -> List<u8> {
   if 0 <= start <= end <= file.size { file[start..end] } else { [] }

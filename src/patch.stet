@@ -66,7 +66,7 @@ pub fn make(contents: Contents, changes: [Change], hasher: Hasher, tries: Tries)
       body.extend(bytes)
     } else {
       hashes = records.map(record => hasher.slot_hash(contents.attempt, record.key))
-      if not bucket.write(edit body, number, hashes, tries, i => records[i]) { return :no_function }
+      if not bucket.write_all(edit body, number, records, hashes, tries) { return :no_function }
     }
   }
 

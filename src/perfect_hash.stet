@@ -7,7 +7,7 @@
 
 pub const max_slots = 1 << 15
 pub const max_tries = 1 << 15
-const place_count = 64
+pub const place_count = 64
 
 // How many keys a shard has.
 pub type SlotCount = Int where 1 <= it <= max_slots

@@ -125,13 +125,7 @@ fn lay_out(
     }
 
     members = buckets.members[start..end]
-    if not bucket.write(
-      edit file,
-      number,
-      buckets.hashes[start..end],
-      tries,
-      i => records[members[i]],
-    ) {
+    if not bucket.write(edit file, number, records, members, buckets.hashes[start..end], tries) {
       return none
     }
 
