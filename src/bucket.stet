@@ -39,6 +39,8 @@ pub spec fn Extent.of(self, file: [u8]) -> List<u8> { meaning.part(file, @at, @a
 
 pub spec fn Record.pair(self) -> Pair { Pair { key: @key, value: @value } }
 
+pub spec fn pairs(records: [Record]) -> List<Pair> { records.map(record => record.pair()) }
+
 pub fn Record.size(self) -> Int { @key.size + @value.size }
 
 pub inline fn Record.prefetch(self) {
@@ -97,13 +99,11 @@ pub fn write_all(
 ) -> Bool {
   require records.size == hashes.size
   claim out.size >= old out.size and out[..old out.size] == old out
-  claim if result {
-    meaning.holds(out[old out.size..], records.map(record => record.pair()), hashes)
-  }
+  claim if result { meaning.holds(out[old out.size..], pairs(records), hashes) }
 
   if records.size > place_count { return false }
   members = List.filled_by(records.size, i => u16(i))
-  prove pairs_of(records, members) == records.map(record => record.pair())
+  prove pairs_of(records, members) == pairs(records)
   write(edit out, number, records, members, hashes, tries)
 }
 
@@ -203,9 +203,7 @@ pub inline fn slot_for(bytes: [u8], hash: u64) -> Slot? { function_of(bytes).slo
 
 // Returns a bucket's records, in the order of their slots.
 pub fn records_in(bytes: [u8]) -> List<Record> {
-  claim if succeeds {
-    result.map(record => record.pair()) == meaning.pairs_in(bytes)
-  }
+  claim if succeeds { pairs(result) == meaning.pairs_in(bytes) }
 
   count = function_of(bytes).slot_count()
   var records = List<Record>()

@@ -1,7 +1,10 @@
 // What the bytes of a table mean. The claims on the builder and on the readers are written in these
 // terms, which is what ties the two together. None of it is ever run, and it leaves out checksums.
+part proofs/meaning
+
 import leb128
-import ./perfect_hash { PerfectHash }
+import ./hashing { Attempt, Hasher }
+import ./perfect_hash { BucketCount, PerfectHash }
 
 pub spec data Pair { key: List<u8> = [], value: List<u8> = [] }
 
@@ -67,4 +70,78 @@ pub spec fn holds(bucket: [u8], pairs: [Pair], hashes: [u64]) -> Bool {
 // A part of a file, or no bytes if the file hasn't all of that part.
 pub spec fn part(file: [u8], start: Int, end: Int) -> List<u8> {
   if 0 <= start <= end <= file.size { file[start..end] } else { [] }
+}
+
+// The parts of a file from each offset to the next.
+pub spec fn parts(file: [u8], offsets: [Int]) -> List<List<u8>> {
+  range_list(0, offsets.size - 1).map(i => part(file, offsets[i], offsets[i + 1]))
+}
+
+pub spec fn u32_at(file: [u8], at: Int) -> u32 {
+  if 0 <= at <= file.size - 4 { file.load_le32(at) } else { 0 }
+}
+
+pub spec fn u64_at(file: [u8], at: Int) -> Int {
+  if 0 <= at <= file.size - 8 { Int(file.load_le64(at)) } else { 0 }
+}
+
+// Where each of some buckets starts, and where the last ends, as listed from `at` on.
+pub spec fn offsets_in(file: [u8], at: Int, bucket_count: Int) -> List<Int> {
+  range_list(0, bucket_count + 1).map(i => u64_at(file, at + 8 * i))
+}
+
+// How a shard hashes its keys.
+pub spec data Scheme { hasher: Hasher, attempt: Attempt, bucket_count: BucketCount }
+
+pub spec fn Scheme.hash(self, key: [u8]) -> u64 { @hasher.hash_of(@attempt, key) }
+
+pub spec fn Scheme.bucket_for(self, key: [u8]) -> Int {
+  claim 0 <= result < @bucket_count
+
+  perfect_hash.bucket_of(@hash(key), @bucket_count)
+}
+
+// Every slot of a bucket has a key, whose hash leads to that bucket and to that slot.
+pub spec fn Scheme.fits(self, bucket: [u8], number: Int) -> Bool {
+  every slot in 0..slot_count(bucket) {
+    pair_at(bucket, slot) is some(pair)
+      and @bucket_for(pair.key) == number
+      and function_in(bucket).slot(@hash(pair.key)) == slot
+  }
+}
+
+pub spec fn Scheme.finds(self, bucket: [u8], pair: Pair) -> Bool {
+  value_in(bucket, pair.key, @hash(pair.key)) == pair.value
+}
+
+pub spec data Shard { scheme: Scheme, buckets: List<List<u8>> }
+
+// The shard in a file, before any patch. See shard.stet for its bytes.
+pub spec fn shard_in(file: [u8], bucket_count: BucketCount, hasher: Hasher) -> Shard {
+  Shard {
+    scheme: Scheme { hasher, attempt: max(u32_at(file, 8), 1), bucket_count },
+    buckets: parts(file, offsets_in(file, 16, bucket_count)),
+  }
+}
+
+// The value that a shard gives for a key, or none if it says that it's absent.
+pub spec fn Shard.value_of(self, key: [u8]) -> List<u8>? {
+  value_in(try @buckets.get(@scheme.bucket_for(key)), key, @scheme.hash(key))
+}
+
+pub spec fn Shard.gives(self, pair: Pair) -> Bool { @value_of(pair.key) == pair.value }
+
+pub spec fn Shard.slot_count(self) -> Int { @buckets.sum(bucket => slot_count(bucket)) }
+
+// No slot is empty, and each has a key that the shard's hash sends there.
+pub spec fn Shard.is_perfect(self) -> Bool {
+  @buckets.size == @scheme.bucket_count
+    and every number, bucket in @buckets { @scheme.fits(bucket, number) }
+}
+
+// The shard has a slot for each of these pairs and no more, and gives these values and no others.
+pub spec fn Shard.stores(self, pairs: [Pair]) -> Bool {
+  @is_perfect()
+    and @slot_count() == pairs.size
+    and every pair: Pair { @gives(pair) == pairs.has(pair) }
 }

@@ -6,11 +6,15 @@
 //
 // The manifest has the header's checksum, and so vouches for the whole file, and for each bucket
 // by itself. The second release wrote "SEALSHD2", whose header doesn't list the buckets' checksums.
+part proofs/shard
+
 import bytes { Bytes }
 import crc
 import ./bucket { Corrupt, Extent, Record }
 import ./hashing { Attempt, Hasher }
+import ./meaning { Pair, Shard }
 import ./perfect_hash { BucketCount, SlotCount, Tries }
+import ./proofs/counting
 
 const magic = "SEALSHD3"
 const second_magic = "SEALSHD2"
@@ -48,12 +52,20 @@ pub fn Summary.opening_size(self) -> Size {
 
 pub data Sealed { summary: Summary, file: List<u8> }
 
+pub spec fn Sealed.shard(self, hasher: Hasher) -> Shard {
+  meaning.shard_in(@file, @summary.bucket_count else 1, hasher)
+}
+
 // How hard to look for a shard's function.
 pub data Effort { attempts: Attempt, tries: Tries }
 
 // Makes the file for records whose keys all differ. Returns none if no attempt finds a function.
 pub fn seal(records: [Record], hasher: Hasher, effort: Effort) -> Sealed? {
   claim if result is some(sealed) { sealed.summary.key_count == records.size }
+
+  // The file has exactly one slot for each record. It gives each key its value, and no other key
+  // any.
+  claim if result is some(sealed) { sealed.shard(hasher).stores(bucket.pairs(records)) }
 
   key_count = try SlotCount.of(records.size)
   record_bytes = records.sum(record => record.size())
@@ -63,13 +75,8 @@ pub fn seal(records: [Record], hasher: Hasher, effort: Effort) -> Sealed? {
   )
 
   for attempt in 1..=effort.attempts {
-    hashes = List.filled_by(records.size, i => {
-      if records.get(i + lookahead) is some(soon) { soon.prefetch() }
-      hasher.slot_hash(u32(attempt), records[i].key)
-    })
-
-    buckets = Buckets.of(hashes, bucket_count)
-    file = lay_out(records, record_bytes, buckets, u32(attempt), effort.tries) else continue
+    file =
+      lay_out(records, record_bytes, hasher, u32(attempt), bucket_count, effort.tries) else continue
     summary = Summary {
       key_count,
       file_size: file.size,
@@ -85,58 +92,182 @@ pub fn seal(records: [Record], hasher: Hasher, effort: Effort) -> Sealed? {
   none
 }
 
+// Makes one attempt at a file.
+fn lay_out(
+  records: [Record],
+  record_bytes: Size,
+  hasher: Hasher,
+  attempt: Attempt,
+  bucket_count: BucketCount,
+  tries: Tries,
+) -> List<u8>? {
+  claim if result is some(file) {
+    meaning.shard_in(file, bucket_count, hasher).stores(bucket.pairs(records))
+  }
+
+  hashes = hashes_of(records, hasher, attempt)
+  buckets = Buckets.of(hashes, bucket_count)
+  var file = List<u8>()
+  file.reserve(header_size(bucket_count) + 16 * bucket_count + 4 * records.size + record_bytes)
+  file.grow_by(header_size(bucket_count), 0)
+  offsets = try write_buckets(edit file, records, buckets, tries)
+  write_header(edit file, attempt, bucket_count, offsets)
+  proof held_records_are_stored(
+    meaning.shard_in(file, bucket_count, hasher),
+    buckets,
+    records,
+    hashes,
+  )
+  file
+}
+
+fn hashes_of(records: [Record], hasher: Hasher, attempt: Attempt) -> List<u64> {
+  claim result.size == records.size
+  claim every i, record in records { result[i] == hasher.hash_of(attempt, record.key) }
+
+  List.filled_by(records.size, i => {
+    if records.get(i + lookahead) is some(soon) { soon.prefetch() }
+    hasher.slot_hash(attempt, records[i].key)
+  })
+}
+
 // Keys grouped by bucket. Those of bucket b are from `starts[b]` up to `starts[b + 1]`.
 type Buckets { count: BucketCount, starts: List<u16>, hashes: List<u64>, members: List<u16> }
 
 fn Buckets.of(hashes: [u64], count: BucketCount) -> Buckets {
-  var starts = List<u16>.filled(count + 1, 0)
-  for hash in hashes { starts[perfect_hash.bucket_of(hash, count)] += 1 }
-  for number in 1..=count { starts[number] += starts[number - 1] }
+  claim result.count == count and result.groups(hashes)
+
+  spec numbers = bucket_numbers(hashes, count)
+  var starts = bucket_ends(hashes, count)
 
   // Each start is now at its bucket's end, and moves back as the bucket is filled.
   var grouped = List<u64>.filled(hashes.size, 0), members = List<u16>.filled(hashes.size, 0)
   for member, hash in hashes {
+    invariant every number in 0..count + 1 {
+      starts[number]
+        == counting.start_of(numbers, number + 1) - counting.seen_in(numbers, member, number)
+    }
+
+    invariant are_placed(numbers, hashes, member, members, grouped)
+
     edit start = starts[perfect_hash.bucket_of(hash, count)]
     start -= 1
+    prove start == counting.place_of(numbers, member)
+    prove every earlier in 0..member { counting.place_of(numbers, earlier) != start } by {
+      counting.places_differ(numbers, earlier, member)
+    }
+
     grouped[start] = hash
     members[start] = u16(member)
   }
 
-  Buckets { count, starts, hashes: grouped, members }
+  prove every number in 0..count + 1 { starts[number] == counting.start_of(numbers, number) } by {
+    counting.next_start(numbers, number)
+  }
+
+  buckets = Buckets { count, starts, hashes: grouped, members }
+  proof placed_are_grouped(buckets, hashes)
+  buckets
 }
 
-fn lay_out(
+// Returns how many keys are in each bucket and those before it.
+fn bucket_ends(hashes: [u64], count: BucketCount) -> List<u16> {
+  spec numbers = bucket_numbers(hashes, count)
+  claim result.size == count + 1
+  claim every number in 0..count + 1 { result[number] == counting.start_of(numbers, number + 1) }
+
+  var ends = List<u16>.filled(count + 1, 0)
+  for member, hash in hashes {
+    invariant every number in 0..count + 1 {
+      ends[number] == counting.seen_in(numbers, member, number)
+    }
+
+    ends[perfect_hash.bucket_of(hash, count)] += 1
+  }
+
+  prove counting.start_of(numbers, 0) == 0
+  proof counting.next_start(numbers, 0)
+  for number in 1..count + 1 {
+    invariant every done in 0..number { ends[done] == counting.start_of(numbers, done + 1) }
+    invariant every later in number..count + 1 {
+      ends[later] == counting.seen_in(numbers, numbers.size, later)
+    }
+
+    proof counting.next_start(numbers, number)
+    ends[number] += ends[number - 1]
+  }
+
+  ends
+}
+
+// Appends each bucket to a file. Returns where each starts and the last ends, or none if some
+// bucket's function isn't found.
+fn write_buckets(
+  edit file: List<u8>,
   records: [Record],
-  record_bytes: Size,
   buckets: Buckets,
-  attempt: Attempt,
   tries: Tries,
-) -> List<u8>? {
-  var file = List<u8>()
-  file.reserve(header_size(buckets.count) + 16 * buckets.count + 4 * records.size + record_bytes)
-  file.grow_by(header_size(buckets.count), 0)
+) -> List<Size>? {
+  require buckets.members.size == buckets.hashes.size
+  claim if result is some(offsets) {
+    offsets.size == buckets.count + 1
+      and (every offset in offsets { old file.size <= offset <= file.size })
+      and buckets.are_held(meaning.parts(file, offsets), records)
+  }
+
+  var offsets: List<Size> = [file.size]
+  offsets.reserve(buckets.count)
   for number in 0..buckets.count {
-    at = file.size
-    file.store_le64(offsets_at + 8 * number, u64(at))
+    invariant offsets.size == number + 1 and offsets.last() == file.size
+    invariant every offset in offsets { old file.size <= offset <= file.size }
+    invariant buckets.are_held(meaning.parts(file, offsets), records)
+
     (start, end) = (buckets.starts[number], buckets.starts[number + 1])
     for soon in start + lookahead..min(end + lookahead, records.size) {
       records[buckets.members[soon]].prefetch()
       if soon + lookahead < records.size { records.prefetch(buckets.members[soon + lookahead]) }
     }
 
-    members = buckets.members[start..end]
-    if not bucket.write(edit file, number, records, members, buckets.hashes[start..end], tries) {
-      return none
-    }
-
-    file.store_le32(checksums_at(buckets.count) + 4 * number, bucket.own_checksum(file[at..]))
+    spec before = file
+    (members, hashes) = (buckets.members[start..end], buckets.hashes[start..end])
+    if not bucket.write(edit file, number, records, members, hashes, tries) { return none }
+    prove buckets.is_held(number, file[before.size..], records)
+    proof meaning.parts_grow(before, file, offsets)
+    offsets.push(file.size)
   }
 
-  file[..magic.size].copy_from(magic)
-  file.store_le32(attempt_at, attempt)
-  file.store_le32(body_checksum_at, checksum(file[header_size(buckets.count)..]))
-  file.store_le64(offsets_at + 8 * buckets.count, u64(file.size))
-  file
+  offsets
+}
+
+// Fills in the room that was left for a file's header.
+fn write_header(edit file: [u8], attempt: Attempt, bucket_count: BucketCount, offsets: [Size]) {
+  require offsets.size == bucket_count + 1
+  claim meaning.u32_at(file, attempt_at) == attempt
+  claim meaning.offsets_in(file, offsets_at, bucket_count) == offsets
+  claim if every offset in offsets { offset >= header_size(bucket_count) } {
+    meaning.parts(file, offsets) == meaning.parts(old file, offsets)
+  }
+
+  size = header_size(bucket_count)
+  var header = copy magic.bytes
+  header.put_le32(attempt)
+  header.put_le32(checksum(file[size..]))
+  header.put_le64s(offsets, offset => u64(offset))
+  prove every i, offset in offsets { meaning.u64_at(header, offsets_at + 8 * i) == offset }
+  spec start = header
+  header.put_le32s(own_checksums(file, offsets), listed => listed)
+  file[..size].copy_from(header)
+  prove file[..start.size] == start
+  prove every i in 0..offsets.size {
+    meaning.u64_at(file, offsets_at + 8 * i) == meaning.u64_at(start, offsets_at + 8 * i)
+  }
+
+  prove every i in 0..bucket_count {
+    if offsets[i] >= size {
+      meaning.part(file, offsets[i], offsets[i + 1])
+        == meaning.part(old file, offsets[i], offsets[i + 1])
+    }
+  }
 }
 
 fn checksums_at(bucket_count: BucketCount) -> Size { offsets_at + 8 * (bucket_count + 1) }

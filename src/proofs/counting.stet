@@ -1,0 +1,85 @@
+// Why a counting sort gives each item a place of its own, among those of its group.
+
+// How many items are in lower groups than this one.
+pub spec fn start_of(groups: [Int], group: Int) -> Int { groups.count(other => other < group) }
+
+// How many of the first `count` items are in this group.
+pub spec fn seen_in(groups: [Int], count: Int, group: Int) -> Int {
+  claim result >= 0
+
+  if count <= 0 or count > groups.size { return 0 }
+  seen_in(groups, count - 1, group) + Int(groups[count - 1] == group)
+}
+
+pub proof fn next_start(groups: [Int], group: Int) {
+  claim start_of(groups, group + 1) == start_of(groups, group) + seen_in(groups, groups.size, group)
+
+  prove every count in 0..groups.size + 1 {
+    groups[..count].count(other => other < group + 1)
+      == groups[..count].count(other => other < group) + seen_in(groups, count, group)
+  }
+}
+
+pub proof fn starts_rise(groups: [Int], low: Int, high: Int) {
+  require low <= high
+  claim 0 <= start_of(groups, low) <= start_of(groups, high) <= groups.size
+}
+
+pub proof fn seen_grows(groups: [Int], fewer: Int, more: Int, group: Int) {
+  require 0 <= fewer <= more <= groups.size
+  claim seen_in(groups, fewer, group) <= seen_in(groups, more, group)
+}
+
+// Where an item goes, if each group is filled from its end.
+pub spec fn place_of(groups: [Int], item: Int) -> Int {
+  group = groups.get(item) else return 0
+  start_of(groups, group + 1) - seen_in(groups, item + 1, group)
+}
+
+pub proof fn place_is_in_group(groups: [Int], item: Int) {
+  require 0 <= item < groups.size
+  claim 0
+    <= start_of(groups, groups[item])
+    <= place_of(groups, item)
+    < start_of(groups, groups[item] + 1)
+    <= groups.size
+
+  next_start(groups, groups[item])
+  seen_grows(groups, item + 1, groups.size, groups[item])
+}
+
+pub proof fn place_is_in_one_group(groups: [Int], item: Int, group: Int) {
+  require 0 <= item < groups.size
+  claim (start_of(groups, group) <= place_of(groups, item) < start_of(groups, group + 1))
+    == (group == groups[item])
+
+  place_is_in_group(groups, item)
+  if group < groups[item] { starts_rise(groups, group + 1, groups[item]) }
+  if group > groups[item] { starts_rise(groups, groups[item] + 1, group) }
+}
+
+pub proof fn places_differ(groups: [Int], earlier: Int, later: Int) {
+  require 0 <= earlier < later < groups.size
+  claim place_of(groups, earlier) != place_of(groups, later)
+
+  place_is_in_group(groups, later)
+  place_is_in_one_group(groups, earlier, groups[later])
+  seen_grows(groups, earlier + 1, later, groups[later])
+}
+
+pub proof fn no_place_is_empty(groups: [Int], place: Int) {
+  require 0 <= place < groups.size
+  claim any item in 0..groups.size { place_of(groups, item) == place }
+
+  prove every item in 0..groups.size { 0 <= place_of(groups, item) < groups.size } by {
+    place_is_in_group(groups, item)
+  }
+
+  prove every later in 0..groups.size {
+    every earlier in 0..later { place_of(groups, earlier) != place_of(groups, later) }
+  } by {
+    places_differ(groups, earlier, later)
+  }
+
+  pigeonhole_in_range(range_list(0, groups.size), item => place_of(groups, item), 0, groups.size)
+}
