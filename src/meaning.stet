@@ -72,6 +72,10 @@ pub spec fn part(file: [u8], start: Int, end: Int) -> List<u8> {
   if 0 <= start <= end <= file.size { file[start..end] } else { [] }
 }
 
+pub spec fn start_alike(one: [u8], other: [u8], size: Int) -> Bool {
+  0 <= size <= min(one.size, other.size) and one[..size] == other[..size]
+}
+
 // The parts of a file from each offset to the next.
 pub spec fn parts(file: [u8], offsets: [Int]) -> List<List<u8>> {
   range_list(0, offsets.size - 1).map(i => part(file, offsets[i], offsets[i + 1]))
@@ -116,11 +120,18 @@ pub spec fn Scheme.finds(self, bucket: [u8], pair: Pair) -> Bool {
 
 pub spec data Shard { scheme: Scheme, buckets: List<List<u8>> }
 
-// The shard in a file, before any patch. See shard.stet for its bytes.
+// See shard.stet for the bytes of a shard's file.
+pub spec fn attempt_in(file: [u8]) -> Attempt { max(u32_at(file, 8), 1) }
+
+pub spec fn buckets_in(file: [u8], count: Int) -> List<List<u8>> {
+  parts(file, offsets_in(file, 16, count))
+}
+
+// The shard in a file, before any patch.
 pub spec fn shard_in(file: [u8], bucket_count: BucketCount, hasher: Hasher) -> Shard {
   Shard {
-    scheme: Scheme { hasher, attempt: max(u32_at(file, 8), 1), bucket_count },
-    buckets: parts(file, offsets_in(file, 16, bucket_count)),
+    scheme: Scheme { hasher, attempt: attempt_in(file), bucket_count },
+    buckets: buckets_in(file, bucket_count),
   }
 }
 
@@ -144,4 +155,39 @@ pub spec fn Shard.stores(self, pairs: [Pair]) -> Bool {
   @is_perfect()
     and @slot_count() == pairs.size
     and every pair: Pair { @gives(pair) == pairs.has(pair) }
+}
+
+// What's in each of a shard's slots, which are those of its buckets, in order.
+pub spec fn Shard.slots(self) -> List<Pair> { @buckets.flat_map(bucket => pairs_in(bucket)) }
+
+// The whole shard's hash function.
+pub spec fn Shard.slot_for(self, key: [u8]) -> Int? {
+  number = @scheme.bucket_for(key)
+  within = try function_in(try @buckets.get(number)).slot(@scheme.hash(key))
+  @buckets[..number].sum(bucket => slot_count(bucket)) + within
+}
+
+// A perfect shard's hash is minimal and perfect. Each slot has a key that's sent there, so no key
+// has two. Each of those keys is found, with its value, and every other key is absent.
+pub proof fn each_key_has_its_own_slot(shard: Shard) {
+  require shard.is_perfect()
+  claim shard.slots().size == shard.slot_count()
+  claim every slot, pair in shard.slots() { shard.slot_for(pair.key) == slot }
+  claim every pair: Pair { shard.gives(pair) == shard.slots().has(pair) }
+
+  first_slots_are_own(shard, shard.buckets.size)
+}
+
+// A key that's stored is found, with its value, and a key is absent only if it isn't stored.
+pub proof fn absent_means_absent(shard: Shard, pairs: [Pair], key: [u8]) {
+  require shard.stores(pairs)
+  claim every pair in pairs {
+    if pair.key == key { shard.value_of(key) == pair.value }
+  }
+
+  claim (shard.value_of(key) is none) == every pair in pairs { pair.key != key }
+
+  prove every pair in pairs { shard.gives(pair) }
+
+  if shard.value_of(key) is some(value) { prove shard.gives(Pair { key, value }) }
 }

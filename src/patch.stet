@@ -137,7 +137,7 @@ pub fn Header.decode(start: [u8], summary: PatchSummary) -> Header {
   body_checksum = bytes.load_le32(0)
   numbers = bytes[numbers_at..offsets_at(count)].load_le32s(number => number)
   if any i in 1..numbers.size { numbers[i - 1] >= numbers[i] } { fail Corrupt {} }
-  offsets = shard.decode_offsets(bytes[offsets_at(count)..checksums_at(count)], summary.size)
+  offsets = shard.decode_offsets(bytes, offsets_at(count), count, summary.size)
   checksums = if summary.lists_checksums {
     bytes[checksums_at(count)..].load_le32s(listed => listed)
   } else {

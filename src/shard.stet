@@ -12,7 +12,7 @@ import bytes { Bytes }
 import crc
 import ./bucket { Corrupt, Extent, Record }
 import ./hashing { Attempt, Hasher }
-import ./meaning { Pair, Shard }
+import ./meaning { Pair, Scheme, Shard }
 import ./perfect_hash { BucketCount, SlotCount, Tries }
 import ./proofs/counting
 
@@ -276,12 +276,20 @@ fn header_size(bucket_count: BucketCount) -> Size { checksums_at(bucket_count) +
 
 pub fn checksum(bytes: [u8]) -> u32 { crc.crc32c(0, bytes) }
 
-// Reads a list of offsets, which have to be in order and to end at `end`.
-pub fn decode_offsets(bytes: [u8], end: Size) -> List<Size> {
-  require bytes.size % 8 == 0
+// Reads a list of offsets, which have to be in order, from the header's end to `end`.
+pub fn decode_offsets(header: [u8], at: Size, bucket_count: BucketCount, end: Size) -> List<Size> {
+  claim if succeeds { result == meaning.offsets_in(header, at, bucket_count) }
+  claim if succeeds {
+    every offset in result { header.size <= offset <= end }
+  }
 
+  bytes = header[at..][..8 * (bucket_count + 1)]
   offsets = bytes.load_le64s(offset => Size.of(offset) else fail Corrupt {})
-  if not offsets.is_sorted() or offsets.last() != end { fail Corrupt {} }
+  if not offsets.is_sorted() or offsets[0] != header.size or offsets.last() != end {
+    fail Corrupt {}
+  }
+
+  prove every i, offset in offsets { offset == meaning.u64_at(header, at + 8 * i) }
   offsets
 }
 
@@ -303,8 +311,28 @@ pub type Header {
   pub readonly checksums: List<u32>,
 }
 
+pub spec fn Header.describes(self, file: [u8], summary: Summary) -> Bool {
+  summary.bucket_count == @bucket_count
+    and @attempt == meaning.attempt_in(file)
+    and @offsets == meaning.offsets_in(file, offsets_at, @bucket_count)
+}
+
 // Reads the header from the first `opening_size` bytes of a file.
 pub fn Header.decode(start: [u8], summary: Summary) -> Header {
+  claim every file: List<u8> {
+    if succeeds and meaning.start_alike(start, file, summary.opening_size()) {
+      result.describes(file, summary)
+    }
+  } by {
+    meaning.numbers_are_alike(start, file, summary.opening_size())
+  }
+
+  claim if succeeds {
+    every offset in result.offsets { offset <= summary.file_size }
+  }
+
+  claim if succeeds { summary.opening_size() <= summary.file_size }
+
   bucket_count = summary.bucket_count else fail Corrupt {}
   offsets_end = checksums_at(bucket_count)
   size = if summary.lists_checksums { header_size(bucket_count) } else { offsets_end }
@@ -316,7 +344,7 @@ pub fn Header.decode(start: [u8], summary: Summary) -> Header {
 
   attempt = Attempt.of(bytes.load_le32(attempt_at)) else fail Corrupt {}
   body_checksum = bytes.load_le32(body_checksum_at)
-  offsets = decode_offsets(bytes[offsets_at..offsets_end], summary.file_size)
+  offsets = decode_offsets(bytes, offsets_at, bucket_count, summary.file_size)
   checksums = if summary.lists_checksums {
     bytes[offsets_end..].load_le32s(listed => listed)
   } else {
@@ -324,6 +352,7 @@ pub fn Header.decode(start: [u8], summary: Summary) -> Header {
     own_checksums(start, offsets)
   }
 
+  proof meaning.numbers_are_alike(start, bytes, size)
   Header { attempt, body_checksum, bucket_count, offsets, checksums }
 }
 
@@ -343,8 +372,26 @@ pub data Contents {
   checksums: List<u32>,
 }
 
+pub spec fn Contents.own_file(self) -> List<u8> { meaning.part(@file, 0, @patch_at) }
+
+pub spec fn Contents.bucket_bytes(self) -> List<List<u8>> {
+  @buckets.map(extent => extent.of(@file))
+}
+
+pub spec fn Contents.shard(self, hasher: Hasher) -> Shard {
+  bucket_count = BucketCount.of(@buckets.size) else 1
+  Shard { scheme: Scheme { hasher, attempt: @attempt, bucket_count }, buckets: @bucket_bytes() }
+}
+
 pub fn Contents.decode(file: [u8], summary: Summary) -> Contents {
   from file
+  claim if succeeds {
+    result.file == file
+      and result.patch_at == summary.file_size <= file.size
+      and summary.bucket_count == result.buckets.size
+      and result.attempt == meaning.attempt_in(result.own_file())
+      and result.bucket_bytes() == meaning.buckets_in(result.own_file(), result.buckets.size)
+  }
 
   header = Header.decode(file, summary)
   if summary.lists_checksums {  // Otherwise it was checked along with the header.
@@ -352,6 +399,12 @@ pub fn Contents.decode(file: [u8], summary: Summary) -> Contents {
   }
 
   buckets = List.filled_by(header.bucket_count, number => header.extent(number))
+  prove header.describes(file[..summary.file_size], summary)
+  prove every number, extent in buckets {
+    extent.of(file)
+      == meaning.part(file[..summary.file_size], header.offsets[number], header.offsets[number + 1])
+  }
+
   Contents {
     file,
     patch_at: summary.file_size,
@@ -368,6 +421,7 @@ pub fn Contents.bucket_for(self, hash: u64) -> Size { perfect_hash.bucket_of(has
 // Returns a key's value, or none if it's absent.
 pub fn Contents.look_up(self, key: [u8], hasher: Hasher) -> [u8]? {
   from self
+  claim if succeeds { result == @shard(hasher).value_of(key) }
 
   hash = hasher.slot_hash(@attempt, key)
   bucket.look_up(@buckets[@bucket_for(hash)].within(@file), key, hash)
@@ -375,7 +429,19 @@ pub fn Contents.look_up(self, key: [u8], hasher: Hasher) -> [u8]? {
 
 // Returns the records in the order of their slots.
 pub fn Contents.records(self) -> List<Record> {
-  @buckets.flat_map(extent => bucket.records_in(extent.within(@file)))
+  claim if succeeds {
+    bucket.pairs(result) == @bucket_bytes().flat_map(bytes => meaning.pairs_in(bytes))
+  }
+
+  var records = List<Record>()
+  for number, extent in @buckets {
+    invariant bucket.pairs(records)
+      == @bucket_bytes()[..number].flat_map(bytes => meaning.pairs_in(bytes))
+
+    records.append(bucket.records_in(extent.within(@file)))
+  }
+
+  records
 }
 
 // Checks what the file's checksum takes on trust: that each bucket's own checksum is right, and

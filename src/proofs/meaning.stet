@@ -34,3 +34,53 @@ pub proof fn parts_grow(before: [u8], after: [u8], offsets: [Int]) {
     part(after, offsets[i], offsets[i + 1]) == part(before, offsets[i], offsets[i + 1])
   }
 }
+
+pub proof fn own_pairs_are_found(scheme: Scheme, bucket: [u8], number: Int) {
+  require scheme.fits(bucket, number)
+  claim every slot, pair in pairs_in(bucket) {
+    scheme.bucket_for(pair.key) == number
+      and function_in(bucket).slot(scheme.hash(pair.key)) == slot
+  }
+
+  claim every pair: Pair { scheme.finds(bucket, pair) == pairs_in(bucket).has(pair) }
+  claim pairs_in(bucket).all_distinct(pair => pair.key)
+
+  prove every slot, pair in pairs_in(bucket) {
+    pair_at(bucket, slot) == pair and scheme.finds(bucket, pair)
+  }
+
+  prove every pair: Pair {
+    if scheme.finds(bucket, pair) { pairs_in(bucket).has(pair) }
+  } by {
+    slot = function_in(bucket).slot(scheme.hash(pair.key)) else 0
+    prove pairs_in(bucket).get(slot) == pair
+  }
+}
+
+proof fn first_slots_are_own(shard: Shard, count: Int) {
+  require shard.is_perfect(), 0 <= count <= shard.buckets.size
+
+  spec slots = shard.buckets[..count].flat_map(bucket => pairs_in(bucket))
+  claim slots.size == shard.buckets[..count].sum(bucket => slot_count(bucket))
+  claim every slot, pair in slots { shard.slot_for(pair.key) == slot }
+  claim every pair: Pair {
+    slots.has(pair) == (shard.gives(pair) and shard.scheme.bucket_for(pair.key) < count)
+  }
+
+  if count > 0 {
+    first_slots_are_own(shard, count - 1)
+    own_pairs_are_found(shard.scheme, shard.buckets[count - 1], count - 1)
+    earlier = shard.buckets[..count - 1].flat_map(bucket => pairs_in(bucket))
+    prove slots == earlier + pairs_in(shard.buckets[count - 1])
+    prove every slot, pair in pairs_in(shard.buckets[count - 1]) {
+      shard.slot_for(pair.key) == earlier.size + slot
+    }
+  }
+}
+
+pub proof fn numbers_are_alike(one: [u8], other: [u8], size: Int) {
+  claim if start_alike(one, other, size) {
+    (every at in 0..size - 3 { u32_at(one, at) == u32_at(other, at) })
+      and every at in 0..size - 7 { u64_at(one, at) == u64_at(other, at) }
+  }
+}

@@ -94,7 +94,7 @@ spec fn Buckets.are_held(self, written: [List<u8>], records: [Record]) -> Bool {
 }
 
 proof fn held_group_is_found(
-  scheme: meaning.Scheme,
+  scheme: Scheme,
   buckets: Buckets,
   number: Int,
   bytes: [u8],
