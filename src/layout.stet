@@ -8,9 +8,11 @@ import file_changes
 import io
 import ./bucket { Record }
 import ./first_shard
+import ./hashing { Hasher }
 import ./manifest { Current, Edition, Listing, Manifest, PatchFile }
 import ./patch
 import ./shard { Contents }
+import ./meaning
 
 pub const current_name = "current"
 
@@ -97,6 +99,16 @@ pub fn read_shard(folder: Path, listing: Listing, edit buffer: List<u8>) -> Size
 
 // Checks all that `read_shard` read of a shard in the present format.
 pub fn contents_of(bytes: [u8], listing: Listing) -> Contents {
+  claim every hasher: Hasher {
+    if succeeds { result.shard(hasher) == listing.shard_in(bytes, hasher) }
+  }
+
+  claim if succeeds {
+    result.rests_on_own_file()
+      and result.own_file() == meaning.part(bytes, 0, listing.summary.file_size)
+      and listing.summary.bucket_count == result.buckets.size
+  }
+
   var contents = Contents.decode(bytes, listing.summary) catch _ { fail damaged_shard(listing) }
   if listing.patch is some(its) {
     patch.apply(edit contents, its.summary) catch _ { fail damaged_patch(its.file) }
@@ -107,6 +119,14 @@ pub fn contents_of(bytes: [u8], listing: Listing) -> Contents {
 
 // Checks all that `read_shard` read, and returns the records in the order of their slots.
 pub fn records_in(bytes: [u8], listing: Listing) -> List<Record> {
+  // A shard that's read back has as many records and slots as its manifest says, patched or not.
+  claim if succeeds { result.size == listing.summary.key_count }
+  claim every hasher: Hasher {
+    if succeeds and not listing.summary.is_first_format() {
+      bucket.pairs(result) == listing.shard_in(bytes, hasher).slots()
+    }
+  }
+
   records = if listing.summary.is_first_format() {
     first_shard.decode_records(bytes, listing.summary) catch _ { fail damaged_shard(listing) }
   } else {

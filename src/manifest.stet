@@ -2,6 +2,7 @@
 import bytes { Bytes }
 import crc
 import ./hashing { Hasher, Route }
+import ./meaning { Shard }
 import ./patch { PatchSummary }
 import ./perfect_hash { SlotCount }
 import ./shard { Summary }
@@ -26,6 +27,19 @@ pub fn Listing.changed_in(self) -> Edition { @patch?.file.built_in else @built_i
 
 // The bytes of the shard's file and its patch.
 pub fn Listing.size(self) -> Int { @summary.file_size + (@patch?.summary.size else 0) }
+
+// The shard that a listing stands for, given the bytes of its file and of its own patch. That's
+// only for a shard that has buckets.
+pub spec fn Listing.shard(self, file: [u8], own_patch: [u8], hasher: Hasher) -> Shard {
+  own = meaning.shard_in(file, @summary.bucket_count else 1, hasher)
+  if @patch is some(its) { own.with_patch(own_patch, its.summary.bucket_count) } else { own }
+}
+
+// The same, given the file and then the patch together.
+pub spec fn Listing.shard_in(self, both: [u8], hasher: Hasher) -> Shard {
+  size = @summary.file_size
+  @shard(meaning.part(both, 0, size), meaning.part(both, size, both.size), hasher)
+}
 
 pub data Manifest { edition: Edition, settings: Settings, shards: List<Listing> }
   where are_in_order(shards)

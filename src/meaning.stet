@@ -135,6 +135,32 @@ pub spec fn shard_in(file: [u8], bucket_count: BucketCount, hasher: Hasher) -> S
   }
 }
 
+// See patch.stet for the bytes of a patch that has `count` buckets.
+pub spec fn numbers_in(patch: [u8], count: Int) -> List<u32> {
+  range_list(0, count).map(i => u32_at(patch, 4 + 4 * i))
+}
+
+pub spec fn patch_offsets_in(patch: [u8], count: Int) -> List<Int> {
+  offsets_in(patch, 4 + 4 * count, count)
+}
+
+// The bucket that a patch has in place of one of its shard's, if any.
+pub spec fn replacement_in(patch: [u8], count: Int, number: Int) -> List<u8>? {
+  opaque
+
+  position = try numbers_in(patch, count).find_where(other => other == number)
+  parts(patch, patch_offsets_in(patch, count)).get(position)
+}
+
+pub spec fn patched(buckets: [List<u8>], patch: [u8], count: Int) -> List<List<u8>> {
+  range_list(0, buckets.size)
+    .map(number => replacement_in(patch, count, number) else buckets[number])
+}
+
+pub spec fn Shard.with_patch(self, patch: [u8], count: Int) -> Shard {
+  Shard { ..self, buckets: patched(@buckets, patch, count) }
+}
+
 // The value that a shard gives for a key, or none if it says that it's absent.
 pub spec fn Shard.value_of(self, key: [u8]) -> List<u8>? {
   value_in(try @buckets.get(@scheme.bucket_for(key)), key, @scheme.hash(key))

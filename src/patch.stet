@@ -10,6 +10,7 @@ import bytes { Bytes }
 import ./batch { Change, Tally }
 import ./bucket { Corrupt, Extent, Record }
 import ./hashing { Hasher }
+import ./meaning { Pair, Scheme }
 import ./perfect_hash { BucketCount, Tries }
 import ./shard { Contents }
 
@@ -127,9 +128,36 @@ pub type Header {
   offsets: List<Size>,
   pub readonly checksums: List<u32>,
 }
+  claim are_rising(@numbers)
+  claim @offsets.size == @numbers.size + 1
+
+spec fn are_rising(numbers: [u32]) -> Bool {
+  every later, number in numbers {
+    every earlier in 0..later { numbers[earlier] < number }
+  }
+}
+
+pub spec fn Header.describes(self, patch: [u8], summary: PatchSummary) -> Bool {
+  @numbers == meaning.numbers_in(patch, summary.bucket_count)
+    and @offsets == meaning.patch_offsets_in(patch, summary.bucket_count)
+}
 
 // Reads the header from the first `opening_size` bytes of a patch.
 pub fn Header.decode(start: [u8], summary: PatchSummary) -> Header {
+  claim every patch: List<u8> {
+    if succeeds and meaning.start_alike(start, patch, summary.opening_size()) {
+      result.describes(patch, summary)
+    }
+  } by {
+    meaning.numbers_are_alike(start, patch, summary.opening_size())
+  }
+
+  claim if succeeds {
+    every offset in result.offsets { 0 < offset <= summary.size }
+  }
+
+  claim if succeeds { summary.opening_size() <= summary.size }
+
   bytes = start.slice(0, summary.header_size()) else fail Corrupt {}
   if shard.checksum(bytes) != summary.header_checksum { fail Corrupt {} }
 
@@ -145,11 +173,14 @@ pub fn Header.decode(start: [u8], summary: PatchSummary) -> Header {
     shard.own_checksums(start, offsets)
   }
 
+  proof meaning.numbers_are_alike(start, bytes, bytes.size)
   Header { body_checksum, numbers, offsets, checksums }
 }
 
 // Returns a bucket's position in the patch, or none if the one in the shard's file still stands.
 pub fn Header.find(self, number: Size) -> Size? {
+  claim result == @numbers.find_where(other => other == number)
+
   at = @numbers.partition_point(other => other < number)
   if at == @numbers.size or @numbers[at] != number { none } else { at }
 }
@@ -160,15 +191,50 @@ pub fn Header.extent(self, position: Size) -> Extent {
 
 // Checks the patch that follows a shard's file in `contents.file`, and puts its buckets in place.
 pub fn apply(edit contents: Contents, summary: PatchSummary) {
+  spec patch = meaning.part(old contents.file, old contents.patch_at, old contents.file.size)
+  claim identical(contents, Contents {
+    ..old contents,
+    buckets: contents.buckets,
+    checksums: contents.checksums,
+  })
+
+  claim if succeeds {
+    contents.bucket_bytes()
+      == meaning.patched((old contents).bucket_bytes(), patch, summary.bucket_count)
+  }
+
+  claim contents.buckets.size == old contents.buckets.size
+  claim every number, extent in contents.buckets {
+    extent.at > contents.patch_at or extent == (old contents.buckets)[number]
+  }
+
   bytes = contents.file[contents.patch_at..]
   header = Header.decode(bytes, summary)
   if bytes.size != summary.size { fail Corrupt {} }
   shard.check_body(bytes, summary.header_size(), summary.size, header.body_checksum)
+  prove header.describes(patch, summary)
 
   for i, number in header.numbers {
+    invariant every other, extent in contents.buckets {
+      if header.numbers.find_where(listed => listed == other) is some(position) and position < i {
+        extent.at == contents.patch_at + header.offsets[position]
+          and extent.at + extent.size == contents.patch_at + header.offsets[position + 1]
+      } else {
+        extent == (old contents.buckets)[other]
+      }
+    }
+
     if number >= contents.buckets.size { fail Corrupt {} }
     extent = header.extent(i)
     contents.buckets[number] = Extent { ..extent, at: contents.patch_at + extent.at }
     contents.checksums[number] = header.checksums[i]
+  }
+
+  prove every number, extent in contents.buckets {
+    extent.of(contents.file)
+      == (meaning.replacement_in(patch, summary.bucket_count, number)
+        else (old contents).bucket_bytes()[number])
+  } by {
+    unfold meaning.replacement_in(patch, summary.bucket_count, number)
   }
 }

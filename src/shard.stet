@@ -414,6 +414,14 @@ pub fn Contents.decode(file: [u8], summary: Summary) -> Contents {
   }
 }
 
+// Each bucket that isn't patched is the one in the shard's own file.
+pub spec fn Contents.rests_on_own_file(self) -> Bool {
+  every number, extent in @buckets {
+    extent.at > @patch_at
+      or extent.of(@file) == meaning.buckets_in(@own_file(), @buckets.size)[number]
+  }
+}
+
 pub fn Contents.is_patched(self, number: Size) -> Bool { @buckets[number].at > @patch_at }
 
 pub fn Contents.bucket_for(self, hash: u64) -> Size { perfect_hash.bucket_of(hash, @buckets.size) }
