@@ -3,6 +3,7 @@
 import ./bucket { Record }
 import ./hashing { Route }
 import ./input
+import ./meaning { Pair }
 
 // More routes than this in one place would be slow to sort by insertion.
 const max_crowd = 32
@@ -17,6 +18,14 @@ pub data BadLine { number: Int, problem: Problem }
 
 // A key's new value, or none if it's deleted.
 pub data Change { key: [u8], value: [u8]? }
+
+pub spec fn keys_differ(changes: [Change]) -> Bool { changes.all_distinct(change => change.key) }
+
+// Whether a key has this value after some changes whose keys all differ.
+pub spec fn leaves(changes: [Change], pair: Pair, was_stored: Bool) -> Bool {
+  (any change in changes { change.key == pair.key and change.value == pair.value })
+    or (was_stored and every change in changes { change.key != pair.key })
+}
 
 data Line { route: Route, index: Size }
 

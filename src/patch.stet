@@ -6,11 +6,13 @@
 //             a u64 for where each starts, and for where the last ends, and each one's
 //             checksum: u32, which the second release left out
 //   buckets   as in bucket.stet
+part proofs/patch
+
 import bytes { Bytes }
 import ./batch { Change, Tally }
 import ./bucket { Corrupt, Extent, Record }
-import ./hashing { Hasher }
-import ./meaning { Pair, Scheme }
+import ./hashing { Attempt, Hasher }
+import ./meaning { Pair, Scheme, Shard }
 import ./perfect_hash { BucketCount, Tries }
 import ./shard { Contents }
 
@@ -40,56 +42,270 @@ pub data Patched { summary: PatchSummary, bytes: List<u8>, tally: Tally, added_b
 
 pub type Outcome = unchanged | no_function | patched(Patched)
 
+// `after` is perfect, and has the values and the number of slots that the changes should leave.
+pub spec fn follows(after: Shard, before: Shard, changes: [Change], tally: Tally) -> Bool {
+  after.is_perfect()
+    and after.slot_count() == before.slot_count() + tally.added - tally.deleted
+    and every pair: Pair {
+      after.gives(pair) == batch.leaves(changes, pair, before.gives(pair))
+    }
+}
+
 // Applies changes whose keys all differ.
 pub fn make(contents: Contents, changes: [Change], hasher: Hasher, tries: Tries) -> Outcome {
-  hash_of = changes.map(change => hasher.slot_hash(contents.attempt, change.key))
-  order = List.filled_by(changes.size, i => i).sorted_by(i => hash_of[i])
+  spec before = contents.shard(hasher)
+  spec unpatched = Shard {
+    ..before,
+    buckets: meaning.buckets_in(contents.own_file(), contents.buckets.size),
+  }
 
-  var body = List<u8>(), numbers = List<Size>(), offsets = List<Size>()
-  var tally = Tally {}, added_bytes = 0, next = 0
-  for number, extent in contents.buckets {
+  spec is_sound =
+    before.is_perfect() and contents.rests_on_own_file() and batch.keys_differ(changes)
+
+  // With the new patch in place of any earlier one, the shard has all of the changes.
+  claim if succeeds and is_sound and result is :patched(made) {
+    follows(
+      unpatched.with_patch(made.bytes, made.summary.bucket_count),
+      before,
+      changes,
+      made.tally,
+    )
+  }
+
+  claim if succeeds and is_sound and result is :unchanged {
+    follows(before, before, changes, Tally {})
+  }
+
+  (ordered, numbers) = in_bucket_order(contents, changes, hasher)
+  var draft = Draft {}, next = 0
+  prove draft.buckets(contents) == before.buckets
+  for number in 0..contents.buckets.size {
+    invariant next <= numbers.size and every i, other in numbers { (i < next) == (other < number) }
+    invariant draft.ends_before(number)
+    invariant if is_sound { draft.is_done_before(number, contents, changes, hasher) }
+
     first = next
-    while next < order.size and contents.bucket_for(hash_of[order[next]]) == number { next += 1 }
-    if first == next and not contents.is_patched(number) { continue }
+    while next < numbers.size and numbers[next] == number {
+      invariant first <= next <= numbers.size and every i in first..next { numbers[i] == number }
 
-    before = tally
-    bytes = extent.within(contents.file)
-    var records = if first == next { [] } else { bucket.records_in(bytes) }
-    for i in order[first..next] {
-      added_bytes += change_records(edit records, changes[i], edit tally)
+      next += 1
     }
 
-    if tally == before and not contents.is_patched(number) { continue }
+    spec earlier = draft
+    proof if is_sound {
+      run_is_share(before.scheme, changes, ordered, numbers, first, next, number)
+    }
 
-    numbers.push(number)
-    offsets.push(body.size)
-    if tally == before {
-      body.extend(bytes)
-    } else {
-      hashes = records.map(record => hasher.slot_hash(contents.attempt, record.key))
-      if not bucket.write_all(edit body, number, records, hashes, tries) { return :no_function }
+    if not draft.add(contents, number, ordered[first..next], hasher, tries) { return :no_function }
+    proof if is_sound {
+      one_more_is_done(earlier, draft, number, contents, changes, ordered[first..next], hasher)
     }
   }
 
-  if tally == Tally {} { return :unchanged }
-  offsets.push(body.size)
-  (summary, bytes) = lay_out(numbers, offsets, body)
-  :patched(Patched { summary, bytes, tally, added_bytes })
+  proof if is_sound { all_done_follows(draft, contents, changes, hasher) }
+  if draft.tally == Tally {} { return :unchanged }
+  (summary, bytes) = lay_out(draft.numbers, draft.offsets, draft.body)
+  proof if is_sound { patch_has_draft(draft, contents, bytes) }
+  :patched(Patched { summary, bytes, tally: draft.tally, added_bytes: draft.added_bytes })
+}
+
+// Returns the changes in the order of their buckets, and each one's bucket.
+fn in_bucket_order(
+  contents: Contents,
+  changes: [Change],
+  hasher: Hasher,
+) -> (List<Change>, List<Size>) {
+  from changes
+  claim is_in_bucket_order(contents.shard(hasher).scheme, changes, result.0, result.1)
+
+  var numbered = changes.map(
+    change => (change, contents.bucket_for(hasher.slot_hash(contents.attempt, change.key)))
+  )
+  spec unsorted = numbered
+  numbered.sort_by_int(one => one.1)
+  prove unsorted.map(one => one.0) == changes
+  proof permutation_map(numbered, unsorted, one => one.0)
+  (numbered.map(one => one.0), numbered.map(one => one.1))
+}
+
+// A patch's buckets so far. `offsets` has where each starts in `body`, and where the last ends.
+type Draft {
+  numbers: List<u32> = [],
+  offsets: List<Size> = [0],
+  body: List<u8> = [],
+  tally: Tally = Tally {},
+  added_bytes: Int = 0,
+}
+
+// Gives a bucket its changes, and adds it unless it's still the one in the shard's file. Returns
+// false if no function is found for it.
+inline fn Draft.add(
+  edit self,
+  contents: Contents,
+  number: Size,
+  changes: [Change],
+  hasher: Hasher,
+  tries: Tries,
+) -> Bool {
+  require number < contents.buckets.size
+  proved require @ends_before(number)
+  claim if succeeds and result {
+    @ends_before(number + 1) and @has_added(old self, number, contents, changes, hasher)
+  }
+
+  if changes.is_empty() and not contents.is_patched(number) { return true }
+  spec earlier = self
+  bytes = contents.buckets[number].within(contents.file)
+  (tally, added_bytes) = change_bucket(
+    edit @body,
+    bytes,
+    number,
+    changes,
+    hasher,
+    contents.attempt,
+    tries,
+  ) else return false
+  @tally = @tally.plus(tally)
+  @added_bytes += added_bytes
+  if tally == Tally {} {
+    if not contents.is_patched(number) { return true }
+    @body.extend(bytes)
+  }
+
+  proof meaning.parts_grow(earlier.body, @body, @offsets)
+  @numbers.push(u32(number))
+  @offsets.push(@body.size)
+  prove @replacement(number) == @body[earlier.body.size..]
+  prove if tally == Tally {} { @body[earlier.body.size..] == bytes }
+  prove every other in 0..contents.buckets.size {
+    other == number or @replacement(other) == earlier.replacement(other)
+  }
+
+  true
+}
+
+// Appends a bucket as some changes leave it, unless they change nothing. Returns what they did and
+// how many bytes of keys and values they added, or none if no function is found.
+fn change_bucket(
+  edit out: List<u8>,
+  bytes: [u8],
+  number: Size,
+  changes: [Change],
+  hasher: Hasher,
+  attempt: Attempt,
+  tries: Tries,
+) -> (Tally, Int)? {
+  claim if succeeds { out.size >= old out.size and out[..old out.size] == old out }
+  claim if succeeds and result is some((tally, _)) {
+    only_adds(Tally {}, tally) and (tally != Tally {} or out == old out)
+  }
+
+  claim every scheme: Scheme {
+    if succeeds
+        and result is some((tally, _))
+        and scheme.hasher == hasher
+        and scheme.attempt == attempt {
+      is_changed(
+        scheme,
+        number,
+        bytes,
+        if tally == Tally {} { bytes } else { out[old out.size..] },
+        changes,
+        tally.added - tally.deleted,
+      )
+    }
+  }
+
+  if changes.is_empty() { return (Tally {}, 0) }
+  var records = bucket.records_in(bytes)
+  (tally, added_bytes) = change_records(edit records, changes)
+  prove every scheme: Scheme {
+    if tally == Tally {} { is_changed(scheme, number, bytes, bytes, changes, 0) }
+  } by {
+    if scheme.fits(bytes, number) { meaning.own_pairs_are_found(scheme, bytes, number) }
+  }
+
+  if tally == Tally {} { return (tally, 0) }
+
+  spec start = out.size
+  hashes = shard.hashes_of(records, hasher, attempt)
+  if not bucket.write_all(edit out, number, records, hashes, tries) { return none }
+  prove every scheme: Scheme {
+    if scheme.hasher == hasher and scheme.attempt == attempt {
+      is_changed(scheme, number, bytes, out[start..], changes, tally.added - tally.deleted)
+    }
+  } by {
+    rewritten_is_changed(
+      scheme,
+      number,
+      bytes,
+      out[start..],
+      changes,
+      bucket.pairs(records),
+      hashes,
+    )
+  }
+
+  (tally, added_bytes)
+}
+
+// Applies changes to a bucket's records. Returns what they did, and how many bytes they added.
+fn change_records(edit records: List<Record>, changes: [Change]) -> (Tally, Int) {
+  from changes
+  spec stored = bucket.pairs(old records)
+  spec are_distinct = stored.all_distinct(pair => pair.key) and batch.keys_differ(changes)
+  claim only_adds(Tally {}, result.0)
+    and records.size == stored.size + result.0.added - result.0.deleted
+  claim if are_distinct { are_left(bucket.pairs(records), stored, changes) }
+  claim if result.0 == Tally {} { are_left(bucket.pairs(records), stored, []) }
+
+  var tally = Tally {}, added_bytes = 0
+  for i, change in changes {
+    invariant only_adds(Tally {}, tally)
+      and records.size == stored.size + tally.added - tally.deleted
+    invariant if are_distinct { bucket.pairs(records).all_distinct(pair => pair.key) }
+    invariant if are_distinct { are_left(bucket.pairs(records), stored, changes[..i]) }
+    invariant if tally == Tally {} { are_left(bucket.pairs(records), stored, []) }
+
+    spec earlier = bucket.pairs(records)
+    added_bytes += change_record(edit records, change, edit tally)
+    proof if are_distinct {
+      one_more_change(stored, earlier, bucket.pairs(records), changes, i)
+    }
+  }
+
+  (tally, added_bytes)
 }
 
 // Applies one change to a bucket's records, and returns how many bytes that added.
-inline fn change_records(edit records: List<Record>, change: Change, edit tally: Tally) -> Int {
+inline fn change_record(edit records: List<Record>, change: Change, edit tally: Tally) -> Int {
   from change
+  spec stored = bucket.pairs(old records)
+  claim only_adds(old tally, tally)
+  claim records.size - tally.added + tally.deleted
+    == stored.size - old tally.added + old tally.deleted
+  claim if stored.all_distinct(pair => pair.key) {
+    bucket.pairs(records).all_distinct(pair => pair.key)
+  }
+
+  claim if stored.all_distinct(pair => pair.key) {
+    are_left(bucket.pairs(records), stored, [change])
+  }
+
+  claim if tally == old tally { are_left(bucket.pairs(records), stored, []) }
 
   var added = 0, old_value: [u8]? = none
   if records.find_where(record => record.key == change.key) is some(at) {
-    removed = records.swap_remove(at)
+    removed = records.remove(at)
+    prove bucket.pairs(records) == stored.without(at)
     added -= removed.size()
     old_value = removed.value
   }
 
   if change.value is some(value) {
+    spec others = bucket.pairs(records)
     records.push(Record { key: change.key, value })
+    prove bucket.pairs(records) == others + [Pair { key: change.key, value }]
     added += change.key.size + value.size
   }
 
@@ -97,15 +313,42 @@ inline fn change_records(edit records: List<Record>, change: Change, edit tally:
   added
 }
 
-fn lay_out(numbers: [Size], offsets: [Size], body: [u8]) -> (PatchSummary, List<u8>) {
+fn lay_out(numbers: [u32], offsets: [Size], body: [u8]) -> (PatchSummary, List<u8>) {
+  require offsets.size == numbers.size + 1
+  claim result.0.bucket_count == numbers.size and result.0.size == result.1.size
+  claim meaning.numbers_in(result.1, numbers.size) == numbers
+  claim meaning.parts(result.1, meaning.patch_offsets_in(result.1, numbers.size))
+    == meaning.parts(body, offsets)
+
   body_at = checksums_at(numbers.size) + 4 * numbers.size
   var bytes = List<u8>()
   bytes.put_le32(shard.checksum(body))
-  bytes.put_le32s(numbers, number => u32(number))
+  bytes.put_le32s(numbers, number => number)
+  spec with_numbers = bytes
+  prove every i, number in numbers { meaning.u32_at(bytes, numbers_at + 4 * i) == number }
   bytes.put_le64s(offsets, offset => u64(body_at + offset))
+  spec with_offsets = bytes
+  prove every i, offset in offsets {
+    meaning.u64_at(bytes, 4 + 4 * numbers.size + 8 * i) == body_at + offset
+  }
+
   bytes.put_le32s(shard.own_checksums(body, offsets), checksum => checksum)
   header_checksum = shard.checksum(bytes)
   bytes.extend(body)
+  proof {
+    meaning.numbers_are_alike(with_numbers, bytes, with_numbers.size)
+    meaning.numbers_are_alike(with_offsets, bytes, with_offsets.size)
+    prove every i, offset in meaning.patch_offsets_in(bytes, numbers.size) {
+      offset == body_at + offsets[i]
+    }
+
+    prove bytes[body_at..] == body
+    prove every i in 0..numbers.size {
+      meaning.part(bytes, body_at + offsets[i], body_at + offsets[i + 1])
+        == meaning.part(body, offsets[i], offsets[i + 1])
+    }
+  }
+
   summary = PatchSummary {
     bucket_count: numbers.size,
     size: bytes.size,

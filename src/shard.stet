@@ -121,7 +121,7 @@ fn lay_out(
   file
 }
 
-fn hashes_of(records: [Record], hasher: Hasher, attempt: Attempt) -> List<u64> {
+pub fn hashes_of(records: [Record], hasher: Hasher, attempt: Attempt) -> List<u64> {
   claim result.size == records.size
   claim every i, record in records { result[i] == hasher.hash_of(attempt, record.key) }
 
