@@ -9,10 +9,10 @@ import io
 import ./bucket { Record }
 import ./first_shard
 import ./hashing { Hasher }
-import ./manifest { Current, Edition, Listing, Manifest, PatchFile }
+import ./manifest { Current, Edition, Listing, Manifest, Patch, PatchFile }
 import ./patch
 import ./shard { Contents }
-import ./meaning
+import ./meaning { Shard }
 
 pub const current_name = "current"
 
@@ -55,9 +55,76 @@ pub fn published_edition(folder: Path) -> Edition {
   current.edition
 }
 
+// For claims: what each file holds, by its whole path.
+pub spec data Snapshot { files: SpecMap<Text?, List<u8>> }
+
+pub spec fn Snapshot.file(self, path: Text?) -> List<u8> { @files.get(path) else [] }
+
+// Every read so far gave what the snapshot has. It will, since no file is changed in place.
+pub spec fn Snapshot.was_read(self) -> Bool {
+  (every io.File.size(file) returned size { size == @file(file.name).size })
+    and (every io.File.read_exact(file, at, size) returned got {
+      if got is some(bytes) { bytes == meaning.part(@file(file.name), at, at + size) }
+    })
+    and every io.File.read_at(file, at, into) returned count {
+      meaning.part(into, 0, count) == meaning.part(@file(file.name), at, at + count)
+    }
+}
+
+pub spec fn Snapshot.patch(self, folder: Path, its: Patch) -> List<u8> {
+  whole = @file(patch_path(folder, its.file))
+  meaning.part(whole, its.at, min(its.at + its.summary.size, whole.size))
+}
+
+pub spec fn Snapshot.shard(self, folder: Path, listing: Listing, hasher: Hasher) -> Shard {
+  own_patch = if listing.patch is some(its) { @patch(folder, its) } else { [] }
+  listing.shard(@file(shard_path(folder, listing)), own_patch, hasher)
+}
+
+pub spec fn shard_path(folder: Path, listing: Listing) -> Text? {
+  opaque
+
+  shown_shard_path(folder, listing)
+}
+
+pub spec fn patch_path(folder: Path, file: PatchFile) -> Text? {
+  opaque
+
+  shown_patch_path(folder, file)
+}
+
+// These two are optional so that a proof needn't show that their texts fit in memory.
+fn shown_shard_path(folder: Path, listing: Listing) -> Text? {
+  path_of(folder, shard_name(listing)).display()
+}
+
+fn shown_patch_path(folder: Path, file: PatchFile) -> Text? {
+  path_of(folder, patch_name(file)).display()
+}
+
+fn path_of(folder: Path, name: Str) -> Path { "{folder}/{name}" }
+
 // Opens a file that the table has to have.
 pub fn open(folder: Path, name: Str) -> io.File {
-  io.open("{folder}/{name}") catch io.Error { reason: :missing, .. } { fail Damaged { name } }
+  claim if succeeds { result.name == path_of(folder, name).display() }
+
+  io.open(path_of(folder, name)) catch io.Error { reason: :missing, .. } { fail Damaged { name } }
+}
+
+pub fn open_shard(folder: Path, listing: Listing) -> io.File {
+  claim if succeeds { result.name == shard_path(folder, listing) } by {
+    unfold shard_path(folder, listing)
+  }
+
+  open(folder, shard_name(listing))
+}
+
+pub fn open_patches(folder: Path, file: PatchFile) -> io.File {
+  claim if succeeds { result.name == patch_path(folder, file) } by {
+    unfold patch_path(folder, file)
+  }
+
+  open(folder, patch_name(file))
 }
 
 pub fn read_manifest(file: io.File, edition: Edition) -> Manifest {
@@ -83,14 +150,23 @@ pub fn write(folder: Path, name: Str, bytes: [u8]) {
 // Reads a shard's file and then any patch into `buffer`, which is quicker to use again than to
 // make. Returns their size.
 pub fn read_shard(folder: Path, listing: Listing, edit buffer: List<u8>) -> Size {
-  file = open(folder, shard_name(listing))
+  claim if succeeds { result <= buffer.size }
+  claim every disk: Snapshot {
+    every hasher: Hasher {
+      if succeeds and disk.was_read() {
+        listing.shard_in(buffer[..result], hasher) == disk.shard(folder, listing, hasher)
+      }
+    }
+  }
+
+  file = open_shard(folder, listing)
   file_size = listing.summary.file_size
   if file.size() != file_size { fail damaged_shard(listing) }
   if buffer.size < file_size { buffer = List.filled(file_size + file_size / 8, 0) }
   if file.read_at(0, edit buffer[..file_size]) != file_size { fail damaged_shard(listing) }
 
   its = listing.patch else return file_size
-  bytes = open(folder, patch_name(its.file)).read_exact(its.at, its.summary.size)
+  bytes = open_patches(folder, its.file).read_exact(its.at, its.summary.size)
     else fail damaged_patch(its.file)
   buffer.grow_to(file_size + bytes.size, 0)
   buffer[file_size..][..bytes.size].copy_from(bytes)

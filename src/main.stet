@@ -6,7 +6,7 @@ import ./batch
 import ./builder { Applied }
 import ./hashing { Attempt }
 import ./intake { Intake }
-import ./layout
+import ./layout { Snapshot }
 import ./lookup
 import ./manifest { Settings, ShardBytes }
 import ./perfect_hash { SlotCount, Tries }
@@ -83,10 +83,20 @@ fn describe(applied: Applied) -> Text {
   }
 }
 
-fn get(folder: Path, key: Str) -> Exit {
+fn get(edition: Reader, key: [u8]) -> Exit {
+  // It prints the value that the edition's files have for the key, or says that they have none.
+  claim every disk: Snapshot {
+    if succeeds and disk.was_read() {
+      io.printed() is some(out) and match result {
+        :absent => out.size == 0 and edition.is_answer(disk, key, none)
+        :done => out.last() == '\n' and edition.is_answer(disk, key, out[..out.size - 1])
+        else => false
+      }
+    }
+  }
+
   var probe = Probe.new()
-  edition = Reader.open(folder)
-  value = probe.get(edition, system.raw_name_bytes(key)) else return :absent
+  value = probe.get(edition, key) else return :absent
   io.with_stdout(add => add(concat([value, "\n"])))
   :done
 }
@@ -137,7 +147,7 @@ fn run(command: Command, sizes: Sizes) -> Exit {
   match command {
     :init(folder, options) => init(folder.path(), options)
     :apply(folder, file, options) => apply(folder.path(), file?.path(), options, sizes)
-    :get(folder, key) => return get(folder.path(), key)
+    :get(folder, key) => return get(Reader.open(folder.path()), system.raw_name_bytes(key))
     :lookup(folder) => lookup.answer_all(Reader.open(folder.path()), sizes)
     :dump(folder) => dump(folder.path())
     :stat(folder, options) => stat(folder.path(), options)

@@ -383,6 +383,7 @@ spec fn are_rising(numbers: [u32]) -> Bool {
 pub spec fn Header.describes(self, patch: [u8], summary: PatchSummary) -> Bool {
   @numbers == meaning.numbers_in(patch, summary.bucket_count)
     and @offsets == meaning.patch_offsets_in(patch, summary.bucket_count)
+    and every offset in @offsets { offset <= summary.size }
 }
 
 // Reads the header from the first `opening_size` bytes of a patch.

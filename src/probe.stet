@@ -2,11 +2,12 @@
 import io
 import ./bucket { Corrupt }
 import ./first_shard
-import ./layout
+import ./layout { Snapshot }
 import ./manifest { Listing, Patch, PatchFile }
 import ./patch
 import ./reader { Reader }
 import ./shard
+import ./meaning
 
 // A file is opened when a key first needs it. Its header is kept even if it has to be closed. A
 // Probe is for one Reader, and its Maps are by a shard's position in that manifest.
@@ -21,88 +22,324 @@ type Header = first(first_shard.Header) | present(shard.Header)
 type Files { by_id: Map<FileId, io.File> = Map(), open_order: Deque<FileId> = Deque() }
 type FileId = shard(Size) | patches(PatchFile)
 
+// All that it has kept is true of this edition's files.
+pub spec fn Probe.agrees(self, edition: Reader, disk: Snapshot) -> Bool {
+  @files.are_for(edition)
+    and (every at: Size {
+      if @headers.get(at) is some(header) { header.agrees(edition, disk, at) }
+    })
+    and every at: Size {
+      if @patch_headers.get(at) is some(header) { patch_agrees(header, edition, disk, at) }
+    }
+}
+
+spec fn Header.agrees(self, edition: Reader, disk: Snapshot, at: Int) -> Bool {
+  opaque
+
+  if not (0 <= at < edition.manifest.shards.size) { return false }
+  listing = edition.manifest.shards[at]
+  match self {
+    :first(_) => listing.summary.is_first_format()
+    :present(header) =>
+      header.describes(disk.file(layout.shard_path(edition.folder, listing)), listing.summary)
+  }
+}
+
+spec fn patch_agrees(header: patch.Header, edition: Reader, disk: Snapshot, at: Int) -> Bool {
+  opaque
+
+  if not (0 <= at < edition.manifest.shards.size) { return false }
+  listing = edition.manifest.shards[at]
+  listing.patch is some(its) and header.describes(disk.patch(edition.folder, its), its.summary)
+}
+
+spec fn Files.are_for(self, edition: Reader) -> Bool {
+  every id, file in @by_id { id.path(edition) == file.name }
+}
+
+spec fn FileId.path(self, edition: Reader) -> Text? {
+  match self {
+    :shard(at) if at < edition.manifest.shards.size =>
+      layout.shard_path(edition.folder, edition.manifest.shards[at])
+    :shard(_) => none
+    :patches(file) => layout.patch_path(edition.folder, file)
+  }
+}
+
 pub fn Probe.new() -> Probe { Probe {} }
 
 // Returns a key's value, or none if it's absent.
 pub fn Probe.get(edit self, edition: Reader, key: [u8]) -> List<u8>? {
+  // Whatever it was asked before, it answers as the edition's files do, or else fails.
+  claim every disk: Snapshot {
+    if disk.was_read() and (old self).agrees(edition, disk) {
+      @agrees(edition, disk) and if succeeds { edition.is_answer(disk, key, result) }
+    }
+  }
+
+  claim never uses files except [files.read]
+
+  // No answer comes from a bucket that hasn't passed its check.
+  claim before bucket.look_up(bytes, _, _) { bucket.check(bytes, _, _) returned _ }
+
   at = try edition.manifest.shard_for(edition.hasher.route(key))
-  @get_in_shard(edition, at, key) catch Corrupt(_) {
+  {
+    @keep_header(edition, at)
+    @keep_patch_header(edition, at)
+    header = @headers.get(at) else panic("the header was just read")
+    get_in_shard(edit @files, edition, at, header, @patch_headers.get(at), key)
+  } catch Corrupt(_) {
     fail layout.damaged_shard(edition.manifest.shards[at])
   }
 }
 
-fn Probe.get_in_shard(edit self, edition: Reader, at: Size, key: [u8]) -> List<u8>? {
-  listing = edition.manifest.shards[at]
-  if not @headers.has(at) {
-    @headers[at] = read_header(edit @files, edition, at, listing)
+fn Probe.keep_header(edit self, edition: Reader, at: Size) {
+  claim every disk: Snapshot {
+    if disk.was_read() and (old self).agrees(edition, disk) { @agrees(edition, disk) }
   }
 
-  header = match @headers.get(at) else panic("the header was just read") {
+  if not @headers.has(at) { @headers[at] = read_header(edit @files, edition, at) }
+}
+
+fn Probe.keep_patch_header(edit self, edition: Reader, at: Size) {
+  claim every disk: Snapshot {
+    if disk.was_read() and (old self).agrees(edition, disk) { @agrees(edition, disk) }
+  }
+
+  its = edition.manifest.shards[at].patch else return
+  if not @patch_headers.has(at) {
+    @patch_headers[at] = read_patch_header(edit @files, edition, at, its) catch Corrupt(_) {
+      fail layout.damaged_patch(its.file)
+    }
+  }
+}
+
+fn get_in_shard(
+  edit files: Files,
+  edition: Reader,
+  at: Size,
+  header: Header,
+  patched: read patch.Header?,
+  key: [u8],
+) -> List<u8>? {
+  require at < edition.manifest.shards.size
+  spec listed = edition.manifest.shards[at]
+  claim if (old files).are_for(edition) { files.are_for(edition) }
+  claim every disk: Snapshot {
+    if succeeds
+        and disk.was_read()
+        and (old files).are_for(edition)
+        and header.agrees(edition, disk, at)
+        and (if patched is some(its) { patch_agrees(its, edition, disk, at) }) {
+      listed.summary.is_first_format() or result == edition.shard(disk, listed).value_of(key)
+    }
+  } by {
+    unfold header.agrees(edition, disk, at)
+  }
+
+  present = match header {
     :present(present) => present
     :first(first) => return first.look_up(key, edition.hasher, (offset, size) => {
-      some(@files.read(edition, :shard(at), offset, size))
+      some(files.read(edition, :shard(at), offset, size))
     })
   }
 
-  hash = edition.hasher.slot_hash(header.attempt, key)
-  number = header.bucket_for(hash)
-  if listing.patch is some(its) {
-    {
-      if not @patch_headers.has(at) {
-        @patch_headers[at] = read_patch_header(edit @files, edition, its)
-      }
+  hash = edition.hasher.slot_hash(present.attempt, key)
+  bytes = read_latest_bucket(edit files, edition, at, present, patched, present.bucket_for(hash))
+  value_in(bytes, key, hash)
+}
 
-      patched = @patch_headers.get(at) else panic("the header was just read")
-      if patched.find(number) is some(position) {
-        extent = patched.extent(position)
-        bytes = @files.read(edition, :patches(its.file), its.at + extent.at, extent.size)
-        return value_in(bytes, number, patched.checksums[position], key, hash)
-      }
-    } catch Corrupt(_) {
+fn value_in(bytes: [u8], key: [u8], hash: u64) -> List<u8>? {
+  claim if succeeds { result == meaning.value_in(bytes, key, hash) }
+
+  bucket.look_up(bytes, key, hash).map(value => copy value)
+}
+
+// Reads a bucket from a shard's patch if that has it, or else from the shard's own file.
+fn read_latest_bucket(
+  edit files: Files,
+  edition: Reader,
+  at: Size,
+  header: shard.Header,
+  patched: read patch.Header?,
+  number: Size,
+) -> List<u8> {
+  require at < edition.manifest.shards.size
+  spec listed = edition.manifest.shards[at]
+  claim if (old files).are_for(edition) { files.are_for(edition) }
+  claim every disk: Snapshot {
+    if succeeds
+        and disk.was_read()
+        and (old files).are_for(edition)
+        and header.describes(disk.file(layout.shard_path(edition.folder, listed)), listed.summary)
+        and number < (listed.summary.bucket_count else 0)
+        and (if patched is some(its) { patch_agrees(its, edition, disk, at) }) {
+      edition.shard(disk, listed).buckets.get(number) == result
+    }
+  } by {
+    if patched is some(its) { unfold patch_agrees(its, edition, disk, at) }
+  }
+
+  if edition.manifest.shards[at].patch is some(its) {
+    its_header = patched else panic("a patch's header is read with its shard's")
+    replacement = read_patched_bucket(
+      edit files,
+      edition,
+      its,
+      its_header,
+      number,
+    ) catch Corrupt(_) {
       fail layout.damaged_patch(its.file)
+    }
+
+    if take replacement is some(bytes) { return bytes }
+  }
+
+  read_bucket(edit files, edition, at, header, number)
+}
+
+fn read_header(edit files: Files, edition: Reader, at: Size) -> Header {
+  claim if (old files).are_for(edition) { files.are_for(edition) }
+  claim every disk: Snapshot {
+    if succeeds and disk.was_read() and (old files).are_for(edition) {
+      result.agrees(edition, disk, at)
+    }
+  } by {
+    if succeeds { unfold result.agrees(edition, disk, at) }
+  }
+
+  summary = edition.manifest.shards[at].summary
+  start = files.read(edition, :shard(at), 0, summary.opening_size())
+  if summary.is_first_format() { return :first(first_shard.Header.decode(start, summary)) }
+
+  header = shard.Header.decode(start, summary)
+  prove every disk: Snapshot {
+    if disk.was_read() and (old files).are_for(edition) {
+      header.describes(
+        disk.file(layout.shard_path(edition.folder, edition.manifest.shards[at])),
+        summary,
+      )
+    }
+  } by {
+    prove meaning.start_alike(
+      start,
+      disk.file(layout.shard_path(edition.folder, edition.manifest.shards[at])),
+      summary.opening_size(),
+    )
+  }
+
+  :present(header)
+}
+
+fn read_patch_header(edit files: Files, edition: Reader, at: Size, its: Patch) -> patch.Header {
+  proved require at < edition.manifest.shards.size and edition.manifest.shards[at].patch == its
+  claim if (old files).are_for(edition) { files.are_for(edition) }
+  claim every disk: Snapshot {
+    if succeeds and disk.was_read() and (old files).are_for(edition) {
+      patch_agrees(result, edition, disk, at)
+    }
+  } by {
+    if succeeds { unfold patch_agrees(result, edition, disk, at) }
+  }
+
+  start = files.read(edition, :patches(its.file), its.at, its.summary.opening_size())
+  header = patch.Header.decode(start, its.summary)
+  prove every disk: Snapshot {
+    if disk.was_read() and (old files).are_for(edition) {
+      header.describes(disk.patch(edition.folder, its), its.summary)
+    }
+  } by {
+    prove meaning.start_alike(start, disk.patch(edition.folder, its), its.summary.opening_size())
+  }
+
+  header
+}
+
+// Reads a bucket from a shard's own file, and checks it.
+fn read_bucket(
+  edit files: Files,
+  edition: Reader,
+  at: Size,
+  header: shard.Header,
+  number: Size,
+) -> List<u8> {
+  require at < edition.manifest.shards.size
+  spec listing = edition.manifest.shards[at]
+  claim if (old files).are_for(edition) { files.are_for(edition) }
+  claim every disk: Snapshot {
+    file = disk.file(layout.shard_path(edition.folder, listing))
+    if succeeds
+        and disk.was_read()
+        and (old files).are_for(edition)
+        and header.describes(file, listing.summary) {
+      meaning.buckets_in(file, listing.summary.bucket_count else 1).get(number) == result
     }
   }
 
   extent = header.extent(number)
-  bytes = @files.read(edition, :shard(at), extent.at, extent.size)
-  value_in(bytes, number, header.checksums[number], key, hash)
+  bytes = files.read(edition, :shard(at), extent.at, extent.size)
+  bucket.check(bytes, number, header.checksums[number])
+  bytes
 }
 
-fn value_in(bytes: [u8], number: Size, listed: u32, key: [u8], hash: u64) -> List<u8>? {
-  bucket.check(bytes, number, listed)
-  bucket.look_up(bytes, key, hash).map(value => copy value)
-}
-
-fn read_header(edit files: Files, edition: Reader, at: Size, listing: Listing) -> Header {
-  summary = listing.summary
-  start = files.read(edition, :shard(at), 0, summary.opening_size())
-  if summary.is_first_format() {
-    :first(first_shard.Header.decode(start, summary))
-  } else {
-    :present(shard.Header.decode(start, summary))
+// Reads a bucket from a shard's patch, and checks it. Returns none if the patch doesn't replace it.
+fn read_patched_bucket(
+  edit files: Files,
+  edition: Reader,
+  its: Patch,
+  header: patch.Header,
+  number: Size,
+) -> List<u8>? {
+  claim if (old files).are_for(edition) { files.are_for(edition) }
+  claim every disk: Snapshot {
+    saved = disk.patch(edition.folder, its)
+    if succeeds
+        and disk.was_read()
+        and (old files).are_for(edition)
+        and header.describes(saved, its.summary) {
+      result == meaning.replacement_in(saved, its.summary.bucket_count, number)
+    }
+  } by {
+    unfold meaning.replacement_in(disk.patch(edition.folder, its), its.summary.bucket_count, number)
   }
-}
 
-fn read_patch_header(edit files: Files, edition: Reader, its: Patch) -> patch.Header {
-  start = files.read(edition, :patches(its.file), its.at, its.summary.opening_size())
-  patch.Header.decode(start, its.summary)
+  position = try header.find(number)
+  extent = header.extent(position)
+  bytes = files.read(edition, :patches(its.file), its.at + extent.at, extent.size)
+  bucket.check(bytes, number, header.checksums[position])
+  bytes
 }
 
 fn Files.read(edit self, edition: Reader, id: FileId, at: Int, size: Int) -> List<u8> {
-  loop {
-    if @by_id.get(id) is some(file) { return file.read_exact(at, size) else fail Corrupt {} }
-    name = match id {
-      :shard(position) => layout.shard_name(edition.manifest.shards[position])
-      :patches(file) => layout.patch_name(file)
+  claim if succeeds { result.size == size }
+  claim if (old self).are_for(edition) { @are_for(edition) }
+  claim every disk: Snapshot {
+    if succeeds and disk.was_read() and (old self).are_for(edition) {
+      result == meaning.part(disk.file(id.path(edition)), at, at + size)
     }
+  }
+
+  loop {
+    invariant if (old self).are_for(edition) { @are_for(edition) }
+
+    if @by_id.get(id) is some(file) { return file.read_exact(at, size) else fail Corrupt {} }
 
     // A table can have more shards than a process may have open files.
-    @by_id[id] = layout.open(edition.folder, name) catch io.Error(e) {
+    @by_id[id] = id.open(edition) catch io.Error(e) {
       if e.reason is not :too_many { fail e }
       _ = @by_id.swap_remove(@open_order.pop_front() else fail e)
       continue
     }
 
     @open_order.push_back(id)
+  }
+}
+
+fn FileId.open(self, edition: Reader) -> io.File {
+  claim if succeeds { result.name == @path(edition) }
+
+  match self {
+    :shard(at) => layout.open_shard(edition.folder, edition.manifest.shards[at])
+    :patches(file) => layout.open_patches(edition.folder, file)
   }
 }

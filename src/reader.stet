@@ -3,14 +3,27 @@ import io
 import ./bucket { Corrupt, Record }
 import ./first_shard
 import ./hashing { Hasher }
-import ./layout
-import ./manifest { Edition, Manifest }
+import ./layout { Snapshot }
+import ./manifest { Edition, Listing, Manifest }
+import ./meaning { Shard }
 
 pub type Reader {
   pub readonly folder: Path,
   locked_manifest: io.File,  // While this is open, no sweep removes the edition's files.
   pub readonly manifest: Manifest,
   pub readonly hasher: Hasher,
+}
+
+pub spec fn Reader.shard(self, disk: Snapshot, listing: Listing) -> Shard {
+  disk.shard(@folder, listing, @hasher)
+}
+
+// Whether this is what the edition has for a key: what the shard for its route gives, if there's
+// such a shard. It says nothing of a shard in the first format.
+pub spec fn Reader.is_answer(self, disk: Snapshot, key: [u8], value: List<u8>?) -> Bool {
+  at = @manifest.shard_for(@hasher.route(key)) else return value is none
+  listing = @manifest.shards[at]
+  listing.summary.is_first_format() or value == @shard(disk, listing).value_of(key)
 }
 
 // Opens the edition that's published now.
