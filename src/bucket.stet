@@ -264,21 +264,20 @@ inline fn bounds_of(bytes: [u8], slot: Slot) -> (Int, Int)? {
 // The rest of this file is `look_up` in two stages, for a caller that takes many keys through each.
 // Neither has a branch that depends on whether a key is there, so their waits for memory overlap.
 
-// Returns the only record of a file's bucket that can have this hash, or any if none can.
+// Returns the only record of a file's bucket that can have this hash, or no bytes if none can.
 pub inline fn candidate_in(file: [u8], bucket: Extent, hash: u64) -> Extent {
   claim if succeeds { is_candidate(file, bucket, hash, result) }
 
   if bucket.size == 0 { return bucket }
   bytes = bucket.within(file)
-  slot = function_of(bytes).slot_or_first(hash)
-  (start, end) = bounds_of(bytes, slot) else fail Corrupt {}
+  function = function_of(bytes)
+  (start, end) = bounds_of(bytes, function.slot_or_first(hash)) else fail Corrupt {}
   if not (0 <= start < end <= bytes.size) { fail Corrupt {} }
-  Extent { at: bucket.at + start, size: end - start }
+  Extent { at: bucket.at + start, size: (end - start) * Int(function.has_slot(hash)) }
 }
 
 pub spec fn is_candidate(file: [u8], bucket: Extent, hash: u64, candidate: Extent) -> Bool {
-  if bucket.size == 0 { return candidate.size == 0 }
-  slot = meaning.function_in(bucket.of(file)).slot(hash) else 0
+  slot = meaning.function_in(bucket.of(file)).slot(hash) else return candidate.size == 0
   candidate.at + candidate.size <= file.size
     and meaning.pair_in(candidate.of(file)) == meaning.pair_at(bucket.of(file), slot)
 }

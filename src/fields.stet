@@ -1,7 +1,28 @@
 // A field is some bytes after their size, as a varint.
+part proofs/fields
+
 import leb128
 
 pub spec fn encoding(bytes: [u8]) -> [u8] { leb128.encoding(bytes.size) + bytes }
+
+// Where the first field of some bytes ends, or 0 if they don't start with a whole one.
+pub spec fn first_end(bytes: [u8]) -> Int {
+  claim 0 <= result <= bytes.size
+
+  start = leb128.end(bytes, 0)
+  end = start + leb128.first(bytes)
+  if start == 0 or end > bytes.size { 0 } else { end }
+}
+
+pub spec fn first_in(bytes: [u8]) -> List<u8> {
+  if first_end(bytes) == 0 { [] } else { bytes[leb128.end(bytes, 0)..first_end(bytes)] }
+}
+
+pub spec fn all_in(bytes: [u8]) -> List<List<u8>> {
+  decreases bytes.size
+
+  if first_end(bytes) == 0 { [] } else { [first_in(bytes)] + all_in(bytes[first_end(bytes)..]) }
+}
 
 pub inline fn size_of(bytes: [u8]) -> Int { varint_size(bytes.size) + bytes.size }
 
@@ -50,6 +71,9 @@ pub inline fn copy_short(edit out: [u8], bytes: [u8]) {
 // Reads the field at `at`, and moves past it. It's only for fields that this run has written.
 pub inline fn read(bytes: [u8], edit at: Int) -> [u8] {
   from bytes
+  claim 0 <= old at < at <= bytes.size and at == old at + first_end(bytes[old at..])
+  claim result == first_in(bytes[old at..])
+  claim result.size <= at and result == bytes[at - result.size..at]
 
   var size = Int(bytes[at])
   if size < 128 {

@@ -42,6 +42,12 @@ pub fn PerfectHash.slot(self, hash: u64) -> Slot? {
   (@taken & ((u64(1) << place) - 1)).count_ones()
 }
 
+pub inline fn PerfectHash.has_slot(self, hash: u64) -> Bool {
+  claim result == (@slot(hash) is not none)
+
+  (@taken >> place_of(hash, @pilot)) & 1 == 1
+}
+
 // Like `slot`, but with no branch, and gives 0 in place of none.
 pub inline fn PerfectHash.slot_or_first(self, hash: u64) -> Slot {
   claim result == (@slot(hash) else 0)
