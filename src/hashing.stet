@@ -20,7 +20,18 @@ pub fn Hasher.new(seed: u64) -> Hasher {
   Hasher { secret, mixers }
 }
 
-pub fn Hasher.route(self, key: [u8]) -> Route { Int(siphash.siphash13(@secret, 0, key) >> 1) }
+pub fn Hasher.route(self, key: [u8]) -> Route {
+  claim result == @route_of(key)
+
+  Int(siphash.siphash13(@secret, 0, key) >> 1)
+}
+
+// `route`, for claims.
+pub spec fn Hasher.route_of(self, key: [u8]) -> Route {
+  opaque
+
+  Int(siphash.siphash_with_prefix_spec(@secret[..], 0, key, 1, 3) >> 1)
+}
 
 // Returns the routes of `count` keys. Those of under 16 bytes are hashed eight at a time.
 pub inline fn Hasher.routes(self, count: Size, key_of: fn(Size) -> [u8]) -> List<Route> {

@@ -21,9 +21,25 @@ pub spec fn Reader.shard(self, disk: Snapshot, listing: Listing) -> Shard {
 // Whether this is what the edition has for a key: what the shard for its route gives, if there's
 // such a shard. It says nothing of a shard in the first format.
 pub spec fn Reader.is_answer(self, disk: Snapshot, key: [u8], value: List<u8>?) -> Bool {
-  at = @manifest.shard_for(@hasher.route(key)) else return value is none
+  at = @manifest.shard_for(@hasher.route_of(key)) else return value is none
   listing = @manifest.shards[at]
   listing.summary.is_first_format() or value == @shard(disk, listing).value_of(key)
+}
+
+// One of the edition's shards, unless it's in the first format.
+pub spec fn Reader.shard_at(self, disk: Snapshot, at: Int) -> Shard? {
+  if not (0 <= at < @manifest.shards.size) { return none }
+  listing = @manifest.shards[at]
+  if listing.summary.is_first_format() { none } else { @shard(disk, listing) }
+}
+
+// A key can be asked of this shard. One whose route is below every shard's can be asked of any
+// that hasn't got it.
+pub spec fn Reader.can_ask(self, disk: Snapshot, at: Int, key: [u8]) -> Bool {
+  match @manifest.shard_for(@hasher.route_of(key)) {
+    some(own) => own == at
+    none => if @shard_at(disk, at) is some(shard) { shard.value_of(key) is none }
+  }
 }
 
 // Opens the edition that's published now.

@@ -9,7 +9,7 @@ import ./bucket { Extent, Found }
 import ./fields
 import ./hashing { Hasher, Route }
 import ./input
-import ./layout
+import ./layout { Snapshot }
 import ./manifest { Manifest }
 import ./meaning { Shard }
 import ./probe { Probe }
@@ -84,11 +84,21 @@ pub fn Questions.of(text: [u8], hasher: Hasher, router: Router) -> Questions {
   Questions { keys, starts, shards }
 }
 
-fn Questions.for_shard(self, at: Size) -> [u8] { @keys[@starts[at]..@starts[at + 1]] }
+fn Questions.for_shard(self, at: Size) -> [u8] {
+  claim fields.all_in(result) == @keys_for(at)
 
-// One shard's answers, in the order of its questions. Those for piece p start at `starts[p]`. Each
-// begins with a byte: `absent`, or `found` plus the size of a short value, which follows. After
-// `long` or `deferred` there's a varint, and a value or a key of that size.
+  @keys[@starts[at]..@starts[at + 1]]
+}
+
+pub spec fn Questions.keys_for(self, at: Int) -> List<List<u8>> {
+  opaque
+
+  fields.all_in(meaning.parts(@keys, @starts).get(at) else [])
+}
+
+// One shard's answers, in the order of its questions. Those for piece p are from `starts[p]` up to
+// `starts[p + 1]`. Each begins with a byte: `absent`, or `found` plus the size of a short value,
+// which follows. After `long` or `deferred` there's a varint, and a value or a key of that size.
 pub type Answers { bytes: List<u8>, starts: List<Size> }
 
 const absent = 0
@@ -122,6 +132,12 @@ data Asked { key: Extent, hash: u64, extent: Extent }
 // Asks each shard its questions. An answer is deferred if there's no room for it, since one long
 // value may be asked for any number of times. So is one that fails, to fail again in its turn.
 pub fn answer(edition: Reader, edit pieces: [Questions], memory_limit: Size) -> List<Answers> {
+  claim every disk: Snapshot {
+    if succeeds and disk.was_read() { are_right(result, old pieces, edition, disk) }
+  }
+
+  claim every p, piece in pieces { piece.shards == (old pieces)[p].shards }
+
   var sizes = List<Size>.filled(edition.manifest.shards.size, 0)
   for piece in pieces {
     for at in 0..sizes.size { sizes[at] += piece.for_shard(at).size }
@@ -129,53 +145,191 @@ pub fn answer(edition: Reader, edit pieces: [Questions], memory_limit: Size) -> 
 
   total = sizes.sum()
   key_count = pieces.sum(piece => piece.shards.size)
-  positions = List.filled_by(sizes.size, at => at)
-  jobs = positions.chunks((sizes.size / 32).clamp(1, shards_per_job)).list()
-  results = cores.map(jobs, job => {
-    var scratch = Scratch {}
-    job.map(at => {
-      share = F64(sizes[at]) / F64(total)
-      room = (share * F64(memory_limit)).to_int_clamped(0, memory_limit)
-      size = edition.manifest.shards[at].size()
-      if share * F64(key_count) * bytes_per_read >= F64(size) {
-        // If this fails, the shard is in the first format, or is damaged and may still answer some.
-        {
-          return answer_from_whole(edition, at, pieces, room, edit scratch)
-        } catch _ {}
-      }
-
-      answer_by_probing(edition, at, pieces, room)
-    })
+  job_size = (sizes.size / 32).clamp(1, shards_per_job)
+  firsts = List.filled_by(sizes.size.ceil_div(job_size), job => job * job_size)
+  results = cores.map(firsts, first => {
+    shares = sizes[first..].first_items(job_size).map(size => F64(size) / F64(total))
+    answer_job(edition, first, shares, pieces, key_count, memory_limit)
   })
 
-  for edit piece in pieces { piece.keys = [] }  // This makes room for the replies.
-
-  var answers = List<Answers>()
-  for result in take results { answers.append(result) }
-  answers
-}
-
-fn answer_by_probing(edition: Reader, at: Size, pieces: [Questions], room: Size) -> Answers {
-  var probe = Probe.new(), bytes = List<u8>(), starts = List<Size>()
-  for piece in pieces {
-    starts.push(bytes.size)
-    var keys = piece.for_shard(at), next = 0
-    while next < keys.size {
-      key = fields.read(keys, edit next)
-      value = probe.get(edition, key) catch _ {
-        put_field(edit bytes, deferred, key)
-        continue
-      }
-
-      if value is some(present) {
-        put_value(edit bytes, key, present, room)
-      } else {
-        bytes.push(absent)
-      }
+  prove every disk: Snapshot {
+    if disk.was_read() {
+      every job, first in firsts { are_right_from(first, results[job], pieces, edition, disk) }
     }
   }
 
+  var answers = List<Answers>()
+  for job, done in take results {
+    invariant answers.size == min(job * job_size, sizes.size)
+    invariant every disk: Snapshot {
+      if disk.was_read() { are_right_from(0, answers, pieces, edition, disk) }
+    }
+
+    prove job * job_size < sizes.size and firsts[job] == answers.size
+    prove done.size == min(job_size, sizes.size - answers.size)
+    prove every disk: Snapshot {
+      if disk.was_read() { are_right_from(answers.size, done, pieces, edition, disk) }
+    }
+
+    answers.append(done)
+  }
+
+  for edit piece in pieces { piece.keys = [] }  // This makes room for the replies.
+  answers
+}
+
+// Asks the shards from `first` on. `shares` has each one's part of the round's keys.
+fn answer_job(
+  edition: Reader,
+  first: Size,
+  shares: [F64],
+  pieces: [Questions],
+  key_count: Size,
+  memory_limit: Size,
+) -> List<Answers> {
+  claim result.size == shares.size
+  claim every disk: Snapshot {
+    if disk.was_read() { are_right_from(first, result, pieces, edition, disk) }
+  }
+
+  var scratch = Scratch {}, answers = List<Answers>()
+  for i, share in shares {
+    invariant answers.size == i
+    invariant every disk: Snapshot {
+      if disk.was_read() { are_right_from(first, answers, pieces, edition, disk) }
+    }
+
+    room = (share * F64(memory_limit)).to_int_clamped(0, memory_limit)
+    size = edition.manifest.shards[first + i].size()
+    is_worth_reading = share * F64(key_count) * bytes_per_read >= F64(size)
+    answers.push(answer_shard(edition, first + i, pieces, room, is_worth_reading, edit scratch))
+  }
+
+  answers
+}
+
+fn answer_shard(
+  edition: Reader,
+  at: Size,
+  pieces: [Questions],
+  room: Size,
+  is_worth_reading: Bool,
+  edit scratch: Scratch,
+) -> Answers {
+  claim every disk: Snapshot {
+    if disk.was_read() { result.are_right(at, pieces, edition, disk) }
+  }
+
+  if is_worth_reading {
+    // If this fails, the shard is in the first format, or is damaged and may still answer some.
+    {
+      return answer_from_whole(edition, at, pieces, room, edit scratch)
+    } catch _ {}
+  }
+
+  answer_by_probing(edition, at, pieces, room)
+}
+
+fn answer_by_probing(edition: Reader, at: Size, pieces: [Questions], room: Size) -> Answers {
+  claim every disk: Snapshot {
+    if disk.was_read() and can_all_ask(pieces, at, edition, disk) {
+      cover(result.bytes, result.starts, pieces, at, edition.shard_at(disk, at))
+    }
+  }
+
+  var probe = Probe.new(), bytes = List<u8>(), starts: List<Size> = [0]
+  for p, piece in pieces {
+    invariant starts.last() == bytes.size
+    invariant every disk: Snapshot {
+      if disk.was_read() and can_all_ask(pieces, at, edition, disk) {
+        probe.agrees(edition, disk)
+          and cover(bytes, starts, pieces[..p], at, edition.shard_at(disk, at))
+      }
+    }
+
+    spec before = bytes
+    probe_keys(edit probe, edition, at, piece.for_shard(at), room, edit bytes)
+    prove every disk: Snapshot {
+      if disk.was_read() and can_all_ask(pieces, at, edition, disk) {
+        cover(bytes, starts + [bytes.size], pieces[..p + 1], at, edition.shard_at(disk, at))
+      }
+    } by {
+      one_more_piece(before, bytes, starts, pieces, p, at, edition.shard_at(disk, at))
+    }
+
+    starts.push(bytes.size)
+  }
+
   Answers { bytes, starts }
+}
+
+fn probe_keys(
+  edit probe: Probe,
+  edition: Reader,
+  at: Size,
+  keys: [u8],
+  room: Size,
+  edit out: List<u8>,
+) {
+  spec all = fields.all_in(keys)
+  claim every disk: Snapshot {
+    if disk.was_read() and (old probe).agrees(edition, disk) and can_ask(all, at, edition, disk) {
+      probe.agrees(edition, disk) and adds_answers(old out, out, all, edition.shard_at(disk, at))
+    }
+  }
+
+  var next = 0
+  spec var count = 0
+  while next < keys.size {
+    invariant 0 <= next <= keys.size and 0 <= count <= all.size
+    invariant all[count..] == fields.all_in(keys[next..])
+    invariant every disk: Snapshot {
+      if disk.was_read() and (old probe).agrees(edition, disk) and can_ask(all, at, edition, disk) {
+        probe.agrees(edition, disk)
+          and adds_answers(old out, out, all[..count], edition.shard_at(disk, at))
+      }
+    }
+
+    spec start = next
+    key = fields.read(keys, edit next)
+    prove fields.all_in(keys[start..]) == [key] + fields.all_in(keys[next..])
+    prove all.get(count) == key
+    spec before = out
+    probe_key(edit probe, edition, at, key, room, edit out)
+    prove every disk: Snapshot {
+      if disk.was_read() and (old probe).agrees(edition, disk) and can_ask(all, at, edition, disk) {
+        adds_answers(old out, out, all[..count + 1], edition.shard_at(disk, at))
+      }
+    } by {
+      one_more_answer(old out, before, out, all, count, edition.shard_at(disk, at))
+    }
+
+    spec count += 1
+  }
+}
+
+fn probe_key(
+  edit probe: Probe,
+  edition: Reader,
+  at: Size,
+  key: [u8],
+  room: Size,
+  edit out: List<u8>,
+) {
+  claim every disk: Snapshot {
+    if disk.was_read() and (old probe).agrees(edition, disk) and edition.can_ask(disk, at, key) {
+      probe.agrees(edition, disk)
+        and added(old out, out) is some(answer)
+        and answer.suits(key, edition.shard_at(disk, at))
+    }
+  }
+
+  value = probe.get(edition, key) catch _ { return put_field(edit out, deferred, key) }
+  if value is some(present) {
+    put_value(edit out, key, present, room)
+  } else {
+    put_absent(edit out)
+  }
 }
 
 fn answer_from_whole(
@@ -185,32 +339,63 @@ fn answer_from_whole(
   room: Size,
   edit scratch: Scratch,
 ) -> Answers {
+  claim every disk: Snapshot {
+    if succeeds and disk.was_read() {
+      cover(result.bytes, result.starts, pieces, at, edition.shard_at(disk, at))
+    }
+  }
+
   listing = edition.manifest.shards[at]
   size = layout.read_shard(edition.folder, listing, edit scratch.file)
   contents = layout.contents_of(scratch.file[..size], listing)
+  prove every disk: Snapshot {
+    if disk.was_read() { edition.shard_at(disk, at) == contents.shard(edition.hasher) }
+  }
 
-  var starts = List<Size>()
+  answer_pieces(
+    contents,
+    edition.hasher,
+    at,
+    pieces,
+    room,
+    edit scratch.asked,
+    edit scratch.answers,
+  )
+}
+
+fn answer_pieces(
+  contents: Contents,
+  hasher: Hasher,
+  at: Size,
+  pieces: [Questions],
+  room: Size,
+  edit asked: List<Asked>,
+  edit out: List<u8>,
+) -> Answers {
+  claim if succeeds {
+    cover(result.bytes, result.starts, pieces, at, contents.shard(hasher))
+  }
+
+  var starts: List<Size> = [0]
   starts.reserve_exact(pieces.size)
-  scratch.answers.clear()
+  out.clear()
   for p, piece in pieces {
+    invariant starts.last() == out.size
+    invariant cover(out, starts, pieces[..p], at, contents.shard(hasher))
+
     if pieces.get(p + 2) is some(later) { later.starts.prefetch(at) }
     if pieces.get(p + 1) is some(later) {
       keys = later.for_shard(at)
       for offset in 0..min(keys.size, 1024) by 64 { keys.prefetch(offset) }
     }
 
-    starts.push(scratch.answers.size)
-    answer_keys(
-      contents,
-      edition.hasher,
-      piece.for_shard(at),
-      room,
-      edit scratch.asked,
-      edit scratch.answers,
-    )
+    spec before = out
+    answer_keys(contents, hasher, piece.for_shard(at), room, edit asked, edit out)
+    proof one_more_piece(before, out, starts, pieces, p, at, contents.shard(hasher))
+    starts.push(out.size)
   }
 
-  Answers { bytes: copy scratch.answers, starts }
+  Answers { bytes: copy out, starts }
 }
 
 simd fn answer_keys(
@@ -346,8 +531,7 @@ const opening_size = 6
 pub simd fn reply(questions: Questions, piece: Size, answers: [Answers]) -> Reply {
   var unread = answers.map(shard => shard.bytes[shard.starts[piece]..])
   var text = List<u8>(), left_out = List<(Size, List<u8>)>()
-  values_size =
-    answers.sum(shard => (shard.starts.get(piece + 1) else shard.bytes.size) - shard.starts[piece])
+  values_size = answers.sum(shard => shard.starts[piece + 1] - shard.starts[piece])
   text.reserve_exact(values_size + opening_size * questions.shards.size + short_size + 8)
 
   shards = questions.shards[..]

@@ -150,3 +150,78 @@ proof fn candidate_gives_value(
   require bucket.is_candidate(contents.file, asked.extent, asked.hash, candidate)
   claim value_if_own(candidate.of(contents.file), key) == contents.shard(hasher).value_of(key)
 }
+
+// The bytes from each start to the next have the answers to a piece's keys for shard `at`.
+spec fn cover(bytes: [u8], starts: [Int], pieces: [Questions], at: Int, shard: Shard?) -> Bool {
+  opaque
+
+  starts.size == pieces.size + 1
+    and (every start in starts { 0 <= start <= bytes.size })
+    and every p, piece in pieces {
+      answers_each(meaning.parts(bytes, starts)[p], piece.keys_for(at), shard)
+    }
+}
+
+proof fn one_more_piece(
+  before: [u8],
+  after: [u8],
+  starts: [Int],
+  pieces: [Questions],
+  p: Int,
+  at: Int,
+  shard: Shard?,
+) {
+  require 0 <= p < pieces.size, starts.last() == before.size
+  require cover(before, starts, pieces[..p], at, shard)
+  require adds_answers(before, after, pieces[p].keys_for(at), shard)
+  claim cover(after, starts + [after.size], pieces[..p + 1], at, shard)
+
+  unfold cover(before, starts, pieces[..p], at, shard)
+  unfold adds_answers(before, after, pieces[p].keys_for(at), shard)
+  meaning.parts_grow(before, after, starts)
+  unfold cover(after, starts + [after.size], pieces[..p + 1], at, shard)
+}
+
+spec fn can_ask(keys: [List<u8>], at: Int, edition: Reader, disk: Snapshot) -> Bool {
+  every key in keys { edition.can_ask(disk, at, key) }
+}
+
+spec fn can_all_ask(pieces: [Questions], at: Int, edition: Reader, disk: Snapshot) -> Bool {
+  every piece in pieces { can_ask(piece.keys_for(at), at, edition, disk) }
+}
+
+spec fn Answers.are_right(
+  self,
+  at: Int,
+  pieces: [Questions],
+  edition: Reader,
+  disk: Snapshot,
+) -> Bool {
+  opaque
+
+  if can_all_ask(pieces, at, edition, disk) {
+    cover(@bytes, @starts, pieces, at, edition.shard_at(disk, at))
+  }
+}
+
+spec fn are_right_from(
+  first: Int,
+  answers: [Answers],
+  pieces: [Questions],
+  edition: Reader,
+  disk: Snapshot,
+) -> Bool {
+  opaque
+
+  every i, one in answers { one.are_right(first + i, pieces, edition, disk) }
+}
+
+// Each shard has answered the keys that every piece has for it.
+spec fn are_right(
+  answers: [Answers],
+  pieces: [Questions],
+  edition: Reader,
+  disk: Snapshot,
+) -> Bool {
+  answers.size == edition.manifest.shards.size and are_right_from(0, answers, pieces, edition, disk)
+}
