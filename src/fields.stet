@@ -24,9 +24,15 @@ pub spec fn all_in(bytes: [u8]) -> List<List<u8>> {
   if first_end(bytes) == 0 { [] } else { [first_in(bytes)] + all_in(bytes[first_end(bytes)..]) }
 }
 
-pub inline fn size_of(bytes: [u8]) -> Int { varint_size(bytes.size) + bytes.size }
+pub inline fn size_of(bytes: [u8]) -> Int {
+  claim result == encoding(bytes).size
+
+  varint_size(bytes.size) + bytes.size
+}
 
 inline fn varint_size(n: Size) -> Int {
+  claim result == leb128.encoding(n).size by { unfold leb128.encoding(n) 9 }
+
   if n < 128 { 1 } else { u64(n).bit_width().ceil_div(7) }
 }
 

@@ -70,6 +70,13 @@ pub fn Manifest.shard_for(self, route: Route) -> Size? {
   Size.of(@shards.partition_point(listing => listing.first_route <= route) - 1)
 }
 
+// The shard that's responsible for a route. The first also takes those below its own.
+pub spec fn takes(shards: [Listing], at: Int, route: Int) -> Bool {
+  0 <= at < max(shards.size, 1)
+    and (at == 0 or shards[at].first_route <= route)
+    and (at + 1 >= shards.size or route < shards[at + 1].first_route)
+}
+
 // Returns the bytes to save for a Manifest or a Current: the value, and then its CRC-32C.
 pub fn encode<T: Bytes<bytes.Anywhere>>(value: T) -> List<u8> {
   var saved = bytes.encode(value)

@@ -13,6 +13,8 @@ import ./layout { Snapshot }
 import ./manifest { Manifest }
 import ./meaning { Shard }
 import ./probe { Probe }
+import ./proofs/counting
+import ./proofs/packing
 import ./reader { Reader }
 import ./shard { Contents }
 
@@ -49,9 +51,7 @@ pub fn Router.of(manifest: Manifest) -> Router {
 
 // No shard has a route that's below the first one's, so that shard will do for those.
 inline fn Router.shard_for(self, route: Route) -> Size {
-  claim result < @manifest.shards.size or @manifest.shards.is_empty()
-  claim result == 0 or @manifest.shards[result].first_route <= route
-  claim result + 1 >= @manifest.shards.size or route < @manifest.shards[result + 1].first_route
+  claim @manifest.shards.is_empty() or manifest.takes(@manifest.shards, result, route)
 
   guess = Int(@guesses[Int((u64(route) << 1).mul_high(u64(@guesses.size)))])
   if guess + 2 < @firsts.size {
@@ -68,20 +68,87 @@ pub type Questions { keys: List<u8>, starts: List<Size>, shards: List<u32> }
 
 pub fn Questions.of(text: [u8], hasher: Hasher, router: Router) -> Questions {
   lines = input.lines_in(text)
-  shards = hasher.routes(lines.size, i => lines[i]).map(route => u32(router.shard_for(route)))
+  Questions.sorted(lines, hasher.routes(lines.size, i => lines[i]), router)
+}
 
-  var starts = List<Size>.filled(router.firsts.size + 1, 0)
-  for i, key in lines { starts[shards[i] + 1] += fields.size_of(key) }
+fn Questions.sorted(lines: [[u8]], routes: [Route], router: Router) -> Questions {
+  require routes.size == lines.size, not router.manifest.shards.is_empty()
 
-  for at in 1..starts.size { starts[at] += starts[at - 1] }
+  // Each shard gets the keys that have its routes, in their order, and no others.
+  claim result.asks(lines, router.manifest.shards.size)
+  claim every i, route in routes {
+    manifest.takes(router.manifest.shards, result.shards[i], route)
+  }
+
+  shards = routes.map(route => u32(router.shard_for(route)))
+  prove every i, route in routes { manifest.takes(router.manifest.shards, shards[i], route) }
+  starts = starts_for(lines, shards, router.firsts.size)
+  questions = Questions { keys: pack(lines, shards, starts), starts, shards }
+  proof packed_keys_are_asked(questions, lines)
+  questions
+}
+
+// Returns where each shard's keys start, and where the last one's end.
+inline fn starts_for(lines: [[u8]], shards: [u32], shard_count: Size) -> List<Size> {
+  require shards.size == lines.size
+  spec runs = encodings(lines)
+  spec groups = as_ints(shards)
+  claim result.size == shard_count + 1 and packing.has_room(result, runs, groups)
+
+  var starts = List<Size>.filled(shard_count + 1, 0)
+  for i, key in lines {
+    invariant starts[0] == 0
+    invariant every at in 0..shard_count {
+      starts[at + 1] == packing.packed(runs, groups, at, i).size
+    }
+
+    starts[shards[i] + 1] += fields.size_of(key)
+  }
+
+  for at in 1..starts.size {
+    invariant starts[0] == 0
+    invariant every shard in 0..shard_count {
+      starts[shard + 1]
+        == packing.packed(runs, groups, shard, runs.size).size
+          + if shard + 1 < at { starts[shard] } else { 0 }
+    }
+
+    starts[at] += starts[at - 1]
+  }
+
+  starts
+}
+
+inline fn pack(lines: [[u8]], shards: [u32], starts: [Size]) -> List<u8> {
+  require shards.size == lines.size
+  spec runs = encodings(lines)
+  spec groups = as_ints(shards)
+  proved require packing.has_room(starts, runs, groups),
+    every shard in shards { shard < starts.size - 1 }
+  claim packing.is_packed(result, starts, runs, groups)
 
   var keys = List<u8>.filled(starts[starts.size - 1], 0), ends = copy starts
   for i, key in lines {
+    invariant packing.are_placed(keys, starts, runs, groups, i)
+    invariant every at in 0..starts.size { ends[at] == packing.end_of(starts, runs, groups, at, i) }
+
+    spec before = keys
     edit end = ends[shards[i]]
     end += fields.store(edit keys[end..], key)
+    proof packing.one_more_is_placed(before, keys, starts, runs, groups, i)
   }
 
-  Questions { keys, starts, shards }
+  proof packing.all_are_placed(keys, starts, runs, groups)
+  keys
+}
+
+// These are the keys that it was made of, and it has them all.
+pub spec fn Questions.asks(self, lines: [List<u8>], shard_count: Int) -> Bool {
+  @shards.size == lines.size
+    and (every shard in @shards { shard < shard_count })
+    and every at in 0..shard_count {
+      @keys_for(at) == counting.chosen(lines, as_ints(@shards), at, lines.size)
+    }
 }
 
 fn Questions.for_shard(self, at: Size) -> [u8] {

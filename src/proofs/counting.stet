@@ -83,3 +83,10 @@ pub proof fn no_place_is_empty(groups: [Int], place: Int) {
 
   pigeonhole_in_range(range_list(0, groups.size), item => place_of(groups, item), 0, groups.size)
 }
+
+// The items of a group, among the first `count`, in their order.
+pub spec fn chosen<T: Exact>(items: [T], groups: [Int], group: Int, count: Int) -> List<T> {
+  if count <= 0 or count > items.size or count > groups.size { return [] }
+  earlier = chosen(items, groups, group, count - 1)
+  if groups[count - 1] == group { earlier + [items[count - 1]] } else { earlier }
+}

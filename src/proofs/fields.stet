@@ -8,6 +8,14 @@ pub proof fn reads_back(field: [u8], rest: [u8]) {
   leb128.reads_back(encoding(field) + rest, u64(field.size))
 }
 
+pub proof fn one_more_in(field: [u8], rest: [u8]) {
+  require field.size <= 1 << 56
+  claim all_in(encoding(field) + rest) == [field] + all_in(rest)
+
+  reads_back(field, rest)
+  prove (encoding(field) + rest)[encoding(field).size..] == rest
+}
+
 // What follows a field makes no difference to it.
 pub proof fn first_is_kept(bytes: [u8], rest: [u8]) {
   require first_end(bytes) > 0

@@ -225,3 +225,47 @@ spec fn are_right(
 ) -> Bool {
   answers.size == edition.manifest.shards.size and are_right_from(0, answers, pieces, edition, disk)
 }
+
+spec fn encodings(keys: [List<u8>]) -> List<List<u8>> { keys.map(key => fields.encoding(key)) }
+
+spec fn as_ints(shards: [u32]) -> List<Int> { shards.map(shard => Int(shard)) }
+
+proof fn packed_keys_read_back(
+  keys: [List<u8>],
+  groups: [Int],
+  group: Int,
+  count: Int,
+  rest: [u8],
+) {
+  require 0 <= count <= keys.size == groups.size, every key in keys { key.size <= 1 << 56 }
+  claim fields.all_in(packing.packed(encodings(keys), groups, group, count) + rest)
+    == counting.chosen(keys, groups, group, count) + fields.all_in(rest)
+
+  if count == 0 {
+    prove packing.packed(encodings(keys), groups, group, count) + rest == rest
+  } else if groups[count - 1] == group {
+    more = fields.encoding(keys[count - 1]) + rest
+    fields.one_more_in(keys[count - 1], rest)
+    packed_keys_read_back(keys, groups, group, count - 1, more)
+    prove packing.packed(encodings(keys), groups, group, count) + rest
+      == packing.packed(encodings(keys), groups, group, count - 1) + more
+  } else {
+    packed_keys_read_back(keys, groups, group, count - 1, rest)
+  }
+}
+
+proof fn packed_keys_are_asked(questions: Questions, keys: [List<u8>]) {
+  spec groups = as_ints(questions.shards)
+
+  require groups.size == keys.size, every key in keys { key.size <= 1 << 56 }
+  require packing.is_packed(questions.keys, questions.starts, encodings(keys), groups)
+
+  claim every at in 0..questions.starts.size - 1 {
+    questions.keys_for(at) == counting.chosen(keys, groups, at, keys.size)
+  } by {
+    packed_keys_read_back(keys, groups, at, keys.size, [])
+    prove meaning.parts(questions.keys, questions.starts)[at]
+      == packing.packed(encodings(keys), groups, at, keys.size) + []
+    unfold questions.keys_for(at)
+  }
+}
