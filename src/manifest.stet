@@ -77,6 +77,27 @@ pub spec fn takes(shards: [Listing], at: Int, route: Int) -> Bool {
     and (at + 1 >= shards.size or route < shards[at + 1].first_route)
 }
 
+pub proof fn routes_rise(shards: [Listing], low: Int, high: Int) {
+  require every i in 1..shards.size { shards[i - 1].first_route < shards[i].first_route }
+  require 0 <= low <= high < shards.size
+  claim shards[low].first_route <= shards[high].first_route
+}
+
+// A reader looks in the shard that's responsible for a route, unless it's below them all.
+pub proof fn taker_is_asked(edition: Manifest, at: Int, route: Route) {
+  require takes(edition.shards, at, route), at < edition.shards.size
+  claim match edition.shard_for(route) {
+    some(asked) => asked == at
+    none => at == 0 and route < edition.shards[0].first_route
+  }
+
+  routes_rise(edition.shards, 0, at)
+  if edition.shard_for(route) is some(asked) {
+    if asked < at { routes_rise(edition.shards, asked + 1, at) }
+    if at < asked { routes_rise(edition.shards, at + 1, asked) }
+  }
+}
+
 // Returns the bytes to save for a Manifest or a Current: the value, and then its CRC-32C.
 pub fn encode<T: Bytes<bytes.Anywhere>>(value: T) -> List<u8> {
   var saved = bytes.encode(value)

@@ -42,6 +42,14 @@ pub spec fn Reader.can_ask(self, disk: Snapshot, at: Int, key: [u8]) -> Bool {
   }
 }
 
+// The first shard has no key whose route is below its own, as `verify` checks.
+pub spec fn Reader.has_nothing_below(self, disk: Snapshot) -> Bool {
+  first = @shard_at(disk, 0) else return true
+  every key: List<u8> {
+    if @hasher.route_of(key) < @manifest.shards[0].first_route { first.value_of(key) is none }
+  }
+}
+
 // Opens the edition that's published now.
 pub fn Reader.open(folder: Path) -> Reader {
   (edition, locked_manifest) = lock_published(folder)

@@ -23,6 +23,8 @@ const bytes_per_read = 6000.0
 
 // Appends the line that answers a key.
 pub inline fn write_line(edit out: List<u8>, value: [u8]?) {
+  claim out == old out + line_for(value)
+
   if value is some(bytes) {
     out.extend("found\t")
     out.extend(bytes)
@@ -30,6 +32,10 @@ pub inline fn write_line(edit out: List<u8>, value: [u8]?) {
   } else {
     out.extend("absent\n")
   }
+}
+
+pub spec fn line_for(value: List<u8>?) -> List<u8> {
+  if value is some(bytes) { "found\t".bytes + bytes + "\n".bytes } else { "absent\n".bytes }
 }
 
 // Finds shards as `Manifest.shard_for` does, but from a guess. `guesses` has the shard for the
@@ -149,6 +155,14 @@ pub spec fn Questions.asks(self, lines: [List<u8>], shard_count: Int) -> Bool {
     and every at in 0..shard_count {
       @keys_for(at) == counting.chosen(lines, as_ints(@shards), at, lines.size)
     }
+}
+
+// That's what `Questions.sorted` claims, when it's given the keys' own routes.
+pub spec fn Questions.is_routed(self, keys: [List<u8>], edition: Reader) -> Bool {
+  @asks(keys, edition.manifest.shards.size) and every i, key in keys {
+    key.size <= 1 << 48
+      and manifest.takes(edition.manifest.shards, @shards[i], edition.hasher.route_of(key))
+  }
 }
 
 fn Questions.for_shard(self, at: Size) -> [u8] {
@@ -591,18 +605,46 @@ fn put_field(edit out: List<u8>, kind: u8, field: [u8]) {
 // The lines that answer a piece, but for the deferred keys, each of which has an offset in `text`.
 pub data Reply { text: List<u8>, deferred: List<(Size, List<u8>)> }
 
+// The lines for the answers that are known, in order.
+pub spec fn text_for(answers: [Answer]) -> List<u8> {
+  last = answers.last() else return []
+  earlier = text_for(answers[..answers.size - 1])
+  if last is :known(value) { earlier + line_for(value) } else { earlier }
+}
+
+// Each key that's deferred, and where its line belongs among the others.
+pub spec fn deferred_in(answers: [Answer]) -> List<(Int, List<u8>)> {
+  last = answers.last() else return []
+  earlier = answers[..answers.size - 1]
+  :deferred(key) = last else return deferred_in(earlier)
+  deferred_in(earlier) + [(text_for(earlier).size, key)]
+}
+
+pub spec fn Reply.spells(self, answers: [Answer]) -> Bool {
+  @text == text_for(answers) and @deferred == deferred_in(answers)
+}
+
 // How a line starts, for an absent key and for one that's found.
 const openings = ["absent\0\0".bytes.load_le64(0), "found\t\0\0".bytes.load_le64(0)]
 const opening_size = 6
 
 pub simd fn reply(questions: Questions, piece: Size, answers: [Answers]) -> Reply {
+  spec groups = as_ints(questions.shards)
+  spec given = given_for(piece, answers)
+  spec in_order = counting.dealt(given, groups, Answer.known(none))
+  claim if counting.are_enough(given, groups) { result.spells(in_order) }
+
   var unread = answers.map(shard => shard.bytes[shard.starts[piece]..])
-  var text = List<u8>(), left_out = List<(Size, List<u8>)>()
+  var made = Reply { text: [], deferred: [] }
   values_size = answers.sum(shard => shard.starts[piece + 1] - shard.starts[piece])
-  text.reserve_exact(values_size + opening_size * questions.shards.size + short_size + 8)
+  made.text.reserve_exact(values_size + opening_size * questions.shards.size + short_size + 8)
 
   shards = questions.shards[..]
   for i, shard in shards {
+    invariant unread.size == given.size
+    invariant if counting.are_enough(given, groups) { are_left(unread, given, groups, i) }
+    invariant if counting.are_enough(given, groups) { made.spells(in_order[..i]) }
+
     if i + 24 < shards.size {
       soon = unread[shards[i + 24]]
       soon.prefetch(0)
@@ -611,30 +653,94 @@ pub simd fn reply(questions: Questions, piece: Size, answers: [Answers]) -> Repl
     }
 
     bytes = unread[shard]
-    kind = Int(bytes[0])
-    var at = 1
-    if kind < long and bytes.size > short_size {
-      size = kind - Int(kind != absent)
-      start = text.size
-      text.put_le64(openings[Int(kind != absent)])
-      text.truncate(start + opening_size)
-      text.extend(bytes[1..][..short_size])
-      text.truncate(start + opening_size + size)
-      text.push('\n')
-      at += size
-    } else if kind == deferred {
-      left_out.push((text.size, copy fields.read(bytes, edit at)))
-    } else if kind == long {
-      write_line(edit text, fields.read(bytes, edit at))
-    } else if kind == absent {
-      write_line(edit text, none)
-    } else {
-      at += kind - found
-      write_line(edit text, bytes[1..at])
-    }
-
-    unread[shard] = bytes[at..]
+    spec before = made
+    proof if counting.are_enough(given, groups) { next_is_dealt(unread, given, groups, i) }
+    unread[shard] = bytes[made.add_first(bytes)..]
+    proof if counting.are_enough(given, groups) { one_more_is_spelled(before, made, in_order, i) }
   }
 
-  Reply { text, deferred: left_out }
+  made
+}
+
+// Adds the first answer in some bytes, and returns where that ends.
+inline fn Reply.add_first(edit self, bytes: [u8]) -> Int {
+  claim if first_end(bytes) > 0 {
+    result == first_end(bytes) and @has_added(old self, first_answer(bytes))
+  }
+
+  kind = Int(bytes[0])
+  var at = 1
+  if kind < long and bytes.size > short_size {
+    at += write_short_line(edit @text, kind, bytes[1..][..short_size])
+  } else if kind == deferred {
+    @deferred.push((@text.size, copy fields.read(bytes, edit at)))
+  } else if kind == long {
+    write_line(edit @text, fields.read(bytes, edit at))
+  } else if kind == absent {
+    write_line(edit @text, none)
+  } else {
+    at += kind - found
+    write_line(edit @text, bytes[1..at])
+  }
+
+  at
+}
+
+// Like `write_line`, but with no branch. `room` starts with the value, whose size it returns.
+inline fn write_short_line(edit text: List<u8>, kind: Size, room: [u8]) -> Size {
+  claim result == max(kind - found, 0)
+  claim if result <= room.size {
+    text == old text + line_for(if kind == absent { none } else { room[..result] })
+  }
+
+  size = kind - Int(kind != absent)
+  start = text.size
+  text.put_le64(openings[Int(kind != absent)])
+  text.truncate(start + opening_size)
+  prove text == old text + if kind == absent { "absent".bytes } else { "found\t".bytes }
+  text.extend(room)
+  text.truncate(start + opening_size + size)
+  text.push('\n')
+  size
+}
+
+// What the three stages of a round come to. A piece's reply has an answer for each of its keys, in
+// order, which is the one that `Probe.get` would give, or else is deferred to that.
+pub proof fn each_key_gets_its_answer(
+  edition: Reader,
+  disk: Snapshot,
+  keys: [List<List<u8>>],
+  pieces: [Questions],
+  answers: [Answers],
+  piece: Int,
+) {
+  require 0 <= piece < pieces.size == keys.size, edition.has_nothing_below(disk)
+  require every p, questions in pieces { questions.is_routed(keys[p], edition) }
+  require are_right(answers, pieces, edition, disk)
+
+  spec groups = as_ints(pieces[piece].shards)
+  spec given = given_for(piece, answers)
+  claim counting.are_enough(given, groups)
+  claim every i, answer in counting.dealt(given, groups, Answer.known(none)) {
+    match answer {
+      :known(value) => edition.is_answer(disk, keys[piece][i], value)
+        or edition.manifest.shards[groups[i]].summary.is_first_format()
+      :deferred(key) => key == keys[piece][i]
+    }
+  }
+
+  prove every i, at in groups {
+    given[at].get(counting.seen_in(groups, i, at)) is some(answer)
+      and answer.suits(keys[piece][i], edition.shard_at(disk, at))
+      and edition.can_ask(disk, at, keys[piece][i])
+  } by {
+    prove every p, questions in pieces { can_ask(questions.keys_for(at), at, edition, disk) } by {
+      routed_keys_can_be_asked(questions, keys[p], at, edition, disk)
+    }
+
+    unfold are_right_from(0, answers, pieces, edition, disk)
+    unfold answers[at].are_right(at, pieces, edition, disk)
+    counting.item_is_chosen(keys[piece], groups, i, groups.size)
+    piece_comes_first(answers[at], pieces, piece, at, edition.shard_at(disk, at))
+  }
 }

@@ -90,3 +90,43 @@ pub spec fn chosen<T: Exact>(items: [T], groups: [Int], group: Int, count: Int) 
   earlier = chosen(items, groups, group, count - 1)
   if groups[count - 1] == group { earlier + [items[count - 1]] } else { earlier }
 }
+
+pub proof fn item_is_chosen<T: Exact>(items: [T], groups: [Int], item: Int, count: Int) {
+  require 0 <= item < count <= items.size == groups.size
+  claim chosen(items, groups, groups[item], count).get(seen_in(groups, item, groups[item]))
+      is some(found)
+    and identical(found, items[item])
+
+  if item + 1 < count {
+    item_is_chosen(items, groups, item, count - 1)
+  } else {
+    chosen_are_seen(items, groups, groups[item], item)
+  }
+}
+
+proof fn chosen_are_seen<T: Exact>(items: [T], groups: [Int], group: Int, count: Int) {
+  require 0 <= count <= items.size == groups.size
+  claim chosen(items, groups, group, count).size == seen_in(groups, count, group)
+}
+
+// Each group's pile has an item for each time that the group comes up.
+pub spec fn are_enough<T: Exact>(piles: [List<T>], groups: [Int]) -> Bool {
+  every i, group in groups {
+    0 <= group < piles.size and seen_in(groups, i, group) < piles[group].size
+  }
+}
+
+// Takes the next item from each group's pile, as the groups come up. That undoes the sort.
+pub spec fn dealt<T: Exact>(piles: [List<T>], groups: [Int], missing: T) -> List<T> {
+  range_list(0, groups.size)
+    .map(i => (piles.get(groups[i]) else []).get(seen_in(groups, i, groups[i])) else missing)
+}
+
+pub proof fn chosen_are_in_group<T: Exact>(items: [T], groups: [Int], group: Int, count: Int) {
+  require 0 <= count <= items.size == groups.size
+  claim every item in chosen(items, groups, group, count) {
+    any i in 0..count { groups[i] == group and identical(items[i], item) }
+  }
+
+  if count > 0 { chosen_are_in_group(items, groups, group, count - 1) }
+}

@@ -6,7 +6,7 @@ spec fn first_end(bytes: [u8]) -> Int {
 
   kind = bytes.first() else return 0
   if kind < long {
-    return if kind <= bytes.size { max(Int(kind), 1) } else { 0 }
+    return if kind <= min(bytes.size, found + short_size) { max(Int(kind), 1) } else { 0 }
   }
 
   if fields.first_end(bytes[1..]) == 0 { 0 } else { 1 + fields.first_end(bytes[1..]) }
@@ -267,5 +267,89 @@ proof fn packed_keys_are_asked(questions: Questions, keys: [List<u8>]) {
     prove meaning.parts(questions.keys, questions.starts)[at]
       == packing.packed(encodings(keys), groups, at, keys.size) + []
     unfold questions.keys_for(at)
+  }
+}
+
+// Each shard's answers, from its first for a piece on.
+spec fn given_for(piece: Int, answers: [Answers]) -> List<List<Answer>> {
+  answers.map(
+    shard => answers_in(meaning.part(shard.bytes, shard.starts.get(piece) else 0, shard.bytes.size))
+  )
+}
+
+// These are the answers that are left after the first `count` keys have had theirs.
+spec fn are_left(unread: [List<u8>], given: [List<Answer>], groups: [Int], count: Int) -> Bool {
+  unread.size == given.size and every at, bytes in unread {
+    seen = counting.seen_in(groups, count, at)
+    seen <= given[at].size and answers_in(bytes) == given[at][seen..]
+  }
+}
+
+proof fn next_is_dealt(unread: [List<u8>], given: [List<Answer>], groups: [Int], i: Int) {
+  require 0 <= i < groups.size,
+    counting.are_enough(given, groups),
+    are_left(unread, given, groups, i)
+
+  spec bytes = unread[groups[i]]
+  claim first_end(bytes) > 0
+  claim first_answer(bytes) == counting.dealt(given, groups, Answer.known(none))[i]
+  claim are_left(unread.with_item_at(groups[i], bytes[first_end(bytes)..]), given, groups, i + 1)
+
+  seen = counting.seen_in(groups, i, groups[i])
+  prove answers_in(bytes).size > 0 and answers_in(bytes)[0] == given[groups[i]][seen]
+  prove answers_in(bytes[first_end(bytes)..]) == answers_in(bytes)[1..]
+}
+
+spec fn Reply.has_added(self, before: Reply, answer: Answer) -> Bool {
+  match answer {
+    :known(value) => @text == before.text + line_for(value) and @deferred == before.deferred
+    :deferred(key) =>
+      @text == before.text and @deferred == before.deferred + [(before.text.size, key)]
+  }
+}
+
+proof fn one_more_is_spelled(before: Reply, after: Reply, answers: [Answer], i: Int) {
+  require 0 <= i < answers.size, before.spells(answers[..i]), after.has_added(before, answers[i])
+  claim after.spells(answers[..i + 1])
+
+  prove answers[..i + 1][..i] == answers[..i]
+}
+
+proof fn piece_comes_first(
+  answers: Answers,
+  pieces: [Questions],
+  piece: Int,
+  at: Int,
+  shard: Shard?,
+) {
+  require 0 <= piece < pieces.size, cover(answers.bytes, answers.starts, pieces, at, shard)
+
+  spec rest = meaning.part(answers.bytes, answers.starts.get(piece) else 0, answers.bytes.size)
+  claim every i, key in pieces[piece].keys_for(at) {
+    answers_in(rest).get(i) is some(answer) and answer.suits(key, shard)
+  }
+
+  unfold cover(answers.bytes, answers.starts, pieces, at, shard)
+  own = meaning.parts(answers.bytes, answers.starts)[piece]
+  prove rest == own + rest[own.size..]
+  answers_join(own, rest[own.size..])
+}
+
+proof fn routed_keys_can_be_asked(
+  questions: Questions,
+  keys: [List<u8>],
+  at: Int,
+  edition: Reader,
+  disk: Snapshot,
+) {
+  require questions.is_routed(keys, edition), edition.has_nothing_below(disk)
+  require 0 <= at < edition.manifest.shards.size
+  claim can_ask(questions.keys_for(at), at, edition, disk)
+
+  counting.chosen_are_in_group(keys, as_ints(questions.shards), at, keys.size)
+  prove every i, key in keys {
+    if questions.shards[i] == at { edition.can_ask(disk, at, key) }
+  } by {
+    manifest.taker_is_asked(edition.manifest, at, edition.hasher.route_of(key))
   }
 }
