@@ -1,6 +1,11 @@
 fn expect_plain_routes(seed: u64, keys: [List<u8>]) {
   hasher = Hasher.new(seed)
   expect hasher.routes(keys.size, i => keys[i]) == keys.map(key => hasher.route(key))
+
+  // Saved tables depend on this.
+  for key in keys {
+    expect hasher.route(key) == Int(siphash.siphash13(hasher.secret, 0, key) >> 1)
+  }
 }
 
 // A key of each size, so that a block has a mix of short and long ones.
@@ -8,7 +13,7 @@ fn keys_of_sizes(count: Size) -> List<List<u8>> {
   List.filled_by(count, n => List.filled_by(n % 41, at => u8.wrap(200 + n + 7 * at)))
 }
 
-test "keys get the same routes together as one at a time" (seed: u64, keys: List<List<u8>>) {
+test "keys get SipHash's routes, together or one at a time" (seed: u64, keys: List<List<u8>>) {
   expect_plain_routes(seed, keys)
 }
 

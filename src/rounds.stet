@@ -73,19 +73,15 @@ inline fn Router.shard_for(self, route: Route) -> Size {
 pub type Questions { keys: List<u8>, starts: List<Size>, shards: List<u32> }
 
 pub fn Questions.of(text: [u8], hasher: Hasher, router: Router) -> Questions {
-  lines = input.lines_in(text)
-  Questions.sorted(lines, hasher.routes(lines.size, i => lines[i]), router)
-}
-
-fn Questions.sorted(lines: [[u8]], routes: [Route], router: Router) -> Questions {
-  require routes.size == lines.size, not router.manifest.shards.is_empty()
+  require not router.manifest.shards.is_empty()
 
   // Each shard gets the keys that have its routes, in their order, and no others.
-  claim result.asks(lines, router.manifest.shards.size)
-  claim every i, route in routes {
-    manifest.takes(router.manifest.shards, result.shards[i], route)
+  claim any input.lines_in(whole) returned keys {
+    whole == text and result.is_routed(keys, router.manifest, hasher)
   }
 
+  lines = input.lines_in(text)
+  routes = hasher.routes(lines.size, i => lines[i])
   shards = routes.map(route => u32(router.shard_for(route)))
   prove every i, route in routes { manifest.takes(router.manifest.shards, shards[i], route) }
   starts = starts_for(lines, shards, router.firsts.size)
@@ -157,11 +153,9 @@ pub spec fn Questions.asks(self, lines: [List<u8>], shard_count: Int) -> Bool {
     }
 }
 
-// That's what `Questions.sorted` claims, when it's given the keys' own routes.
-pub spec fn Questions.is_routed(self, keys: [List<u8>], edition: Reader) -> Bool {
-  @asks(keys, edition.manifest.shards.size) and every i, key in keys {
-    key.size <= 1 << 48
-      and manifest.takes(edition.manifest.shards, @shards[i], edition.hasher.route_of(key))
+pub spec fn Questions.is_routed(self, keys: [List<u8>], edition: Manifest, hasher: Hasher) -> Bool {
+  @asks(keys, edition.shards.size) and every i, key in keys {
+    key.size <= 1 << 48 and manifest.takes(edition.shards, @shards[i], hasher.route_of(key))
   }
 }
 
@@ -715,7 +709,10 @@ pub proof fn each_key_gets_its_answer(
   piece: Int,
 ) {
   require 0 <= piece < pieces.size == keys.size, edition.has_nothing_below(disk)
-  require every p, questions in pieces { questions.is_routed(keys[p], edition) }
+  require every p, questions in pieces {
+    questions.is_routed(keys[p], edition.manifest, edition.hasher)
+  }
+
   require are_right(answers, pieces, edition, disk)
 
   spec groups = as_ints(pieces[piece].shards)

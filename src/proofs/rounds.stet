@@ -342,7 +342,8 @@ proof fn routed_keys_can_be_asked(
   edition: Reader,
   disk: Snapshot,
 ) {
-  require questions.is_routed(keys, edition), edition.has_nothing_below(disk)
+  require questions.is_routed(keys, edition.manifest, edition.hasher),
+    edition.has_nothing_below(disk)
   require 0 <= at < edition.manifest.shards.size
   claim can_ask(questions.keys_for(at), at, edition, disk)
 
