@@ -1,9 +1,12 @@
 // A batch of changes, as text. Each line is "put", a key and a value, or "del" and a key, with tabs
 // between them.
+part proofs/batch
+
 import ./bucket { Record }
 import ./hashing { Route }
 import ./input
 import ./meaning { Pair }
+import ./proofs/counting
 
 // More routes than this in one place would be slow to sort by insertion.
 const max_crowd = 32
@@ -32,6 +35,32 @@ data Line { route: Route, index: Size }
 // `lines` has the index in `changes` of the last change to each key, in order of route, and then of
 // key. A large batch is only ever in this form a few routes at a time (see intake.stet).
 pub type Batch { changes: List<Change>, lines: List<Line> }
+  claim every line in @lines { line.index < @changes.size }
+  claim are_distinct(@lines, @changes)
+
+pub spec fn Batch.all(self) -> List<Change> { @lines.map(line => @changes[line.index]) }
+
+pub spec fn routes_follow_keys(changes: [Change], routes: [Route]) -> Bool {
+  routes.size == changes.size and every i, change in changes {
+    every j, other in changes { change.key != other.key or routes[i] == routes[j] }
+  }
+}
+
+// No later change is to the same key.
+pub spec fn is_latest(changes: [Change], index: Int) -> Bool {
+  0 <= index < changes.size
+    and every later in index + 1..changes.size { changes[later].key != changes[index].key }
+}
+
+pub spec fn are_latest(kept: [Change], given: [Change]) -> Bool {
+  keys_differ(kept)
+    and (every change in kept {
+      any i in 0..given.size { is_latest(given, i) and given[i] == change }
+    })
+    and every i, change in given {
+      if is_latest(given, i) { kept.has(change) }
+    }
+}
 
 // Some neighboring changes, entries, parts or shards.
 pub data Span { start: Size, end: Size } where start <= end
@@ -84,76 +113,220 @@ pub simd fn parse(text: [u8]) -> List<Change> {
 // Takes changes in the order that they were given, and each one's route.
 pub fn Batch.of(take changes: List<Change>, routes: [Route]) -> Batch {
   require routes.size == changes.size
+  claim every line in result.lines { routes.get(line.index) == line.route }
+  claim result.changes == old changes
+
+  // It has the last change that was given for each key, and no others.
+  claim if routes_follow_keys(old changes, routes) { are_latest(result.all(), old changes) }
 
   var lines = sort_routes(routes)
+  sort_ties(edit lines, changes, routes)
+  keep_latest(edit lines, changes, routes)
+  Batch { changes, lines }
+}
 
-  // Of the changes to one key, the latest comes last, which is the one that's kept.
-  var kept = 0, start = 0
+// Puts lines that have the same route in order of key.
+inline fn sort_ties(edit lines: [Line], changes: [Change], routes: [Route]) {
+  proved require changes.size == routes.size, are_numbered(lines, routes), are_by_route(lines)
+  claim every line in lines { routes.get(line.index) == line.route }
+  claim are_by_key(lines, changes)
+
+  var start = 0
   while start < lines.size {
-    var end = start + 1
-    while end < lines.size and lines[end].route == lines[start].route { end += 1 }
-    if end > start + 1 { lines[start..end].sort_by(line => changes[line.index].key) }
-    for i in start..end {
-      if i + 1 < end and changes[lines[i].index].key == changes[lines[i + 1].index].key { continue }
-      lines[kept] = lines[i]
-      kept += 1
+    invariant 0 <= start <= lines.size and lines[start..] == (old lines)[start..]
+    invariant every i, line in lines {
+      line.route == (old lines)[i].route and routes.get(line.index) == line.route
     }
 
+    invariant start == 0 or start == lines.size or lines[start - 1].route < lines[start].route
+    invariant are_by_key(lines[..start], changes)
+
+    var end = start + 1
+    while end < lines.size and lines[end].route == lines[start].route {
+      invariant start < end <= lines.size
+        and every i in start..end { lines[i].route == lines[start].route }
+
+      end += 1
+    }
+
+    spec before = lines
+    prove every i in start..lines.size { lines[i] == (old lines)[i] }
+    if end > start + 1 { sort_by_key(edit lines[start..end], changes) }
+    prove every i in start..end { before[start..end].has(lines[i]) }
+    prove every i in start..end {
+      lines[i].route == before[start].route and routes.get(lines[i].index) == lines[i].route
+    }
+
+    prove are_by_key(lines[start..end], changes)
+    prove lines[..start] == before[..start]
+    prove every i in 0..start { lines[i].route < before[start].route }
+    proof runs_join(lines[..start], lines[start..end], changes)
+    prove lines[..end] == lines[..start] + lines[start..end]
     start = end
+  }
+}
+
+fn sort_by_key(edit lines: [Line], changes: [Change]) {
+  proved require every line in lines { line.index < changes.size and line.route == lines[0].route }
+  proved require lines.sorted((a, b) => a.index <= b.index)
+  claim every line in lines { (old lines).has(line) }
+  claim are_by_key(lines, changes)
+
+  lines.sort_by(line => changes[line.index].key)
+}
+
+// Of the changes to one key, the latest comes last, which is the one that's kept.
+inline fn keep_latest(edit lines: List<Line>, changes: [Change], routes: [Route]) {
+  proved require lines.size == changes.size == routes.size, are_by_key(lines, changes)
+  proved require every line in lines { routes.get(line.index) == line.route }
+  claim every line in lines { routes.get(line.index) == line.route }
+  claim are_distinct(lines, changes)
+  claim if routes_follow_keys(changes, routes) {
+    (every line in lines { is_latest(changes, line.index) }) and every index in 0..changes.size {
+      if is_latest(changes, index) {
+        any line in lines { line.index == index }
+      }
+    }
+  }
+
+  spec all = lines
+  var kept = 0
+  for i in 0..lines.size {
+    invariant 0 <= kept <= i and lines.size == all.size and lines[i..] == all[i..]
+    invariant lines[..kept] == last_lines(all, changes, i)
+
+    line = lines[i]
+    prove line == all[i] and lines.get(i + 1) == all.get(i + 1)
+    if lines.get(i + 1) is some(next)
+        and next.route == line.route
+        and changes[next.index].key == changes[line.index].key {
+      continue
+    }
+
+    lines[kept] = line
+    kept += 1
   }
 
   lines.truncate(kept)
-  Batch { changes, lines }
+  proof last_lines_are_distinct(all, changes, all.size)
+  prove every i, line in all {
+    if routes_follow_keys(changes, routes) {
+      ends_run(all, changes, i) == is_latest(changes, line.index)
+    }
+  } by {
+    if routes_follow_keys(changes, routes) { latest_ends_run(all, changes, routes, i) }
+  }
+
+  prove every index in 0..changes.size {
+    any line in all { line.index == index }
+  } by {
+    every_index_has_line(all, changes, routes, index)
+  }
 }
 
 // A stable sort. Routes are spread evenly, so one pass puts each very near its place, unless many
 // are the same.
 fn sort_routes(routes: [Route]) -> List<Line> {
-  var lowest = Int.max_value(), highest = 0
-  for route in routes {
-    (lowest, highest) = (min(lowest, route), max(highest, route))
-  }
+  claim are_numbered(result, routes) and are_by_route(result)
 
-  if routes.is_empty() { return [] }
-
-  shift = max(u64(highest - lowest).bit_width() - u64(routes.size).bit_width() - 1, 0)
-  var starts = List<u32>.filled(((highest - lowest) >> shift) + 2, 0)
-  var is_crowded = u32.of(routes.size) is none
-  for route in routes {
-    if is_crowded { break }
-    edit count = starts[((route - lowest) >> shift) + 1]
-    count += 1
-    is_crowded = count > max_crowd
-  }
-
-  if is_crowded {
-    var lines = List.filled_by(routes.size, index => Line { route: routes[index], index })
-    lines.sort_by_int(line => line.route)
-    return lines
-  }
-
-  var total: u32 = 0
-  for edit start in starts {
-    total += start
-    start = total
-  }
-
-  var lines = List.filled(routes.size, Line { route: 0, index: 0 })
-  for index, route in routes {
-    edit start = starts[(route - lowest) >> shift]
-    lines[start] = Line { route, index }
-    start += 1
+  var lines = roughly_sorted(routes) else {
+    var all = List.filled_by(routes.size, index => Line { route: routes[index], index })
+    all.sort_by_int(line => line.route)
+    return all
   }
 
   for i in 1..lines.size {
+    invariant are_numbered(lines, routes) and are_by_route(lines[..i])
+
     var at = i
     while at > 0 and lines[at - 1].route > lines[at].route {
+      invariant 0 <= at <= i < lines.size and are_numbered(lines, routes)
+      invariant every later in 0..i + 1 {
+        every earlier in 0..later { later == at or lines[earlier].route <= lines[later].route }
+      }
+
       lines.swap(at - 1, at)
       at -= 1
     }
   }
 
   lines
+}
+
+// Sorts routes into equal ranges, or returns none if one of those is crowded.
+inline fn roughly_sorted(routes: [Route]) -> List<Line>? {
+  claim if result is some(lines) { are_numbered(lines, routes) }
+
+  var lowest = Int.max_value(), highest = 0
+  for i, route in routes {
+    invariant every earlier in 0..i { lowest <= routes[earlier] }
+
+    (lowest, highest) = (min(lowest, route), max(highest, route))
+  }
+
+  if routes.is_empty() or u32.of(routes.size) is none { return none }
+
+  shift = max(u64(highest - lowest).bit_width() - u64(routes.size).bit_width() - 1, 0)
+  spec ranges = ranges_of(routes, lowest, shift)
+  var starts = try range_starts(routes, lowest, shift, ((highest - lowest) >> shift) + 1)
+  var lines = List.filled(routes.size, Line { route: 0, index: 0 })
+  for index, route in routes {
+    invariant every range, start in starts {
+      start == counting.start_of(ranges, range) + counting.seen_in(ranges, index, range)
+    }
+
+    invariant are_placed(lines, routes, ranges, index)
+
+    edit start = starts[(route - lowest) >> shift]
+    prove start == counting.stable_place(ranges, index)
+    prove every earlier in 0..index { counting.stable_place(ranges, earlier) != start } by {
+      counting.stable_places_differ(ranges, earlier, index)
+    }
+
+    lines[start] = Line { route, index }
+    start += 1
+  }
+
+  proof placed_are_numbered(lines, routes, ranges)
+  lines
+}
+
+// Returns how many routes are before each range, or none if one of those is crowded.
+inline fn range_starts(routes: [Route], lowest: Route, shift: Size, count: Size) -> List<u32>? {
+  proved require every route in routes { lowest <= route }
+  spec ranges = ranges_of(routes, lowest, shift)
+  claim if result is some(starts) {
+    every range, start in starts { start == counting.start_of(ranges, range) }
+  }
+
+  var starts = List<u32>.filled(count + 1, 0)
+  for i, route in routes {
+    invariant every range, seen in starts { seen == counting.seen_in(ranges, i, range - 1) }
+
+    edit seen = starts[((route - lowest) >> shift) + 1]
+    seen += 1
+    if seen > max_crowd { return none }
+  }
+
+  prove counting.start_of(ranges, -1) == 0
+  var total: u32 = 0
+  for range, edit start in starts {
+    invariant total == counting.start_of(ranges, range - 1)
+    invariant every other in 0..starts.size {
+      starts[other]
+        == if other < range {
+          counting.start_of(ranges, other)
+        } else {
+          counting.seen_in(ranges, ranges.size, other - 1)
+        }
+    }
+
+    proof counting.next_start(ranges, range - 1)
+    total += start
+    start = total
+  }
+
+  starts
 }
 
 inline fn parse_change(line: [u8]) -> Change? {

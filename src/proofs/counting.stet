@@ -84,6 +84,59 @@ pub proof fn no_place_is_empty(groups: [Int], place: Int) {
   pigeonhole_in_range(range_list(0, groups.size), item => place_of(groups, item), 0, groups.size)
 }
 
+// Where an item goes, if each group is filled from its start.
+pub spec fn stable_place(groups: [Int], item: Int) -> Int {
+  group = groups.get(item) else return 0
+  start_of(groups, group) + seen_in(groups, item, group)
+}
+
+proof fn stable_place_is_in_group(groups: [Int], item: Int) {
+  require 0 <= item < groups.size
+  claim 0
+    <= start_of(groups, groups[item])
+    <= stable_place(groups, item)
+    < start_of(groups, groups[item] + 1)
+    <= groups.size
+
+  place_is_in_group(groups, item)
+  next_start(groups, groups[item])
+}
+
+pub proof fn stable_places_differ(groups: [Int], earlier: Int, later: Int) {
+  require 0 <= earlier < later < groups.size
+  claim (stable_place(groups, earlier) < stable_place(groups, later))
+    == (groups[earlier] <= groups[later])
+  claim stable_place(groups, earlier) != stable_place(groups, later)
+
+  stable_place_is_in_group(groups, earlier)
+  stable_place_is_in_group(groups, later)
+  seen_grows(groups, earlier + 1, later, groups[later])
+  if groups[earlier] < groups[later] { starts_rise(groups, groups[earlier] + 1, groups[later]) }
+  if groups[later] < groups[earlier] { starts_rise(groups, groups[later] + 1, groups[earlier]) }
+}
+
+pub proof fn no_stable_place_is_empty(groups: [Int], place: Int) {
+  require 0 <= place < groups.size
+  claim any item in 0..groups.size { stable_place(groups, item) == place }
+
+  prove every item in 0..groups.size { 0 <= stable_place(groups, item) < groups.size } by {
+    stable_place_is_in_group(groups, item)
+  }
+
+  prove every later in 0..groups.size {
+    every earlier in 0..later { stable_place(groups, earlier) != stable_place(groups, later) }
+  } by {
+    stable_places_differ(groups, earlier, later)
+  }
+
+  pigeonhole_in_range(
+    range_list(0, groups.size),
+    item => stable_place(groups, item),
+    0,
+    groups.size,
+  )
+}
+
 // The items of a group, among the first `count`, in their order.
 pub spec fn chosen<T: Exact>(items: [T], groups: [Int], group: Int, count: Int) -> List<T> {
   if count <= 0 or count > items.size or count > groups.size { return [] }
