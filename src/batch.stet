@@ -3,7 +3,7 @@
 part proofs/batch
 
 import ./bucket { Record }
-import ./hashing { Route }
+import ./hashing { Hasher, Route }
 import ./input
 import ./meaning { Pair }
 import ./proofs/counting
@@ -30,6 +30,11 @@ pub spec fn leaves(changes: [Change], pair: Pair, was_stored: Bool) -> Bool {
     or (was_stored and every change in changes { change.key != pair.key })
 }
 
+// `after` has just the pairs that the changes leave of `before`.
+pub spec fn are_left(after: [Pair], before: [Pair], changes: [Change]) -> Bool {
+  every pair: Pair { after.has(pair) == leaves(changes, pair, before.has(pair)) }
+}
+
 data Line { route: Route, index: Size }
 
 // `lines` has the index in `changes` of the last change to each key, in order of route, and then of
@@ -39,6 +44,10 @@ pub type Batch { changes: List<Change>, lines: List<Line> }
   claim are_distinct(@lines, @changes)
 
 pub spec fn Batch.all(self) -> List<Change> { @lines.map(line => @changes[line.index]) }
+
+pub spec fn Batch.is_routed(self, hasher: Hasher) -> Bool {
+  lines_are_routed(@lines, @changes, hasher)
+}
 
 pub spec fn routes_follow_keys(changes: [Change], routes: [Route]) -> Bool {
   routes.size == changes.size and every i, change in changes {
@@ -70,6 +79,16 @@ pub fn Span.only(at: Size) -> Span { Span { start: at, end: at + 1 } }
 pub fn Span.size(self) -> Size { @end - @start }
 
 pub data Entry { route: Route, record: Record }
+
+pub spec fn pairs(entries: [Entry]) -> List<Pair> { entries.map(entry => entry.record.pair()) }
+
+// No key comes twice, and each has its own route.
+pub spec fn are_sound(entries: [Entry], hasher: Hasher) -> Bool {
+  entries.all_distinct(entry => entry.record.key)
+    and every entry in entries { entry.route == hasher.route_of(entry.record.key) }
+}
+
+pub spec fn are_in_order(entries: [Entry]) -> Bool { entries.sorted((a, b) => a.route < b.route) }
 
 // What a batch did. A change that left its key as it was isn't counted.
 pub data Tally { added: Int = 0, replaced: Int = 0, deleted: Int = 0 }
@@ -362,22 +381,74 @@ pub fn Batch.changes_in(self, span: Span) -> List<Change> {
 // Applies some of the changes to the entries of a shard, which may be in any order. The entries
 // that it returns are in order of route.
 pub fn Batch.merge(self, span: Span, take stored: List<Entry>) -> Merged {
+  require span.end <= @lines.size
   claim result.entries.size == (old stored).size + result.tally.added - result.tally.deleted
 
-  stored.sort_by_int(entry => entry.route)
-  sort_ties_by_key(edit stored)
+  // Each key that's changed has its new value or is gone, and every other key is as it was.
+  claim every hasher: Hasher {
+    if @is_routed(hasher) and are_sound(old stored, hasher) {
+      are_sound(result.entries, hasher)
+        and are_in_order(result.entries)
+        and are_left(pairs(result.entries), pairs(old stored), @all()[span.start..span.end])
+    }
+  }
+
+  // Callers keep the shard as it is if nothing was counted.
+  claim if result.tally == Tally {} { are_left(pairs(result.entries), pairs(old stored), []) }
+
+  spec given = stored
+  sort_entries(edit stored)
+  lines = @lines[span.start..span.end]
+  done = merge_sorted(stored, lines, @changes)
+  proof same_pairs(stored, given)
+  prove @all()[span.start..span.end] == changes_of(lines, @changes)
+  prove every hasher: Hasher {
+    if @is_routed(hasher) and are_sound(given, hasher) {
+      are_sound(done.entries, hasher)
+        and are_in_order(done.entries)
+        and are_left(pairs(done.entries), pairs(stored), changes_of(lines, @changes))
+    }
+  } by {
+    prove are_sound(stored, hasher)
+    prove lines_are_routed(lines, @changes, hasher) and are_distinct(lines, @changes)
+    merge_is_right(stored, lines, @changes, hasher)
+  }
+
+  done
+}
+
+inline fn merge_sorted(stored: [Entry], lines: [Line], changes: [Change]) -> Merged {
+  from stored, changes
+  claim result.entries == merged(stored, lines, changes)
+  claim result.entries.size == stored.size + result.tally.added - result.tally.deleted
+  claim if result.tally == Tally {} { pairs(result.entries) == pairs(stored) }
 
   var entries = List<Entry>(), tally = Tally {}, next = 0
-  entries.reserve(stored.size + span.end - span.start)
-  for line in @lines[span.start..span.end] {
-    change = @changes[line.index]
+  entries.reserve(stored.size + lines.size)
+  for i, line in lines {
+    invariant 0 <= next <= stored.size and entries.size == next + tally.added - tally.deleted
+    invariant tally.added >= 0 and tally.replaced >= 0 and tally.deleted >= 0
+    invariant entries + merged(stored[next..], lines[i..], changes)
+      == merged(stored, lines, changes)
+    invariant if tally == Tally {} { pairs(entries) == pairs(stored)[..next] }
+
+    change = changes[line.index]
     while next < stored.size
         and (stored[next].route, stored[next].record.key) < (line.route, change.key) {
+      invariant 0 <= next <= stored.size and entries.size == next + tally.added - tally.deleted
+      invariant entries + merged(stored[next..], lines[i..], changes)
+        == merged(stored, lines, changes)
+      invariant if tally == Tally {} { pairs(entries) == pairs(stored)[..next] }
+
+      prove merged(stored[next..], lines[i..], changes)
+        == [stored[next]] + merged(stored[next + 1..], lines[i..], changes)
       entries.push(stored[next])
       next += 1
     }
 
     is_stored = next < stored.size and stored[next].record.key == change.key
+    prove merged(stored[next..], lines[i..], changes)
+      == entry_for(line, changes) + merged(stored[next + Int(is_stored)..], lines[i + 1..], changes)
     if change.value is some(value) {
       entries.push(Entry { route: line.route, record: Record { key: change.key, value } })
       if not is_stored { tally.added += 1 }
@@ -393,8 +464,20 @@ pub fn Batch.merge(self, span: Span, take stored: List<Entry>) -> Merged {
   Merged { entries, tally }
 }
 
-// Ties are very rare, so it's quicker to sort by route alone first.
-fn sort_ties_by_key(edit entries: [Entry]) {
-  if (every i in 1..entries.size { entries[i - 1].route != entries[i].route }) { return }
+// Sorts by route and then by key. Ties are very rare, so it's quicker to try route alone first.
+fn sort_entries(edit entries: [Entry]) {
+  claim is_permutation(entries, old entries) and entries_are_by_key(entries)
+
+  entries.sort_by_int(entry => entry.route)
+  if (every i in 1..entries.size { entries[i - 1].route != entries[i].route }) {
+    prove every later in 0..entries.size {
+      every earlier in 0..later {
+        entries[earlier].route <= entries[later - 1].route < entries[later].route
+      }
+    }
+
+    return
+  }
+
   entries.sort_by(entry => (entry.route, entry.record.key))
 }

@@ -256,16 +256,16 @@ fn change_records(edit records: List<Record>, changes: [Change]) -> (Tally, Int)
   spec are_distinct = stored.all_distinct(pair => pair.key) and batch.keys_differ(changes)
   claim only_adds(Tally {}, result.0)
     and records.size == stored.size + result.0.added - result.0.deleted
-  claim if are_distinct { are_left(bucket.pairs(records), stored, changes) }
-  claim if result.0 == Tally {} { are_left(bucket.pairs(records), stored, []) }
+  claim if are_distinct { batch.are_left(bucket.pairs(records), stored, changes) }
+  claim if result.0 == Tally {} { batch.are_left(bucket.pairs(records), stored, []) }
 
   var tally = Tally {}, added_bytes = 0
   for i, change in changes {
     invariant only_adds(Tally {}, tally)
       and records.size == stored.size + tally.added - tally.deleted
     invariant if are_distinct { bucket.pairs(records).all_distinct(pair => pair.key) }
-    invariant if are_distinct { are_left(bucket.pairs(records), stored, changes[..i]) }
-    invariant if tally == Tally {} { are_left(bucket.pairs(records), stored, []) }
+    invariant if are_distinct { batch.are_left(bucket.pairs(records), stored, changes[..i]) }
+    invariant if tally == Tally {} { batch.are_left(bucket.pairs(records), stored, []) }
 
     spec earlier = bucket.pairs(records)
     added_bytes += change_record(edit records, change, edit tally)
@@ -289,10 +289,10 @@ inline fn change_record(edit records: List<Record>, change: Change, edit tally: 
   }
 
   claim if stored.all_distinct(pair => pair.key) {
-    are_left(bucket.pairs(records), stored, [change])
+    batch.are_left(bucket.pairs(records), stored, [change])
   }
 
-  claim if tally == old tally { are_left(bucket.pairs(records), stored, []) }
+  claim if tally == old tally { batch.are_left(bucket.pairs(records), stored, []) }
 
   var added = 0, old_value: [u8]? = none
   if records.find_where(record => record.key == change.key) is some(at) {

@@ -157,3 +157,156 @@ proof fn latest_ends_run(lines: [Line], changes: [Change], routes: [Route], at: 
     prove lines[at].index < lines[at + 1].index
   }
 }
+
+spec fn lines_are_routed(lines: [Line], changes: [Change], hasher: Hasher) -> Bool {
+  every line in lines {
+    line.index < changes.size and line.route == hasher.route_of(line.key(changes))
+  }
+}
+
+spec fn changes_of(lines: [Line], changes: [Change]) -> List<Change> {
+  lines.map(line => changes.get(line.index) else Change { key: [], value: none })
+}
+
+spec fn Entry.precedes(self, route: Int, key: [u8]) -> Bool {
+  precedes(@route, @record.key, route, key)
+}
+
+spec fn entries_are_by_key(entries: [Entry]) -> Bool {
+  entries.sorted((a, b) => a.precedes(b.route, b.record.key))
+}
+
+// The entry that a line puts, unless it's a deletion.
+spec fn entry_for(line: Line, changes: [Change]) -> List<Entry> {
+  change = changes.get(line.index) else return []
+  value = change.value else return []
+  [Entry { route: line.route, record: Record { key: change.key, value } }]
+}
+
+spec fn merged(stored: [Entry], lines: [Line], changes: [Change]) -> List<Entry> {
+  decreases stored.size + lines.size
+
+  line = lines.first() else return stored
+  if stored.size > 0 and stored[0].precedes(line.route, line.key(changes)) {
+    return [stored[0]] + merged(stored[1..], lines, changes)
+  }
+
+  is_stored = stored.size > 0 and stored[0].record.key == line.key(changes)
+  entry_for(line, changes) + merged(stored[Int(is_stored)..], lines[1..], changes)
+}
+
+proof fn same_pairs(one: [Entry], other: [Entry]) {
+  require is_permutation(one, other)
+  claim every pair: Pair { pairs(one).has(pair) == pairs(other).has(pair) }
+
+  permutation_map(one, other, entry => entry.record.pair())
+}
+
+// Each entry is routed, and they're in strict order of route and key.
+spec fn are_strict(entries: [Entry], hasher: Hasher) -> Bool {
+  every later, entry in entries {
+    entry.route == hasher.route_of(entry.record.key)
+      and every earlier in 0..later { entries[earlier].precedes(entry.route, entry.record.key) }
+  }
+}
+
+proof fn merged_are_above(
+  stored: [Entry],
+  lines: [Line],
+  changes: [Change],
+  route: Int,
+  key: [u8],
+) {
+  require every entry in stored { precedes(route, key, entry.route, entry.record.key) }
+  require every line in lines { precedes(route, key, line.route, line.key(changes)) }
+  decreases stored.size + lines.size
+  claim every entry in merged(stored, lines, changes) {
+    precedes(route, key, entry.route, entry.record.key)
+  }
+
+  if lines.size > 0 {
+    merged_are_above(stored, lines[1..], changes, route, key)
+    if stored.size > 0 {
+      merged_are_above(stored[1..], lines, changes, route, key)
+      merged_are_above(stored[1..], lines[1..], changes, route, key)
+    }
+  }
+}
+
+proof fn one_more_in_front(first: Entry, rest: [Entry], hasher: Hasher) {
+  require are_strict(rest, hasher), first.route == hasher.route_of(first.record.key)
+  require every entry in rest { first.precedes(entry.route, entry.record.key) }
+  claim are_strict([first] + rest, hasher)
+}
+
+proof fn merged_are_strict(stored: [Entry], lines: [Line], changes: [Change], hasher: Hasher) {
+  require are_strict(stored, hasher),
+    are_distinct(lines, changes),
+    lines_are_routed(lines, changes, hasher)
+  decreases stored.size + lines.size
+  claim are_strict(merged(stored, lines, changes), hasher)
+
+  if lines.first() is some(line) {
+    if stored.size > 0 and stored[0].precedes(line.route, line.key(changes)) {
+      merged_are_strict(stored[1..], lines, changes, hasher)
+      merged_are_above(stored[1..], lines, changes, stored[0].route, stored[0].record.key)
+      one_more_in_front(stored[0], merged(stored[1..], lines, changes), hasher)
+    } else {
+      rest = stored[Int(stored.size > 0 and stored[0].record.key == line.key(changes))..]
+      merged_are_strict(rest, lines[1..], changes, hasher)
+      merged_are_above(rest, lines[1..], changes, line.route, line.key(changes))
+      if entry_for(line, changes).first() is some(entry) {
+        one_more_in_front(entry, merged(rest, lines[1..], changes), hasher)
+      }
+    }
+  }
+}
+
+proof fn merged_has_pair(
+  stored: [Entry],
+  lines: [Line],
+  changes: [Change],
+  hasher: Hasher,
+  pair: Pair,
+) {
+  require are_strict(stored, hasher),
+    are_distinct(lines, changes),
+    lines_are_routed(lines, changes, hasher)
+  decreases stored.size + lines.size
+  claim pairs(merged(stored, lines, changes)).has(pair)
+    == leaves(changes_of(lines, changes), pair, pairs(stored).has(pair))
+
+  if lines.first() is some(line) {
+    all = changes_of(lines, changes)
+    prove stored.size == 0 or pairs(stored) == [stored[0].record.pair()] + pairs(stored[1..])
+    if stored.size > 0 and stored[0].precedes(line.route, line.key(changes)) {
+      merged_has_pair(stored[1..], lines, changes, hasher, pair)
+      prove pairs(merged(stored, lines, changes))
+        == [stored[0].record.pair()] + pairs(merged(stored[1..], lines, changes))
+      prove every change in all { change.key != stored[0].record.key }
+    } else {
+      rest = stored[Int(stored.size > 0 and stored[0].record.key == line.key(changes))..]
+      merged_has_pair(rest, lines[1..], changes, hasher, pair)
+      prove pairs(merged(stored, lines, changes))
+        == pairs(entry_for(line, changes)) + pairs(merged(rest, lines[1..], changes))
+      prove all == [changes[line.index]] + changes_of(lines[1..], changes)
+      prove every other in pairs(rest) { other.key != line.key(changes) }
+    }
+  }
+}
+
+proof fn merge_is_right(stored: [Entry], lines: [Line], changes: [Change], hasher: Hasher) {
+  require are_sound(stored, hasher), entries_are_by_key(stored)
+  require are_distinct(lines, changes), lines_are_routed(lines, changes, hasher)
+
+  spec entries = merged(stored, lines, changes)
+  claim are_sound(entries, hasher) and are_in_order(entries)
+  claim are_left(pairs(entries), pairs(stored), changes_of(lines, changes))
+
+  merged_are_strict(stored, lines, changes, hasher)
+  prove every pair: Pair {
+    pairs(entries).has(pair) == leaves(changes_of(lines, changes), pair, pairs(stored).has(pair))
+  } by {
+    merged_has_pair(stored, lines, changes, hasher, pair)
+  }
+}

@@ -6,16 +6,10 @@ spec fn only_adds(before: Tally, after: Tally) -> Bool {
     and before.deleted <= after.deleted
 }
 
-spec fn are_left(after: [Pair], before: [Pair], changes: [Change]) -> Bool {
-  every pair: Pair {
-    after.has(pair) == batch.leaves(changes, pair, before.has(pair))
-  }
-}
-
 proof fn one_more_change(stored: [Pair], earlier: [Pair], now: [Pair], changes: [Change], i: Int) {
   require 0 <= i < changes.size, batch.keys_differ(changes)
-  require are_left(earlier, stored, changes[..i]), are_left(now, earlier, [changes[i]])
-  claim are_left(now, stored, changes[..i + 1])
+  require batch.are_left(earlier, stored, changes[..i]), batch.are_left(now, earlier, [changes[i]])
+  claim batch.are_left(now, stored, changes[..i + 1])
 }
 
 // For the keys that belong in it, `after` finds what the changes leave of what `before` does.
@@ -65,7 +59,7 @@ proof fn rewritten_is_changed(
   require meaning.holds(after, pairs, hashes), pairs.size == hashes.size
   require every i, pair in pairs { hashes[i] == scheme.hash(pair.key) }
   require if stored.all_distinct(pair => pair.key) and batch.keys_differ(changes) {
-    are_left(pairs, stored, changes)
+    batch.are_left(pairs, stored, changes)
   }
 
   claim is_changed(scheme, number, before, after, changes, pairs.size - stored.size)
