@@ -51,7 +51,7 @@ fn Intake.read_on(
   spill: Spill,
   sizes: Sizes,
 ) -> (Intake, Feed) {
-  hasher = Hasher.new(@seed)
+  hasher = @hasher()
   cores.fold_stream(
     feed,
     (edit rest) => {
@@ -111,7 +111,9 @@ pub fn Intake.prepare_for(edit self, seed: u64) {
   self = again
 }
 
-fn Intake.part_count(self) -> Size { @totals.size - 1 }
+pub fn Intake.hasher(self) -> Hasher { Hasher.new(@seed) }
+
+pub fn Intake.part_count(self) -> Size { @totals.size - 1 }
 
 fn Intake.all_parts(self) -> Span { Span { start: 0, end: @part_count() } }
 
@@ -163,8 +165,14 @@ pub fn Intake.load(self, parts: Span) -> List<List<u8>> {
 pub fn Intake.batch_of(self, loaded: [List<u8>]) -> Batch {
   from loaded
 
+  // It has the last change to each key in those parts.
+  claim result.is_routed(@hasher())
+  claim any piece.changes_in(bytes) returned given {
+    bytes == loaded and batch.are_latest(result.all(), given)
+  }
+
   changes = piece.changes_in(loaded)
-  routes = Hasher.new(@seed).routes(changes.size, i => changes[i].key)
+  routes = @hasher().routes(changes.size, i => changes[i].key)
   Batch.of(changes, routes)
 }
 
@@ -178,6 +186,6 @@ pub fn Intake.append_puts(self, bytes: [u8], edit entries: List<Entry>) {
     entries.push(Entry { route: 0, record: piece.read_record(bytes, edit at) })
   }
 
-  routes = Hasher.new(@seed).routes(entries.size - start, i => entries[start + i].record.key)
+  routes = @hasher().routes(entries.size - start, i => entries[start + i].record.key)
   for i, edit entry in entries[start..] { entry.route = routes[i] }
 }
