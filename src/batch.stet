@@ -369,12 +369,22 @@ pub fn write_put(edit out: List<u8>, record: Record) {
 
 pub fn Batch.size(self) -> Size { @lines.size }
 
+pub spec fn Batch.routes(self) -> List<Route> { @lines.map(line => line.route) }
+
 // Returns how many changes have a lower route than this.
 pub fn Batch.count_before(self, route: Route) -> Size {
+  claim result <= @size()
+  claim every i, other in @routes() { (i < result) == (other < route) }
+
   @lines.partition_point(line => line.route < route)
 }
 
 pub fn Batch.changes_in(self, span: Span) -> List<Change> {
+  claim span.end <= @size() and result == @all()[span.start..span.end]
+  claim every hasher: Hasher {
+    if @is_routed(hasher) { keys_differ(result) }
+  }
+
   @lines[span.start..span.end].map(line => @changes[line.index])
 }
 

@@ -9,6 +9,7 @@ import ./intake { Intake }
 import ./layout
 import ./manifest { Edition, Listing, Manifest, Patch, PatchFile }
 import ./patch
+import ./piece
 import ./shard { Summary }
 import ./sizes { Sizes }
 import ./splitting { NewShard, Search }
@@ -81,6 +82,24 @@ fn highest_route(shards: [Listing], at: Size) -> Route {
 
 // The parts of a batch that may have changes for some neighboring shards.
 fn parts_for(shards: [Listing], which: Span, changes: Intake) -> Span {
+  claim every route: Route {
+    every at in which.start..which.end {
+      if manifest.are_in_order(shards)
+          and manifest.takes(shards, at, route)
+          and which.end <= max(shards.size, 1) {
+        result.start <= piece.part_for(route, changes.part_count()) < result.end
+      }
+    }
+  } by {
+    if not shards.is_empty() {
+      manifest.routes_rise(shards, which.start, at)
+      if which.end < shards.size { manifest.routes_rise(shards, at + 1, which.end) }
+    }
+
+    piece.parts_rise(lowest_route(shards, which.start), route, changes.part_count())
+    piece.parts_rise(route, highest_route(shards, which.end - 1), changes.part_count())
+  }
+
   Span {
     start: changes.part_of(lowest_route(shards, which.start)),
     end: changes.part_of(highest_route(shards, which.end - 1)) + 1,
@@ -99,6 +118,12 @@ fn needs_bulk(shards: [Listing], at: Size, changes: Intake, sizes: Sizes) -> Boo
 // changes to hold in memory. A shard that needs bulk is in a group by itself, and a table with no
 // shards has one group, for the shard that it would have.
 fn group(shards: [Listing], changes: Intake, sizes: Sizes) -> List<Span> {
+  // Each shard is in exactly one group.
+  claim follow_on(result, max(shards.size, 1))
+  claim every which in result {
+    which.size() == 1 or not needs_bulk(shards, which.start, changes, sizes)
+  }
+
   may_change = List.filled_by(shards.size, at => {
     changes.count_in(parts_for(shards, Span.only(at), changes)) > 0
   })
@@ -106,12 +131,19 @@ fn group(shards: [Listing], changes: Intake, sizes: Sizes) -> List<Span> {
   limit = (may_change.count(it => it) / 8).clamp(1, max_jobs_per_group)
   var groups = List<Span>(), start = 0, count = 0
   for end in 1..shards.size {
+    invariant start < end and follow_on(groups, start)
+    invariant start + 1 == end or not needs_bulk(shards, start, changes, sizes)
+    invariant every which in groups {
+      which.size() == 1 or not needs_bulk(shards, which.start, changes, sizes)
+    }
+
     if may_change[end - 1] { count += 1 }
 
     // A part is loaded whole, so the last one isn't a reason to end a group.
     parts = parts_for(shards, Span { start, end }, changes)
     is_full = changes.count_in(Span { ..parts, end: parts.end - 1 }) >= sizes.job_changes
-    is_apart = [end - 1, end].any(at => needs_bulk(shards, at, changes, sizes))
+    is_apart =
+      needs_bulk(shards, end - 1, changes, sizes) or needs_bulk(shards, end, changes, sizes)
     if count == limit or is_full or is_apart {
       groups.push(Span { start, end })
       (start, count) = (end, 0)
@@ -122,21 +154,35 @@ fn group(shards: [Listing], changes: Intake, sizes: Sizes) -> List<Span> {
   groups
 }
 
-// Gives each of some neighboring shards its changes.
-fn divide(shards: [Listing], which: Span, changes: Batch) -> List<Job> {
-  starts = List.filled_by(which.size() + 1, i => {
-    at = which.start + i
-    if at < max(shards.size, 1) {
-      changes.count_before(lowest_route(shards, at))
-    } else {
-      changes.size()
-    }
-  })
+// The spans go from 0 to `end`, with no gap or overlap, and none is empty.
+spec fn follow_on(spans: [Span], end: Int) -> Bool {
+  (spans.last()?.end else 0) == end and every i, span in spans {
+    span.start < span.end and span.start == if i == 0 { 0 } else { spans[i - 1].end }
+  }
+}
 
-  List.filled_by(starts.size - 1, i => Job {
-    listing: shards.get(which.start + i),
-    span: Span { start: starts[i], end: starts[i + 1] },
-  })
+// The job is for this shard, and has just the changes whose routes it takes.
+spec fn Job.is_for(self, shards: [Listing], at: Int, changes: Batch) -> Bool {
+  @listing == shards.get(at)
+    and @span.end <= changes.size()
+    and every i, route in changes.routes() {
+      (@span.start <= i < @span.end) == manifest.takes(shards, at, route)
+    }
+}
+
+// Gives a shard its changes.
+fn job_for(shards: [Listing], at: Size, changes: Batch) -> Job {
+  require at < max(shards.size, 1)
+  claim result.is_for(shards, at, changes)
+
+  start = changes.count_before(lowest_route(shards, at))
+  end = if shards.get(at + 1) is some(after) {
+    changes.count_before(after.first_route)
+  } else {
+    changes.size()
+  }
+
+  Job { listing: shards.get(at), span: Span { start, end } }
 }
 
 // What a group's jobs share: a buffer for reading shards, and the file that their patches go in.
@@ -149,13 +195,22 @@ fn run_group(
   search: Search,
   which: Span,
 ) -> Outcome {
+  // Each shard is run once, in order, with its own changes.
+  claim before run_job(_, _, given, _, job, _) {
+    job.is_for(published.shards, which.start + run_job.calls.size, given)
+  }
+
+  claim if succeeds { run_job.calls.size == which.size() }
+
   loaded = all_changes.load(parts_for(published.shards, which, all_changes))
   changes = all_changes.batch_of(loaded)
-  jobs = divide(published.shards, which, changes)
-  first_route = jobs[0].listing?.first_route else 0
+  first_route = published.shards.get(which.start)?.first_route else 0
   var space = Workspace { patch_file: PatchFile { built_in: next_edition(published), first_route } }
   var all = Outcome { listings: [] }
-  for job in jobs {
+  for at in which.start..which.end {
+    invariant run_job.calls.size == at - which.start
+
+    job = job_for(published.shards, at, changes)
     outcome = run_job(folder, published, changes, search, job, edit space)
     all.listings.extend(outcome.listings)
     all.tally = all.tally.plus(outcome.tally)
