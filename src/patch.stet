@@ -72,6 +72,7 @@ pub fn make(contents: Contents, changes: [Change], hasher: Hasher, tries: Tries)
     )
   }
 
+  claim if succeeds and result is :patched(made) { made.summary.size == made.bytes.size }
   claim if succeeds and is_sound and result is :unchanged {
     follows(before, before, changes, Tally {})
   }

@@ -3,11 +3,13 @@
 import cores
 import parallel
 import ./batch { Batch, Change, Entry, Span, Tally }
+import ./bucket
 import ./bulk { Bulk }
 import ./hashing { Hasher, Route }
 import ./intake { Intake }
-import ./layout
+import ./layout { Snapshot }
 import ./manifest { Edition, Listing, Manifest, Patch, PatchFile }
+import ./meaning { Pair }
 import ./patch
 import ./piece
 import ./shard { Summary }
@@ -240,8 +242,46 @@ fn run_job(
       and space.patches == old space.patches
   }
 
-  unchanged = Outcome { listings: if job.listing is some(listing) { [listing] } else { [] } }
-  if job.span.start == job.span.end { return unchanged }
+  // No key is patched into a shard whose range doesn't have its route.
+  claim before try_patch(_, patched, _, given, _, _, _) {
+    job.listing == patched
+      and given == changes.all()[job.span.start..job.span.end]
+      and every route in changes.routes()[job.span.start..job.span.end] {
+        route > patched.first_route
+      }
+  }
+
+  claim before try_patch(_, patched, bytes, _, _, _, _) {
+    every disk: Snapshot {
+      if disk.was_read() {
+        patched.shard_in(bytes, published.hasher())
+          == disk.shard(folder, patched, published.hasher())
+      }
+    }
+  }
+
+  // Otherwise the new shards get just what the changes leave of the old one.
+  claim before write_shards(_, _, entries, _) {
+    every disk: Snapshot {
+      if disk.was_read() and job.is_sound(folder, published, changes, disk) {
+        batch.are_sound(entries, published.hasher())
+          and batch.are_in_order(entries)
+          and job.leaves(batch.pairs(entries), folder, published, changes, disk)
+      }
+    }
+  }
+
+  // If it does neither, the changes leave the shard as it is.
+  claim every disk: Snapshot {
+    if succeeds and disk.was_read() and job.is_sound(folder, published, changes, disk) {
+      (any try_patch returned patched { patched == result })
+        or (any write_shards returned listings { listings == result.listings })
+        or (result == job.unchanged()
+          and job.leaves(job.stored(folder, published, disk), folder, published, changes, disk))
+    }
+  }
+
+  if job.span.start == job.span.end { return job.unchanged() }
 
   var stored = List<Entry>()
   if job.listing is some(listing) {
@@ -266,17 +306,73 @@ fn run_job(
     stored = entries_in(bytes, listing, published.hasher())
   }
 
+  prove every disk: Snapshot {
+    if disk.was_read() and job.is_sound(folder, published, changes, disk) {
+      batch.pairs(stored) == job.stored(folder, published, disk)
+        and batch.are_sound(stored, published.hasher())
+    }
+  }
+
   merged = changes.merge(job.span, stored)
-  if merged.tally == Tally {} { return unchanged }
+  if merged.tally == Tally {} { return job.unchanged() }
   Outcome { listings: write_shards(folder, published, merged.entries, search), tally: merged.tally }
+}
+
+fn Job.unchanged(self) -> Outcome {
+  Outcome { listings: if @listing is some(listing) { [listing] } else { [] } }
+}
+
+// What's in the slots of the job's shard.
+spec fn Job.stored(self, folder: Path, published: Manifest, disk: Snapshot) -> List<Pair> {
+  listing = @listing else return []
+  disk.shard(folder, listing, published.hasher()).slots()
+}
+
+// The shard is as a builder leaves one, and isn't in the first format.
+spec fn Job.is_sound(
+  self,
+  folder: Path,
+  published: Manifest,
+  changes: Batch,
+  disk: Snapshot,
+) -> Bool {
+  changes.is_routed(published.hasher())
+    and @span.end <= changes.size()
+    and if @listing is some(listing) {
+      not listing.summary.is_first_format()
+        and disk.shard(folder, listing, published.hasher()).is_perfect()
+    }
+}
+
+spec fn Job.leaves(
+  self,
+  pairs: [Pair],
+  folder: Path,
+  published: Manifest,
+  changes: Batch,
+  disk: Snapshot,
+) -> Bool {
+  @span.end <= changes.size()
+    and batch.are_left(
+      pairs,
+      @stored(folder, published, disk),
+      changes.all()[@span.start..@span.end],
+    )
 }
 
 fn entries_in(bytes: [u8], listing: Listing, hasher: Hasher) -> List<Entry> {
   from bytes
+  spec stored = listing.shard_in(bytes, hasher)
+  claim if succeeds and not listing.summary.is_first_format() and stored.is_perfect() {
+    batch.pairs(result) == stored.slots() and batch.are_sound(result, hasher)
+  }
 
   records = layout.records_in(bytes, listing)
   routes = hasher.routes(records.size, i => records[i].key)
-  List.filled_by(records.size, i => Entry { route: routes[i], record: records[i] })
+  entries = List.filled_by(records.size, i => Entry { route: routes[i], record: records[i] })
+  prove batch.pairs(entries) == bucket.pairs(records)
+  proof if stored.is_perfect() { meaning.each_key_has_its_own_slot(stored) }
+  entries
 }
 
 fn run_bulk(
@@ -336,6 +432,41 @@ fn try_patch(
   file: PatchFile,
   edit patches: List<u8>,
 ) -> Outcome? {
+  spec hasher = published.hasher()
+  spec before = listing.shard_in(bytes, hasher)
+  claim patches.size >= old patches.size and patches[..old patches.size] == old patches
+
+  // The new listing leads to a shard that has all of the changes, and a slot for each of its keys.
+  claim if succeeds
+      and result is some(outcome)
+      and before.is_perfect()
+      and batch.keys_differ(changes) {
+    outcome.listings is [next]
+      and ((next == listing and patch.follows(before, before, changes, outcome.tally))
+        or (next.patch is some(its)
+          and its.file == file
+          and its.at + its.summary.size == patches.size
+          and patch.follows(
+            next.shard(
+              meaning.part(bytes, 0, listing.summary.file_size),
+              patches[its.at..],
+              hasher,
+            ),
+            before,
+            changes,
+            outcome.tally,
+          )))
+  }
+
+  // It's still the same file, and it isn't patched past the table's limit of keys.
+  claim if succeeds and result is some(outcome) and outcome.listings is [next] {
+    next.first_route == listing.first_route
+      and next.built_in == listing.built_in
+      and next.summary.key_count
+        == listing.summary.key_count + outcome.tally.added - outcome.tally.deleted
+      and (next == listing or next.summary.key_count <= published.settings.max_shard_keys)
+  }
+
   contents = layout.contents_of(bytes, listing)
   outcome = patch.make(contents, changes, published.hasher(), search.effort.tries) catch _ {
     fail layout.damaged_shard(listing)
