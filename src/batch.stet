@@ -158,29 +158,13 @@ inline fn sort_ties(edit lines: [Line], changes: [Change], routes: [Route]) {
     }
 
     invariant start == 0 or start == lines.size or lines[start - 1].route < lines[start].route
+
+    // The runs before this one are in order.
     invariant are_by_key(lines[..start], changes)
 
     var end = start + 1
-    while end < lines.size and lines[end].route == lines[start].route {
-      invariant start < end <= lines.size
-        and every i in start..end { lines[i].route == lines[start].route }
-
-      end += 1
-    }
-
-    spec before = lines
-    prove every i in start..lines.size { lines[i] == (old lines)[i] }
+    while end < lines.size and lines[end].route == lines[start].route { end += 1 }
     if end > start + 1 { sort_by_key(edit lines[start..end], changes) }
-    prove every i in start..end { before[start..end].has(lines[i]) }
-    prove every i in start..end {
-      lines[i].route == before[start].route and routes.get(lines[i].index) == lines[i].route
-    }
-
-    prove are_by_key(lines[start..end], changes)
-    prove lines[..start] == before[..start]
-    prove every i in 0..start { lines[i].route < before[start].route }
-    proof runs_join(lines[..start], lines[start..end], changes)
-    prove lines[..end] == lines[..start] + lines[start..end]
     start = end
   }
 }
@@ -215,7 +199,6 @@ inline fn keep_latest(edit lines: List<Line>, changes: [Change], routes: [Route]
     invariant lines[..kept] == last_lines(all, changes, i)
 
     line = lines[i]
-    prove line == all[i] and lines.get(i + 1) == all.get(i + 1)
     if lines.get(i + 1) is some(next)
         and next.route == line.route
         and changes[next.index].key == changes[line.index].key {
@@ -255,11 +238,8 @@ fn sort_routes(routes: [Route]) -> List<Line> {
   }
 
   for i in 1..lines.size {
-    invariant are_numbered(lines, routes) and are_by_route(lines[..i])
-
     var at = i
     while at > 0 and lines[at - 1].route > lines[at].route {
-      invariant 0 <= at <= i < lines.size and are_numbered(lines, routes)
       invariant every later in 0..i + 1 {
         every earlier in 0..later { later == at or lines[earlier].route <= lines[later].route }
       }
@@ -277,9 +257,7 @@ inline fn roughly_sorted(routes: [Route]) -> List<Line>? {
   claim if result is some(lines) { are_numbered(lines, routes) }
 
   var lowest = Int.max_value(), highest = 0
-  for i, route in routes {
-    invariant every earlier in 0..i { lowest <= routes[earlier] }
-
+  for route in routes {
     (lowest, highest) = (min(lowest, route), max(highest, route))
   }
 
@@ -297,7 +275,6 @@ inline fn roughly_sorted(routes: [Route]) -> List<Line>? {
     invariant are_placed(lines, routes, ranges, index)
 
     edit start = starts[(route - lowest) >> shift]
-    prove start == counting.stable_place(ranges, index)
     prove every earlier in 0..index { counting.stable_place(ranges, earlier) != start } by {
       counting.stable_places_differ(ranges, earlier, index)
     }
@@ -327,7 +304,6 @@ inline fn range_starts(routes: [Route], lowest: Route, shift: Size, count: Size)
     if seen > max_crowd { return none }
   }
 
-  prove counting.start_of(ranges, -1) == 0
   var total: u32 = 0
   for range, edit start in starts {
     invariant total == counting.start_of(ranges, range - 1)
@@ -340,7 +316,6 @@ inline fn range_starts(routes: [Route], lowest: Route, shift: Size, count: Size)
         }
     }
 
-    proof counting.next_start(ranges, range - 1)
     total += start
     start = total
   }
@@ -419,8 +394,6 @@ pub fn Batch.merge(self, span: Span, take stored: List<Entry>) -> Merged {
         and are_left(pairs(done.entries), pairs(stored), changes_of(lines, @changes))
     }
   } by {
-    prove are_sound(stored, hasher)
-    prove lines_are_routed(lines, @changes, hasher) and are_distinct(lines, @changes)
     merge_is_right(stored, lines, @changes, hasher)
   }
 
@@ -436,8 +409,6 @@ inline fn merge_sorted(stored: [Entry], lines: [Line], changes: [Change]) -> Mer
   var entries = List<Entry>(), tally = Tally {}, next = 0
   entries.reserve(stored.size + lines.size)
   for i, line in lines {
-    invariant 0 <= next <= stored.size and entries.size == next + tally.added - tally.deleted
-    invariant tally.added >= 0 and tally.replaced >= 0 and tally.deleted >= 0
     invariant entries + merged(stored[next..], lines[i..], changes)
       == merged(stored, lines, changes)
     invariant if tally == Tally {} { pairs(entries) == pairs(stored)[..next] }
@@ -450,15 +421,11 @@ inline fn merge_sorted(stored: [Entry], lines: [Line], changes: [Change]) -> Mer
         == merged(stored, lines, changes)
       invariant if tally == Tally {} { pairs(entries) == pairs(stored)[..next] }
 
-      prove merged(stored[next..], lines[i..], changes)
-        == [stored[next]] + merged(stored[next + 1..], lines[i..], changes)
       entries.push(stored[next])
       next += 1
     }
 
     is_stored = next < stored.size and stored[next].record.key == change.key
-    prove merged(stored[next..], lines[i..], changes)
-      == entry_for(line, changes) + merged(stored[next + Int(is_stored)..], lines[i + 1..], changes)
     if change.value is some(value) {
       entries.push(Entry { route: line.route, record: Record { key: change.key, value } })
       if not is_stored { tally.added += 1 }
@@ -479,15 +446,7 @@ fn sort_entries(edit entries: [Entry]) {
   claim is_permutation(entries, old entries) and entries_are_by_key(entries)
 
   entries.sort_by_int(entry => entry.route)
-  if (every i in 1..entries.size { entries[i - 1].route != entries[i].route }) {
-    prove every later in 0..entries.size {
-      every earlier in 0..later {
-        entries[earlier].route <= entries[later - 1].route < entries[later].route
-      }
-    }
-
-    return
-  }
+  if (every i in 1..entries.size { entries[i - 1].route != entries[i].route }) { return }
 
   entries.sort_by(entry => (entry.route, entry.record.key))
 }

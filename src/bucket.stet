@@ -127,12 +127,9 @@ inline fn fill(edit bytes: [u8], placement: Placement, records: [Record], member
     invariant slot == 0 or (at <= bytes.size and bytes[first..at] == encoded(slots, slot))
     invariant has_start(bytes, placement.function, slots, slot)
 
-    spec before = bytes
     spec start = at
     at += store_record(edit bytes[at..], records[members[placement.occupants[slot]]])
     prove bytes[start..at] == encoding(slots[slot])
-    prove bytes[first..at] == encoded(slots, slot + 1)
-    proof start_is_kept(before, bytes, placement.function, slots, slot)
     spec stored = bytes
     store_offset(edit bytes, slot + 1, at)
     proof start_is_kept(stored, bytes, placement.function, slots, slot)

@@ -31,7 +31,7 @@ pub inline fn size_of(bytes: [u8]) -> Int {
 }
 
 inline fn varint_size(n: Size) -> Int {
-  claim result == leb128.encoding(n).size by { unfold leb128.encoding(n) 9 }
+  claim result == leb128.encoding(n).size
 
   if n < 128 { 1 } else { u64(n).bit_width().ceil_div(7) }
 }
@@ -43,9 +43,6 @@ pub inline fn store(edit out: [u8], bytes: [u8]) -> Size {
 
   var at = 0, size = bytes.size
   while size >= 128 {
-    invariant at <= out.size and out[at..] == (old out)[at..]
-    invariant out[..at] + leb128.encoding(size) == leb128.encoding(bytes.size)
-
     out[at] = u8(128 + size % 128)
     (at, size) = (at + 1, size / 128)
   }

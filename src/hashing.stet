@@ -216,18 +216,11 @@ simd fn Block.hash(edit self, secret: [u8; 16]) {
 
   start = State.of(secret)
   for at in 0..block_size by 8 {
-    invariant @first_words == old @first_words and @last_words == old @last_words
     invariant every i in 0..at { @routes[i] == short_route(secret, (old self).words(i)) }
 
     var lanes = Lanes.after_first(start, @first_words[at..][..8], @last_words[at..][..8])
     lanes.take_in(@last_words[at..][..8])
-    spec before = @routes
     lanes.finish(edit @routes[at..][..8])
-    prove every k in 0..8 {
-      @routes[at + k] == short_route(secret, (old self).words(at + k))
-    }
-
-    prove every i in 0..at { @routes[i] == before[i] }
   }
 }
 

@@ -112,17 +112,13 @@ pub fn open(folder: Path, name: Str) -> io.File {
 }
 
 pub fn open_shard(folder: Path, listing: Listing) -> io.File {
-  claim if succeeds { result.name == shard_path(folder, listing) } by {
-    unfold shard_path(folder, listing)
-  }
+  claim if succeeds { result.name == shard_path(folder, listing) }
 
   open(folder, shard_name(listing))
 }
 
 pub fn open_patches(folder: Path, file: PatchFile) -> io.File {
-  claim if succeeds { result.name == patch_path(folder, file) } by {
-    unfold patch_path(folder, file)
-  }
+  claim if succeeds { result.name == patch_path(folder, file) }
 
   open(folder, patch_name(file))
 }

@@ -90,12 +90,6 @@ pub proof fn taker_is_asked(edition: Manifest, at: Int, route: Route) {
     some(asked) => asked == at
     none => at == 0 and route < edition.shards[0].first_route
   }
-
-  routes_rise(edition.shards, 0, at)
-  if edition.shard_for(route) is some(asked) {
-    if asked < at { routes_rise(edition.shards, asked + 1, at) }
-    if at < asked { routes_rise(edition.shards, at + 1, asked) }
-  }
 }
 
 // Returns the bytes to save for a Manifest or a Current: the value, and then its CRC-32C.

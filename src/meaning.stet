@@ -214,6 +214,4 @@ pub proof fn absent_means_absent(shard: Shard, pairs: [Pair], key: [u8]) {
   claim (shard.value_of(key) is none) == every pair in pairs { pair.key != key }
 
   prove every pair in pairs { shard.gives(pair) }
-
-  if shard.value_of(key) is some(value) { prove shard.gives(Pair { key, value }) }
 }

@@ -79,10 +79,7 @@ pub fn make(contents: Contents, changes: [Change], hasher: Hasher, tries: Tries)
 
   (ordered, numbers) = in_bucket_order(contents, changes, hasher)
   var draft = Draft {}, next = 0
-  prove draft.buckets(contents) == before.buckets
   for number in 0..contents.buckets.size {
-    invariant next <= numbers.size and every i, other in numbers { (i < next) == (other < number) }
-    invariant draft.ends_before(number)
     invariant if is_sound { draft.is_done_before(number, contents, changes, hasher) }
 
     first = next
@@ -125,7 +122,6 @@ fn in_bucket_order(
   spec unsorted = numbered
   numbered.sort_by_int(one => one.1)
   prove unsorted.map(one => one.0) == changes
-  proof permutation_map(numbered, unsorted, one => one.0)
   (numbered.map(one => one.0), numbered.map(one => one.1))
 }
 
@@ -261,18 +257,10 @@ fn change_records(edit records: List<Record>, changes: [Change]) -> (Tally, Int)
   claim if result.0 == Tally {} { batch.are_left(bucket.pairs(records), stored, []) }
 
   var tally = Tally {}, added_bytes = 0
-  for i, change in changes {
-    invariant only_adds(Tally {}, tally)
-      and records.size == stored.size + tally.added - tally.deleted
+  for change in changes {
     invariant if are_distinct { bucket.pairs(records).all_distinct(pair => pair.key) }
-    invariant if are_distinct { batch.are_left(bucket.pairs(records), stored, changes[..i]) }
-    invariant if tally == Tally {} { batch.are_left(bucket.pairs(records), stored, []) }
 
-    spec earlier = bucket.pairs(records)
     added_bytes += change_record(edit records, change, edit tally)
-    proof if are_distinct {
-      one_more_change(stored, earlier, bucket.pairs(records), changes, i)
-    }
   }
 
   (tally, added_bytes)
@@ -325,29 +313,12 @@ fn lay_out(numbers: [u32], offsets: [Size], body: [u8]) -> (PatchSummary, List<u
   var bytes = List<u8>()
   bytes.put_le32(shard.checksum(body))
   bytes.put_le32s(numbers, number => number)
-  spec with_numbers = bytes
-  prove every i, number in numbers { meaning.u32_at(bytes, numbers_at + 4 * i) == number }
   bytes.put_le64s(offsets, offset => u64(body_at + offset))
-  spec with_offsets = bytes
-  prove every i, offset in offsets {
-    meaning.u64_at(bytes, 4 + 4 * numbers.size + 8 * i) == body_at + offset
-  }
-
   bytes.put_le32s(shard.own_checksums(body, offsets), checksum => checksum)
   header_checksum = shard.checksum(bytes)
   bytes.extend(body)
-  proof {
-    meaning.numbers_are_alike(with_numbers, bytes, with_numbers.size)
-    meaning.numbers_are_alike(with_offsets, bytes, with_offsets.size)
-    prove every i, offset in meaning.patch_offsets_in(bytes, numbers.size) {
-      offset == body_at + offsets[i]
-    }
-
-    prove bytes[body_at..] == body
-    prove every i in 0..numbers.size {
-      meaning.part(bytes, body_at + offsets[i], body_at + offsets[i + 1])
-        == meaning.part(body, offsets[i], offsets[i + 1])
-    }
+  prove every i, offset in meaning.patch_offsets_in(bytes, numbers.size) {
+    offset == body_at + offsets[i]
   }
 
   summary = PatchSummary {
@@ -457,7 +428,6 @@ pub fn apply(edit contents: Contents, summary: PatchSummary) {
   header = Header.decode(bytes, summary)
   if bytes.size != summary.size { fail Corrupt {} }
   shard.check_body(bytes, summary.header_size(), summary.size, header.body_checksum)
-  prove header.describes(patch, summary)
 
   for i, number in header.numbers {
     invariant every other, extent in contents.buckets {

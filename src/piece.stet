@@ -49,9 +49,6 @@ pub spec fn part_for(route: Int, part_count: Int) -> Int {
 pub proof fn parts_rise(low: Int, high: Int, part_count: Int) {
   require 0 <= low <= high, part_count >= 0
   claim 0 <= part_for(low, part_count) <= part_for(high, part_count)
-
-  unfold part_for(low, part_count)
-  unfold part_for(high, part_count)
 }
 
 // The two fields of each change.
@@ -70,7 +67,6 @@ pub fn Piece.of(changes: [Change], hasher: Hasher, part_count: Size) -> Piece {
     }
 
   routes = hasher.routes(changes.size, i => changes[i].key)
-  prove parts == parts_of(routes, part_count)
   marks = marks_for(changes, routes, part_count)
   (bytes, tags) = pack(changes, routes, marks)
   proof packed_parts_read_back(bytes, starts_of(marks), changes, parts)
@@ -124,7 +120,6 @@ inline fn pack(changes: [Change], routes: [Route], marks: [Mark]) -> (List<u8>, 
   var bytes = List<u8>.filled(marks[part_count].at, 0), ends = copy marks
   var tags = List.filled(changes.size, no_tag)
   for i, change in changes {
-    invariant packing.are_placed(bytes, starts, runs, parts, i)
     invariant every part in 0..marks.size {
       ends[part].at == packing.end_of(starts, runs, parts, part, i)
     }
@@ -144,7 +139,6 @@ inline fn pack(changes: [Change], routes: [Route], marks: [Mark]) -> (List<u8>, 
     proof packing.one_more_is_placed(before, bytes, starts, runs, parts, i)
   }
 
-  proof packing.all_are_placed(bytes, starts, runs, parts)
   (bytes, tags)
 }
 
@@ -204,21 +198,15 @@ pub fn changes_in(loaded: [List<u8>]) -> List<Change> {
   claim every change in result { change.value != deletion.bytes }
 
   var changes = List<Change>()
-  for i, bytes in loaded {
-    invariant fields_of(changes) == loaded[..i].flat_map(earlier => fields.all_in(earlier))
-    invariant every change in changes { change.value != deletion.bytes }
-
+  for bytes in loaded {
     spec earlier = fields_of(changes)
     var at = 0
     while at < bytes.size {
-      invariant 0 <= at <= bytes.size
       invariant fields_of(changes) + fields.all_in(bytes[at..]) == earlier + fields.all_in(bytes)
       invariant every change in changes { change.value != deletion.bytes }
 
-      spec before = fields_of(changes)
       Record { key, value } = read_record(bytes, edit at)
       changes.push(Change { key, value: if value == deletion.bytes { none } else { value } })
-      prove fields_of(changes) == before + [key, value]
     }
   }
 
@@ -232,9 +220,6 @@ pub inline fn read_record(bytes: [u8], edit at: Int) -> Record {
 
   bytes.prefetch(at + 1024)
   key = fields.read(bytes, edit at)
-  prove fields.all_in(bytes[old at..]) == [key] + fields.all_in(bytes[at..])
-  spec middle = at
   value = fields.read(bytes, edit at)
-  prove fields.all_in(bytes[middle..]) == [value] + fields.all_in(bytes[at..])
   Record { key, value }
 }

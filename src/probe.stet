@@ -133,8 +133,6 @@ fn get_in_shard(
         and (if patched is some(its) { patch_agrees(its, edition, disk, at) }) {
       listed.summary.is_first_format() or result == edition.shard(disk, listed).value_of(key)
     }
-  } by {
-    unfold header.agrees(edition, disk, at)
   }
 
   present = match header {
@@ -204,31 +202,13 @@ fn read_header(edit files: Files, edition: Reader, at: Size) -> Header {
     if succeeds and disk.was_read() and (old files).are_for(edition) {
       result.agrees(edition, disk, at)
     }
-  } by {
-    if succeeds { unfold result.agrees(edition, disk, at) }
   }
 
   summary = edition.manifest.shards[at].summary
   start = files.read(edition, :shard(at), 0, summary.opening_size())
   if summary.is_first_format() { return :first(first_shard.Header.decode(start, summary)) }
 
-  header = shard.Header.decode(start, summary)
-  prove every disk: Snapshot {
-    if disk.was_read() and (old files).are_for(edition) {
-      header.describes(
-        disk.file(layout.shard_path(edition.folder, edition.manifest.shards[at])),
-        summary,
-      )
-    }
-  } by {
-    prove meaning.start_alike(
-      start,
-      disk.file(layout.shard_path(edition.folder, edition.manifest.shards[at])),
-      summary.opening_size(),
-    )
-  }
-
-  :present(header)
+  :present(shard.Header.decode(start, summary))
 }
 
 fn read_patch_header(edit files: Files, edition: Reader, at: Size, its: Patch) -> patch.Header {
@@ -238,21 +218,10 @@ fn read_patch_header(edit files: Files, edition: Reader, at: Size, its: Patch) -
     if succeeds and disk.was_read() and (old files).are_for(edition) {
       patch_agrees(result, edition, disk, at)
     }
-  } by {
-    if succeeds { unfold patch_agrees(result, edition, disk, at) }
   }
 
   start = files.read(edition, :patches(its.file), its.at, its.summary.opening_size())
-  header = patch.Header.decode(start, its.summary)
-  prove every disk: Snapshot {
-    if disk.was_read() and (old files).are_for(edition) {
-      header.describes(disk.patch(edition.folder, its), its.summary)
-    }
-  } by {
-    prove meaning.start_alike(start, disk.patch(edition.folder, its), its.summary.opening_size())
-  }
-
-  header
+  patch.Header.decode(start, its.summary)
 }
 
 // Reads a bucket from a shard's own file, and checks it.

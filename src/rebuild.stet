@@ -93,13 +93,9 @@ fn parts_for(shards: [Listing], which: Span, changes: Intake) -> Span {
       }
     }
   } by {
-    if not shards.is_empty() {
-      manifest.routes_rise(shards, which.start, at)
-      if which.end < shards.size { manifest.routes_rise(shards, at + 1, which.end) }
-    }
+    if not shards.is_empty() { manifest.routes_rise(shards, which.start, at) }
 
     piece.parts_rise(lowest_route(shards, which.start), route, changes.part_count())
-    piece.parts_rise(route, highest_route(shards, which.end - 1), changes.part_count())
   }
 
   Span {
@@ -304,13 +300,6 @@ fn run_job(
     }
 
     stored = entries_in(bytes, listing, published.hasher())
-  }
-
-  prove every disk: Snapshot {
-    if disk.was_read() and job.is_sound(folder, published, changes, disk) {
-      batch.pairs(stored) == job.stored(folder, published, disk)
-        and batch.are_sound(stored, published.hasher())
-    }
   }
 
   merged = changes.merge(job.span, stored)

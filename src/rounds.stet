@@ -63,11 +63,6 @@ pub fn answer(edition: Reader, edit pieces: [Questions], memory_limit: Size) -> 
     }
 
     prove job * job_size < sizes.size and firsts[job] == answers.size
-    prove done.size == min(job_size, sizes.size - answers.size)
-    prove every disk: Snapshot {
-      if disk.was_read() { are_right_from(answers.size, done, pieces, edition, disk) }
-    }
-
     answers.append(done)
   }
 
@@ -91,11 +86,6 @@ fn answer_job(
 
   var scratch = Scratch {}, answers = List<Answers>()
   for i, share in shares {
-    invariant answers.size == i
-    invariant every disk: Snapshot {
-      if disk.was_read() { are_right_from(first, answers, pieces, edition, disk) }
-    }
-
     room = (share * F64(memory_limit)).to_int_clamped(0, memory_limit)
     size = edition.manifest.shards[first + i].size()
     is_worth_reading = share * F64(key_count) * bytes_per_read >= F64(size)
@@ -187,9 +177,7 @@ fn probe_keys(
       }
     }
 
-    spec start = next
     key = fields.read(keys, edit next)
-    prove fields.all_in(keys[start..]) == [key] + fields.all_in(keys[next..])
     prove all.get(count) == key
     spec before = out
     probe_key(edit probe, edition, at, key, room, edit out)
@@ -245,10 +233,6 @@ fn answer_from_whole(
   listing = edition.manifest.shards[at]
   size = layout.read_shard(edition.folder, listing, edit scratch.file)
   contents = layout.contents_of(scratch.file[..size], listing)
-  prove every disk: Snapshot {
-    if disk.was_read() { edition.shard_at(disk, at) == contents.shard(edition.hasher) }
-  }
-
   answer_pieces(
     contents,
     edition.hasher,
@@ -277,9 +261,6 @@ fn answer_pieces(
   starts.reserve_exact(pieces.size)
   out.clear()
   for p, piece in pieces {
-    invariant starts.last() == out.size
-    invariant cover(out, starts, pieces[..p], at, contents.shard(hasher))
-
     if pieces.get(p + 2) is some(later) { later.starts.prefetch(at) }
     if pieces.get(p + 1) is some(later) {
       keys = later.for_shard(at)
@@ -332,8 +313,6 @@ pub proof fn each_key_gets_its_answer(
       routed_keys_can_be_asked(questions, keys[p], at, edition, disk)
     }
 
-    unfold are_right_from(0, answers, pieces, edition, disk)
-    unfold answers[at].are_right(at, pieces, edition, disk)
     counting.item_is_chosen(keys[piece], groups, i, groups.size)
     piece_comes_first(answers[at], pieces, piece, at, edition.shard_at(disk, at))
   }

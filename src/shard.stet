@@ -148,8 +148,6 @@ fn Buckets.of(hashes: [u64], count: BucketCount) -> Buckets {
         == counting.start_of(numbers, number + 1) - counting.seen_in(numbers, member, number)
     }
 
-    invariant are_placed(numbers, hashes, member, members, grouped)
-
     edit start = starts[perfect_hash.bucket_of(hash, count)]
     start -= 1
     prove start == counting.place_of(numbers, member)
@@ -159,10 +157,6 @@ fn Buckets.of(hashes: [u64], count: BucketCount) -> Buckets {
 
     grouped[start] = hash
     members[start] = u16(member)
-  }
-
-  prove every number in 0..count + 1 { starts[number] == counting.start_of(numbers, number) } by {
-    counting.next_start(numbers, number)
   }
 
   buckets = Buckets { count, starts, hashes: grouped, members }
@@ -185,15 +179,12 @@ fn bucket_ends(hashes: [u64], count: BucketCount) -> List<u16> {
     ends[perfect_hash.bucket_of(hash, count)] += 1
   }
 
-  prove counting.start_of(numbers, 0) == 0
-  proof counting.next_start(numbers, 0)
   for number in 1..count + 1 {
     invariant every done in 0..number { ends[done] == counting.start_of(numbers, done + 1) }
     invariant every later in number..count + 1 {
       ends[later] == counting.seen_in(numbers, numbers.size, later)
     }
 
-    proof counting.next_start(numbers, number)
     ends[number] += ends[number - 1]
   }
 
@@ -218,9 +209,8 @@ fn write_buckets(
   var offsets: List<Size> = [file.size]
   offsets.reserve(buckets.count)
   for number in 0..buckets.count {
-    invariant offsets.size == number + 1 and offsets.last() == file.size
-    invariant every offset in offsets { old file.size <= offset <= file.size }
-    invariant buckets.are_held(meaning.parts(file, offsets), records)
+    // Each bucket that has been written holds its own records.
+    invariant offsets.size == number + 1 and buckets.are_held(meaning.parts(file, offsets), records)
 
     (start, end) = (buckets.starts[number], buckets.starts[number + 1])
     for soon in start + lookahead..min(end + lookahead, records.size) {
@@ -231,7 +221,6 @@ fn write_buckets(
     spec before = file
     (members, hashes) = (buckets.members[start..end], buckets.hashes[start..end])
     if not bucket.write(edit file, number, records, members, hashes, tries) { return none }
-    prove buckets.is_held(number, file[before.size..], records)
     proof meaning.parts_grow(before, file, offsets)
     offsets.push(file.size)
   }
@@ -253,21 +242,8 @@ fn write_header(edit file: [u8], attempt: Attempt, bucket_count: BucketCount, of
   header.put_le32(attempt)
   header.put_le32(checksum(file[size..]))
   header.put_le64s(offsets, offset => u64(offset))
-  prove every i, offset in offsets { meaning.u64_at(header, offsets_at + 8 * i) == offset }
-  spec start = header
   header.put_le32s(own_checksums(file, offsets), listed => listed)
   file[..size].copy_from(header)
-  prove file[..start.size] == start
-  prove every i in 0..offsets.size {
-    meaning.u64_at(file, offsets_at + 8 * i) == meaning.u64_at(start, offsets_at + 8 * i)
-  }
-
-  prove every i in 0..bucket_count {
-    if offsets[i] >= size {
-      meaning.part(file, offsets[i], offsets[i + 1])
-        == meaning.part(old file, offsets[i], offsets[i + 1])
-    }
-  }
 }
 
 fn checksums_at(bucket_count: BucketCount) -> Size { offsets_at + 8 * (bucket_count + 1) }
@@ -289,7 +265,6 @@ pub fn decode_offsets(header: [u8], at: Size, bucket_count: BucketCount, end: Si
     fail Corrupt {}
   }
 
-  prove every i, offset in offsets { offset == meaning.u64_at(header, at + 8 * i) }
   offsets
 }
 
@@ -323,8 +298,6 @@ pub fn Header.decode(start: [u8], summary: Summary) -> Header {
     if succeeds and meaning.start_alike(start, file, summary.opening_size()) {
       result.describes(file, summary)
     }
-  } by {
-    meaning.numbers_are_alike(start, file, summary.opening_size())
   }
 
   claim if succeeds {
@@ -352,7 +325,6 @@ pub fn Header.decode(start: [u8], summary: Summary) -> Header {
     own_checksums(start, offsets)
   }
 
-  proof meaning.numbers_are_alike(start, bytes, size)
   Header { attempt, body_checksum, bucket_count, offsets, checksums }
 }
 
@@ -399,11 +371,6 @@ pub fn Contents.decode(file: [u8], summary: Summary) -> Contents {
   }
 
   buckets = List.filled_by(header.bucket_count, number => header.extent(number))
-  prove header.describes(file[..summary.file_size], summary)
-  prove every number, extent in buckets {
-    extent.of(file)
-      == meaning.part(file[..summary.file_size], header.offsets[number], header.offsets[number + 1])
-  }
 
   Contents {
     file,

@@ -100,9 +100,7 @@ fn seal(entries: [Entry], hasher: Hasher, effort: Effort) -> Sealed? {
     sealed.shard(hasher).stores(batch.pairs(entries)) and sealed.summary.key_count == entries.size
   }
 
-  records = entries.map(entry => entry.record)
-  prove bucket.pairs(records) == batch.pairs(entries)
-  shard.seal(records, hasher, effort)
+  shard.seal(entries.map(entry => entry.record), hasher, effort)
 }
 
 // A key that was stored is found, in the last shard whose first route isn't above its own.
@@ -118,10 +116,6 @@ pub proof fn each_entry_is_found(shards: [NewShard], entries: [Entry], hasher: H
   start = entries.size - last.sealed.summary.key_count
   if i < start {
     each_entry_is_found(shards[..shards.size - 1], entries[..start], hasher, i)
-    prove last.first_route >= entries[start].route > entries[start - 1].route >= entries[i].route
-  } else {
-    prove batch.pairs(entries[start..])[i - start] == entries[i].record.pair()
-    prove last.sealed.shard(hasher).gives(entries[i].record.pair())
   }
 }
 

@@ -38,16 +38,6 @@ proof fn placed_are_numbered(lines: [Line], routes: [Route], ranges: [Int]) {
   } by {
     counting.no_stable_place_is_empty(ranges, place)
   }
-
-  prove every later, line in lines {
-    every earlier in 0..later {
-      lines[earlier].route != line.route or lines[earlier].index < line.index
-    }
-  } by {
-    if line.index < lines[earlier].index {
-      counting.stable_places_differ(ranges, line.index, lines[earlier].index)
-    }
-  }
 }
 
 spec fn Line.key(self, changes: [Change]) -> List<u8> {
@@ -82,15 +72,6 @@ spec fn are_distinct(lines: [Line], changes: [Change]) -> Bool {
   }
 }
 
-proof fn runs_join(lines: [Line], run: [Line], changes: [Change]) {
-  require are_by_key(lines, changes), are_by_key(run, changes)
-  require every line in lines {
-    every other in run { line.route < other.route }
-  }
-
-  claim are_by_key(lines + run, changes)
-}
-
 spec fn ends_run(lines: [Line], changes: [Change], at: Int) -> Bool {
   0 <= at < lines.size and (at + 1 == lines.size or not lines[at].ties(lines[at + 1], changes))
 }
@@ -120,8 +101,6 @@ proof fn last_lines_are_distinct(lines: [Line], changes: [Change], count: Int) {
     last_lines_are_distinct(lines, changes, count - 1)
     prove every at in 0..count - 1 {
       if ends_run(lines, changes, at) { lines[at].precedes(lines[count - 1], changes) }
-    } by {
-      prove lines[at].precedes(lines[at + 1], changes)
     }
   }
 }
@@ -144,17 +123,11 @@ proof fn latest_ends_run(lines: [Line], changes: [Change], routes: [Route], at: 
   claim ends_run(lines, changes, at) == is_latest(changes, lines[at].index)
 
   if ends_run(lines, changes, at) {
-    prove every later in at + 1..lines.size { lines[at].precedes(lines[later], changes) } by {
-      prove at + 1 == lines.size or lines[at].precedes(lines[at + 1], changes)
-    }
-
     prove every index in lines[at].index + 1..changes.size {
       changes[index].key != changes[lines[at].index].key
     } by {
       every_index_has_line(lines, changes, routes, index)
     }
-  } else {
-    prove lines[at].index < lines[at + 1].index
   }
 }
 
@@ -198,8 +171,6 @@ spec fn merged(stored: [Entry], lines: [Line], changes: [Change]) -> List<Entry>
 proof fn same_pairs(one: [Entry], other: [Entry]) {
   require is_permutation(one, other)
   claim every pair: Pair { pairs(one).has(pair) == pairs(other).has(pair) }
-
-  permutation_map(one, other, entry => entry.record.pair())
 }
 
 // Each entry is routed, and they're in strict order of route and key.
@@ -233,12 +204,6 @@ proof fn merged_are_above(
   }
 }
 
-proof fn one_more_in_front(first: Entry, rest: [Entry], hasher: Hasher) {
-  require are_strict(rest, hasher), first.route == hasher.route_of(first.record.key)
-  require every entry in rest { first.precedes(entry.route, entry.record.key) }
-  claim are_strict([first] + rest, hasher)
-}
-
 proof fn merged_are_strict(stored: [Entry], lines: [Line], changes: [Change], hasher: Hasher) {
   require are_strict(stored, hasher),
     are_distinct(lines, changes),
@@ -250,14 +215,10 @@ proof fn merged_are_strict(stored: [Entry], lines: [Line], changes: [Change], ha
     if stored.size > 0 and stored[0].precedes(line.route, line.key(changes)) {
       merged_are_strict(stored[1..], lines, changes, hasher)
       merged_are_above(stored[1..], lines, changes, stored[0].route, stored[0].record.key)
-      one_more_in_front(stored[0], merged(stored[1..], lines, changes), hasher)
     } else {
       rest = stored[Int(stored.size > 0 and stored[0].record.key == line.key(changes))..]
       merged_are_strict(rest, lines[1..], changes, hasher)
       merged_are_above(rest, lines[1..], changes, line.route, line.key(changes))
-      if entry_for(line, changes).first() is some(entry) {
-        one_more_in_front(entry, merged(rest, lines[1..], changes), hasher)
-      }
     }
   }
 }

@@ -53,25 +53,12 @@ proof fn start_is_kept(before: [u8], after: [u8], function: PerfectHash, slots: 
   require after[..offsets_end(before.size, last)][taken_at..]
     == before[..offsets_end(before.size, last)][taken_at..]
   claim has_start(after, function, slots, last)
-
-  prove every slot in 0..last + 1 {
-    meaning.slot_start(after, slot) == meaning.slot_start(before, slot)
-  }
 }
 
 proof fn checksum_is_apart(before: [u8], after: [u8], function: PerfectHash, slots: [Pair]) {
   require is_laid_out(before, function, slots)
   require after.size == before.size, after[taken_at..] == before[taken_at..]
   claim is_laid_out(after, function, slots)
-
-  start_is_kept(before, after, function, slots, slots.size)
-}
-
-proof fn pair_reads_back(pair: Pair) {
-  require pair.key.size <= 1 << 56
-  claim meaning.pair_in(encoding(pair)) == pair
-
-  leb128.reads_back(encoding(pair), u64(pair.key.size))
 }
 
 proof fn slot_is_within(slots: [Pair], count: Int, slot: Int) {
@@ -86,12 +73,7 @@ proof fn slot_is_within(slots: [Pair], count: Int, slot: Int) {
 proof fn laid_out_reads_back(bytes: [u8], function: PerfectHash, slots: [Pair]) {
   require is_laid_out(bytes, function, slots), bytes.size <= 1 << 56
   claim every slot in 0..slots.size { meaning.pair_at(bytes, slot) == slots[slot] } by {
-    first = offsets_end(bytes.size, slots.size)
     slot_is_within(slots, slots.size, slot)
-    prove bytes[first + encoded(slots, slot).size..first + encoded(slots, slot + 1).size]
-      == encoding(slots[slot])
-    pair_reads_back(slots[slot])
-    unfold meaning.pair_at(bytes, slot)
   }
 }
 
@@ -109,6 +91,4 @@ proof fn placed_is_held(
   }
 
   claim meaning.holds(bytes, pairs_of(records, members), hashes)
-
-  unfold meaning.holds(bytes, pairs_of(records, members), hashes)
 }

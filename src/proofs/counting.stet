@@ -13,11 +13,6 @@ pub spec fn seen_in(groups: [Int], count: Int, group: Int) -> Int {
 
 pub proof fn next_start(groups: [Int], group: Int) {
   claim start_of(groups, group + 1) == start_of(groups, group) + seen_in(groups, groups.size, group)
-
-  prove every count in 0..groups.size + 1 {
-    groups[..count].count(other => other < group + 1)
-      == groups[..count].count(other => other < group) + seen_in(groups, count, group)
-  }
 }
 
 pub proof fn starts_rise(groups: [Int], low: Int, high: Int) {
@@ -43,19 +38,12 @@ pub proof fn place_is_in_group(groups: [Int], item: Int) {
     <= place_of(groups, item)
     < start_of(groups, groups[item] + 1)
     <= groups.size
-
-  next_start(groups, groups[item])
-  seen_grows(groups, item + 1, groups.size, groups[item])
 }
 
 pub proof fn place_is_in_one_group(groups: [Int], item: Int, group: Int) {
   require 0 <= item < groups.size
   claim (start_of(groups, group) <= place_of(groups, item) < start_of(groups, group + 1))
     == (group == groups[item])
-
-  place_is_in_group(groups, item)
-  if group < groups[item] { starts_rise(groups, group + 1, groups[item]) }
-  if group > groups[item] { starts_rise(groups, groups[item] + 1, group) }
 }
 
 pub proof fn places_differ(groups: [Int], earlier: Int, later: Int) {
@@ -64,16 +52,11 @@ pub proof fn places_differ(groups: [Int], earlier: Int, later: Int) {
 
   place_is_in_group(groups, later)
   place_is_in_one_group(groups, earlier, groups[later])
-  seen_grows(groups, earlier + 1, later, groups[later])
 }
 
 pub proof fn no_place_is_empty(groups: [Int], place: Int) {
   require 0 <= place < groups.size
   claim any item in 0..groups.size { place_of(groups, item) == place }
-
-  prove every item in 0..groups.size { 0 <= place_of(groups, item) < groups.size } by {
-    place_is_in_group(groups, item)
-  }
 
   prove every later in 0..groups.size {
     every earlier in 0..later { place_of(groups, earlier) != place_of(groups, later) }
@@ -99,7 +82,6 @@ proof fn stable_place_is_in_group(groups: [Int], item: Int) {
     <= groups.size
 
   place_is_in_group(groups, item)
-  next_start(groups, groups[item])
 }
 
 pub proof fn stable_places_differ(groups: [Int], earlier: Int, later: Int) {
@@ -110,9 +92,6 @@ pub proof fn stable_places_differ(groups: [Int], earlier: Int, later: Int) {
 
   stable_place_is_in_group(groups, earlier)
   stable_place_is_in_group(groups, later)
-  seen_grows(groups, earlier + 1, later, groups[later])
-  if groups[earlier] < groups[later] { starts_rise(groups, groups[earlier] + 1, groups[later]) }
-  if groups[later] < groups[earlier] { starts_rise(groups, groups[later] + 1, groups[earlier]) }
 }
 
 pub proof fn no_stable_place_is_empty(groups: [Int], place: Int) {

@@ -11,9 +11,6 @@ pub proof fn reads_back(field: [u8], rest: [u8]) {
 pub proof fn one_more_in(field: [u8], rest: [u8]) {
   require field.size <= 1 << 56
   claim all_in(encoding(field) + rest) == [field] + all_in(rest)
-
-  reads_back(field, rest)
-  prove (encoding(field) + rest)[encoding(field).size..] == rest
 }
 
 // What follows a field makes no difference to it.

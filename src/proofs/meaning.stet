@@ -15,24 +15,13 @@ pub proof fn held_pairs_are_found(
   claim scheme.fits(bucket, number) and slot_count(bucket) == pairs.size
   claim every pair: Pair { scheme.finds(bucket, pair) == pairs.has(pair) }
 
-  unfold holds(bucket, pairs, hashes)
   prove every slot in 0..pairs.size { pair_at(bucket, slot) is some(pair) and pairs.has(pair) }
-  prove every pair: Pair {
-    if scheme.finds(bucket, pair) { pairs.has(pair) }
-  } by {
-    slot = function_in(bucket).slot(scheme.hash(pair.key)) else 0
-    prove slot < pairs.size and pair_at(bucket, slot) == pair
-  }
 }
 
 pub proof fn parts_grow(before: [u8], after: [u8], offsets: [Int]) {
   require before.size <= after.size, after[..before.size] == before
   require offsets.last() == before.size, every offset in offsets { offset <= before.size }
   claim parts(after, offsets + [after.size]) == parts(before, offsets) + [after[before.size..]]
-
-  prove every i in 0..offsets.size - 1 {
-    part(after, offsets[i], offsets[i + 1]) == part(before, offsets[i], offsets[i + 1])
-  }
 }
 
 pub proof fn own_pairs_are_found(scheme: Scheme, bucket: [u8], number: Int) {
@@ -47,13 +36,6 @@ pub proof fn own_pairs_are_found(scheme: Scheme, bucket: [u8], number: Int) {
 
   prove every slot, pair in pairs_in(bucket) {
     pair_at(bucket, slot) == pair and scheme.finds(bucket, pair)
-  }
-
-  prove every pair: Pair {
-    if scheme.finds(bucket, pair) { pairs_in(bucket).has(pair) }
-  } by {
-    slot = function_in(bucket).slot(scheme.hash(pair.key)) else 0
-    prove pairs_in(bucket).get(slot) == pair
   }
 }
 
@@ -70,11 +52,6 @@ proof fn first_slots_are_own(shard: Shard, count: Int) {
   if count > 0 {
     first_slots_are_own(shard, count - 1)
     own_pairs_are_found(shard.scheme, shard.buckets[count - 1], count - 1)
-    earlier = shard.buckets[..count - 1].flat_map(bucket => pairs_in(bucket))
-    prove slots == earlier + pairs_in(shard.buckets[count - 1])
-    prove every slot, pair in pairs_in(shard.buckets[count - 1]) {
-      shard.slot_for(pair.key) == earlier.size + slot
-    }
   }
 }
 

@@ -27,7 +27,6 @@ proof fn starts_rise(starts: [Int], runs: [List<u8>], groups: [Int], low: Int, h
   decreases high
   claim 0 <= starts[low] <= starts[high]
 
-  unfold has_room(starts, runs, groups)
   if low < high {
     starts_rise(starts, runs, groups, low, high - 1)
   } else if low > 0 {
@@ -78,24 +77,13 @@ pub proof fn one_more_is_placed(
   require is_written(before, after, end_of(starts, runs, groups, groups[i], i), runs[i])
   claim are_placed(after, starts, runs, groups, i + 1)
 
-  unfold are_placed(before, starts, runs, groups, i)
   prove every group in 0..starts.size - 1 {
     meaning.part(after, starts[group], end_of(starts, runs, groups, group, i + 1))
       == packed(runs, groups, group, i + 1)
   } by {
-    stays_in_room(starts, runs, groups, group, i + 1)
     stays_in_room(starts, runs, groups, groups[i], i + 1)
     if group < groups[i] { starts_rise(starts, runs, groups, group + 1, groups[i]) }
-    if group > groups[i] { starts_rise(starts, runs, groups, groups[i] + 1, group) }
-    (start, end) = (starts[group], end_of(starts, runs, groups, group, i))
-    prove before[start..end] == packed(runs, groups, group, i)
-    prove after[start..end] == before[start..end]
-    if group == groups[i] {
-      prove after[start..end + runs[i].size] == after[start..end] + runs[i]
-    }
   }
-
-  unfold are_placed(after, starts, runs, groups, i + 1)
 }
 
 proof fn stays_in_room(starts: [Int], runs: [List<u8>], groups: [Int], group: Int, count: Int) {
@@ -104,10 +92,7 @@ proof fn stays_in_room(starts: [Int], runs: [List<u8>], groups: [Int], group: In
   claim 0 <= starts[group]
     and end_of(starts, runs, groups, group, count) <= starts[group + 1] <= starts[starts.size - 1]
 
-  unfold has_room(starts, runs, groups)
   packed_grows(runs, groups, group, count, runs.size)
-  starts_rise(starts, runs, groups, group, group)
-  starts_rise(starts, runs, groups, group + 1, starts.size - 1)
 }
 
 pub spec fn is_packed(bytes: [u8], starts: [Int], runs: [List<u8>], groups: [Int]) -> Bool {
@@ -119,7 +104,4 @@ pub spec fn is_packed(bytes: [u8], starts: [Int], runs: [List<u8>], groups: [Int
 pub proof fn all_are_placed(bytes: [u8], starts: [Int], runs: [List<u8>], groups: [Int]) {
   require has_room(starts, runs, groups), are_placed(bytes, starts, runs, groups, runs.size)
   claim is_packed(bytes, starts, runs, groups)
-
-  unfold has_room(starts, runs, groups)
-  unfold are_placed(bytes, starts, runs, groups, runs.size)
 }

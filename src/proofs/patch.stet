@@ -6,12 +6,6 @@ spec fn only_adds(before: Tally, after: Tally) -> Bool {
     and before.deleted <= after.deleted
 }
 
-proof fn one_more_change(stored: [Pair], earlier: [Pair], now: [Pair], changes: [Change], i: Int) {
-  require 0 <= i < changes.size, batch.keys_differ(changes)
-  require batch.are_left(earlier, stored, changes[..i]), batch.are_left(now, earlier, [changes[i]])
-  claim batch.are_left(now, stored, changes[..i + 1])
-}
-
 // For the keys that belong in it, `after` finds what the changes leave of what `before` does.
 spec fn finds_what_is_left(
   scheme: Scheme,
@@ -64,7 +58,6 @@ proof fn rewritten_is_changed(
 
   claim is_changed(scheme, number, before, after, changes, pairs.size - stored.size)
 
-  prove meaning.slot_count(after) == pairs.size by { unfold meaning.holds(after, pairs, hashes) }
   if scheme.fits(before, number) and are_for(scheme, number, changes) {
     meaning.own_pairs_are_found(scheme, before, number)
     prove every pair in pairs { scheme.bucket_for(pair.key) == number } by { prove pairs.has(pair) }
@@ -107,14 +100,6 @@ proof fn run_is_share(
   require every i, other in numbers { (i < first) == (other < number) }
   require every i in first..next { numbers[i] == number }
   claim is_share(scheme, number, ordered[first..next], changes)
-
-  prove batch.keys_differ(ordered)
-  prove every i, change in ordered {
-    (first <= i < next) == (scheme.bucket_for(change.key) == number)
-  }
-
-  prove every change in changes { ordered.has(change) }
-  prove every change in ordered { changes.has(change) }
 }
 
 spec fn Draft.replacement(self, number: Int) -> List<u8>? {
@@ -213,7 +198,6 @@ proof fn one_more_is_done(
   after = draft.buckets(contents)[number]
   prove earlier.buckets(contents)[number] == before.buckets[number]
   prove draft.buckets(contents) == earlier.buckets(contents).with_item_at(number, after)
-  sum_with(earlier.buckets(contents), number, after, bytes => meaning.slot_count(bytes))
   share_is_enough(before.scheme, number, before.buckets[number], after, own, changes)
 }
 
@@ -239,10 +223,4 @@ proof fn patch_has_draft(draft: Draft, contents: Contents, patch: [u8]) {
     patch,
     count,
   ) == draft.buckets(contents)
-
-  prove every number in 0..contents.buckets.size {
-    meaning.replacement_in(patch, count, number) == draft.replacement(number)
-  } by {
-    unfold meaning.replacement_in(patch, count, number)
-  }
 }

@@ -47,6 +47,5 @@ proof fn packed_parts_read_back(bytes: [u8], starts: [Int], changes: [Change], p
     fields.all_in(own) == fields_of(counting.chosen(changes, parts, part, changes.size))
   } by {
     packed_changes_read_back(changes, parts, part, changes.size, [])
-    prove own == packing.packed(encodings(changes), parts, part, changes.size) + []
   }
 }

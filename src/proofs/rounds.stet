@@ -38,8 +38,6 @@ proof fn first_is_kept(bytes: [u8], rest: [u8]) {
   claim first_end(bytes + rest) == first_end(bytes)
   claim first_answer(bytes + rest) == first_answer(bytes)
 
-  prove (bytes + rest)[1..] == bytes[1..] + rest
-
   if bytes[0] >= long { fields.first_is_kept(bytes[1..], rest) }
 }
 
@@ -51,10 +49,7 @@ proof fn answers_join(bytes: [u8], rest: [u8]) {
 
   if bytes.size > 0 {
     first_is_kept(bytes, rest)
-    prove (bytes + rest)[first_end(bytes)..] == bytes[first_end(bytes)..] + rest
     answers_join(bytes[first_end(bytes)..], rest)
-  } else {
-    prove bytes + rest == rest
   }
 }
 
@@ -63,16 +58,6 @@ spec fn added(before: [u8], after: [u8]) -> Answer? {
   if after.size <= before.size or after[..before.size] != before { return none }
   tail = after[before.size..]
   if first_end(tail) == tail.size { first_answer(tail) } else { none }
-}
-
-proof fn absent_is_added(before: [u8], after: [u8]) {
-  require after == before + [u8(absent)]
-  claim added(before, after) == :known(none)
-}
-
-proof fn short_is_added(before: [u8], after: [u8], value: [u8]) {
-  require value.size <= short_size, after == before + ([u8(found + value.size)] + value)
-  claim added(before, after) == :known(value)
 }
 
 spec fn adds_answer(before: [u8], after: [u8], key: [u8], value: List<u8>?) -> Bool {
@@ -106,13 +91,8 @@ proof fn one_more_answer(
   require added(before, after) is some(answer) and answer.suits(keys[i], shard)
   claim adds_answers(start, after, keys[..i + 1], shard)
 
-  unfold adds_answers(start, before, keys[..i], shard)
   tail = after[before.size..]
-  prove after[start.size..] == before[start.size..] + tail
   answers_join(before[start.size..], tail)
-  prove is_whole(tail[tail.size..]) and answers_in(tail[tail.size..]) == []
-  prove is_whole(tail) and answers_in(tail) == [first_answer(tail)]
-  unfold adds_answers(start, after, keys[..i + 1], shard)
 }
 
 spec fn Asked.is_in_bucket(
@@ -136,19 +116,6 @@ spec fn Asked.has_candidate(self, file: [u8], before: Asked) -> Bool {
 
 spec fn value_if_own(slot: [u8], key: [u8]) -> List<u8>? {
   if meaning.pair_in(slot) is some(pair) and pair.key == key { pair.value } else { none }
-}
-
-proof fn candidate_gives_value(
-  contents: Contents,
-  hasher: Hasher,
-  keys: [u8],
-  key: [u8],
-  asked: Asked,
-  candidate: Extent,
-) {
-  require asked.is_in_bucket(contents, hasher, keys, key)
-  require bucket.is_candidate(contents.file, asked.extent, asked.hash, candidate)
-  claim value_if_own(candidate.of(contents.file), key) == contents.shard(hasher).value_of(key)
 }
 
 // The bytes from each start to the next have the answers to a piece's keys for shard `at`.
@@ -176,10 +143,7 @@ proof fn one_more_piece(
   require adds_answers(before, after, pieces[p].keys_for(at), shard)
   claim cover(after, starts + [after.size], pieces[..p + 1], at, shard)
 
-  unfold cover(before, starts, pieces[..p], at, shard)
-  unfold adds_answers(before, after, pieces[p].keys_for(at), shard)
   meaning.parts_grow(before, after, starts)
-  unfold cover(after, starts + [after.size], pieces[..p + 1], at, shard)
 }
 
 spec fn can_ask(keys: [List<u8>], at: Int, edition: Reader, disk: Snapshot) -> Bool {
@@ -241,14 +205,9 @@ proof fn packed_keys_read_back(
   claim fields.all_in(packing.packed(encodings(keys), groups, group, count) + rest)
     == counting.chosen(keys, groups, group, count) + fields.all_in(rest)
 
-  if count == 0 {
-    prove packing.packed(encodings(keys), groups, group, count) + rest == rest
-  } else if groups[count - 1] == group {
+  if count == 0 {} else if groups[count - 1] == group {
     more = fields.encoding(keys[count - 1]) + rest
-    fields.one_more_in(keys[count - 1], rest)
     packed_keys_read_back(keys, groups, group, count - 1, more)
-    prove packing.packed(encodings(keys), groups, group, count) + rest
-      == packing.packed(encodings(keys), groups, group, count - 1) + more
   } else {
     packed_keys_read_back(keys, groups, group, count - 1, rest)
   }
@@ -264,9 +223,6 @@ proof fn packed_keys_are_asked(questions: Questions, keys: [List<u8>]) {
     questions.keys_for(at) == counting.chosen(keys, groups, at, keys.size)
   } by {
     packed_keys_read_back(keys, groups, at, keys.size, [])
-    prove meaning.parts(questions.keys, questions.starts)[at]
-      == packing.packed(encodings(keys), groups, at, keys.size) + []
-    unfold questions.keys_for(at)
   }
 }
 
@@ -285,34 +241,12 @@ spec fn are_left(unread: [List<u8>], given: [List<Answer>], groups: [Int], count
   }
 }
 
-proof fn next_is_dealt(unread: [List<u8>], given: [List<Answer>], groups: [Int], i: Int) {
-  require 0 <= i < groups.size,
-    counting.are_enough(given, groups),
-    are_left(unread, given, groups, i)
-
-  spec bytes = unread[groups[i]]
-  claim first_end(bytes) > 0
-  claim first_answer(bytes) == counting.dealt(given, groups, Answer.known(none))[i]
-  claim are_left(unread.with_item_at(groups[i], bytes[first_end(bytes)..]), given, groups, i + 1)
-
-  seen = counting.seen_in(groups, i, groups[i])
-  prove answers_in(bytes).size > 0 and answers_in(bytes)[0] == given[groups[i]][seen]
-  prove answers_in(bytes[first_end(bytes)..]) == answers_in(bytes)[1..]
-}
-
 spec fn Reply.has_added(self, before: Reply, answer: Answer) -> Bool {
   match answer {
     :known(value) => @text == before.text + line_for(value) and @deferred == before.deferred
     :deferred(key) =>
       @text == before.text and @deferred == before.deferred + [(before.text.size, key)]
   }
-}
-
-proof fn one_more_is_spelled(before: Reply, after: Reply, answers: [Answer], i: Int) {
-  require 0 <= i < answers.size, before.spells(answers[..i]), after.has_added(before, answers[i])
-  claim after.spells(answers[..i + 1])
-
-  prove answers[..i + 1][..i] == answers[..i]
 }
 
 proof fn piece_comes_first(
@@ -329,9 +263,7 @@ proof fn piece_comes_first(
     answers_in(rest).get(i) is some(answer) and answer.suits(key, shard)
   }
 
-  unfold cover(answers.bytes, answers.starts, pieces, at, shard)
   own = meaning.parts(answers.bytes, answers.starts)[piece]
-  prove rest == own + rest[own.size..]
   answers_join(own, rest[own.size..])
 }
 

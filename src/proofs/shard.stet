@@ -65,12 +65,6 @@ proof fn placed_are_grouped(buckets: Buckets, hashes: [u64]) {
 
   prove every number in 0..buckets.count { buckets.is_group(number, hashes) } by {
     (start, end) = (buckets.starts[number], buckets.starts[number + 1])
-    counting.starts_rise(numbers, number, number + 1)
-    prove every member in 0..hashes.size {
-      (start <= counting.place_of(numbers, member) < end) == (numbers[member] == number)
-    } by {
-      counting.place_is_in_one_group(numbers, member, number)
-    }
 
     prove every place in start..end {
       hashes.get(buckets.members[place]) == buckets.hashes[place]
@@ -78,8 +72,6 @@ proof fn placed_are_grouped(buckets: Buckets, hashes: [u64]) {
     } by {
       counting.no_place_is_empty(numbers, place)
     }
-
-    unfold buckets.is_group(number, hashes)
   }
 }
 
@@ -112,7 +104,6 @@ proof fn held_group_is_found(
     }
   }
 
-  unfold buckets.is_group(number, hashes)
   (start, end) = (buckets.starts[number], buckets.starts[number + 1])
   own = bucket.pairs_of(records, buckets.members[start..end])
   prove every place in start..end {
@@ -120,10 +111,6 @@ proof fn held_group_is_found(
   }
 
   meaning.held_pairs_are_found(scheme, bytes, number, own, buckets.hashes[start..end])
-  prove every pair in own { bucket.pairs(records).has(pair) }
-  prove every pair in bucket.pairs(records) {
-    if scheme.bucket_for(pair.key) == number { own.has(pair) }
-  }
 }
 
 proof fn held_records_are_stored(made: Shard, buckets: Buckets, records: [Record], hashes: [u64]) {

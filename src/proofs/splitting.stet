@@ -14,12 +14,6 @@ proof fn runs_join(
 
   if upper.last() is some(last) {
     start = entries.size - last.sealed.summary.key_count
-    prove entries[..start][..middle] == entries[..middle]
-    prove entries[..start][middle..] == entries[middle..][..start - middle]
-    prove entries[middle..][start - middle..] == entries[start..]
     runs_join(lower, upper[..upper.size - 1], entries[..start], middle, hasher)
-    prove (lower + upper)[..lower.size + upper.size - 1] == lower + upper[..upper.size - 1]
-  } else {
-    prove lower + upper == lower and entries[..middle] == entries
   }
 }

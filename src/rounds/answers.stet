@@ -41,20 +41,15 @@ simd fn answer_keys(
   claim if succeeds { adds_answers(old out, out, fields.all_in(keys), shard) }
 
   find_buckets(contents, hasher, keys, edit asked)
-  spec in_buckets = asked
   find_candidates(contents.file, edit asked)
   for i, one in asked {
+    // The keys so far have their answers, and nothing else has been added.
     invariant adds_answers(old out, out, fields.all_in(keys)[..i], shard)
 
     key = keys[one.key.at..][..one.key.size]
     spec before = out
     put_match(edit out, contents.file, one.extent, key, room)
-    proof {
-      prove in_buckets[i].is_in_bucket(contents, hasher, keys, key)
-      prove bucket.is_candidate(contents.file, in_buckets[i].extent, one.hash, one.extent)
-      candidate_gives_value(contents, hasher, keys, key, in_buckets[i], one.extent)
-      one_more_answer(old out, before, out, fields.all_in(keys), i, shard)
-    }
+    proof one_more_answer(old out, before, out, fields.all_in(keys), i, shard)
   }
 }
 
@@ -66,14 +61,9 @@ inline fn find_buckets(contents: Contents, hasher: Hasher, keys: [u8], edit aske
   asked.clear()
   var next = 0
   while next < keys.size {
-    invariant 0 <= next <= keys.size and asked.size <= all.size
     invariant all[asked.size..] == fields.all_in(keys[next..])
-    invariant every i, one in asked { one.is_in_bucket(contents, hasher, keys, all[i]) }
 
-    spec start = next
     key = fields.read(keys, edit next)
-    prove fields.all_in(keys[start..]) == [key] + fields.all_in(keys[next..])
-    prove all.get(asked.size) == key
     hash = hasher.slot_hash(contents.attempt, key)
     extent = contents.buckets[contents.bucket_for(hash)]
     contents.file.prefetch(extent.at)
@@ -86,10 +76,7 @@ inline fn find_candidates(file: [u8], edit asked: [Asked]) {
     every i, one in asked { one.has_candidate(file, (old asked)[i]) }
   }
 
-  for at, edit one in asked {
-    invariant every i in 0..at { asked[i].has_candidate(file, (old asked)[i]) }
-    invariant every i in at..asked.size { asked[i] == (old asked)[i] }
-
+  for edit one in asked {
     one.extent = bucket.candidate_in(file, one.extent, one.hash)
     file.prefetch(one.extent.at)
     file.prefetch(one.extent.at + 64)
@@ -107,12 +94,6 @@ inline fn put_match(edit out: List<u8>, file: [u8], candidate: Extent, key: [u8]
     out.push(u8(Int(is_present) + value.size))
     out.extend(file[value.at..][..short_size])
     out.truncate(end)
-    prove out == old out + ([u8(Int(is_present) + value.size)] + value.of(file))
-    proof if is_present {
-      short_is_added(old out, out, value.of(file))
-    } else if value.size == 0 {
-      absent_is_added(old out, out)
-    }
   } else if is_present {
     put_value(edit out, key, value.within(file), room)
   } else {
@@ -124,7 +105,6 @@ inline fn put_absent(edit out: List<u8>) {
   claim added(old out, out) == :known(none)
 
   out.push(absent)
-  proof absent_is_added(old out, out)
 }
 
 fn put_value(edit out: List<u8>, key: [u8], value: [u8], room: Size) {
@@ -137,7 +117,6 @@ fn put_value(edit out: List<u8>, key: [u8], value: [u8], room: Size) {
   } else {
     out.push(u8(found + value.size))
     out.extend(value)
-    proof short_is_added(old out, out, value)
   }
 }
 
@@ -148,6 +127,4 @@ fn put_field(edit out: List<u8>, kind: u8, field: [u8]) {
   out.push(kind)
   leb128.put(edit out, u64(field.size))
   out.extend(field)
-  prove out[old out.size..][1..] == fields.encoding(field) + []
-  proof fields.reads_back(field, [])
 }

@@ -46,7 +46,6 @@ pub fn Questions.of(text: [u8], hasher: Hasher, router: Router) -> Questions {
   lines = input.lines_in(text)
   routes = hasher.routes(lines.size, i => lines[i])
   shards = routes.map(route => u32(router.shard_for(route)))
-  prove every i, route in routes { manifest.takes(router.manifest.shards, shards[i], route) }
   starts = starts_for(lines, shards, router.firsts.size)
   questions = Questions { keys: pack(lines, shards, starts), starts, shards }
   proof packed_keys_are_asked(questions, lines)
@@ -62,7 +61,6 @@ inline fn starts_for(lines: [[u8]], shards: [u32], shard_count: Size) -> List<Si
 
   var starts = List<Size>.filled(shard_count + 1, 0)
   for i, key in lines {
-    invariant starts[0] == 0
     invariant every at in 0..shard_count {
       starts[at + 1] == packing.packed(runs, groups, at, i).size
     }
@@ -94,6 +92,7 @@ inline fn pack(lines: [[u8]], shards: [u32], starts: [Size]) -> List<u8> {
 
   var keys = List<u8>.filled(starts[starts.size - 1], 0), ends = copy starts
   for i, key in lines {
+    // Each shard's keys so far are at the start of its room, and its end follows them.
     invariant packing.are_placed(keys, starts, runs, groups, i)
     invariant every at in 0..starts.size { ends[at] == packing.end_of(starts, runs, groups, at, i) }
 
@@ -103,7 +102,6 @@ inline fn pack(lines: [[u8]], shards: [u32], starts: [Size]) -> List<u8> {
     proof packing.one_more_is_placed(before, keys, starts, runs, groups, i)
   }
 
-  proof packing.all_are_placed(keys, starts, runs, groups)
   keys
 }
 

@@ -57,7 +57,6 @@ pub simd fn reply(questions: Questions, piece: Size, answers: [Answers]) -> Repl
 
   shards = questions.shards[..]
   for i, shard in shards {
-    invariant unread.size == given.size
     invariant if counting.are_enough(given, groups) { are_left(unread, given, groups, i) }
     invariant if counting.are_enough(given, groups) { made.spells(in_order[..i]) }
 
@@ -69,10 +68,7 @@ pub simd fn reply(questions: Questions, piece: Size, answers: [Answers]) -> Repl
     }
 
     bytes = unread[shard]
-    spec before = made
-    proof if counting.are_enough(given, groups) { next_is_dealt(unread, given, groups, i) }
     unread[shard] = bytes[made.add_first(bytes)..]
-    proof if counting.are_enough(given, groups) { one_more_is_spelled(before, made, in_order, i) }
   }
 
   made
@@ -113,7 +109,6 @@ inline fn write_short_line(edit text: List<u8>, kind: Size, room: [u8]) -> Size 
   start = text.size
   text.put_le64(openings[Int(kind != absent)])
   text.truncate(start + opening_size)
-  prove text == old text + if kind == absent { "absent".bytes } else { "found\t".bytes }
   text.extend(room)
   text.truncate(start + opening_size + size)
   text.push('\n')
