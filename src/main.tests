@@ -398,6 +398,20 @@ test "verify notices keys that a lookup wouldn't find, though every checksum is 
   })
 }
 
+test "verify notices a key that's below its shard's range" with scenarios {
+  with_table(() => {
+    _ = apply_lines(puts(0, 16))
+    var forged = saved_manifest(1)
+    edit listing = forged.shards[each(0, 1)]
+    file = read_file_bytes("t/{layout.shard_name(listing)}") else panic("it's listed")
+    listing.first_route += 1
+    name = layout.shard_name(listing)
+    write_file("t/{name}", file)
+    write_file("t/edition-1", manifest.encode(forged))
+    expect run_command("verify t") == refused(4, "the file {name} is damaged or missing")
+  })
+}
+
 test "a changed bit in any file is reported, and gives no wrong answer" (which: u8, position: u16)
     with scenarios {
   with_table(() => {
