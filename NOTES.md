@@ -9,6 +9,9 @@
   only the affected buckets of its hash solved again, and saved in a new, immutable patch. It counts
   as retired and built, and still has exactly as many slots as keys. If a shard has to be a single
   file, make `is_worth_patching` return false, and a daily batch takes about 20 times as long.
+- Rule 6 has one limit. If `current` is put back to a whole, earlier copy of itself while that
+  edition's files are still there, the table answers from that edition. Nothing in the folder can
+  tell that from a batch that was cut off just before it was published.
 
 ## Rules that must always hold
 1. A key that I stored comes back with its latest value, and one that I never stored, or deleted,

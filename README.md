@@ -67,37 +67,66 @@ each shard once for all of its keys. A round's keys and answers take up to about
 size in memory, or 1 GB if that's less.
 
 src/layout.stet describes the folder, src/shard.stet a shard's file, and src/patch.stet a patch.
-Tables from earlier releases still open, and each shard changes format when a batch changes it. Until
-then, a command reads all of that shard to check it before it answers a key from it. An earlier
-release can't read a table that this one has changed.
+Tables from earlier releases still open, and each shard changes format when a batch changes it.
+Until then, a command reads all of that shard to check it before it answers a key from it. An
+earlier release can't read a table that this one has changed.
 
 ## How sure it is
 
-**Checked whenever a bucket is built:** its hash gives each of its keys its own slot, and leaves none
-empty. It's proved that the search returns no hash that fails this check. Sharing a shard's keys out
-among its buckets is only tested.
+src/meaning.stet says what a shard's bytes mean. The builder and the readers are each proved against
+that, a stage at a time, and the joins between stages are tested. No one proof runs from a batch's
+text to a later answer. The proofs are about calls that succeed, and suppose that a shard's files
+don't change while they're read.
 
-**Proved:**
-- A shard gives a value only from a record that has exactly the key that you asked for. That
-  records read back as they were written, that a stored key is found, and that a round puts its
-  answers back in order, is only tested.
-- A key is looked for in the shard whose range has its hash. That a round works out the same hashes
-  as `get` does is only tested.
+**Checked as it runs:**
+- Whenever a bucket is built, its hash gives each of its keys its own slot, and leaves none empty.
+  The proofs below rest on this check.
+- Whenever a shard's records are read, by `dump`, `verify` or a rewrite, there are as many as its
+  manifest says, patched or not. Each is one slot.
+- Every bucket that answers a key has passed a checksum that the manifest vouches for.
+
+**Proved of a shard:**
+- A new shard has exactly as many slots as keys, and each key has a slot of its own. It gives each
+  key the value that it was given, and says that every other key is absent.
+- A patch keeps that true of the whole shard, with all of its changes and no others, and the
+  manifest's count of keys changes just as the number of slots does.
+
+**Proved of reading:**
+- `get` prints the value that the shard for the key's hash has for it, patch included. It says
+  "absent" only if that shard hasn't the key, or there's no such shard. The same goes for each value
+  that `lookup` fetches singly, whatever it was asked before.
+- A round of lookups has a line for each key, in order, with the same answer, or else leaves that
+  key to be fetched singly. That supposes that the first shard has no key from below its range,
+  which `verify` checks. Cutting the input into lines, passing them from one stage of the round to
+  the next, and printing, are only tested.
+- Those two don't cover a shard from the first release. There it's only proved that a value comes
+  from a record that has exactly the key that you asked for.
+
+**Proved of a batch:**
+- Its changes are sorted into parts by their hashes, and none is lost or reordered. The parts that
+  are chosen for a shard cover its whole range, and the last change to a key wins. Parsing the
+  batch, and loading its parts from memory or from temporary files, are only tested.
+- Each shard is given just the changes in its range. One that's given none is kept, and isn't read
+  or written. Otherwise a sound shard is patched with all of them, or is written whole with just
+  what they leave of it, or is kept because they change nothing. That's only tested for a shard from
+  the first release, and for one with so many changes that it's rebuilt in bulk, as in a large first
+  batch.
 - Splitting a shard for its size keeps every record, and leaves no part with too many keys, unless
-  their hashes all tie. Splitting after a failed search keeps the number of keys. The first cuts in
-  a very large batch, and noticing that a patched shard has grown too large, are only tested.
-- A shard that's given no changes is kept, and isn't read or written. Sharing a batch out among the
-  shards, and merging it into them, is only tested.
+  their hashes all tie. Each part, even if it's split again after a failed search, makes shards that
+  find its keys and no others. A patch never takes a shard past the limit of keys. The limit of
+  bytes is only tested, and so is saving those shards and patches and listing them in the manifest.
 - `apply` publishes an edition only after the steps that build it, sync its shards and save its
   manifest have all succeeded. That those cover every file is only tested.
 - Cleaning up removes no manifest, shard or patch of the published edition, or of one that it found
   a reader on. Finding the readers, by file locks, is only tested.
 
 **Only tested:**
-- After any batches, a table answers as a plain map would.
+- After any batches, a table answers as a plain map would. A good batch is accepted, and a sound
+  table isn't called damaged.
 - A very large batch makes the same shards as it would if it were split in one piece.
 - A batch is published whole or not at all, through a kill, a power cut or a disk fault at each file
   operation, on a simulated disk.
 - Two commands at once act as if one ran after the other, and an open reader keeps its edition.
-- Damage is reported, and gives no wrong answer. Checksums find it on each read. They're for
-  accidents, and don't stop a forger.
+- Damage is reported, and gives no wrong answer, even if it's a sound block from another edition.
+  Checksums are for accidents, and don't stop a forger.
+- Tables from earlier releases still open, and keys still have the same hashes.
