@@ -1,5 +1,7 @@
 // These tests run the real main on a simulated machine. The table is in the folder t.
+import file_details
 import io
+import sim
 import ./bucket
 import ./hashing { Hasher }
 import ./manifest { Listing, Manifest }
@@ -306,8 +308,8 @@ test "after any batches, a table answers as a Map does" (
 }
 
 // Starts a `lookup`, and waits until it has opened the table. It hasn't opened most shards yet.
-fn start_reader() -> HostProcess {
-  reader = start_command("lookup t")
+fn start_reader(folder: Str = "t") -> HostProcess {
+  reader = start_command("lookup {folder}")
   reader.type_text("nothing\n")
   expect becomes_true(1s, () => reader.stdout() == "absent\n")
   reader
@@ -922,4 +924,45 @@ fn give_other_values(edit bytes: List<u8>, listing: Listing, hasher: Hasher, key
   var other = List<u8>()
   expect bucket.write_all(edit other, number, others, hashes, perfect_hash.max_tries)
   bytes[extent.at..][..extent.size].copy_from(other)
+}
+
+// Runs a scene in which the link `live` leads to the table t, and u is another table.
+fn with_linked_tables(scene: fn()) {
+  with_table(() => {
+    _ = apply_lines(puts(0, 16, "monday"))
+    _ = run_command("init u --seed 2 --shard-keys 4")
+    _ = run_command("apply u", input: puts(0, 16, "other").join(""))
+    link_live_to("t")
+    scene()
+  })
+}
+
+// Makes or replaces the link in one step, as a deployment would.
+fn link_live_to(folder: Path) {
+  main_host().run_function(() => {
+    file_details.make_symlink(folder, "next") catch e { panic("{e}") }
+    io.rename("next", "live") catch e { panic("{e}") }
+  })
+}
+
+test "an open reader keeps its table when its link is pointed at another" with scenarios {
+  with_linked_tables(() => {
+    reader = start_reader("live")
+    link_live_to("u")
+    finish_reader(reader, "monday")
+  })
+}
+
+test "a builder harms no other table when its link is pointed at one" with scenarios {
+  with_linked_tables(() => {
+    write_file("batch", puts(0, 16, "tuesday").join(""))
+    _ = sim.pause_at_file_operation(
+      50,
+      1m,
+      () => run_command("apply live batch"),
+      _ => link_live_to("u"),
+    )
+    expect run_command("verify u") == printed("edition 1 is sound\n")
+    expect_contents(puts(0, 16, "tuesday"))
+  })
 }
