@@ -511,8 +511,8 @@ test "whatever fails, the next builder removes what was left, and nothing else" 
   })
 }
 
-fn file_names() -> List<Text> {
-  main_host().run_function(() => io.list_names("t") catch e { panic("{e}") })
+fn file_names(folder: Path = "t") -> List<Text> {
+  main_host().run_function(() => io.list_names(folder) catch e { panic("{e}") })
 }
 
 fn patch_names() -> List<Text> { file_names().filter(name => name.starts_with("patch-")) }
@@ -965,4 +965,48 @@ test "a builder harms no other table when its link is pointed at one" with scena
     expect run_command("verify u") == printed("edition 1 is sound\n")
     expect_contents(puts(0, 16, "tuesday"))
   })
+}
+
+// What a command printed, and all the files that it left in both tables.
+data Aftermath { result: CommandResult, files: List<(Text, List<u8>?)> }
+
+// Points `live` at u just before one of a command's file operations, or before it starts if that's
+// 0. Also returns whether the command got that far.
+fn run_while_relinking(command: Str, operation: Int) -> (Aftermath, Bool) {
+  var aftermath = Aftermath { result: CommandResult {}, files: [] }, was_relinked = true
+  with_linked_tables(() => {
+    write_file("batch", puts(0, 2, "tuesday").join(""))
+    if operation == 0 {
+      link_live_to("u")
+      aftermath.result = run_command(command)
+    } else {
+      (result, relinked) = sim.pause_at_file_operation(
+        operation,
+        1m,
+        () => run_command(command),
+        _ => link_live_to("u"),
+      )
+      (aftermath.result, was_relinked) = (result, relinked is not none)
+    }
+
+    paths = file_names("t").map(name => "t/{name}") + file_names("u").map(name => "u/{name}")
+    aftermath.files = paths.map(path => (path, read_file_bytes(path)))
+  })
+
+  (aftermath, was_relinked)
+}
+
+test "whenever its link is switched, a command acts on one table and leaves the other alone"
+    with scenarios {
+  set_time_limit(120s)
+  command = each("apply live batch", "clean live", "get live k0", "dump live", "verify live")
+  (on_first, _) = run_while_relinking(command, 9999)
+  (on_second, _) = run_while_relinking(command, 0)
+  expect on_first.result.exit_code == 0 and on_second.result.exit_code == 0
+
+  for operation in 1..9999 {
+    (aftermath, was_relinked) = run_while_relinking(command, operation)
+    expect aftermath == on_first or aftermath == on_second
+    if not was_relinked { break }
+  }
 }
