@@ -34,6 +34,8 @@
 - A table's shard limits and seed are fixed by `init`, which needs a folder that's new or empty.
 - A record that's larger than `--shard-bytes` gets a shard to itself. Keys whose 63-bit hashes tie
   always share a shard, even if that takes it over a limit.
+- A command stays with the table that it opened, even if the folder is moved or a link to it is
+  switched. `apply` opens it once it has read its batch. A table's own files can't be links.
 - Builders wait for each other. Readers wait for nobody, and write nothing.
 - An old edition is kept only while a reader has it open, so there's no going back to one. Its files
   go at the first `apply` or `clean` after that. If `apply` can't remove them, it warns and succeeds.

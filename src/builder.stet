@@ -18,12 +18,12 @@ pub data Unconfirmed { edition: Edition, cause: io.Error }
 pub type Applied = unchanged(Edition) | published(Draft)
 
 // Makes a table with no keys, as edition 0.
-pub fn create(folder: Path, settings: Settings) {
-  io.make_folders(folder)
-  _turn = io.lock("{folder}/")
+pub fn create(path: Path, settings: Settings) {
+  folder = io.Folder.open_or_create(path)
+  _turn = folder.lock()
 
   // The only files that may be there are those of a `create` that was interrupted.
-  for name in io.list_names(folder) {
+  for name in folder.list_names() {
     if name != layout.manifest_name(0) and not file_trees.is_unfinished(name) {
       fail FolderInUse {}
     }
@@ -34,7 +34,7 @@ pub fn create(folder: Path, settings: Settings) {
 }
 
 // Publishes an edition with the changes in a batch, unless they change nothing.
-pub fn apply(folder: Path, take changes: Intake, search: Search, sizes: Sizes) -> Applied {
+pub fn apply(path: Path, take changes: Intake, search: Search, sizes: Sizes) -> Applied {
   // A batch that's refused, or whose hashes aren't found, or that can't be saved, isn't published.
   claim before publish(_, edition) {
     last save_draft returned saved and saved.keys != Tally {} and saved.next.edition == edition
@@ -43,7 +43,7 @@ pub fn apply(folder: Path, take changes: Intake, search: Search, sizes: Sizes) -
   claim if succeeds and result is :published(_) { publish returned _ }
 
   // The published edition's files aren't swept away unless another has taken over.
-  claim before sweep.sweep(_, kept) {
+  claim before sweep.sweep(_, _, kept) {
     if publish called {
       publish returned _ and last save_draft returned saved and saved.next == kept
     } else {
@@ -51,14 +51,15 @@ pub fn apply(folder: Path, take changes: Intake, search: Search, sizes: Sizes) -
     }
   }
 
-  _turn = take_turn(folder)
+  folder = layout.folder_to_edit(path)
+  _turn = folder.lock()
   published = load_published(folder)
   changes.prepare_for(published.settings.seed)
 
   // A builder that was killed may have left enough behind to fill the disk.
-  sweep_or_warn(folder, published)
+  sweep_or_warn(folder, path, published)
   draft = save_draft(folder, published, changes, search, sizes) catch e {
-    sweep_or_warn(folder, published)
+    sweep_or_warn(folder, path, published)
     fail e
   }
 
@@ -66,42 +67,41 @@ pub fn apply(folder: Path, take changes: Intake, search: Search, sizes: Sizes) -
 
   // If this fails, either edition may be the one that lasts, so both keep their files.
   publish(folder, draft.next.edition)
-  sweep_or_warn(folder, draft.next)
+  sweep_or_warn(folder, path, draft.next)
   :published(draft)
 }
 
 // Removes the files that were kept for readers that have since finished.
-pub fn clean(folder: Path) -> Swept {
-  _turn = take_turn(folder)
-  sweep.sweep(folder, load_published(folder))
+pub fn clean(path: Path) -> Swept {
+  folder = layout.folder_to_edit(path)
+  _turn = folder.lock()
+  sweep.sweep(folder, path, load_published(folder))
 }
 
 // Files that can't be removed only take up room, which is no reason to fail a batch.
-fn sweep_or_warn(folder: Path, published: Manifest) {
-  _ = sweep.sweep(folder, published) catch e { Log.line("sealed: old files weren't removed: {e}") }
+fn sweep_or_warn(folder: io.Folder, path: Path, published: Manifest) {
+  _ = sweep.sweep(folder, path, published) catch e {
+    Log.line("sealed: old files weren't removed: {e}")
+  }
 }
 
-fn take_turn(folder: Path) -> io.Lock {
-  io.lock("{folder}/") catch io.Error { reason: :missing, .. } { fail layout.NotATable {} }
-}
-
-fn load_published(folder: Path) -> Manifest {
+fn load_published(folder: io.Folder) -> Manifest {
   edition = layout.published_edition(folder)
 
   // The last builder may have been killed before this edition was durable.
-  io.sync(folder)
+  folder.sync()
   layout.read_manifest(layout.open(folder, layout.manifest_name(edition)), edition)
 }
 
 // Writes all the files of the next edition durably, unless the batch changes nothing.
 fn save_draft(
-  folder: Path,
+  folder: io.Folder,
   published: Manifest,
   take changes: Intake,
   search: Search,
   sizes: Sizes,
 ) -> Draft {
-  claim before save_manifest(_, _) { io.sync_all returned _ }
+  claim before save_manifest(_, _) { io.Folder.sync_all returned _ }
   claim if succeeds and result.keys != Tally {} { save_manifest(_, result.next) returned _ }
 
   draft = rebuild.draft(folder, published, changes, search, sizes)
@@ -116,7 +116,7 @@ fn save_draft(
   draft
 }
 
-fn sync_new_shards(folder: Path, next: Manifest) {
+fn sync_new_shards(folder: io.Folder, next: Manifest) {
   var names = Set<Text>()
   for listing in next.shards {
     if listing.built_in == next.edition { names.add(layout.shard_name(listing)) }
@@ -125,19 +125,17 @@ fn sync_new_shards(folder: Path, next: Manifest) {
     }
   }
 
-  var paths = List<Path>()
-  for name in names { paths.push("{folder}/{name}") }
-  io.sync_all(paths)
+  folder.sync_all(names.keys())
 }
 
 // This syncs the folder, which makes the names of the new shards durable too.
-fn save_manifest(folder: Path, next: Manifest) {
-  io.save("{folder}/{layout.manifest_name(next.edition)}", manifest.encode(next))
+fn save_manifest(folder: io.Folder, next: Manifest) {
+  folder.save(layout.manifest_name(next.edition), manifest.encode(next))
 }
 
 // The new edition takes over in one step, when `current` is replaced.
-fn publish(folder: Path, edition: Edition) {
-  io.save("{folder}/current", manifest.encode(Current { edition })) catch cause {
+fn publish(folder: io.Folder, edition: Edition) {
+  folder.save(layout.current_name, manifest.encode(Current { edition })) catch cause {
     fail Unconfirmed { edition, cause }
   }
 }

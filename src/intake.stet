@@ -76,8 +76,9 @@ fn Intake.read_on(
 
 // A table's seed never changes, so this is only wrong if the table is being made or replaced. Any
 // failure is met again under the lock.
-fn likely_seed(folder: Path) -> u64? {
+fn likely_seed(path: Path) -> u64? {
   {
+    folder = layout.folder_to_read(path)
     edition = layout.published_edition(folder)
     layout.read_manifest(layout.open(folder, layout.manifest_name(edition)), edition).settings.seed
   } catch _ {

@@ -4,7 +4,9 @@
 //   edition-N         the manifest of edition N
 //   shard-N-ROUTE     a shard that was built for edition N, and may be in later ones too
 //   patch-N-ROUTE     the patches that were made for edition N to a few shards, from ROUTE on
-import file_changes
+//
+// A command opens the folder once, and finds these files in that. Its path may come to lead to
+// another table at any time, as when a link is switched.
 import io
 import ./bucket { Record }
 import ./first_shard
@@ -49,8 +51,16 @@ pub fn damaged_shard(listing: Listing) -> Damaged { Damaged { name: shard_name(l
 
 pub fn damaged_patch(file: PatchFile) -> Damaged { Damaged { name: patch_name(file) } }
 
-pub fn published_edition(folder: Path) -> Edition {
-  saved = io.read("{folder}/current") catch io.Error { reason: :missing, .. } { fail NotATable {} }
+pub fn folder_to_read(path: Path) -> io.Folder {
+  io.Folder.open_to_read(path) catch io.Error { reason: :missing, .. } { fail NotATable {} }
+}
+
+pub fn folder_to_edit(path: Path) -> io.Folder {
+  io.Folder.open_to_edit(path) catch io.Error { reason: :missing, .. } { fail NotATable {} }
+}
+
+pub fn published_edition(folder: io.Folder) -> Edition {
+  saved = folder.read(current_name) catch io.Error { reason: :missing, .. } { fail NotATable {} }
   current = manifest.decode<Current>(saved) else fail Damaged { name: current_name }
   current.edition
 }
@@ -71,53 +81,51 @@ pub spec fn Snapshot.was_read(self) -> Bool {
     }
 }
 
-pub spec fn Snapshot.patch(self, folder: Path, its: Patch) -> List<u8> {
+pub spec fn Snapshot.patch(self, folder: io.Folder, its: Patch) -> List<u8> {
   whole = @file(patch_path(folder, its.file))
   meaning.part(whole, its.at, min(its.at + its.summary.size, whole.size))
 }
 
-pub spec fn Snapshot.shard(self, folder: Path, listing: Listing, hasher: Hasher) -> Shard {
+pub spec fn Snapshot.shard(self, folder: io.Folder, listing: Listing, hasher: Hasher) -> Shard {
   own_patch = if listing.patch is some(its) { @patch(folder, its) } else { [] }
   listing.shard(@file(shard_path(folder, listing)), own_patch, hasher)
 }
 
-pub spec fn shard_path(folder: Path, listing: Listing) -> Text? {
+pub spec fn shard_path(folder: io.Folder, listing: Listing) -> Text? {
   opaque
 
   shown_shard_path(folder, listing)
 }
 
-pub spec fn patch_path(folder: Path, file: PatchFile) -> Text? {
+pub spec fn patch_path(folder: io.Folder, file: PatchFile) -> Text? {
   opaque
 
   shown_patch_path(folder, file)
 }
 
 // These two are optional so that a proof needn't show that their texts fit in memory.
-fn shown_shard_path(folder: Path, listing: Listing) -> Text? {
-  path_of(folder, shard_name(listing)).display()
+fn shown_shard_path(folder: io.Folder, listing: Listing) -> Text? {
+  folder.name_of(shard_name(listing))
 }
 
-fn shown_patch_path(folder: Path, file: PatchFile) -> Text? {
-  path_of(folder, patch_name(file)).display()
+fn shown_patch_path(folder: io.Folder, file: PatchFile) -> Text? {
+  folder.name_of(patch_name(file))
 }
-
-fn path_of(folder: Path, name: Str) -> Path { "{folder}/{name}" }
 
 // Opens a file that the table has to have.
-pub fn open(folder: Path, name: Str) -> io.File {
-  claim if succeeds { result.name == path_of(folder, name).display() }
+pub fn open(folder: io.Folder, name: Str) -> io.File {
+  claim if succeeds { result.name == folder.name_of(name) }
 
-  io.open(path_of(folder, name)) catch io.Error { reason: :missing, .. } { fail Damaged { name } }
+  folder.open(name) catch io.Error { reason: :missing, .. } { fail Damaged { name } }
 }
 
-pub fn open_shard(folder: Path, listing: Listing) -> io.File {
+pub fn open_shard(folder: io.Folder, listing: Listing) -> io.File {
   claim if succeeds { result.name == shard_path(folder, listing) }
 
   open(folder, shard_name(listing))
 }
 
-pub fn open_patches(folder: Path, file: PatchFile) -> io.File {
+pub fn open_patches(folder: io.Folder, file: PatchFile) -> io.File {
   claim if succeeds { result.name == patch_path(folder, file) }
 
   open(folder, patch_name(file))
@@ -133,11 +141,12 @@ pub fn read_manifest(file: io.File, edition: Edition) -> Manifest {
 }
 
 // Writes a file of a draft, which isn't durable until it's synced. No reader knows its name yet.
-pub fn write(folder: Path, name: Str, bytes: [u8]) {
-  file = file_changes.create("{folder}/{name}", durable: false)
+pub fn write(folder: io.Folder, name: Str, bytes: [u8]) {
+  file = folder.open_to_write(name, durable: false)
 
-  // On ext4, a file that has been cut to nothing starts on its way to the disk when it's closed. So
-  // the disk works while the next shards are built, and the sync has little left to wait for.
+  // This empties any file that an earlier draft left. And on ext4, a file that has been cut to
+  // nothing starts on its way to the disk when it's closed. So the disk works while the next shards
+  // are built, and the sync has little left to wait for.
   file.resize(0)
   file.write_at(0, bytes)
   file.close()
@@ -145,7 +154,7 @@ pub fn write(folder: Path, name: Str, bytes: [u8]) {
 
 // Reads a shard's file and then any patch into `buffer`, which is quicker to use again than to
 // make. Returns their size.
-pub fn read_shard(folder: Path, listing: Listing, edit buffer: List<u8>) -> Size {
+pub fn read_shard(folder: io.Folder, listing: Listing, edit buffer: List<u8>) -> Size {
   claim if succeeds { result <= buffer.size }
   claim every disk: Snapshot {
     every hasher: Hasher {

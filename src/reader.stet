@@ -8,7 +8,7 @@ import ./manifest { Edition, Listing, Manifest }
 import ./meaning { Shard }
 
 pub type Reader {
-  pub readonly folder: Path,
+  pub readonly folder: io.Folder,
   locked_manifest: io.File,  // While this is open, no sweep removes the edition's files.
   pub readonly manifest: Manifest,
   pub readonly hasher: Hasher,
@@ -51,7 +51,8 @@ pub spec fn Reader.has_nothing_below(self, disk: Snapshot) -> Bool {
 }
 
 // Opens the edition that's published now.
-pub fn Reader.open(folder: Path) -> Reader {
+pub fn Reader.open(path: Path) -> Reader {
+  folder = layout.folder_to_read(path)
   (edition, locked_manifest) = lock_published(folder)
   manifest = layout.read_manifest(locked_manifest, edition)
   Reader { folder, locked_manifest, hasher: manifest.hasher(), manifest }
@@ -59,7 +60,7 @@ pub fn Reader.open(folder: Path) -> Reader {
 
 // A builder may replace an edition and sweep it away at any time before its manifest is locked. So
 // neither the lock nor a failure counts unless the edition is still the published one afterward.
-fn lock_published(folder: Path) -> (Edition, io.File) {
+fn lock_published(folder: io.Folder) -> (Edition, io.File) {
   loop {
     edition = layout.published_edition(folder)
     file = lock_manifest(folder, edition) catch e {
@@ -71,7 +72,7 @@ fn lock_published(folder: Path) -> (Edition, io.File) {
   }
 }
 
-fn lock_manifest(folder: Path, edition: Edition) -> io.File {
+fn lock_manifest(folder: io.Folder, edition: Edition) -> io.File {
   file = layout.open(folder, layout.manifest_name(edition))
   file.lock(wait: 0s, shared: true)
   file

@@ -1,6 +1,7 @@
 // Drafts the next edition, by writing new files for the shards that a batch changes. No reader
 // knows of those files until the draft is published.
 import cores
+import io
 import parallel
 import ./batch { Batch, Change, Entry, Span, Tally }
 import ./bucket
@@ -40,7 +41,7 @@ data Job { listing: Listing?, span: Span }
 data Outcome { listings: List<Listing>, tally: Tally = Tally {} }
 
 pub fn draft(
-  folder: Path,
+  folder: io.Folder,
   published: Manifest,
   changes: Intake,
   search: Search,
@@ -187,7 +188,7 @@ fn job_for(shards: [Listing], at: Size, changes: Batch) -> Job {
 type Workspace { buffer: List<u8> = [], patch_file: PatchFile, patches: List<u8> = [] }
 
 fn run_group(
-  folder: Path,
+  folder: io.Folder,
   published: Manifest,
   all_changes: Intake,
   search: Search,
@@ -222,7 +223,7 @@ fn run_group(
 }
 
 fn run_job(
-  folder: Path,
+  folder: io.Folder,
   published: Manifest,
   changes: Batch,
   search: Search,
@@ -312,7 +313,7 @@ fn Job.unchanged(self) -> Outcome {
 }
 
 // What's in the slots of the job's shard.
-spec fn Job.stored(self, folder: Path, published: Manifest, disk: Snapshot) -> List<Pair> {
+spec fn Job.stored(self, folder: io.Folder, published: Manifest, disk: Snapshot) -> List<Pair> {
   listing = @listing else return []
   disk.shard(folder, listing, published.hasher()).slots()
 }
@@ -320,7 +321,7 @@ spec fn Job.stored(self, folder: Path, published: Manifest, disk: Snapshot) -> L
 // The shard is as a builder leaves one, and isn't in the first format.
 spec fn Job.is_sound(
   self,
-  folder: Path,
+  folder: io.Folder,
   published: Manifest,
   changes: Batch,
   disk: Snapshot,
@@ -336,7 +337,7 @@ spec fn Job.is_sound(
 spec fn Job.leaves(
   self,
   pairs: [Pair],
-  folder: Path,
+  folder: io.Folder,
   published: Manifest,
   changes: Batch,
   disk: Snapshot,
@@ -365,7 +366,7 @@ fn entries_in(bytes: [u8], listing: Listing, hasher: Hasher) -> List<Entry> {
 }
 
 fn run_bulk(
-  folder: Path,
+  folder: io.Folder,
   published: Manifest,
   changes: Intake,
   search: Search,
@@ -487,7 +488,7 @@ fn try_patch(
 
 // The files aren't synced yet, since it's much quicker to sync them all together.
 fn write_shards(
-  folder: Path,
+  folder: io.Folder,
   published: Manifest,
   entries: [Entry],
   search: Search,
@@ -503,7 +504,7 @@ fn write_shards(
   listings
 }
 
-fn write_shard(folder: Path, published: Manifest, made: NewShard) -> Listing {
+fn write_shard(folder: io.Folder, published: Manifest, made: NewShard) -> Listing {
   listing = Listing {
     first_route: made.first_route,
     built_in: next_edition(published),

@@ -9,7 +9,7 @@ pub data Swept { removed_count: Int, editions_in_use: List<Edition> }
 
 // The caller has to hold the folder's lock, and to have made `published` durable, or a power cut
 // could bring back an edition whose files are gone.
-pub fn sweep(folder: Path, published: Manifest) -> Swept {
+pub fn sweep(folder: io.Folder, path: Path, published: Manifest) -> Swept {
   // Nothing is removed from the published edition, or from one that was found to have a reader.
   claim before remove_manifest(_, edition) {
     edition != published.edition and last has_readers(_, edition) returned false
@@ -23,12 +23,19 @@ pub fn sweep(folder: Path, published: Manifest) -> Swept {
       and (every layout.read_manifest(_, _) returned in_use { not lists(in_use, name) })
   }
 
-  claim never uses io.remove except [remove_manifest, remove_shard, file_changes.remove_temps]
+  claim never uses files except [
+    files.read,
+    io.Folder.sync,
+    has_readers,
+    remove_manifest,
+    remove_shard,
+    remove_temps,
+  ]
 
-  var swept = Swept { removed_count: file_changes.remove_temps(folder), editions_in_use: [] }
+  var swept = Swept { removed_count: remove_temps(path), editions_in_use: [] }
   var needed = Set<Text>()
   add_shard_names(edit needed, published)
-  names = io.list_names(folder)
+  names = folder.list_names()
 
   for name in names {
     invariant covers(needed, published)
@@ -53,22 +60,28 @@ pub fn sweep(folder: Path, published: Manifest) -> Swept {
     }
   }
 
-  if swept.removed_count > 0 { io.sync(folder) }
+  if swept.removed_count > 0 { folder.sync() }
   swept
 }
 
 // An old edition gets no new readers, so once this is false, it stays false.
-fn has_readers(folder: Path, edition: Edition) -> Bool {
-  path: Path = "{folder}/{layout.manifest_name(edition)}"
-  _lock = io.lock(path, wait: 0s) catch io.Error { reason: :busy, .. } { return true }
+fn has_readers(folder: io.Folder, edition: Edition) -> Bool {
+  file = folder.open_to_write(layout.manifest_name(edition), create: false)
+  file.lock(wait: 0s) catch io.Error { reason: :busy, .. } { return true }
   false
 }
 
-fn remove_manifest(folder: Path, edition: Edition) {
-  io.remove("{folder}/{layout.manifest_name(edition)}", durable: false)
+// This can only go by the folder's path, which does no harm if that now leads elsewhere. It removes
+// just what killed programs left of their unfinished saves.
+fn remove_temps(path: Path) -> Int {
+  file_changes.remove_temps(path) catch io.Error { reason: :missing, .. } { 0 }
 }
 
-fn remove_shard(folder: Path, name: Str) { io.remove("{folder}/{name}", durable: false) }
+fn remove_manifest(folder: io.Folder, edition: Edition) {
+  folder.remove(layout.manifest_name(edition), durable: false)
+}
+
+fn remove_shard(folder: io.Folder, name: Str) { folder.remove(name, durable: false) }
 
 fn add_shard_names(edit names: Set<Text>, edition: Manifest) {
   claim every name in old names { names.has(name) }
