@@ -63,3 +63,18 @@ for n in $(seq 0 1999); do
   "$PROGRAM" get stale "k$n" 2> /dev/null || echo "exit $?"
 done | sort -u > answers
 printf 'exit 4\ntue\n' | diff - answers
+
+# A reader that has opened all the files that it may can still answer a flood of keys.
+mkfifo questions replies
+seq 100000 > flood
+(ulimit -n 128; exec "$PROGRAM" lookup crowded) < questions > replies &
+exec 3> questions 4< replies
+for n in $(seq 1000); do
+  echo "$n" >&3
+  read -r reply <&4
+done
+cat flood >&3 &
+exec 3>&-
+awk '{ print ($1 <= 1000 ? "found\t" $1 : "absent") }' flood > expected
+cmp - expected <&4
+wait
