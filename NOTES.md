@@ -49,5 +49,6 @@
   patch.
 - A large batch waits in unnamed files in the table's folder. If they can't be written, it's kept in
   memory. If they don't read back as written, `apply` exits with 5 and publishes nothing.
+- `lookup` keeps up to half as many files open as the system allows it.
 - While keys are pouring in, `lookup` gathers them for up to a second before it answers. A pause of
   20 ms at most ends that, and a few keys on their own are answered at once.

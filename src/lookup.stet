@@ -4,6 +4,7 @@
 import cores
 import io
 import tasks
+import unix { Process }
 import ./input { Input }
 import ./probe { Probe }
 import ./reader { Reader }
@@ -30,7 +31,7 @@ pub fn answer_all(edition: Reader, sizes: Sizes) {
 
   // A piece has a little overhead for each shard.
   var keys = Input.new(max(sizes.keys_piece, sizes.keys_piece / 4096 * shards.size))
-  var probe = Probe.new()
+  var probe = Probe.new(max_open_files())
   while not keys.has_ended or keys.ready_size() > 0 {
     while keys.ready_size() == 0 and not keys.has_ended { _ = keys.read_more() }
     var backlog = Backlog { input: keys, since: Clock.monotonic() }
@@ -42,6 +43,13 @@ pub fn answer_all(edition: Reader, sizes: Sizes) {
       (keys, probe) = answer_round(edition, backlog, probe, sizes)
     }
   }
+}
+
+// Half of what the process may have. The rest are for rounds, whose cores each need a few, and stop
+// the program if they can't get them.
+fn max_open_files() -> Int {
+  :ok(limit, _) = Process.resource_limit(:files) else return 128
+  limit / 2
 }
 
 // Reads until there's a full piece, or the input pauses.

@@ -14,12 +14,17 @@ import ./meaning
 pub type Probe {
   headers: Map<Size, Header> = Map(),
   patch_headers: Map<Size, patch.Header> = Map(),
-  files: Files = Files {},
+  files: Files,
 }
 
 type Header = first(first_shard.Header) | present(shard.Header)
 
-type Files { by_id: Map<FileId, io.File> = Map(), open_order: Deque<FileId> = Deque() }
+type Files {
+  max_open: Int,
+  by_id: Map<FileId, io.File> = Map(),
+  open_order: Deque<FileId> = Deque(),
+}
+
 type FileId = shard(Size) | patches(PatchFile)
 
 // All that it has kept is true of this edition's files.
@@ -66,7 +71,10 @@ spec fn FileId.path(self, edition: Reader) -> Text? {
   }
 }
 
-pub fn Probe.new() -> Probe { Probe {} }
+// By default it has room for one shard's file and its patch.
+pub fn Probe.new(max_open_files: Int = 2) -> Probe {
+  Probe { files: Files { max_open: max_open_files } }
+}
 
 // Returns a key's value, or none if it's absent.
 pub fn Probe.get(edit self, edition: Reader, key: [u8]) -> List<u8>? {
@@ -294,14 +302,20 @@ fn Files.read(edit self, edition: Reader, id: FileId, at: Int, size: Int) -> Lis
     if @by_id.get(id) is some(file) { return file.read_exact(at, size) else fail Corrupt {} }
 
     // A table can have more shards than a process may have open files.
+    if @by_id.size >= @max_open { _ = @close_oldest() }
     @by_id[id] = id.open(edition) catch io.Error(e) {
-      if e.reason is not :too_many { fail e }
-      _ = @by_id.swap_remove(@open_order.pop_front() else fail e)
+      if e.reason is not :too_many or not @close_oldest() { fail e }
       continue
     }
 
     @open_order.push_back(id)
   }
+}
+
+// Returns false if no file is open.
+inline fn Files.close_oldest(edit self) -> Bool {
+  _ = @by_id.swap_remove(@open_order.pop_front() else return false)
+  true
 }
 
 fn FileId.open(self, edition: Reader) -> io.File {
