@@ -1010,3 +1010,36 @@ test "whenever its link is switched, a command acts on one table and leaves the 
     if not was_relinked { break }
   }
 }
+
+test "a batch's file that's written to while it's read isn't published as a mixture"
+    with scenarios {
+  set_time_limit(120s)
+  (first, second) = (puts(0, 9, "mon"), each(puts(0, 9, "tue"), puts(0, 12, "tue")))
+  for operation in 1..9999 {
+    var was_rewritten = true
+    with_table_in(true, "", () => {
+      write_file("batch", first.join(""))
+      (result, rewritten) = sim.pause_at_file_operation(
+        operation,
+        1m,
+        () => run_command("apply t batch"),
+        _ => overwrite("batch", second.join("")),
+      )
+      was_rewritten = rewritten is not none
+      if result.exit_code == 0 {
+        expect_contents(if run_command("get t k0") == printed("mon\n") { first } else { second })
+      } else {
+        expect result == refused(5, `"batch": another program changed it`)
+        expect_contents([])
+      }
+    })
+
+    if not was_rewritten { break }
+  }
+}
+
+// Writes over a file in place.
+fn overwrite(path: Path, contents: Str) {
+  main_host()
+    .run_function(() => io.open_to_write(path).write_at(0, contents) catch e { panic("{e}") })
+}
