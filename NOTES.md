@@ -26,6 +26,8 @@
 ## Other rules that a user would notice
 - One bad line refuses the whole batch. A blank line is bad, and so is a last line with no ending,
   since the batch may have been cut short. Lines may end in CR LF.
+- If a batch's file changes while it's read, going by its size and time, `apply` exits with 5 and
+  publishes nothing.
 - Keys are compared byte for byte. The empty key and the empty value are allowed.
 - Deleting an absent key, or storing the value that a key has, isn't a change. A batch with no
   changes publishes no edition, so it's safe to apply a batch again.

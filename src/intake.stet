@@ -7,7 +7,7 @@ import ./hashing { Hasher, Route }
 import ./layout
 import ./piece { Mark, Piece }
 import ./sizes { Sizes }
-import ./source { Opened, Source }
+import ./source { Source }
 import ./spill { Spill }
 
 // `totals` has the sums of the pieces' marks. A bad line is kept and not reported at once,
@@ -28,7 +28,13 @@ fn Intake.new(seed: u64, part_count: Size) -> Intake {
 
 // Reads a batch from a file or standard input, for the table in `folder`, which isn't locked yet.
 pub fn Intake.read(path: Path?, folder: Path, sizes: Sizes) -> Intake {
-  Opened { file, source: chunks } = source.open(path, sizes.batch_piece)
+  match take source.open(path, sizes.batch_piece) {
+    :plain(file) => file.fail_if_changed(() => read_chunks(file, :file(0), folder, sizes))
+    :in_order(chunks) => read_chunks(none, chunks, folder, sizes)
+  }
+}
+
+fn read_chunks(file: read io.File?, take chunks: Source, folder: Path, sizes: Sizes) -> Intake {
   seed = likely_seed(folder)
   (start, rest) = Intake.new(seed else 0, sizes.part_count)
     .read_on(file, Feed { chunks, room: sizes.batch_memory }, Spill.nowhere(), sizes)
@@ -46,7 +52,7 @@ type Feed { chunks: Source, room: Int = Int.max_value(), ends: List<Size> = [] }
 
 fn Intake.read_on(
   take self,
-  file: io.File?,
+  file: read io.File?,
   take feed: Feed,
   spill: Spill,
   sizes: Sizes,

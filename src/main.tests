@@ -1029,7 +1029,7 @@ test "a batch's file that's written to while it's read isn't published as a mixt
       if result.exit_code == 0 {
         expect_contents(if run_command("get t k0") == printed("mon\n") { first } else { second })
       } else {
-        expect result == refused(5, `"batch": another program changed it`)
+        expect result == refused(5, `"batch": it has changed since it was read`)
         expect_contents([])
       }
     })

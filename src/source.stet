@@ -12,34 +12,31 @@ pub fn Chunk.size(self) -> Size {
   }
 }
 
-// `file` is the batch, if it's a plain file.
-pub data Opened { file: io.File?, source: Source }
+// A plain file can be read anywhere, and anything else only in order.
+pub type Opened = plain(io.File) | in_order(Source)
 
 // A `stream` is a named pipe or a device. Standard input is quicker to read without a Reader.
-pub type Source = file(at: Size, size: Size) | stream(io.Reader) | stdin(Input)
+pub type Source = file(at: Size) | stream(io.Reader) | stdin(Input)
 
 // Opens standard input if there's no path. A chunk has about `chunk_size` bytes.
 pub fn open(path: Path?, chunk_size: Size) -> Opened {
   file = match path {
     some(named) if io.stat(named)?.kind == :file => io.open(named)
-    some(named) => return Opened { file: none, source: :stream(io.reader(named)) }
-    none => io.open_stdin() else return Opened { file: none, source: :stdin(Input.new(chunk_size)) }
+    some(named) => return :in_order(:stream(io.reader(named)))
+    none => io.open_stdin() else return :in_order(:stdin(Input.new(chunk_size)))
   }
 
   // Some special files say that they're empty, and aren't.
-  size = file.size()
-  if size == 0 {
-    return Opened { file: none, source: :stream(file.into_reader()) }
-  }
-
-  Opened { file, source: :file(0, size) }
+  if file.size() == 0 { :in_order(:stream(file.into_reader())) } else { :plain(file) }
 }
 
 // Returns the next chunk. Only the last can end in an unfinished line.
-pub fn Source.next(edit self, file: io.File?, chunk_size: Size) -> Chunk? {
+pub fn Source.next(edit self, file: read io.File?, chunk_size: Size) -> Chunk? {
   chunk: Chunk = match edit self {
-    :file(at, size) => {
-      start = at
+    :file(at) => {
+      plain = file else panic("this source has a file")
+      (start, size) = (at, plain.size())
+      if start >= size { return none }
       at = end_of_line(file, min(start + chunk_size - 1, size), size)
       :range(start, at - start)
     }
@@ -56,7 +53,7 @@ pub fn Source.next(edit self, file: io.File?, chunk_size: Size) -> Chunk? {
   if chunk.size() == 0 { none } else { chunk }
 }
 
-fn end_of_line(file: io.File?, from: Size, file_size: Size) -> Size {
+fn end_of_line(file: read io.File?, from: Size, file_size: Size) -> Size {
   var at = from
   while at < file_size {
     ahead = text_of(:range(at, min(file_size - at, 4096)), file)
@@ -80,12 +77,12 @@ fn read_lines(edit reader: io.Reader, size: Size) -> List<u8> {
   text
 }
 
-pub fn text_of(take chunk: Chunk, file: io.File?) -> List<u8> {
+pub fn text_of(take chunk: Chunk, file: read io.File?) -> List<u8> {
   match take chunk {
     :text(text) => text
     :range(at, size) => {
       plain = file else panic("only a file has ranges")
-      plain.read_exact(at, size) else fail plain.error(:busy)  // It has been cut short.
+      plain.read_exact(at, size) else fail plain.error(:changed)  // It has been cut short.
     }
   }
 }
