@@ -1043,3 +1043,12 @@ fn overwrite(path: Path, contents: Str) {
   main_host()
     .run_function(() => io.open_to_write(path).write_at(0, contents) catch e { panic("{e}") })
 }
+
+test "a table that has lost the file `current` is damaged, and isn't taken for no table"
+    with scenarios {
+  with_table(() => {
+    _ = apply_lines(puts(0, 1))
+    remove_file("t/current")
+    expect run_command("verify t") == refused(4, "the file current is damaged or missing")
+  })
+}
