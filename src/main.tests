@@ -1052,3 +1052,19 @@ test "a table that has lost the file `current` is damaged, and isn't taken for n
     expect run_command("verify t") == refused(4, "the file current is damaged or missing")
   })
 }
+
+test "whichever file is missing, each command that needs it says so, and removes no other"
+    with scenarios {
+  with_patched_table(false, () => {
+    names = file_names()
+    lost = each(names)
+    remove_file("t/{lost}")
+    complaint = refused(4, "the file {lost} is damaged or missing")
+    for command in ["verify t", "dump t", "get t k0"] { expect run_command(command) == complaint }
+    expect run_command("lookup t", input: "k0\n") == complaint
+    expect run_command("apply t", input: puts(0, 1)[0]) == complaint
+    expect run_command("init t").exit_code == 2
+    _ = run_command("clean t")
+    expect file_names() == names.filter(name => name != lost)
+  })
+}
