@@ -42,6 +42,7 @@
 - An old edition is kept only while a reader has it open, so there's no going back to one. Its files
   go at the first `apply` or `clean` after that. If `apply` can't remove them, it warns and succeeds.
 - Files in a table's folder that aren't named like its own are left alone.
+- A missing file is damage too. But with no `current`, and no file of any batch, there's no table.
 - A damaged shard fails only the commands that read the damage. `lookup` and `dump` stop there, after
   what they've already printed, and `apply` refuses a batch that touches that shard.
 - A value that's replaced or deleted can't be read, but its bytes may stay on disk until its shard is

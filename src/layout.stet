@@ -60,9 +60,18 @@ pub fn folder_to_edit(path: Path) -> io.Folder {
 }
 
 pub fn published_edition(folder: io.Folder) -> Edition {
-  saved = folder.read(current_name) catch io.Error { reason: :missing, .. } { fail NotATable {} }
+  saved = folder.read(current_name) catch io.Error { reason: :missing, .. } {
+    if not has_had_a_batch(folder) { fail NotATable {} }
+    open(folder, current_name).read_all()  // The table may have been made since the first try.
+  }
+
   current = manifest.decode<Current>(saved) else fail Damaged { name: current_name }
   current.edition
+}
+
+// The manifest of edition 0 doesn't count, since an `init` that's interrupted may leave that.
+fn has_had_a_batch(folder: io.Folder) -> Bool {
+  folder.list_names().any(name => is_shard_name(name) or (edition_named(name) else 0) > 0)
 }
 
 // For claims: what each file holds, by its whole path.
