@@ -1068,3 +1068,27 @@ test "whichever file is missing, each command that needs it says so, and removes
     expect file_names() == names.filter(name => name != lost)
   })
 }
+
+// Asks for the first 400 keys ten times over, in one round. That has to report a file, and to take
+// fewer file operations than it would to ask for each key twice.
+fn expect_prompt_complaint(name: Str) {
+  keys =
+    "x".repeat(Sizes {}.min_round) + "\n" + List.filled_by(400, n => "k{n}\n").join("").repeat(10)
+  (result, overran) =
+    sim.pause_at_file_operation(800, 1m, () => run_command("lookup t", input: keys), _ => true)
+  expect CommandResult { ..result, stdout: "" }
+    == refused(4, "the file {name} is damaged or missing")
+  expect overran is none
+}
+
+test "a round doesn't read a damaged shard of the second release again for each key"
+    with scenarios {
+  on_new_machine(() => {
+    for (name, contents) in golden_patched_table { write_file("t/{name}", contents) }
+    name = listed_shards()[0].name
+    var contents = read_file_bytes("t/{name}") else panic("it's listed")
+    contents[contents.size / 2] ^= 1
+    write_file("t/{name}", contents)
+    expect_prompt_complaint(name)
+  })
+}
