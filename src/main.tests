@@ -1092,3 +1092,21 @@ test "a round doesn't read a damaged shard of the second release again for each 
     expect_prompt_complaint(name)
   })
 }
+
+test "wherever the damage is, a round stops reading a shard once it has failed" with scenarios {
+  files = if each(false, true) { golden_listed_table } else { golden_patched_table }
+  on_new_machine(() => {
+    for (name, contents) in files { write_file("t/{name}", contents) }
+    name = each(listed_shards()[0].name, patch_names()[0])
+    var contents = read_file_bytes("t/{name}") else panic("it's listed")
+    match each("header", "bucket", "cut", "missing") {
+      "header" => contents[4] ^= 1
+      "bucket" => contents[contents.size - 1] ^= 1
+      "cut" => contents.truncate(contents.size / 2)
+      else => contents.clear()
+    }
+
+    if contents.is_empty() { remove_file("t/{name}") } else { write_file("t/{name}", contents) }
+    expect_prompt_complaint(name)
+  })
+}
