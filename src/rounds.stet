@@ -124,7 +124,7 @@ fn answer_by_probing(edition: Reader, at: Size, pieces: [Questions], room: Size)
     }
   }
 
-  var probe = Probe.new(), bytes = List<u8>(), starts: List<Size> = [0]
+  var probe = Probe.new(), has_failed = false, bytes = List<u8>(), starts: List<Size> = [0]
   for p, piece in pieces {
     invariant starts.last() == bytes.size
     invariant every disk: Snapshot {
@@ -135,7 +135,7 @@ fn answer_by_probing(edition: Reader, at: Size, pieces: [Questions], room: Size)
     }
 
     spec before = bytes
-    probe_keys(edit probe, edition, at, piece.for_shard(at), room, edit bytes)
+    probe_keys(edit probe, edit has_failed, edition, at, piece.for_shard(at), room, edit bytes)
     prove every disk: Snapshot {
       if disk.was_read() and can_all_ask(pieces, at, edition, disk) {
         cover(bytes, starts + [bytes.size], pieces[..p + 1], at, edition.shard_at(disk, at))
@@ -152,6 +152,7 @@ fn answer_by_probing(edition: Reader, at: Size, pieces: [Questions], room: Size)
 
 fn probe_keys(
   edit probe: Probe,
+  edit has_failed: Bool,
   edition: Reader,
   at: Size,
   keys: [u8],
@@ -180,7 +181,7 @@ fn probe_keys(
     key = fields.read(keys, edit next)
     prove all.get(count) == key
     spec before = out
-    probe_key(edit probe, edition, at, key, room, edit out)
+    probe_key(edit probe, edit has_failed, edition, at, key, room, edit out)
     prove every disk: Snapshot {
       if disk.was_read() and (old probe).agrees(edition, disk) and can_ask(all, at, edition, disk) {
         adds_answers(old out, out, all[..count + 1], edition.shard_at(disk, at))
@@ -195,6 +196,7 @@ fn probe_keys(
 
 fn probe_key(
   edit probe: Probe,
+  edit has_failed: Bool,
   edition: Reader,
   at: Size,
   key: [u8],
@@ -209,7 +211,14 @@ fn probe_key(
     }
   }
 
-  value = probe.get(edition, key) catch _ { return put_field(edit out, deferred, key) }
+  // A lookup ends at its first failure, so the shard's later keys are unlikely to be needed. And
+  // each might read the whole shard, just to fail again.
+  if has_failed { return put_field(edit out, deferred, key) }
+  value = probe.get(edition, key) catch _ {
+    has_failed = true
+    return put_field(edit out, deferred, key)
+  }
+
   if value is some(present) {
     put_value(edit out, key, present, room)
   } else {
