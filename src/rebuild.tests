@@ -1,0 +1,38 @@
+import system { FakeDisk }
+import tasks
+import ./manifest { Settings }
+import ./shard { Effort }
+
+with Fs, Disk, FileInfo, FileControl = FakeDisk.new()
+
+// The real sizes, divided by 256.
+const small_sizes = Sizes {
+  batch_piece: 1 << 13,
+  batch_memory: 1 << 15,
+  part_count: 256,
+  job_changes: 1 << 9,
+}
+
+const settings = Settings { seed: 1, max_shard_keys: 64, max_shard_bytes: 1 << 16 }
+const batch_bytes = 8 << 20
+
+// Drafts a batch of 8 MB, whose values have this size and letter, with only 2 MB of memory.
+fn draft_in_little_memory(published: Manifest, value_size: Size, letter: Str) -> Draft {
+  folder = io.Folder.open_or_create("t")
+  value = letter.repeat(value_size)
+  Fs.files["batch"] =
+    List.filled_by(batch_bytes / value_size, n => "put\tk{n}\t{value}\n").join("").into_bytes()
+  var changes = Intake.read("batch", "t", small_sizes)
+  changes.prepare_for(settings.seed)
+
+  search = Search { effort: Effort { attempts: 8, tries: 32_768 }, splits_on_failure: true }
+  tasks.isolated(
+    limits: tasks.Limits { memory: 2 << 20 },
+    () => draft(folder, published, changes, search, small_sizes),
+  )
+}
+
+test "a batch of a few long values needn't fit in memory" {
+  empty = Manifest { edition: 0, settings, shards: [] }
+  expect draft_in_little_memory(empty, 8192, "a").keys == Tally { added: 1024 }
+}
