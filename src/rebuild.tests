@@ -36,3 +36,16 @@ test "a batch of a few long values needn't fit in memory" {
   empty = Manifest { edition: 0, settings, shards: [] }
   expect draft_in_little_memory(empty, 8192, "a").keys == Tally { added: 1024 }
 }
+
+test "nor need any other, whatever its values' size and whatever the table has already" {
+  set_time_limit(120s)
+  value_size = each(128, 512, 2048, 32_768)
+  count = batch_bytes / value_size
+  empty = Manifest { edition: 0, settings, shards: [] }
+  first = draft_in_little_memory(empty, value_size, "a")
+  expect first.keys == Tally { added: count }
+  second = draft_in_little_memory(first.next, value_size, "b")
+  expect second.keys == Tally { replaced: count }
+  expect draft_in_little_memory(second.next, value_size / 2, "c").keys
+    == Tally { added: count, replaced: count }
+}
