@@ -62,9 +62,10 @@ to the lookups. A batch that has to write every shard whole again takes about 3 
 keys. With 20,000 changes a day, each shard needs that about once in two weeks.
 
 A table needn't fit in memory, and nor need a batch: all but 8 MB of one waits in temporary files in
-the table's folder, so leave room there for it. `lookup` answers a flood of keys in rounds, reading
-each shard once for all of its keys. A round's keys and answers take up to about 60% of the table's
-size in memory, or 1 GB if that's less.
+the table's folder, so leave room there for it. Each core works on about 16 MB of it at a time, or
+on a 2,048th if that's more. All the lines for any one key are loaded together. `lookup` answers a
+flood of keys in rounds, reading each shard once for all of its keys. A round's keys and answers
+take up to about 60% of the table's size in memory, or 1 GB if that's less.
 
 src/layout.stet describes the folder, src/shard.stet a shard's file, and src/patch.stet a patch.
 Tables from earlier releases still open, and each shard changes format when a batch changes it.

@@ -12,13 +12,18 @@ const parts_per_job = 4
 // With more cuts than this, it's quicker to sort a part than to select each one.
 const max_cuts_per_part = 4
 
+// The most that a part spends on the sizes of one key and its value.
+const max_bytes_of_sizes = 16
+
 // A shard's entries, in order of route, and the routes whose changes are its own.
 pub data Bulk { stored: [Entry], lowest: Route, highest: Route, changes: read Intake }
 
-// `starts` has the number of entries before each of the shard's parts, and in all.
+// `starts` has the number of entries before each of the shard's parts, and in all. `byte_starts`
+// sums the bytes of their keys and values in the same way, and may fall short for any part.
 pub type Census {
   first_part: Size,
   starts: List<Size>,
+  byte_starts: List<Int>,
   kinds: List<Kind>,
   pub readonly tally: Tally,
 }
@@ -27,7 +32,7 @@ pub type Census {
 // be merged, after which some entries' routes may tie.
 type Kind = plain | merged | tied
 
-data PartCount { count: Size, kind: Kind }
+data PartCount { count: Size, min_bytes: Int, kind: Kind }
 
 pub fn Bulk.census(self) -> Census {
   (first, end) = (@changes.part_of(@lowest), @changes.part_of(@highest) + 1)
@@ -36,11 +41,19 @@ pub fn Bulk.census(self) -> Census {
     Span { start, end: min(start + parts_per_job, end) }
   })
 
-  var census = Census { first_part: first, starts: [0], kinds: [], tally: Tally {} }
+  var census = Census {
+    first_part: first,
+    starts: [0],
+    byte_starts: [0],
+    kinds: [],
+    tally: Tally {},
+  }
+
   for (counts, tally) in cores.map(jobs, parts => @count(parts)) {
     census.tally = census.tally.plus(tally)
     for part in counts {
       census.starts.push(census.size() + part.count)
+      census.byte_starts.push(census.byte_starts[census.kinds.size] + part.min_bytes)
       census.kinds.push(part.kind)
     }
   }
@@ -62,11 +75,18 @@ fn Bulk.count(self, parts: Span) -> (List<PartCount>, Tally) {
     if to_merge.start <= part < to_merge.end {
       Merged { entries, tally: more } = @merge(part, loaded[part - to_merge.start..][..1])
       has_ties = any i in 1..entries.size { entries[i - 1].route == entries[i].route }
-      counts.push(PartCount { count: entries.size, kind: if has_ties { :tied } else { :merged } })
+      min_bytes = entries.sum(entry => entry.record.size())
+      counts.push(PartCount {
+        count: entries.size,
+        min_bytes,
+        kind: if has_ties { :tied } else { :merged },
+      })
+
       tally = tally.plus(more)
     } else {
       count = @changes.count_in(Span.only(part))
-      counts.push(PartCount { count, kind: :plain })
+      min_bytes = max(@changes.bytes_in(Span.only(part)) - count * max_bytes_of_sizes, 0)
+      counts.push(PartCount { count, min_bytes, kind: :plain })
       tally.added += count
     }
   }
@@ -112,7 +132,7 @@ pub fn Bulk.each_run<E>(
 
   // These are the entries from `start` on, of the parts before `next`.
   var entries = List<Entry>(), start = census.starts[first], next = first, is_sorted = true
-  for run in census.halve(stretch, limit) {
+  for run in census.halve(stretch, limit, Int.max_value()) {
     while start + entries.size < run.end {
       passed = min(run.start - start, entries.size)
       entries.remove_range(0, passed)
@@ -154,15 +174,23 @@ fn Census.position_of(self, entry: Size) -> Size {
   @starts.partition_point(start => start <= entry) - 1
 }
 
-// Halves the entries until each stretch has at most `limit`, which is no less than a shard may
-// have.
-pub fn Census.stretches(self, limit: Size) -> List<Span> {
-  if @size() == 0 { [] } else { @halve(Span { start: 0, end: @size() }, limit) }
+// The bytes of the parts that are wholly in a stretch, which has at least that many.
+fn Census.min_bytes_in(self, stretch: Span) -> Int {
+  first = @starts.partition_point(start => start < stretch.start)
+  max(@byte_starts[@position_of(stretch.end)] - @byte_starts[first], 0)
+}
+
+// Halves the entries until each stretch has at most `limit`, and isn't known to have more bytes
+// than `byte_limit`. Neither is less than a shard may have.
+pub fn Census.stretches(self, limit: Size, byte_limit: Int) -> List<Span> {
+  if @size() == 0 { [] } else { @halve(Span { start: 0, end: @size() }, limit, byte_limit) }
 }
 
 // A cut can't part keys whose routes tie, so one that might is left to `split_to_size`.
-fn Census.halve(self, stretch: Span, limit: Size) -> List<Span> {
+fn Census.halve(self, stretch: Span, limit: Size, byte_limit: Int) -> List<Span> {
+  fits = stretch.size() <= limit and @min_bytes_in(stretch) <= byte_limit
   middle = stretch.start + stretch.size() / 2
-  if stretch.size() <= limit or @kinds[@position_of(middle)] == :tied { return [stretch] }
-  @halve(Span { ..stretch, end: middle }, limit) + @halve(Span { ..stretch, start: middle }, limit)
+  if fits or stretch.size() == 1 or @kinds[@position_of(middle)] == :tied { return [stretch] }
+  @halve(Span { ..stretch, end: middle }, limit, byte_limit)
+    + @halve(Span { ..stretch, start: middle }, limit, byte_limit)
 }

@@ -131,6 +131,11 @@ pub fn Intake.count_in(self, parts: Span) -> Size {
   @totals[parts.end].count - @totals[parts.start].count
 }
 
+// The bytes that `load` would return for them.
+pub fn Intake.bytes_in(self, parts: Span) -> Size {
+  @totals[parts.end].at - @totals[parts.start].at
+}
+
 // Returns true only if a part has no deletions, and no two lines with the same route. Tags are
 // short, so it's sometimes false when it needn't be.
 pub fn Intake.has_only_distinct_puts(self, part: Size) -> Bool {
@@ -160,7 +165,7 @@ pub fn Intake.has_only_distinct_puts(self, part: Size) -> Bool {
 pub fn Intake.load(self, parts: Span) -> List<List<u8>> {
   var loaded = List.filled_by(parts.size(), i => {
     var bytes = List<u8>()
-    bytes.reserve_exact(@totals[parts.start + i + 1].at - @totals[parts.start + i].at)
+    bytes.reserve_exact(@bytes_in(Span.only(parts.start + i)))
     bytes
   })
 

@@ -21,6 +21,7 @@ const tiny_sizes = Sizes {
   batch_memory: 40,
   part_count: 16,
   job_changes: 2,
+  job_bytes: 40,
   keys_piece: 24,
   min_round: 1,
   min_round_memory: 600,
@@ -858,6 +859,28 @@ test "that holds for a first batch, and for one that overrides, deletes or chang
 
   options = "--shard-keys {each(1, 3, 7, 60)}"
   expect transcript(true, options, batches) == transcript(false, options, batches)
+}
+
+test "and for values so long that it's their bytes that divide the work" with scenarios {
+  options = "--shard-keys {each(7, 999)} --shard-bytes {each(1, 700, 5000)}"
+  batches = [
+    puts(0, 90, "x".repeat(200)),
+    puts(60, 120, "y".repeat(17)) + puts(7, 8, "z".repeat(6000)),
+  ]
+  var listings = List<Text>()
+  for is_in_tiny_pieces in [false, true] {
+    with_table_in(
+      is_in_tiny_pieces,
+      options,
+      () => for lines in batches {
+        _ = apply_lines(lines)
+        expect run_command("verify t").exit_code == 0
+        listings.push(run_command("stat t --shards").stdout)
+      },
+    )
+  }
+
+  expect listings[..2] == listings[2..]
 }
 
 test "whatever fails, a batch that waits in temporary files is published whole or not at all"

@@ -109,8 +109,13 @@ fn parts_for(shards: [Listing], which: Span, changes: Intake) -> Span {
 fn needs_bulk(shards: [Listing], at: Size, changes: Intake, sizes: Sizes) -> Bool {
   parts = parts_for(shards, Span.only(at), changes)
   parts.size() > 2
-    and changes.count_in(Span { start: parts.start + 1, end: parts.end - 1 })
-      > bulk_factor * sizes.job_changes
+    and would_fill(bulk_factor, Span { start: parts.start + 1, end: parts.end - 1 }, changes, sizes)
+}
+
+// Whether some parts have enough changes for this many jobs, by their number or by their bytes.
+fn would_fill(job_count: Size, parts: Span, changes: Intake, sizes: Sizes) -> Bool {
+  changes.count_in(parts) >= job_count * sizes.job_changes
+    or changes.bytes_in(parts) >= job_count * sizes.job_bytes
 }
 
 // Shares the shards out evenly, by how many may have changes, and so that no group has too many
@@ -140,7 +145,7 @@ fn group(shards: [Listing], changes: Intake, sizes: Sizes) -> List<Span> {
 
     // A part is loaded whole, so the last one isn't a reason to end a group.
     parts = parts_for(shards, Span { start, end }, changes)
-    is_full = changes.count_in(Span { ..parts, end: parts.end - 1 }) >= sizes.job_changes
+    is_full = would_fill(1, Span { ..parts, end: parts.end - 1 }, changes, sizes)
     is_apart =
       needs_bulk(shards, end - 1, changes, sizes) or needs_bulk(shards, end, changes, sizes)
     if count == limit or is_full or is_apart {
@@ -387,7 +392,10 @@ fn run_bulk(
   census = whole.census()
   if census.tally == Tally {} { return unchanged }
 
-  stretches = census.stretches(max(sizes.job_changes, published.settings.max_shard_keys))
+  stretches = census.stretches(
+    max(sizes.job_changes, published.settings.max_shard_keys),
+    max(sizes.job_bytes, published.settings.max_shard_bytes),
+  )
   listings = cores.map(stretches, stretch => {
     var made = List<Listing>()
     whole.each_run(census, stretch, published.settings.max_shard_keys, (edit entries) => {

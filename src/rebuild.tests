@@ -11,6 +11,7 @@ const small_sizes = Sizes {
   batch_memory: 1 << 15,
   part_count: 256,
   job_changes: 1 << 9,
+  job_bytes: 1 << 16,
 }
 
 const settings = Settings { seed: 1, max_shard_keys: 64, max_shard_bytes: 1 << 16 }

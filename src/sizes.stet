@@ -10,8 +10,9 @@ pub data Sizes {
   // How many equal ranges of routes a batch is sorted into.
   part_count: Size = 2048,
 
-  // About how many changes one core applies at a time.
+  // About how many changes one core applies at a time, unless they reach this many bytes first.
   job_changes: Size = 1 << 17,
+  job_bytes: Size = 1 << 24,
 
   // The bytes of keys that one core sorts at a time.
   keys_piece: Size = 1 << 20,
