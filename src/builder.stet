@@ -73,6 +73,11 @@ pub fn apply(path: Path, take changes: Intake, search: Search, sizes: Sizes) -> 
 
 // Removes the files that were kept for readers that have since finished.
 pub fn clean(path: Path) -> Swept {
+  // What it keeps is the edition that's published, in the folder that it sweeps.
+  claim before sweep.sweep(swept, _, kept) {
+    last load_published(from) returned loaded and loaded == kept and identical(from, swept)
+  }
+
   folder = layout.folder_to_edit(path)
   _turn = folder.lock()
   sweep.sweep(folder, path, load_published(folder))
@@ -86,6 +91,10 @@ fn sweep_or_warn(folder: io.Folder, path: Path, published: Manifest) {
 }
 
 fn load_published(folder: io.Folder) -> Manifest {
+  claim if succeeds {
+    last layout.published_edition returned named and result.edition == named
+  }
+
   edition = layout.published_edition(folder)
 
   // The last builder may have been killed before this edition was durable.
