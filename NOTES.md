@@ -10,8 +10,19 @@
   as retired and built, and still has exactly as many slots as keys. If a shard has to be a single
   file, make `is_worth_patching` return false, and a daily batch takes about 20 times as long.
 - Rule 6 has one limit. If `current` is put back to a whole, earlier copy of itself while that
-  edition's files are still there, the table answers from that edition. Nothing in the folder can
-  tell that from a batch that was cut off just before it was published.
+  edition's files are still there, the table answers from that edition, `verify` passes, and the
+  next `apply` or `clean` removes the later ones. One edition back looks just like a batch that was
+  cut off. Further back could be refused, but so then would a backup that's restored over the table.
+  Should it be?
+- A batch has no end mark, so one that's cut off between two lines is published. If `dump` stops at
+  damage in `sealed dump a | sealed apply b`, b gets part of a, and only `dump` fails. Should a
+  batch have to end with a line that says so? Today's batches would then be refused.
+- A damaged shard can't be repaired: `apply` refuses to touch it, and `dump` doesn't get past it. So
+  the table has to be built again from its source. Should there be a way to drop or skip a shard?
+- A deleted value's bytes may stay on disk for as long as its shard isn't written whole, and no
+  command forces that. Does any table need them erased?
+- `apply` reads its batch before it looks for the table, which may be made meanwhile. With no table
+  the batch waits in memory, so a mistyped folder can run out of it. Should that fail at once?
 
 ## Rules that must always hold
 1. A key that I stored comes back with its latest value, and one that I never stored, or deleted,

@@ -42,7 +42,8 @@ Each line of a batch is `put<TAB>KEY<TAB>VALUE` or `del<TAB>KEY`, and the last l
 Keys and values are any bytes but CR and LF, and a key has no tab.
 
 The exit code is 0 for success, 1 if `get`'s key is absent, 2 for a bad command or batch, 3 if a
-hash wasn't found, 4 for a damaged table and 5 for any other failure of a file.
+hash wasn't found, 4 for a damaged table and 5 for any other failure of a file. If `apply`, `verify`
+or `clean` does its work and then can't print its report, it exits with 101.
 
 ## Size and speed
 
@@ -62,10 +63,12 @@ to the lookups. A batch that has to write every shard whole again takes about 3 
 keys. With 20,000 changes a day, each shard needs that about once in two weeks.
 
 A table needn't fit in memory, and nor need a batch: all but 8 MB of one waits in temporary files in
-the table's folder, so leave room there for it. Each core works on about 16 MB of it at a time, or
-on a 2,048th if that's more. All the lines for any one key are loaded together. `lookup` answers a
-flood of keys in rounds, reading each shard once for all of its keys. A round's keys and answers
-take up to about 60% of the table's size in memory, or 1 GB if that's less.
+the table's folder, so leave room there for it. Each core works on some tens of MB of it at a time,
+or on a few thousandths if that's more. All the lines for any one key are loaded together.
+
+`lookup` answers a flood of keys in rounds, reading each shard once for all of its keys. A round's
+keys and answers take up to about 60% of the table's size in memory, or 1 GB if that's less, and up
+to twice that if the values are long.
 
 src/layout.stet describes the folder, src/shard.stet a shard's file, and src/patch.stet a patch.
 Tables from earlier releases still open, and each shard changes format when a batch changes it.
@@ -115,11 +118,13 @@ don't change while they're read.
 - Splitting a shard for its size keeps every record, and leaves no part with too many keys, unless
   their hashes all tie. Each part, even if it's split again after a failed search, makes shards that
   find its keys and no others. A patch never takes a shard past the limit of keys. The limit of
-  bytes is only tested, and so is saving those shards and patches and listing them in the manifest.
+  bytes is only tested. So is saving those shards and patches, listing them in the manifest, and
+  adding up their changes, which decides whether there's an edition to publish.
 - `apply` publishes an edition only after the steps that build it, sync its shards and save its
   manifest have all succeeded. That those cover every file is only tested.
 - Cleaning up removes no manifest, shard or patch of the published edition, or of one that it found
-  a reader on. Finding the readers, by file locks, is only tested.
+  a reader on. Finding the readers, by file locks, is only tested, and so is telling the kinds of
+  file apart by their names.
 
 **Only tested:**
 - After any batches, a table answers as a plain map would. A good batch is accepted, and a sound
@@ -128,6 +133,9 @@ don't change while they're read.
 - A batch is published whole or not at all, through a kill, a power cut or a disk fault at each file
   operation, on a simulated disk.
 - Two commands at once act as if one ran after the other, and an open reader keeps its edition.
+- A command stays with one table if its link is switched, and a batch's file that changes while it's
+  read is refused.
+- A batch needn't fit in memory, and a reader copes with more shards than it may have open files.
 - Damage is reported, and gives no wrong answer, even if it's a sound block from another edition.
   Checksums are for accidents, and don't stop a forger.
 - Tables from earlier releases still open, and keys still have the same hashes.
