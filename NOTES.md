@@ -1,26 +1,9 @@
 # Notes
 
 ## Open questions
-- The spec says that a shard whose hash can't be found is split *or* reported, and not who chooses.
-  Here it's split, unless `apply` is given `--no-split` or the shard can't be divided.
-- The spec doesn't say what happens to shards that shrink. An empty one is dropped, and small ones
-  are never merged.
-- The spec says that a batch *rebuilds* the shards that it affects. Here a shard with few changes has
-  only the affected buckets of its hash solved again, and saved in a new, immutable patch. It counts
-  as retired and built, and still has exactly as many slots as keys. If a shard has to be a single
-  file, make `is_worth_patching` return false, and a daily batch takes about 20 times as long.
-- Rule 6 has one limit. If `current` is put back to a whole, earlier copy of itself while that
-  edition's files are still there, the table answers from that edition, `verify` passes, and the
-  next `apply` or `clean` removes the later ones. One edition back looks just like a batch that was
-  cut off. Further back could be refused, but so then would a backup that's restored over the table.
-  Should it be?
 - A batch has no end mark, so one that's cut off between two lines is published. If `dump` stops at
   damage in `sealed dump a | sealed apply b`, b gets part of a, and only `dump` fails. Should a
   batch have to end with a line that says so? Today's batches would then be refused.
-- A damaged shard can't be repaired: `apply` refuses to touch it, and `dump` doesn't get past it. So
-  the table has to be built again from its source. Should there be a way to drop or skip a shard?
-- A deleted value's bytes may stay on disk for as long as its shard isn't written whole, and no
-  command forces that. Does any table need them erased?
 - `apply` reads its batch before it looks for the table, which may be made meanwhile. With no table
   the batch waits in memory, so a mistyped folder can run out of it. Should that fail at once?
 
@@ -32,7 +15,9 @@
    is cut, the published edition is intact.
 4. A reader that's open keeps getting the edition that it opened, whatever is published meanwhile.
 5. A batch rebuilds only the shards that it changes, and splits those that have grown too large.
-6. A damaged file is reported. It never gives me a wrong value, or a wrong "absent".
+6. A damaged file is reported. It never gives me a wrong value, or a wrong "absent". A `current`
+   that's put back to an earlier copy isn't damage. It's believed, however old, so that a backup can
+   be restored.
 
 ## Other rules that a user would notice
 - One bad line refuses the whole batch. A blank line is bad, and so is a last line with no ending,
@@ -45,6 +30,10 @@
 - If the very last step of publishing fails, `apply` exits with 5 and says that the edition may not
   be published. The table is then wholly the old edition or wholly the new one.
 - A table's shard limits and seed are fixed by `init`, which needs a folder that's new or empty.
+- A shard whose hash can't be found is split. The batch fails instead with `--no-split`, or if the
+  shard can't be divided.
+- An empty shard is dropped, and small ones are never merged.
+- A patch counts as rebuilding a shard, so the shard is reported as retired and built.
 - A record that's larger than `--shard-bytes` gets a shard to itself. Keys whose 63-bit hashes tie
   always share a shard, even if that takes it over a limit.
 - A command stays with the table that it opened, even if the folder is moved or a link to it is
@@ -56,9 +45,10 @@
 - A missing file is damage too. But with no `current`, and no file of any batch, there's no table.
 - A damaged shard fails only the commands that read the damage. `lookup` and `dump` stop there, after
   what they've already printed, and `apply` refuses a batch that touches that shard.
-- A value that's replaced or deleted can't be read, but its bytes may stay on disk until its shard is
-  written whole again. Shards share files of patches, and one stays until no shard needs it. `verify`
-  doesn't check the patches in it that have been replaced.
+- A damaged shard is never dropped or skipped, since its keys would then look absent.
+- Deleting or replacing a value doesn't promise to erase its bytes. They can't be read, but may stay
+  on disk until its shard is written whole again. Shards share files of patches, and one stays until
+  no shard needs it. `verify` doesn't check the patches in it that have been replaced.
 - `stat --shards` names a shard for its own file, which a patch doesn't change. Its bytes include the
   patch.
 - A large batch waits in unnamed files in the table's folder. If they can't be written, it's kept in

@@ -45,6 +45,10 @@ The exit code is 0 for success, 1 if `get`'s key is absent, 2 for a bad command 
 hash wasn't found, 4 for a damaged table and 5 for any other failure of a file. If `apply`, `verify`
 or `clean` does its work and then can't print its report, it exits with 101.
 
+**Take care when you restore a backup.** The file `current` says which edition is published, and an
+earlier copy of it is believed, however old. The next `apply` or `clean` then removes the later
+editions for good, so copy the folder first if you may want them.
+
 ## Size and speed
 
 On four cores, with 13-byte keys, values of about 45 bytes and the files in the page cache:
