@@ -1133,3 +1133,22 @@ test "wherever the damage is, a round stops reading a shard once it has failed" 
     expect_prompt_complaint(name)
   })
 }
+
+const not_a_change = "expected put<TAB>KEY<TAB>VALUE or del<TAB>KEY"
+
+// Applies some text to a new table, and returns what happened and how many keys that then has.
+fn apply_to_new_table(text: Str) -> (CommandResult, Size) {
+  expect run_command("init copy") == CommandResult {}
+  result = run_command("apply copy", input: text)
+  (result, run_command("dump copy").stdout.count("\n"))
+}
+
+test "a table with a damaged shard isn't copied in part" with scenarios {
+  with_table(() => {
+    _ = apply_lines(puts(0, 16))
+    write_file("t/{listed_shards()[2].name}", "junk\n")
+    dumped = run_command("dump t")
+    expect dumped.exit_code == 4
+    expect apply_to_new_table(dumped.stdout) == (refused(2, "line 9: {not_a_change}"), 0)
+  })
+}
