@@ -1152,3 +1152,47 @@ test "a table with a damaged shard isn't copied in part" with scenarios {
     expect apply_to_new_table(dumped.stdout) == (refused(2, "line 9: {not_a_change}"), 0)
   })
 }
+
+// Checks what a `dump` printed against the whole dump, and what `apply` makes of it.
+fn expect_whole_or_harmless(dumped: CommandResult, whole: Str) {
+  if dumped.exit_code == 0 {
+    expect dumped == printed(whole)
+    return
+  }
+
+  expect apply_to_new_table(dumped.stdout).1 == 0
+  if not dumped.stdout.is_empty() {
+    start = dumped.stdout.strip_suffix("incomplete\n") else panic("the failure isn't marked")
+    expect start.ends_with("\n") and whole.starts_with(start)
+  }
+}
+
+test "whichever file is damaged or missing, what `dump` printed changes no table" with scenarios {
+  with_table(() => {
+    _ = apply_lines(puts(0, 16))
+    whole = run_command("dump t").stdout
+    name = each(file_names())
+    if each(false, true) { remove_file("t/{name}") } else { write_file("t/{name}", "junk\n") }
+    dumped = run_command("dump t")
+    expect CommandResult { ..dumped, stdout: "" }
+      == refused(4, "the file {name} is damaged or missing")
+    expect_whole_or_harmless(dumped, whole)
+  })
+}
+
+test "nor does it if the disk fails at any of its calls" with scenarios {
+  for call in 0..9999 {
+    var has_failed = true
+    with_table(() => {
+      _ = apply_lines(puts(0, 12))
+      whole = run_command("dump t").stdout
+      main_host().edit_disk(disk => disk.failing_calls = [call])
+      dumped = run_command("dump t")
+      main_host().edit_disk(disk => has_failed = replace(edit disk.failing_calls, []).is_empty())
+      expect dumped.exit_code == 0 or dumped.exit_code == 5
+      expect_whole_or_harmless(dumped, whole)
+    })
+
+    if not has_failed { break }
+  }
+}
