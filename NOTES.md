@@ -18,6 +18,7 @@
 6. A damaged file is reported. It never gives me a wrong value, or a wrong "absent". A `current`
    that's put back to an earlier copy isn't damage. It's believed, however old, so that a backup can
    be restored.
+7. What a failed `dump` managed to print never changes a table, if the failure was in reading.
 
 ## Other rules that a user would notice
 - One bad line refuses the whole batch. A blank line is bad, and so is a last line with no ending,

@@ -103,12 +103,25 @@ fn get(edition: Reader, key: [u8]) -> Exit {
 
 fn dump(folder: Path) {
   edition = Reader.open(folder)
-  var lines = List<u8>()
+  var lines = List<u8>(), has_printed = false
   io.with_stdout(add => edition.each_shard(records => {
     lines.clear()
     for record in records { batch.write_put(edit lines, record) }
     add(lines)
-  }))
+    has_printed = true
+  })) catch e {
+    if has_printed { mark_incomplete() }
+    fail e
+  }
+}
+
+// A pipe doesn't pass on an exit code, so a dump that fails ends with a line that `apply` refuses.
+fn mark_incomplete() {
+  // Lost output may have left half a record, which the mark would turn into a whole one.
+  if Stdout.flush() is not :done { return }
+
+  // Unlike a print, this doesn't end the program if the reader has gone.
+  io.write_stdout("incomplete\n") catch _ {}
 }
 
 fn stat(folder: Path, options: StatOptions) {

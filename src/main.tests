@@ -2,6 +2,7 @@
 import file_details
 import io
 import sim
+import system { FakeStdout }
 import ./bucket
 import ./hashing { Hasher }
 import ./manifest { Listing, Manifest }
@@ -1195,4 +1196,11 @@ test "nor does it if the disk fails at any of its calls" with scenarios {
 
     if not has_failed { break }
   }
+}
+
+test "no mark follows output that was lost, since it could finish half a record"
+    with Stdout, Console = FakeStdout.new() {
+  Stdout.flush.answer_next(:failed(:full))
+  mark_incomplete()
+  expect Stdout.write_unbuffered never called and Stdout.write never called
 }
