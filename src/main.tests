@@ -1204,3 +1204,16 @@ test "no mark follows output that was lost, since it could finish half a record"
   mark_incomplete()
   expect Stdout.write_unbuffered never called and Stdout.write never called
 }
+
+const no_end = "expected end, so the batch may have been cut short"
+
+test "a framed batch is refused if its writer dies between two lines" with scenarios {
+  with_table(() => {
+    start = "begin\r\nput\tLHR\tHeathrow\nput\tTXL\tTegel\n"
+    expect run_command("apply t", input: start) == refused(2, "line 4: {no_end}")
+    expect_contents([])
+    expect apply_lines([start, "end\r\n"])[1] == "keys: 2 added, 0 replaced, 0 deleted"
+    expect run_command("apply t", input: "begin\ndel\tLHR\n") == refused(2, "line 3: {no_end}")
+    expect_contents(["put\tLHR\tHeathrow\n", "put\tTXL\tTegel\n"])
+  })
+}
