@@ -1217,3 +1217,109 @@ test "a framed batch is refused if its writer dies between two lines" with scena
     expect_contents(["put\tLHR\tHeathrow\n", "put\tTXL\tTegel\n"])
   })
 }
+
+// Applies a batch from standard input or from a file.
+fn apply_text(text: [u8], is_from_file: Bool) -> CommandResult {
+  if not is_from_file { return run_command("apply t", input: text) }
+  write_file("batch", text)
+  run_command("apply t batch")
+}
+
+const unfinished = "the line has no ending, so the batch may have been cut short"
+
+test "a framed batch that's cut short at any byte changes nothing" with scenarios {
+  (is_from_file, ending) = (each(false, true), each("\n", "\r\n"))
+  with_table_in(each(false, true), "", () => {
+    _ = apply_lines(puts(0, 2))
+    lines = ["begin", "del\tk0", "put\tk1\tend", "put\tend\t", "del\tend", "put\tk2\tbegin", "end"]
+    text = lines.join(ending) + ending
+    expect apply_text("", is_from_file) == printed("edition 1 is unchanged\n")
+    for size in 1..text.size {
+      start = text[..size]
+      problem = if start.ends_with("\n") { no_end } else { unfinished }
+      expect apply_text(start, is_from_file)
+        == refused(2, "line {start.count("\n") + 1}: {problem}")
+    }
+
+    expect_contents(puts(0, 2))
+    expect apply_text(text, is_from_file).exit_code == 0
+    expect_contents(puts(1, 2, "end") + puts(2, 3, "begin"))
+  })
+}
+
+// In tiny pieces, a long line ends its piece, so the next line starts one.
+table SomeLine | text: Str                           | is_change: Bool {
+  short_put    | "put\ta\tend"                       | true
+  long_put     | "put\tb\tlonger than a whole piece" | true
+  begin        | "begin"                             | false
+  end          | "end"                               | false
+  padded_begin | "begin "                            | false
+  padded_end   | " end"                              | false
+  blank        | ""                                  | false
+  incomplete   | "incomplete"                        | false
+}
+
+// A slow model of which batches are refused, and why. `has_tail` adds an unfinished line.
+fn plain_complaint(lines: [SomeLine], has_tail: Bool) -> Text? {
+  is_framed = lines.first() == :begin
+  for i, line in lines {
+    is_last = i == lines.size - 1 and not has_tail
+    is_good =
+      line.is_change or (line == :begin and i == 0) or (line == :end and is_framed and is_last)
+    if not is_good { return "line {i + 1}: {not_a_change}" }
+  }
+
+  if has_tail { return "line {lines.size + 1}: {unfinished}" }
+  if is_framed and lines.last() != :end { return "line {lines.size + 1}: {no_end}" }
+  none
+}
+
+// Expects an empty table to treat a batch as the model does, and leaves it empty again.
+fn expect_as_modeled(lines: [SomeLine], ending: Str, has_tail: Bool, is_from_file: Bool) {
+  text = lines.map(line => line.text + ending).join("") + if has_tail { "end" } else { "" }
+  result = apply_text(text, is_from_file)
+  if plain_complaint(lines, has_tail) is some(complaint) {
+    expect result == refused(2, complaint)
+    expect_contents([])
+  } else {
+    expect result.exit_code == 0
+    stored = SomeLine.all.filter(line => line.is_change and lines.has(line))
+    expect_contents(stored.map(line => "{line.text}\n"))
+    _ = apply_lines(["del\ta\n", "del\tb\n"])
+  }
+}
+
+test "any lines are refused just where a plain loop would, in a frame or not" (
+  middle: List<SomeLine>,
+  has_returns: Bool,
+  has_tail: Bool,
+  is_from_file: Bool,
+  is_in_tiny_pieces: Bool,
+) with scenarios {
+  ending = if has_returns { "\r\n" } else { "\n" }
+  with_table_in(is_in_tiny_pieces, "", () => {
+    for inner in [middle.filter(line => line.is_change), middle] {
+      for lines in [inner, [SomeLine.begin] + inner, [SomeLine.begin] + inner + [SomeLine.end]] {
+        expect_as_modeled(lines, ending, has_tail, is_from_file)
+      }
+    }
+  })
+}
+
+test "so is every short batch, wherever its pieces are cut" with scenarios {
+  set_time_limit(120s)
+  kinds = [SomeLine.begin, :end, :long_put, :blank]
+  (has_tail, is_from_file) = (each(false, true), each(false, true))
+
+  // With pieces of one byte, each line of a file is a piece of its own.
+  sizes = Sizes { ..tiny_sizes, batch_piece: each(1, 24) }
+  scenarios.run(() => main_with(sizes), autostart: false, () => {
+    _ = run_command("init t --seed 1")
+    for count in 0..=4 {
+      for choice in 0..4.pow(count) {
+        lines = List.filled_by(count, i => kinds[choice / 4.pow(i) % 4])
+        expect_as_modeled(lines, "\n", has_tail, is_from_file)
+      }
+    }
+  })
+}
