@@ -1,9 +1,6 @@
 # Notes
 
 ## Open questions
-- A batch has no end mark, so one that's cut off between two lines is published. If `dump` stops at
-  damage in `sealed dump a | sealed apply b`, b gets part of a, and only `dump` fails. Should a
-  batch have to end with a line that says so? Today's batches would then be refused.
 - `apply` reads its batch before it looks for the table, which may be made meanwhile. With no table
   the batch waits in memory, so a mistyped folder can run out of it. Should that fail at once?
 
@@ -19,10 +16,16 @@
    that's put back to an earlier copy isn't damage. It's believed, however old, so that a backup can
    be restored.
 7. What a failed `dump` managed to print never changes a table, if the failure was in reading.
+8. A framed batch that's cut short, at any byte, changes nothing.
+9. Every batch that an earlier release accepted gives the same table, as fast and in as little
+   memory.
 
 ## Other rules that a user would notice
 - One bad line refuses the whole batch. A blank line is bad, and so is a last line with no ending,
   since the batch may have been cut short. Lines may end in CR LF.
+- `begin` is a bad line unless it's the first, and `end` is unless it's the last of a batch that
+  starts with `begin`. Both count in line numbers. The first bad line is the one that's reported,
+  ahead of a missing `end`, which is given the number of the line after the last.
 - If a batch's file changes while it's read, going by its size and time, `apply` exits with 5 and
   publishes nothing.
 - Keys are compared byte for byte. The empty key and the empty value are allowed.

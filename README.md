@@ -41,6 +41,10 @@ Build it with `stet build -o tmp/sealed`, and put tmp/ on your PATH.
 Each line of a batch is `put<TAB>KEY<TAB>VALUE` or `del<TAB>KEY`, and the last line for a key wins.
 Keys and values are any bytes but CR and LF, and a key has no tab.
 
+A batch may be framed, with `begin` as its first line and `end` as its last. If the `end` is missing,
+nothing is published and `apply` exits with 2. Without a frame, a batch that's cut short between two
+lines looks whole, and is published.
+
 The exit code is 0 for success, 1 if `get`'s key is absent, 2 for a bad command or batch, 3 if a
 hash wasn't found, 4 for a damaged table and 5 for any other failure of a file. If `apply`, `verify`
 or `clean` does its work and then can't print its report, it exits with 101.

@@ -1,5 +1,5 @@
 // A batch of changes, as text. Each line is "put", a key and a value, or "del" and a key, with tabs
-// between them.
+// between them. The lines that may frame it are left to frame.stet.
 part proofs/batch
 
 import ./bucket { Record }
@@ -15,6 +15,7 @@ pub table Problem | message: Str {
   not_a_change    | "expected put<TAB>KEY<TAB>VALUE or del<TAB>KEY"
   carriage_return | "a key or a value can't contain a carriage return"
   unfinished      | "the line has no ending, so the batch may have been cut short"
+  no_end          | "expected end, so the batch may have been cut short"
 }
 
 pub data BadLine { number: Int, problem: Problem }

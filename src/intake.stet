@@ -2,7 +2,8 @@
 // time, with no need to sort them all. All but the first few pieces wait in temporary files.
 import cores
 import io
-import ./batch { BadLine, Batch, Entry, Span }
+import ./batch { Batch, Entry, Span }
+import ./frame { Outline }
 import ./hashing { Hasher, Route }
 import ./layout
 import ./piece { Mark, Piece }
@@ -10,17 +11,17 @@ import ./sizes { Sizes }
 import ./source { Source }
 import ./spill { Spill }
 
-// `totals` has the sums of the pieces' marks. A bad line is kept and not reported at once,
-// since a missing or damaged table is reported first.
+// `totals` has the sums of the pieces' marks. A bad line is kept in `outlines` and not reported at
+// once, since a missing or damaged table is reported first.
 pub type Intake {
   seed: u64,
   pieces: List<Piece> = [],
   spill: Spill = Spill.nowhere(),
   totals: List<Mark>,
-  bad_line: BadLine? = none,
+  outlines: List<Outline> = [],
 }
 
-type Parsed = piece(Piece) | bad(BadLine)
+type Parsed { outline: Outline, piece: Piece }
 
 fn Intake.new(seed: u64, part_count: Size) -> Intake {
   Intake { seed, totals: List.filled(part_count + 1, Mark {}) }
@@ -71,10 +72,10 @@ fn Intake.read_on(
     (take job) => {
       (place, chunk) = take job
       text = source.text_of(chunk, file)
-      changes = batch.parse(text) catch bad_line { return Parsed.bad(bad_line) }
+      (outline, changes) = frame.parse(text)
       var made = Piece.of(changes, hasher, sizes.part_count)
       if place is some(reserved) { made.move_to(spill, reserved) }
-      Parsed.piece(made)
+      Parsed { outline, piece: made }
     },
     (edit all, take parsed) => all.add(parsed),
   )
@@ -93,26 +94,26 @@ fn likely_seed(path: Path) -> u64? {
 }
 
 fn Intake.add(edit self, take parsed: Parsed) {
-  if @bad_line is not none { return }
-  match take parsed {
-    :bad(bad) => @bad_line = BadLine { ..bad, number: @count_in(@all_parts()) + bad.number }
-    :piece(made) => {
-      for part, mark in made.marks { @totals[part].add(mark) }
-      @pieces.push(made)
-    }
-  }
+  if @outlines.last()?.body is some(:bad(_)) { return }  // Nothing after a bad line is needed.
+  @outlines.push(parsed.outline)
+  @add_piece(take parsed.piece)
 }
 
-// Refuses a batch that has a bad line, and sorts it again if it was read for another seed.
+fn Intake.add_piece(edit self, take made: Piece) {
+  for part, mark in made.marks { @totals[part].add(mark) }
+  @pieces.push(made)
+}
+
+// Refuses a batch that's bad or cut short, and sorts it again if it was read for another seed.
 pub fn Intake.prepare_for(edit self, seed: u64) {
-  if @bad_line is some(bad) { fail bad }
+  frame.check(@outlines)
   if seed == @seed { return }
 
   var again = Intake.new(seed, @part_count())
   for one in @pieces {
     var loaded = List.filled(@part_count(), List<u8>()), buffer = List<u8>()
     one.load(@all_parts(), @spill, edit buffer, edit loaded)
-    again.add(:piece(Piece.of(piece.changes_in(loaded), Hasher.new(seed), @part_count())))
+    again.add_piece(Piece.of(piece.changes_in(loaded), Hasher.new(seed), @part_count()))
   }
 
   self = again

@@ -1218,6 +1218,16 @@ test "a framed batch is refused if its writer dies between two lines" with scena
   })
 }
 
+test "a frame may be empty, and a batch has only one" with scenarios {
+  with_table(() => {
+    _ = apply_lines(["put\tLHR\tHeathrow\n"])
+    expect run_command("apply t", input: "begin\nend\n") == printed("edition 1 is unchanged\n")
+    write_file("two", "begin\ndel\tLHR\ndel\tBER\nend\nbegin\ndel\tTXL\nend\n")
+    expect run_command("apply t two") == refused(2, "line 4: {not_a_change}")
+    expect_contents(["put\tLHR\tHeathrow\n"])
+  })
+}
+
 // Applies a batch from standard input or from a file.
 fn apply_text(text: [u8], is_from_file: Bool) -> CommandResult {
   if not is_from_file { return run_command("apply t", input: text) }
