@@ -15,7 +15,8 @@
 6. A damaged file is reported. It never gives me a wrong value, or a wrong "absent". A `current`
    that's put back to an earlier copy isn't damage. It's believed, however old, so that a backup can
    be restored.
-7. What a failed `dump` managed to print never changes a table, if the failure was in reading.
+7. What a failed `dump` managed to print never changes a table, if it was framed or the failure was
+   in reading.
 8. A framed batch that's cut short, at any byte, changes nothing.
 9. Every batch that an earlier release accepted gives the same table, as fast and in as little
    memory.
@@ -49,6 +50,8 @@
 - A missing file is damage too. But with no `current`, and no file of any batch, there's no table.
 - A damaged shard fails only the commands that read the damage. `lookup` and `dump` stop there, after
   what they've already printed, and `apply` refuses a batch that touches that shard.
+- A `dump` that fails before it has printed anything prints nothing. `--framed` prints `begin` as
+  soon as it has opened the table. Once any output has been lost, `incomplete` isn't printed.
 - A damaged shard is never dropped or skipped, since its keys would then look absent.
 - Deleting or replacing a value doesn't promise to erase its bytes. They can't be read, but may stay
   on disk until its shard is written whole again. Shards share files of patches, and one stays until

@@ -33,7 +33,7 @@ Build it with `stet build -o tmp/sealed`, and put tmp/ on your PATH.
 | `apply FOLDER [BATCH]` | Publishes a batch, from a file or standard input. A shard whose hash isn't found in `--attempts` attempts (8), of up to `--tries` placements for each few keys (32,768), is split. With `--no-split`, the batch fails instead. |
 | `get FOLDER KEY` | Prints a value. Put `--` before a key that starts with a dash. |
 | `lookup FOLDER` | Answers each line of standard input, in order and all from one edition. It never waits long for more input, so another program can ask for one key at a time. |
-| `dump FOLDER` | Prints the table as a batch, in no useful order. If it fails after it has printed anything, and can still print, its last line is `incomplete`, which `apply` refuses. |
+| `dump FOLDER` | Prints the table as a batch, in no useful order. `--framed` puts it in a frame. If it fails after it has printed anything, and can still print, its last line is `incomplete`, which `apply` refuses. |
 | `stat FOLDER` | Prints the edition and its counts. `--shards` lists the shards. |
 | `verify FOLDER` | Checks every file of the published edition. |
 | `clean FOLDER` | Removes old editions that no reader has open. `apply` does that too. |
@@ -43,7 +43,7 @@ Keys and values are any bytes but CR and LF, and a key has no tab.
 
 A batch may be framed, with `begin` as its first line and `end` as its last. If the `end` is missing,
 nothing is published and `apply` exits with 2. Without a frame, a batch that's cut short between two
-lines looks whole, and is published.
+lines looks whole, and is published. So copy a table with `sealed dump a --framed | sealed apply b`.
 
 The exit code is 0 for success, 1 if `get`'s key is absent, 2 for a bad command or batch, 3 if a
 hash wasn't found, 4 for a damaged table and 5 for any other failure of a file. If `apply`, `verify`

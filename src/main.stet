@@ -23,7 +23,7 @@ type Command =
   | apply(folder: cli.File, batch: cli.File?, ApplyOptions)  // publish a batch of changes
   | get(folder: cli.File, key: Text)  // print a key's value
   | lookup(folder: cli.File)  // answer each key on standard input
-  | dump(folder: cli.File)  // print the whole table, as a batch
+  | dump(folder: cli.File, DumpOptions)  // print the whole table, as a batch
   | stat(folder: cli.File, StatOptions)  // describe the published edition
   | verify(folder: cli.File)  // check every file of the published edition
   | clean(folder: cli.File)  // remove old editions that no reader has open
@@ -38,6 +38,10 @@ data ApplyOptions {
   attempts: Attempt = 8,  // how many times to start the search for a shard's hash
   tries: Tries = 32_768,  // how many placements an attempt may try for each few keys
   no_split: Bool,         // fail if a shard's hash isn't found, and don't split the shard
+}
+
+data DumpOptions {
+  framed: Bool,  // start with the line "begin", and finish with "end" if nothing is missing
 }
 
 data StatOptions {
@@ -101,15 +105,20 @@ fn get(edition: Reader, key: [u8]) -> Exit {
   :done
 }
 
-fn dump(folder: Path) {
+fn dump(folder: Path, options: DumpOptions) {
   edition = Reader.open(folder)
-  var lines = List<u8>(), has_printed = false
-  io.with_stdout(add => edition.each_shard(records => {
-    lines.clear()
-    for record in records { batch.write_put(edit lines, record) }
-    add(lines)
-    has_printed = true
-  })) catch e {
+  var lines = List<u8>(), has_printed = options.framed
+  io.with_stdout(add => {
+    if options.framed { add("begin\n") }
+    edition.each_shard(records => {
+      lines.clear()
+      for record in records { batch.write_put(edit lines, record) }
+      add(lines)
+      has_printed = true
+    })
+
+    if options.framed { add("end\n") }
+  }) catch e {
     if has_printed { mark_incomplete() }
     fail e
   }
@@ -162,7 +171,7 @@ fn run(command: Command, sizes: Sizes) -> Exit {
     :apply(folder, file, options) => apply(folder.path(), file?.path(), options, sizes)
     :get(folder, key) => return get(Reader.open(folder.path()), system.raw_name_bytes(key))
     :lookup(folder) => lookup.answer_all(Reader.open(folder.path()), sizes)
-    :dump(folder) => dump(folder.path())
+    :dump(folder, options) => dump(folder.path(), options)
     :stat(folder, options) => stat(folder.path(), options)
     :verify(folder) => return verify(folder.path())
     :clean(folder) => clean(folder.path())

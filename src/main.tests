@@ -1171,10 +1171,11 @@ fn expect_whole_or_harmless(dumped: CommandResult, whole: Str) {
 test "whichever file is damaged or missing, what `dump` printed changes no table" with scenarios {
   with_table(() => {
     _ = apply_lines(puts(0, 16))
-    whole = run_command("dump t").stdout
+    command = each("dump t", "dump t --framed")
+    whole = run_command(command).stdout
     name = each(file_names())
     if each(false, true) { remove_file("t/{name}") } else { write_file("t/{name}", "junk\n") }
-    dumped = run_command("dump t")
+    dumped = run_command(command)
     expect CommandResult { ..dumped, stdout: "" }
       == refused(4, "the file {name} is damaged or missing")
     expect_whole_or_harmless(dumped, whole)
@@ -1182,13 +1183,14 @@ test "whichever file is damaged or missing, what `dump` printed changes no table
 }
 
 test "nor does it if the disk fails at any of its calls" with scenarios {
+  command = each("dump t", "dump t --framed")
   for call in 0..9999 {
     var has_failed = true
     with_table(() => {
       _ = apply_lines(puts(0, 12))
-      whole = run_command("dump t").stdout
+      whole = run_command(command).stdout
       main_host().edit_disk(disk => disk.failing_calls = [call])
-      dumped = run_command("dump t")
+      dumped = run_command(command)
       main_host().edit_disk(disk => has_failed = replace(edit disk.failing_calls, []).is_empty())
       expect dumped.exit_code == 0 or dumped.exit_code == 5
       expect_whole_or_harmless(dumped, whole)
@@ -1196,6 +1198,26 @@ test "nor does it if the disk fails at any of its calls" with scenarios {
 
     if not has_failed { break }
   }
+}
+
+test "a framed dump has its `end` only if it has every record" with scenarios {
+  with_table_in(false, "--shard-keys 1", () => {
+    expect run_command("dump u --framed") == refused(2, "there's no table in that folder")
+    expect run_command("dump t --framed") == printed("begin\nend\n")
+    _ = apply_lines(["put\tLHR\tHeathrow\n", "put\tTXL\tTegel\n"])
+    whole = run_command("dump t --framed")
+    expect whole == printed("begin\nput\tLHR\tHeathrow\nput\tTXL\tTegel\nend\n")
+    expect apply_to_new_table(whole.stdout).1 == 2
+
+    (at, start) = each((0, ""), (1, "put\tLHR\tHeathrow\n"))
+    name = listed_shards()[at].name
+    write_file("t/{name}", "junk\n")
+    complaint = refused(4, "the file {name} is damaged or missing")
+    expect run_command("dump t --framed")
+      == CommandResult { ..complaint, stdout: "begin\n{start}incomplete\n" }
+    expect run_command("dump t")
+      == CommandResult { ..complaint, stdout: if at == 0 { "" } else { "{start}incomplete\n" } }
+  })
 }
 
 test "no mark follows output that was lost, since it could finish half a record"

@@ -52,6 +52,24 @@ diff -r filed piped
 keys 1 900000 > asked
 "$PROGRAM" lookup filed < asked | cmp - expected
 
+# A frame around it changes nothing, and without its end the whole batch is refused.
+"$PROGRAM" init framed --seed 1
+(echo begin; cat batch) > unended
+"$PROGRAM" apply framed unended 2>&1 | grep -q 'line 1201002: .* cut short'
+cat unended | "$PROGRAM" apply framed 2>&1 | grep -q 'line 1201002: .* cut short'
+(cat unended; echo end) | "$PROGRAM" apply framed > /dev/null
+diff -r filed framed
+
+# A framed dump copies a table. One that stops at its last shard changes nothing, framed or not.
+"$PROGRAM" init copied --seed 1
+last=$(ls framed/shard-* | tail -n 1)
+echo junk > "$last"
+for option in --framed ''; do
+  "$PROGRAM" dump framed $option 2> /dev/null | "$PROGRAM" apply copied 2>&1 | grep -q '^sealed: line '
+done
+"$PROGRAM" dump filed --framed | "$PROGRAM" apply copied > /dev/null
+diff -r filed copied
+
 # A shard of the largest size needs no split.
 "$PROGRAM" init full --shard-keys 32768
 puts 1 32768 monday | "$PROGRAM" apply full --no-split | grep -qx 'shards: 0 kept, 0 retired, 1 built'
