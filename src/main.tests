@@ -1355,3 +1355,11 @@ test "so is every short batch, wherever its pieces are cut" with scenarios {
     }
   })
 }
+
+test "a mistyped folder is reported while the pipe is still open" with scenarios {
+  with_table(() => {
+    builder = start_command("apply nosuch")
+    expect builder.wait_for_exit(1s) == 2
+    expect builder.stderr() == "sealed: there's no table in that folder\n"
+  })
+}
