@@ -1363,3 +1363,61 @@ test "a mistyped folder is reported while the pipe is still open" with scenarios
     expect builder.stderr() == "sealed: there's no table in that folder\n"
   })
 }
+
+table Mishap       | exit_code: Int {
+  no_folder        | 2
+  empty_folder     | 2
+  no_current       | 4
+  damaged_current  | 4
+  no_manifest      | 4
+  damaged_manifest | 4
+  not_a_folder     | 5
+}
+
+test "whatever keeps a table from opening, `apply` says so before it reads any of its batch"
+    with scenarios {
+  with_table(() => {
+    _ = apply_lines(puts(0, 1))
+    mishap = each(Mishap.all)
+    match mishap {
+      :no_folder => remove_table()
+      :empty_folder => for name in file_names() { remove_file("t/{name}") }
+      :no_current => remove_file("t/current")
+      :damaged_current => write_file("t/current", "junk\n")
+      :no_manifest => remove_file("t/edition-1")
+      :damaged_manifest => write_file("t/edition-1", "junk\n")
+      :not_a_folder => {
+        remove_table()
+        write_file("t", "junk\n")
+      }
+    }
+
+    complaint = run_command("stat t")
+    expect complaint.exit_code == mishap.exit_code
+
+    // Reading this pipe would wait forever, and reading this file would fail.
+    builder = start_command("apply t")
+    expect builder.wait_for_exit(1s) == complaint.exit_code and builder.stderr() == complaint.stderr
+    expect run_command("apply t nothing") == complaint
+  })
+}
+
+fn remove_table() {
+  main_host().run_function(() => io.remove_tree("t") catch e { panic("{e}") })
+}
+
+test "a slow pipe holds up no other builder, and keeps no old edition" with scenarios {
+  with_table_in(each(false, true), "--shard-keys 4", () => {
+    _ = apply_lines(puts(0, 8))
+    slow = start_command("apply t")
+    slow.type_text("begin\n" + puts(0, 12, "slow").join(""))
+    expect slow.wait_for_exit(1s) is none
+    _ = apply_lines(puts(8, 16, "quick"))
+    expect_no_leftovers(2)
+
+    slow.type_text("end\n")
+    slow.close_input()
+    expect slow.wait_for_exit(1s) == 0
+    expect_contents(puts(0, 12, "slow") + puts(12, 16, "quick"))
+  })
+}
