@@ -1,8 +1,7 @@
 # Notes
 
 ## Open questions
-- `apply` reads its batch before it looks for the table, which may be made meanwhile. With no table
-  the batch waits in memory, so a mistyped folder can run out of it. Should that fail at once?
+None.
 
 ## Rules that must always hold
 1. A key that I stored comes back with its latest value, and one that I never stored, or deleted,
@@ -42,8 +41,12 @@
 - A record that's larger than `--shard-bytes` gets a shard to itself. Keys whose 63-bit hashes tie
   always share a shard, even if that takes it over a limit.
 - A command stays with the table that it opened, even if the folder is moved or a link to it is
-  switched. `apply` opens it once it has read its batch. A table's own files can't be links.
-- Builders wait for each other. Readers wait for nobody, and write nothing.
+  switched. A table's own files can't be links.
+- A table has to exist when `apply` starts. If there's none, or its `current` or manifest can't be
+  read, `apply` says so before it opens the batch. Once it has read the batch it opens the table
+  again, so the batch goes to the table as it then is.
+- Builders wait for each other, but not for another's batch to arrive. Readers wait for nobody, and
+  write nothing.
 - An old edition is kept only while a reader has it open, so there's no going back to one. Its files
   go at the first `apply` or `clean` after that. If `apply` can't remove them, it warns and succeeds.
 - Files in a table's folder that aren't named like its own are left alone.

@@ -30,7 +30,7 @@ Build it with `stet build -o tmp/sealed`, and put tmp/ on your PATH.
 | Command | What it does |
 |-|-|
 | `init FOLDER` | Makes an empty table. A shard is split when it has over `--shard-keys` keys (16,384, at most 32,768) or `--shard-bytes` bytes of keys and values (16 MiB). `--seed` makes builds repeatable. |
-| `apply FOLDER [BATCH]` | Publishes a batch, from a file or standard input. A shard whose hash isn't found in `--attempts` attempts (8), of up to `--tries` placements for each few keys (32,768), is split. With `--no-split`, the batch fails instead. |
+| `apply FOLDER [BATCH]` | Publishes a batch, from a file or standard input, to a table that's there when it starts. A shard whose hash isn't found in `--attempts` attempts (8), of up to `--tries` placements for each few keys (32,768), is split. With `--no-split`, the batch fails instead. |
 | `get FOLDER KEY` | Prints a value. Put `--` before a key that starts with a dash. |
 | `lookup FOLDER` | Answers each line of standard input, in order and all from one edition. It never waits long for more input, so another program can ask for one key at a time. |
 | `dump FOLDER` | Prints the table as a batch, in no useful order. `--framed` puts it in a frame. If it fails after it has printed anything, and can still print, its last line is `incomplete`, which `apply` refuses. |

@@ -5,14 +5,13 @@ import io
 import ./batch { Batch, Entry, Span }
 import ./frame { Outline }
 import ./hashing { Hasher, Route }
-import ./layout
 import ./piece { Mark, Piece }
 import ./sizes { Sizes }
 import ./source { Source }
 import ./spill { Spill }
 
 // `totals` has the sums of the pieces' marks. A bad line is kept in `outlines` and not reported at
-// once, since a missing or damaged table is reported first.
+// once, since a table that has gone or been damaged meanwhile is reported first.
 pub type Intake {
   seed: u64,
   pieces: List<Piece> = [],
@@ -28,21 +27,26 @@ fn Intake.new(seed: u64, part_count: Size) -> Intake {
 }
 
 // Reads a batch from a file or standard input, for the table in `folder`, which isn't locked yet.
-pub fn Intake.read(path: Path?, folder: Path, sizes: Sizes) -> Intake {
+pub fn Intake.read(path: Path?, folder: Path, seed: u64, sizes: Sizes) -> Intake {
   match take source.open(path, sizes.batch_piece) {
-    :plain(file) => file.fail_if_changed(() => read_chunks(file, :file(0), folder, sizes))
-    :in_order(chunks) => read_chunks(none, chunks, folder, sizes)
+    :plain(file) => file.fail_if_changed(() => read_chunks(file, :file(0), folder, seed, sizes))
+    :in_order(chunks) => read_chunks(none, chunks, folder, seed, sizes)
   }
 }
 
-fn read_chunks(file: read io.File?, take chunks: Source, folder: Path, sizes: Sizes) -> Intake {
-  seed = likely_seed(folder)
-  (start, rest) = Intake.new(seed else 0, sizes.part_count)
+fn read_chunks(
+  file: read io.File?,
+  take chunks: Source,
+  folder: Path,
+  seed: u64,
+  sizes: Sizes,
+) -> Intake {
+  (start, rest) = Intake.new(seed, sizes.part_count)
     .read_on(file, Feed { chunks, room: sizes.batch_memory }, Spill.nowhere(), sizes)
   if rest.room > 0 { return start }
 
   cores.use_huge_pages()
-  spill = if seed is none { Spill.nowhere() } else { Spill.in_folder(folder) }
+  spill = Spill.in_folder(folder)
   var (whole, _) = start.read_on(file, Feed { chunks: take rest.chunks }, spill, sizes)
   whole.spill = spill
   whole
@@ -79,18 +83,6 @@ fn Intake.read_on(
     },
     (edit all, take parsed) => all.add(parsed),
   )
-}
-
-// A table's seed never changes, so this is only wrong if the table is being made or replaced. Any
-// failure is met again under the lock.
-fn likely_seed(path: Path) -> u64? {
-  {
-    folder = layout.folder_to_read(path)
-    edition = layout.published_edition(folder)
-    layout.read_manifest(layout.open(folder, layout.manifest_name(edition)), edition).settings.seed
-  } catch _ {
-    none
-  }
 }
 
 fn Intake.add(edit self, take parsed: Parsed) {

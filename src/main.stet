@@ -72,9 +72,12 @@ fn init(folder: Path, options: InitOptions) {
 fn apply(folder: Path, batch_file: Path?, options: ApplyOptions, sizes: Sizes) {
   effort = Effort { attempts: options.attempts, tries: options.tries }
   search = Search { effort, splits_on_failure: not options.no_split }
-  applied = builder.apply(folder, Intake.read(batch_file, folder, sizes), search, sizes)
-  Console.print(describe(applied))
+  changes = Intake.read(batch_file, folder, seed_of(folder), sizes)
+  Console.print(describe(builder.apply(folder, changes, search, sizes)))
 }
+
+// Fails if the table won't open. It's closed again at once, so that its edition can be swept away.
+fn seed_of(folder: Path) -> u64 { Reader.open(folder).manifest.settings.seed }
 
 fn describe(applied: Applied) -> Text {
   match applied {

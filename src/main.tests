@@ -806,19 +806,24 @@ test "a bad line's number counts the lines of every piece before it" with scenar
   })
 }
 
-test "a table may be made, or made again, while its batch is arriving" with scenarios {
-  scenarios.run(main_in_tiny_pieces, autostart: false, () => {
-    if each(false, true) { _ = run_command("init t --seed 1") }
+test "a table may be made again while its batch is arriving" with scenarios {
+  (begin, end) = each(("", ""), ("begin\n", "end\n"), ("begin\n", ""))
+  with_table_in(true, "", () => {
     builder = start_command("apply t")
-    builder.type_text(puts(0, 20).join(""))
+    builder.type_text(begin + puts(0, 20).join(""))
     expect builder.wait_for_exit(1s) is none
-    main_host().run_function(() => io.remove_tree("t") catch e { panic("{e}") })
+    remove_table()
     expect run_command("init t --seed 2 --shard-keys 4") == CommandResult {}
-    builder.type_text(puts(10, 30, "new").join(""))
+    builder.type_text(puts(10, 30, "new").join("") + end)
     builder.close_input()
-    expect builder.wait_for_exit(1s) == 0
-    expect run_command("verify t") == printed("edition 1 is sound\n")
-    expect_contents(puts(0, 10) + puts(10, 30, "new"))
+    if begin != "" and end == "" {
+      expect builder.wait_for_exit(1s) == 2 and builder.stderr() == "sealed: line 42: {no_end}\n"
+      expect_contents([])
+    } else {
+      expect builder.wait_for_exit(1s) == 0
+      expect run_command("verify t") == printed("edition 1 is sound\n")
+      expect_contents(puts(0, 10) + puts(10, 30, "new"))
+    }
   })
 }
 
