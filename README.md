@@ -115,6 +115,9 @@ don't change while they're read.
   from a record that has exactly the key that you asked for.
 
 **Proved of a batch:**
+- It's read in chunks. `apply` publishes nothing if it found a bad line in one, or found a `begin` or
+  an `end` out of place, or a `begin` and no `end`. Cutting the chunks, finding those lines in them,
+  noting each chunk in order, and the line number that's reported, are only tested.
 - Its changes are sorted into parts by their hashes, and none is lost or reordered. The parts that
   are chosen for a shard cover its whole range, and the last change to a key wins. Parsing the
   batch, and loading its parts from memory or from temporary files, are only tested.
@@ -137,6 +140,10 @@ don't change while they're read.
 **Only tested:**
 - After any batches, a table answers as a plain map would. A good batch is accepted, and a sound
   table isn't called damaged.
+- A framed batch that's cut short at any byte changes nothing. Nor does the output of a `dump` that
+  meets a damaged file, or a disk fault at any of its reads.
+- `apply` reports a table that won't open before it reads its batch, and a slow pipe holds up no
+  other builder.
 - A very large batch makes the same shards as it would if it were split in one piece.
 - A batch is published whole or not at all, through a kill, a power cut or a disk fault at each file
   operation, on a simulated disk.

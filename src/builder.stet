@@ -40,6 +40,7 @@ pub fn apply(path: Path, take changes: Intake, search: Search, sizes: Sizes) -> 
     last save_draft returned saved and saved.keys != Tally {} and saved.next.edition == edition
   }
 
+  claim before publish(_, _) { (old changes).is_whole() }
   claim if succeeds and result is :published(_) { publish returned _ }
 
   // The published edition's files aren't swept away unless another has taken over.

@@ -26,8 +26,25 @@ fn strip_end(text: [u8]) -> [u8]? {
   if before.is_empty() or before.ends_with("\n") { before } else { none }
 }
 
+// No line is bad, and there's either no frame or one around the whole batch.
+pub spec fn is_whole(chunks: [Outline]) -> Bool {
+  every i, chunk in chunks {
+    chunk.body is :changes(_)
+      and (if chunk.begins { i == 0 })
+      and chunk.ends == (chunks[0].begins and i == chunks.size - 1)
+  }
+}
+
+// However few chunks are lost from the end of a framed batch, what's left is refused.
+pub proof fn no_start_is_whole(chunks: [Outline], count: Int) {
+  require is_whole(chunks), 0 < count < chunks.size, chunks[0].begins
+  claim not is_whole(chunks[..count])
+}
+
 // Fails with the first bad line of a batch, or else if it has been cut short.
 pub fn check(chunks: [Outline]) {
+  claim succeeds == is_whole(chunks)
+
   is_framed = chunks.first()?.begins == true
   var line_count = 0
   for i, chunk in chunks {

@@ -96,8 +96,12 @@ fn Intake.add_piece(edit self, take made: Piece) {
   @pieces.push(made)
 }
 
+pub spec fn Intake.is_whole(self) -> Bool { frame.is_whole(@outlines) }
+
 // Refuses a batch that's bad or cut short, and sorts it again if it was read for another seed.
 pub fn Intake.prepare_for(edit self, seed: u64) {
+  claim if succeeds { (old self).is_whole() }
+
   frame.check(@outlines)
   if seed == @seed { return }
 
