@@ -41,9 +41,11 @@ Build it with `stet build -o tmp/sealed`, and put tmp/ on your PATH.
 Each line of a batch is `put<TAB>KEY<TAB>VALUE` or `del<TAB>KEY`, and the last line for a key wins.
 Keys and values are any bytes but CR and LF, and a key has no tab.
 
-A batch may be framed, with `begin` as its first line and `end` as its last. If the `end` is missing,
-nothing is published and `apply` exits with 2. Without a frame, a batch that's cut short between two
-lines looks whole, and is published. So copy a table with `sealed dump a --framed | sealed apply b`.
+A batch may be framed, with `begin` as its first line and `end` as its last. If the `end` is
+missing, nothing is published and `apply` exits with 2. Without a frame, a batch that's cut short
+between two lines looks whole, and is published. So frame a copy too:
+
+    $ sealed dump airports --framed | sealed apply backup
 
 The exit code is 0 for success, 1 if `get`'s key is absent, 2 for a bad command or batch, 3 if a
 hash wasn't found, 4 for a damaged table and 5 for any other failure of a file. If `apply`, `verify`
@@ -115,9 +117,9 @@ don't change while they're read.
   from a record that has exactly the key that you asked for.
 
 **Proved of a batch:**
-- It's read in chunks. `apply` publishes nothing if it found a bad line in one, or found a `begin` or
-  an `end` out of place, or a `begin` and no `end`. Cutting the chunks, finding those lines in them,
-  noting each chunk in order, and the line number that's reported, are only tested.
+- `apply` publishes nothing if it found a bad line, a `begin` or an `end` out of place, or a `begin`
+  and no `end`. Cutting the batch into chunks, finding those lines in them, noting each chunk in
+  order, and the line number that's reported, are only tested.
 - Its changes are sorted into parts by their hashes, and none is lost or reordered. The parts that
   are chosen for a shard cover its whole range, and the last change to a key wins. Parsing the
   batch, and loading its parts from memory or from temporary files, are only tested.
