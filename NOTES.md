@@ -9,7 +9,8 @@ None.
 2. Every shard has exactly as many slots as keys, and each key has a slot of its own.
 3. A batch is published whole or not at all. If a hash can't be found, the disk fails or the power
    is cut, the published edition is intact.
-4. A reader that's open keeps getting the edition that it opened, whatever is published meanwhile.
+4. A reader that's open keeps getting the edition that it opened, whatever is published meanwhile,
+   and even if that edition stops being kept.
 5. A batch rebuilds only the shards that it changes, and splits those that have grown too large.
 6. A damaged file is reported. It never gives me a wrong value, or a wrong "absent". A `current`
    that's put back to an earlier copy isn't damage. It's believed, however old, so that a backup can
@@ -19,6 +20,13 @@ None.
 8. A framed batch that's cut short, at any byte, changes nothing.
 9. Every batch that an earlier release accepted gives the same table, as fast and in as little
    memory.
+10. A kept edition gives just the answers that it gave when it was published, whatever has been
+    applied, rolled back or cleaned since.
+11. Applying `diff A B` to a table that holds A's records leaves it holding just B's.
+12. `keep` and `rollback` happen whole or not at all, through a kill, a power cut or a disk fault.
+13. Damage to a file that only past editions need never stops a batch, or a reader of the published
+    edition.
+14. Lookups and batches are as fast with 30 editions kept as with one.
 
 ## Other rules that a user would notice
 - One bad line refuses the whole batch. A blank line is bad, and so is a last line with no ending,
@@ -31,8 +39,9 @@ None.
 - Keys are compared byte for byte. The empty key and the empty value are allowed.
 - Deleting an absent key, or storing the value that a key has, isn't a change. A batch with no
   changes publishes no edition, so it's safe to apply a batch again.
-- If the very last step of publishing fails, `apply` exits with 5 and says that the edition may not
-  be published. The table is then wholly the old edition or wholly the new one.
+- If the very last step of publishing fails, `apply` or `rollback` exits with 5 and says that the
+  edition may not be published. The table is then wholly the old edition or wholly the new one.
+  `keep` says likewise that the count may not be set.
 - A table's shard limits and seed are fixed by `init`, which needs a folder that's new or empty.
 - A shard whose hash can't be found is split. The batch fails instead with `--no-split`, or if the
   shard can't be divided.
@@ -47,8 +56,22 @@ None.
   again, so the batch goes to the table as it then is.
 - Builders wait for each other, but not for another's batch to arrive. Readers wait for nobody, and
   write nothing.
-- An old edition is kept only while a reader has it open, so there's no going back to one. Its files
-  go at the first `apply` or `clean` after that. If `apply` can't remove them, it warns and succeeds.
+- An edition that's no longer kept can't be opened, and raising the count doesn't bring it back. Its
+  files go at the first `apply`, `rollback` or `clean` at which no reader has it open, and never at
+  `keep`. If `apply` or `rollback` can't remove them, it warns and succeeds.
+- A kept edition whose manifest can't be read loses none of its files, so it can be repaired. If that
+  holds back older files, `apply` and `rollback` warn, and `clean` fails, until it's repaired or is
+  no longer kept.
+- `editions` prints nothing if a kept edition's manifest is damaged, and exits with 4.
+- `keep` and `rollback` need the published edition's manifest, and exit with 4 if it's damaged. A past
+  edition can still be read then.
+- `current` also says which editions are kept, so an earlier copy of it brings back its own count
+  and editions. Any of those whose files have gone is damaged.
+- To `diff` and `rollback`, a shard is the same in two editions if it has the same file and the same
+  patch. So a rollback publishes an edition if the records are equal but were written separately,
+  and neither command notices damage to a shard that both editions have.
+- If neither of `diff`'s editions is kept, it names the first. `rollback` names the first damaged
+  file that it finds.
 - Files in a table's folder that aren't named like its own are left alone.
 - A missing file is damage too. But with no `current`, and no file of any batch, there's no table.
 - A damaged shard fails only the commands that read the damage. `lookup` and `dump` stop there, after
@@ -56,9 +79,10 @@ None.
 - A `dump` that fails before it has printed anything prints nothing. `--framed` prints `begin` as
   soon as it has opened the table. Once any output has been lost, `incomplete` isn't printed.
 - A damaged shard is never dropped or skipped, since its keys would then look absent.
-- Deleting or replacing a value doesn't promise to erase its bytes. They can't be read, but may stay
-  on disk until its shard is written whole again. Shards share files of patches, and one stays until
-  no shard needs it. `verify` doesn't check the patches in it that have been replaced.
+- Deleting or replacing a value doesn't promise to erase its bytes. They can be read while an edition
+  that had them is kept, and may stay on disk until no kept edition has that shard's file. Shards
+  share files of patches, and one stays until no shard needs it. `verify` doesn't check the patches
+  in it that have been replaced.
 - `stat --shards` names a shard for its own file, which a patch doesn't change. Its bytes include the
   patch.
 - A large batch waits in unnamed files in the table's folder. If they can't be written, it's kept in
