@@ -4,7 +4,7 @@ import io
 import ./batch { Tally }
 import ./intake { Intake }
 import ./layout
-import ./manifest { Current, Edition, Manifest, Settings }
+import ./manifest { Current, Edition, KeepCount, Manifest, Settings }
 import ./rebuild { Draft }
 import ./sizes { Sizes }
 import ./splitting { Search }
@@ -14,6 +14,9 @@ pub data FolderInUse {}
 
 // The last step of publishing failed, and may or may not have taken effect.
 pub data Unconfirmed { edition: Edition, cause: io.Error }
+
+// The same, of saving how many editions to keep.
+pub data CountUnconfirmed { cause: io.Error }
 
 pub type Applied = unchanged(Edition) | published(Draft)
 
@@ -30,77 +33,93 @@ pub fn create(path: Path, settings: Settings) {
   }
 
   save_manifest(folder, Manifest { edition: 0, settings, shards: [] })
-  publish(folder, 0)
+  publish(folder, Current { edition: 0 })
 }
 
 // Publishes an edition with the changes in a batch, unless they change nothing.
 pub fn apply(path: Path, take changes: Intake, search: Search, sizes: Sizes) -> Applied {
   // A batch that's refused, or whose hashes aren't found, or that can't be saved, isn't published.
-  claim before publish(_, edition) {
-    last save_draft returned saved and saved.keys != Tally {} and saved.next.edition == edition
+  claim before publish(_, next) {
+    last save_draft returned saved and saved.keys != Tally {} and saved.next.edition == next.edition
   }
 
   claim before publish(_, _) { (old changes).is_whole() }
   claim if succeeds and result is :published(_) { publish returned _ }
 
-  // The published edition's files aren't swept away unless another has taken over.
-  claim before sweep.sweep(_, _, kept) {
+  // An edition's files aren't swept away unless another has taken over and pushed it out.
+  claim before sweep.sweep(_, _, kept, latest) {
     if publish called {
-      publish returned _ and last save_draft returned saved and saved.next == kept
+      publish(_, kept) returned _ and last save_draft returned saved and saved.next == latest
     } else {
-      last load_published returned loaded and loaded == kept
+      last load_published returned loaded and loaded == (kept, latest)
     }
   }
 
   folder = layout.folder_to_edit(path)
   _turn = folder.lock()
-  published = load_published(folder)
+  (current, published) = load_published(folder)
   changes.prepare_for(published.settings.seed)
 
   // A builder that was killed may have left enough behind to fill the disk.
-  sweep_or_warn(folder, path, published)
+  sweep_or_warn(folder, path, current, published)
   draft = save_draft(folder, published, changes, search, sizes) catch e {
-    sweep_or_warn(folder, path, published)
+    sweep_or_warn(folder, path, current, published)
     fail e
   }
 
   if draft.keys == Tally {} { return :unchanged(published.edition) }
 
   // If this fails, either edition may be the one that lasts, so both keep their files.
-  publish(folder, draft.next.edition)
-  sweep_or_warn(folder, path, draft.next)
+  next = current.next()
+  publish(folder, next)
+  sweep_or_warn(folder, path, next, draft.next)
   :published(draft)
 }
 
-// Removes the files that were kept for readers that have since finished.
+// Sets how many editions are kept. The files of any that this pushes out wait for the next sweep.
+pub fn keep(path: Path, count: KeepCount) {
+  folder = layout.folder_to_edit(path)
+  _turn = folder.lock()
+  (current, _) = load_published(folder)
+  save_current(folder, current.with_keep_count(count)) catch cause {
+    fail CountUnconfirmed { cause }
+  }
+}
+
+// Removes the files of editions that are no longer kept, once their readers have finished.
 pub fn clean(path: Path) -> Swept {
-  // What it keeps is the edition that's published, in the folder that it sweeps.
-  claim before sweep.sweep(swept, _, kept) {
-    last load_published(from) returned loaded and loaded == kept and identical(from, swept)
+  // What it keeps is what `current` says to, in the folder that it sweeps.
+  claim before sweep.sweep(swept, _, kept, latest) {
+    last load_published(from) returned loaded
+      and loaded == (kept, latest)
+      and identical(from, swept)
   }
 
   folder = layout.folder_to_edit(path)
   _turn = folder.lock()
-  sweep.sweep(folder, path, load_published(folder))
+  (current, published) = load_published(folder)
+  sweep.sweep(folder, path, current, published)
 }
 
 // Files that can't be removed only take up room, which is no reason to fail a batch.
-fn sweep_or_warn(folder: io.Folder, path: Path, published: Manifest) {
-  _ = sweep.sweep(folder, path, published) catch e {
+fn sweep_or_warn(folder: io.Folder, path: Path, current: Current, published: Manifest) {
+  _ = sweep.sweep(folder, path, current, published) catch e {
     Log.line("sealed: old files weren't removed: {e}")
   }
 }
 
-fn load_published(folder: io.Folder) -> Manifest {
+fn load_published(folder: io.Folder) -> (Current, Manifest) {
   claim if succeeds {
-    last layout.published_edition returned named and result.edition == named
+    last layout.read_current returned named
+      and result.0 == named
+      and result.1.edition == named.edition
   }
 
-  edition = layout.published_edition(folder)
+  current = layout.read_current(folder)
 
-  // The last builder may have been killed before this edition was durable.
+  // The last builder may have been killed before this was durable.
   folder.sync()
-  layout.read_manifest(layout.open(folder, layout.manifest_name(edition)), edition)
+  (current, layout.load_manifest(folder, current.edition))
 }
 
 // Writes all the files of the next edition durably, unless the batch changes nothing.
@@ -144,8 +163,10 @@ fn save_manifest(folder: io.Folder, next: Manifest) {
 }
 
 // The new edition takes over in one step, when `current` is replaced.
-fn publish(folder: io.Folder, edition: Edition) {
-  folder.save(layout.current_name, manifest.encode(Current { edition })) catch cause {
-    fail Unconfirmed { edition, cause }
-  }
+fn publish(folder: io.Folder, next: Current) {
+  save_current(folder, next) catch cause { fail Unconfirmed { edition: next.edition, cause } }
+}
+
+fn save_current(folder: io.Folder, current: Current) {
+  folder.save(layout.current_name, manifest.encode(current))
 }

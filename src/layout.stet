@@ -1,6 +1,6 @@
 // The files in a table's folder. Only `current` is ever replaced, and none is changed in place.
 //
-//   current           says which edition is published
+//   current           says which edition is published, and which are kept
 //   edition-N         the manifest of edition N
 //   shard-N-ROUTE     a shard that was built for edition N, and may be in later ones too
 //   patch-N-ROUTE     the patches that were made for edition N to a few shards, from ROUTE on
@@ -59,14 +59,13 @@ pub fn folder_to_edit(path: Path) -> io.Folder {
   io.Folder.open_to_edit(path) catch io.Error { reason: :missing, .. } { fail NotATable {} }
 }
 
-pub fn published_edition(folder: io.Folder) -> Edition {
+pub fn read_current(folder: io.Folder) -> Current {
   saved = folder.read(current_name) catch io.Error { reason: :missing, .. } {
     if not has_had_a_batch(folder) { fail NotATable {} }
     open(folder, current_name).read_all()  // The table may have been made since the first try.
   }
 
-  current = manifest.decode<Current>(saved) else fail Damaged { name: current_name }
-  current.edition
+  manifest.decode<Current>(saved) else fail Damaged { name: current_name }
 }
 
 // The manifest of edition 0 doesn't count, since an `init` that's interrupted may leave that.
@@ -147,6 +146,12 @@ pub fn read_manifest(file: io.File, edition: Edition) -> Manifest {
     else fail Damaged { name: manifest_name(edition) }
   if found.edition != edition { fail Damaged { name: manifest_name(edition) } }
   found
+}
+
+pub fn load_manifest(folder: io.Folder, edition: Edition) -> Manifest {
+  claim if succeeds { result.edition == edition }
+
+  read_manifest(open(folder, manifest_name(edition)), edition)
 }
 
 // Writes a file of a draft, which isn't durable until it's synced. No reader knows its name yet.

@@ -8,7 +8,7 @@ import ./hashing { Attempt }
 import ./intake { Intake }
 import ./layout { Snapshot }
 import ./lookup
-import ./manifest { Settings, ShardBytes }
+import ./manifest { KeepCount, Settings, ShardBytes }
 import ./perfect_hash { SlotCount, Tries }
 import ./probe { Probe }
 import ./reader { Reader }
@@ -26,7 +26,9 @@ type Command =
   | dump(folder: cli.File, DumpOptions)  // print the whole table, as a batch
   | stat(folder: cli.File, StatOptions)  // describe the published edition
   | verify(folder: cli.File)  // check every file of the published edition
-  | clean(folder: cli.File)  // remove old editions that no reader has open
+  | clean(folder: cli.File)  // remove the editions that aren't kept and that no reader has open
+  | keep(folder: cli.File, count: KeepCount)  // set how many of the latest editions are kept
+  | editions(folder: cli.File)  // list the kept editions
 
 data InitOptions {
   shard_keys: SlotCount = 16_384,        // split a shard that has more keys than this
@@ -168,6 +170,14 @@ fn clean(folder: Path) {
   }
 }
 
+fn editions(folder: Path) {
+  kept = reader.list_kept(folder)
+  io.with_stdout(add => {
+    add("keep {kept.keep_count}\n")
+    for (edition, key_count) in kept.editions { add("edition {edition} keys {key_count}\n") }
+  })
+}
+
 fn run(command: Command, sizes: Sizes) -> Exit {
   match command {
     :init(folder, options) => init(folder.path(), options)
@@ -178,6 +188,8 @@ fn run(command: Command, sizes: Sizes) -> Exit {
     :stat(folder, options) => stat(folder.path(), options)
     :verify(folder) => return verify(folder.path())
     :clean(folder) => clean(folder.path())
+    :keep(folder, count) => builder.keep(folder.path(), count)
+    :editions(folder) => editions(folder.path())
   }
 
   :done
@@ -200,6 +212,7 @@ fn main_with(sizes: Sizes) -> u8 {
         report(:no_hash, "no hash was found for a shard of {e.key_count} keys")
       builder.Unconfirmed(e) =>
         report(:io_failed, "edition {e.edition} may not be published: {e.cause}")
+      builder.CountUnconfirmed(e) => report(:io_failed, "the count may not be set: {e.cause}")
       layout.Damaged(e) => report(:damaged, "{e}")
       io.Error(e) => report(:io_failed, "{e}")
     }

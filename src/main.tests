@@ -1426,3 +1426,111 @@ test "a slow pipe holds up no other builder, and keeps no old edition" with scen
     expect_contents(puts(0, 12, "slow") + puts(12, 16, "quick"))
   })
 }
+
+fn keep_latest(count: Int) { expect run_command("keep t {count}") == CommandResult {} }
+
+// Publishes these editions. In each, the keys from k0 up to k16 have a value that names it.
+fn publish_days(first: Int, last: Int) {
+  for day in first..=last {
+    expect apply_lines(puts(0, 16, "day {day}"))[0] == "published edition {day}"
+  }
+}
+
+// Expects just these editions to be kept, of those that `publish_days` made.
+fn expect_kept(count: Int, editions: [Int]) {
+  lines = editions.map(edition => "edition {edition} keys {if edition == 0 { 0 } else { 16 }}\n")
+  expect run_command("editions t") == printed("keep {count}\n" + lines.join(""))
+}
+
+// Expects the folder to have all the files that these editions list, and no others.
+fn expect_files_of(editions: [Int]) {
+  var names = Set<Text>.of(["current"])
+  for edition in editions {
+    names.add("edition-{edition}")
+    for listing in saved_manifest(edition).shards {
+      names.add(layout.shard_name(listing))
+      if listing.patch is some(its) { names.add(layout.patch_name(its.file)) }
+    }
+  }
+
+  expect file_names() == names.keys().sorted()
+}
+
+test "a table keeps one edition until it's told to keep more, and edition 0 counts" with scenarios {
+  with_table(() => {
+    expect_kept(1, [0])
+    keep_latest(3)
+    expect_kept(3, [0])
+    publish_days(1, 2)
+    expect_kept(3, [0, 1, 2])
+    publish_days(3, 4)
+    expect apply_lines([]) == ["edition 4 is unchanged"]
+    expect_kept(3, [2, 3, 4])
+    expect_files_of([2, 3, 4])
+  })
+}
+
+test "so does a table from an earlier release" with scenarios {
+  on_new_machine(() => {
+    for (name, contents) in golden_table { write_file("t/{name}", contents) }
+    expect_kept(1, [1])
+    keep_latest(2)
+    publish_days(2, 2)
+    expect_kept(2, [1, 2])
+    expect_files_of([1, 2])
+  })
+}
+
+test "the count is from 1 to 1,000, and needs a table" with scenarios {
+  with_table(() => {
+    keep_latest(1000)
+    for count in ["0", "1001", "-1", "x", ""] {
+      expect run_command("keep t {count}").exit_code == 2
+    }
+
+    expect_kept(1000, [0])
+    for command in ["keep u 2", "editions u"] {
+      expect run_command(command) == refused(2, "there's no table in that folder")
+    }
+  })
+}
+
+test "a lower count pushes editions out at once and for good, and their files go later"
+    with scenarios {
+  with_table(() => {
+    keep_latest(4)
+    publish_days(1, 4)
+    keep_latest(2)
+    expect_kept(2, [3, 4])
+    keep_latest(4)
+    expect_kept(4, [3, 4])
+    expect_files_of([1, 2, 3, 4])
+
+    expect run_command("clean t") == printed("removed 10 files\n")
+    publish_days(5, 5)
+    expect_kept(4, [3, 4, 5])
+    expect_files_of([3, 4, 5])
+  })
+}
+
+test "`clean` says that an edition is in use only once it isn't kept" with scenarios {
+  with_table(() => {
+    keep_latest(2)
+    publish_days(1, 1)
+    reader = start_reader()
+    publish_days(2, 2)
+    expect run_command("clean t") == printed("removed 0 files\n")
+    publish_days(3, 3)
+    expect run_command("clean t") == printed("removed 0 files\nedition 1 is still in use\n")
+    expect_kept(2, [2, 3])
+    finish_reader(reader, "day 1")
+  })
+}
+
+test "whatever fails, the count is set whole or not at all" with scenarios {
+  with_table(() => {
+    keep_latest(3)
+    publish_days(1, 2)
+    check_all_or_nothing("keep t {each(1, 2, 3, 5)}", reads: ["editions t", "dump t"])
+  })
+}

@@ -9,6 +9,7 @@ import ./shard { Summary }
 
 pub type Edition = Size
 pub type ShardBytes = Int where it >= 1
+pub type KeepCount = Int where 1 <= it <= 1000
 
 // What's fixed when a table is made. The bytes are those of a shard's keys and values.
 pub data Settings { seed: u64, max_shard_keys: SlotCount, max_shard_bytes: ShardBytes }
@@ -46,9 +47,38 @@ pub data Manifest { edition: Edition, settings: Settings, shards: List<Listing> 
 
 pub Manifest is Bytes { is_saved = true }
 
-// The contents of the file that says which edition is published.
-pub data Current { edition: Edition }
+// The contents of the file that says which edition is published, and how many of those just before
+// it are kept too. That isn't always as many as `keep_count` allows, since it may have been raised.
+pub data Current { edition: Edition, keep_count: KeepCount = 1, past_count: Size = 0 }
+  where past_count < keep_count and past_count <= edition
+
 pub Current is Bytes { is_saved = true }
+
+pub fn Current.oldest(self) -> Edition { @edition - @past_count }
+
+pub fn Current.keeps(self, edition: Int) -> Bool { @oldest() <= edition <= @edition }
+
+// What it becomes when the next edition is published.
+pub fn Current.next(self) -> Current {
+  // Of the new edition and those that were kept, just the latest are.
+  claim result.edition == @edition + 1 and result.keep_count == @keep_count
+  claim every edition: Int {
+    result.keeps(edition)
+      == ((@keeps(edition) or edition == result.edition) and result.edition - edition < @keep_count)
+  }
+
+  Current { ..self, edition: @edition + 1, past_count: min(@past_count + 1, @keep_count - 1) }
+}
+
+pub fn Current.with_keep_count(self, keep_count: KeepCount) -> Current {
+  // A lower count pushes the oldest editions out, and a higher one brings none back.
+  claim result.edition == @edition and result.keep_count == keep_count
+  claim every edition: Int {
+    result.keeps(edition) == (@keeps(edition) and @edition - edition < keep_count)
+  }
+
+  Current { ..self, keep_count, past_count: min(@past_count, keep_count - 1) }
+}
 
 pub fn are_in_order(shards: [Listing]) -> Bool {
   every i in 1..shards.size { shards[i - 1].first_route < shards[i].first_route }

@@ -1,10 +1,10 @@
-// Reads one edition of a table.
+// Reads one edition of a table, or lists those that are kept.
 import io
 import ./bucket { Corrupt, Record }
 import ./first_shard
 import ./hashing { Hasher }
 import ./layout { Snapshot }
-import ./manifest { Edition, Listing, Manifest }
+import ./manifest { Edition, KeepCount, Listing, Manifest }
 import ./meaning { Shard }
 
 pub type Reader {
@@ -62,13 +62,13 @@ pub fn Reader.open(path: Path) -> Reader {
 // neither the lock nor a failure counts unless the edition is still the published one afterward.
 fn lock_published(folder: io.Folder) -> (Edition, io.File) {
   loop {
-    edition = layout.published_edition(folder)
+    edition = layout.read_current(folder).edition
     file = lock_manifest(folder, edition) catch e {
-      if layout.published_edition(folder) == edition { fail e }
+      if layout.read_current(folder).edition == edition { fail e }
       continue
     }
 
-    if layout.published_edition(folder) == edition { return (edition, file) }
+    if layout.read_current(folder).edition == edition { return (edition, file) }
   }
 }
 
@@ -118,5 +118,26 @@ fn Reader.check_shard(self, at: Size, edit buffer: List<u8>) {
     }
   } catch _ {
     fail layout.damaged_shard(listing)
+  }
+}
+
+// Each kept edition and its number of keys, oldest first.
+pub data Kept { keep_count: KeepCount, editions: List<(Edition, Int)> }
+
+// This locks nothing, so it starts again if an edition is pushed out and swept away under it.
+pub fn list_kept(path: Path) -> Kept {
+  folder = layout.folder_to_read(path)
+  loop {
+    current = layout.read_current(folder)
+    var editions = List<(Edition, Int)>()
+    for edition in current.oldest()..=current.edition {
+      found = layout.load_manifest(folder, edition) catch e {
+        if layout.read_current(folder).keeps(edition) { fail e }
+        break
+      }
+
+      editions.push((edition, found.key_count()))
+      if edition == current.edition { return Kept { keep_count: current.keep_count, editions } }
+    }
   }
 }

@@ -1,18 +1,19 @@
-// Removes the files that nobody can need any more: those of old editions, and of drafts that were
-// never published. A reader protects its edition by holding a shared lock on the manifest.
+// Removes the files that nobody can need any more: those of editions that are no longer kept, and
+// of drafts that were never published. A reader protects its edition by holding a shared lock on
+// the manifest.
 import file_changes
 import io
 import ./layout
-import ./manifest { Edition, Manifest }
+import ./manifest { Current, Edition, Manifest }
 
 pub data Swept { removed_count: Int, editions_in_use: List<Edition> }
 
-// The caller has to hold the folder's lock, and to have made `published` durable, or a power cut
+// The caller has to hold the folder's lock, and to have made `current` durable, or a power cut
 // could bring back an edition whose files are gone.
-pub fn sweep(folder: io.Folder, path: Path, published: Manifest) -> Swept {
-  // Nothing is removed from the published edition, or from one that was found to have a reader.
+pub fn sweep(folder: io.Folder, path: Path, current: Current, published: Manifest) -> Swept {
+  // Nothing is removed from a kept edition, or from one that was found to have a reader.
   claim before remove_manifest(_, edition) {
-    edition != published.edition and last has_readers(_, edition) returned false
+    not current.keeps(edition) and last has_readers(_, edition) returned false
   }
 
   claim before remove_shard(_, name) {
@@ -42,15 +43,19 @@ pub fn sweep(folder: io.Folder, path: Path, published: Manifest) -> Swept {
     invariant every layout.read_manifest(_, _) returned in_use { covers(needed, in_use) }
 
     edition = layout.edition_named(name) else continue
-    if edition == published.edition { continue }
+    if current.keeps(edition) { continue }
 
     if has_readers(folder, edition) {
-      add_shard_names(edit needed, layout.read_manifest(layout.open(folder, name), edition))
+      add_shard_names(edit needed, layout.load_manifest(folder, edition))
       swept.editions_in_use.push(edition)
     } else {
       remove_manifest(folder, edition)
       swept.removed_count += 1
     }
+  }
+
+  for edition in current.oldest()..current.edition {
+    add_shard_names(edit needed, layout.load_manifest(folder, edition))
   }
 
   for name in names {
@@ -64,7 +69,7 @@ pub fn sweep(folder: io.Folder, path: Path, published: Manifest) -> Swept {
   swept
 }
 
-// An old edition gets no new readers, so once this is false, it stays false.
+// An edition that isn't kept gets no new readers, so once this is false, it stays false.
 fn has_readers(folder: io.Folder, edition: Edition) -> Bool {
   file = folder.open_to_write(layout.manifest_name(edition), create: false)
   file.lock(wait: 0s) catch io.Error { reason: :busy, .. } { return true }
