@@ -21,11 +21,11 @@ import ./splitting { Search }
 type Command =
   | init(folder: cli.File, InitOptions)  // make an empty table
   | apply(folder: cli.File, batch: cli.File?, ApplyOptions)  // publish a batch of changes
-  | get(folder: cli.File, key: Text)  // print a key's value
-  | lookup(folder: cli.File)  // answer each key on standard input
+  | get(folder: cli.File, key: Text, ReadOptions)  // print a key's value
+  | lookup(folder: cli.File, ReadOptions)  // answer each key on standard input
   | dump(folder: cli.File, DumpOptions)  // print the whole table, as a batch
-  | stat(folder: cli.File, StatOptions)  // describe the published edition
-  | verify(folder: cli.File)  // check every file of the published edition
+  | stat(folder: cli.File, StatOptions)  // describe an edition
+  | verify(folder: cli.File, ReadOptions)  // check every file of an edition
   | clean(folder: cli.File)  // remove the editions that aren't kept and that no reader has open
   | keep(folder: cli.File, count: KeepCount)  // set how many of the latest editions are kept
   | editions(folder: cli.File)  // list the kept editions
@@ -42,12 +42,18 @@ data ApplyOptions {
   no_split: Bool,         // fail if a shard's hash isn't found, and don't split the shard
 }
 
+data ReadOptions {
+  edition: Int?,  // read this kept edition, in place of the published one
+}
+
 data DumpOptions {
-  framed: Bool,  // start with the line "begin", and finish with "end" if nothing is missing
+  edition: Int?,  // read this kept edition, in place of the published one
+  framed: Bool,   // start with the line "begin", and finish with "end" if nothing is missing
 }
 
 data StatOptions {
-  shards: Bool,  // list the shards too
+  edition: Int?,  // read this kept edition, in place of the published one
+  shards: Bool,   // list the shards too
 }
 
 Command is cli.Cli
@@ -111,7 +117,7 @@ fn get(edition: Reader, key: [u8]) -> Exit {
 }
 
 fn dump(folder: Path, options: DumpOptions) {
-  edition = Reader.open(folder)
+  edition = Reader.open(folder, options.edition)
   var lines = List<u8>(), has_printed = options.framed
   io.with_stdout(add => {
     if options.framed { add("begin\n") }
@@ -139,7 +145,7 @@ fn mark_incomplete() {
 }
 
 fn stat(folder: Path, options: StatOptions) {
-  opened = Reader.open(folder)
+  opened = Reader.open(folder, options.edition)
   edition = opened.manifest
   io.with_stdout(add => {
     add("edition {edition.edition}\nkeys {edition.key_count()}\nshards {edition.shards.size}\n")
@@ -152,8 +158,8 @@ fn stat(folder: Path, options: StatOptions) {
   })
 }
 
-fn verify(folder: Path) -> Exit {
-  opened = Reader.open(folder)
+fn verify(folder: Path, options: ReadOptions) -> Exit {
+  opened = Reader.open(folder, options.edition)
   damage = opened.find_damage()
   for file in damage { Log.line("sealed: {file}") }
   if not damage.is_empty() { return :damaged }
@@ -182,11 +188,13 @@ fn run(command: Command, sizes: Sizes) -> Exit {
   match command {
     :init(folder, options) => init(folder.path(), options)
     :apply(folder, file, options) => apply(folder.path(), file?.path(), options, sizes)
-    :get(folder, key) => return get(Reader.open(folder.path()), system.raw_name_bytes(key))
-    :lookup(folder) => lookup.answer_all(Reader.open(folder.path()), sizes)
+    :get(folder, key, options) =>
+      return get(Reader.open(folder.path(), options.edition), system.raw_name_bytes(key))
+    :lookup(folder, options) =>
+      lookup.answer_all(Reader.open(folder.path(), options.edition), sizes)
     :dump(folder, options) => dump(folder.path(), options)
     :stat(folder, options) => stat(folder.path(), options)
-    :verify(folder) => return verify(folder.path())
+    :verify(folder, options) => return verify(folder.path(), options)
     :clean(folder) => clean(folder.path())
     :keep(folder, count) => builder.keep(folder.path(), count)
     :editions(folder) => editions(folder.path())
@@ -207,6 +215,7 @@ fn main_with(sizes: Sizes) -> u8 {
     return match failure {
       builder.FolderInUse(_) => report(:bad_request, "a new table needs an empty folder")
       layout.NotATable(_) => report(:bad_request, "there's no table in that folder")
+      manifest.NotKept(e) => report(:bad_request, "edition {e.edition} isn't kept")
       batch.BadLine(e) => report(:bad_request, "line {e.number}: {e.problem.message}")
       splitting.NoHashFound(e) =>
         report(:no_hash, "no hash was found for a shard of {e.key_count} keys")

@@ -310,8 +310,8 @@ test "after any batches, a table answers as a Map does" (
 }
 
 // Starts a `lookup`, and waits until it has opened the table. It hasn't opened most shards yet.
-fn start_reader(folder: Str = "t") -> HostProcess {
-  reader = start_command("lookup {folder}")
+fn start_reader(arguments: Str = "t") -> HostProcess {
+  reader = start_command("lookup {arguments}")
   reader.type_text("nothing\n")
   expect becomes_true(1s, () => reader.stdout() == "absent\n")
   reader
@@ -1532,5 +1532,87 @@ test "whatever fails, the count is set whole or not at all" with scenarios {
     keep_latest(3)
     publish_days(1, 2)
     check_all_or_nothing("keep t {each(1, 2, 3, 5)}", reads: ["editions t", "dump t"])
+  })
+}
+
+const reading_commands: List<Text> = [
+  "get t k3", "lookup t", "dump t", "dump t --framed", "stat t --shards", "verify t",
+]
+
+// What each command that reads an edition does, with these options.
+fn readings(options: Str = "") -> List<CommandResult> {
+  reading_commands.map(command => run_command("{command} {options}", input: "k0\nk3\nk399\nx\n"))
+}
+
+fn not_kept(edition: Int) -> CommandResult { refused(2, "edition {edition} isn't kept") }
+
+test "a past edition reads just as it did when it was published" with scenarios {
+  with_table_in(each(false, true), "--shard-keys 402", () => {
+    keep_latest(9)
+    var first_readings = List<List<CommandResult>>()
+    for lines in [puts(0, 400), puts(0, 1, "new"), ["del\tk3\n"], puts(0, 500, "last")] {
+      first_readings.push(readings())
+      _ = apply_lines(lines)
+    }
+
+    first_readings.push(readings())
+    expect patch_names().size == 2
+    for edition, expected in first_readings { expect readings("--edition {edition}") == expected }
+  })
+}
+
+test "an edition that isn't kept can't be read, even if its files are there" with scenarios {
+  with_table(() => {
+    keep_latest(3)
+    publish_days(1, 1)
+    reader = start_reader()
+    publish_days(2, 4)
+    keep_latest(2)
+    write_file("t/edition-5", manifest.encode(Manifest { ..saved_manifest(4), edition: 5 }))
+
+    // These are swept away, open, waiting for a sweep, a draft, and far from any that was
+    // published.
+    for edition in [0, 1, 2, 5, 6, -1, Int.max_value()] {
+      for result in readings("--edition {edition}") { expect result == not_kept(edition) }
+    }
+
+    finish_reader(reader, "day 1")
+  })
+}
+
+test "a reader finishes with a past edition that stops being kept" with scenarios {
+  with_table(() => {
+    keep_latest(2)
+    publish_days(1, 2)
+    reader = start_reader("t --edition 1")
+    if each(false, true) { keep_latest(1) } else { publish_days(3, 3) }
+    expect run_command("clean t") == printed("removed 0 files\nedition 1 is still in use\n")
+    finish_reader(reader, "day 1")
+    expect run_command("clean t") == printed("removed 5 files\n")
+  })
+}
+
+test "a kept edition with a missing file is damaged" with scenarios {
+  with_table(() => {
+    keep_latest(2)
+    publish_days(1, 2)
+    name = each(copy "edition-1", layout.shard_name(saved_manifest(1).shards[0]))
+    remove_file("t/{name}")
+    complaint = refused(4, "the file {name} is damaged or missing")
+    for command in ["verify", "dump"] { expect run_command("{command} t --edition 1") == complaint }
+    if name == "edition-1" { expect run_command("editions t") == complaint }
+    expect run_command("verify t") == printed("edition 2 is sound\n")
+  })
+}
+
+test "a reader whose edition is being pushed out gets all of it, or is told that it isn't kept"
+    with scenarios {
+  set_time_limit(120s)
+  reading = each("dump t --edition 1", "dump t --edition 3", "editions t")
+  (first, second) = each((reading, "apply t grow"), ("apply t grow", reading))
+  with_batches(() => {
+    keep_latest(2)
+    expect run_command("apply t renew").exit_code == 0
+    check_concurrent(first, second, reads: ["editions t"])
   })
 }

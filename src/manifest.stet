@@ -58,6 +58,17 @@ pub fn Current.oldest(self) -> Edition { @edition - @past_count }
 
 pub fn Current.keeps(self, edition: Int) -> Bool { @oldest() <= edition <= @edition }
 
+pub data NotKept { edition: Int }
+
+// Checks the number of an edition that someone has asked for.
+pub fn Current.expect_kept(self, edition: Int) -> Edition {
+  claim succeeds == @keeps(edition)
+  claim if succeeds { result == edition }
+
+  if not @keeps(edition) { fail NotKept { edition } }
+  edition
+}
+
 // What it becomes when the next edition is published.
 pub fn Current.next(self) -> Current {
   // Of the new edition and those that were kept, just the latest are.

@@ -50,10 +50,17 @@ pub spec fn Reader.has_nothing_below(self, disk: Snapshot) -> Bool {
   }
 }
 
-// Opens the edition that's published now.
-pub fn Reader.open(path: Path) -> Reader {
+// Opens a kept edition, or else the one that's published now.
+pub fn Reader.open(path: Path, wanted: Int? = none) -> Reader {
+  claim if succeeds and wanted is some(edition) { result.manifest.edition == edition }
+
   folder = layout.folder_to_read(path)
-  (edition, locked_manifest) = lock_published(folder)
+  (edition, locked_manifest) = if wanted is some(number) {
+    lock_kept(folder, number)
+  } else {
+    lock_published(folder)
+  }
+
   manifest = layout.read_manifest(locked_manifest, edition)
   Reader { folder, locked_manifest, hasher: manifest.hasher(), manifest }
 }
@@ -70,6 +77,18 @@ fn lock_published(folder: io.Folder) -> (Edition, io.File) {
 
     if layout.read_current(folder).edition == edition { return (edition, file) }
   }
+}
+
+// Likewise, neither counts unless the edition is still kept afterward. It has to be kept before
+// too, or the manifest could be that of a draft which another has since replaced.
+fn lock_kept(folder: io.Folder, wanted: Int) -> (Edition, io.File) {
+  edition = layout.read_current(folder).expect_kept(wanted)
+  file = lock_manifest(folder, edition) catch e {
+    _ = layout.read_current(folder).expect_kept(edition)
+    fail e
+  }
+
+  (layout.read_current(folder).expect_kept(edition), file)
 }
 
 fn lock_manifest(folder: io.Folder, edition: Edition) -> io.File {
