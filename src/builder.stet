@@ -5,6 +5,7 @@ import ./batch { Tally }
 import ./intake { Intake }
 import ./layout
 import ./manifest { Current, Edition, KeepCount, Manifest, Settings }
+import ./reader
 import ./rebuild { Draft }
 import ./sizes { Sizes }
 import ./splitting { Search }
@@ -19,6 +20,7 @@ pub data Unconfirmed { edition: Edition, cause: io.Error }
 pub data CountUnconfirmed { cause: io.Error }
 
 pub type Applied = unchanged(Edition) | published(Draft)
+pub type RolledBack = unchanged(Edition) | published(Edition)
 
 // Makes a table with no keys, as edition 0.
 pub fn create(path: Path, settings: Settings) {
@@ -74,6 +76,26 @@ pub fn apply(path: Path, take changes: Intake, search: Search, sizes: Sizes) -> 
   publish(folder, next)
   sweep_or_warn(folder, path, next, draft.next)
   :published(draft)
+}
+
+// Publishes an edition with just the shards of a kept one, unless the published one has just those.
+pub fn roll_back(path: Path, wanted: Int) -> RolledBack {
+  folder = layout.folder_to_edit(path)
+  _turn = folder.lock()
+  (current, published) = load_published(folder)
+  target = current.expect_kept(wanted)
+  sweep_or_warn(folder, path, current, published)
+
+  past = layout.load_manifest(folder, target)
+  if past.shards == published.shards { return :unchanged(published.edition) }
+  reader.check_unshared(folder, past, published)
+
+  next = current.next()
+  restored = Manifest { ..past, edition: next.edition }
+  save_manifest(folder, restored)
+  publish(folder, next)
+  sweep_or_warn(folder, path, next, restored)
+  :published(next.edition)
 }
 
 // Sets how many editions are kept. The files of any that this pushes out wait for the next sweep.

@@ -29,6 +29,7 @@ type Command =
   | clean(folder: cli.File)  // remove the editions that aren't kept and that no reader has open
   | keep(folder: cli.File, count: KeepCount)  // set how many of the latest editions are kept
   | editions(folder: cli.File)  // list the kept editions
+  | rollback(folder: cli.File, edition: Int)  // publish a kept edition's records again
 
 data InitOptions {
   shard_keys: SlotCount = 16_384,        // split a shard that has more keys than this
@@ -184,6 +185,13 @@ fn editions(folder: Path) {
   })
 }
 
+fn rollback(folder: Path, target: Int) {
+  match builder.roll_back(folder, target) {
+    :unchanged(edition) => Console.print("edition {edition} is unchanged")
+    :published(edition) => Console.print("published edition {edition}")
+  }
+}
+
 fn run(command: Command, sizes: Sizes) -> Exit {
   match command {
     :init(folder, options) => init(folder.path(), options)
@@ -198,6 +206,7 @@ fn run(command: Command, sizes: Sizes) -> Exit {
     :clean(folder) => clean(folder.path())
     :keep(folder, count) => builder.keep(folder.path(), count)
     :editions(folder) => editions(folder.path())
+    :rollback(folder, edition) => rollback(folder.path(), edition)
   }
 
   :done

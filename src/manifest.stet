@@ -111,6 +111,13 @@ pub fn Manifest.shard_for(self, route: Route) -> Size? {
   Size.of(@shards.partition_point(listing => listing.first_route <= route) - 1)
 }
 
+// Whether it has this very shard, with the same file and the same patch.
+pub fn Manifest.has(self, listing: Listing) -> Bool {
+  claim result == @shards.has(listing)
+
+  @shard_for(listing.first_route) is some(at) and @shards[at] == listing
+}
+
 // The shard that's responsible for a route. The first also takes those below its own.
 pub spec fn takes(shards: [Listing], at: Int, route: Int) -> Bool {
   0 <= at < max(shards.size, 1)

@@ -110,30 +110,38 @@ pub fn Reader.each_shard<E>(self, visit: fn([Record]) fails E) {
 pub fn Reader.find_damage(self) -> List<layout.Damaged> {
   var found = List<layout.Damaged>(), buffer = List<u8>()
   for at in 0..@manifest.shards.size {
-    @check_shard(at, edit buffer) catch layout.Damaged(damage) { found.push_unique(damage) }
+    check_shard(@folder, @manifest, at, edit buffer) catch layout.Damaged(damage) {
+      found.push_unique(damage)
+    }
   }
 
   found
 }
 
+// Checks each of an edition's shards that another doesn't have, and fails at the first damage.
+pub fn check_unshared(folder: io.Folder, edition: Manifest, other: Manifest) {
+  var buffer = List<u8>()
+  for at, listing in edition.shards {
+    if not other.has(listing) { check_shard(folder, edition, at, edit buffer) }
+  }
+}
+
 // Beyond the checksums, a lookup of each key has to lead to this shard, and to the key's own slot.
-fn Reader.check_shard(self, at: Size, edit buffer: List<u8>) {
-  listing = @manifest.shards[at]
-  size = layout.read_shard(@folder, listing, edit buffer)
+fn check_shard(folder: io.Folder, edition: Manifest, at: Size, edit buffer: List<u8>) {
+  (listing, hasher) = (edition.shards[at], edition.hasher())
+  size = layout.read_shard(folder, listing, edit buffer)
   file = buffer[..size]
   records = layout.records_in(file, listing)
   {
-    if records.any(record => @manifest.shard_for(@hasher.route(record.key)) != at) {
-      fail Corrupt {}
-    }
+    if records.any(record => edition.shard_for(hasher.route(record.key)) != at) { fail Corrupt {} }
 
     if listing.summary.is_first_format() {
       header = first_shard.Header.decode(file, listing.summary)
       for slot, record in records {
-        if header.slot_of(record.key, @hasher) != slot { fail Corrupt {} }
+        if header.slot_of(record.key, hasher) != slot { fail Corrupt {} }
       }
     } else {
-      layout.contents_of(file, listing).check_buckets(@hasher)
+      layout.contents_of(file, listing).check_buckets(hasher)
     }
   } catch _ {
     fail layout.damaged_shard(listing)
