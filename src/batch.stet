@@ -343,6 +343,16 @@ pub fn write_put(edit out: List<u8>, record: Record) {
   out.push('\n')
 }
 
+pub fn write_change(edit out: List<u8>, change: Change) {
+  if change.value is some(value) {
+    return write_put(edit out, Record { key: change.key, value })
+  }
+
+  out.extend("del\t")
+  out.extend(change.key)
+  out.push('\n')
+}
+
 pub fn Batch.size(self) -> Size { @lines.size }
 
 pub spec fn Batch.routes(self) -> List<Route> { @lines.map(line => line.route) }
@@ -443,7 +453,7 @@ inline fn merge_sorted(stored: [Entry], lines: [Line], changes: [Change]) -> Mer
 }
 
 // Sorts by route and then by key. Ties are very rare, so it's quicker to try route alone first.
-fn sort_entries(edit entries: [Entry]) {
+pub fn sort_entries(edit entries: [Entry]) {
   claim is_permutation(entries, old entries) and entries_are_by_key(entries)
 
   entries.sort_by_int(entry => entry.route)

@@ -15,6 +15,7 @@ import ./manifest { Current, Edition, Listing, Manifest, Patch, PatchFile }
 import ./patch
 import ./shard { Contents }
 import ./meaning { Shard }
+import ./batch
 
 pub const current_name = "current"
 
@@ -231,4 +232,19 @@ pub fn records_in(bytes: [u8], listing: Listing) -> List<Record> {
 
   if records.size != listing.summary.key_count { fail damaged_shard(listing) }
   records
+}
+
+pub fn entries_in(bytes: [u8], listing: Listing, hasher: Hasher) -> List<batch.Entry> {
+  from bytes
+  spec stored = listing.shard_in(bytes, hasher)
+  claim if succeeds and not listing.summary.is_first_format() and stored.is_perfect() {
+    batch.pairs(result) == stored.slots() and batch.are_sound(result, hasher)
+  }
+
+  records = records_in(bytes, listing)
+  routes = hasher.routes(records.size, i => records[i].key)
+  entries = List.filled_by(records.size, i => batch.Entry { route: routes[i], record: records[i] })
+  prove batch.pairs(entries) == bucket.pairs(records)
+  proof if stored.is_perfect() { meaning.each_key_has_its_own_slot(stored) }
+  entries
 }

@@ -4,6 +4,7 @@ import io
 import system
 import ./batch
 import ./builder { Applied }
+import ./diff
 import ./hashing { Attempt }
 import ./intake { Intake }
 import ./layout { Snapshot }
@@ -11,7 +12,7 @@ import ./lookup
 import ./manifest { KeepCount, Settings, ShardBytes }
 import ./perfect_hash { SlotCount, Tries }
 import ./probe { Probe }
-import ./reader { Reader }
+import ./reader { Reader, TwoEditions }
 import ./rebuild { Draft }
 import ./shard { Effort }
 import ./sizes { Sizes }
@@ -29,6 +30,7 @@ type Command =
   | clean(folder: cli.File)  // remove the editions that aren't kept and that no reader has open
   | keep(folder: cli.File, count: KeepCount)  // set how many of the latest editions are kept
   | editions(folder: cli.File)  // list the kept editions
+  | diff(folder: cli.File, a: Int, b: Int)  // print the batch that turns edition A into B
   | rollback(folder: cli.File, edition: Int)  // publish a kept edition's records again
 
 data InitOptions {
@@ -136,7 +138,24 @@ fn dump(folder: Path, options: DumpOptions) {
   }
 }
 
-// A pipe doesn't pass on an exit code, so a dump that fails ends with a line that `apply` refuses.
+fn print_diff(opened: TwoEditions) {
+  var lines = List<u8>()
+  io.with_stdout(add => {
+    add("begin\n")
+    diff.each_change(opened.folder, opened.source, opened.target, changes => {
+      lines.clear()
+      for change in changes { batch.write_change(edit lines, change) }
+      add(lines)
+    })
+
+    add("end\n")
+  }) catch e {
+    mark_incomplete()
+    fail e
+  }
+}
+
+// A pipe doesn't pass on an exit code, so output that fails ends with a line that `apply` refuses.
 fn mark_incomplete() {
   // Lost output may have left half a record, which the mark would turn into a whole one.
   if Stdout.flush() is not :done { return }
@@ -206,6 +225,7 @@ fn run(command: Command, sizes: Sizes) -> Exit {
     :clean(folder) => clean(folder.path())
     :keep(folder, count) => builder.keep(folder.path(), count)
     :editions(folder) => editions(folder.path())
+    :diff(folder, a, b) => print_diff(TwoEditions.open(folder.path(), a, b))
     :rollback(folder, edition) => rollback(folder.path(), edition)
   }
 

@@ -1574,7 +1574,9 @@ test "an edition that isn't kept can't be read, even if its files are there" wit
     // published.
     for edition in [0, 1, 2, 5, 6, -1, Int.max_value()] {
       for result in readings("--edition {edition}") { expect result == not_kept(edition) }
-      expect run_command("rollback t {edition}") == not_kept(edition)
+      for command in ["rollback t {edition}", "diff t {edition} 4", "diff t 3 {edition}"] {
+        expect run_command(command) == not_kept(edition)
+      }
     }
 
     finish_reader(reader, "day 1")
@@ -1609,7 +1611,8 @@ test "a kept edition with a missing file is damaged" with scenarios {
 test "a reader whose edition is being pushed out gets all of it, or is told that it isn't kept"
     with scenarios {
   set_time_limit(120s)
-  reading = each("dump t --edition 1", "dump t --edition 3", "editions t")
+  reading =
+    each("dump t --edition 1", "dump t --edition 3", "diff t 2 1", "diff t 1 3", "editions t")
   (first, second) = each((reading, "apply t grow"), ("apply t grow", reading))
   with_batches(() => {
     keep_latest(2)
@@ -1750,4 +1753,103 @@ test "`keep` and `rollback` take turns with other builders" with scenarios {
     expect run_command("apply t renew").exit_code == 0
     check_concurrent(first, second, reads: ["editions t", "dump t"])
   })
+}
+
+// Expects a diff to have just these lines inside its frame, and returns all of it.
+fn expect_diff(source: Int, target: Int, lines: [Text]) -> Text {
+  result = run_command("diff t {source} {target}")
+  expect result.exit_code == 0 and result.stderr == ""
+  body = result.stdout.strip_prefix("begin\n")?.strip_suffix("end\n") else panic("it isn't framed")
+  expect body.lines().map(line => "{line}\n").sorted() == lines.sorted()
+  result.stdout
+}
+
+fn dels(first: Int, end: Int) -> List<Text> {
+  List.filled_by(end - first, n => "del\tk{first + n}\n")
+}
+
+test "a bad batch can be seen and undone" with scenarios {
+  with_table_in(false, "", () => {
+    keep_latest(3)
+    _ = apply_lines(["put\tLHR\tHeathrow\n", "put\tTXL\tTegel\n"])
+    expect apply_lines(["put\tLHR\tHeathrow\n", "del\tTXL\n"]) == [
+      "published edition 2",
+      "keys: 0 added, 0 replaced, 1 deleted",
+      "shards: 0 kept, 1 retired, 1 built",
+    ]
+
+    roll_back(1, 3)
+    expect run_command("diff t 3 2") == printed("begin\ndel\tTXL\nend\n")
+    expect run_command("editions t")
+      == printed("keep 3\nedition 1 keys 2\nedition 2 keys 1\nedition 3 keys 2\n")
+    expect run_command("lookup t --edition 2", input: "LHR\nTXL\n")
+      == printed("found\tHeathrow\nabsent\n")
+  })
+}
+
+test "a diff has just the keys that differ, either way, however the shards were split or patched"
+    with scenarios {
+  with_table_in(false, "--shard-keys {each(1, 7, 402)}", () => {
+    keep_latest(9)
+    _ = apply_lines(puts(0, 400))
+    _ = apply_lines(puts(0, 1, "new") + dels(1, 2))
+    _ = apply_lines(puts(0, 1) + puts(400, 450))
+    _ = expect_diff(0, 1, puts(0, 400))
+    _ = expect_diff(1, 0, dels(0, 400))
+    _ = expect_diff(1, 2, puts(0, 1, "new") + dels(1, 2))
+    _ = expect_diff(2, 1, puts(0, 2))
+    _ = expect_diff(1, 3, dels(1, 2) + puts(400, 450))
+    _ = expect_diff(3, 2, puts(0, 1, "new") + dels(400, 450))
+    _ = expect_diff(2, 2, [])
+  })
+}
+
+test "it reads the shards of earlier releases" with scenarios {
+  (files, edition) = each((golden_table, 1), (golden_patched_table, 2))
+  on_new_machine(() => {
+    for (name, contents) in files { write_file("t/{name}", contents) }
+    keep_latest(2)
+    _ = apply_lines(puts(3, 4, "new"))
+    _ = expect_diff(edition + 1, edition, puts(3, 4))
+  })
+}
+
+test "a diff reads no shard that both editions have, and is marked if another is damaged"
+    with scenarios {
+  with_table(() => {
+    keep_latest(2)
+    _ = apply_lines(puts(0, 16))
+    _ = apply_lines(puts(0, 1, "new"))
+    (earlier, later) = (saved_manifest(1).shards, saved_manifest(2).shards)
+    listing = each(earlier + later)
+    name = layout.shard_name(listing)
+    if each(false, true) { remove_file("t/{name}") } else { write_file("t/{name}", "junk\n") }
+
+    if earlier.has(listing) and later.has(listing) {
+      _ = expect_diff(1, 2, puts(0, 1, "new"))
+    } else {
+      complaint = refused(4, "the file {name} is damaged or missing")
+      expect run_command("diff t 1 2")
+        == CommandResult { ..complaint, stdout: "begin\nincomplete\n" }
+    }
+  })
+}
+
+test "if the disk fails at any of its calls, what `diff` printed changes no table" with scenarios {
+  for call in 0..9999 {
+    var has_failed = true
+    with_table(() => {
+      keep_latest(2)
+      _ = apply_lines(puts(0, 8))
+      _ = apply_lines(puts(0, 8, "new"))
+      whole = expect_diff(1, 2, puts(0, 8, "new"))
+      main_host().edit_disk(disk => disk.failing_calls = [call])
+      result = run_command("diff t 1 2")
+      main_host().edit_disk(disk => has_failed = replace(edit disk.failing_calls, []).is_empty())
+      expect result.exit_code == 0 or result.exit_code == 5
+      expect_whole_or_harmless(result, whole)
+    })
+
+    if not has_failed { break }
+  }
 }

@@ -1,4 +1,4 @@
-// Reads one edition of a table, or lists those that are kept.
+// Reads a table's editions, and lists those that are kept.
 import io
 import ./bucket { Corrupt, Record }
 import ./first_shard
@@ -63,6 +63,31 @@ pub fn Reader.open(path: Path, wanted: Int? = none) -> Reader {
 
   manifest = layout.read_manifest(locked_manifest, edition)
   Reader { folder, locked_manifest, hasher: manifest.hasher(), manifest }
+}
+
+// Two editions of one table, both held open.
+pub type TwoEditions {
+  pub readonly folder: io.Folder,
+  locked_manifests: (io.File, io.File),
+  pub readonly source: Manifest,
+  pub readonly target: Manifest,
+}
+
+pub fn TwoEditions.open(path: Path, source: Int, target: Int) -> TwoEditions {
+  folder = layout.folder_to_read(path)
+
+  // They have to be kept at the same time, and not just one after the other.
+  current = layout.read_current(folder)
+  for wanted in [source, target] { _ = current.expect_kept(wanted) }
+
+  (source_edition, source_file) = lock_kept(folder, source)
+  (target_edition, target_file) = lock_kept(folder, target)
+  TwoEditions {
+    source: layout.read_manifest(source_file, source_edition),
+    target: layout.read_manifest(target_file, target_edition),
+    locked_manifests: (source_file, target_file),
+    folder,
+  }
 }
 
 // A builder may replace an edition and sweep it away at any time before its manifest is locked. So

@@ -305,7 +305,7 @@ fn run_job(
       if patched is some(outcome) { return outcome }
     }
 
-    stored = entries_in(bytes, listing, published.hasher())
+    stored = layout.entries_in(bytes, listing, published.hasher())
   }
 
   merged = changes.merge(job.span, stored)
@@ -355,21 +355,6 @@ spec fn Job.leaves(
     )
 }
 
-fn entries_in(bytes: [u8], listing: Listing, hasher: Hasher) -> List<Entry> {
-  from bytes
-  spec stored = listing.shard_in(bytes, hasher)
-  claim if succeeds and not listing.summary.is_first_format() and stored.is_perfect() {
-    batch.pairs(result) == stored.slots() and batch.are_sound(result, hasher)
-  }
-
-  records = layout.records_in(bytes, listing)
-  routes = hasher.routes(records.size, i => records[i].key)
-  entries = List.filled_by(records.size, i => Entry { route: routes[i], record: records[i] })
-  prove batch.pairs(entries) == bucket.pairs(records)
-  proof if stored.is_perfect() { meaning.each_key_has_its_own_slot(stored) }
-  entries
-}
-
 fn run_bulk(
   folder: io.Folder,
   published: Manifest,
@@ -382,7 +367,7 @@ fn run_bulk(
   var buffer = List<u8>(), stored = List<Entry>(), unchanged = Outcome { listings: [] }
   if published.shards.get(at) is some(listing) {
     size = layout.read_shard(folder, listing, edit buffer)
-    stored = entries_in(buffer[..size], listing, hasher)
+    stored = layout.entries_in(buffer[..size], listing, hasher)
     stored.sort_by_int(entry => entry.route)
     unchanged.listings.push(listing)
   }
