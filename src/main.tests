@@ -1028,7 +1028,17 @@ fn run_while_relinking(command: Str, operation: Int) -> (Aftermath, Bool) {
 test "whenever its link is switched, a command acts on one table and leaves the other alone"
     with scenarios {
   set_time_limit(120s)
-  command = each("apply live batch", "clean live", "get live k0", "dump live", "verify live")
+  command = each(
+    "apply live batch",
+    "clean live",
+    "get live k0",
+    "dump live",
+    "verify live",
+    "keep live 2",
+    "editions live",
+    "diff live 1 1",
+    "rollback live 1",
+  )
   (on_first, _) = run_while_relinking(command, 9999)
   (on_second, _) = run_while_relinking(command, 0)
   expect on_first.result.exit_code == 0 and on_second.result.exit_code == 0
@@ -1852,4 +1862,136 @@ test "if the disk fails at any of its calls, what `diff` printed changes no tabl
 
     if not has_failed { break }
   }
+}
+
+type Records = Map<Int, Text>
+
+// A slow model of a table, which has a whole copy of each kept edition's records, oldest first.
+type History { keep_count: Int = 1, kept: List<(Int, Records)> }
+
+fn History.latest(self) -> (Int, Records) { @kept[@kept.size - 1] }
+
+fn History.publish(edit self, records: Records) {
+  @kept.push((@latest().0 + 1, records))
+  @set_count(@keep_count)
+}
+
+fn History.set_count(edit self, count: Int) {
+  @keep_count = count
+  while @kept.size > count { _ = @kept.remove(0) }
+}
+
+fn lines_between(before: Records, after: Records) -> List<Text> {
+  lines_put = after.filter_map((key, value) => {
+    if before.get(key) == value { none } else { "put\tk{key}\t{value}\n" }
+  })
+
+  lines_put + before.filter_map((key, _) => if after.has(key) { none } else { "del\tk{key}\n" })
+}
+
+fn expect_records(arguments: Str, records: Records) {
+  dumped = run_command("dump {arguments}")
+  expect dumped.exit_code == 0
+  expect dumped.stdout.lines().map(line => "{line}\n").sorted()
+    == lines_between(Map(), records).sorted()
+}
+
+fn History.expect_in_table(self) {
+  lines = @kept.map(((edition, records)) => "edition {edition} keys {records.size}\n")
+  expect run_command("editions t") == printed("keep {@keep_count}\n" + lines.join(""))
+  for (edition, records) in @kept { expect_records("t --edition {edition}", records) }
+  for edition in [@kept[0].0 - 1, @latest().0 + 1] {
+    expect run_command("stat t --edition {edition}") == not_kept(edition)
+  }
+}
+
+// A batch changes a run of keys, and a rollback counts through the kept editions from the oldest.
+type Event = put(KeyNumber, u8) | del(KeyNumber, u8) | roll_back(u8) | keep(u8) | clean
+type Events = List<Event> where it.size <= 16
+
+// Does something to both the table and its model. A run has at most `longest` keys.
+fn History.follow(edit self, event: Event, longest: Int) {
+  (edition, records) = copy @latest()
+  var next = copy records
+  match event {
+    :put(first, count) => for key in first..=first + count % longest { next[key] = "{edition % 3}" }
+    :del(first, count) => for key in first..=first + count % longest { _ = next.swap_remove(key) }
+    :roll_back(choice) => {
+      (target, restored) = copy @kept[Int(choice) % @kept.size]
+      if saved_manifest(target).shards == saved_manifest(edition).shards {
+        expect run_command("rollback t {target}") == printed("edition {edition} is unchanged\n")
+        expect restored == records
+      } else {
+        roll_back(target, edition + 1)
+        @publish(restored)
+      }
+    }
+    :keep(choice) => {
+      keep_latest(choice % 6 + 1)
+      return @set_count(choice % 6 + 1)
+    }
+    :clean => expect run_command("clean t").exit_code == 0
+  }
+
+  if event is :put(_, _) | :del(_, _) {
+    _ = apply_lines(lines_between(records, next))
+    if next != records { @publish(next) }
+  }
+
+  expect_files_of(@kept.map(((number, _)) => number))
+}
+
+test "after any batches, rollbacks and counts, a table is as a list of Maps would be" (
+  events: Events,
+  is_patched: Bool,
+) with scenarios {
+  set_time_limit(120s)
+  (shard_keys, key_count, longest) = if is_patched { (210, 400, 3) } else { (4, 20, 12) }
+  with_table_in(false, "--shard-keys {shard_keys}", () => {
+    var model = History { kept: [(0, Map())] }
+    model.follow(:keep(3), longest)
+    _ = apply_lines(puts(0, key_count))
+    model.publish(Map.of_pairs(List.filled_by(key_count, key => (key, copy "v"))))
+    for event in events {
+      model.follow(event, longest)
+      model.expect_in_table()
+    }
+
+    // Another table, whose seed and shards differ, follows the diffs from each edition to another.
+    (latest, latest_records) = model.latest()
+    _ = run_command("init u --seed 2")
+    _ = run_command("apply u", input: lines_between(Map(), latest_records).join(""))
+    var source = latest, held = copy latest_records
+    for (target, records) in model.kept {
+      difference = expect_diff(source, target, lines_between(held, records))
+      expect run_command("apply u", input: difference).exit_code == 0
+      expect_records("u", records)
+      (source, held) = (target, records)
+    }
+  })
+}
+
+test "damage to a file that only past editions need stops no batch, and costs them no other file"
+    with scenarios {
+  with_table(() => {
+    keep_latest(5)
+    publish_days(1, 4)
+    roll_back(1, 5)
+    publish_days(6, 6)
+    (edition, day) = each((2, 2), (3, 3), (5, 1))
+    name = each("edition-{edition}", layout.shard_name(saved_manifest(edition).shards[0]))
+    sound = read_file_bytes("t/{name}") else panic("it's kept")
+    if each(false, true) { remove_file("t/{name}") } else { write_file("t/{name}", "junk\n") }
+
+    keep_latest(6)
+    expect run_command("apply t", input: puts(0, 16, "day 7").join("")).exit_code == 0
+    expect readings().all(result => result.exit_code == 0 and result.stderr == "")
+    expect_contents(puts(0, 16, "day 7"))
+    _ = run_command("clean t")
+
+    write_file("t/{name}", sound)
+    expect run_command("verify t --edition {edition}") == printed("edition {edition} is sound\n")
+    expect run_command("get t k0 --edition {edition}") == printed("day {day}\n")
+    expect_files_of([2, 3, 4, 5, 6, 7])
+  })
 }
