@@ -72,7 +72,7 @@ pub fn apply(path: Path, take changes: Intake, search: Search, sizes: Sizes) -> 
   if draft.keys == Tally {} { return :unchanged(published.edition) }
 
   // If this fails, either edition may be the one that lasts, so both keep their files.
-  next = current.next()
+  next = current.next(base: published.edition)
   publish(folder, next)
   sweep_or_warn(folder, path, next, draft.next)
   :published(draft)
@@ -90,7 +90,7 @@ pub fn roll_back(path: Path, wanted: Int) -> RolledBack {
   if past.shards == published.shards { return :unchanged(published.edition) }
   reader.check_unshared(folder, past, published)
 
-  next = current.next()
+  next = current.next(base: target)
   restored = Manifest { ..past, edition: next.edition }
   save_manifest(folder, restored)
   publish(folder, next)

@@ -42,10 +42,13 @@ pub fn edition_named(name: Str) -> Edition? {
   if manifest_name(edition) == name { edition } else { none }
 }
 
-// Returns whether a name is like that of a shard's file or a file of patches.
-pub fn is_shard_name(name: Str) -> Bool {
-  ["shard" | "patch", edition, route] = name.split('-').list() else return false
-  edition.parse_digits(10) is not none and route.size == 16 and route.parse_digits(16) is not none
+// Returns the edition that a shard's file or a file of patches was written for, or none if a name
+// isn't like one of theirs.
+pub fn built_in(name: Str) -> Int? {
+  rest = try (name.strip_prefix("shard-") else name.strip_prefix("patch-"))
+  (edition, some(route)) = rest.cut('-') else return none
+  if route.size != 16 or route.parse_digits(16) is none { return none }
+  edition.parse_digits(10)
 }
 
 pub fn damaged_shard(listing: Listing) -> Damaged { Damaged { name: shard_name(listing) } }
@@ -71,7 +74,7 @@ pub fn read_current(folder: io.Folder) -> Current {
 
 // The manifest of edition 0 doesn't count, since an `init` that's interrupted may leave that.
 fn has_had_a_batch(folder: io.Folder) -> Bool {
-  folder.list_names().any(name => is_shard_name(name) or (edition_named(name) else 0) > 0)
+  folder.list_names().any(name => built_in(name) is not none or (edition_named(name) else 0) > 0)
 }
 
 // For claims: what each file holds, by its whole path.

@@ -1995,3 +1995,39 @@ test "damage to a file that only past editions need stops no batch, and costs th
     expect_files_of([2, 3, 4, 5, 6, 7])
   })
 }
+
+test "a batch doesn't read the manifests of editions whose bases are kept" with scenarios {
+  with_table(() => {
+    keep_latest(6)
+    publish_days(1, 4)
+    roll_back(3, 5)
+    publish_days(6, 6)
+    sound = [3, 4, 5].map(edition => (edition, manifest.encode(saved_manifest(edition))))
+    for (edition, _) in sound { write_file("t/edition-{edition}", "junk\n") }
+    publish_days(7, 7)
+
+    for (edition, contents) in sound { write_file("t/edition-{edition}", contents) }
+    expect_files_of([2, 3, 4, 5, 6, 7])
+  })
+}
+
+test "a damaged manifest holds back old files until it's pushed out, but not a draft's"
+    with scenarios {
+  with_table(() => {
+    keep_latest(2)
+    publish_days(1, 2)
+    write_file("t/edition-1", "junk\n")
+    names = file_names()
+    write_file("t/shard-3-0000000000000000", "left by a builder that was killed")
+    complaint = "the file edition-1 is damaged or missing"
+    expect run_command("apply t") == CommandResult {
+      stdout: "edition 2 is unchanged\n",
+      stderr: "sealed: old files weren't removed: {complaint}\n",
+    }
+
+    expect run_command("clean t") == refused(4, complaint)
+    expect file_names() == names
+    expect run_command("apply t", input: puts(0, 16).join("")).exit_code == 0
+    expect_files_of([2, 3])
+  })
+}

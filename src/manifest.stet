@@ -49,10 +49,17 @@ pub Manifest is Bytes { is_saved = true }
 
 // The contents of the file that says which edition is published, and how many of those just before
 // it are kept too. That isn't always as many as `keep_count` allows, since it may have been raised.
-pub data Current { edition: Edition, keep_count: KeepCount = 1, past_count: Size = 0 }
-  where past_count < keep_count and past_count <= edition
+pub data Current {
+  edition: Edition,
+  keep_count: KeepCount = 1,
+  past_count: Size = 0,
+  rollbacks: List<Rollback> = [],  // those that made any of the kept editions
+} where past_count < keep_count and past_count <= edition
 
 pub Current is Bytes { is_saved = true }
+
+// An edition's base is the one that it was made from. For a batch, that's the one just before it.
+pub data Rollback { edition: Edition, base: Edition } where base < edition
 
 pub fn Current.oldest(self) -> Edition { @edition - @past_count }
 
@@ -69,8 +76,21 @@ pub fn Current.expect_kept(self, edition: Int) -> Edition {
   edition
 }
 
-// What it becomes when the next edition is published.
-pub fn Current.next(self) -> Current {
+// Returns the past editions that are kept and whose bases aren't.
+pub fn Current.roots(self) -> List<Edition> {
+  if @past_count == 0 { return [] }
+  var roots: List<Edition> = [@oldest()]
+  for rollback in @rollbacks {
+    if rollback.base < @oldest() < rollback.edition < @edition { roots.push(rollback.edition) }
+  }
+
+  roots
+}
+
+// What it becomes when the next edition is published, having been made from `base`.
+pub fn Current.next(self, base: Edition) -> Current {
+  require base <= @edition
+
   // Of the new edition and those that were kept, just the latest are.
   claim result.edition == @edition + 1 and result.keep_count == @keep_count
   claim every edition: Int {
@@ -78,7 +98,18 @@ pub fn Current.next(self) -> Current {
       == ((@keeps(edition) or edition == result.edition) and result.edition - edition < @keep_count)
   }
 
-  Current { ..self, edition: @edition + 1, past_count: min(@past_count + 1, @keep_count - 1) }
+  var next = Current {
+    ..self,
+    edition: @edition + 1,
+    past_count: min(@past_count + 1, @keep_count - 1),
+  }
+
+  if base != @edition {
+    next.rollbacks.push(Rollback { edition: next.edition, base })
+  }
+
+  next.forget_old_rollbacks()
+  next
 }
 
 pub fn Current.with_keep_count(self, keep_count: KeepCount) -> Current {
@@ -88,7 +119,15 @@ pub fn Current.with_keep_count(self, keep_count: KeepCount) -> Current {
     result.keeps(edition) == (@keeps(edition) and @edition - edition < keep_count)
   }
 
-  Current { ..self, keep_count, past_count: min(@past_count, keep_count - 1) }
+  var next = Current { ..self, keep_count, past_count: min(@past_count, keep_count - 1) }
+  next.forget_old_rollbacks()
+  next
+}
+
+// The oldest edition's base isn't kept, whichever it was.
+fn Current.forget_old_rollbacks(edit self) {
+  oldest = @oldest()
+  @rollbacks.retain(rollback => rollback.edition > oldest)
 }
 
 pub fn are_in_order(shards: [Listing]) -> Bool {

@@ -1,6 +1,10 @@
 // Removes the files that nobody can need any more: those of editions that are no longer kept, and
 // of drafts that were never published. A reader protects its edition by holding a shared lock on
 // the manifest.
+//
+// It would slow every batch to read all the kept manifests. But each of an edition's files was
+// either written for it or is in its base. So a past edition needs only files that were written for
+// one that's kept, and those of the roots, which are the editions whose bases aren't kept.
 import file_changes
 import io
 import ./layout
@@ -54,12 +58,28 @@ pub fn sweep(folder: io.Folder, path: Path, current: Current, published: Manifes
     }
   }
 
-  for edition in current.oldest()..current.edition {
-    add_shard_names(edit needed, layout.load_manifest(folder, edition))
+  // What drafts have left goes first, since a root's damaged manifest mustn't keep a disk full.
+  var older = List<Str>()
+  for name in names {
+    built_in = layout.built_in(name) else continue
+    if current.oldest() < built_in < current.edition or needed.has(name) { continue }
+
+    if built_in < current.edition {
+      older.push(name)
+    } else {
+      remove_shard(folder, name)
+      swept.removed_count += 1
+    }
   }
 
-  for name in names {
-    if layout.is_shard_name(name) and not needed.has(name) {
+  if not older.is_empty() {
+    for root in current.roots() {
+      add_shard_names(edit needed, layout.load_manifest(folder, root))
+    }
+  }
+
+  for name in older {
+    if not needed.has(name) {
       remove_shard(folder, name)
       swept.removed_count += 1
     }
