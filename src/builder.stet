@@ -190,5 +190,5 @@ fn publish(folder: io.Folder, next: Current) {
 }
 
 fn save_current(folder: io.Folder, current: Current) {
-  folder.save(layout.current_name, manifest.encode(current))
+  folder.save(layout.current_name, current.to_bytes())
 }

@@ -2031,3 +2031,12 @@ test "a damaged manifest holds back old files until it's pushed out, but not a d
     expect_files_of([2, 3])
   })
 }
+
+test "a table that keeps one edition has the `current` that earlier releases wrote" with scenarios {
+  with_table(() => {
+    keep_latest(each(1, 5))
+    publish_days(1, 1)
+    keep_latest(1)
+    expect read_file_bytes("t/current") == golden_table.first_where(file => file.0 == "current")?.1
+  })
+}

@@ -61,6 +61,15 @@ pub Current is Bytes { is_saved = true }
 // An edition's base is the one that it was made from. For a batch, that's the one just before it.
 pub data Rollback { edition: Edition, base: Edition } where base < edition
 
+// A table that keeps one edition is saved as it always was, and this reads back as a Current.
+// Earlier releases refuse any other, so they can't sweep its past editions away.
+data OnlyEdition { edition: Edition }
+OnlyEdition is Bytes { is_saved = true }
+
+pub fn Current.to_bytes(self) -> List<u8> {
+  if @keep_count == 1 { encode(OnlyEdition { edition: @edition }) } else { encode(self) }
+}
+
 pub fn Current.oldest(self) -> Edition { @edition - @past_count }
 
 pub fn Current.keeps(self, edition: Int) -> Bool { @oldest() <= edition <= @edition }

@@ -29,3 +29,20 @@ test "a manifest that's changed or cut short is refused" {
     expect decode<Manifest>(flipped) is none and decode<Manifest>(saved[..at]) is none
   }
 }
+
+// Each step sets the count, or publishes an edition from one that's so many back.
+type Step = keep(KeepCount) | keep_few(Bool) | publish(u8)
+
+test "`current` reads back as it was saved, whatever it has been through" (steps: List<Step>) {
+  var current = Current { edition: 0 }
+  for step in steps {
+    current = match step {
+      :keep(count) => current.with_keep_count(count)
+      :keep_few(is_one) => current.with_keep_count(if is_one { 1 } else { 3 })
+      :publish(back) => current.next(current.edition - Int(back) % (current.past_count + 1))
+    }
+
+    expect decode<Current>(current.to_bytes()) == current
+    expect current.rollbacks.size < current.keep_count
+  }
+}
