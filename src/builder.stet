@@ -49,7 +49,7 @@ pub fn apply(path: Path, take changes: Intake, search: Search, sizes: Sizes) -> 
   claim if succeeds and result is :published(_) { publish returned _ }
 
   // An edition's files aren't swept away unless another has taken over and pushed it out.
-  claim before sweep.sweep(_, _, kept, latest) {
+  claim before sweep.sweep(_, _, kept, latest, _) {
     if publish called {
       publish(_, kept) returned _ and last save_draft returned saved and saved.next == latest
     } else {
@@ -63,9 +63,9 @@ pub fn apply(path: Path, take changes: Intake, search: Search, sizes: Sizes) -> 
   changes.prepare_for(published.settings.seed)
 
   // A builder that was killed may have left enough behind to fill the disk.
-  sweep_or_warn(folder, path, current, published)
+  names = sweep_or_warn(folder, path, current, published)
   draft = save_draft(folder, published, changes, search, sizes) catch e {
-    sweep_or_warn(folder, path, current, published)
+    _ = sweep_or_warn(folder, path, current, published)
     fail e
   }
 
@@ -74,7 +74,7 @@ pub fn apply(path: Path, take changes: Intake, search: Search, sizes: Sizes) -> 
   // If this fails, either edition may be the one that lasts, so both keep their files.
   next = current.next(base: published.edition)
   publish(folder, next)
-  sweep_or_warn(folder, path, next, draft.next)
+  _ = sweep_or_warn(folder, path, next, draft.next, names)
   :published(draft)
 }
 
@@ -84,7 +84,7 @@ pub fn roll_back(path: Path, wanted: Int) -> RolledBack {
   _turn = folder.lock()
   (current, published) = load_published(folder)
   target = current.expect_kept(wanted)
-  sweep_or_warn(folder, path, current, published)
+  names = sweep_or_warn(folder, path, current, published)
 
   past = layout.load_manifest(folder, target)
   if past.shards == published.shards { return :unchanged(published.edition) }
@@ -94,7 +94,7 @@ pub fn roll_back(path: Path, wanted: Int) -> RolledBack {
   restored = Manifest { ..past, edition: next.edition }
   save_manifest(folder, restored)
   publish(folder, next)
-  sweep_or_warn(folder, path, next, restored)
+  _ = sweep_or_warn(folder, path, next, restored, names)
   :published(next.edition)
 }
 
@@ -111,7 +111,7 @@ pub fn keep(path: Path, count: KeepCount) {
 // Removes the files of editions that are no longer kept, once their readers have finished.
 pub fn clean(path: Path) -> Swept {
   // What it keeps is what `current` says to, in the folder that it sweeps.
-  claim before sweep.sweep(swept, _, kept, latest) {
+  claim before sweep.sweep(swept, _, kept, latest, _) {
     last load_published(from) returned loaded
       and loaded == (kept, latest)
       and identical(from, swept)
@@ -123,11 +123,21 @@ pub fn clean(path: Path) -> Swept {
   sweep.sweep(folder, path, current, published)
 }
 
-// Files that can't be removed only take up room, which is no reason to fail a batch.
-fn sweep_or_warn(folder: io.Folder, path: Path, current: Current, published: Manifest) {
-  _ = sweep.sweep(folder, path, current, published) catch e {
+// Files that can't be removed only take up room, which is no reason to fail a batch. Returns the
+// names in the folder, for the next sweep, if it left them as they were.
+fn sweep_or_warn(
+  folder: io.Folder,
+  path: Path,
+  current: Current,
+  published: Manifest,
+  take known_names: List<Text>? = none,
+) -> List<Text>? {
+  swept = sweep.sweep(folder, path, current, published, known_names) catch e {
     Log.line("sealed: old files weren't removed: {e}")
+    return none
   }
+
+  if swept.removed_count == 0 { take swept.names } else { none }
 }
 
 fn load_published(folder: io.Folder) -> (Current, Manifest) {

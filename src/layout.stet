@@ -51,6 +51,10 @@ pub fn built_in(name: Str) -> Int? {
   edition.parse_digits(10)
 }
 
+pub fn is_own_name(name: Str) -> Bool {
+  built_in(name) is not none or edition_named(name) is not none or name == current_name
+}
+
 pub fn damaged_shard(listing: Listing) -> Damaged { Damaged { name: shard_name(listing) } }
 
 pub fn damaged_patch(file: PatchFile) -> Damaged { Damaged { name: patch_name(file) } }

@@ -10,11 +10,21 @@ import io
 import ./layout
 import ./manifest { Current, Edition, Manifest }
 
-pub data Swept { removed_count: Int, editions_in_use: List<Edition> }
+// `names` is what the folder had before the sweep.
+pub data Swept { removed_count: Int, editions_in_use: List<Edition>, names: List<Text> }
 
 // The caller has to hold the folder's lock, and to have made `current` durable, or a power cut
 // could bring back an edition whose files are gone.
-pub fn sweep(folder: io.Folder, path: Path, current: Current, published: Manifest) -> Swept {
+//
+// Listing a folder with many editions takes about as long as a small batch. So a caller that knows
+// the names in it can pass them, and may leave out any that `published` needs.
+pub fn sweep(
+  folder: io.Folder,
+  path: Path,
+  current: Current,
+  published: Manifest,
+  take known_names: List<Text>? = none,
+) -> Swept {
   // Nothing is removed from a kept edition, or from one that was found to have a reader.
   claim before remove_manifest(_, edition) {
     not current.keeps(edition) and last has_readers(_, edition) returned false
@@ -37,10 +47,10 @@ pub fn sweep(folder: io.Folder, path: Path, current: Current, published: Manifes
     remove_temps,
   ]
 
-  var swept = Swept { removed_count: remove_temps(path), editions_in_use: [] }
+  names = take known_names else folder.list_names()
+  var removed_count = remove_temps(path, names), editions_in_use = List<Edition>()
   var needed = Set<Text>()
   add_shard_names(edit needed, published)
-  names = folder.list_names()
 
   for name in names {
     invariant covers(needed, published)
@@ -51,10 +61,10 @@ pub fn sweep(folder: io.Folder, path: Path, current: Current, published: Manifes
 
     if has_readers(folder, edition) {
       add_shard_names(edit needed, layout.load_manifest(folder, edition))
-      swept.editions_in_use.push(edition)
+      editions_in_use.push(edition)
     } else {
       remove_manifest(folder, edition)
-      swept.removed_count += 1
+      removed_count += 1
     }
   }
 
@@ -68,7 +78,7 @@ pub fn sweep(folder: io.Folder, path: Path, current: Current, published: Manifes
       older.push(name)
     } else {
       remove_shard(folder, name)
-      swept.removed_count += 1
+      removed_count += 1
     }
   }
 
@@ -81,12 +91,12 @@ pub fn sweep(folder: io.Folder, path: Path, current: Current, published: Manifes
   for name in older {
     if not needed.has(name) {
       remove_shard(folder, name)
-      swept.removed_count += 1
+      removed_count += 1
     }
   }
 
-  if swept.removed_count > 0 { folder.sync() }
-  swept
+  if removed_count > 0 { folder.sync() }
+  Swept { removed_count, editions_in_use, names }
 }
 
 // An edition that isn't kept gets no new readers, so once this is false, it stays false.
@@ -98,7 +108,8 @@ fn has_readers(folder: io.Folder, edition: Edition) -> Bool {
 
 // This can only go by the folder's path, which does no harm if that now leads elsewhere. It removes
 // just what killed programs left of their unfinished saves.
-fn remove_temps(path: Path) -> Int {
+fn remove_temps(path: Path, names: [Text]) -> Int {
+  if names.all(name => layout.is_own_name(name)) { return 0 }  // This saves listing them again.
   file_changes.remove_temps(path) catch io.Error { reason: :missing, .. } { 0 }
 }
 
