@@ -46,6 +46,12 @@ pub fn apply(path: Path, take changes: Intake, search: Search, sizes: Sizes) -> 
   }
 
   claim before publish(_, _) { (old changes).is_whole() }
+  claim before publish(_, next) {
+    last load_published returned loaded
+      and last Current.next(from, base) returned next
+      and (from, base) == (loaded.0, loaded.0.edition)
+  }
+
   claim if succeeds and result is :published(_) { publish returned _ }
 
   // An edition's files aren't swept away unless another has taken over and pushed it out.
@@ -80,6 +86,31 @@ pub fn apply(path: Path, take changes: Intake, search: Search, sizes: Sizes) -> 
 
 // Publishes an edition with just the shards of a kept one, unless the published one has just those.
 pub fn roll_back(path: Path, wanted: Int) -> RolledBack {
+  // It publishes the next edition with a kept one's shards, once they're checked and it's saved.
+  claim before publish(_, next) {
+    last load_published returned loaded
+      and loaded.0.keeps(wanted)
+      and last Current.next(from, base) returned next
+      and (from, base) == (loaded.0, wanted)
+      and last reader.check_unshared(_, past, other) returned _
+      and other == loaded.1
+      and past.edition == wanted
+      and layout.load_manifest(_, wanted) returned past
+      and past.shards != other.shards
+      and last save_manifest(_, saved) returned _
+      and saved == Manifest { ..past, edition: next.edition }
+  }
+
+  claim if succeeds and result is :published(_) { publish returned _ }
+  claim layout.write never called
+  claim before sweep.sweep(_, _, kept, latest, _) {
+    if publish called {
+      publish(_, kept) returned _ and save_manifest(_, latest) returned _
+    } else {
+      last load_published returned loaded and loaded == (kept, latest)
+    }
+  }
+
   folder = layout.folder_to_edit(path)
   _turn = folder.lock()
   (current, published) = load_published(folder)
@@ -100,6 +131,12 @@ pub fn roll_back(path: Path, wanted: Int) -> RolledBack {
 
 // Sets how many editions are kept. The files of any that this pushes out wait for the next sweep.
 pub fn keep(path: Path, count: KeepCount) {
+  claim before save_current(_, next) {
+    last load_published returned loaded and next == loaded.0.with_keep_count(count)
+  }
+
+  claim if succeeds { save_current returned _ }
+
   folder = layout.folder_to_edit(path)
   _turn = folder.lock()
   (current, _) = load_published(folder)
@@ -132,6 +169,8 @@ fn sweep_or_warn(
   published: Manifest,
   take known_names: List<Text>? = none,
 ) -> List<Text>? {
+  proved require published.edition == current.edition
+
   swept = sweep.sweep(folder, path, current, published, known_names) catch e {
     Log.line("sealed: old files weren't removed: {e}")
     return none

@@ -87,6 +87,12 @@ pub fn Current.expect_kept(self, edition: Int) -> Edition {
 
 // Returns the past editions that are kept and whose bases aren't.
 pub fn Current.roots(self) -> List<Edition> {
+  claim every root in result { @oldest() <= root < @edition }
+  claim @past_count == 0 or result.has(@oldest())
+  claim every rollback in @rollbacks {
+    if rollback.base < @oldest() < rollback.edition < @edition { result.has(rollback.edition) }
+  }
+
   if @past_count == 0 { return [] }
   var roots: List<Edition> = [@oldest()]
   for rollback in @rollbacks {
@@ -106,6 +112,10 @@ pub fn Current.next(self, base: Edition) -> Current {
     result.keeps(edition)
       == ((@keeps(edition) or edition == result.edition) and result.edition - edition < @keep_count)
   }
+
+  // No base that a sweep needs to know is lost.
+  claim result.remembers(@rollbacks)
+  claim base == @edition or result.remembers([Rollback { edition: result.edition, base }])
 
   var next = Current {
     ..self,
@@ -128,9 +138,15 @@ pub fn Current.with_keep_count(self, keep_count: KeepCount) -> Current {
     result.keeps(edition) == (@keeps(edition) and @edition - edition < keep_count)
   }
 
+  claim result.remembers(@rollbacks)
+
   var next = Current { ..self, keep_count, past_count: min(@past_count, keep_count - 1) }
   next.forget_old_rollbacks()
   next
+}
+
+spec fn Current.remembers(self, rollbacks: [Rollback]) -> Bool {
+  every rollback in rollbacks { rollback.edition <= @oldest() or @rollbacks.has(rollback) }
 }
 
 // The oldest edition's base isn't kept, whichever it was.

@@ -145,6 +145,14 @@ pub fn Reader.find_damage(self) -> List<layout.Damaged> {
 
 // Checks each of an edition's shards that another doesn't have, and fails at the first damage.
 pub fn check_unshared(folder: io.Folder, edition: Manifest, other: Manifest) {
+  claim if succeeds {
+    every at, listing in edition.shards {
+      other.shards.has(listing) or check_shard(_, _, at, _) returned _
+    }
+  }
+
+  claim before check_shard(_, _, at, _) { not other.shards.has(edition.shards[at]) }
+
   var buffer = List<u8>()
   for at, listing in edition.shards {
     if not other.has(listing) { check_shard(folder, edition, at, edit buffer) }

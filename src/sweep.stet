@@ -25,6 +25,8 @@ pub fn sweep(
   published: Manifest,
   take known_names: List<Text>? = none,
 ) -> Swept {
+  proved require published.edition == current.edition
+
   // Nothing is removed from a kept edition, or from one that was found to have a reader.
   claim before remove_manifest(_, edition) {
     not current.keeps(edition) and last has_readers(_, edition) returned false
@@ -36,6 +38,15 @@ pub fn sweep(
         if is_open { layout.read_manifest(_, edition) returned _ }
       })
       and (every layout.read_manifest(_, _) returned in_use { not lists(in_use, name) })
+  }
+
+  // Nor is a file that was written for a kept edition, or that an unread root may list. That's
+  // enough for all the past editions, by `past_files_are_spared`.
+  claim before remove_shard(_, name) {
+    layout.built_in(name) is some(built_in)
+      and not (current.oldest() < built_in < current.edition)
+      and (built_in >= current.edition
+        or every root in current.roots() { layout.read_manifest(_, root) returned _ })
   }
 
   claim never uses files except [
@@ -71,6 +82,10 @@ pub fn sweep(
   // What drafts have left goes first, since a root's damaged manifest mustn't keep a disk full.
   var older = List<Str>()
   for name in names {
+    invariant every held in older {
+      layout.built_in(held) is some(edition) and edition <= current.oldest()
+    }
+
     built_in = layout.built_in(name) else continue
     if current.oldest() < built_in < current.edition or needed.has(name) { continue }
 
@@ -83,7 +98,12 @@ pub fn sweep(
   }
 
   if not older.is_empty() {
-    for root in current.roots() {
+    roots = current.roots()
+    for i, root in roots {
+      invariant covers(needed, published)
+      invariant every layout.read_manifest(_, _) returned in_use { covers(needed, in_use) }
+      invariant every done in roots[..i] { layout.read_manifest(_, done) returned _ }
+
       add_shard_names(edit needed, layout.load_manifest(folder, root))
     }
   }
@@ -140,5 +160,46 @@ spec fn covers(names: Set<Text>, edition: Manifest) -> Bool {
   every listing in edition.shards {
     names.has(layout.shard_name(listing))
       and (if listing.patch is some(its) { names.has(layout.patch_name(its.file)) })
+  }
+}
+
+// A file is in no edition before the one that it was written for. Any later one that has it got it
+// from its base. `history` has each edition's manifest, by its number.
+spec fn is_inherited(name: Str, built_in: Int, history: [Manifest], current: Current) -> Bool {
+  current.edition < history.size and every edition in current.oldest()..current.edition {
+    if lists(history[edition], name) {
+      built_in <= edition
+        and (built_in == edition
+          or edition == current.oldest()
+          or lists(history[edition - 1], name)
+          or any rollback in current.rollbacks {
+            rollback.edition == edition and lists(history[rollback.base], name)
+          })
+    }
+  }
+}
+
+// A sweep leaves every file of a past edition that's kept, though it reads only the roots.
+pub proof fn past_files_are_spared(
+  name: Str,
+  built_in: Int,
+  history: [Manifest],
+  current: Current,
+  edition: Int,
+) {
+  require is_inherited(name, built_in, history, current)
+  require current.oldest() <= edition < current.edition, lists(history[edition], name)
+  decreases edition
+  claim built_in < current.edition
+  claim built_in > current.oldest() or any root in current.roots() { lists(history[root], name) }
+
+  if edition > current.oldest() and built_in != edition {
+    if lists(history[edition - 1], name) {
+      past_files_are_spared(name, built_in, history, current, edition - 1)
+    } else if current.rollbacks.first_where(rollback => {
+      rollback.edition == edition and lists(history[rollback.base], name)
+    }) is some(rollback) and rollback.base >= current.oldest() {
+      past_files_are_spared(name, built_in, history, current, rollback.base)
+    }
   }
 }
