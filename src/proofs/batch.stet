@@ -174,7 +174,7 @@ proof fn same_pairs(one: [Entry], other: [Entry]) {
 }
 
 // Each entry is routed, and they're in strict order of route and key.
-spec fn are_strict(entries: [Entry], hasher: Hasher) -> Bool {
+pub spec fn are_strict(entries: [Entry], hasher: Hasher) -> Bool {
   every later, entry in entries {
     entry.route == hasher.route_of(entry.record.key)
       and every earlier in 0..later { entries[earlier].precedes(entry.route, entry.record.key) }
