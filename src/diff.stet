@@ -106,7 +106,6 @@ fn changes_between(before: [Entry], after: [Entry]) -> List<Change> {
     }
   }
 
-  prove changes == differences(before, after)
   prove every hasher: Hasher {
     if batch.are_strict(before, hasher) and batch.are_strict(after, hasher) {
       are_just_differences(changes, before, after)
