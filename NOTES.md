@@ -26,7 +26,7 @@ None.
 12. `keep` and `rollback` happen whole or not at all, through a kill, a power cut or a disk fault.
 13. Damage to a file that only past editions need never stops a batch, or a reader of the published
     edition.
-14. Lookups and batches are as fast with 30 editions kept as with one.
+14. Lookups and batches are as fast as in earlier releases, with 30 editions kept too.
 
 ## Other rules that a user would notice
 - One bad line refuses the whole batch. A blank line is bad, and so is a last line with no ending,
@@ -59,12 +59,12 @@ None.
 - An edition that's no longer kept can't be opened, and raising the count doesn't bring it back. Its
   files go at the first `apply`, `rollback` or `clean` at which no reader has it open, and never at
   `keep`. If `apply` or `rollback` can't remove them, it warns and succeeds.
-- A kept edition whose manifest can't be read loses none of its files, so it can be repaired. If that
-  holds back older files, `apply` and `rollback` warn, and `clean` fails, until it's repaired or is
-  no longer kept.
+- A kept edition whose manifest can't be read loses none of its files, so it can be repaired. If
+  that holds back older files, `apply` and `rollback` warn, and `clean` fails, until it's repaired
+  or is no longer kept.
 - `editions` prints nothing if a kept edition's manifest is damaged, and exits with 4.
-- `keep` and `rollback` need the published edition's manifest, and exit with 4 if it's damaged. A past
-  edition can still be read then.
+- `keep` and `rollback` need the published edition's manifest, and exit with 4 if it's damaged. A
+  past edition can still be read then.
 - `current` also says which editions are kept, so an earlier copy of it brings back its own count
   and editions. Any of those whose files have gone is damaged.
 - To `diff` and `rollback`, a shard is the same in two editions if it has the same file and the same
@@ -79,10 +79,10 @@ None.
 - A `dump` that fails before it has printed anything prints nothing. `--framed` prints `begin` as
   soon as it has opened the table. Once any output has been lost, `incomplete` isn't printed.
 - A damaged shard is never dropped or skipped, since its keys would then look absent.
-- Deleting or replacing a value doesn't promise to erase its bytes. They can be read while an edition
-  that had them is kept, and may stay on disk until no kept edition has that shard's file. Shards
-  share files of patches, and one stays until no shard needs it. `verify` doesn't check the patches
-  in it that have been replaced.
+- Deleting or replacing a value doesn't promise to erase its bytes. They can be read while an
+  edition that had them is kept, and may stay on disk until no kept edition has that shard's file.
+  Shards share files of patches, and one stays until no shard needs it. `verify` doesn't check the
+  patches in it that have been replaced.
 - `stat --shards` names a shard for its own file, which a patch doesn't change. Its bytes include the
   patch.
 - A large batch waits in unnamed files in the table's folder. If they can't be written, it's kept in

@@ -3,7 +3,8 @@
 `sealed` builds and reads large lookup tables that are read constantly and changed in batches. A
 table is a folder of immutable shards, each with a minimal perfect hash, so a lookup usually takes
 one small read. A batch rebuilds only the shards that it changes, and publishes them as a new
-edition. Readers that are already open finish with the old one.
+edition. Readers that are already open finish with the old one. A table can keep its past editions,
+to read them, compare them or go back to one.
 
 A shard's hash is made of small buckets. If a batch changes only a few, just those are solved again,
 and are saved as a patch to the shard. It's written whole again when the patch grows too large.
@@ -36,7 +37,13 @@ Build it with `stet build -o tmp/sealed`, and put tmp/ on your PATH.
 | `dump FOLDER` | Prints the table as a batch, in no useful order. `--framed` puts it in a frame. If it fails after it has printed anything, and can still print, its last line is `incomplete`, which `apply` refuses. |
 | `stat FOLDER` | Prints the edition and its counts. `--shards` lists the shards. |
 | `verify FOLDER` | Checks every file of the published edition. |
-| `clean FOLDER` | Removes old editions that no reader has open. `apply` does that too. |
+| `clean FOLDER` | Removes the editions that aren't kept and that no reader has open. `apply` and `rollback` do that too. |
+| `keep FOLDER COUNT` | Keeps the latest COUNT editions from now on, counting the published one. It's 1 at first, and at most 1,000. |
+| `editions FOLDER` | Prints that count, and each kept edition with its number of keys, oldest first. |
+| `diff FOLDER A B` | Prints the framed batch that turns kept edition A into B, in no useful order. It fails as `dump --framed` does. |
+| `rollback FOLDER N` | Publishes a new edition with just the records of kept edition N, unless the published one already has just N's shards. It first checks each shard that it would bring back. |
+
+`get`, `lookup`, `dump`, `stat` and `verify` take `--edition N`, to work on any kept edition.
 
 Each line of a batch is `put<TAB>KEY<TAB>VALUE` or `del<TAB>KEY`, and the last line for a key wins.
 Keys and values are any bytes but CR and LF, and a key has no tab.
@@ -47,13 +54,31 @@ between two lines looks whole, and is published. So frame a copy too:
 
     $ sealed dump airports --framed | sealed apply backup
 
-The exit code is 0 for success, 1 if `get`'s key is absent, 2 for a bad command or batch, 3 if a
-hash wasn't found, 4 for a damaged table and 5 for any other failure of a file. If `apply`, `verify`
-or `clean` does its work and then can't print its report, it exits with 101.
+To be able to undo a bad batch, set the count before it comes. An edition that has been pushed out
+can't be brought back.
 
-**Take care when you restore a backup.** The file `current` says which edition is published, and an
-earlier copy of it is believed, however old. The next `apply` or `clean` then removes the later
-editions for good, so copy the folder first if you may want them.
+    $ sealed keep airports 30
+    $ printf 'del\tLHR\n' | sealed apply airports > /dev/null
+    $ sealed diff airports 2 3
+    begin
+    del	LHR
+    end
+    $ sealed rollback airports 2
+    published edition 4
+    $ sealed editions airports
+    keep 30
+    edition 2 keys 2
+    edition 3 keys 1
+    edition 4 keys 2
+
+The exit code is 0 for success, 1 if `get`'s key is absent, 2 for a bad command or batch or an
+edition that isn't kept, 3 if a hash wasn't found, 4 for a damaged table and 5 for any other failure
+of a file. If `apply`, `rollback`, `verify` or `clean` does its work and then can't print its
+report, it exits with 101.
+
+**Take care when you restore a backup.** The file `current` says which edition is published and
+which are kept, and an earlier copy of it is believed, however old. The next `apply`, `rollback` or
+`clean` then removes the later editions for good, so copy the folder first if you may want them.
 
 ## Size and speed
 
@@ -72,6 +97,11 @@ Those times are with input from a file. Pipes add about 0.7 s to the smaller fir
 to the lookups. A batch that has to write every shard whole again takes about 3 s for 20 million
 keys. With 20,000 changes a day, each shard needs that about once in two weeks.
 
+Editions share their files, but a kept one holds on to the shards and patches that later ones have
+replaced. At that rate of change, 30 editions of 20 million keys take 6.6 GB, and lookups and
+batches take about as long as above. A `diff` or a `rollback` that has to read all their shards
+takes 2 to 6 s, in 10 MB of memory.
+
 A table needn't fit in memory, and nor need a batch: all but 8 MB of one waits in temporary files in
 the table's folder, so leave room there for it. Each core works on some tens of MB of it at a time,
 or on a few thousandths if that's more. All the lines for any one key are loaded together.
@@ -83,7 +113,8 @@ to twice that if the values are long.
 src/layout.stet describes the folder, src/shard.stet a shard's file, and src/patch.stet a patch.
 Tables from earlier releases still open, and each shard changes format when a batch changes it.
 Until then, a command reads all of that shard to check it before it answers a key from it. An
-earlier release can't read a table that this one has changed.
+earlier release may not be able to read a table that this one has changed, and calls one damaged if
+it's set to keep more than one edition.
 
 ## How sure it is
 
@@ -139,16 +170,33 @@ don't change while they're read.
   a reader on. Finding the readers, by file locks, is only tested, and so is telling the kinds of
   file apart by their names.
 
+**Proved of past editions:**
+- A new edition or a lower count pushes out just the oldest editions, and a higher count brings none
+  back. Saving that in `current`, and reading it back, are only tested.
+- Cleaning up removes no file of a kept edition, supposing that each of an edition's files was
+  written for it or came from the edition that it was made from. That, and that a file's name tells
+  which edition it was written for, are only tested.
+- `rollback` publishes only the shards of the kept edition that you named, under the next number,
+  and writes no shard or patch. Before that, each one that the published edition hasn't has passed
+  `verify`'s check, and the new manifest has been saved.
+- `diff` reads no shard that both editions have. Given each one's records for a range of hashes, in
+  order, it finds just the keys that differ, and those changes turn the first's records into the
+  second's. Lining up the shards into those ranges, and printing the changes, are only tested.
+
 **Only tested:**
 - After any batches, a table answers as a plain map would. A good batch is accepted, and a sound
   table isn't called damaged.
-- A framed batch that's cut short at any byte changes nothing. Nor does the output of a `dump` that
-  meets a damaged file, or a disk fault at any of its reads.
+- After any batches, rollbacks and counts, the kept editions have the records that a list of plain
+  maps would, and the folder has just their files. Applying their diffs to another table takes it
+  from one to the next. An edition that isn't kept can't be opened.
+- Damage to a file that only past editions need stops no batch, and no reader of the published one.
+- A framed batch that's cut short at any byte changes nothing. Nor does the output of a `dump` or a
+  `diff` that meets a damaged file, or a disk fault at any of its reads.
 - `apply` reports a table that won't open before it reads its batch, and a slow pipe holds up no
   other builder.
 - A very large batch makes the same shards as it would if it were split in one piece.
-- A batch is published whole or not at all, through a kill, a power cut or a disk fault at each file
-  operation, on a simulated disk.
+- A batch, a `keep` or a `rollback` happens whole or not at all, through a kill, a power cut or a
+  disk fault at each file operation, on a simulated disk.
 - Two commands at once act as if one ran after the other, and an open reader keeps its edition.
 - A command stays with one table if its link is switched, and a batch's file that changes while it's
   read is refused.
