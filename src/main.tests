@@ -1538,6 +1538,7 @@ test "`clean` says that an edition is in use only once it isn't kept" with scena
 }
 
 test "whatever fails, the count is set whole or not at all" with scenarios {
+  set_time_limit(120s)
   with_table(() => {
     keep_latest(3)
     publish_days(1, 2)
