@@ -1,7 +1,10 @@
 # Notes
 
 ## Open questions
-None.
+- Should `apply --replace` empty a table when its input has no bytes at all? The ticket's words say
+  so, but that's also all that arrives from a `dump` that fails at once, or from a framed batch
+  that's cut at its first byte, and rules 7 and 8 say that those change nothing. So it's refused,
+  with exit code 2, unless the table is already empty. `begin` and then `end` empties a table.
 
 ## Rules that must always hold
 1. A key that I stored comes back with its latest value, and one that I never stored, or deleted,
@@ -27,6 +30,8 @@ None.
 13. Damage to a file that only past editions need never stops a batch, or a reader of the published
     edition.
 14. Lookups and batches are as fast as in earlier releases, with 30 editions kept too.
+15. An edition that's published with `--replace` answers every key just as a new table would that
+    had been given only that batch.
 
 ## Other rules that a user would notice
 - One bad line refuses the whole batch. A blank line is bad, and so is a last line with no ending,
@@ -39,6 +44,8 @@ None.
 - Keys are compared byte for byte. The empty key and the empty value are allowed.
 - Deleting an absent key, or storing the value that a key has, isn't a change. A batch with no
   changes publishes no edition, so it's safe to apply a batch again.
+- `--replace` reads every shard, so damage to any one fails it, even if none of that shard's keys
+  would be left. It keeps a shard whose records stay the same, and writes any other whole.
 - If the very last step of publishing fails, `apply` or `rollback` exits with 5 and says that the
   edition may not be published. The table is then wholly the old edition or wholly the new one.
   `keep` says likewise that the count may not be set.
