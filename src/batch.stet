@@ -36,6 +36,15 @@ pub spec fn are_left(after: [Pair], before: [Pair], changes: [Change]) -> Bool {
   every pair: Pair { after.has(pair) == leaves(changes, pair, before.has(pair)) }
 }
 
+// What a batch does to the keys that it doesn't mention: an update keeps them, and a replacement
+// deletes them.
+pub type Mode = update | replace
+
+// What a batch's changes are applied to.
+pub spec fn base<T: Exact>(stored: [T], mode: Mode) -> List<T> {
+  if mode == :replace { [] } else { stored }
+}
+
 data Line { route: Route, index: Size }
 
 // `lines` has the index in `changes` of the last change to each key, in order of route, and then of
@@ -376,16 +385,21 @@ pub fn Batch.changes_in(self, span: Span) -> List<Change> {
 
 // Applies some of the changes to the entries of a shard, which may be in any order. The entries
 // that it returns are in order of route.
-pub fn Batch.merge(self, span: Span, take stored: List<Entry>) -> Merged {
+pub fn Batch.merge(self, span: Span, take stored: List<Entry>, mode: Mode) -> Merged {
   require span.end <= @lines.size
   claim result.entries.size == (old stored).size + result.tally.added - result.tally.deleted
 
-  // Each key that's changed has its new value or is gone, and every other key is as it was.
+  // Each key that's changed has its new value or is gone. Every other key is as it was after an
+  // update, and is gone after a replacement.
   claim every hasher: Hasher {
     if @is_routed(hasher) and are_sound(old stored, hasher) {
       are_sound(result.entries, hasher)
         and are_in_order(result.entries)
-        and are_left(pairs(result.entries), pairs(old stored), @all()[span.start..span.end])
+        and are_left(
+          pairs(result.entries),
+          base(pairs(old stored), mode),
+          @all()[span.start..span.end],
+        )
     }
   }
 
@@ -395,44 +409,44 @@ pub fn Batch.merge(self, span: Span, take stored: List<Entry>) -> Merged {
   spec given = stored
   sort_entries(edit stored)
   lines = @lines[span.start..span.end]
-  done = merge_sorted(stored, lines, @changes)
+  done = merge_sorted(stored, lines, @changes, mode)
   proof same_pairs(stored, given)
   prove @all()[span.start..span.end] == changes_of(lines, @changes)
   prove every hasher: Hasher {
     if @is_routed(hasher) and are_sound(given, hasher) {
       are_sound(done.entries, hasher)
         and are_in_order(done.entries)
-        and are_left(pairs(done.entries), pairs(stored), changes_of(lines, @changes))
+        and are_left(pairs(done.entries), base(pairs(stored), mode), changes_of(lines, @changes))
     }
   } by {
-    merge_is_right(stored, lines, @changes, hasher)
+    merge_is_right(base(stored, mode), lines, @changes, hasher)
   }
 
   done
 }
 
-inline fn merge_sorted(stored: [Entry], lines: [Line], changes: [Change]) -> Merged {
+inline fn merge_sorted(stored: [Entry], lines: [Line], changes: [Change], mode: Mode) -> Merged {
   from stored, changes
-  claim result.entries == merged(stored, lines, changes)
+  claim result.entries == merged(base(stored, mode), lines, changes)
   claim result.entries.size == stored.size + result.tally.added - result.tally.deleted
   claim if result.tally == Tally {} { pairs(result.entries) == pairs(stored) }
 
   var entries = List<Entry>(), tally = Tally {}, next = 0
   entries.reserve(stored.size + lines.size)
   for i, line in lines {
-    invariant entries + merged(stored[next..], lines[i..], changes)
-      == merged(stored, lines, changes)
+    invariant entries + merged(base(stored[next..], mode), lines[i..], changes)
+      == merged(base(stored, mode), lines, changes)
     invariant if tally == Tally {} { pairs(entries) == pairs(stored)[..next] }
 
     change = changes[line.index]
     while next < stored.size
         and (stored[next].route, stored[next].record.key) < (line.route, change.key) {
       invariant 0 <= next <= stored.size and entries.size == next + tally.added - tally.deleted
-      invariant entries + merged(stored[next..], lines[i..], changes)
-        == merged(stored, lines, changes)
+      invariant entries + merged(base(stored[next..], mode), lines[i..], changes)
+        == merged(base(stored, mode), lines, changes)
       invariant if tally == Tally {} { pairs(entries) == pairs(stored)[..next] }
 
-      entries.push(stored[next])
+      if mode == :update { entries.push(stored[next]) } else { tally.deleted += 1 }
       next += 1
     }
 
@@ -448,7 +462,7 @@ inline fn merge_sorted(stored: [Entry], lines: [Line], changes: [Change]) -> Mer
     if is_stored { next += 1 }
   }
 
-  entries.extend(stored[next..])
+  if mode == :update { entries.extend(stored[next..]) } else { tally.deleted += stored.size - next }
   Merged { entries, tally }
 }
 

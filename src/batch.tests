@@ -14,7 +14,7 @@ fn as_text(entries: [Entry]) -> Text {
 
 fn applied_to_nothing(text: Str) -> Text {
   batch = batch_of(text)
-  as_text(batch.merge(Span { start: 0, end: batch.size() }, []).entries)
+  as_text(batch.merge(Span { start: 0, end: batch.size() }, [], :update).entries)
 }
 
 test applied_to_nothing {
@@ -81,7 +81,9 @@ table Word | text: Str {
 }
 
 test "a merge agrees with a Map" (before: Map<Word, Word>, changes: List<(Word, Word?)>) {
+  mode = each(Mode.all)
   var after = copy before, text = "", stored = List<Entry>()
+  if mode == :replace { after.clear() }
   for (key, change) in changes {
     if change is some(value) {
       after[key] = value
@@ -98,7 +100,7 @@ test "a merge agrees with a Map" (before: Map<Word, Word>, changes: List<(Word, 
   }
 
   batch = batch_of(text)
-  merged = batch.merge(Span { start: 0, end: batch.size() }, stored)
+  merged = batch.merge(Span { start: 0, end: batch.size() }, stored, mode)
   lines = Word.all.filter_map(key => after.get(key).map(value => "put\t{key.text}\t{value.text}\n"))
   expect as_text(merged.entries) == lines.join("")
   expect merged.tally == Tally {

@@ -308,7 +308,7 @@ fn run_job(
     stored = layout.entries_in(bytes, listing, published.hasher())
   }
 
-  merged = changes.merge(job.span, stored)
+  merged = changes.merge(job.span, stored, :update)
   if merged.tally == Tally {} { return job.unchanged() }
   Outcome { listings: write_shards(folder, published, merged.entries, search), tally: merged.tally }
 }
