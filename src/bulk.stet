@@ -113,7 +113,7 @@ fn Bulk.merge(self, part: Size, loaded: [List<u8>]) -> Merged {
     end: @highest.checked_add(1).map(route => changes.count_before(route)) else changes.size(),
   }
 
-  changes.merge(own, copy @stored_in(part), :update)
+  changes.merge(own, copy @stored_in(part), @changes.mode)
 }
 
 // Passes on a stretch's entries in runs, which are its halves, or theirs, until they're within

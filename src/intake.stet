@@ -2,7 +2,7 @@
 // time, with no need to sort them all. All but the first few pieces wait in temporary files.
 import cores
 import io
-import ./batch { Batch, Entry, Span }
+import ./batch { Batch, Entry, Mode, Span }
 import ./frame { Outline }
 import ./hashing { Hasher, Route }
 import ./piece { Mark, Piece }
@@ -13,6 +13,7 @@ import ./spill { Spill }
 // `totals` has the sums of the pieces' marks. A bad line is kept in `outlines` and not reported at
 // once, since a table that has gone or been damaged meanwhile is reported first.
 pub type Intake {
+  pub readonly mode: Mode,
   seed: u64,
   pieces: List<Piece> = [],
   spill: Spill = Spill.nowhere(),
@@ -22,26 +23,28 @@ pub type Intake {
 
 type Parsed { outline: Outline, piece: Piece }
 
-fn Intake.new(seed: u64, part_count: Size) -> Intake {
-  Intake { seed, totals: List.filled(part_count + 1, Mark {}) }
+fn Intake.new(mode: Mode, seed: u64, part_count: Size) -> Intake {
+  Intake { mode, seed, totals: List.filled(part_count + 1, Mark {}) }
 }
 
 // Reads a batch from a file or standard input, for the table in `folder`, which isn't locked yet.
-pub fn Intake.read(path: Path?, folder: Path, seed: u64, sizes: Sizes) -> Intake {
+pub fn Intake.read(path: Path?, mode: Mode, folder: Path, seed: u64, sizes: Sizes) -> Intake {
   match take source.open(path, sizes.batch_piece) {
-    :plain(file) => file.fail_if_changed(() => read_chunks(file, :file(0), folder, seed, sizes))
-    :in_order(chunks) => read_chunks(none, chunks, folder, seed, sizes)
+    :plain(file) =>
+      file.fail_if_changed(() => read_chunks(file, :file(0), mode, folder, seed, sizes))
+    :in_order(chunks) => read_chunks(none, chunks, mode, folder, seed, sizes)
   }
 }
 
 fn read_chunks(
   file: read io.File?,
   take chunks: Source,
+  mode: Mode,
   folder: Path,
   seed: u64,
   sizes: Sizes,
 ) -> Intake {
-  (start, rest) = Intake.new(seed, sizes.part_count)
+  (start, rest) = Intake.new(mode, seed, sizes.part_count)
     .read_on(file, Feed { chunks, room: sizes.batch_memory }, Spill.nowhere(), sizes)
   if rest.room > 0 { return start }
 
@@ -105,7 +108,7 @@ pub fn Intake.prepare_for(edit self, seed: u64) {
   frame.check(@outlines)
   if seed == @seed { return }
 
-  var again = Intake.new(seed, @part_count())
+  var again = Intake.new(@mode, seed, @part_count())
   for one in @pieces {
     var loaded = List.filled(@part_count(), List<u8>()), buffer = List<u8>()
     one.load(@all_parts(), @spill, edit buffer, edit loaded)

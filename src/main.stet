@@ -2,7 +2,7 @@
 import cli
 import io
 import system
-import ./batch
+import ./batch { Mode }
 import ./builder { Applied }
 import ./diff
 import ./hashing { Attempt }
@@ -43,6 +43,7 @@ data ApplyOptions {
   attempts: Attempt = 8,  // how many times to start the search for a shard's hash
   tries: Tries = 32_768,  // how many placements an attempt may try for each few keys
   no_split: Bool,         // fail if a shard's hash isn't found, and don't split the shard
+  replace: Bool,          // delete every key that the batch doesn't mention
 }
 
 data ReadOptions {
@@ -83,7 +84,8 @@ fn init(folder: Path, options: InitOptions) {
 fn apply(folder: Path, batch_file: Path?, options: ApplyOptions, sizes: Sizes) {
   effort = Effort { attempts: options.attempts, tries: options.tries }
   search = Search { effort, splits_on_failure: not options.no_split }
-  changes = Intake.read(batch_file, folder, seed_of(folder), sizes)
+  mode: Mode = if options.replace { :replace } else { :update }
+  changes = Intake.read(batch_file, mode, folder, seed_of(folder), sizes)
   Console.print(describe(builder.apply(folder, changes, search, sizes)))
 }
 

@@ -2041,3 +2041,78 @@ test "a table that keeps one edition has the `current` that earlier releases wro
     expect read_file_bytes("t/current") == golden_table.first_where(file => file.0 == "current")?.1
   })
 }
+
+fn replace_with(lines: [Text]) -> List<Text> { apply_lines(lines, "--replace") }
+
+test "a table can be made to match a whole export" with scenarios {
+  with_table_in(each(false, true), "", () => {
+    _ = apply_lines(["put\tLHR\tHeathrow\n", "put\tTXL\tTegel\n", "put\tCDG\tRoissy\n"])
+    (lhr, cdg, ber) =
+      ("put\tLHR\tHeathrow\n", "put\tCDG\tCharles de Gaulle\n", "put\tBER\tBrandenburg\n")
+    expect replace_with([lhr, cdg, ber]) == [
+      "published edition 2",
+      "keys: 1 added, 1 replaced, 1 deleted",
+      "shards: 0 kept, 1 retired, 1 built",
+    ]
+
+    expect run_command("lookup t", input: "LHR\nTXL\nCDG\nBER\n")
+      == printed("found\tHeathrow\nabsent\nfound\tCharles de Gaulle\nfound\tBrandenburg\n")
+    expect run_command("apply t --replace", input: "{lhr}put\tBER\n")
+      == refused(2, "line 2: {not_a_change}")
+
+    write_file("export", "begin\nput\tBER\tSchoenefeld\n{cdg}{lhr}{ber}end\n")
+    expect run_command("apply t export --replace") == printed("edition 2 is unchanged\n")
+    expect replace_with([ber, lhr, "del\tBER\n", "del\tSXF\n"]) == [
+      "published edition 3",
+      "keys: 0 added, 0 replaced, 2 deleted",
+      "shards: 0 kept, 1 retired, 1 built",
+    ]
+
+    expect run_command("dump t") == printed(lhr)
+  })
+}
+
+test "a replacement keeps the shards that stay the same, and drops those that it doesn't mention"
+    with scenarios {
+  with_table_in(each(false, true), "--shard-keys 4", () => {
+    _ = apply_lines(puts(0, 16))
+    expect replace_with(puts(0, 16)) == ["edition 1 is unchanged"]
+
+    // A dump has the four shards' records in turn.
+    var lines = run_command("dump t").stdout.lines().map(line => "{line}\n")
+    dropped = each(0..4)
+    lines.remove_range(4 * dropped, 4 * dropped + 4)
+    expect replace_with(lines)[1..]
+      == ["keys: 0 added, 0 replaced, 4 deleted", "shards: 3 kept, 1 retired, 0 built"]
+    expect replace_with(lines[1..])[1..]
+      == ["keys: 0 added, 0 replaced, 1 deleted", "shards: 2 kept, 1 retired, 1 built"]
+    expect_contents(lines[1..])
+
+    expect replace_with(["begin\n", "end\n"])[1..]
+      == ["keys: 0 added, 0 replaced, 11 deleted", "shards: 0 kept, 3 retired, 0 built"]
+    expect_no_leftovers(4)
+  })
+}
+
+test "an export that's small enough to be a patch still deletes the other keys" with scenarios {
+  with_patched_table(each(false, true), () => {
+    expect replace_with(puts(0, 1, "new") + puts(1, 400)) == ["edition 2 is unchanged"]
+    expect replace_with(puts(0, 2, "new"))[1] == "keys: 0 added, 1 replaced, 398 deleted"
+    expect_contents(puts(0, 2, "new"))
+    expect_no_leftovers(3)
+  })
+}
+
+test "a replacement is still one if the table is made again while it's arriving" with scenarios {
+  with_table_in(true, "", () => {
+    builder = start_command("apply t --replace")
+    builder.type_text(puts(0, 20).join(""))
+    expect builder.wait_for_exit(1s) is none
+    remove_table()
+    expect run_command("init t --seed 2 --shard-keys 4") == CommandResult {}
+    _ = apply_lines(puts(10, 30, "old"))
+    builder.close_input()
+    expect builder.wait_for_exit(1s) == 0
+    expect_contents(puts(0, 20))
+  })
+}

@@ -3,7 +3,7 @@
 import cores
 import io
 import parallel
-import ./batch { Batch, Change, Entry, Span, Tally }
+import ./batch { Batch, Change, Entry, Mode, Span, Tally }
 import ./bucket
 import ./bulk { Bulk }
 import ./hashing { Hasher, Route }
@@ -35,7 +35,7 @@ pub data Draft { next: Manifest, keys: Tally, shards: ShardCounts }
 pub data ShardCounts { kept: Int, retired: Int, built: Int }
 
 // A shard and its changes. A table with no shards has one job, which has no shard.
-data Job { listing: Listing?, span: Span }
+data Job { listing: Listing?, span: Span, mode: Mode }
 
 // The shards that take a job's place in the next edition.
 data Outcome { listings: List<Listing>, tally: Tally = Tally {} }
@@ -129,7 +129,7 @@ fn group(shards: [Listing], changes: Intake, sizes: Sizes) -> List<Span> {
   }
 
   may_change = List.filled_by(shards.size, at => {
-    changes.count_in(parts_for(shards, Span.only(at), changes)) > 0
+    changes.mode == :replace or changes.count_in(parts_for(shards, Span.only(at), changes)) > 0
   })
 
   limit = (may_change.count(it => it) / 8).clamp(1, max_jobs_per_group)
@@ -175,9 +175,9 @@ spec fn Job.is_for(self, shards: [Listing], at: Int, changes: Batch) -> Bool {
 }
 
 // Gives a shard its changes.
-fn job_for(shards: [Listing], at: Size, changes: Batch) -> Job {
+fn job_for(shards: [Listing], at: Size, changes: Batch, mode: Mode) -> Job {
   require at < max(shards.size, 1)
-  claim result.is_for(shards, at, changes)
+  claim result.is_for(shards, at, changes) and result.mode == mode
 
   start = changes.count_before(lowest_route(shards, at))
   end = if shards.get(at + 1) is some(after) {
@@ -186,7 +186,7 @@ fn job_for(shards: [Listing], at: Size, changes: Batch) -> Job {
     changes.size()
   }
 
-  Job { listing: shards.get(at), span: Span { start, end } }
+  Job { listing: shards.get(at), span: Span { start, end }, mode }
 }
 
 // What a group's jobs share: a buffer for reading shards, and the file that their patches go in.
@@ -202,6 +202,7 @@ fn run_group(
   // Each shard is run once, in order, with its own changes.
   claim before run_job(_, _, given, _, job, _) {
     job.is_for(published.shards, which.start + run_job.calls.size, given)
+      and job.mode == all_changes.mode
   }
 
   claim if succeeds { run_job.calls.size == which.size() }
@@ -214,7 +215,7 @@ fn run_group(
   for at in which.start..which.end {
     invariant run_job.calls.size == at - which.start
 
-    job = job_for(published.shards, at, changes)
+    job = job_for(published.shards, at, changes, all_changes.mode)
     outcome = run_job(folder, published, changes, search, job, edit space)
     all.listings.extend(outcome.listings)
     all.tally = all.tally.plus(outcome.tally)
@@ -235,8 +236,8 @@ fn run_job(
   job: Job,
   edit space: Workspace,
 ) -> Outcome {
-  // A shard that has no changes is kept, and its file isn't touched.
-  claim if job.span.start == job.span.end and job.listing is some(listing) {
+  // An update keeps a shard that it has no changes for, and doesn't touch its file.
+  claim if job.mode == :update and job.span.start == job.span.end and job.listing is some(listing) {
     succeeds
       and result.listings == [listing]
       and layout.read_shard never called
@@ -283,15 +284,17 @@ fn run_job(
     }
   }
 
-  if job.span.start == job.span.end { return job.unchanged() }
+  if job.mode == :update and job.span.start == job.span.end { return job.unchanged() }
 
   var stored = List<Entry>()
   if job.listing is some(listing) {
     size = layout.read_shard(folder, listing, edit space.buffer)
     bytes = space.buffer[..size]
 
-    // A shard is named for its lowest route, so it's written whole if that might change.
-    if job.span.start >= changes.count_before(listing.first_route + 1)
+    // A shard is named for its lowest route, so it's written whole if that might change. And a
+    // patch would keep the keys that a replacement doesn't mention.
+    if job.mode == :update
+        and job.span.start >= changes.count_before(listing.first_route + 1)
         and is_worth_patching(listing, job.span.end - job.span.start) {
       patched = try_patch(
         published,
@@ -308,7 +311,7 @@ fn run_job(
     stored = layout.entries_in(bytes, listing, published.hasher())
   }
 
-  merged = changes.merge(job.span, stored, :update)
+  merged = changes.merge(job.span, stored, job.mode)
   if merged.tally == Tally {} { return job.unchanged() }
   Outcome { listings: write_shards(folder, published, merged.entries, search), tally: merged.tally }
 }
@@ -350,7 +353,7 @@ spec fn Job.leaves(
   @span.end <= changes.size()
     and batch.are_left(
       pairs,
-      @stored(folder, published, disk),
+      batch.base(@stored(folder, published, disk), @mode),
       changes.all()[@span.start..@span.end],
     )
 }

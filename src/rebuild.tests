@@ -23,7 +23,7 @@ fn draft_in_little_memory(published: Manifest, value_size: Size, letter: Str) ->
   value = letter.repeat(value_size)
   Fs.files["batch"] =
     List.filled_by(batch_bytes / value_size, n => "put\tk{n}\t{value}\n").join("").into_bytes()
-  var changes = Intake.read("batch", "t", settings.seed, small_sizes)
+  var changes = Intake.read("batch", :update, "t", settings.seed, small_sizes)
   changes.prepare_for(settings.seed)
 
   search = Search { effort: Effort { attempts: 8, tries: 32_768 }, splits_on_failure: true }
