@@ -16,6 +16,7 @@ pub table Problem | message: Str {
   carriage_return | "a key or a value can't contain a carriage return"
   unfinished      | "the line has no ending, so the batch may have been cut short"
   no_end          | "expected end, so the batch may have been cut short"
+  no_lines        | "expected begin or a change, so the batch may have been cut short"
 }
 
 pub data BadLine { number: Int, problem: Problem }

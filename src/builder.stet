@@ -1,7 +1,7 @@
 // Everything that changes a table. Builders take turns, by a lock on its folder.
 import file_trees
 import io
-import ./batch { Tally }
+import ./batch { BadLine, Tally }
 import ./intake { Intake }
 import ./layout
 import ./manifest { Current, Edition, KeepCount, Manifest, Settings }
@@ -67,6 +67,12 @@ pub fn apply(path: Path, take changes: Intake, search: Search, sizes: Sizes) -> 
   _turn = folder.lock()
   (current, published) = load_published(folder)
   changes.prepare_for(published.settings.seed)
+
+  // No input at all is what's left of a framed batch that's cut at its first byte, or of a `dump`
+  // that fails at once, and neither may change a table.
+  if changes.mode == :replace and changes.is_blank() and not published.shards.is_empty() {
+    fail BadLine { number: 1, problem: :no_lines }
+  }
 
   // A builder that was killed may have left enough behind to fill the disk.
   names = sweep_or_warn(folder, path, current, published)

@@ -101,6 +101,9 @@ fn Intake.add_piece(edit self, take made: Piece) {
 
 pub spec fn Intake.is_whole(self) -> Bool { frame.is_whole(@outlines) }
 
+// Whether it had no bytes at all, not even a frame.
+pub fn Intake.is_blank(self) -> Bool { @outlines.is_empty() }
+
 // Refuses a batch that's bad or cut short, and sorts it again if it was read for another seed.
 pub fn Intake.prepare_for(edit self, seed: u64) {
   claim if succeeds { (old self).is_whole() }
@@ -115,6 +118,7 @@ pub fn Intake.prepare_for(edit self, seed: u64) {
     again.add_piece(Piece.of(piece.changes_in(loaded), Hasher.new(seed), @part_count()))
   }
 
+  again.outlines = @outlines
   self = again
 }
 

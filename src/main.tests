@@ -1266,10 +1266,10 @@ test "a frame may be empty, and a batch has only one" with scenarios {
 }
 
 // Applies a batch from standard input or from a file.
-fn apply_text(text: [u8], is_from_file: Bool) -> CommandResult {
-  if not is_from_file { return run_command("apply t", input: text) }
+fn apply_text(text: [u8], is_from_file: Bool, options: Str = "") -> CommandResult {
+  if not is_from_file { return run_command("apply t {options}", input: text) }
   write_file("batch", text)
-  run_command("apply t batch")
+  run_command("apply t batch {options}")
 }
 
 const unfinished = "the line has no ending, so the batch may have been cut short"
@@ -2114,5 +2114,59 @@ test "a replacement is still one if the table is made again while it's arriving"
     builder.close_input()
     expect builder.wait_for_exit(1s) == 0
     expect_contents(puts(0, 20))
+  })
+}
+
+const no_lines = "expected begin or a change, so the batch may have been cut short"
+
+test "a framed export that's cut short at any byte, even its first, changes nothing"
+    with scenarios {
+  is_from_file = each(false, true)
+  with_table_in(each(false, true), "", () => {
+    expect replace_with([]) == ["edition 0 is unchanged"]
+    _ = apply_lines(puts(0, 3))
+    text = "begin\nput\tk1\tnew\nend\n"
+    for size in 0..text.size {
+      start = text[..size]
+      problem = if size == 0 {
+        no_lines
+      } else if start.ends_with("\n") {
+        no_end
+      } else {
+        unfinished
+      }
+
+      expect apply_text(start, is_from_file, "--replace")
+        == refused(2, "line {start.count("\n") + 1}: {problem}")
+    }
+
+    expect_contents(puts(0, 3))
+    expect apply_text(text, is_from_file, "--replace").exit_code == 0
+    expect_contents(puts(1, 2, "new"))
+
+    // A line of any kind shows that the batch arrived.
+    _ = replace_with(dels(9, 10))
+    expect_contents([])
+  })
+}
+
+test "whichever file is damaged, what `dump` printed replaces no table's records" with scenarios {
+  with_linked_tables(() => {
+    write_file("u/{each(file_names("u"))}", "junk\n")
+    dumped = run_command(each("dump u", "dump u --framed"))
+    expect dumped.exit_code == 4
+    expect run_command("apply t --replace", input: dumped.stdout).exit_code == 2
+    expect_contents(puts(0, 16, "monday"))
+  })
+}
+
+test "an empty export is refused by a table that was filled while it was awaited" with scenarios {
+  with_table(() => {
+    builder = start_command("apply t --replace")
+    expect builder.wait_for_exit(1s) is none
+    _ = apply_lines(puts(0, 9))
+    builder.close_input()
+    expect builder.wait_for_exit(1s) == 2 and builder.stderr() == "sealed: line 1: {no_lines}\n"
+    expect_contents(puts(0, 9))
   })
 }
