@@ -2170,3 +2170,86 @@ test "an empty export is refused by a table that was filled while it was awaited
     expect_contents(puts(0, 9))
   })
 }
+
+// Does to a Map what a batch's runs say, and returns the batch's lines.
+fn follow_runs(edit model: Records, runs: [Run]) -> List<Text> {
+  var lines = List<Text>()
+  for run in runs {
+    match run {
+      :put(first, count, size) => {
+        value = "x".repeat(size % 3)
+        for key in first..first + count { model[key] = value }
+        lines += puts(first, first + count, value)
+      }
+      :del(first, count) => {
+        for key in first..first + count { _ = model.swap_remove(key) }
+        lines += dels(first, first + count)
+      }
+    }
+  }
+
+  lines
+}
+
+// The start of the report for a batch that takes a table from one Map to another.
+fn plain_report(edition: Int, before: Records, after: Records) -> List<Text> {
+  if before == after { return ["edition {edition} is unchanged"] }
+  added = after.count((key, _) => not before.has(key))
+  replaced = after.count((key, value) => before.has(key) and before.get(key) != value)
+  deleted = before.count((key, _) => not after.has(key))
+  ["published edition {edition + 1}", "keys: {added} added, {replaced} replaced, {deleted} deleted"]
+}
+
+// Applies each batch, as a replacement if its flag is set, and checks the table against a Map.
+// After a replacement, it also has to answer as a new table does that's given only that batch.
+fn expect_like_new_tables(batches: [(FewRuns, Bool)], options: Str) {
+  keys = List.filled_by(400, key => "k{key}\n").join("")
+  var model = Records(), edition = 0
+  for i, (runs, is_replacement) in batches {
+    var next = if is_replacement { Records() } else { copy model }
+    lines = ["begin\n"] + follow_runs(edit next, runs) + ["end\n"]
+    report = apply_lines(lines, if is_replacement { "--replace {options}" } else { options })
+    expect report.first_items(2) == plain_report(edition, model, next)
+    if next != model { edition += 1 }
+    model = next
+    expect_records("t", model)
+    expect run_command("verify t") == printed("edition {edition} is sound\n")
+    expect_files_of([edition])
+
+    if is_replacement {
+      expect run_command("init new{i} --seed 2") == CommandResult {}
+      expect run_command("apply new{i}", input: lines.join("")).exit_code == 0
+      expect run_command("lookup t", input: keys) == run_command("lookup new{i}", input: keys)
+      expect replace_with(lines) == ["edition {edition} is unchanged"]
+    }
+  }
+}
+
+type MixedBatches = List<(FewRuns, Bool)> where it.size <= 4
+
+test "after any batches, a replacement leaves what a new table would have, and counts as a Map does" (
+  batches: MixedBatches,
+  limit: u8,
+  is_feeble: Bool,
+  is_in_tiny_pieces: Bool,
+) with scenarios {
+  set_time_limit(120s)
+  with_table_in(is_in_tiny_pieces, "--shard-keys {[7, 30, 400][limit % 3]}", () => {
+    expect_like_new_tables(batches, if is_feeble { "--attempts 1 --tries 1" } else { "" })
+  })
+}
+
+test "that holds in bulk, for an export that shrinks, shifts, grows or deletes all that it names"
+    with scenarios {
+  export: FewRuns = each(
+    [:put(0, 149, 1)],
+    [:put(75, 150, 1)],
+    [:put(0, 199, 2), :put(199, 199, 1), :del(20, 9)],
+    [:del(50, 199)],
+    [:put(7, 1, 1)],
+  )
+
+  with_table_in(true, "--shard-keys {each(3, 60, 400)}", () => {
+    expect_like_new_tables([([:put(0, 150, 1)], false), (export, true)], "")
+  })
+}

@@ -18,12 +18,17 @@ const settings = Settings { seed: 1, max_shard_keys: 64, max_shard_bytes: 1 << 1
 const batch_bytes = 8 << 20
 
 // Drafts a batch of 8 MB, whose values have this size and letter, with only 2 MB of memory.
-fn draft_in_little_memory(published: Manifest, value_size: Size, letter: Str) -> Draft {
+fn draft_in_little_memory(
+  published: Manifest,
+  value_size: Size,
+  letter: Str,
+  mode: Mode = :update,
+) -> Draft {
   folder = io.Folder.open_or_create("t")
   value = letter.repeat(value_size)
   Fs.files["batch"] =
     List.filled_by(batch_bytes / value_size, n => "put\tk{n}\t{value}\n").join("").into_bytes()
-  var changes = Intake.read("batch", :update, "t", settings.seed, small_sizes)
+  var changes = Intake.read("batch", mode, "t", settings.seed, small_sizes)
   changes.prepare_for(settings.seed)
 
   search = Search { effort: Effort { attempts: 8, tries: 32_768 }, splits_on_failure: true }
@@ -49,4 +54,16 @@ test "nor need any other, whatever its values' size and whatever the table has a
   expect second.keys == Tally { replaced: count }
   expect draft_in_little_memory(second.next, value_size / 2, "c").keys
     == Tally { added: count, replaced: count }
+}
+
+test "nor need a replacement, or the table that it replaces" {
+  set_time_limit(120s)
+  first = draft_in_little_memory(Manifest { edition: 0, settings, shards: [] }, 512, "a")
+  value_size = each(256, 1024, 32_768)
+  (before, after) = (batch_bytes / 512, batch_bytes / value_size)
+  expect draft_in_little_memory(first.next, value_size, "b", :replace).keys == Tally {
+    added: max(after - before, 0),
+    replaced: min(before, after),
+    deleted: max(before - after, 0),
+  }
 }
