@@ -2253,3 +2253,63 @@ test "that holds in bulk, for an export that shrinks, shifts, grows or deletes a
     expect_like_new_tables([([:put(0, 150, 1)], false), (export, true)], "")
   })
 }
+
+test "a damaged shard fails a replacement, even one that would leave none of its keys"
+    with scenarios {
+  with_table_in(each(false, true), "--shard-keys 4", () => {
+    _ = apply_lines(puts(0, 16))
+    name = listed_shards()[each(0, 3)].name
+    write_file("t/{name}", "junk\n")
+    lines = each(dels(0, 1), puts(0, 16), puts(16, 400))
+    expect run_command("apply t --replace", input: lines.join(""))
+      == refused(4, "the file {name} is damaged or missing")
+    expect_no_leftovers(1)
+  })
+}
+
+test "so does a hash that isn't found, unless its shard may be split" with scenarios {
+  with_table_in(false, "", () => {
+    _ = apply_lines(puts(30, 50))
+    feeble = "--replace --attempts 2 --tries 1"
+    expect run_command("apply t {feeble} --no-split", input: puts(0, 40).join(""))
+      == refused(3, "no hash was found for a shard of 40 keys")
+    expect_contents(puts(30, 50))
+    expect_no_leftovers(1)
+
+    expect apply_lines(puts(0, 40), feeble)[1] == "keys: 30 added, 0 replaced, 10 deleted"
+    expect_contents(puts(0, 40))
+  })
+}
+
+test "whatever fails, a replacement is published whole or not at all" with scenarios {
+  set_time_limit(120s)
+  with_batches(() => check_all_or_nothing("apply t grow --replace", reads: ["dump t", "stat t"]))
+}
+
+test "a replacement takes turns with other commands" with scenarios {
+  set_time_limit(120s)
+  other = each("apply t renew", "apply t renew --replace", "dump t")
+  with_batches(() => check_concurrent("apply t grow --replace", other, reads: ["dump t", "stat t"]))
+}
+
+test "a replacement spares open readers and kept editions, and can be undone" with scenarios {
+  with_table(() => {
+    keep_latest(2)
+    publish_days(1, 1)
+    reader = start_reader()
+    _ = replace_with(puts(15, 17))
+    _ = expect_diff(1, 2, dels(0, 15) + puts(15, 17))
+    roll_back(1, 3)
+    expect_contents(puts(0, 16, "day 1"))
+    finish_reader(reader, "day 1")
+  })
+}
+
+test "it replaces the records of earlier releases" with scenarios {
+  (files, key_count) = each((golden_table, 16), (golden_patched_table, 399))
+  on_new_machine(() => {
+    for (name, contents) in files { write_file("t/{name}", contents) }
+    expect replace_with(puts(2, 4))[1] == "keys: 0 added, 0 replaced, {key_count - 2} deleted"
+    expect_contents(puts(2, 4))
+  })
+}
