@@ -426,6 +426,20 @@ pub fn Batch.merge(self, span: Span, take stored: List<Entry>, mode: Mode) -> Me
   done
 }
 
+// Whatever a shard had, a replacement leaves just what the same changes would in a new table.
+pub proof fn replacement_is_as_new(
+  changes: Batch,
+  span: Span,
+  stored: List<Entry>,
+  hasher: Hasher,
+) {
+  require span.end <= changes.size(), changes.is_routed(hasher), are_sound(stored, hasher)
+  claim every pair: Pair {
+    pairs(changes.merge(span, stored, :replace).entries).has(pair)
+      == pairs(changes.merge(span, [], :update).entries).has(pair)
+  }
+}
+
 inline fn merge_sorted(stored: [Entry], lines: [Line], changes: [Change], mode: Mode) -> Merged {
   from stored, changes
   claim result.entries == merged(base(stored, mode), lines, changes)

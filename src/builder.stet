@@ -54,6 +54,12 @@ pub fn apply(path: Path, take changes: Intake, search: Search, sizes: Sizes) -> 
 
   claim if succeeds and result is :published(_) { publish returned _ }
 
+  // Input that has no bytes at all never replaces any records.
+  claim before save_draft(_, base, given, _, _) {
+    given.mode == (old changes).mode
+      and if given.mode == :replace and (old changes).is_blank() { base.shards.is_empty() }
+  }
+
   // An edition's files aren't swept away unless another has taken over and pushed it out.
   claim before sweep.sweep(_, _, kept, latest, _) {
     if publish called {

@@ -107,6 +107,7 @@ pub fn Intake.is_blank(self) -> Bool { @outlines.is_empty() }
 // Refuses a batch that's bad or cut short, and sorts it again if it was read for another seed.
 pub fn Intake.prepare_for(edit self, seed: u64) {
   claim if succeeds { (old self).is_whole() }
+  claim @mode == old @mode and @is_blank() == (old self).is_blank()
 
   frame.check(@outlines)
   if seed == @seed { return }

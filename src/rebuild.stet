@@ -245,6 +245,12 @@ fn run_job(
       and space.patches == old space.patches
   }
 
+  // A replacement patches no shard, and neither keeps nor drops one without checking it.
+  claim if job.mode == :replace { try_patch never called }
+  claim if succeeds and job.mode == :replace and job.listing is some(listing) {
+    layout.entries_in(_, listing, _) returned _
+  }
+
   // No key is patched into a shard whose range doesn't have its route.
   claim before try_patch(_, patched, _, given, _, _, _) {
     job.listing == patched
