@@ -449,6 +449,7 @@ inline fn merge_sorted(stored: [Entry], lines: [Line], changes: [Change], mode: 
   var entries = List<Entry>(), tally = Tally {}, next = 0
   entries.reserve(stored.size + lines.size)
   for i, line in lines {
+    // What's done and what's left make up the whole merge.
     invariant entries + merged(base(stored[next..], mode), lines[i..], changes)
       == merged(base(stored, mode), lines, changes)
     invariant if tally == Tally {} { pairs(entries) == pairs(stored)[..next] }
