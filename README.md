@@ -31,7 +31,7 @@ Build it with `stet build -o tmp/sealed`, and put tmp/ on your PATH.
 | Command | What it does |
 |-|-|
 | `init FOLDER` | Makes an empty table. A shard is split when it has over `--shard-keys` keys (16,384, at most 32,768) or `--shard-bytes` bytes of keys and values (16 MiB). `--seed` makes builds repeatable. |
-| `apply FOLDER [BATCH]` | Publishes a batch, from a file or standard input, to a table that's there when it starts. A shard whose hash isn't found in `--attempts` attempts (8), of up to `--tries` placements for each few keys (32,768), is split. With `--no-split`, the batch fails instead. |
+| `apply FOLDER [BATCH]` | Publishes a batch, from a file or standard input, to a table that's there when it starts. A shard whose hash isn't found in `--attempts` attempts (8), of up to `--tries` placements for each few keys (32,768), is split. With `--no-split`, the batch fails instead. `--replace` also deletes every key that the batch doesn't mention. |
 | `get FOLDER KEY` | Prints a value. Put `--` before a key that starts with a dash. |
 | `lookup FOLDER` | Answers each line of standard input, in order and all from one edition. It never waits long for more input, so another program can ask for one key at a time. |
 | `dump FOLDER` | Prints the table as a batch, in no useful order. `--framed` puts it in a frame. If it fails after it has printed anything, and can still print, its last line is `incomplete`, which `apply` refuses. |
@@ -53,6 +53,15 @@ missing, nothing is published and `apply` exits with 2. Without a frame, a batch
 between two lines looks whole, and is published. So frame a copy too:
 
     $ sealed dump airports --framed | sealed apply backup
+
+To make a table match a whole export, apply it with `--replace`. The new edition has just the keys
+that the export stores, and the report counts the rest as deleted. Frame an export if you can, since
+one that's cut short between two lines would lose every later key.
+
+    $ sealed apply catalog export --replace
+
+Input with no bytes at all is what a failed export often leaves, so `--replace` refuses it with exit
+code 2, unless the table is already empty. To delete every key, give just `begin` and `end`.
 
 To be able to undo a bad batch, set the count before it comes. An edition that has been pushed out
 can't be brought back.
@@ -96,6 +105,10 @@ On four cores, with 13-byte keys, values of about 45 bytes and the files in the 
 Those times are with input from a file. Pipes add about 0.7 s to the smaller first batch, and 0.2 s
 to the lookups. A batch that has to write every shard whole again takes about 3 s for 20 million
 keys. With 20,000 changes a day, each shard needs that about once in two weeks.
+
+`--replace` reads every shard, and writes each one that changes whole, with no patches. That takes 2
+to 4 s and 290 MB for an export of 20 million keys, as it does without the option. If a day's
+changes touch every shard, each kept edition then takes up the table's full size.
 
 Editions share their files, but a kept one holds on to the shards and patches that later ones have
 replaced. At that rate of change, 30 editions of 20 million keys take 6.6 GB, and lookups and
@@ -154,11 +167,15 @@ don't change while they're read.
 - Its changes are sorted into parts by their hashes, and none is lost or reordered. The parts that
   are chosen for a shard cover its whole range, and the last change to a key wins. Parsing the
   batch, and loading its parts from memory or from temporary files, are only tested.
-- Each shard is given just the changes in its range. One that's given none is kept, and isn't read
-  or written. Otherwise a sound shard is patched with all of them, or is written whole with just
-  what they leave of it, or is kept because they change nothing. That's only tested for a shard from
-  the first release, and for one with so many changes that it's rebuilt in bulk, as in a large first
-  batch.
+- Each shard is given just the changes in its range. Without `--replace`, one that's given none is
+  kept, and isn't read or written. Otherwise a sound shard is patched with all of them, or is
+  written whole with just what they leave of it, or is kept because they change nothing. That's only
+  tested for a shard from the first release, and for one with so many changes that it's rebuilt in
+  bulk, as in a large first batch.
+- With `--replace`, and the same exceptions, each shard is read and checked, and is left with just
+  the records that its changes would give a new table. Input with no bytes at all never replaces any
+  records. Passing the option on from the command line, and telling that there were no bytes, are
+  only tested.
 - Splitting a shard for its size keeps every record, and leaves no part with too many keys, unless
   their hashes all tie. Each part, even if it's split again after a failed search, makes shards that
   find its keys and no others. A patch never takes a shard past the limit of keys. The limit of
@@ -186,12 +203,15 @@ don't change while they're read.
 **Only tested:**
 - After any batches, a table answers as a plain map would. A good batch is accepted, and a sound
   table isn't called damaged.
+- After `--replace`, a whole table answers as a new one would that had been given only that batch,
+  and the report's counts are those of a plain map.
 - After any batches, rollbacks and counts, the kept editions have the records that a list of plain
   maps would, and the folder has just their files. Applying their diffs to another table takes it
   from one to the next. An edition that isn't kept can't be opened.
 - Damage to a file that only past editions need stops no batch, and no reader of the published one.
 - A framed batch that's cut short at any byte changes nothing. Nor does the output of a `dump` or a
-  `diff` that meets a damaged file, or a disk fault at any of its reads.
+  `diff` that meets a damaged file, or a disk fault at any of its reads. With `--replace`, that's
+  tested for every cut and for a `dump` of a damaged table.
 - `apply` reports a table that won't open before it reads its batch, and a slow pipe holds up no
   other builder.
 - A very large batch makes the same shards as it would if it were split in one piece.
