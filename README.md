@@ -132,73 +132,73 @@ it's set to keep more than one edition.
 ## How sure it is
 
 src/meaning.stet says what a shard's bytes mean. The builder and the readers are each proved against
-that, a stage at a time, and the joins between stages are tested. No one proof runs from a batch's
-text to a later answer. The proofs are about calls that succeed, and suppose that a shard's files
-don't change while they're read.
+that, a stage at a time. The proofs are about calls that succeed, and suppose that a shard's files
+don't change while they're read. Below, a slot is one record's place in a shard, and a manifest is
+the file that lists an edition's shards.
+
+**What the proofs leave out.** These are only tested, whatever a rule below says:
+- **The joins between stages.** No one proof runs from a batch's text to a later answer. That
+  includes passing on the command's options, opening the right edition, and going through every
+  shard in turn.
+- **Very large batches.** A shard that gets more than about half a million lines, or 64 MB, is
+  rebuilt in bulk, as in a large first batch. Each new shard is still proved sound, but choosing
+  its records is only tested: that the last line for a key wins, that `--replace` deletes the other
+  keys, and that splitting loses none.
+- **Shards from the first release.** It's proved only that a value comes from a record that has
+  exactly the key that you asked for.
 
 **Checked as it runs:**
 - Whenever a bucket is built, its hash gives each of its keys its own slot, and leaves none empty.
   The proofs below rest on this check.
-- Whenever a shard's records are read, by `dump`, `verify` or a rewrite, there are as many as its
-  manifest says, patched or not. Each is one slot.
+- Whenever `dump`, `verify` or a rewrite reads a shard's records, there are as many as the manifest
+  says.
 - Every bucket that answers a key has passed a checksum that the manifest vouches for.
 
 **Proved of a shard:**
 - A new shard has exactly as many slots as keys, and each key has a slot of its own. It gives each
   key the value that it was given, and says that every other key is absent.
-- A patch keeps that true of the whole shard, with all of its changes and no others, and the
-  manifest's count of keys changes just as the number of slots does.
+- That's still true after a patch, which makes all of its changes and no others. The manifest's
+  count of keys stays right.
 
 **Proved of reading:**
-- `get` prints the value that the shard for the key's hash has for it, patch included. It says
-  "absent" only if that shard hasn't the key, or there's no such shard. The same goes for each value
-  that `lookup` fetches singly, whatever it was asked before.
-- A round of lookups has a line for each key, in order, with the same answer, or else leaves that
-  key to be fetched singly. That supposes that the first shard has no key from below its range,
-  which `verify` checks. Cutting the input into lines, passing them from one stage of the round to
-  the next, and printing, are only tested.
-- Those two don't cover a shard from the first release. There it's only proved that a value comes
-  from a record that has exactly the key that you asked for.
+- `get` prints the value that the key's shard has for it, patch included. It says that a key is
+  absent only if that shard hasn't the key, or there's no such shard.
+- `lookup` finds the same answer for each key, whatever it was asked before, and keeps a round's
+  answers in order. For a round, that supposes that the first shard has no key that hashes below its
+  range, which `verify` checks. Cutting the input into lines, and printing, are only tested.
 
 **Proved of a batch:**
 - `apply` publishes nothing if it found a bad line, a `begin` or an `end` out of place, or a `begin`
-  and no `end`. Cutting the batch into chunks, finding those lines in them, noting each chunk in
-  order, and the line number that's reported, are only tested.
-- Its changes are sorted into parts by their hashes, and none is lost or reordered. The parts that
-  are chosen for a shard cover its whole range, and the last change to a key wins. Parsing the
-  batch, and loading its parts from memory or from temporary files, are only tested.
-- Each shard is given just the changes in its range. Without `--replace`, one that's given none is
-  kept, and isn't read or written. Otherwise a sound shard is patched with all of them, or is
-  written whole with just what they leave of it, or is kept because they change nothing. That's only
-  tested for a shard from the first release, and for one with so many changes that it's rebuilt in
-  bulk, as in a large first batch.
-- With `--replace`, and the same exceptions, each shard is read and checked, and is left with just
-  the records that its changes would give a new table. Input with no bytes at all never replaces any
-  records. Passing the option on from the command line, and telling that there were no bytes, are
-  only tested.
-- Splitting a shard for its size keeps every record, and leaves no part with too many keys, unless
-  their hashes all tie. Each part, even if it's split again after a failed search, makes shards that
-  find its keys and no others. A patch never takes a shard past the limit of keys. The limit of
-  bytes is only tested. So is saving those shards and patches, listing them in the manifest, and
-  adding up their changes, which decides whether there's an edition to publish.
-- `apply` publishes an edition only after the steps that build it, sync its shards and save its
-  manifest have all succeeded. That those cover every file is only tested.
-- Cleaning up removes no manifest, shard or patch of the published edition, or of one that it found
-  a reader on. Finding the readers, by file locks, is only tested, and so is telling the kinds of
-  file apart by their names.
+  and no `end`. Finding those lines, and the line number that's reported, are only tested.
+- Sorting the changes by their hashes loses none, and the last change to a key wins. Each shard is
+  given just the changes in its range of hashes. Parsing the batch, and loading its changes back
+  from memory or from temporary files, are only tested.
+- Without `--replace`, a sound shard gets all of its changes, and its other keys stay as they were.
+  A shard that has no changes isn't read or written.
+- With `--replace`, a shard is read and checked, and is left with just the records that a new table
+  would have. That this is done to every shard is only tested.
+- `--replace` deletes nothing if it found its input to have no bytes at all.
+- Splitting a shard keeps every record, and the new shards find just those keys. Neither a split nor
+  a patch leaves a shard over the limit of keys, unless its keys' hashes all tie. The limit of bytes
+  is only tested.
+- `apply` publishes an edition only after it has built it, synced its shards and saved its manifest.
+  It's only tested that every new file is saved, synced and listed, and that the changes are added
+  up rightly, which decides whether there's an edition to publish.
+- Cleaning up removes no file of the published edition, or of one that it found a reader on. Finding
+  the readers, by file locks, is only tested. So is what a file's name tells it: the kind of file,
+  and the edition that it was written for.
 
 **Proved of past editions:**
 - A new edition or a lower count pushes out just the oldest editions, and a higher count brings none
   back. Saving that in `current`, and reading it back, are only tested.
-- Cleaning up removes no file of a kept edition, supposing that each of an edition's files was
-  written for it or came from the edition that it was made from. That, and that a file's name tells
-  which edition it was written for, are only tested.
-- `rollback` publishes only the shards of the kept edition that you named, under the next number,
-  and writes no shard or patch. Before that, each one that the published edition hasn't has passed
-  `verify`'s check, and the new manifest has been saved.
-- `diff` reads no shard that both editions have. Given each one's records for a range of hashes, in
-  order, it finds just the keys that differ, and those changes turn the first's records into the
-  second's. Lining up the shards into those ranges, and printing the changes, are only tested.
+- Cleaning up removes no file of a kept edition. That supposes that each of an edition's files was
+  written for it or came from the edition that it was made from, which is only tested.
+- `rollback` publishes just the shards of the kept edition that you named, under the next number,
+  once its manifest is saved. It writes no shard or patch. That it first finds any damage in the
+  shards that it brings back is only tested.
+- `diff` reads no shard that both editions have. Within a range of hashes, it finds just the keys
+  that differ, and those changes turn the first edition's records into the second's. Lining up the
+  shards into those ranges, and printing the changes, are only tested.
 
 **Only tested:**
 - After any batches, a table answers as a plain map would. A good batch is accepted, and a sound
