@@ -94,3 +94,83 @@ says that each of those jobs is only tested.
 - `--replace` skips the shards that the export has no lines near, and so keeps their keys.
 - `rollback` checks the published edition's shards, in place of those that it brings back.
 - A reader opens the oldest kept edition, in place of the published one.
+
+## 2027-01-07, of e0fcc09 (a second look at the same code)
+
+I found four more bugs. The first loses data, in a hard-linked copy. None gives a wrong value. The
+review above still stands, and I didn't check again what README.md calls proved.
+
+I tried these on the built program, on four cores, with no failure:
+- Two keys whose 63-bit hashes really tie, `` NH`EJe5WOBIH `` and `oS3QMAEIDCOD` with `--seed 1`. They
+  went through 40 histories of small, bulk and `--replace` batches, with `lookup`, `dump`, `diff`
+  and `verify`, against a plain map.
+- About 2,200 runs of `apply`, `rollback`, `keep`, `lookup`, `diff`, `get` and `verify`, in which
+  `strace` made a real system call fail with EIO, ENOSPC or EINTR.
+- `get` of 1,906 odd keys: each single byte, bad UTF-8, private characters and words like options.
+  Mistyped options, and other people's files in a table's folder.
+- Input from named pipes, sockets, pipes that don't block, `/dev/stdin` and a half-read file. One
+  core. Floods of one key and of empty keys.
+- Tables of 20 million keys that were written by the first two releases, built from this history.
+
+### Bugs, worst first
+
+**1. After a backup is restored, the next batch can destroy a hard-linked copy of the table.** It
+starts as bug 1 above does, but here the harm is to another folder, and it lasts.
+
+    awk 'BEGIN { for (i = 0; i < 100000; i++) printf "put\tk%d\tv\n", i }' > batch
+    sealed init t --seed 1; sealed apply t batch; cp -r t backup
+    sed 's/$/2/' batch | sealed apply t
+    sleep 3 | sealed lookup t &                  # an idle reader of edition 2
+    sleep 1; cp -al t saved                      # "copy the folder first", as README.md says
+    cp -r --remove-destination backup/. t/       # `sealed get saved k1` still prints v2
+    sed 's/$/3/' batch | sealed apply t; wait
+    sealed get saved k1
+
+- Right: `v2`, as it is if no reader is open. No command changed `saved`, shards are immutable, and
+  src/layout.stet says that no file is changed in place.
+- Seen: `apply` exits with 0 and no warning. Then `get` exits with 4, and `verify saved` names all 8
+  of its shards as damaged. Edition 2's records are in no folder any more. It's the same if the
+  reader is open on `saved` and not on `t`.
+
+**2. A large batch is held whole in memory if it has many lines for each key,** as a log of changes
+does. Here 100,000 keys have 200 lines each, which is 11 KB for a key and 1.1 GB in all.
+
+    awk 'BEGIN { for (i = 0; i < 20000000; i++) printf "put\tk%d\t%045d\n", i % 100000, i }' > log
+    sealed init t --seed 1; sealed apply t log
+
+- Right: about 190 MB, which is what it takes if the 20 million keys all differ. README.md says that
+  a batch needn't fit in memory, and that each core works on "some tens of MB of it at a time". Its
+  one exception is the lines for a single key.
+- Seen: the right table, of 5.5 MB, in 1,294 MB of memory. Four times the log, through a pipe, takes
+  4,975 MB. A log of that length takes 848 MB for a million keys, and 1,430 MB for 1,000 keys of a
+  table that already has 10,000.
+
+**3. `lookup` reads all of an earlier release's table again for each large request.** Make `t` with
+the second release (1a74eaa) and `--seed 1`, from bug 2's lines with `i` in place of `i % 100000`.
+Then ask one `lookup` for 10,000 keys at a time:
+
+    import random, subprocess
+    p = subprocess.Popen(['sealed', 'lookup', 't'], stdin=-1, stdout=-1, pipesize=1 << 20)
+    for _ in range(1000):
+        p.stdin.write(b''.join(b'k%d\n' % random.randrange(20000000) for _ in range(10000)))
+        p.stdin.flush()
+        for _ in range(10000): p.stdout.readline()
+
+- Right: about 25 s, which that release takes. Rule 14 says that lookups are as fast as in earlier
+  releases. README.md allows for reading an old shard to check it, which costs about a second here.
+- Seen: 86 s, and 1,175 GB of reads from the page cache, against 22 GB. With 13-byte keys, 5,000 at a
+  time, it's 141 s against 26 s. The first release's tables are five times slower too. Requests of
+  4,000 such keys don't show it, and nor do tables in the present format.
+
+**4. A batch is held whole in memory if its keys and its values are both very long.** It needs keys
+of over about 16 KB, with values of over about 2 MB.
+
+    sealed init t --seed 1
+    python3 -c "for i in range(600): print('put', str(i).ljust(17000, 'k'), 'x' * 2200000, sep='\t')" |
+      sealed apply t
+
+- Right: about 214 MB, which is what it takes with keys of 16,000 bytes. No limit is given for a
+  key's size, and README.md says that all but 8 MB of a batch waits in temporary files.
+- Seen: it's published, in 1,675 MB, for a batch of 1.3 GB. The disk had plenty of room.
+
+I have no new questions for the owner.
