@@ -2313,3 +2313,55 @@ test "it replaces the records of earlier releases" with scenarios {
     expect_contents(puts(2, 4))
   })
 }
+
+type Files = List<(Text, List<u8>)>
+
+fn files_in(folder: Path) -> Files {
+  names = file_names(folder)
+  main_host().run_function(() => {
+    names.map(name => (name, io.read("{folder}/{name}"))) catch e { panic("{e}") }
+  })
+}
+
+// Does what `cp -al t FOLDER` does.
+fn link_copy(folder: Path) {
+  names = file_names()
+  main_host().run_function(() => {
+    io.make_folders(folder) catch e { panic("{e}") }
+    for name in names {
+      file_details.make_hard_link("t/{name}", "{folder}/{name}") catch e { panic("{e}") }
+    }
+  })
+}
+
+// Does what `cp -r --remove-destination backup/. t/` does.
+fn restore(backup: Files) {
+  main_host().run_function(
+    () => for (name, contents) in backup {
+      io.save("t/{name}", contents) catch e { panic("{e}") }
+    }
+  )
+}
+
+// Runs a scene on a table at edition 2, and passes it a backup of edition 1.
+fn with_backup(scene: fn(Files)) {
+  with_table(() => {
+    publish_days(1, 1)
+    backup = files_in("t")
+    publish_days(2, 2)
+    scene(backup)
+  })
+}
+
+test "a batch after a restore harms no hard-linked copy, whichever folder a reader is open on"
+    with scenarios {
+  with_backup(backup => {
+    link_copy("saved")
+    saved = files_in("saved")
+    _ = start_reader(each("t", "saved"))
+    restore(backup)
+    _ = run_command("apply t", input: puts(0, 16, "new").join(""))
+    expect run_command("get saved k1") == printed("day 2\n")
+    expect files_in("saved") == saved
+  })
+}
