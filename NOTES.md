@@ -32,6 +32,7 @@
 14. Lookups and batches are as fast as in earlier releases, with 30 editions kept too.
 15. An edition that's published with `--replace` answers every key just as a new table would that
     had been given only that batch.
+16. No command changes what a hard-linked copy of the table holds, even after a backup is restored.
 
 ## Other rules that a user would notice
 - One bad line refuses the whole batch. A blank line is bad, and so is a last line with no ending,

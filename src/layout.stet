@@ -164,11 +164,14 @@ pub fn load_manifest(folder: io.Folder, edition: Edition) -> Manifest {
 
 // Writes a file of a draft, which isn't durable until it's synced. No reader knows its name yet.
 pub fn write(folder: io.Folder, name: Str, bytes: [u8]) {
-  file = folder.open_to_write(name, durable: false)
+  // A file that a sweep has left may have another name, in a copy of the table.
+  file = folder.create_new(name, none) catch io.Error { reason: :exists, .. } {
+    folder.remove(name, durable: false)
+    folder.create_new(name, none)
+  }
 
-  // This empties any file that an earlier draft left. And on ext4, a file that has been cut to
-  // nothing starts on its way to the disk when it's closed. So the disk works while the next shards
-  // are built, and the sync has little left to wait for.
+  // On ext4, a file that has been cut to nothing starts on its way to the disk when it's closed. So
+  // the disk works while the next shards are built, and the sync has little left to wait for.
   file.resize(0)
   file.write_at(0, bytes)
   file.close()

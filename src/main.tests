@@ -2365,3 +2365,23 @@ test "a batch after a restore harms no hard-linked copy, whichever folder a read
     expect files_in("saved") == saved
   })
 }
+
+test "nor does it if the disk fails at any of its calls, and so a sweep leaves the later files"
+    with scenarios {
+  set_time_limit(120s)
+  for call in 0..9999 {
+    var has_failed = true
+    with_backup(backup => {
+      link_copy("saved")
+      saved = files_in("saved")
+      restore(backup)
+      main_host().edit_disk(disk => disk.failing_calls = [call])
+      result = run_command("apply t", input: puts(0, 16, "new").join(""))
+      main_host().edit_disk(disk => has_failed = replace(edit disk.failing_calls, []).is_empty())
+      expect files_in("saved") == saved
+      if result.exit_code == 0 { expect_contents(puts(0, 16, "new")) }
+    })
+
+    if not has_failed { break }
+  }
+}
