@@ -2385,3 +2385,46 @@ test "nor does it if the disk fails at any of its calls, and so a sweep leaves t
     if not has_failed { break }
   }
 }
+
+fn still_in_use(edition: Int) -> CommandResult {
+  refused(5, "edition {edition} is still in use, and is later than the published one")
+}
+
+test "after a restore, nothing is published until the readers of later editions have closed"
+    with scenarios {
+  with_table(() => {
+    keep_latest(2)
+    publish_days(1, 1)
+    backup = files_in("t")
+    later = each(2, 4)
+    publish_days(2, later)
+    reader = start_reader()
+    restore(backup)
+
+    write_file("batch", puts(0, 16, "new").join(""))
+    files = files_in("t")
+    for command in ["apply t", "rollback t 1"] {
+      expect run_command(command) == still_in_use(later)
+    }
+
+    command = each("apply t batch", "apply t batch --replace", "rollback t 0")
+    expect run_command(command) == still_in_use(later)
+    expect files_in("t") == files
+
+    expect run_command("clean t").stdout.ends_with("edition {later} is still in use\n")
+    keep_latest(3)
+    finish_reader(reader, "day {later}")
+    expect run_command(command).stdout.starts_with("published edition 2\n")
+    expect_files_of([0, 1, 2])
+  })
+}
+
+test "a reader keeps its edition even if a restore has replaced its manifest" with scenarios {
+  with_table(() => {
+    publish_days(1, 1)
+    reader = start_reader()
+    restore(files_in("t"))
+    publish_days(2, 2)
+    finish_reader(reader, "day 1")
+  })
+}
