@@ -2428,3 +2428,87 @@ test "a reader keeps its edition even if a restore has replaced its manifest" wi
     finish_reader(reader, "day 1")
   })
 }
+
+// A restore counts through the editions that led to the published one, each of which was backed up.
+// It may put back only `current`, if the other files are still there.
+type Happening =
+  | put(KeyNumber)
+  | roll_back
+  | clean
+  | restore(u8, Bool)
+  | link_copy
+  | open(u8)
+  | close
+
+type Happenings = List<Happening> where it.size <= 16
+
+// `answers` is what the edition gave when the reader opened it.
+type OpenReader { process: HostProcess, edition: Int, answers: Text }
+
+// A table that keeps two editions, and all that depends on it. There's a backup of each edition.
+type Surroundings { backups: List<Files>, readers: List<OpenReader> = [], copies: List<Files> = [] }
+
+fn all_keys() -> Text { List.filled_by(24, key => "k{key}\n").join("") }
+
+fn OpenReader.finish(self) {
+  @process.type_text(all_keys())
+  @process.close_input()
+  expect @process.wait_for_exit(1s) == 0 and @process.stdout() == "absent\n" + @answers
+}
+
+// Runs a command that has something to publish.
+fn Surroundings.publish(edit self, command: Str, input: Str = "") {
+  result = run_command(command, input: input)
+  later = @readers.filter(reader => reader.edition >= @backups.size)
+  if later.is_empty() {
+    expect result.exit_code == 0
+      and result.stdout.starts_with("published edition {@backups.size}\n")
+    @backups.push(files_in("t"))
+  } else {
+    expect later.any(reader => result == still_in_use(reader.edition))
+  }
+}
+
+fn Surroundings.follow(edit self, happening: Happening, day: Int) {
+  published = @backups.size - 1
+  match happening {
+    :put(last) => @publish("apply t", puts(0, last + 1, "day {day}").join(""))
+    :roll_back => if published > 0 { @publish("rollback t {published - 1}") }
+    :clean => expect run_command("clean t").exit_code == 0
+    :restore(choice, is_partial) => {
+      @backups.truncate(Int(choice) % @backups.size + 1)
+      (backup, names) = (@backups[@backups.size - 1], file_names())
+      restore(
+        backup.filter(((name, _)) => not is_partial or name == "current" or not names.has(name))
+      )
+    }
+    :link_copy => {
+      link_copy("copy{@copies.size}")
+      @copies.push(files_in("t"))
+    }
+    :open(choice) => {
+      edition = max(published - choice % 2, 0)
+      answers = run_command("lookup t --edition {edition}", input: all_keys()).stdout
+      @readers.push(OpenReader { process: start_reader("t --edition {edition}"), edition, answers })
+    }
+    :close => if @readers.pop() is some(reader) { reader.finish() }
+  }
+}
+
+test "whatever is restored and published, no open reader or hard-linked copy is harmed" (
+  happenings: Happenings,
+) with scenarios {
+  set_time_limit(120s)
+  with_table(() => {
+    keep_latest(2)
+    var around = Surroundings { backups: [files_in("t")] }
+    start: List<Happening> = [:put(23), :open(0), :put(23), :link_copy, :open(0)]
+    for day, happening in start + happenings + [:put(23), :put(23)] {
+      around.follow(happening, day)
+    }
+
+    for reader in around.readers { reader.finish() }
+    for i, files in around.copies { expect files_in("copy{i}") == files }
+    expect run_command("verify t").exit_code == 0
+  })
+}
