@@ -13,7 +13,7 @@
 3. A batch is published whole or not at all. If a hash can't be found, the disk fails or the power
    is cut, the published edition is intact.
 4. A reader that's open keeps getting the edition that it opened, whatever is published meanwhile,
-   and even if that edition stops being kept.
+   and even if that edition stops being kept or a backup is restored.
 5. A batch rebuilds only the shards that it changes, and splits those that have grown too large.
 6. A damaged file is reported. It never gives me a wrong value, or a wrong "absent". A `current`
    that's put back to an earlier copy isn't damage. It's believed, however old, so that a backup can
@@ -75,6 +75,10 @@
   past edition can still be read then.
 - `current` also says which editions are kept, so an earlier copy of it brings back its own count
   and editions. Any of those whose files have gone is damaged.
+- While a reader is open on an edition later than the published one, `apply` and `rollback` exit
+  with 5 and change nothing, even if they had nothing to publish. A bad batch, or an edition that
+  isn't kept, is reported first. They also exit with 5 if they can't find out. A reader of a
+  hard-linked copy counts, if it has the same manifest open.
 - To `diff` and `rollback`, a shard is the same in two editions if it has the same file and the same
   patch. So a rollback publishes an edition if the records are equal but were written separately,
   and neither command notices damage to a shard that both editions have.

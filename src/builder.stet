@@ -13,6 +13,9 @@ import ./sweep { Swept }
 
 pub data FolderInUse {}
 
+// A reader has an edition open that's later than the published one.
+pub data StillInUse { edition: Edition }
+
 // The last step of publishing failed, and may or may not have taken effect.
 pub data Unconfirmed { edition: Edition, cause: io.Error }
 
@@ -46,6 +49,7 @@ pub fn apply(path: Path, take changes: Intake, search: Search, sizes: Sizes) -> 
   }
 
   claim before publish(_, _) { (old changes).is_whole() }
+  claim before save_draft(_, _, _, _, _) { last sweep.later_in_use returned none }
   claim before publish(_, next) {
     last load_published returned loaded
       and last Current.next(from, base) returned next
@@ -80,8 +84,7 @@ pub fn apply(path: Path, take changes: Intake, search: Search, sizes: Sizes) -> 
     fail BadLine { number: 1, problem: :no_lines }
   }
 
-  // A builder that was killed may have left enough behind to fill the disk.
-  names = sweep_or_warn(folder, path, current, published)
+  names = make_way(folder, path, current, published)
   draft = save_draft(folder, published, changes, search, sizes) catch e {
     _ = sweep_or_warn(folder, path, current, published)
     fail e
@@ -114,6 +117,7 @@ pub fn roll_back(path: Path, wanted: Int) -> RolledBack {
   }
 
   claim if succeeds and result is :published(_) { publish returned _ }
+  claim before save_manifest(_, _) { last sweep.later_in_use returned none }
   claim layout.write never called
   claim before sweep.sweep(_, _, kept, latest, _) {
     if publish called {
@@ -127,7 +131,7 @@ pub fn roll_back(path: Path, wanted: Int) -> RolledBack {
   _turn = folder.lock()
   (current, published) = load_published(folder)
   target = current.expect_kept(wanted)
-  names = sweep_or_warn(folder, path, current, published)
+  names = make_way(folder, path, current, published)
 
   past = layout.load_manifest(folder, target)
   if past.shards == published.shards { return :unchanged(published.edition) }
@@ -170,6 +174,19 @@ pub fn clean(path: Path) -> Swept {
   _turn = folder.lock()
   (current, published) = load_published(folder)
   sweep.sweep(folder, path, current, published)
+}
+
+// Gets the folder ready for the next edition, and returns what `sweep_or_warn` does.
+fn make_way(folder: io.Folder, path: Path, current: Current, published: Manifest) -> List<Text>? {
+  proved require published.edition == current.edition
+
+  // The next edition would take the number of one that a restore has undone, and its files' names.
+  // Any later one may have those files too.
+  names = folder.list_names()
+  if sweep.later_in_use(folder, current, names) is some(edition) { fail StillInUse { edition } }
+
+  // A builder that was killed may have left enough behind to fill the disk.
+  sweep_or_warn(folder, path, current, published, names)
 }
 
 // Files that can't be removed only take up room, which is no reason to fail a batch. Returns the

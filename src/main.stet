@@ -256,6 +256,10 @@ fn main_with(sizes: Sizes) -> u8 {
       batch.BadLine(e) => report(:bad_request, "line {e.number}: {e.problem.message}")
       splitting.NoHashFound(e) =>
         report(:no_hash, "no hash was found for a shard of {e.key_count} keys")
+      builder.StillInUse(e) => report(
+        :io_failed,
+        "edition {e.edition} is still in use, and is later than the published one",
+      )
       builder.Unconfirmed(e) =>
         report(:io_failed, "edition {e.edition} may not be published: {e.cause}")
       builder.CountUnconfirmed(e) => report(:io_failed, "the count may not be set: {e.cause}")

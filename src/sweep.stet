@@ -119,6 +119,18 @@ pub fn sweep(
   Swept { removed_count, editions_in_use, names }
 }
 
+// Returns an edition after the published one that a reader has open, as one may after a restore.
+// `names` is what the folder has.
+pub fn later_in_use(folder: io.Folder, current: Current, names: [Text]) -> Edition? {
+  for name in names {
+    edition = layout.edition_named(name) else continue
+    if edition <= current.edition or folder.stat(name)?.kind != :file { continue }
+    if has_readers(folder, edition) { return edition }
+  }
+
+  none
+}
+
 // An edition that isn't kept gets no new readers, so once this is false, it stays false.
 fn has_readers(folder: io.Folder, edition: Edition) -> Bool {
   file = folder.open_to_write(layout.manifest_name(edition), create: false)
