@@ -5,6 +5,7 @@ import ./batch { BadLine, Tally }
 import ./intake { Intake }
 import ./layout
 import ./manifest { Current, Edition, KeepCount, Manifest, Settings }
+import ./presence
 import ./reader
 import ./rebuild { Draft }
 import ./sizes { Sizes }
@@ -49,7 +50,7 @@ pub fn apply(path: Path, take changes: Intake, search: Search, sizes: Sizes) -> 
   }
 
   claim before publish(_, _) { (old changes).is_whole() }
-  claim before save_draft(_, _, _, _, _) { last sweep.later_in_use returned none }
+  claim before save_draft(_, _, _, _, _) { last presence.later_in_use returned none }
   claim before publish(_, next) {
     last load_published returned loaded
       and last Current.next(from, base) returned next
@@ -117,7 +118,7 @@ pub fn roll_back(path: Path, wanted: Int) -> RolledBack {
   }
 
   claim if succeeds and result is :published(_) { publish returned _ }
-  claim before save_manifest(_, _) { last sweep.later_in_use returned none }
+  claim before save_manifest(_, _) { last presence.later_in_use returned none }
   claim layout.write never called
   claim before sweep.sweep(_, _, kept, latest, _) {
     if publish called {
@@ -183,7 +184,7 @@ fn make_way(folder: io.Folder, path: Path, current: Current, published: Manifest
   // The next edition would take the number of one that a restore has undone, and its files' names.
   // Any later one may have those files too.
   names = folder.list_names()
-  if sweep.later_in_use(folder, current, names) is some(edition) { fail StillInUse { edition } }
+  if presence.later_in_use(folder, current, names) is some(edition) { fail StillInUse { edition } }
 
   // A builder that was killed may have left enough behind to fill the disk.
   sweep_or_warn(folder, path, current, published, names)

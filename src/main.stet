@@ -11,17 +11,17 @@ import ./layout { Snapshot }
 import ./lookup
 import ./manifest { KeepCount, Settings, ShardBytes }
 import ./perfect_hash { SlotCount, Tries }
+import ./presence
 import ./probe { Probe }
 import ./reader { Reader, TwoEditions }
 import ./rebuild { Draft }
 import ./shard { Effort }
 import ./sizes { Sizes }
 import ./splitting { Search }
-import ./sweep
 
 // A file that's already there may be in a hard-linked copy too, so none is ever written to. This is
 // the only call that would open one for that, and `has_readers` needs it just to try a lock.
-claim never uses io.Folder.open_to_write except [sweep.has_readers]
+claim never uses io.Folder.open_to_write except [presence.has_readers]
 claim never uses io.open_to_write
 
 // Builds and reads immutable lookup tables. Each table is a folder.

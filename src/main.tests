@@ -2360,7 +2360,7 @@ test "a batch after a restore harms no hard-linked copy, whichever folder a read
     saved = files_in("saved")
     _ = start_reader(each("t", "saved"))
     restore(backup)
-    _ = run_command("apply t", input: puts(0, 16, "new").join(""))
+    expect run_command("apply t", input: puts(0, 16, "new").join("")) == still_in_use(2)
     expect run_command("get saved k1") == printed("day 2\n")
     expect files_in("saved") == saved
   })
@@ -2426,6 +2426,18 @@ test "a reader keeps its edition even if a restore has replaced its manifest" wi
     restore(files_in("t"))
     publish_days(2, 2)
     finish_reader(reader, "day 1")
+  })
+}
+
+test "a reader of a later edition is found even if the restore has removed its manifest"
+    with scenarios {
+  with_backup(backup => {
+    publish_days(3, 3)
+    reader = start_reader()
+    remove_file("t/edition-3")
+    restore(backup)
+    expect run_command("apply t", input: puts(0, 16).join("")) == still_in_use(3)
+    finish_reader(reader, "day 3")
   })
 }
 

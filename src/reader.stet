@@ -6,10 +6,11 @@ import ./hashing { Hasher }
 import ./layout { Snapshot }
 import ./manifest { Edition, KeepCount, Listing, Manifest }
 import ./meaning { Shard }
+import ./presence
 
 pub type Reader {
   pub readonly folder: io.Folder,
-  locked_manifest: io.File,  // While this is open, no sweep removes the edition's files.
+  locked_manifest: io.File,  // While these two are open, no sweep removes the edition's files.
   pub readonly manifest: Manifest,
   pub readonly hasher: Hasher,
 }
@@ -61,6 +62,7 @@ pub fn Reader.open(path: Path, wanted: Int? = none) -> Reader {
     lock_published(folder)
   }
 
+  presence.mark(folder, edition)
   manifest = layout.read_manifest(locked_manifest, edition)
   Reader { folder, locked_manifest, hasher: manifest.hasher(), manifest }
 }
@@ -82,6 +84,7 @@ pub fn TwoEditions.open(path: Path, source: Int, target: Int) -> TwoEditions {
 
   (source_edition, source_file) = lock_kept(folder, source)
   (target_edition, target_file) = lock_kept(folder, target)
+  for edition in [source_edition, target_edition] { presence.mark(folder, edition) }
   TwoEditions {
     source: layout.read_manifest(source_file, source_edition),
     target: layout.read_manifest(target_file, target_edition),
@@ -95,7 +98,7 @@ pub fn TwoEditions.open(path: Path, source: Int, target: Int) -> TwoEditions {
 fn lock_published(folder: io.Folder) -> (Edition, io.File) {
   loop {
     edition = layout.read_current(folder).edition
-    file = lock_manifest(folder, edition) catch e {
+    file = presence.lock_manifest(folder, edition) catch e {
       if layout.read_current(folder).edition == edition { fail e }
       continue
     }
@@ -108,18 +111,12 @@ fn lock_published(folder: io.Folder) -> (Edition, io.File) {
 // too, or the manifest could be that of a draft which another has since replaced.
 fn lock_kept(folder: io.Folder, wanted: Int) -> (Edition, io.File) {
   edition = layout.read_current(folder).expect_kept(wanted)
-  file = lock_manifest(folder, edition) catch e {
+  file = presence.lock_manifest(folder, edition) catch e {
     _ = layout.read_current(folder).expect_kept(edition)
     fail e
   }
 
   (layout.read_current(folder).expect_kept(edition), file)
-}
-
-fn lock_manifest(folder: io.Folder, edition: Edition) -> io.File {
-  file = layout.open(folder, layout.manifest_name(edition))
-  file.lock(wait: 0s, shared: true)
-  file
 }
 
 // Passes on the records of each shard in turn.

@@ -1,6 +1,5 @@
 // Removes the files that nobody can need any more: those of editions that are no longer kept, and
-// of drafts that were never published. A reader protects its edition by holding a shared lock on
-// the manifest.
+// of drafts that were never published. An edition that a reader has open keeps its files.
 //
 // It would slow every batch to read all the kept manifests. But each of an edition's files was
 // either written for it or is in its base. So a past edition needs only files that were written for
@@ -9,6 +8,7 @@ import file_changes
 import io
 import ./layout
 import ./manifest { Current, Edition, Manifest }
+import ./presence { has_readers }
 
 // `names` is what the folder had before the sweep.
 pub data Swept { removed_count: Int, editions_in_use: List<Edition>, names: List<Text> }
@@ -117,25 +117,6 @@ pub fn sweep(
 
   if removed_count > 0 { folder.sync() }
   Swept { removed_count, editions_in_use, names }
-}
-
-// Returns an edition after the published one that a reader has open, as one may after a restore.
-// `names` is what the folder has.
-pub fn later_in_use(folder: io.Folder, current: Current, names: [Text]) -> Edition? {
-  for name in names {
-    edition = layout.edition_named(name) else continue
-    if edition <= current.edition or folder.stat(name)?.kind != :file { continue }
-    if has_readers(folder, edition) { return edition }
-  }
-
-  none
-}
-
-// An edition that isn't kept gets no new readers, so once this is false, it stays false.
-fn has_readers(folder: io.Folder, edition: Edition) -> Bool {
-  file = folder.open_to_write(layout.manifest_name(edition), create: false)
-  file.lock(wait: 0s) catch io.Error { reason: :busy, .. } { return true }
-  false
 }
 
 // This can only go by the folder's path, which does no harm if that now leads elsewhere. It removes
