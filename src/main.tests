@@ -2524,3 +2524,33 @@ test "whatever is restored and published, no open reader or hard-linked copy is 
     expect run_command("verify t").exit_code == 0
   })
 }
+
+fn was_replaced() -> CommandResult {
+  refused(5, "the table was replaced while the batch was being read")
+}
+
+// Starts a batch, and waits until it has taken in some text and wants more.
+fn start_builder(arguments: Str, text: Str) -> HostProcess {
+  builder = start_command("apply {arguments}")
+  builder.type_text(text)
+  expect builder.wait_for_exit(1s) is none
+  builder
+}
+
+fn finish_builder(builder: HostProcess, text: Str = "") -> CommandResult {
+  builder.type_text(text)
+  builder.close_input()
+  exit_code = builder.wait_for_exit(1s) else panic("it has all of its batch")
+  CommandResult { exit_code, stdout: builder.stdout(), stderr: builder.stderr() }
+}
+
+test "an export doesn't go to the table that its link has been switched to" with scenarios {
+  with_linked_tables(() => {
+    builder = start_builder("live --replace", puts(20, 24).join(""))
+    link_live_to("u")
+    result = finish_builder(builder)
+    expect run_command("get u k0") == printed("other\n")
+    expect_contents(puts(0, 16, "monday"))
+    expect result == was_replaced()
+  })
+}
