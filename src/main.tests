@@ -806,27 +806,6 @@ test "a bad line's number counts the lines of every piece before it" with scenar
   })
 }
 
-test "a table may be made again while its batch is arriving" with scenarios {
-  (begin, end) = each(("", ""), ("begin\n", "end\n"), ("begin\n", ""))
-  with_table_in(true, "", () => {
-    builder = start_command("apply t")
-    builder.type_text(begin + puts(0, 20).join(""))
-    expect builder.wait_for_exit(1s) is none
-    remove_table()
-    expect run_command("init t --seed 2 --shard-keys 4") == CommandResult {}
-    builder.type_text(puts(10, 30, "new").join("") + end)
-    builder.close_input()
-    if begin != "" and end == "" {
-      expect builder.wait_for_exit(1s) == 2 and builder.stderr() == "sealed: line 42: {no_end}\n"
-      expect_contents([])
-    } else {
-      expect builder.wait_for_exit(1s) == 0
-      expect run_command("verify t") == printed("edition 1 is sound\n")
-      expect_contents(puts(0, 10) + puts(10, 30, "new"))
-    }
-  })
-}
-
 type WideKey = Int where 0 <= it < 200
 type Run = put(WideKey, WideKey, u8) | del(WideKey, WideKey)
 type FewRuns = List<Run> where it.size <= 3
@@ -956,8 +935,10 @@ fn give_other_values(edit bytes: List<u8>, listing: Listing, hasher: Hasher, key
 }
 
 // Runs a scene in which the link `live` leads to the table t, and u is another table.
-fn with_linked_tables(scene: fn()) {
-  with_table(() => {
+fn with_linked_tables(scene: fn()) { with_linked_tables_in(false, scene) }
+
+fn with_linked_tables_in(is_in_tiny_pieces: Bool, scene: fn()) {
+  with_table_in(is_in_tiny_pieces, "--shard-keys 4", () => {
     _ = apply_lines(puts(0, 16, "monday"))
     _ = run_command("init u --seed 2 --shard-keys 4")
     _ = run_command("apply u", input: puts(0, 16, "other").join(""))
@@ -1043,9 +1024,16 @@ test "whenever its link is switched, a command acts on one table and leaves the 
   (on_second, _) = run_while_relinking(command, 0)
   expect on_first.result.exit_code == 0 and on_second.result.exit_code == 0
 
+  (untouched, _) = run_while_relinking("stat live", 0)
+  refusal = Aftermath { ..untouched, result: was_replaced() }
+
+  // It has chosen its table by its first operation. A batch looks again once it has been read.
+  var is_refusing = command == "apply live batch"
   for operation in 1..9999 {
     (aftermath, was_relinked) = run_while_relinking(command, operation)
-    expect aftermath == on_first or aftermath == on_second
+    if operation > 1 and aftermath != refusal { is_refusing = false }
+    expect aftermath
+      == if operation == 1 { on_second } else if is_refusing { refusal } else { on_first }
     if not was_relinked { break }
   }
 }
@@ -2103,20 +2091,6 @@ test "an export that's small enough to be a patch still deletes the other keys" 
   })
 }
 
-test "a replacement is still one if the table is made again while it's arriving" with scenarios {
-  with_table_in(true, "", () => {
-    builder = start_command("apply t --replace")
-    builder.type_text(puts(0, 20).join(""))
-    expect builder.wait_for_exit(1s) is none
-    remove_table()
-    expect run_command("init t --seed 2 --shard-keys 4") == CommandResult {}
-    _ = apply_lines(puts(10, 30, "old"))
-    builder.close_input()
-    expect builder.wait_for_exit(1s) == 0
-    expect_contents(puts(0, 20))
-  })
-}
-
 const no_lines = "expected begin or a change, so the batch may have been cut short"
 
 test "a framed export that's cut short at any byte, even its first, changes nothing"
@@ -2552,5 +2526,101 @@ test "an export doesn't go to the table that its link has been switched to" with
     expect run_command("get u k0") == printed("other\n")
     expect_contents(puts(0, 16, "monday"))
     expect result == was_replaced()
+  })
+}
+
+// What may happen to the table t, or to the link `live`, while a batch for that is arriving.
+table Upheaval         | exit_code: Int {
+  nothing              | 0
+  published_to         | 0
+  restored             | 0
+  switched_and_back    | 0
+  moved_and_followed   | 0
+  switched             | 5
+  switched_to_its_copy | 5
+  switched_to_damage   | 5
+  moved_and_made_again | 5
+  made_again           | 5
+  made_again_alike     | 5
+  reseeded_in_place    | 5
+  switched_to_no_table | 2
+  switched_to_nothing  | 2
+  emptied              | 2
+  removed              | 2
+}
+
+fn make_table(seed: Int) {
+  expect run_command("init t --seed {seed}") == CommandResult {}
+  _ = apply_lines(puts(0, 4, "own"))
+}
+
+fn move_table() {
+  main_host().run_function(() => io.rename("t", "moved") catch e { panic("{e}") })
+}
+
+// Each has two steps, and more of the batch may arrive between them.
+fn Upheaval.begin(self) {
+  match self {
+    :nothing | :published_to | :restored => {}
+    :switched | :switched_and_back | :switched_to_damage => link_live_to("u")
+    :switched_to_its_copy => link_copy("twin")
+    :switched_to_no_table | :switched_to_nothing => link_live_to("other")
+    :moved_and_followed | :moved_and_made_again => move_table()
+    :made_again | :made_again_alike | :removed => remove_table()
+    :reseeded_in_place | :emptied => for name in file_names() { remove_file("t/{name}") }
+  }
+}
+
+fn Upheaval.end(self) {
+  match self {
+    :nothing | :switched | :switched_to_nothing | :emptied | :removed => {}
+    :published_to => _ = apply_lines(puts(0, 1, "quick"))
+    :restored => restore(files_in("t"))
+    :switched_and_back => link_live_to("t")
+    :switched_to_its_copy => link_live_to("twin")
+    :switched_to_damage => write_file("u/current", "junk\n")
+    :switched_to_no_table => write_file("other/letter", "dear")
+    :moved_and_followed => link_live_to("moved")
+    :moved_and_made_again | :made_again_alike => make_table(1)
+    :made_again | :reseeded_in_place => make_table(2)
+  }
+}
+
+fn all_files() -> Files {
+  main_host().run_function(() => {
+    found = io.walk(".", _ => true) catch e { panic("{e}") }
+    names = found.filter(entry => entry.stat.kind == :file).map(entry => entry.name)
+    here = io.Folder.open_to_read(".") catch e { panic("{e}") }
+    names.map(name => (name, here.read(name))) catch e { panic("{e}") }
+  })
+}
+
+test "whatever happens to its path, a batch goes to the table that it was started on, or to none"
+    with scenarios {
+  set_time_limit(120s)
+  (upheaval, options) = (each(Upheaval.all), each("", "--replace"))
+  (early_count, is_whole) = each((0, true), (20, true), (20, false))
+  lines = puts(0, 30, "new")
+  with_linked_tables_in(true, () => {
+    builder = start_builder("live {options}", "begin\n" + lines[..early_count].join(""))
+    upheaval.begin()
+    builder.type_text(lines[early_count..25].join(""))
+    expect builder.wait_for_exit(1s) is none
+    upheaval.end()
+
+    before = all_files()
+    result = finish_builder(builder, lines[25..].join("") + if is_whole { "end\n" } else { "" })
+    if upheaval.exit_code == 0 and is_whole {
+      expect result.exit_code == 0
+      expect_records("live", Map.of_pairs(List.filled_by(30, key => (key, copy "new"))))
+      expect run_command("get u k0") == printed("other\n")
+    } else {
+      expect all_files() == before
+      expect result == match upheaval.exit_code {
+        0 => refused(2, "line 32: {no_end}")
+        2 => refused(2, "there's no table in that folder")
+        else => was_replaced()
+      }
+    }
   })
 }
