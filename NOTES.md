@@ -33,6 +33,7 @@
 15. An edition that's published with `--replace` answers every key just as a new table would that
     had been given only that batch.
 16. No command changes what a hard-linked copy of the table holds, even after a backup is restored.
+17. A batch is published only to the table that it was started on.
 
 ## Other rules that a user would notice
 - One bad line refuses the whole batch. A blank line is bad, and so is a last line with no ending,
@@ -60,8 +61,10 @@
 - A command stays with the table that it opened, even if the folder is moved or a link to it is
   switched. A table's own files can't be links.
 - A table has to exist when `apply` starts. If there's none, or its `current` or manifest can't be
-  read, `apply` says so before it opens the batch. Once it has read the batch it opens the table
-  again, so the batch goes to the table as it then is.
+  read, `apply` says so before it opens the batch. Once it has read the batch, and it's its turn, it
+  looks at the path again. It exits with 2 if there's no table there, and with 5 if there's one in
+  another folder, even a damaged one, or with another seed. That comes ahead of a bad line. A table
+  in the same folder with the same seed is the same table, whatever was published or restored.
 - Builders wait for each other, but not for another's batch to arrive. Readers wait for nobody, and
   write nothing.
 - An edition that's no longer kept can't be opened, and raising the count doesn't bring it back. Its

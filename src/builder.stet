@@ -2,6 +2,7 @@
 import file_trees
 import io
 import ./batch { BadLine, Tally }
+import ./destination { Destination, Replaced }
 import ./intake { Intake }
 import ./layout
 import ./manifest { Current, Edition, KeepCount, Manifest, Settings }
@@ -43,7 +44,21 @@ pub fn create(path: Path, settings: Settings) {
 }
 
 // Publishes an edition with the changes in a batch, unless they change nothing.
-pub fn apply(path: Path, take changes: Intake, search: Search, sizes: Sizes) -> Applied {
+pub fn apply(
+  destination: Destination,
+  path: Path,
+  take changes: Intake,
+  search: Search,
+  sizes: Sizes,
+) -> Applied {
+  // It's published in the folder that it was started on, to a table with the seed that it had then.
+  claim before publish(folder, _) { identical(folder, destination.folder) }
+  claim before save_draft(folder, base, _, _, _) {
+    identical(folder, destination.folder)
+      and base.settings.seed == destination.seed
+      and Destination.expect_at returned _
+  }
+
   // A batch that's refused, or whose hashes aren't found, or that can't be saved, isn't published.
   claim before publish(_, next) {
     last save_draft returned saved and saved.keys != Tally {} and saved.next.edition == next.edition
@@ -74,10 +89,12 @@ pub fn apply(path: Path, take changes: Intake, search: Search, sizes: Sizes) -> 
     }
   }
 
-  folder = layout.folder_to_edit(path)
+  folder = destination.folder
   _turn = folder.lock()
+  destination.expect_at(path)
   (current, published) = load_published(folder)
-  changes.prepare_for(published.settings.seed)
+  if published.settings.seed != destination.seed { fail Replaced {} }
+  changes.check()
 
   // No input at all is what's left of a framed batch that's cut at its first byte, or of a `dump`
   // that fails at once, and neither may change a table.

@@ -104,30 +104,16 @@ pub spec fn Intake.is_whole(self) -> Bool { frame.is_whole(@outlines) }
 // Whether it had no bytes at all, not even a frame.
 pub fn Intake.is_blank(self) -> Bool { @outlines.is_empty() }
 
-// Refuses a batch that's bad or cut short, and sorts it again if it was read for another seed.
-pub fn Intake.prepare_for(edit self, seed: u64) {
-  claim if succeeds { (old self).is_whole() }
-  claim @mode == old @mode and @is_blank() == (old self).is_blank()
+// Refuses a batch that's bad or cut short.
+pub fn Intake.check(self) {
+  claim if succeeds { @is_whole() }
 
   frame.check(@outlines)
-  if seed == @seed { return }
-
-  var again = Intake.new(@mode, seed, @part_count())
-  for one in @pieces {
-    var loaded = List.filled(@part_count(), List<u8>()), buffer = List<u8>()
-    one.load(@all_parts(), @spill, edit buffer, edit loaded)
-    again.add_piece(Piece.of(piece.changes_in(loaded), Hasher.new(seed), @part_count()))
-  }
-
-  again.outlines = @outlines
-  self = again
 }
 
 pub fn Intake.hasher(self) -> Hasher { Hasher.new(@seed) }
 
 pub fn Intake.part_count(self) -> Size { @totals.size - 1 }
-
-fn Intake.all_parts(self) -> Span { Span { start: 0, end: @part_count() } }
 
 pub fn Intake.part_of(self, route: Route) -> Size { piece.part_of(route, @part_count()) }
 

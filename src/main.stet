@@ -4,6 +4,7 @@ import io
 import system
 import ./batch { Mode }
 import ./builder { Applied }
+import ./destination { Destination, Replaced }
 import ./diff
 import ./hashing { Attempt }
 import ./intake { Intake }
@@ -91,12 +92,10 @@ fn apply(folder: Path, batch_file: Path?, options: ApplyOptions, sizes: Sizes) {
   effort = Effort { attempts: options.attempts, tries: options.tries }
   search = Search { effort, splits_on_failure: not options.no_split }
   mode: Mode = if options.replace { :replace } else { :update }
-  changes = Intake.read(batch_file, mode, folder, seed_of(folder), sizes)
-  Console.print(describe(builder.apply(folder, changes, search, sizes)))
+  destination = Destination.open(folder)
+  changes = Intake.read(batch_file, mode, folder, destination.seed, sizes)
+  Console.print(describe(builder.apply(destination, folder, changes, search, sizes)))
 }
-
-// Fails if the table won't open. It's closed again at once, so that its edition can be swept away.
-fn seed_of(folder: Path) -> u64 { Reader.open(folder).manifest.settings.seed }
 
 fn describe(applied: Applied) -> Text {
   match applied {
@@ -256,6 +255,7 @@ fn main_with(sizes: Sizes) -> u8 {
       batch.BadLine(e) => report(:bad_request, "line {e.number}: {e.problem.message}")
       splitting.NoHashFound(e) =>
         report(:no_hash, "no hash was found for a shard of {e.key_count} keys")
+      Replaced(_) => report(:io_failed, "the table was replaced while the batch was being read")
       builder.StillInUse(e) => report(
         :io_failed,
         "edition {e.edition} is still in use, and is later than the published one",

@@ -67,6 +67,12 @@ pub fn Reader.open(path: Path, wanted: Int? = none) -> Reader {
   Reader { folder, locked_manifest, hasher: manifest.hasher(), manifest }
 }
 
+// Reads the published edition's manifest, and doesn't keep that edition open.
+pub fn published_in(folder: io.Folder) -> Manifest {
+  (edition, file) = lock_published(folder)
+  layout.read_manifest(file, edition)
+}
+
 // Two editions of one table, both held open.
 pub type TwoEditions {
   pub readonly folder: io.Folder,
