@@ -21,6 +21,9 @@ pub type Intake {
   outlines: List<Outline> = [],
 }
 
+// A batch can't be published, since its table's folder has been removed.
+pub data FolderRemoved {}
+
 type Parsed { outline: Outline, piece: Piece }
 
 fn Intake.new(mode: Mode, seed: u64, part_count: Size) -> Intake {
@@ -28,7 +31,7 @@ fn Intake.new(mode: Mode, seed: u64, part_count: Size) -> Intake {
 }
 
 // Reads a batch from a file or standard input, for the table in `folder`, which isn't locked yet.
-pub fn Intake.read(path: Path?, mode: Mode, folder: Path, seed: u64, sizes: Sizes) -> Intake {
+pub fn Intake.read(path: Path?, mode: Mode, folder: io.Folder, seed: u64, sizes: Sizes) -> Intake {
   match take source.open(path, sizes.batch_piece) {
     :plain(file) =>
       file.fail_if_changed(() => read_chunks(file, :file(0), mode, folder, seed, sizes))
@@ -40,16 +43,21 @@ fn read_chunks(
   file: read io.File?,
   take chunks: Source,
   mode: Mode,
-  folder: Path,
+  folder: io.Folder,
   seed: u64,
   sizes: Sizes,
 ) -> Intake {
-  (start, rest) = Intake.new(mode, seed, sizes.part_count)
+  var (start, rest) = Intake.new(mode, seed, sizes.part_count)
     .read_on(file, Feed { chunks, room: sizes.batch_memory }, Spill.nowhere(), sizes)
   if rest.room > 0 { return start }
 
   cores.use_huge_pages()
-  spill = Spill.in_folder(folder)
+  spill = Spill.in_folder(folder) else {
+    // What's reported depends on what has the table's path when the batch ends.
+    while rest.chunks.next(file, sizes.batch_piece) is not none {}
+    fail FolderRemoved {}
+  }
+
   var (whole, _) = start.read_on(file, Feed { chunks: take rest.chunks }, spill, sizes)
   whole.spill = spill
   whole

@@ -4,6 +4,7 @@
 //   edition-N         the manifest of edition N
 //   shard-N-ROUTE     a shard that was built for edition N, and may be in later ones too
 //   patch-N-ROUTE     the patches that were made for edition N to a few shards, from ROUTE on
+//   spill-RANDOM      one of a batch's temporary files, which has this name only for a moment
 //
 // A command opens the folder once, and finds these files in that. Its path may come to lead to
 // another table at any time, as when a link is switched.
@@ -35,6 +36,14 @@ pub fn shard_name(listing: Listing) -> Text {
 }
 
 pub fn patch_name(file: PatchFile) -> Text { "patch-{file.built_in}-{file.first_route.hex(16)}" }
+
+pub fn spill_name(random: u64) -> Text { "spill-{random.hex(16)}" }
+
+pub fn is_spill_name(name: Str) -> Bool {
+  name.strip_prefix("spill-") is some(digits)
+    and digits.size == 16
+    and digits.bytes.all(digit => digit.to_digit(16) is not none)
+}
 
 // Returns the edition that a manifest's name stands for, or none for any other name.
 pub fn edition_named(name: Str) -> Edition? {

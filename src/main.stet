@@ -93,7 +93,13 @@ fn apply(folder: Path, batch_file: Path?, options: ApplyOptions, sizes: Sizes) {
   search = Search { effort, splits_on_failure: not options.no_split }
   mode: Mode = if options.replace { :replace } else { :update }
   destination = Destination.open(folder)
-  changes = Intake.read(batch_file, mode, folder, destination.seed, sizes)
+  changes = Intake.read(
+    batch_file, mode, destination.folder, destination.seed, sizes,
+  ) catch intake.FolderRemoved(_) {
+    destination.expect_at(folder)
+    fail Replaced {}
+  }
+
   Console.print(describe(builder.apply(destination, folder, changes, search, sizes)))
 }
 

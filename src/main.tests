@@ -359,11 +359,20 @@ test "a reader that's killed holds nothing back" with scenarios {
 
 test "a sweep leaves other people's files alone" with scenarios {
   with_table(() => {
-    for name in ["README", "7", "edition-07", "edition-1.bak", "shard-notes", "shard-1-2"] {
+    for name in [
+      "README", "7", "edition-07", "edition-1.bak", "shard-notes", "shard-1-2", "spill-1",
+    ] {
       write_file("t/{name}", "mine")
     }
 
     expect run_command("clean t") == printed("removed 0 files\n")
+  })
+}
+
+test "it removes a temporary file that a killed batch has left" with scenarios {
+  with_table(() => {
+    write_file("t/{layout.spill_name(each(0, u64.max_value()))}", "")
+    expect run_command("clean t") == printed("removed 1 file\n")
   })
 }
 

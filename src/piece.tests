@@ -29,8 +29,7 @@ test "each part has its own changes, in the order that they were given" (
 }
 
 test "a piece comes back from a spill as it was, or fails if it was damaged there" {
-  io.make_folders("t")
-  spill = Spill.in_folder("t")
+  spill = Spill.in_folder(io.Folder.open_or_create("t")) else panic("the folder is there")
   text = List.filled_by(20, n => "put\tk{n}\tvalue\n").join("")
   held = Piece.of(batch.parse(text), Hasher.new(1), 2)
   var ends = List<Size>(), moved = copy held
@@ -46,8 +45,7 @@ test "a piece comes back from a spill as it was, or fails if it was damaged ther
 }
 
 test "a piece stays in memory if it can't be spilled" {
-  io.make_folders("t")
-  spill = Spill.in_folder("t")
+  spill = Spill.in_folder(io.Folder.open_or_create("t")) else panic("the folder is there")
   var ends = List<Size>(), made = Piece.of(batch.parse("put\tkey\tvalue\n"), Hasher.new(1), 1)
   is_full = each(false, true)
   place = spill.reserve(edit ends, if is_full { 99 } else { 1 }) else panic("there's no spill")

@@ -28,7 +28,7 @@ fn draft_in_little_memory(
   value = letter.repeat(value_size)
   Fs.files["batch"] =
     List.filled_by(batch_bytes / value_size, n => "put\tk{n}\t{value}\n").join("").into_bytes()
-  changes = Intake.read("batch", mode, "t", settings.seed, small_sizes)
+  changes = Intake.read("batch", mode, folder, settings.seed, small_sizes)
   changes.check()
 
   search = Search { effort: Effort { attempts: 8, tries: 32_768 }, splits_on_failure: true }

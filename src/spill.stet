@@ -1,7 +1,7 @@
 // Temporary files that hold most of a large batch. They have no names, so they go when the program
 // ends, and they seldom last long enough to leave the system's cache.
-import file_changes
 import io
+import ./layout
 
 // Only one core at a time can write to a file.
 const file_count = 8
@@ -14,11 +14,22 @@ pub data Place { file: Size, at: Size, size: Size }
 // Returns a spill that has no room.
 pub fn Spill.nowhere() -> Spill { Spill { files: [] } }
 
-// A batch can do without a spill, so this has no room if its files can't be made.
-pub fn Spill.in_folder(folder: Path) -> Spill {
-  Spill {
-    files: List.filled_by(file_count, _ => file_changes.create_unnamed(folder)) catch _ { [] },
+// A batch can do without a spill, so this has no room if its files can't be made. It's none if the
+// folder has been removed.
+pub fn Spill.in_folder(folder: io.Folder) -> Spill? {
+  files = List.filled_by(file_count, _ => create_unnamed(folder)) catch e {
+    return if e.reason is :missing { none } else { Spill.nowhere() }
   }
+
+  Spill { files }
+}
+
+// std's takes a path, which may have come to lead to another table, or nowhere.
+fn create_unnamed(folder: io.Folder) -> io.File {
+  name = layout.spill_name(Random.bytes(8).load_le64(0))
+  file = folder.create_new(name, none, mode: 0o600)
+  folder.remove(name, durable: false)
+  file
 }
 
 // Sets room aside in the shortest file. `ends` starts empty, and keeps track of what's taken.

@@ -55,12 +55,13 @@ pub fn sweep(
     has_readers,
     remove_manifest,
     remove_shard,
+    remove_spills,
     remove_temps,
   ]
 
   names = take known_names else folder.list_names()
-  var removed_count = remove_temps(path, names), editions_in_use = List<Edition>()
-  var needed = Set<Text>()
+  var removed_count = remove_temps(path, names) + remove_spills(folder, names)
+  var editions_in_use = List<Edition>(), needed = Set<Text>()
   add_shard_names(edit needed, published)
 
   for name in names {
@@ -124,6 +125,13 @@ pub fn sweep(
 fn remove_temps(path: Path, names: [Text]) -> Int {
   if names.all(name => layout.is_own_name(name)) { return 0 }  // This saves listing them again.
   file_changes.remove_temps(path) catch io.Error { reason: :missing, .. } { 0 }
+}
+
+// A batch that's still being read needs no names for these, and one that was killed may leave one.
+fn remove_spills(folder: io.Folder, names: [Text]) -> Int {
+  spills = names.filter(name => layout.is_spill_name(name))
+  for name in spills { folder.remove(name, durable: false) }
+  spills.size
 }
 
 fn remove_manifest(folder: io.Folder, edition: Edition) {
