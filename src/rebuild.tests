@@ -24,10 +24,14 @@ fn draft_in_little_memory(
   letter: Str,
   mode: Mode = :update,
 ) -> Draft {
-  folder = io.Folder.open_or_create("t")
   value = letter.repeat(value_size)
-  Fs.files["batch"] =
-    List.filled_by(batch_bytes / value_size, n => "put\tk{n}\t{value}\n").join("").into_bytes()
+  lines = List.filled_by(batch_bytes / value_size, n => "put\tk{n}\t{value}\n")
+  draft_text_in_little_memory(published, lines.join(""), mode)
+}
+
+fn draft_text_in_little_memory(published: Manifest, take text: Text, mode: Mode) -> Draft {
+  folder = io.Folder.open_or_create("t")
+  Fs.files["batch"] = text.into_bytes()
   changes = Intake.read("batch", mode, folder, settings.seed, small_sizes)
   changes.check()
 
@@ -66,4 +70,10 @@ test "nor need a replacement, or the table that it replaces" {
     replaced: min(before, after),
     deleted: max(before - after, 0),
   }
+}
+
+test "a log of changes needn't fit in memory" {
+  lines = List.filled_by(batch_bytes / 128, n => "put\tk{n % 400}\t{n.zero_pad(120)}\n")
+  empty = Manifest { edition: 0, settings, shards: [] }
+  expect draft_text_in_little_memory(empty, lines.join(""), :update).keys == Tally { added: 400 }
 }
