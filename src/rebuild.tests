@@ -77,3 +77,53 @@ test "a log of changes needn't fit in memory" {
   empty = Manifest { edition: 0, settings, shards: [] }
   expect draft_text_in_little_memory(empty, lines.join(""), :update).keys == Tally { added: 400 }
 }
+
+// Few of a log's bytes are left in the table. Its keys may take turns or come in runs, its values
+// may get shorter at the end, and its keys may be deleted as it goes, or be absent all along.
+type LogShape = turns | runs | shrinking | queue | deletions
+
+// Returns a log of about 4 MB, and the records that it leaves of some others.
+fn log_of(shape: LogShape, key_count: Int, take records: Map<Int, Text>) -> (Text, Map<Int, Text>) {
+  count = batch_bytes / 512
+  var text = ""
+  for n in 0..count {
+    (key, size) = match shape {
+      :turns => (n % key_count, 250)
+      :runs => (n * key_count / count, 250)
+      :shrinking => (n % key_count, if n < count - key_count { 250 } else { 1 })
+      :queue => (n, 250)
+      :deletions => (n % key_count, 1)
+    }
+
+    records[key] = n.zero_pad(size)
+    text.add("put\tk{key}\t{n.zero_pad(size)}\n")
+    if shape == :deletions { text.add("del\t{n.zero_pad(250)}\n") }
+    if shape == :queue and n >= key_count {
+      _ = records.swap_remove(n - key_count)
+      text.add("del\tk{n - key_count}\n")
+    }
+  }
+
+  (text, records)
+}
+
+test "nor need any log, whatever its lines leave and whatever the table has already" {
+  set_time_limit(120s)
+  (shape, key_count) = (each(LogShape.all), each(3, 400))
+  (stored_count, mode) = each((0, Mode.update), (50, :update), (50, :replace), (900, :update))
+  stored = Map.of_pairs(List.filled_by(stored_count, key => (key, copy "stored")))
+  empty = Manifest { edition: 0, settings, shards: [] }
+  text = stored.map((key, value) => "put\tk{key}\t{value}\n").join("")
+  published = draft_text_in_little_memory(empty, text, :update).next
+
+  (log, expected) = log_of(shape, key_count, if mode == :update { copy stored } else { Map() })
+  var found = Map<Int, Text>(), buffer = List<u8>()
+  for listing in draft_text_in_little_memory(published, log, mode).next.shards {
+    size = layout.read_shard(io.Folder.open_to_read("t"), listing, edit buffer)
+    for record in layout.records_in(buffer[..size], listing) {
+      found[record.key[1..].to_int() else panic("it's a number")] = record.value.utf8_lossy()
+    }
+  }
+
+  expect found == expected
+}

@@ -1,5 +1,6 @@
 #!/bin/sh
-# A batch takes no more memory than usual, whatever happens to its table.
+# A batch takes no more memory than usual, whatever happens to its table, and however many lines
+# its keys have.
 set -eu
 export STET_CORES=4
 
@@ -33,3 +34,24 @@ for start in 1000000 100000000; do
     within 200 "$used" "a batch with \`$change\` after $start bytes"
   done
 done
+
+# Prints a log that goes $2 times round $1 keys, and then gives each the value "last".
+log() {
+  awk -v n="$1" 'BEGIN { for (i = 0; i < 1000000; i++) printf "put\tk%d\t%045d\n", i % n, i }' > turn
+  for _ in $(seq $(($1 * $2 / 1000000))); do cat turn; done
+  seq -f 'put	k%.0f	last' 0 $(($1 - 1))
+}
+
+# Applies such a log to the table `logged`, with any other arguments as options.
+apply_log() {
+  used=$(log "$1" "$2" | peak 0 "$PROGRAM" apply logged ${3-})
+  within 200 "$used" "a log of $2 lines for each of $1 keys ${3-}"
+  "$PROGRAM" dump logged | grep -c 'last$' | grep -qx "$1"
+}
+
+# The second is four times as long, and goes to a table that has those keys and others.
+"$PROGRAM" init logged
+apply_log 100000 200
+puts 200000 | "$PROGRAM" apply logged > /dev/null
+apply_log 100000 800
+apply_log 10 1000000 --replace
