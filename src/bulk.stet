@@ -6,6 +6,8 @@ import sorted
 import ./batch { Entry, Merged, Span, Tally }
 import ./hashing { Route }
 import ./intake { Intake }
+import ./piece
+import ./sizes { Sizes }
 
 const parts_per_job = 4
 
@@ -124,11 +126,15 @@ pub fn Bulk.each_run<E>(
   census: Census,
   stretch: Span,
   limit: Size,
+  sizes: Sizes,
   use: fn(edit [Entry]) fails E,
 ) {
   (first, last) = (census.position_of(stretch.start), census.position_of(stretch.end - 1))
-  loaded =
-    @changes.load(Span { start: census.first_part + first, end: census.first_part + last + 1 })
+  parts = Span { start: census.first_part + first, end: census.first_part + last + 1 }
+
+  // A stretch is cut to size by its entries, and any number of lines may have led to those.
+  is_merged_first = @changes.bytes_in(parts) > 2 * census.max_bytes_in(first, last)
+  loaded = if is_merged_first { @load_merged(parts, sizes) } else { @changes.load(parts) }
 
   // These are the entries from `start` on, of the parts before `next`.
   var entries = List<Entry>(), start = census.starts[first], next = first, is_sorted = true
@@ -138,9 +144,12 @@ pub fn Bulk.each_run<E>(
       entries.remove_range(0, passed)
       start += passed
 
-      is_sorted = census.kinds[next] != :plain
+      is_sorted = is_merged_first
+        or census.kinds[next] != :plain
         or census.starts[next + 1] - census.starts[next] > max_cuts_per_part * limit
-      if is_sorted {
+      if is_merged_first {
+        @changes.append_puts(loaded[next - first], edit entries)
+      } else if is_sorted {
         entries.append(@merge(census.first_part + next, loaded[next - first..][..1]).entries)
       } else {
         @changes.append_puts(loaded[next - first], edit entries)
@@ -158,6 +167,25 @@ pub fn Bulk.each_run<E>(
 
     use(edit entries[run.start - start..run.end - start])
   }
+}
+
+// Merges some parts a few at a time. Returns each one's entries in order, as if they were its
+// lines.
+fn Bulk.load_merged(self, parts: Span, sizes: Sizes) -> List<List<u8>> {
+  var merged = List<List<u8>>()
+  for few in @changes.divide(parts, sizes) {
+    loaded = @changes.load(few)
+    for i in 0..few.size() {
+      var bytes = List<u8>()
+      for entry in @merge(few.start + i, loaded[i..][..1]).entries {
+        piece.write_record(edit bytes, entry.record)
+      }
+
+      merged.push(bytes)
+    }
+  }
+
+  merged
 }
 
 // Moves the `count` entries that have the lowest routes to the front.
@@ -178,6 +206,12 @@ fn Census.position_of(self, entry: Size) -> Size {
 fn Census.min_bytes_in(self, stretch: Span) -> Int {
   first = @starts.partition_point(start => start < stretch.start)
   max(@byte_starts[@position_of(stretch.end)] - @byte_starts[first], 0)
+}
+
+// The most that the entries would take up as lines, from one of the shard's parts through another.
+fn Census.max_bytes_in(self, first: Size, last: Size) -> Int {
+  count = @starts[last + 1] - @starts[first]
+  @byte_starts[last + 1] - @byte_starts[first] + count * max_bytes_of_sizes
 }
 
 // Halves the entries until each stretch has at most `limit`, and isn't known to have more bytes

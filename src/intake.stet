@@ -135,6 +135,20 @@ pub fn Intake.bytes_in(self, parts: Span) -> Size {
   @totals[parts.end].at - @totals[parts.start].at
 }
 
+// Divides some parts into spans that are each a small job to load and sort, or else a single part.
+pub fn Intake.divide(self, parts: Span, sizes: Sizes) -> List<Span> {
+  var spans = List<Span>(), start = parts.start
+  for end in parts.start + 1..parts.end {
+    longer = Span { start, end: end + 1 }
+    if 2 * @count_in(longer) > sizes.job_changes or 4 * @bytes_in(longer) > sizes.job_bytes {
+      spans.push(Span { start, end })
+      start = end
+    }
+  }
+
+  spans + [Span { start, end: parts.end }]
+}
+
 // Returns true only if a part has no deletions, and no two lines with the same route. Tags are
 // short, so it's sometimes false when it needn't be.
 pub fn Intake.has_only_distinct_puts(self, part: Size) -> Bool {

@@ -3,6 +3,7 @@
 part proofs/piece
 
 import crc
+import leb128
 import ./batch { Change, Span }
 import ./bucket { Record }
 import ./fields
@@ -222,4 +223,11 @@ pub inline fn read_record(bytes: [u8], edit at: Int) -> Record {
   key = fields.read(bytes, edit at)
   value = fields.read(bytes, edit at)
   Record { key, value }
+}
+
+pub fn write_record(edit out: List<u8>, record: Record) {
+  for field in [record.key, record.value] {
+    leb128.put(edit out, u64(field.size))
+    out.extend(field)
+  }
 }

@@ -392,7 +392,7 @@ fn run_bulk(
   )
   listings = cores.map(stretches, stretch => {
     var made = List<Listing>()
-    whole.each_run(census, stretch, published.settings.max_shard_keys, (edit entries) => {
+    whole.each_run(census, stretch, published.settings.max_shard_keys, sizes, (edit entries) => {
       if splitting.seal_whole(entries, published.settings, hasher, search) is some(only) {
         made.push(write_shard(folder, published, only))
       } else {
