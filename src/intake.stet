@@ -1,5 +1,8 @@
 // Takes in a whole batch, on every core, as pieces. Its changes can then be loaded a few parts at a
 // time, with no need to sort them all. All but the first few pieces wait in temporary files.
+//
+// Each piece also costs a little memory, and the lines for one key can't be loaded apart. So a
+// batch that has many lines for each key is condensed as it arrives, to the last line for each.
 import cores
 import io
 import ./batch { Batch, Entry, Mode, Span }
@@ -9,6 +12,9 @@ import ./piece { Mark, Piece }
 import ./sizes { Sizes }
 import ./source { Source }
 import ./spill { Spill }
+
+// A batch is condensed once it has about this many lines for each key.
+const max_lines_per_key = 3
 
 // `totals` has the sums of the pieces' marks. A bad line is kept in `outlines` and not reported at
 // once, since a table that has gone or been damaged meanwhile is reported first.
@@ -47,34 +53,43 @@ fn read_chunks(
   seed: u64,
   sizes: Sizes,
 ) -> Intake {
-  var (start, rest) = Intake.new(mode, seed, sizes.part_count)
-    .read_on(file, Feed { chunks, room: sizes.batch_memory }, Spill.nowhere(), sizes)
-  if rest.room > 0 { return start }
+  var (all, rest) = Intake.new(mode, seed, sizes.part_count)
+    .read_on(file, Feed { chunks, room: sizes.batch_memory }, sizes)
+  if rest.room > 0 { return all }
 
   cores.use_huge_pages()
-  spill = Spill.in_folder(folder) else {
-    // What's reported depends on what has the table's path when the batch ends.
-    while rest.chunks.next(file, sizes.batch_piece) is not none {}
-    fail FolderRemoved {}
-  }
+  all.spill = rest.start_spill(file, folder, sizes)
+  var condensed_size = 0
+  loop {
+    rest.room = max(sizes.batch_stage, all.size() / 4)
+    (all, rest) = all.read_on(file, rest, sizes)
+    if rest.room > 0 { return all }
 
-  var (whole, _) = start.read_on(file, Feed { chunks: take rest.chunks }, spill, sizes)
-  whole.spill = spill
-  whole
+    // It has to double in between, so that it can't take long to copy what's left each time.
+    if all.size() >= 2 * condensed_size and all.is_repetitive() {
+      spill = rest.start_spill(file, folder, sizes)
+      all = all.condensed(spill, edit rest.ends, sizes)
+      condensed_size = all.size()
+    }
+  }
 }
 
 // Stops after `room` bytes. `ends` is for `Spill.reserve`.
-type Feed { chunks: Source, room: Int = Int.max_value(), ends: List<Size> = [] }
+type Feed { chunks: Source, room: Int, ends: List<Size> = [] }
 
-fn Intake.read_on(
-  take self,
-  file: read io.File?,
-  take feed: Feed,
-  spill: Spill,
-  sizes: Sizes,
-) -> (Intake, Feed) {
+fn Feed.start_spill(edit self, file: read io.File?, folder: io.Folder, sizes: Sizes) -> Spill {
+  @ends.clear()
+  Spill.in_folder(folder) else {
+    // What's reported depends on what has the table's path when the batch ends.
+    while @chunks.next(file, sizes.batch_piece) is not none {}
+    fail FolderRemoved {}
+  }
+}
+
+fn Intake.read_on(take self, file: read io.File?, take feed: Feed, sizes: Sizes) -> (Intake, Feed) {
   hasher = @hasher()
-  cores.fold_stream(
+  spill = replace(edit @spill, Spill.nowhere())
+  var (longer, after) = cores.fold_stream(
     feed,
     (edit rest) => {
       if rest.room <= 0 { return none }
@@ -94,6 +109,41 @@ fn Intake.read_on(
     },
     (edit all, take parsed) => all.add(parsed),
   )
+
+  longer.spill = spill
+  (longer, after)
+}
+
+// Each part has about as many keys as any other, however many lines those have. So this counts the
+// keys of one part, of middling size.
+fn Intake.is_repetitive(self) -> Bool {
+  var parts = List.filled_by(@part_count(), part => Span.only(part))
+  parts.sort_by_int(part => @count_in(part))
+  key_count = @batch_of(@load(parts[parts.size / 2])).size()
+  @count_in(@all_parts()) >= max_lines_per_key * (key_count + 1) * @part_count()
+}
+
+// Returns the same batch with just the last line for each key, in another spill.
+fn Intake.condensed(self, take spill: Spill, edit ends: List<Size>, sizes: Sizes) -> Intake {
+  jobs =
+    @divide(@all_parts(), sizes).map(parts => (parts, spill.reserve(edit ends, @bytes_in(parts))))
+  var shorter = cores.fold(
+    jobs,
+    :in_order,
+    Intake { ..Intake.new(@mode, @seed, @part_count()), outlines: @outlines },
+    ((parts, place)) => {
+      loaded = @load(parts)
+      latest = @batch_of(loaded)
+      changes = latest.changes_in(Span { start: 0, end: latest.size() })
+      var made = Piece.of(changes, @hasher(), @part_count())
+      if place is some(reserved) { made.move_to(spill, reserved) }
+      made
+    },
+    (edit all, take made) => all.add_piece(made),
+  )
+
+  shorter.spill = spill
+  shorter
 }
 
 fn Intake.add(edit self, take parsed: Parsed) {
@@ -122,6 +172,10 @@ pub fn Intake.check(self) {
 pub fn Intake.hasher(self) -> Hasher { Hasher.new(@seed) }
 
 pub fn Intake.part_count(self) -> Size { @totals.size - 1 }
+
+fn Intake.all_parts(self) -> Span { Span { start: 0, end: @part_count() } }
+
+fn Intake.size(self) -> Size { @bytes_in(@all_parts()) }
 
 pub fn Intake.part_of(self, route: Route) -> Size { piece.part_of(route, @part_count()) }
 

@@ -20,6 +20,7 @@ fn with_table(scene: fn()) { with_table_in(false, "--shard-keys 4", scene) }
 const tiny_sizes = Sizes {
   batch_piece: 24,
   batch_memory: 40,
+  batch_stage: 100,
   part_count: 16,
   job_changes: 2,
   job_bytes: 40,
@@ -2631,5 +2632,43 @@ test "whatever happens to its path, a batch goes to the table that it was starte
         else => was_replaced()
       }
     }
+  })
+}
+
+// Each turn goes round the same few keys.
+type Turns = List<(KeyNumber, KeyNumber, u8?)> where it.size <= 12
+
+test "a log that's condensed as it arrives leaves what a Map would" (
+  turns: Turns,
+  stored_count: KeyNumber,
+  is_replacement: Bool,
+) with scenarios {
+  set_time_limit(120s)
+  var runs = [Run.put(0, 24, 0), Run.del(3, 9)].repeat(3)
+  for (first, count, size) in turns {
+    runs.push(size.map(value => Run.put(first, count, value)) else :del(first, count))
+  }
+
+  var model = Records(), next = Records()
+  with_table_in(true, "--shard-keys 7", () => {
+    _ = apply_lines(follow_runs(edit model, [:put(9, stored_count, 1)]))
+    if not is_replacement { next = copy model }
+    lines = ["begin\n"] + follow_runs(edit next, runs.repeat(2))
+    options = if is_replacement { "--replace" } else { "" }
+    expect run_command("apply t {options}", input: lines.join(""))
+      == refused(2, "line {lines.size + 1}: {no_end}")
+    expect apply_lines(lines + ["end\n"], options).first_items(2)
+      == plain_report(min(stored_count, 1), model, next)
+    expect_records("t", next)
+  })
+}
+
+test "whatever fails, such a log is published whole or not at all" with scenarios {
+  set_time_limit(120s)
+  sizes = Sizes { ..tiny_sizes, batch_piece: 100, part_count: 2, job_changes: 99, job_bytes: 999 }
+  scenarios.run(() => main_with(sizes), autostart: false, () => {
+    _ = run_command("init t --seed 1")
+    write_file("batch", List.filled_by(9, day => puts(0, 3, "{day}")).flatten().join(""))
+    check_all_or_nothing("apply t batch", reads: ["dump t", "stat t"])
   })
 }

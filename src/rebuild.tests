@@ -9,6 +9,7 @@ with Fs, Disk, FileInfo, FileControl = FakeDisk.new()
 const small_sizes = Sizes {
   batch_piece: 1 << 13,
   batch_memory: 1 << 15,
+  batch_stage: 1 << 17,
   part_count: 256,
   job_changes: 1 << 9,
   job_bytes: 1 << 16,

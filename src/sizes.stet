@@ -7,6 +7,9 @@ pub data Sizes {
   // The bytes of a batch that are kept in memory. The rest wait in temporary files.
   batch_memory: Size = 1 << 23,
 
+  // The least bytes of a batch that are read between two looks at whether to condense it.
+  batch_stage: Size = 1 << 25,
+
   // How many equal ranges of routes a batch is sorted into.
   part_count: Size = 2048,
 
