@@ -25,6 +25,7 @@ pub type Intake {
   spill: Spill = Spill.nowhere(),
   totals: List<Mark>,
   outlines: List<Outline> = [],
+  has_tags: Bool = true,
 }
 
 // A batch can't be published, since its table's folder has been removed.
@@ -65,8 +66,13 @@ fn read_chunks(
     (all, rest) = all.read_on(file, rest, sizes)
     if rest.room > 0 { return all }
 
+    (line_count, key_count) = all.sample()
+    if line_count - key_count > line_count / 16 { all.drop_tags() }
+
     // It has to double in between, so that it can't take long to copy what's left each time.
-    if all.size() >= 2 * condensed_size and all.is_repetitive() {
+    most_keys = (key_count + 1) * all.part_count()
+    if all.count_in(all.all_parts()) >= max_lines_per_key * most_keys
+        and all.size() >= 2 * condensed_size {
       spill = rest.start_spill(file, folder, sizes)
       all = all.condensed(spill, edit rest.ends, sizes)
       condensed_size = all.size()
@@ -114,13 +120,19 @@ fn Intake.read_on(take self, file: read io.File?, take feed: Feed, sizes: Sizes)
   (longer, after)
 }
 
-// Each part has about as many keys as any other, however many lines those have. So this counts the
-// keys of one part, of middling size.
-fn Intake.is_repetitive(self) -> Bool {
+// Counts the lines and the keys in a part of middling size. Each part has about as many keys as any
+// other, however many lines those have.
+fn Intake.sample(self) -> (Size, Size) {
   var parts = List.filled_by(@part_count(), part => Span.only(part))
   parts.sort_by_int(part => @count_in(part))
-  key_count = @batch_of(@load(parts[parts.size / 2])).size()
-  @count_in(@all_parts()) >= max_lines_per_key * (key_count + 1) * @part_count()
+  middling = parts[parts.size / 2]
+  (@count_in(middling), @batch_of(@load(middling)).size())
+}
+
+// Tags take most of a piece's memory, and are no use once most parts have a key that comes twice.
+fn Intake.drop_tags(edit self) {
+  @has_tags = false
+  for edit one in @pieces { one.drop_tags() }
 }
 
 // Returns the same batch with just the last line for each key, in another spill.
@@ -130,7 +142,7 @@ fn Intake.condensed(self, take spill: Spill, edit ends: List<Size>, sizes: Sizes
   var shorter = cores.fold(
     jobs,
     :in_order,
-    Intake { ..Intake.new(@mode, @seed, @part_count()), outlines: @outlines },
+    Intake { ..Intake.new(@mode, @seed, @part_count()), outlines: @outlines, has_tags: @has_tags },
     ((parts, place)) => {
       loaded = @load(parts)
       latest = @batch_of(loaded)
@@ -154,6 +166,7 @@ fn Intake.add(edit self, take parsed: Parsed) {
 
 fn Intake.add_piece(edit self, take made: Piece) {
   for part, mark in made.marks { @totals[part].add(mark) }
+  if not @has_tags { made.drop_tags() }
   @pieces.push(made)
 }
 
@@ -206,6 +219,7 @@ pub fn Intake.divide(self, parts: Span, sizes: Sizes) -> List<Span> {
 // Returns true only if a part has no deletions, and no two lines with the same route. Tags are
 // short, so it's sometimes false when it needn't be.
 pub fn Intake.has_only_distinct_puts(self, part: Size) -> Bool {
+  if not @has_tags { return false }
   var seen = List.filled(4 * @count_in(Span.only(part)), piece.no_tag)
   for i, one in @pieces {
     if @pieces.get(i + 8) is some(later) { later.marks.prefetch(part) }

@@ -28,3 +28,9 @@ test "a batch whose keys all differ isn't copied" {
   expect batch.pieces.size == batch.outlines.size
   expect batch.has_only_distinct_puts(0)
 }
+
+test "a log that isn't worth condensing holds no tags, and none of its parts is taken for plain" {
+  log = read_log(2000)
+  expect log.pieces.size == log.outlines.size and not log.has_tags
+  expect every part in 0..log.part_count() { not log.has_only_distinct_puts(part) }
+}

@@ -156,6 +156,8 @@ pub fn Piece.tags_in(self, part: Size) -> [u32] {
   @tags[@marks[part].count..@marks[part + 1].count]
 }
 
+pub fn Piece.drop_tags(edit self) { @tags = [] }
+
 // Spilling only saves memory, so a piece that can't be written stays where it is.
 pub fn Piece.move_to(edit self, spill: Spill, place: Place) {
   :held(bytes) = @bytes else return
