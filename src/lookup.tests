@@ -42,3 +42,46 @@ test "absent keys don't read a long value again and again" {
   expect printed == "absent\n".repeat(200)
   expect size < 3_000_000
 }
+
+type ValueSizes = List<u8> where it.size <= 24
+
+// Keys are answered singly, in many small rounds, or in one.
+const ways_to_ask = [
+  Sizes {},
+  Sizes { keys_piece: 100, min_round: 1, min_round_memory: 1, max_round_memory: 1 },
+  Sizes { min_round: 1 },
+]
+
+// Makes a table whose values have these sizes in KB, and returns its records. A second batch adds a
+// key, often by a patch.
+fn make_table(sizes: ValueSizes, is_one_shard: Bool) -> Map<Int, Text> {
+  create(if is_one_shard { 1 << 24 } else { 300_000 })
+  records = List.filled_by(sizes.size, key => (key, "{key % 10}".repeat(1000 * Int(sizes[key]))))
+  store(records)
+  store([(24, "new".repeat(9000))])
+  Map.of_pairs(records + [(24, "new".repeat(9000))])
+}
+
+test "however they're asked for, absent keys cost one read of the table and a little each" (
+  sizes: ValueSizes,
+  is_one_shard: Bool,
+  way: u8,
+) {
+  set_time_limit(120s)
+  records = make_table(sizes, is_one_shard)
+  (printed, size) = look_up(List.filled_by(500, n => 100 + n), ways_to_ask[way % 3])
+  expect printed == "absent\n".repeat(500)
+  expect size <= records.values().sum(value => value.size) + 500 * 8000
+}
+
+test "and the keys that are there are still found after them" (
+  sizes: ValueSizes,
+  is_one_shard: Bool,
+  way: u8,
+) {
+  set_time_limit(120s)
+  records = make_table(sizes, is_one_shard)
+  keys = List.filled_by(300, n => 299 - n)
+  expect look_up(keys, ways_to_ask[way % 3]).0
+    == keys.map(key => records.get(key).map(value => "found\t{value}\n") else "absent\n").join("")
+}
