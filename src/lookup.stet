@@ -99,7 +99,7 @@ fn answer_round(
     (edit all, take questions) => all.push(questions),
   )
 
-  answers = rounds.answer(edition, edit pieces, memory_limit)
+  answers = rounds.answer(edition, edit probe, edit pieces, memory_limit)
   finished = cores.fold(
     List.filled_by(pieces.size, piece => piece),
     :in_order,

@@ -7,6 +7,7 @@ import ./manifest { Listing, Patch, PatchFile }
 import ./patch
 import ./reader { Reader }
 import ./shard
+import ./sieve { Sieve }
 import ./meaning
 
 // A file is opened when a key first needs it. Its header is kept even if it has to be closed. A
@@ -14,6 +15,7 @@ import ./meaning
 pub type Probe {
   headers: Map<Size, Header> = Map(),
   patch_headers: Map<Size, patch.Header> = Map(),
+  sieves: Map<Size, Sieve> = Map(),
   files: Files,
 }
 
@@ -32,6 +34,9 @@ pub spec fn Probe.agrees(self, edition: Reader, disk: Snapshot) -> Bool {
   @files.are_for(edition)
     and (every at: Size {
       if @headers.get(at) is some(header) { header.agrees(edition, disk, at) }
+    })
+    and (every at: Size {
+      if @sieves.get(at) is some(its) { its.suits(edition.shard_at(disk, at)) }
     })
     and every at: Size {
       if @patch_headers.get(at) is some(header) { patch_agrees(header, edition, disk, at) }
@@ -76,6 +81,35 @@ pub fn Probe.new(max_open_files: Int = 2) -> Probe {
   Probe { files: Files { max_open: max_open_files } }
 }
 
+// Returns a probe for another core, which starts with this one's sieve for a shard.
+pub fn Probe.for_shard(self, edition: Reader, at: Size) -> Probe {
+  claim every disk: Snapshot {
+    if @agrees(edition, disk) { result.agrees(edition, disk) }
+  }
+
+  var other = Probe.new()
+  if @sieves.get(at) is some(its) { other.keep_sieve(edition, at, its) }
+  other
+}
+
+pub fn Probe.sieve_for(self, edition: Reader, at: Size) -> Sieve? {
+  claim every disk: Snapshot {
+    if @agrees(edition, disk) and result is some(its) { its.suits(edition.shard_at(disk, at)) }
+  }
+
+  @sieves.get(at)
+}
+
+pub fn Probe.keep_sieve(edit self, edition: Reader, at: Size, take its: Sieve) {
+  claim every disk: Snapshot {
+    if (old self).agrees(edition, disk) and (old its).suits(edition.shard_at(disk, at)) {
+      @agrees(edition, disk)
+    }
+  }
+
+  @sieves[at] = its
+}
+
 // Returns a key's value, or none if it's absent.
 pub fn Probe.get(edit self, edition: Reader, key: [u8]) -> List<u8>? {
   // Whatever it was asked before, it answers as the edition's files do, or else fails.
@@ -95,7 +129,8 @@ pub fn Probe.get(edit self, edition: Reader, key: [u8]) -> List<u8>? {
     @keep_header(edition, at)
     @keep_patch_header(edition, at)
     header = @headers.get(at) else panic("the header was just read")
-    get_in_shard(edit @files, edition, at, header, @patch_headers.get(at), key)
+    edit known = @sieves.get_or_insert(at, Sieve.new())
+    get_in_shard(edit @files, edit known, edition, at, header, @patch_headers.get(at), key)
   } catch Corrupt(_) {
     fail layout.damaged_shard(edition.manifest.shards[at])
   }
@@ -124,6 +159,7 @@ fn Probe.keep_patch_header(edit self, edition: Reader, at: Size) {
 
 fn get_in_shard(
   edit files: Files,
+  edit known: Sieve,
   edition: Reader,
   at: Size,
   header: Header,
@@ -134,12 +170,15 @@ fn get_in_shard(
   spec listed = edition.manifest.shards[at]
   claim if (old files).are_for(edition) { files.are_for(edition) }
   claim every disk: Snapshot {
-    if succeeds
-        and disk.was_read()
+    if disk.was_read()
         and (old files).are_for(edition)
+        and (old known).suits(edition.shard_at(disk, at))
         and header.agrees(edition, disk, at)
         and (if patched is some(its) { patch_agrees(its, edition, disk, at) }) {
-      listed.summary.is_first_format() or result == edition.shard(disk, listed).value_of(key)
+      known.suits(edition.shard_at(disk, at))
+        and if succeeds {
+          listed.summary.is_first_format() or result == edition.shard(disk, listed).value_of(key)
+        }
     }
   }
 
@@ -151,8 +190,13 @@ fn get_in_shard(
   }
 
   hash = edition.hasher.slot_hash(present.attempt, key)
-  bytes = read_latest_bucket(edit files, edition, at, present, patched, present.bucket_for(hash))
-  value_in(bytes, key, hash)
+  number = present.bucket_for(hash)
+  if known.rules_out(number, hash) { return none }
+
+  bytes = read_latest_bucket(edit files, edition, at, present, patched, number)
+  value = value_in(bytes, key, hash)
+  if value is none { known.add(number, bytes, edition.hasher, present.attempt) }
+  value
 }
 
 fn value_in(bytes: [u8], key: [u8], hash: u64) -> List<u8>? {

@@ -17,6 +17,7 @@ import ./proofs/counting
 import ./proofs/packing
 import ./reader { Reader }
 import ./shard { Contents }
+import ./sieve { Sieve }
 
 // One small read takes about as long as this many bytes of a long one.
 const bytes_per_read = 6000.0
@@ -28,9 +29,17 @@ type Scratch { file: List<u8> = [], answers: List<u8> = [], asked: List<Asked> =
 
 // Asks each shard its questions. An answer is deferred if there's no room for it, since one long
 // value may be asked for any number of times. So is one that fails, to fail again in its turn.
-pub fn answer(edition: Reader, edit pieces: [Questions], memory_limit: Size) -> List<Answers> {
+// `known` lends each shard its sieve, and gets it back with whatever has been added.
+pub fn answer(
+  edition: Reader,
+  edit known: Probe,
+  edit pieces: [Questions],
+  memory_limit: Size,
+) -> List<Answers> {
   claim every disk: Snapshot {
-    if succeeds and disk.was_read() { are_right(result, old pieces, edition, disk) }
+    if succeeds and disk.was_read() and (old known).agrees(edition, disk) {
+      are_right(result, old pieces, edition, disk) and known.agrees(edition, disk)
+    }
   }
 
   claim every p, piece in pieces { piece.shards == (old pieces)[p].shards }
@@ -46,11 +55,11 @@ pub fn answer(edition: Reader, edit pieces: [Questions], memory_limit: Size) -> 
   firsts = List.filled_by(sizes.size.ceil_div(job_size), job => job * job_size)
   results = cores.map(firsts, first => {
     shares = sizes[first..].first_items(job_size).map(size => F64(size) / F64(total))
-    answer_job(edition, first, shares, pieces, key_count, memory_limit)
+    answer_job(edition, known, first, shares, pieces, key_count, memory_limit)
   })
 
   prove every disk: Snapshot {
-    if disk.was_read() {
+    if disk.was_read() and known.agrees(edition, disk) {
       every job, first in firsts { are_right_from(first, results[job], pieces, edition, disk) }
     }
   }
@@ -59,20 +68,42 @@ pub fn answer(edition: Reader, edit pieces: [Questions], memory_limit: Size) -> 
   for job, done in take results {
     invariant answers.size == min(job * job_size, sizes.size)
     invariant every disk: Snapshot {
-      if disk.was_read() { are_right_from(0, answers, pieces, edition, disk) }
+      if disk.was_read() and known.agrees(edition, disk) {
+        are_right_from(0, answers, pieces, edition, disk)
+      }
     }
 
     prove job * job_size < sizes.size and firsts[job] == answers.size
     answers.append(done)
   }
 
+  keep_sieves(edition, edit known, answers)
   for edit piece in pieces { piece.keys = [] }  // This makes room for the replies.
   answers
+}
+
+fn keep_sieves(edition: Reader, edit known: Probe, answers: [Answers]) {
+  claim every disk: Snapshot {
+    if (old known).agrees(edition, disk) and have_sound_sieves(answers, edition, disk) {
+      known.agrees(edition, disk)
+    }
+  }
+
+  for at, one in answers {
+    invariant every disk: Snapshot {
+      if (old known).agrees(edition, disk) and have_sound_sieves(answers, edition, disk) {
+        known.agrees(edition, disk)
+      }
+    }
+
+    if one.sieve is some(its) { known.keep_sieve(edition, at, its) }
+  }
 }
 
 // Asks the shards from `first` on. `shares` has each one's part of the round's keys.
 fn answer_job(
   edition: Reader,
+  known: Probe,
   first: Size,
   shares: [F64],
   pieces: [Questions],
@@ -81,7 +112,9 @@ fn answer_job(
 ) -> List<Answers> {
   claim result.size == shares.size
   claim every disk: Snapshot {
-    if disk.was_read() { are_right_from(first, result, pieces, edition, disk) }
+    if disk.was_read() and known.agrees(edition, disk) {
+      are_right_from(first, result, pieces, edition, disk)
+    }
   }
 
   var scratch = Scratch {}, answers = List<Answers>()
@@ -89,7 +122,9 @@ fn answer_job(
     room = (share * F64(memory_limit)).to_int_clamped(0, memory_limit)
     size = edition.manifest.shards[first + i].size()
     is_worth_reading = share * F64(key_count) * bytes_per_read >= F64(size)
-    answers.push(answer_shard(edition, first + i, pieces, room, is_worth_reading, edit scratch))
+    answers.push(
+      answer_shard(edition, known, first + i, pieces, room, is_worth_reading, edit scratch)
+    )
   }
 
   answers
@@ -97,6 +132,7 @@ fn answer_job(
 
 fn answer_shard(
   edition: Reader,
+  known: Probe,
   at: Size,
   pieces: [Questions],
   room: Size,
@@ -104,7 +140,9 @@ fn answer_shard(
   edit scratch: Scratch,
 ) -> Answers {
   claim every disk: Snapshot {
-    if disk.was_read() { result.are_right(at, pieces, edition, disk) }
+    if disk.was_read() and known.agrees(edition, disk) {
+      result.are_right(at, pieces, edition, disk)
+    }
   }
 
   if is_worth_reading {
@@ -114,30 +152,41 @@ fn answer_shard(
     } catch _ {}
   }
 
-  answer_by_probing(edition, at, pieces, room)
+  answer_by_probing(edition, known, at, pieces, room)
 }
 
-fn answer_by_probing(edition: Reader, at: Size, pieces: [Questions], room: Size) -> Answers {
+fn answer_by_probing(
+  edition: Reader,
+  known: Probe,
+  at: Size,
+  pieces: [Questions],
+  room: Size,
+) -> Answers {
   claim every disk: Snapshot {
-    if disk.was_read() and can_all_ask(pieces, at, edition, disk) {
-      cover(result.bytes, result.starts, pieces, at, edition.shard_at(disk, at))
+    if disk.was_read() and known.agrees(edition, disk) {
+      result.are_right(at, pieces, edition, disk)
     }
   }
 
-  var probe = Probe.new(), has_failed = false, bytes = List<u8>(), starts: List<Size> = [0]
+  var probe = known.for_shard(edition, at), has_failed = false
+  var bytes = List<u8>(), starts: List<Size> = [0]
   for p, piece in pieces {
     invariant starts.last() == bytes.size
     invariant every disk: Snapshot {
-      if disk.was_read() and can_all_ask(pieces, at, edition, disk) {
+      if disk.was_read() and known.agrees(edition, disk) {
         probe.agrees(edition, disk)
-          and cover(bytes, starts, pieces[..p], at, edition.shard_at(disk, at))
+          and if can_all_ask(pieces, at, edition, disk) {
+            cover(bytes, starts, pieces[..p], at, edition.shard_at(disk, at))
+          }
       }
     }
 
     spec before = bytes
     probe_keys(edit probe, edit has_failed, edition, at, piece.for_shard(at), room, edit bytes)
     prove every disk: Snapshot {
-      if disk.was_read() and can_all_ask(pieces, at, edition, disk) {
+      if disk.was_read()
+          and known.agrees(edition, disk)
+          and can_all_ask(pieces, at, edition, disk) {
         cover(bytes, starts + [bytes.size], pieces[..p + 1], at, edition.shard_at(disk, at))
       }
     } by {
@@ -147,7 +196,7 @@ fn answer_by_probing(edition: Reader, at: Size, pieces: [Questions], room: Size)
     starts.push(bytes.size)
   }
 
-  Answers { bytes, starts }
+  Answers { bytes, starts, sieve: probe.sieve_for(edition, at) }
 }
 
 fn probe_keys(
@@ -161,8 +210,11 @@ fn probe_keys(
 ) {
   spec all = fields.all_in(keys)
   claim every disk: Snapshot {
-    if disk.was_read() and (old probe).agrees(edition, disk) and can_ask(all, at, edition, disk) {
-      probe.agrees(edition, disk) and adds_answers(old out, out, all, edition.shard_at(disk, at))
+    if disk.was_read() and (old probe).agrees(edition, disk) {
+      probe.agrees(edition, disk)
+        and if can_ask(all, at, edition, disk) {
+          adds_answers(old out, out, all, edition.shard_at(disk, at))
+        }
     }
   }
 
@@ -172,9 +224,11 @@ fn probe_keys(
     invariant 0 <= next <= keys.size and 0 <= count <= all.size
     invariant all[count..] == fields.all_in(keys[next..])
     invariant every disk: Snapshot {
-      if disk.was_read() and (old probe).agrees(edition, disk) and can_ask(all, at, edition, disk) {
+      if disk.was_read() and (old probe).agrees(edition, disk) {
         probe.agrees(edition, disk)
-          and adds_answers(old out, out, all[..count], edition.shard_at(disk, at))
+          and if can_ask(all, at, edition, disk) {
+            adds_answers(old out, out, all[..count], edition.shard_at(disk, at))
+          }
       }
     }
 
@@ -204,10 +258,11 @@ fn probe_key(
   edit out: List<u8>,
 ) {
   claim every disk: Snapshot {
-    if disk.was_read() and (old probe).agrees(edition, disk) and edition.can_ask(disk, at, key) {
+    if disk.was_read() and (old probe).agrees(edition, disk) {
       probe.agrees(edition, disk)
-        and added(old out, out) is some(answer)
-        and answer.suits(key, edition.shard_at(disk, at))
+        and if edition.can_ask(disk, at, key) {
+          added(old out, out) is some(answer) and answer.suits(key, edition.shard_at(disk, at))
+        }
     }
   }
 
@@ -236,6 +291,7 @@ fn answer_from_whole(
   claim every disk: Snapshot {
     if succeeds and disk.was_read() {
       cover(result.bytes, result.starts, pieces, at, edition.shard_at(disk, at))
+        and result.sieve is none
     }
   }
 
@@ -263,7 +319,7 @@ fn answer_pieces(
   edit out: List<u8>,
 ) -> Answers {
   claim if succeeds {
-    cover(result.bytes, result.starts, pieces, at, contents.shard(hasher))
+    cover(result.bytes, result.starts, pieces, at, contents.shard(hasher)) and result.sieve is none
   }
 
   var starts: List<Size> = [0]

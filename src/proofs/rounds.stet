@@ -163,8 +163,15 @@ spec fn Answers.are_right(
 ) -> Bool {
   opaque
 
-  if can_all_ask(pieces, at, edition, disk) {
-    cover(@bytes, @starts, pieces, at, edition.shard_at(disk, at))
+  (if @sieve is some(its) { its.suits(edition.shard_at(disk, at)) })
+    and if can_all_ask(pieces, at, edition, disk) {
+      cover(@bytes, @starts, pieces, at, edition.shard_at(disk, at))
+    }
+}
+
+spec fn have_sound_sieves(answers: [Answers], edition: Reader, disk: Snapshot) -> Bool {
+  every at, one in answers {
+    if one.sieve is some(its) { its.suits(edition.shard_at(disk, at)) }
   }
 }
 

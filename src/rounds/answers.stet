@@ -4,7 +4,8 @@ part of rounds
 // One shard's answers, in the order of its questions. Those for piece p are from `starts[p]` up to
 // `starts[p + 1]`. Each begins with a byte: `absent`, or `found` plus the size of a short value,
 // which follows. After `long` or `deferred` there's a varint, and a value or a key of that size.
-pub type Answers { bytes: List<u8>, starts: List<Size> }
+// If the shard was probed, `sieve` is for the next round.
+pub type Answers { bytes: List<u8>, starts: List<Size>, sieve: Sieve? = none }
 
 const absent = 0
 const found = 1
