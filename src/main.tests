@@ -2672,3 +2672,38 @@ test "whatever fails, such a log is published whole or not at all" with scenario
     check_all_or_nothing("apply t batch", reads: ["dump t", "stat t"])
   })
 }
+
+test "a short log is applied, and a later edition that nobody has open goes without a word"
+    with scenarios {
+  with_table_in(each(false, true), "", () => {
+    turns = List.filled_by(5, i => {
+      "put\tLHR\tlhr {i + 1}\nput\tTXL\ttxl {i + 1}\nput\tCDG\tcdg {i + 1}\n"
+    })
+
+    write_file("log", turns.join("") + "del\tTXL\ndel\tCDG\nput\tCDG\tRoissy\n")
+    expect run_command("apply t log") == printed(
+      "published edition 1\nkeys: 2 added, 0 replaced, 0 deleted\n"
+        + "shards: 0 kept, 0 retired, 1 built\n"
+    )
+    expect run_command("lookup t", input: "no1\nno2\nLHR\nno3\nTXL\nCDG\nno1\n")
+      == printed("absent\nabsent\nfound\tlhr 5\nabsent\nabsent\nfound\tRoissy\nabsent\n")
+
+    write_file("t/edition-2", "left by a restore, with no reader\n")
+    expect apply_lines(["put\tLHR\tHeathrow\n", "put\tCDG\tOrly\n", "put\tCDG\tRoissy\n"]) == [
+      "published edition 2",
+      "keys: 0 added, 1 replaced, 0 deleted",
+      "shards: 0 kept, 1 retired, 1 built",
+    ]
+
+    expect run_command("apply t --replace") == refused(2, "line 1: {no_lines}")
+    expect run_command("lookup t", input: "LHR\nCDG\n")
+      == printed("found\tHeathrow\nfound\tRoissy\n")
+    expect replace_with(["begin\n", "end\n"]) == [
+      "published edition 3",
+      "keys: 0 added, 0 replaced, 2 deleted",
+      "shards: 0 kept, 1 retired, 0 built",
+    ]
+
+    expect replace_with([]) == ["edition 3 is unchanged"]
+  })
+}
