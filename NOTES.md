@@ -1,10 +1,7 @@
 # Notes
 
 ## Open questions
-- Should `apply --replace` empty a table when its input has no bytes at all? The ticket's words say
-  so, but that's also all that arrives from a `dump` that fails at once, or from a framed batch
-  that's cut at its first byte, and rules 7 and 8 say that those change nothing. So it's refused,
-  with exit code 2, unless the table is already empty. `begin` and then `end` empties a table.
+None.
 
 ## Rules that must always hold
 1. A key that I stored comes back with its latest value, and one that I never stored, or deleted,
@@ -77,7 +74,7 @@
 - `keep` and `rollback` need the published edition's manifest, and exit with 4 if it's damaged. A
   past edition can still be read then.
 - `current` also says which editions are kept, so an earlier copy of it brings back its own count
-  and editions. Any of those whose files have gone is damaged.
+  and editions. Any of those whose files have gone is damaged. Later editions go without a warning.
 - While a reader is open on an edition later than the published one, `apply` and `rollback` exit
   with 5 and change nothing, even if they had nothing to publish. A bad batch, or an edition that
   isn't kept, is reported first. They also exit with 5 if they can't find out. A reader of a
@@ -89,19 +86,22 @@
   file that it finds.
 - Files in a table's folder that aren't named like its own are left alone.
 - A missing file is damage too. But with no `current`, and no file of any batch, there's no table.
-- A damaged shard fails only the commands that read the damage. `lookup` and `dump` stop there, after
-  what they've already printed, and `apply` refuses a batch that touches that shard.
+- A damaged shard fails only the commands that read the damage. `lookup` and `dump` stop there,
+  after what they've already printed, and `apply` refuses a batch that touches that shard.
 - A `dump` that fails before it has printed anything prints nothing. `--framed` prints `begin` as
   soon as it has opened the table. Once any output has been lost, `incomplete` isn't printed.
+- A damaged table isn't mended in place, even by `--replace` or `rollback`.
 - A damaged shard is never dropped or skipped, since its keys would then look absent.
 - Deleting or replacing a value doesn't promise to erase its bytes. They can be read while an
   edition that had them is kept, and may stay on disk until no kept edition has that shard's file.
   Shards share files of patches, and one stays until no shard needs it. `verify` doesn't check the
   patches in it that have been replaced.
-- `stat --shards` names a shard for its own file, which a patch doesn't change. Its bytes include the
-  patch.
+- `stat --shards` names a shard for its own file, which a patch doesn't change. Its bytes include
+  the patch.
 - A large batch waits in unnamed files in the table's folder. If they can't be written, it's kept in
   memory. If they don't read back as written, `apply` exits with 5 and publishes nothing.
+- Once `lookup` has checked a long value to find that one key is absent, it doesn't read it again
+  for other absent keys. So it may not notice damage that's done to that value afterward.
 - `lookup` keeps up to half as many files open as the system allows it.
 - While keys are pouring in, `lookup` gathers them for up to a second before it answers. A pause of
   20 ms at most ends that, and a few keys on their own are answered at once.

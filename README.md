@@ -82,12 +82,19 @@ can't be brought back.
 
 The exit code is 0 for success, 1 if `get`'s key is absent, 2 for a bad command or batch or an
 edition that isn't kept, 3 if a hash wasn't found, 4 for a damaged table and 5 for any other failure
-of a file. If `apply`, `rollback`, `verify` or `clean` does its work and then can't print its
-report, it exits with 101.
+of a file, or for the two refusals below. If `apply`, `rollback`, `verify` or `clean` does its work
+and then can't print its report, it exits with 101.
+
+A batch goes only to the table that it was started on. If its path leads to another folder by the
+time that it has been read, or to a table with another seed, `apply` changes neither, says that the
+table was replaced, and exits with 5. Other builders may publish meanwhile.
 
 **Take care when you restore a backup.** The file `current` says which edition is published and
 which are kept, and an earlier copy of it is believed, however old. The next `apply`, `rollback` or
 `clean` then removes the later editions for good, so copy the folder first if you may want them.
+Hard links will do, as with `cp -al`, since no command writes to a file that's already there. While
+a reader is open on a later edition, `apply` and `rollback` publish nothing, say that it's still in
+use, and exit with 5. Run them again once it has closed.
 
 ## Size and speed
 
@@ -117,17 +124,36 @@ takes 2 to 6 s, in 10 MB of memory.
 
 A table needn't fit in memory, and nor need a batch: all but 8 MB of one waits in temporary files in
 the table's folder, so leave room there for it. Each core works on some tens of MB of it at a time,
-or on a few thousandths if that's more. All the lines for any one key are loaded together.
+or on a few thousandths if that's more.
+
+A log with many lines for each key is condensed as it arrives, to the last line for each, which can
+briefly take twice the room on disk. Its memory depends on its keys, and not on its length: 20 or 80
+million lines for 100,000 keys take about 100 MB, and 160 million for 20 million keys take 320 MB.
+The lines that any one key has left are loaded together.
 
 `lookup` answers a flood of keys in rounds, reading each shard once for all of its keys. A round's
 keys and answers take up to about 60% of the table's size in memory, or 1 GB if that's less, and up
-to twice that if the values are long.
+to twice that if the values are long. Absent keys read a long value at most once, so a million of
+them take under a second in a table of 2 GB, even if its values have 10 MB.
 
 src/layout.stet describes the folder, src/shard.stet a shard's file, and src/patch.stet a patch.
 Tables from earlier releases still open, and each shard changes format when a batch changes it.
 Until then, a command reads all of that shard to check it before it answers a key from it. An
 earlier release may not be able to read a table that this one has changed, and calls one damaged if
 it's set to keep more than one edition.
+
+### Limits
+
+- **Old tables.** On a table from the first or second release, `lookup` reads every shard again for
+  each request of about 5,000 keys or more. Ten million keys asked for in that way take 141 s, where
+  the second release took 26 s. In the first release's shards, each absent key may also read a long
+  value. To be rid of both, copy the table into a new one with `dump --framed`.
+- **Long keys.** A batch whose keys have over about 16 KB and whose values have over about 2 MB is
+  held whole in memory.
+- **Missing shards.** `verify` takes minutes if very many shards are missing: 105 s for 262,144.
+- **Other systems than Linux.** There, a reader isn't noticed once a restore has replaced its
+  edition's manifest with a new file, so its shards may be removed. The same goes anywhere for a
+  reader from an earlier release.
 
 ## How sure it is
 
@@ -152,7 +178,8 @@ the file that lists an edition's shards.
   The proofs below rest on this check.
 - Whenever `dump`, `verify` or a rewrite reads a shard's records, there are as many as the manifest
   says.
-- Every bucket that answers a key has passed a checksum that the manifest vouches for.
+- Every bucket that answers a key has passed a checksum that the manifest vouches for, when it was
+  read for that key or an earlier one.
 
 **Proved of a shard:**
 - A new shard has exactly as many slots as keys, and each key has a slot of its own. It gives each
@@ -164,15 +191,19 @@ the file that lists an edition's shards.
 - `get` prints the value that the key's shard has for it, patch included. It says that a key is
   absent only if that shard hasn't the key, or there's no such shard.
 - `lookup` finds the same answer for each key, whatever it was asked before, and keeps a round's
-  answers in order. For a round, that supposes that the first shard has no key that hashes below its
-  range, which `verify` checks. Cutting the input into lines, and printing, are only tested.
+  answers in order. What it remembers of long buckets never hides a key that's there. For a round,
+  that supposes that the first shard has no key that hashes below its range, which `verify` checks.
+  Cutting the input into lines, and printing, are only tested.
 
 **Proved of a batch:**
 - `apply` publishes nothing if it found a bad line, a `begin` or an `end` out of place, or a `begin`
   and no `end`. Finding those lines, and the line number that's reported, are only tested.
 - Sorting the changes by their hashes loses none, and the last change to a key wins. Each shard is
-  given just the changes in its range of hashes. Parsing the batch, and loading its changes back
-  from memory or from temporary files, are only tested.
+  given just the changes in its range of hashes. Parsing the batch, condensing a log, and
+  loading its changes back from memory or from temporary files, are only tested.
+- `apply` publishes only in the folder that it opened at its start, and only if the table there has
+  the seed that it had then. That it notices when the path has come to lead elsewhere is only
+  tested.
 - Without `--replace`, a sound shard gets all of its changes, and its other keys stay as they were.
   A shard that has no changes isn't read or written.
 - With `--replace`, a shard is read and checked, and is left with just the records that a new table
@@ -187,6 +218,10 @@ the file that lists an edition's shards.
 - Cleaning up removes no file of the published edition, or of one that it found a reader on. Finding
   the readers, by file locks, is only tested. So is what a file's name tells it: the kind of file,
   and the edition that it was written for.
+- `apply` and `rollback` write no edition if they found a reader on a later one. Finding it is only
+  tested.
+- No command opens a file that's already there for writing, but to try the lock on a manifest. That
+  a hard-linked copy therefore stays as it was is tested.
 
 **Proved of past editions:**
 - A new edition or a lower count pushes out just the oldest editions, and a higher count brings none
@@ -218,9 +253,13 @@ the file that lists an edition's shards.
 - A batch, a `keep` or a `rollback` happens whole or not at all, through a kill, a power cut or a
   disk fault at each file operation, on a simulated disk.
 - Two commands at once act as if one ran after the other, and an open reader keeps its edition.
-- A command stays with one table if its link is switched, and a batch's file that changes while it's
-  read is refused.
-- A batch needn't fit in memory, and a reader copes with more shards than it may have open files.
+- Through any restores, batches and rollbacks, open readers keep their answers, and hard-linked
+  copies their bytes.
+- A command stays with one table if its link is switched. A batch is refused if its table is
+  replaced, or if its file changes, while it's read.
+- A batch needn't fit in memory, however many lines its keys have, and a reader copes with more
+  shards than it may have open files.
+- Absent keys cost at most one read of the table, and a few KB each.
 - Damage is reported, and gives no wrong answer, even if it's a sound block from another edition.
   Checksums are for accidents, and don't stop a forger.
 - Tables from earlier releases still open, and keys still have the same hashes.
