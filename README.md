@@ -133,8 +133,8 @@ The lines that any one key has left are loaded together.
 
 `lookup` answers a flood of keys in rounds, reading each shard once for all of its keys. A round's
 keys and answers take up to about 60% of the table's size in memory, or 1 GB if that's less, and up
-to twice that if the values are long. Absent keys read a long value at most once, so a million of
-them take under a second in a table of 2 GB, even if its values have 10 MB.
+to twice that if the values are long. It remembers which keys it has seen beside a long value, so a
+million absent keys take under a second in a table of 2 GB, even if its values have 10 MB.
 
 src/layout.stet describes the folder, src/shard.stet a shard's file, and src/patch.stet a patch.
 Tables from earlier releases still open, and each shard changes format when a batch changes it.
@@ -220,8 +220,8 @@ the file that lists an edition's shards.
   and the edition that it was written for.
 - `apply` and `rollback` write no edition if they found a reader on a later one. Finding it is only
   tested.
-- No command opens a file that's already there for writing, but to try the lock on a manifest. That
-  a hard-linked copy therefore stays as it was is tested.
+- No command opens a file that's already there for writing, except to look for readers. It's only
+  tested that a hard-linked copy therefore stays as it was.
 
 **Proved of past editions:**
 - A new edition or a lower count pushes out just the oldest editions, and a higher count brings none

@@ -1,5 +1,6 @@
 // The `sealed` command: its options, what it prints and its exit codes.
 import cli
+import file_changes
 import io
 import system
 import ./batch { Mode }
@@ -20,10 +21,27 @@ import ./shard { Effort }
 import ./sizes { Sizes }
 import ./splitting { Search }
 
-// A file that's already there may be in a hard-linked copy too, so none is ever written to. This is
-// the only call that would open one for that, and `has_readers` needs it just to try a lock.
-claim never uses io.Folder.open_to_write except [presence.has_readers]
-claim never uses io.open_to_write
+// A file that's already there may be in a hard-linked copy too, so none is ever written to. Of
+// these ways to reach a file, only `has_readers` opens such a one for writing, and just to try a
+// lock.
+claim never uses files except [
+  files.read,
+  file_changes.remove_temps,
+  io.File.close,
+  io.File.lock,
+  io.File.resize,
+  io.File.write_at,
+  io.Folder.create_new,
+  io.Folder.lock,
+  io.Folder.open_or_create,
+  io.Folder.open_to_edit,
+  io.Folder.remove,
+  io.Folder.save,
+  io.Folder.sync,
+  io.Folder.sync_all,
+  presence.has_readers,
+  presence.mark,
+]
 
 // Builds and reads immutable lookup tables. Each table is a folder.
 type Command =
