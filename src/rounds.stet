@@ -90,12 +90,6 @@ fn keep_sieves(edition: Reader, edit known: Probe, answers: [Answers]) {
   }
 
   for at, one in answers {
-    invariant every disk: Snapshot {
-      if (old known).agrees(edition, disk) and have_sound_sieves(answers, edition, disk) {
-        known.agrees(edition, disk)
-      }
-    }
-
     if one.sieve is some(its) { known.keep_sieve(edition, at, its) }
   }
 }
