@@ -14,7 +14,7 @@ import server/scenarios {
 fn on_new_machine(scene: fn()) { scenarios.run(main, autostart: false, scene) }
 
 // Runs a scene that starts with an empty table, whose shards hold up to four keys.
-fn with_table(scene: fn()) { with_table_in(false, "--shard-keys 4", scene) }
+fn with_table(scene: fn()) { with_table_in(:usual, "--shard-keys 4", scene) }
 
 // With these, a few keys take the paths that a few million would.
 const tiny_sizes = Sizes {
@@ -30,17 +30,26 @@ const tiny_sizes = Sizes {
   max_round_memory: 600,
 }
 
-fn main_in_tiny_pieces() -> u8 { main_with(tiny_sizes) }
+// The size of the pieces that the program cuts its work into.
+type Pieces = usual | tiny
 
-fn with_table_in(is_in_tiny_pieces: Bool, options: Str, scene: fn()) {
-  scenarios.run(
-    () => if is_in_tiny_pieces { main_in_tiny_pieces() } else { main() },
-    autostart: false,
-    () => {
-      expect run_command("init t --seed 1 {options}") == CommandResult {}
-      scene()
-    },
-  )
+fn on_machine_with(sizes: Sizes, scene: fn()) {
+  scenarios.run(() => main_with(sizes), autostart: false, scene)
+}
+
+fn on_new_machine_in(pieces: Pieces, scene: fn()) {
+  match pieces {
+    :usual => on_new_machine(scene)
+    :tiny => on_machine_with(tiny_sizes, scene)
+  }
+}
+
+// Runs a scene that starts with an empty table, which `init` has made with these options.
+fn with_table_in(pieces: Pieces, options: Str, scene: fn()) {
+  on_new_machine_in(pieces, () => {
+    expect run_command("init t --seed 1 {options}") == CommandResult {}
+    scene()
+  })
 }
 
 fn printed(stdout: Str) -> CommandResult { CommandResult { stdout } }
@@ -208,7 +217,7 @@ test "get prints a value, and exits with 1 for a key that's absent" with scenari
 }
 
 test "lookup answers each line, and takes its bytes as they are" with scenarios {
-  with_table_in(each(false, true), "--shard-keys 4", () => {
+  with_table_in(each(Pieces.all), "--shard-keys 4", () => {
     _ = apply_lines(["put\ta\t1\n", "put\t\tblank\n"])
     expect run_command("lookup t", input: "\u{feff}a\na\r\n\na \na")
       == printed("absent\nfound\t1\nfound\tblank\nabsent\nfound\t1\n")
@@ -217,7 +226,7 @@ test "lookup answers each line, and takes its bytes as they are" with scenarios 
 
 test "a round has room for long keys, and for a long value that's asked for again and again"
     with scenarios {
-  with_table_in(true, "--shard-keys 4", () => {
+  with_table_in(:tiny, "--shard-keys 4", () => {
     (key, value) = ("k".repeat(each(7, 8, 16, 17, 128, 200)), "x".repeat(500))
     _ = apply_lines(puts(0, 40) + ["put\t{key}\t{value}\n"])
     expect run_command("lookup t", input: "{key}\nk1\n{key}s\n".repeat(20))
@@ -227,7 +236,7 @@ test "a round has room for long keys, and for a long value that's asked for agai
 
 test "a round stops at damage just where single lookups do" (which: u8, position: u16)
     with scenarios {
-  with_table_in(true, "--shard-keys 30", () => {
+  with_table_in(:tiny, "--shard-keys 30", () => {
     _ = apply_lines(puts(0, 50))
     name = listed_shards()[Int(which) % 2].name
     var contents = read_file_bytes("t/{name}") else panic("it's listed")
@@ -252,7 +261,7 @@ test "a round stops at damage just where single lookups do" (which: u8, position
 
 test "lookup answers a flood of keys without waiting for more, even if it ends in half a line"
     with scenarios {
-  with_table_in(each(false, true), "", () => {
+  with_table_in(each(Pieces.all), "", () => {
     _ = apply_lines(puts(0, 2))
     reader = start_command("lookup t")
     reader.type_text("k0\n".repeat(2000) + "k")
@@ -272,9 +281,9 @@ type Batches = List<List<Step>> where it.size <= 5
 test "after any batches, a table answers as a Map does" (
   batches: Batches,
   is_feeble: Bool,
-  is_in_tiny_pieces: Bool,
+  pieces: Pieces,
 ) with scenarios {
-  with_table_in(is_in_tiny_pieces, "--shard-keys 4", () => {
+  with_table_in(pieces, "--shard-keys 4", () => {
     var model = Map<Int, Text>()
     for steps in batches {
       var lines = List<Text>()
@@ -474,7 +483,7 @@ fn expect_value_or_damage(key_count: Size, value: Str, name: Str) {
 
 test "a block from a shard's earlier edition is reported, and its old values don't come back"
     with scenarios {
-  with_table_in(each(false, true), "--shard-keys 50", () => {
+  with_table_in(each(Pieces.all), "--shard-keys 50", () => {
     _ = apply_lines(puts(0, 100, "mon"))
     earlier = read_file_bytes("t/{listed_shards()[0].name}") else panic("it's listed")
     _ = apply_lines(puts(0, 100, "tue"))
@@ -485,7 +494,7 @@ test "a block from a shard's earlier edition is reported, and its old values don
 }
 
 test "so is a bucket from a shard's earlier patch" with scenarios {
-  with_patched_table(each(false, true), () => {
+  with_patched_table(each(Pieces.all), () => {
     earlier = read_file_bytes("t/{patch_names()[0]}") else panic("it's listed")
     _ = apply_lines(puts(0, 1, "now"))
     its = saved_manifest(3).shards[0].patch else panic("it's patched")
@@ -531,8 +540,8 @@ fn patch_names() -> List<Text> { file_names().filter(name => name.starts_with("p
 
 // Runs a scene on a table of one shard that's large enough to patch, and is two keys from full. The
 // first key has been changed since its file was written.
-fn with_patched_table(is_in_tiny_pieces: Bool, scene: fn()) {
-  with_table_in(is_in_tiny_pieces, "--shard-keys 402", () => {
+fn with_patched_table(pieces: Pieces, scene: fn()) {
+  with_table_in(pieces, "--shard-keys 402", () => {
     _ = apply_lines(puts(0, 400))
     expect apply_lines(puts(0, 1, "new"))[2] == "shards: 0 kept, 1 retired, 1 built"
     expect patch_names().size == 1
@@ -541,7 +550,7 @@ fn with_patched_table(is_in_tiny_pieces: Bool, scene: fn()) {
 }
 
 test "a patch replaces the last one, until the shard is written whole again" with scenarios {
-  with_patched_table(each(false, true), () => {
+  with_patched_table(each(Pieces.all), () => {
     written_first = listed_shards()[0].name
     _ = apply_lines(["del\tk1\n"] + puts(400, 401))
     expect listed_shards() == [ListedShard { name: written_first, key_count: 400 }]
@@ -564,7 +573,7 @@ test "a patch replaces the last one, until the shard is written whole again" wit
 }
 
 test "a patched shard is split when it has too many keys" with scenarios {
-  with_patched_table(false, () => {
+  with_patched_table(:usual, () => {
     _ = apply_lines(puts(400, 402))
     expect patch_names().size == 1
     expect apply_lines(puts(402, 403))[2] == "shards: 0 kept, 1 retired, 2 built"
@@ -573,7 +582,7 @@ test "a patched shard is split when it has too many keys" with scenarios {
 }
 
 test "a patched shard is split when it has too many bytes" with scenarios {
-  with_table_in(false, "--shard-bytes 1892", () => {
+  with_table_in(:usual, "--shard-bytes 1892", () => {
     _ = apply_lines(puts(0, 400))  // These have 1,890 bytes.
     for value in ["vv", "vvv"] { _ = apply_lines(puts(0, 1, value)) }
     expect patch_names().size == 1
@@ -582,7 +591,7 @@ test "a patched shard is split when it has too many bytes" with scenarios {
 }
 
 test "an open reader keeps its edition's patches" with scenarios {
-  with_patched_table(false, () => {
+  with_patched_table(:usual, () => {
     reader = start_reader()
     _ = apply_lines(puts(0, 400, "later"))
     reader.type_text("k0\n")
@@ -594,7 +603,7 @@ test "an open reader keeps its edition's patches" with scenarios {
 
 test "a patch that's damaged or missing is reported, and the old value doesn't come back"
     with scenarios {
-  with_patched_table(each(false, true), () => {
+  with_patched_table(each(Pieces.all), () => {
     name = patch_names()[0]
     var contents = read_file_bytes("t/{name}") else panic("it's listed")
     match each("header", "bucket", "cut", "missing") {
@@ -613,7 +622,7 @@ test "a patch that's damaged or missing is reported, and the old value doesn't c
 }
 
 test "a shard isn't patched if any part of its file is damaged" with scenarios {
-  with_patched_table(false, () => {
+  with_patched_table(:usual, () => {
     name = listed_shards()[0].name
     var contents = read_file_bytes("t/{name}") else panic("it's listed")
     contents[contents.size / each(2, 3)] ^= 1
@@ -625,7 +634,7 @@ test "a shard isn't patched if any part of its file is damaged" with scenarios {
 
 test "whatever fails, a patch is published whole or not at all" with scenarios {
   set_time_limit(120s)
-  with_patched_table(false, () => {
+  with_patched_table(:usual, () => {
     check_all_or_nothing("apply t", input: puts(1, 2, "new")[0], reads: [
       "get t k0", "get t k1", "stat t",
     ])
@@ -634,7 +643,7 @@ test "whatever fails, a patch is published whole or not at all" with scenarios {
 
 test "a shard is written whole if a patch's hash isn't found, and no change is lost"
     with scenarios {
-  with_patched_table(each(false, true), () => {
+  with_patched_table(each(Pieces.all), () => {
     lines = puts(1, 4, "new")
     expect run_command("apply t --attempts 1 --tries 1 --no-split", input: lines.join(""))
       == refused(3, "no hash was found for a shard of 400 keys")
@@ -658,7 +667,7 @@ fn key_with_route_up_to(highest: Int, start: Int) -> Int {
 }
 
 test "a shard isn't patched for a change at or below its first route" with scenarios {
-  with_patched_table(each(false, true), () => {
+  with_patched_table(each(Pieces.all), () => {
     first_route = saved_manifest(2).shards[0].first_route
     if each("below", "at") == "below" {
       key = key_with_route_up_to(first_route - 1, 400)
@@ -695,7 +704,7 @@ fn expect_wide_table(model: Map<Int, Text>) {
 // Runs a scene on a table of 16 shards that are large enough to patch, and passes it a model of
 // that. With so few tries, most of their hashes aren't found at the first attempt.
 fn with_wide_table(scene: fn(edit Map<Int, Text>)) {
-  with_table_in(false, "--shard-keys 210", () => {
+  with_table_in(:usual, "--shard-keys 210", () => {
     _ = apply_lines(puts(0, wide_key_count), "--attempts 999 --tries 8")
     var model = Map.of_pairs(List.filled_by(wide_key_count, key => (key, copy "v")))
     scene(edit model)
@@ -794,7 +803,7 @@ test "of two inits at once, one makes the table" with scenarios {
 const golden_table = embed "../test/golden/"
 
 test "a table that an earlier release wrote can still be read and changed" with scenarios {
-  scenarios.run(main_in_tiny_pieces, autostart: false, () => {
+  on_new_machine_in(:tiny, () => {
     for (name, contents) in golden_table { write_file("t/{name}", contents) }
     expect run_command("verify t") == printed("edition 1 is sound\n")
     expect run_command("get t k15") == printed("x".repeat(300) + "\n")
@@ -807,7 +816,7 @@ test "a table that an earlier release wrote can still be read and changed" with 
 }
 
 test "a bad line's number counts the lines of every piece before it" with scenarios {
-  with_table_in(true, "", () => {
+  with_table_in(:tiny, "", () => {
     write_file("batch", puts(0, 20).join("") + "put\tk\n" + puts(0, 9).join("") + "other\n")
     expect run_command("apply t batch")
       == refused(2, "line 21: expected put<TAB>KEY<TAB>VALUE or del<TAB>KEY")
@@ -822,9 +831,9 @@ type FewRuns = List<Run> where it.size <= 3
 type RunBatches = List<FewRuns> where it.size <= 3
 
 // Returns all that's printed by applying each batch, and listing the shards and keys after it.
-fn transcript(is_in_tiny_pieces: Bool, options: Str, batches: RunBatches) -> List<Text> {
+fn transcript(pieces: Pieces, options: Str, batches: RunBatches) -> List<Text> {
   var lines = List<Text>()
-  with_table_in(is_in_tiny_pieces, options, () => {
+  with_table_in(pieces, options, () => {
     for runs in batches {
       lines += apply_lines(runs.flat_map(run => match run {
         :put(first, count, size) => puts(first, first + count, "x".repeat(size % 8))
@@ -842,7 +851,7 @@ fn transcript(is_in_tiny_pieces: Bool, options: Str, batches: RunBatches) -> Lis
 test "a rebuild in bulk makes the same shards as a plain one" (batches: RunBatches, limit: u8)
     with scenarios {
   options = "--shard-keys {[7, 30, 100][limit % 3]} --shard-bytes {[150, 9999][limit % 2]}"
-  expect transcript(true, options, batches) == transcript(false, options, batches)
+  expect transcript(:tiny, options, batches) == transcript(:usual, options, batches)
 }
 
 test "that holds for a first batch, and for one that overrides, deletes or changes nothing"
@@ -853,7 +862,7 @@ test "that holds for a first batch, and for one that overrides, deletes or chang
   ]
 
   options = "--shard-keys {each(1, 3, 7, 60)}"
-  expect transcript(true, options, batches) == transcript(false, options, batches)
+  expect transcript(:tiny, options, batches) == transcript(:usual, options, batches)
 }
 
 test "and for values so long that it's their bytes that divide the work" with scenarios {
@@ -863,9 +872,9 @@ test "and for values so long that it's their bytes that divide the work" with sc
     puts(60, 120, "y".repeat(17)) + puts(7, 8, "z".repeat(6000)),
   ]
   var listings = List<Text>()
-  for is_in_tiny_pieces in [false, true] {
+  for pieces in Pieces.all {
     with_table_in(
-      is_in_tiny_pieces,
+      pieces,
       options,
       () => for lines in batches {
         _ = apply_lines(lines)
@@ -881,7 +890,7 @@ test "and for values so long that it's their bytes that divide the work" with sc
 test "whatever fails, a batch that waits in temporary files is published whole or not at all"
     with scenarios {
   set_time_limit(120s)
-  with_table_in(true, "--shard-keys 12", () => {
+  with_table_in(:tiny, "--shard-keys 12", () => {
     write_file("batch", puts(0, 16).join(""))
     check_all_or_nothing("apply t batch", reads: ["dump t", "stat t"])
   })
@@ -894,8 +903,8 @@ const golden_patched_table = embed "../test/golden_patched/"
 const golden_listed_table = embed "../test/golden_listed/"
 
 test "so can one that has buckets and a patch" with scenarios {
-  files = if each(false, true) { golden_listed_table } else { golden_patched_table }
-  scenarios.run(main_in_tiny_pieces, autostart: false, () => {
+  files = each(golden_patched_table, golden_listed_table)
+  on_new_machine_in(:tiny, () => {
     for (name, contents) in files { write_file("t/{name}", contents) }
     expect patch_names().size == 1
     expect run_command("verify t") == printed("edition 2 is sound\n")
@@ -911,7 +920,7 @@ test "so can one that has buckets and a patch" with scenarios {
 
 test "a sound bucket from another edition is reported, even if no header lists its checksum"
     with scenarios {
-  with_table_in(each(false, true), "", () => {
+  with_table_in(each(Pieces.all), "", () => {
     for (name, contents) in golden_patched_table { write_file("t/{name}", contents) }
     listing = saved_manifest(2).shards[0]
     (shard_name, patch_name) = (layout.shard_name(listing), patch_names()[0])
@@ -945,10 +954,8 @@ fn give_other_values(edit bytes: List<u8>, listing: Listing, hasher: Hasher, key
 }
 
 // Runs a scene in which the link `live` leads to the table t, and u is another table.
-fn with_linked_tables(scene: fn()) { with_linked_tables_in(false, scene) }
-
-fn with_linked_tables_in(is_in_tiny_pieces: Bool, scene: fn()) {
-  with_table_in(is_in_tiny_pieces, "--shard-keys 4", () => {
+fn with_linked_tables(pieces: Pieces, scene: fn()) {
+  with_table_in(pieces, "--shard-keys 4", () => {
     _ = apply_lines(puts(0, 16, "monday"))
     _ = run_command("init u --seed 2 --shard-keys 4")
     _ = run_command("apply u", input: puts(0, 16, "other").join(""))
@@ -966,7 +973,7 @@ fn link_live_to(folder: Path) {
 }
 
 test "an open reader keeps its table when its link is pointed at another" with scenarios {
-  with_linked_tables(() => {
+  with_linked_tables(:usual, () => {
     reader = start_reader("live")
     link_live_to("u")
     finish_reader(reader, "monday")
@@ -974,7 +981,7 @@ test "an open reader keeps its table when its link is pointed at another" with s
 }
 
 test "a builder harms no other table when its link is pointed at one" with scenarios {
-  with_linked_tables(() => {
+  with_linked_tables(:usual, () => {
     write_file("batch", puts(0, 16, "tuesday").join(""))
     _ = sim.pause_at_file_operation(
       50,
@@ -994,7 +1001,7 @@ data Aftermath { result: CommandResult, files: List<(Text, List<u8>?)> }
 // 0. Also returns whether the command got that far.
 fn run_while_relinking(command: Str, operation: Int) -> (Aftermath, Bool) {
   var aftermath = Aftermath { result: CommandResult {}, files: [] }, was_relinked = true
-  with_linked_tables(() => {
+  with_linked_tables(:usual, () => {
     write_file("batch", puts(0, 2, "tuesday").join(""))
     if operation == 0 {
       link_live_to("u")
@@ -1054,7 +1061,7 @@ test "a batch's file that's written to while it's read isn't published as a mixt
   (first, second) = (puts(0, 9, "mon"), each(puts(0, 9, "tue"), puts(0, 12, "tue")))
   for operation in 1..9999 {
     var was_rewritten = true
-    with_table_in(true, "", () => {
+    with_table_in(:tiny, "", () => {
       write_file("batch", first.join(""))
       (result, rewritten) = sim.pause_at_file_operation(
         operation,
@@ -1092,7 +1099,7 @@ test "a table that has lost the file `current` is damaged, and isn't taken for n
 
 test "whichever file is missing, each command that needs it says so, and removes no other"
     with scenarios {
-  with_patched_table(false, () => {
+  with_patched_table(:usual, () => {
     names = file_names()
     lost = each(names)
     remove_file("t/{lost}")
@@ -1131,7 +1138,7 @@ test "a round doesn't read a damaged shard of the second release again for each 
 }
 
 test "wherever the damage is, a round stops reading a shard once it has failed" with scenarios {
-  files = if each(false, true) { golden_listed_table } else { golden_patched_table }
+  files = each(golden_patched_table, golden_listed_table)
   on_new_machine(() => {
     for (name, contents) in files { write_file("t/{name}", contents) }
     name = each(listed_shards()[0].name, patch_names()[0])
@@ -1214,7 +1221,7 @@ test "nor does it if the disk fails at any of its calls" with scenarios {
 }
 
 test "a framed dump has its `end` only if it has every record" with scenarios {
-  with_table_in(false, "--shard-keys 1", () => {
+  with_table_in(:usual, "--shard-keys 1", () => {
     expect run_command("dump u --framed") == refused(2, "there's no table in that folder")
     expect run_command("dump t --framed") == printed("begin\nend\n")
     _ = apply_lines(["put\tLHR\tHeathrow\n", "put\tTXL\tTegel\n"])
@@ -1274,7 +1281,7 @@ const unfinished = "the line has no ending, so the batch may have been cut short
 
 test "a framed batch that's cut short at any byte changes nothing" with scenarios {
   (is_from_file, ending) = (each(false, true), each("\n", "\r\n"))
-  with_table_in(each(false, true), "", () => {
+  with_table_in(each(Pieces.all), "", () => {
     _ = apply_lines(puts(0, 2))
     lines = ["begin", "del\tk0", "put\tk1\tend", "put\tend\t", "del\tend", "put\tk2\tbegin", "end"]
     text = lines.join(ending) + ending
@@ -1339,10 +1346,10 @@ test "any lines are refused just where a plain loop would, in a frame or not" (
   has_returns: Bool,
   has_tail: Bool,
   is_from_file: Bool,
-  is_in_tiny_pieces: Bool,
+  pieces: Pieces,
 ) with scenarios {
   ending = if has_returns { "\r\n" } else { "\n" }
-  with_table_in(is_in_tiny_pieces, "", () => {
+  with_table_in(pieces, "", () => {
     for inner in [middle.filter(line => line.is_change), middle] {
       for lines in [inner, [SomeLine.begin] + inner, [SomeLine.begin] + inner + [SomeLine.end]] {
         expect_as_modeled(lines, ending, has_tail, is_from_file)
@@ -1358,7 +1365,7 @@ test "so is every short batch, wherever its pieces are cut" with scenarios {
 
   // With pieces of one byte, each line of a file is a piece of its own.
   sizes = Sizes { ..tiny_sizes, batch_piece: each(1, 24) }
-  scenarios.run(() => main_with(sizes), autostart: false, () => {
+  on_machine_with(sizes, () => {
     _ = run_command("init t --seed 1")
     for count in 0..=4 {
       for choice in 0..4.pow(count) {
@@ -1420,7 +1427,7 @@ fn remove_table() {
 }
 
 test "a slow pipe holds up no other builder, and keeps no old edition" with scenarios {
-  with_table_in(each(false, true), "--shard-keys 4", () => {
+  with_table_in(each(Pieces.all), "--shard-keys 4", () => {
     _ = apply_lines(puts(0, 8))
     slow = start_command("apply t")
     slow.type_text("begin\n" + puts(0, 12, "slow").join(""))
@@ -1556,7 +1563,7 @@ fn readings(options: Str = "") -> List<CommandResult> {
 fn not_kept(edition: Int) -> CommandResult { refused(2, "edition {edition} isn't kept") }
 
 test "a past edition reads just as it did when it was published" with scenarios {
-  with_table_in(each(false, true), "--shard-keys 402", () => {
+  with_table_in(each(Pieces.all), "--shard-keys 402", () => {
     keep_latest(9)
     var first_readings = List<List<CommandResult>>()
     for lines in [puts(0, 400), puts(0, 1, "new"), ["del\tk3\n"], puts(0, 500, "last")] {
@@ -1681,7 +1688,7 @@ test "a rollback to just the published shards publishes nothing, but removes old
 
 test "a rollback brings back a shard's earlier patch, which the next batch builds on"
     with scenarios {
-  with_patched_table(false, () => {
+  with_patched_table(:usual, () => {
     keep_latest(2)
     _ = apply_lines(puts(1, 2, "bad"))
     roll_back(2, 4)
@@ -1778,7 +1785,7 @@ fn dels(first: Int, end: Int) -> List<Text> {
 }
 
 test "a bad batch can be seen and undone" with scenarios {
-  with_table_in(false, "", () => {
+  with_table_in(:usual, "", () => {
     keep_latest(3)
     _ = apply_lines(["put\tLHR\tHeathrow\n", "put\tTXL\tTegel\n"])
     expect apply_lines(["put\tLHR\tHeathrow\n", "del\tTXL\n"]) == [
@@ -1798,7 +1805,7 @@ test "a bad batch can be seen and undone" with scenarios {
 
 test "a diff has just the keys that differ, either way, however the shards were split or patched"
     with scenarios {
-  with_table_in(false, "--shard-keys {each(1, 7, 402)}", () => {
+  with_table_in(:usual, "--shard-keys {each(1, 7, 402)}", () => {
     keep_latest(9)
     _ = apply_lines(puts(0, 400))
     _ = apply_lines(puts(0, 1, "new") + dels(1, 2))
@@ -1946,7 +1953,7 @@ test "after any batches, rollbacks and counts, a table is as a list of Maps woul
 ) with scenarios {
   set_time_limit(120s)
   (shard_keys, key_count, longest) = if is_patched { (210, 400, 3) } else { (4, 20, 12) }
-  with_table_in(false, "--shard-keys {shard_keys}", () => {
+  with_table_in(:usual, "--shard-keys {shard_keys}", () => {
     var model = History { kept: [(0, Map())] }
     model.follow(:keep(3), longest)
     _ = apply_lines(puts(0, key_count))
@@ -2043,7 +2050,7 @@ test "a table that keeps one edition has the `current` that earlier releases wro
 fn replace_with(lines: [Text]) -> List<Text> { apply_lines(lines, "--replace") }
 
 test "a table can be made to match a whole export" with scenarios {
-  with_table_in(each(false, true), "", () => {
+  with_table_in(each(Pieces.all), "", () => {
     _ = apply_lines(["put\tLHR\tHeathrow\n", "put\tTXL\tTegel\n", "put\tCDG\tRoissy\n"])
     (lhr, cdg, ber) =
       ("put\tLHR\tHeathrow\n", "put\tCDG\tCharles de Gaulle\n", "put\tBER\tBrandenburg\n")
@@ -2072,7 +2079,7 @@ test "a table can be made to match a whole export" with scenarios {
 
 test "a replacement keeps the shards that stay the same, and drops those that it doesn't mention"
     with scenarios {
-  with_table_in(each(false, true), "--shard-keys 4", () => {
+  with_table_in(each(Pieces.all), "--shard-keys 4", () => {
     _ = apply_lines(puts(0, 16))
     expect replace_with(puts(0, 16)) == ["edition 1 is unchanged"]
 
@@ -2093,7 +2100,7 @@ test "a replacement keeps the shards that stay the same, and drops those that it
 }
 
 test "an export that's small enough to be a patch still deletes the other keys" with scenarios {
-  with_patched_table(each(false, true), () => {
+  with_patched_table(each(Pieces.all), () => {
     expect replace_with(puts(0, 1, "new") + puts(1, 400)) == ["edition 2 is unchanged"]
     expect replace_with(puts(0, 2, "new"))[1] == "keys: 0 added, 1 replaced, 398 deleted"
     expect_contents(puts(0, 2, "new"))
@@ -2106,7 +2113,7 @@ const no_lines = "expected begin or a change, so the batch may have been cut sho
 test "a framed export that's cut short at any byte, even its first, changes nothing"
     with scenarios {
   is_from_file = each(false, true)
-  with_table_in(each(false, true), "", () => {
+  with_table_in(each(Pieces.all), "", () => {
     expect replace_with([]) == ["edition 0 is unchanged"]
     _ = apply_lines(puts(0, 3))
     text = "begin\nput\tk1\tnew\nend\n"
@@ -2135,7 +2142,7 @@ test "a framed export that's cut short at any byte, even its first, changes noth
 }
 
 test "whichever file is damaged, what `dump` printed replaces no table's records" with scenarios {
-  with_linked_tables(() => {
+  with_linked_tables(:usual, () => {
     write_file("u/{each(file_names("u"))}", "junk\n")
     dumped = run_command(each("dump u", "dump u --framed"))
     expect dumped.exit_code == 4
@@ -2184,12 +2191,13 @@ fn plain_report(edition: Int, before: Records, after: Records) -> List<Text> {
   ["published edition {edition + 1}", "keys: {added} added, {replaced} replaced, {deleted} deleted"]
 }
 
-// Applies each batch, as a replacement if its flag is set, and checks the table against a Map.
-// After a replacement, it also has to answer as a new table does that's given only that batch.
-fn expect_like_new_tables(batches: [(FewRuns, Bool)], options: Str) {
+// Applies each batch, and checks the table against a Map. After a replacement, it also has to
+// answer as a new table does that's given only that batch.
+fn expect_like_new_tables(batches: [(FewRuns, Mode)], options: Str) {
   keys = List.filled_by(400, key => "k{key}\n").join("")
   var model = Records(), edition = 0
-  for i, (runs, is_replacement) in batches {
+  for i, (runs, mode) in batches {
+    is_replacement = mode == :replace
     var next = if is_replacement { Records() } else { copy model }
     lines = ["begin\n"] + follow_runs(edit next, runs) + ["end\n"]
     report = apply_lines(lines, if is_replacement { "--replace {options}" } else { options })
@@ -2209,16 +2217,16 @@ fn expect_like_new_tables(batches: [(FewRuns, Bool)], options: Str) {
   }
 }
 
-type MixedBatches = List<(FewRuns, Bool)> where it.size <= 4
+type MixedBatches = List<(FewRuns, Mode)> where it.size <= 4
 
 test "after any batches, a replacement leaves what a new table would have, and counts as a Map does" (
   batches: MixedBatches,
   limit: u8,
   is_feeble: Bool,
-  is_in_tiny_pieces: Bool,
+  pieces: Pieces,
 ) with scenarios {
   set_time_limit(120s)
-  with_table_in(is_in_tiny_pieces, "--shard-keys {[7, 30, 400][limit % 3]}", () => {
+  with_table_in(pieces, "--shard-keys {[7, 30, 400][limit % 3]}", () => {
     expect_like_new_tables(batches, if is_feeble { "--attempts 1 --tries 1" } else { "" })
   })
 }
@@ -2233,14 +2241,14 @@ test "that holds in bulk, for an export that shrinks, shifts, grows or deletes a
     [:put(7, 1, 1)],
   )
 
-  with_table_in(true, "--shard-keys {each(3, 60, 400)}", () => {
-    expect_like_new_tables([([:put(0, 150, 1)], false), (export, true)], "")
+  with_table_in(:tiny, "--shard-keys {each(3, 60, 400)}", () => {
+    expect_like_new_tables([([:put(0, 150, 1)], :update), (export, :replace)], "")
   })
 }
 
 test "a damaged shard fails a replacement, even one that would leave none of its keys"
     with scenarios {
-  with_table_in(each(false, true), "--shard-keys 4", () => {
+  with_table_in(each(Pieces.all), "--shard-keys 4", () => {
     _ = apply_lines(puts(0, 16))
     name = listed_shards()[each(0, 3)].name
     write_file("t/{name}", "junk\n")
@@ -2252,7 +2260,7 @@ test "a damaged shard fails a replacement, even one that would leave none of its
 }
 
 test "so does a hash that isn't found, unless its shard may be split" with scenarios {
-  with_table_in(false, "", () => {
+  with_table_in(:usual, "", () => {
     _ = apply_lines(puts(30, 50))
     feeble = "--replace --attempts 2 --tries 1"
     expect run_command("apply t {feeble} --no-split", input: puts(0, 40).join(""))
@@ -2529,7 +2537,7 @@ fn finish_builder(builder: HostProcess, text: Str = "") -> CommandResult {
 }
 
 test "an export doesn't go to the table that its link has been switched to" with scenarios {
-  with_linked_tables(() => {
+  with_linked_tables(:usual, () => {
     builder = start_builder("live --replace", puts(20, 24).join(""))
     link_live_to("u")
     result = finish_builder(builder)
@@ -2611,7 +2619,7 @@ test "whatever happens to its path, a batch goes to the table that it was starte
   (upheaval, options) = (each(Upheaval.all), each("", "--replace"))
   (early_count, is_whole) = each((0, true), (20, true), (20, false))
   lines = puts(0, 30, "new")
-  with_linked_tables_in(true, () => {
+  with_linked_tables(:tiny, () => {
     builder = start_builder("live {options}", "begin\n" + lines[..early_count].join(""))
     upheaval.begin()
     builder.type_text(lines[early_count..25].join(""))
@@ -2650,7 +2658,7 @@ test "a log that's condensed as it arrives leaves what a Map would" (
   }
 
   var model = Records(), next = Records()
-  with_table_in(true, "--shard-keys 7", () => {
+  with_table_in(:tiny, "--shard-keys 7", () => {
     _ = apply_lines(follow_runs(edit model, [:put(9, stored_count, 1)]))
     if not is_replacement { next = copy model }
     lines = ["begin\n"] + follow_runs(edit next, runs.repeat(2))
@@ -2666,7 +2674,7 @@ test "a log that's condensed as it arrives leaves what a Map would" (
 test "whatever fails, such a log is published whole or not at all" with scenarios {
   set_time_limit(120s)
   sizes = Sizes { ..tiny_sizes, batch_piece: 100, part_count: 2, job_changes: 99, job_bytes: 999 }
-  scenarios.run(() => main_with(sizes), autostart: false, () => {
+  on_machine_with(sizes, () => {
     _ = run_command("init t --seed 1")
     write_file("batch", List.filled_by(9, day => puts(0, 3, "{day}")).flatten().join(""))
     check_all_or_nothing("apply t batch", reads: ["dump t", "stat t"])
@@ -2675,7 +2683,7 @@ test "whatever fails, such a log is published whole or not at all" with scenario
 
 test "a short log is applied, and a later edition that nobody has open goes without a word"
     with scenarios {
-  with_table_in(each(false, true), "", () => {
+  with_table_in(each(Pieces.all), "", () => {
     turns = List.filled_by(5, i => {
       "put\tLHR\tlhr {i + 1}\nput\tTXL\ttxl {i + 1}\nput\tCDG\tcdg {i + 1}\n"
     })
