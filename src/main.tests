@@ -58,6 +58,50 @@ fn refused(exit_code: Int, message: Str) -> CommandResult {
   CommandResult { exit_code, stderr: "sealed: {message}\n" }
 }
 
+fn no_table() -> CommandResult { refused(2, "there's no table in that folder") }
+
+fn no_hash(key_count: Int) -> CommandResult {
+  refused(3, "no hash was found for a shard of {key_count} keys")
+}
+
+fn damage_to(name: Str) -> Text { "the file {name} is damaged or missing" }
+
+fn damaged(name: Str) -> CommandResult { refused(4, damage_to(name)) }
+
+// What may be wrong with a line of a batch.
+const not_a_change = "expected put<TAB>KEY<TAB>VALUE or del<TAB>KEY"
+const unfinished = "the line has no ending, so the batch may have been cut short"
+const no_end = "expected end, so the batch may have been cut short"
+const no_lines = "expected begin or a change, so the batch may have been cut short"
+
+fn bytes_of(name: Str) -> List<u8> { read_file_bytes("t/{name}") else panic("t has no {name}") }
+
+// Flips the bits of `mask` in one byte of a table's file. A position past the end wraps around.
+fn flip_bits(name: Str, position: Int, mask: u8 = 1) {
+  var contents = bytes_of(name)
+  contents[position % contents.size] ^= mask
+  write_file("t/{name}", contents)
+}
+
+fn cut_short(name: Str, size: Size) { write_file("t/{name}", bytes_of(name)[..size]) }
+
+fn fill_with_junk(name: Str) { write_file("t/{name}", "junk\n") }
+
+// The test runs once for each of these ways.
+fn remove_or_fill_with_junk(name: Str) {
+  if each("remove", "junk") == "remove" { remove_file("t/{name}") } else { fill_with_junk(name) }
+}
+
+// Harms a shard's file or a patch. The test runs once for each way, of which one cuts it to a size.
+fn harm_each_part(name: Str, cut_size: Size) {
+  match each("header", "bucket", "cut", "missing") {
+    "header" => flip_bits(name, 4)
+    "bucket" => flip_bits(name, bytes_of(name).size - 1)
+    "cut" => cut_short(name, cut_size)
+    else => remove_file("t/{name}")
+  }
+}
+
 // The lines that give the keys from k`first` up to k`end` a value.
 fn puts(first: Int, end: Int, value: Str = "v") -> List<Text> {
   List.filled_by(end - first, n => "put\tk{first + n}\t{value}\n")
@@ -114,16 +158,16 @@ test "options are checked" with scenarios {
   on_new_machine(() => {
     option = each("--shard-keys 0", "--shard-keys 32769", "--shard-bytes 0", "--seed x")
     expect run_command("init t {option}").exit_code == 2
-    expect run_command("stat t") == refused(2, "there's no table in that folder")
+    expect run_command("stat t") == no_table()
   })
 }
 
 test "a damaged or missing manifest is reported" with scenarios {
   with_table(() => {
     remove_file("t/edition-0")
-    expect run_command("stat t") == refused(4, "the file edition-0 is damaged or missing")
+    expect run_command("stat t") == damaged("edition-0")
     write_file("t/current", "0\n")
-    expect run_command("stat t") == refused(4, "the file current is damaged or missing")
+    expect run_command("stat t") == damaged("current")
   })
 }
 
@@ -182,9 +226,9 @@ test "a shard that loses all its keys is dropped" with scenarios {
 test "a batch with a bad line changes nothing" with scenarios {
   with_table(() => {
     expect run_command("apply t", input: "put\ta\t1\nput b 2\n")
-      == refused(2, "line 2: expected put<TAB>KEY<TAB>VALUE or del<TAB>KEY")
+      == refused(2, "line 2: {not_a_change}")
     expect run_command("apply t nothing") == refused(5, `"nothing": no such file or folder`)
-    expect run_command("apply u") == refused(2, "there's no table in that folder")
+    expect run_command("apply u") == no_table()
     expect_contents([])
   })
 }
@@ -194,7 +238,7 @@ test "if no hash is found, the shard is split or the edition stays as it was" wi
     _ = run_command("init t --seed 1")
     _ = apply_lines(puts(0, 39))
     expect run_command("apply t --attempts 2 --tries 1 --no-split", input: puts(39, 40)[0])
-      == refused(3, "no hash was found for a shard of 40 keys")
+      == no_hash(40)
     expect run_command("stat t") == printed("edition 1\nkeys 39\nshards 1\n")
     expect_contents(puts(0, 39))
     expect_no_leftovers(1)
@@ -239,9 +283,7 @@ test "a round stops at damage just where single lookups do" (which: u8, position
   with_table_in(:tiny, "--shard-keys 30", () => {
     _ = apply_lines(puts(0, 50))
     name = listed_shards()[Int(which) % 2].name
-    var contents = read_file_bytes("t/{name}") else panic("it's listed")
-    contents[Int(position) % contents.size] ^= 1
-    write_file("t/{name}", contents)
+    flip_bits(name, position)
 
     var expected = CommandResult {}
     for n in 0..50 {
@@ -391,8 +433,7 @@ test "a batch that fails partway leaves no files behind" with scenarios {
     _ = apply_lines(puts(0, 16))
     last = listed_shards()[3].name
     write_file("t/{last}", "damaged")
-    expect run_command("apply t", input: puts(0, 16, "new").join(""))
-      == refused(4, "the file {last} is damaged or missing")
+    expect run_command("apply t", input: puts(0, 16, "new").join("")) == damaged(last)
     expect_no_leftovers(1)
   })
 }
@@ -404,8 +445,8 @@ test "verify names each shard that's damaged or missing" with scenarios {
 
     names = listed_shards().map(listed => listed.name)
     remove_file("t/{names[0]}")
-    write_file("t/{names[2]}", read_file_bytes("t/{names[3]}") else panic("it's listed"))
-    messages = [names[0], names[2]].map(name => "sealed: the file {name} is damaged or missing\n")
+    write_file("t/{names[2]}", bytes_of(names[3]))
+    messages = [names[0], names[2]].map(name => damaged(name).stderr)
     expect run_command("verify t") == CommandResult { exit_code: 4, stderr: messages.join("") }
   })
 }
@@ -426,12 +467,12 @@ test "verify notices a key that's below its shard's range" with scenarios {
     _ = apply_lines(puts(0, 16))
     var forged = saved_manifest(1)
     edit listing = forged.shards[each(0, 1)]
-    file = read_file_bytes("t/{layout.shard_name(listing)}") else panic("it's listed")
+    file = bytes_of(layout.shard_name(listing))
     listing.first_route += 1
     name = layout.shard_name(listing)
     write_file("t/{name}", file)
     write_file("t/edition-1", manifest.encode(forged))
-    expect run_command("verify t") == refused(4, "the file {name} is damaged or missing")
+    expect run_command("verify t") == damaged(name)
   })
 }
 
@@ -442,11 +483,9 @@ test "a changed bit in any file is reported, and gives no wrong answer" (which: 
     _ = apply_lines(puts(0, 7) + puts(7, 8, long))
     names = ["current", "edition-1"] + listed_shards().map(listed => listed.name)
     name = names[Int(which) % names.size]
-    var contents = read_file_bytes("t/{name}") else panic("it's listed")
-    contents[Int(position) / 8 % contents.size] ^= 1 << (position % 8)
-    write_file("t/{name}", contents)
+    flip_bits(name, position / 8, 1 << (position % 8))
 
-    complaint = refused(4, "the file {name} is damaged or missing")
+    complaint = damaged(name)
     expect run_command("verify t") == complaint
     expect run_command("apply t", input: puts(0, 8, "new").join("")) == complaint
     for n in 0..10 {
@@ -463,7 +502,7 @@ test "a changed bit in any file is reported, and gives no wrong answer" (which: 
 
 // Overwrites part of a file with the same part of another, as a disk does when it loses a write.
 fn bring_back(name: Str, earlier: [u8], start: Size, end: Size) {
-  var contents = read_file_bytes("t/{name}") else panic("it's listed")
+  var contents = bytes_of(name)
   expect contents[start..end] != earlier[start..end]
   contents[start..end].copy_from(earlier[start..end])
   write_file("t/{name}", contents)
@@ -471,7 +510,7 @@ fn bring_back(name: Str, earlier: [u8], start: Size, end: Size) {
 
 // Expects each of the first keys to give this value or to report the file, and some to report it.
 fn expect_value_or_damage(key_count: Size, value: Str, name: Str) {
-  complaint = refused(4, "the file {name} is damaged or missing")
+  complaint = damaged(name)
   expect run_command("verify t") == complaint
   outcomes = List.filled_by(key_count, n => run_command("get t k{n}"))
   expect outcomes.all(outcome => outcome == printed("{value}\n") or outcome == complaint)
@@ -485,7 +524,7 @@ test "a block from a shard's earlier edition is reported, and its old values don
     with scenarios {
   with_table_in(each(Pieces.all), "--shard-keys 50", () => {
     _ = apply_lines(puts(0, 100, "mon"))
-    earlier = read_file_bytes("t/{listed_shards()[0].name}") else panic("it's listed")
+    earlier = bytes_of(listed_shards()[0].name)
     _ = apply_lines(puts(0, 100, "tue"))
     name = listed_shards()[0].name
     bring_back(name, earlier, 200, 550)
@@ -495,7 +534,7 @@ test "a block from a shard's earlier edition is reported, and its old values don
 
 test "so is a bucket from a shard's earlier patch" with scenarios {
   with_patched_table(each(Pieces.all), () => {
-    earlier = read_file_bytes("t/{patch_names()[0]}") else panic("it's listed")
+    earlier = bytes_of(patch_names()[0])
     _ = apply_lines(puts(0, 1, "now"))
     its = saved_manifest(3).shards[0].patch else panic("it's patched")
     bring_back(patch_names()[0], earlier, its.summary.header_size(), earlier.size)
@@ -605,16 +644,8 @@ test "a patch that's damaged or missing is reported, and the old value doesn't c
     with scenarios {
   with_patched_table(each(Pieces.all), () => {
     name = patch_names()[0]
-    var contents = read_file_bytes("t/{name}") else panic("it's listed")
-    match each("header", "bucket", "cut", "missing") {
-      "header" => contents[4] ^= 1
-      "bucket" => contents[contents.size - 1] ^= 1
-      "cut" => contents.truncate(contents.size - 1)
-      else => contents.clear()
-    }
-
-    if contents.is_empty() { remove_file("t/{name}") } else { write_file("t/{name}", contents) }
-    complaint = refused(4, "the file {name} is damaged or missing")
+    harm_each_part(name, cut_size: bytes_of(name).size - 1)
+    complaint = damaged(name)
     for command in ["verify t", "dump t", "get t k0"] { expect run_command(command) == complaint }
     expect run_command("lookup t", input: "k0\n") == complaint
     expect run_command("apply t", input: puts(9, 10, "new")[0]) == complaint
@@ -624,11 +655,8 @@ test "a patch that's damaged or missing is reported, and the old value doesn't c
 test "a shard isn't patched if any part of its file is damaged" with scenarios {
   with_patched_table(:usual, () => {
     name = listed_shards()[0].name
-    var contents = read_file_bytes("t/{name}") else panic("it's listed")
-    contents[contents.size / each(2, 3)] ^= 1
-    write_file("t/{name}", contents)
-    expect run_command("apply t", input: puts(0, 1, "newer")[0])
-      == refused(4, "the file {name} is damaged or missing")
+    flip_bits(name, bytes_of(name).size / each(2, 3))
+    expect run_command("apply t", input: puts(0, 1, "newer")[0]) == damaged(name)
   })
 }
 
@@ -646,7 +674,7 @@ test "a shard is written whole if a patch's hash isn't found, and no change is l
   with_patched_table(each(Pieces.all), () => {
     lines = puts(1, 4, "new")
     expect run_command("apply t --attempts 1 --tries 1 --no-split", input: lines.join(""))
-      == refused(3, "no hash was found for a shard of 400 keys")
+      == no_hash(400)
     expect_contents(puts(0, 1, "new") + puts(1, 400))
 
     expect apply_lines(lines, "--attempts 1 --tries 1")[1] == "keys: 0 added, 3 replaced, 0 deleted"
@@ -655,8 +683,7 @@ test "a shard is written whole if a patch's hash isn't found, and no change is l
 }
 
 fn saved_manifest(edition: Int) -> Manifest {
-  saved = read_file_bytes("t/edition-{edition}") else panic("it's published")
-  manifest.decode<Manifest>(saved) else panic("it's sound")
+  manifest.decode<Manifest>(bytes_of("edition-{edition}")) else panic("it's sound")
 }
 
 // Returns the first number, from `start` on, whose key has a route of at most `highest`.
@@ -728,7 +755,7 @@ fn apply_to_both(edit model: Map<Int, Text>, changes: [(Int, Text?)], options: S
 }
 
 fn attempt_of(listing: Listing) -> Int {
-  file = read_file_bytes("t/{layout.shard_name(listing)}") else panic("it's listed")
+  file = bytes_of(layout.shard_name(listing))
   header = shard.Header.decode(file, listing.summary) catch _ { panic("it's sound") }
   header.attempt
 }
@@ -799,12 +826,16 @@ test "of two inits at once, one makes the table" with scenarios {
   on_new_machine(() => check_concurrent("init t --seed 1", "init t --seed 2"))
 }
 
+fn install(files: [(Str, [u8])]) {
+  for (name, contents) in files { write_file("t/{name}", contents) }
+}
+
 // Written by the first release. Tables outlive programs, so don't make it again to get a pass.
 const golden_table = embed "../test/golden/"
 
 test "a table that an earlier release wrote can still be read and changed" with scenarios {
   on_new_machine_in(:tiny, () => {
-    for (name, contents) in golden_table { write_file("t/{name}", contents) }
+    install(golden_table)
     expect run_command("verify t") == printed("edition 1 is sound\n")
     expect run_command("get t k15") == printed("x".repeat(300) + "\n")
     expect run_command("lookup t", input: "k0\nk16\nk15\n")
@@ -818,10 +849,9 @@ test "a table that an earlier release wrote can still be read and changed" with 
 test "a bad line's number counts the lines of every piece before it" with scenarios {
   with_table_in(:tiny, "", () => {
     write_file("batch", puts(0, 20).join("") + "put\tk\n" + puts(0, 9).join("") + "other\n")
-    expect run_command("apply t batch")
-      == refused(2, "line 21: expected put<TAB>KEY<TAB>VALUE or del<TAB>KEY")
+    expect run_command("apply t batch") == refused(2, "line 21: {not_a_change}")
     expect run_command("apply t", input: puts(0, 20).join("") + "put\tk\tv")
-      == refused(2, "line 21: the line has no ending, so the batch may have been cut short")
+      == refused(2, "line 21: {unfinished}")
   })
 }
 
@@ -905,7 +935,7 @@ const golden_listed_table = embed "../test/golden_listed/"
 test "so can one that has buckets and a patch" with scenarios {
   files = each(golden_patched_table, golden_listed_table)
   on_new_machine_in(:tiny, () => {
-    for (name, contents) in files { write_file("t/{name}", contents) }
+    install(files)
     expect patch_names().size == 1
     expect run_command("verify t") == printed("edition 2 is sound\n")
     expect run_command("get t k0") == printed("new\n")
@@ -921,10 +951,10 @@ test "so can one that has buckets and a patch" with scenarios {
 test "a sound bucket from another edition is reported, even if no header lists its checksum"
     with scenarios {
   with_table_in(each(Pieces.all), "", () => {
-    for (name, contents) in golden_patched_table { write_file("t/{name}", contents) }
+    install(golden_patched_table)
     listing = saved_manifest(2).shards[0]
     (shard_name, patch_name) = (layout.shard_name(listing), patch_names()[0])
-    var both = [shard_name, patch_name].flat_map(name => read_file_bytes("t/{name}") else [])
+    var both = [shard_name, patch_name].flat_map(name => bytes_of(name))
     (key, name) = each((copy "k0", patch_name), (copy "k399", shard_name))
     give_other_values(edit both, listing, saved_manifest(2).hasher(), key) catch _ {
       panic("the table is sound")
@@ -932,7 +962,7 @@ test "a sound bucket from another edition is reported, even if no header lists i
 
     write_file("t/{shard_name}", both[..listing.summary.file_size])
     write_file("t/{patch_name}", both[listing.summary.file_size..])
-    complaint = refused(4, "the file {name} is damaged or missing")
+    complaint = damaged(name)
     expect run_command("get t {key}") == complaint
     expect run_command("lookup t", input: "{key}\n") == complaint
   })
@@ -1093,7 +1123,7 @@ test "a table that has lost the file `current` is damaged, and isn't taken for n
   with_table(() => {
     _ = apply_lines(puts(0, 1))
     remove_file("t/current")
-    expect run_command("verify t") == refused(4, "the file current is damaged or missing")
+    expect run_command("verify t") == damaged("current")
   })
 }
 
@@ -1103,7 +1133,7 @@ test "whichever file is missing, each command that needs it says so, and removes
     names = file_names()
     lost = each(names)
     remove_file("t/{lost}")
-    complaint = refused(4, "the file {lost} is damaged or missing")
+    complaint = damaged(lost)
     for command in ["verify t", "dump t", "get t k0"] { expect run_command(command) == complaint }
     expect run_command("lookup t", input: "k0\n") == complaint
     expect run_command("apply t", input: puts(0, 1)[0]) == complaint
@@ -1120,19 +1150,16 @@ fn expect_prompt_complaint(name: Str) {
     "x".repeat(Sizes {}.min_round) + "\n" + List.filled_by(400, n => "k{n}\n").join("").repeat(10)
   (result, overran) =
     sim.pause_at_file_operation(800, 1m, () => run_command("lookup t", input: keys), _ => true)
-  expect CommandResult { ..result, stdout: "" }
-    == refused(4, "the file {name} is damaged or missing")
+  expect CommandResult { ..result, stdout: "" } == damaged(name)
   expect overran is none
 }
 
 test "a round doesn't read a damaged shard of the second release again for each key"
     with scenarios {
   on_new_machine(() => {
-    for (name, contents) in golden_patched_table { write_file("t/{name}", contents) }
+    install(golden_patched_table)
     name = listed_shards()[0].name
-    var contents = read_file_bytes("t/{name}") else panic("it's listed")
-    contents[contents.size / 2] ^= 1
-    write_file("t/{name}", contents)
+    flip_bits(name, bytes_of(name).size / 2)
     expect_prompt_complaint(name)
   })
 }
@@ -1140,22 +1167,12 @@ test "a round doesn't read a damaged shard of the second release again for each 
 test "wherever the damage is, a round stops reading a shard once it has failed" with scenarios {
   files = each(golden_patched_table, golden_listed_table)
   on_new_machine(() => {
-    for (name, contents) in files { write_file("t/{name}", contents) }
+    install(files)
     name = each(listed_shards()[0].name, patch_names()[0])
-    var contents = read_file_bytes("t/{name}") else panic("it's listed")
-    match each("header", "bucket", "cut", "missing") {
-      "header" => contents[4] ^= 1
-      "bucket" => contents[contents.size - 1] ^= 1
-      "cut" => contents.truncate(contents.size / 2)
-      else => contents.clear()
-    }
-
-    if contents.is_empty() { remove_file("t/{name}") } else { write_file("t/{name}", contents) }
+    harm_each_part(name, cut_size: bytes_of(name).size / 2)
     expect_prompt_complaint(name)
   })
 }
-
-const not_a_change = "expected put<TAB>KEY<TAB>VALUE or del<TAB>KEY"
 
 // Applies some text to a new table, and returns what happened and how many keys that then has.
 fn apply_to_new_table(text: Str) -> (CommandResult, Size) {
@@ -1167,7 +1184,7 @@ fn apply_to_new_table(text: Str) -> (CommandResult, Size) {
 test "a table with a damaged shard isn't copied in part" with scenarios {
   with_table(() => {
     _ = apply_lines(puts(0, 16))
-    write_file("t/{listed_shards()[2].name}", "junk\n")
+    fill_with_junk(listed_shards()[2].name)
     dumped = run_command("dump t")
     expect dumped.exit_code == 4
     expect apply_to_new_table(dumped.stdout) == (refused(2, "line 9: {not_a_change}"), 0)
@@ -1194,10 +1211,9 @@ test "whichever file is damaged or missing, what `dump` printed changes no table
     command = each("dump t", "dump t --framed")
     whole = run_command(command).stdout
     name = each(file_names())
-    if each(false, true) { remove_file("t/{name}") } else { write_file("t/{name}", "junk\n") }
+    remove_or_fill_with_junk(name)
     dumped = run_command(command)
-    expect CommandResult { ..dumped, stdout: "" }
-      == refused(4, "the file {name} is damaged or missing")
+    expect CommandResult { ..dumped, stdout: "" } == damaged(name)
     expect_whole_or_harmless(dumped, whole)
   })
 }
@@ -1222,7 +1238,7 @@ test "nor does it if the disk fails at any of its calls" with scenarios {
 
 test "a framed dump has its `end` only if it has every record" with scenarios {
   with_table_in(:usual, "--shard-keys 1", () => {
-    expect run_command("dump u --framed") == refused(2, "there's no table in that folder")
+    expect run_command("dump u --framed") == no_table()
     expect run_command("dump t --framed") == printed("begin\nend\n")
     _ = apply_lines(["put\tLHR\tHeathrow\n", "put\tTXL\tTegel\n"])
     whole = run_command("dump t --framed")
@@ -1231,8 +1247,8 @@ test "a framed dump has its `end` only if it has every record" with scenarios {
 
     (at, start) = each((0, ""), (1, "put\tLHR\tHeathrow\n"))
     name = listed_shards()[at].name
-    write_file("t/{name}", "junk\n")
-    complaint = refused(4, "the file {name} is damaged or missing")
+    fill_with_junk(name)
+    complaint = damaged(name)
     expect run_command("dump t --framed")
       == CommandResult { ..complaint, stdout: "begin\n{start}incomplete\n" }
     expect run_command("dump t")
@@ -1246,8 +1262,6 @@ test "no mark follows output that was lost, since it could finish half a record"
   mark_incomplete()
   expect Stdout.write_unbuffered never called and Stdout.write never called
 }
-
-const no_end = "expected end, so the batch may have been cut short"
 
 test "a framed batch is refused if its writer dies between two lines" with scenarios {
   with_table(() => {
@@ -1276,8 +1290,6 @@ fn apply_text(text: [u8], is_from_file: Bool, options: Str = "") -> CommandResul
   write_file("batch", text)
   run_command("apply t batch {options}")
 }
-
-const unfinished = "the line has no ending, so the batch may have been cut short"
 
 test "a framed batch that's cut short at any byte changes nothing" with scenarios {
   (is_from_file, ending) = (each(false, true), each("\n", "\r\n"))
@@ -1380,7 +1392,7 @@ test "a mistyped folder is reported while the pipe is still open" with scenarios
   with_table(() => {
     builder = start_command("apply nosuch")
     expect builder.wait_for_exit(1s) == 2
-    expect builder.stderr() == "sealed: there's no table in that folder\n"
+    expect builder.stderr() == no_table().stderr
   })
 }
 
@@ -1403,9 +1415,9 @@ test "whatever keeps a table from opening, `apply` says so before it reads any o
       :no_folder => remove_table()
       :empty_folder => for name in file_names() { remove_file("t/{name}") }
       :no_current => remove_file("t/current")
-      :damaged_current => write_file("t/current", "junk\n")
+      :damaged_current => fill_with_junk("current")
       :no_manifest => remove_file("t/edition-1")
-      :damaged_manifest => write_file("t/edition-1", "junk\n")
+      :damaged_manifest => fill_with_junk("edition-1")
       :not_a_folder => {
         remove_table()
         write_file("t", "junk\n")
@@ -1487,7 +1499,7 @@ test "a table keeps one edition until it's told to keep more, and edition 0 coun
 
 test "so does a table from an earlier release" with scenarios {
   on_new_machine(() => {
-    for (name, contents) in golden_table { write_file("t/{name}", contents) }
+    install(golden_table)
     expect_kept(1, [1])
     keep_latest(2)
     publish_days(2, 2)
@@ -1504,9 +1516,7 @@ test "the count is from 1 to 1,000, and needs a table" with scenarios {
     }
 
     expect_kept(1000, [0])
-    for command in ["keep u 2", "editions u"] {
-      expect run_command(command) == refused(2, "there's no table in that folder")
-    }
+    for command in ["keep u 2", "editions u"] { expect run_command(command) == no_table() }
   })
 }
 
@@ -1617,7 +1627,7 @@ test "a kept edition with a missing file is damaged" with scenarios {
     publish_days(1, 2)
     name = each(copy "edition-1", layout.shard_name(saved_manifest(1).shards[0]))
     remove_file("t/{name}")
-    complaint = refused(4, "the file {name} is damaged or missing")
+    complaint = damaged(name)
     for command in ["verify", "dump"] { expect run_command("{command} t --edition 1") == complaint }
     if name == "edition-1" { expect run_command("editions t") == complaint }
     expect run_command("verify t") == printed("edition 2 is sound\n")
@@ -1706,13 +1716,13 @@ test "a rollback is stopped by damage to just the shards that it would bring bac
     (earlier, later) = (saved_manifest(1).shards, saved_manifest(2).shards)
     listing = each(earlier + later.filter(own => not earlier.has(own)))
     name = layout.shard_name(listing)
-    if each(false, true) { remove_file("t/{name}") } else { write_file("t/{name}", "junk\n") }
+    remove_or_fill_with_junk(name)
 
     if later.has(listing) {
       roll_back(1, 3)
       expect run_command("verify t").exit_code == if earlier.has(listing) { 4 } else { 0 }
     } else {
-      expect run_command("rollback t 1") == refused(4, "the file {name} is damaged or missing")
+      expect run_command("rollback t 1") == damaged(name)
       expect_kept(2, [1, 2])
     }
   })
@@ -1823,7 +1833,7 @@ test "a diff has just the keys that differ, either way, however the shards were 
 test "it reads the shards of earlier releases" with scenarios {
   (files, edition) = each((golden_table, 1), (golden_patched_table, 2))
   on_new_machine(() => {
-    for (name, contents) in files { write_file("t/{name}", contents) }
+    install(files)
     keep_latest(2)
     _ = apply_lines(puts(3, 4, "new"))
     _ = expect_diff(edition + 1, edition, puts(3, 4))
@@ -1839,12 +1849,12 @@ test "a diff reads no shard that both editions have, and is marked if another is
     (earlier, later) = (saved_manifest(1).shards, saved_manifest(2).shards)
     listing = each(earlier + later)
     name = layout.shard_name(listing)
-    if each(false, true) { remove_file("t/{name}") } else { write_file("t/{name}", "junk\n") }
+    remove_or_fill_with_junk(name)
 
     if earlier.has(listing) and later.has(listing) {
       _ = expect_diff(1, 2, puts(0, 1, "new"))
     } else {
-      complaint = refused(4, "the file {name} is damaged or missing")
+      complaint = damaged(name)
       expect run_command("diff t 1 2")
         == CommandResult { ..complaint, stdout: "begin\nincomplete\n" }
     }
@@ -1986,8 +1996,8 @@ test "damage to a file that only past editions need stops no batch, and costs th
     publish_days(6, 6)
     (edition, day) = each((2, 2), (3, 3), (5, 1))
     name = each("edition-{edition}", layout.shard_name(saved_manifest(edition).shards[0]))
-    sound = read_file_bytes("t/{name}") else panic("it's kept")
-    if each(false, true) { remove_file("t/{name}") } else { write_file("t/{name}", "junk\n") }
+    sound = bytes_of(name)
+    remove_or_fill_with_junk(name)
 
     keep_latest(6)
     expect run_command("apply t", input: puts(0, 16, "day 7").join("")).exit_code == 0
@@ -2009,7 +2019,7 @@ test "a batch doesn't read the manifests of editions whose bases are kept" with 
     roll_back(3, 5)
     publish_days(6, 6)
     sound = [3, 4, 5].map(edition => (edition, manifest.encode(saved_manifest(edition))))
-    for (edition, _) in sound { write_file("t/edition-{edition}", "junk\n") }
+    for (edition, _) in sound { fill_with_junk("edition-{edition}") }
     publish_days(7, 7)
 
     for (edition, contents) in sound { write_file("t/edition-{edition}", contents) }
@@ -2022,16 +2032,15 @@ test "a damaged manifest holds back old files until it's pushed out, but not a d
   with_table(() => {
     keep_latest(2)
     publish_days(1, 2)
-    write_file("t/edition-1", "junk\n")
+    fill_with_junk("edition-1")
     names = file_names()
     write_file("t/shard-3-0000000000000000", "left by a builder that was killed")
-    complaint = "the file edition-1 is damaged or missing"
     expect run_command("apply t") == CommandResult {
       stdout: "edition 2 is unchanged\n",
-      stderr: "sealed: old files weren't removed: {complaint}\n",
+      stderr: "sealed: old files weren't removed: {damage_to("edition-1")}\n",
     }
 
-    expect run_command("clean t") == refused(4, complaint)
+    expect run_command("clean t") == damaged("edition-1")
     expect file_names() == names
     expect run_command("apply t", input: puts(0, 16).join("")).exit_code == 0
     expect_files_of([2, 3])
@@ -2107,8 +2116,6 @@ test "an export that's small enough to be a patch still deletes the other keys" 
     expect_no_leftovers(3)
   })
 }
-
-const no_lines = "expected begin or a change, so the batch may have been cut short"
 
 test "a framed export that's cut short at any byte, even its first, changes nothing"
     with scenarios {
@@ -2251,10 +2258,9 @@ test "a damaged shard fails a replacement, even one that would leave none of its
   with_table_in(each(Pieces.all), "--shard-keys 4", () => {
     _ = apply_lines(puts(0, 16))
     name = listed_shards()[each(0, 3)].name
-    write_file("t/{name}", "junk\n")
+    fill_with_junk(name)
     lines = each(dels(0, 1), puts(0, 16), puts(16, 400))
-    expect run_command("apply t --replace", input: lines.join(""))
-      == refused(4, "the file {name} is damaged or missing")
+    expect run_command("apply t --replace", input: lines.join("")) == damaged(name)
     expect_no_leftovers(1)
   })
 }
@@ -2263,8 +2269,7 @@ test "so does a hash that isn't found, unless its shard may be split" with scena
   with_table_in(:usual, "", () => {
     _ = apply_lines(puts(30, 50))
     feeble = "--replace --attempts 2 --tries 1"
-    expect run_command("apply t {feeble} --no-split", input: puts(0, 40).join(""))
-      == refused(3, "no hash was found for a shard of 40 keys")
+    expect run_command("apply t {feeble} --no-split", input: puts(0, 40).join("")) == no_hash(40)
     expect_contents(puts(30, 50))
     expect_no_leftovers(1)
 
@@ -2300,7 +2305,7 @@ test "a replacement spares open readers and kept editions, and can be undone" wi
 test "it replaces the records of earlier releases" with scenarios {
   (files, key_count) = each((golden_table, 16), (golden_patched_table, 399))
   on_new_machine(() => {
-    for (name, contents) in files { write_file("t/{name}", contents) }
+    install(files)
     expect replace_with(puts(2, 4))[1] == "keys: 0 added, 0 replaced, {key_count - 2} deleted"
     expect_contents(puts(2, 4))
   })
@@ -2636,7 +2641,7 @@ test "whatever happens to its path, a batch goes to the table that it was starte
       expect all_files() == before
       expect result == match upheaval.exit_code {
         0 => refused(2, "line 32: {no_end}")
-        2 => refused(2, "there's no table in that folder")
+        2 => no_table()
         else => was_replaced()
       }
     }
