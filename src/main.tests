@@ -102,9 +102,60 @@ fn harm_each_part(name: Str, cut_size: Size) {
   }
 }
 
-// The lines that give the keys from k`first` up to k`end` a value.
+// The slow model of a table's records. The key k7 is the number 7.
+type Records = Map<Int, Text>
+
+// A key's new value, or none if it's deleted.
+data Change { key: Int, value: Text? }
+
+// The same change to each of the keys from k`first` up to k`end`.
+fn changes_to(first: Int, end: Int, value: Text?) -> List<Change> {
+  List.filled_by(end - first, n => Change { key: first + n, value })
+}
+
+fn Change.line(self) -> Text {
+  if @value is some(value) { "put\tk{@key}\t{value}\n" } else { "del\tk{@key}\n" }
+}
+
+fn lines_for(changes: [Change]) -> List<Text> { changes.map(change => change.line()) }
+
 fn puts(first: Int, end: Int, value: Str = "v") -> List<Text> {
-  List.filled_by(end - first, n => "put\tk{first + n}\t{value}\n")
+  lines_for(changes_to(first, end, value))
+}
+
+fn dels(first: Int, end: Int) -> List<Text> { lines_for(changes_to(first, end, none)) }
+
+// Makes changes to a model, and returns the lines that make them to a table.
+fn follow(edit model: Records, changes: [Change]) -> List<Text> {
+  for change in changes {
+    if change.value is some(value) {
+      model[change.key] = value
+    } else {
+      _ = model.swap_remove(change.key)
+    }
+  }
+
+  lines_for(changes)
+}
+
+// The lines that turn one set of records into another.
+fn lines_between(before: Records, after: Records) -> List<Text> {
+  keys =
+    Set.of(after.keys() + before.keys()).keys().filter(key => before.get(key) != after.get(key))
+  lines_for(keys.map(key => Change { key, value: after.get(key) }))
+}
+
+// The lines that `dump` should print.
+fn lines_of(records: Records) -> List<Text> { lines_between(Records(), records) }
+
+// The input that asks `lookup` for the keys from k0 up to k`end`.
+fn keys_up_to(end: Int) -> Text { List.filled_by(end, key => "k{key}\n").join("") }
+
+// What it should answer.
+fn answers_up_to(end: Int, records: Records) -> Text {
+  List
+    .filled_by(end, key => records.get(key).map(value => "found\t{value}\n") else "absent\n")
+    .join("")
 }
 
 // Applies a batch that has to succeed, and returns the lines of its report.
@@ -114,8 +165,9 @@ fn apply_lines(lines: [Text], options: Str = "") -> List<Text> {
   outcome.stdout.lines().map(line => copy line)
 }
 
-fn expect_contents(lines: [Text]) {
-  dumped = run_command("dump t")
+// Expects a `dump` with these arguments to print just these lines, in any order.
+fn expect_contents(lines: [Text], arguments: Str = "t") {
+  dumped = run_command("dump {arguments}")
   expect dumped.exit_code == 0
   expect dumped.stdout.lines().map(line => "{line}\n").sorted() == lines.sorted()
 }
@@ -216,8 +268,7 @@ test "a shard that a batch doesn't touch isn't even read" with scenarios {
 test "a shard that loses all its keys is dropped" with scenarios {
   with_table(() => {
     _ = apply_lines(puts(0, 9))
-    expect apply_lines(List.filled_by(9, n => "del\tk{n}\n"))[2]
-      == "shards: 0 kept, 3 retired, 0 built"
+    expect apply_lines(dels(0, 9))[2] == "shards: 0 kept, 3 retired, 0 built"
     _ = apply_lines(puts(0, 1))
     expect_contents(puts(0, 1))
   })
@@ -297,7 +348,7 @@ test "a round stops at damage just where single lookups do" (which: u8, position
     }
 
     expect expected.exit_code == 4 or expected.stdout.count("\n") == 50
-    expect run_command("lookup t", input: List.filled_by(50, n => "k{n}\n").join("")) == expected
+    expect run_command("lookup t", input: keys_up_to(50)) == expected
   })
 }
 
@@ -320,38 +371,26 @@ type ValueSize = u8
 type Step = put(KeyNumber, ValueSize) | fill(KeyNumber) | del(KeyNumber)
 type Batches = List<List<Step>> where it.size <= 5
 
+fn Step.changes(self) -> List<Change> {
+  match self {
+    :put(key, size) => changes_to(key, key + 1, "x".repeat(size))
+    :fill(end) => changes_to(0, end, "v")
+    :del(key) => changes_to(key, key + 1, none)
+  }
+}
+
 test "after any batches, a table answers as a Map does" (
   batches: Batches,
   is_feeble: Bool,
   pieces: Pieces,
 ) with scenarios {
   with_table_in(pieces, "--shard-keys 4", () => {
-    var model = Map<Int, Text>()
+    var model = Records()
     for steps in batches {
-      var lines = List<Text>()
-      for step in steps {
-        match step {
-          :put(key, size) => {
-            model[key] = "x".repeat(size)
-            lines += puts(key, key + 1, "x".repeat(size))
-          }
-          :fill(end) => {
-            for key in 0..end { model[key] = "v" }
-            lines += puts(0, end)
-          }
-          :del(key) => {
-            _ = model.swap_remove(key)
-            lines.push("del\tk{key}\n")
-          }
-        }
-      }
-
+      lines = follow(edit model, steps.flat_map(step => step.changes()))
       _ = apply_lines(lines, if is_feeble { "--attempts 1 --tries 1" } else { "" })
-      keys = List.filled_by(40, key => "k{key}\n")
-      answers =
-        List.filled_by(40, key => model.get(key).map(value => "found\t{value}\n") else "absent\n")
-      expect run_command("lookup t", input: keys.join("")) == printed(answers.join(""))
-      expect_contents(model.map((key, value) => "put\tk{key}\t{value}\n"))
+      expect run_command("lookup t", input: keys_up_to(40)) == printed(answers_up_to(40, model))
+      expect_contents(lines_of(model))
 
       expect run_command("verify t").exit_code == 0
       shards = listed_shards()
@@ -516,7 +555,7 @@ fn expect_value_or_damage(key_count: Size, value: Str, name: Str) {
   expect outcomes.all(outcome => outcome == printed("{value}\n") or outcome == complaint)
 
   answered = outcomes.find(complaint) else panic("no key is in the damaged part")
-  expect run_command("lookup t", input: List.filled_by(key_count, n => "k{n}\n").join(""))
+  expect run_command("lookup t", input: keys_up_to(key_count))
     == CommandResult { ..complaint, stdout: "found\t{value}\n".repeat(answered) }
 }
 
@@ -713,45 +752,30 @@ test "a shard isn't patched for a change at or below its first route" with scena
 const wide_key_count = 3200
 
 // Expects the table to have just what the model does, by single lookups, by a round and by `dump`.
-fn expect_wide_table(model: Map<Int, Text>) {
-  keys = List.filled_by(wide_key_count + 100, key => key)
-  questions = keys.map(key => "k{key}\n").join("")
-  answers =
-    keys.map(key => model.get(key).map(value => "found\t{value}\n") else "absent\n").join("")
+fn expect_wide_table(model: Records) {
+  questions = keys_up_to(wide_key_count + 100)
+  answers = answers_up_to(wide_key_count + 100, model)
   expect questions.size < Sizes {}.min_round
   expect run_command("lookup t", input: questions) == printed(answers)
 
   // One long key makes the input large enough for a round.
   expect run_command("lookup t", input: "x".repeat(Sizes {}.min_round) + "\n" + questions)
     == printed("absent\n" + answers)
-  expect_contents(model.map((key, value) => "put\tk{key}\t{value}\n"))
+  expect_contents(lines_of(model))
   expect run_command("verify t").exit_code == 0
 }
 
 // Runs a scene on a table of 16 shards that are large enough to patch, and passes it a model of
 // that. With so few tries, most of their hashes aren't found at the first attempt.
-fn with_wide_table(scene: fn(edit Map<Int, Text>)) {
+fn with_wide_table(scene: fn(edit Records)) {
   with_table_in(:usual, "--shard-keys 210", () => {
-    _ = apply_lines(puts(0, wide_key_count), "--attempts 999 --tries 8")
-    var model = Map.of_pairs(List.filled_by(wide_key_count, key => (key, copy "v")))
+    var model = Records()
+    _ = apply_lines(
+      follow(edit model, changes_to(0, wide_key_count, "v")),
+      "--attempts 999 --tries 8",
+    )
     scene(edit model)
   })
-}
-
-// Applies a batch to the table and to its model. A key with no value is deleted.
-fn apply_to_both(edit model: Map<Int, Text>, changes: [(Int, Text?)], options: Str = "") {
-  var lines = List<Text>()
-  for (key, change) in changes {
-    if change is some(value) {
-      model[key] = value
-      lines += puts(key, key + 1, value)
-    } else {
-      _ = model.swap_remove(key)
-      lines.push("del\tk{key}\n")
-    }
-  }
-
-  _ = apply_lines(lines, options)
 }
 
 fn attempt_of(listing: Listing) -> Int {
@@ -769,10 +793,10 @@ test "shards can share a file of patches, whichever attempt found their hashes" 
       changes = List.filled_by(before.shards.size, at => {
         var key = 1000 * edition
         while before.shard_for(Hasher.new(1).route("k{key}")) != at { key += 1 }
-        (key, some(copy "day {edition}"))
+        Change { key, value: "day {edition}" }
       })
 
-      apply_to_both(edit model, changes)
+      _ = apply_lines(follow(edit model, changes))
       expect saved_manifest(edition).shards.any(listing => {
         listing.patch is some(its) and its.at > 0 and attempt_of(listing) > 1
       })
@@ -792,11 +816,12 @@ test "after any small batches, a table of patched shards answers as a Map does" 
   set_time_limit(120s)
   with_wide_table((edit model) => {
     for (steps, is_feeble) in batches {
-      changes = steps.map(((key, value)) => {
-        (Int(key) * 997 % (wide_key_count + 100), value.map(size => "x".repeat(size % 4)))
+      changes = steps.map(((key, value)) => Change {
+        key: Int(key) * 997 % (wide_key_count + 100),
+        value: value.map(size => "x".repeat(size % 4)),
       })
 
-      apply_to_both(edit model, changes, if is_feeble { "--tries 2" } else { "" })
+      _ = apply_lines(follow(edit model, changes), if is_feeble { "--tries 2" } else { "" })
     }
 
     expect_wide_table(model)
@@ -856,8 +881,19 @@ test "a bad line's number counts the lines of every piece before it" with scenar
 }
 
 type WideKey = Int where 0 <= it < 200
+
+// A change to some neighboring keys: the first, how many, and a choice of value.
 type Run = put(WideKey, WideKey, u8) | del(WideKey, WideKey)
 type FewRuns = List<Run> where it.size <= 3
+
+// The values are shorter than `size_limit`. With a low one, a key often gets the value that it has.
+fn changes_in(runs: [Run], size_limit: u8 = 3) -> List<Change> {
+  runs.flat_map(run => match run {
+    :put(first, count, size) => changes_to(first, first + count, "x".repeat(size % size_limit))
+    :del(first, count) => changes_to(first, first + count, none)
+  })
+}
+
 type RunBatches = List<FewRuns> where it.size <= 3
 
 // Returns all that's printed by applying each batch, and listing the shards and keys after it.
@@ -865,11 +901,7 @@ fn transcript(pieces: Pieces, options: Str, batches: RunBatches) -> List<Text> {
   var lines = List<Text>()
   with_table_in(pieces, options, () => {
     for runs in batches {
-      lines += apply_lines(runs.flat_map(run => match run {
-        :put(first, count, size) => puts(first, first + count, "x".repeat(size % 8))
-        :del(first, count) => List.filled_by(count, n => "del\tk{first + n}\n")
-      }))
-
+      lines += apply_lines(lines_for(changes_in(runs, size_limit: 8)))
       lines += listed_shards().map(listed => "{listed.name} {listed.key_count}")
       lines += run_command("dump t").stdout.lines().sorted().map(line => copy line)
     }
@@ -1146,8 +1178,7 @@ test "whichever file is missing, each command that needs it says so, and removes
 // Asks for the first 400 keys ten times over, in one round. That has to report a file, and to take
 // fewer file operations than it would to ask for each key twice.
 fn expect_prompt_complaint(name: Str) {
-  keys =
-    "x".repeat(Sizes {}.min_round) + "\n" + List.filled_by(400, n => "k{n}\n").join("").repeat(10)
+  keys = "x".repeat(Sizes {}.min_round) + "\n" + keys_up_to(400).repeat(10)
   (result, overran) =
     sim.pause_at_file_operation(800, 1m, () => run_command("lookup t", input: keys), _ => true)
   expect CommandResult { ..result, stdout: "" } == damaged(name)
@@ -1790,10 +1821,6 @@ fn expect_diff(source: Int, target: Int, lines: [Text]) -> Text {
   result.stdout
 }
 
-fn dels(first: Int, end: Int) -> List<Text> {
-  List.filled_by(end - first, n => "del\tk{first + n}\n")
-}
-
 test "a bad batch can be seen and undone" with scenarios {
   with_table_in(:usual, "", () => {
     keep_latest(3)
@@ -1880,8 +1907,6 @@ test "if the disk fails at any of its calls, what `diff` printed changes no tabl
   }
 }
 
-type Records = Map<Int, Text>
-
 // A slow model of a table, which has a whole copy of each kept edition's records, oldest first.
 type History { keep_count: Int = 1, kept: List<(Int, Records)> }
 
@@ -1897,25 +1922,10 @@ fn History.set_count(edit self, count: Int) {
   while @kept.size > count { _ = @kept.remove(0) }
 }
 
-fn lines_between(before: Records, after: Records) -> List<Text> {
-  lines_put = after.filter_map((key, value) => {
-    if before.get(key) == value { none } else { "put\tk{key}\t{value}\n" }
-  })
-
-  lines_put + before.filter_map((key, _) => if after.has(key) { none } else { "del\tk{key}\n" })
-}
-
-fn expect_records(arguments: Str, records: Records) {
-  dumped = run_command("dump {arguments}")
-  expect dumped.exit_code == 0
-  expect dumped.stdout.lines().map(line => "{line}\n").sorted()
-    == lines_between(Map(), records).sorted()
-}
-
 fn History.expect_in_table(self) {
   lines = @kept.map(((edition, records)) => "edition {edition} keys {records.size}\n")
   expect run_command("editions t") == printed("keep {@keep_count}\n" + lines.join(""))
-  for (edition, records) in @kept { expect_records("t --edition {edition}", records) }
+  for (edition, records) in @kept { expect_contents(lines_of(records), "t --edition {edition}") }
   for edition in [@kept[0].0 - 1, @latest().0 + 1] {
     expect run_command("stat t --edition {edition}") == not_kept(edition)
   }
@@ -1925,13 +1935,20 @@ fn History.expect_in_table(self) {
 type Event = put(KeyNumber, u8) | del(KeyNumber, u8) | roll_back(u8) | keep(u8) | clean
 type Events = List<Event> where it.size <= 16
 
+fn History.apply(edit self, changes: [Change]) {
+  records = copy @latest().1
+  var next = copy records
+  _ = follow(edit next, changes)
+  _ = apply_lines(lines_between(records, next))
+  if next != records { @publish(next) }
+}
+
 // Does something to both the table and its model. A run has at most `longest` keys.
 fn History.follow(edit self, event: Event, longest: Int) {
   (edition, records) = copy @latest()
-  var next = copy records
   match event {
-    :put(first, count) => for key in first..=first + count % longest { next[key] = "{edition % 3}" }
-    :del(first, count) => for key in first..=first + count % longest { _ = next.swap_remove(key) }
+    :put(first, count) => @apply(changes_to(first, first + count % longest + 1, "{edition % 3}"))
+    :del(first, count) => @apply(changes_to(first, first + count % longest + 1, none))
     :roll_back(choice) => {
       (target, restored) = copy @kept[Int(choice) % @kept.size]
       if saved_manifest(target).shards == saved_manifest(edition).shards {
@@ -1949,11 +1966,6 @@ fn History.follow(edit self, event: Event, longest: Int) {
     :clean => expect run_command("clean t").exit_code == 0
   }
 
-  if event is :put(_, _) | :del(_, _) {
-    _ = apply_lines(lines_between(records, next))
-    if next != records { @publish(next) }
-  }
-
   expect_files_of(@kept.map(((number, _)) => number))
 }
 
@@ -1966,8 +1978,7 @@ test "after any batches, rollbacks and counts, a table is as a list of Maps woul
   with_table_in(:usual, "--shard-keys {shard_keys}", () => {
     var model = History { kept: [(0, Map())] }
     model.follow(:keep(3), longest)
-    _ = apply_lines(puts(0, key_count))
-    model.publish(Map.of_pairs(List.filled_by(key_count, key => (key, copy "v"))))
+    model.apply(changes_to(0, key_count, "v"))
     for event in events {
       model.follow(event, longest)
       model.expect_in_table()
@@ -1976,12 +1987,12 @@ test "after any batches, rollbacks and counts, a table is as a list of Maps woul
     // Another table, whose seed and shards differ, follows the diffs from each edition to another.
     (latest, latest_records) = model.latest()
     _ = run_command("init u --seed 2")
-    _ = run_command("apply u", input: lines_between(Map(), latest_records).join(""))
+    _ = run_command("apply u", input: lines_of(latest_records).join(""))
     var source = latest, held = copy latest_records
     for (target, records) in model.kept {
       difference = expect_diff(source, target, lines_between(held, records))
       expect run_command("apply u", input: difference).exit_code == 0
-      expect_records("u", records)
+      expect_contents(lines_of(records), "u")
       (source, held) = (target, records)
     }
   })
@@ -2169,26 +2180,6 @@ test "an empty export is refused by a table that was filled while it was awaited
   })
 }
 
-// Does to a Map what a batch's runs say, and returns the batch's lines.
-fn follow_runs(edit model: Records, runs: [Run]) -> List<Text> {
-  var lines = List<Text>()
-  for run in runs {
-    match run {
-      :put(first, count, size) => {
-        value = "x".repeat(size % 3)
-        for key in first..first + count { model[key] = value }
-        lines += puts(first, first + count, value)
-      }
-      :del(first, count) => {
-        for key in first..first + count { _ = model.swap_remove(key) }
-        lines += dels(first, first + count)
-      }
-    }
-  }
-
-  lines
-}
-
 // The start of the report for a batch that takes a table from one Map to another.
 fn plain_report(edition: Int, before: Records, after: Records) -> List<Text> {
   if before == after { return ["edition {edition} is unchanged"] }
@@ -2201,17 +2192,17 @@ fn plain_report(edition: Int, before: Records, after: Records) -> List<Text> {
 // Applies each batch, and checks the table against a Map. After a replacement, it also has to
 // answer as a new table does that's given only that batch.
 fn expect_like_new_tables(batches: [(FewRuns, Mode)], options: Str) {
-  keys = List.filled_by(400, key => "k{key}\n").join("")
+  keys = keys_up_to(400)
   var model = Records(), edition = 0
   for i, (runs, mode) in batches {
     is_replacement = mode == :replace
     var next = if is_replacement { Records() } else { copy model }
-    lines = ["begin\n"] + follow_runs(edit next, runs) + ["end\n"]
+    lines = ["begin\n"] + follow(edit next, changes_in(runs)) + ["end\n"]
     report = apply_lines(lines, if is_replacement { "--replace {options}" } else { options })
     expect report.first_items(2) == plain_report(edition, model, next)
     if next != model { edition += 1 }
     model = next
-    expect_records("t", model)
+    expect_contents(lines_of(model))
     expect run_command("verify t") == printed("edition {edition} is sound\n")
     expect_files_of([edition])
 
@@ -2457,10 +2448,8 @@ type OpenReader { process: HostProcess, edition: Int, answers: Text }
 // A table that keeps two editions, and all that depends on it. There's a backup of each edition.
 type Surroundings { backups: List<Files>, readers: List<OpenReader> = [], copies: List<Files> = [] }
 
-fn all_keys() -> Text { List.filled_by(24, key => "k{key}\n").join("") }
-
 fn OpenReader.finish(self) {
-  @process.type_text(all_keys())
+  @process.type_text(keys_up_to(24))
   @process.close_input()
   expect @process.wait_for_exit(1s) == 0 and @process.stdout() == "absent\n" + @answers
 }
@@ -2497,7 +2486,7 @@ fn Surroundings.follow(edit self, happening: Happening, day: Int) {
     }
     :open(choice) => {
       edition = max(published - choice % 2, 0)
-      answers = run_command("lookup t --edition {edition}", input: all_keys()).stdout
+      answers = run_command("lookup t --edition {edition}", input: keys_up_to(24)).stdout
       @readers.push(OpenReader { process: start_reader("t --edition {edition}"), edition, answers })
     }
     :close => if @readers.pop() is some(reader) { reader.finish() }
@@ -2635,7 +2624,7 @@ test "whatever happens to its path, a batch goes to the table that it was starte
     result = finish_builder(builder, lines[25..].join("") + if is_whole { "end\n" } else { "" })
     if upheaval.exit_code == 0 and is_whole {
       expect result.exit_code == 0
-      expect_records("live", Map.of_pairs(List.filled_by(30, key => (key, copy "new"))))
+      expect_contents(lines, "live")
       expect run_command("get u k0") == printed("other\n")
     } else {
       expect all_files() == before
@@ -2664,15 +2653,15 @@ test "a log that's condensed as it arrives leaves what a Map would" (
 
   var model = Records(), next = Records()
   with_table_in(:tiny, "--shard-keys 7", () => {
-    _ = apply_lines(follow_runs(edit model, [:put(9, stored_count, 1)]))
+    _ = apply_lines(follow(edit model, changes_to(9, 9 + stored_count, "x")))
     if not is_replacement { next = copy model }
-    lines = ["begin\n"] + follow_runs(edit next, runs.repeat(2))
+    lines = ["begin\n"] + follow(edit next, changes_in(runs.repeat(2)))
     options = if is_replacement { "--replace" } else { "" }
     expect run_command("apply t {options}", input: lines.join(""))
       == refused(2, "line {lines.size + 1}: {no_end}")
     expect apply_lines(lines + ["end\n"], options).first_items(2)
       == plain_report(min(stored_count, 1), model, next)
-    expect_records("t", next)
+    expect_contents(lines_of(next))
   })
 }
 
