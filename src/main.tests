@@ -181,10 +181,22 @@ fn listed_shards() -> List<ListedShard> {
   })
 }
 
-// Expects the folder to have the published edition's files, and no others.
-fn expect_no_leftovers(edition: Int) {
-  expect file_names()
-    == ["current", "edition-{edition}"] + listed_shards().map(listed => listed.name).sorted()
+// Expects the folder to have all the files that these editions list, and no others. The last of
+// them has to be the published one.
+fn expect_files_of(editions: [Int]) {
+  var names = Set<Text>.of(["current"])
+  for edition in editions {
+    names.add("edition-{edition}")
+    for listing in saved_manifest(edition).shards {
+      names.add(layout.shard_name(listing))
+      if listing.patch is some(its) { names.add(layout.patch_name(its.file)) }
+    }
+  }
+
+  expect file_names() == names.keys().sorted()
+  published = saved_manifest(editions[editions.size - 1])
+  expect listed_shards().map(listed => listed.name)
+    == published.shards.map(listing => layout.shard_name(listing))
 }
 
 test "a new table is empty" with scenarios {
@@ -292,7 +304,7 @@ test "if no hash is found, the shard is split or the edition stays as it was" wi
       == no_hash(40)
     expect run_command("stat t") == printed("edition 1\nkeys 39\nshards 1\n")
     expect_contents(puts(0, 39))
-    expect_no_leftovers(1)
+    expect_files_of([1])
 
     _ = apply_lines(puts(39, 40), "--attempts 2 --tries 1")
     expect listed_shards().size > 1
@@ -432,7 +444,7 @@ test "each open reader finishes with the edition that it opened" with scenarios 
     expect run_command("clean t") == printed("removed 5 files\nedition 1 is still in use\n")
     finish_reader(early, "monday")
     _ = apply_lines([])
-    expect_no_leftovers(4)
+    expect_files_of([4])
   })
 }
 
@@ -444,7 +456,7 @@ test "a reader that's killed holds nothing back" with scenarios {
     reader.signal(:kill)
     _ = reader.wait_for_exit(1s)
     expect run_command("clean t") == printed("removed 2 files\n")
-    expect_no_leftovers(2)
+    expect_files_of([2])
   })
 }
 
@@ -473,7 +485,7 @@ test "a batch that fails partway leaves no files behind" with scenarios {
     last = listed_shards()[3].name
     write_file("t/{last}", "damaged")
     expect run_command("apply t", input: puts(0, 16, "new").join("")) == damaged(last)
-    expect_no_leftovers(1)
+    expect_files_of([1])
   })
 }
 
@@ -603,7 +615,7 @@ test "whatever fails, the next builder removes what was left, and nothing else" 
     _ = simulate(() => run_command("apply t renew"))
     expect run_command("clean t").exit_code == 0
     is_published = run_command("get t k0") == printed("new\n")
-    expect_no_leftovers(if is_published { 2 } else { 1 })
+    expect_files_of([if is_published { 2 } else { 1 }])
 
     power_loss()
     expect_contents(if is_published { puts(0, 7, "new") } else { puts(0, 8) })
@@ -645,7 +657,7 @@ test "a patch replaces the last one, until the shard is written whole again" wit
     }
 
     expect end < 10
-    expect_no_leftovers(end + 1)
+    expect_files_of([end + 1])
     expect_contents(puts(0, 1, "new") + puts(2, end, "new") + puts(end, 401))
   })
 }
@@ -655,7 +667,8 @@ test "a patched shard is split when it has too many keys" with scenarios {
     _ = apply_lines(puts(400, 402))
     expect patch_names().size == 1
     expect apply_lines(puts(402, 403))[2] == "shards: 0 kept, 1 retired, 2 built"
-    expect_no_leftovers(4)
+    expect patch_names().is_empty()
+    expect_files_of([4])
   })
 }
 
@@ -745,7 +758,8 @@ test "a shard isn't patched for a change at or below its first route" with scena
     }
 
     expect run_command("verify t") == printed("edition 3 is sound\n")
-    expect_no_leftovers(3)
+    expect patch_names().is_empty()
+    expect_files_of([3])
   })
 }
 
@@ -1249,22 +1263,34 @@ test "whichever file is damaged or missing, what `dump` printed changes no table
   })
 }
 
-test "nor does it if the disk fails at any of its calls" with scenarios {
-  command = each("dump t", "dump t --framed")
-  for call in 0..9999 {
-    var has_failed = true
-    with_table(() => {
-      _ = apply_lines(puts(0, 12))
-      whole = run_command(command).stdout
-      main_host().edit_disk(disk => disk.failing_calls = [call])
-      dumped = run_command(command)
-      main_host().edit_disk(disk => has_failed = replace(edit disk.failing_calls, []).is_empty())
-      expect dumped.exit_code == 0 or dumped.exit_code == 5
-      expect_whole_or_harmless(dumped, whole)
-    })
+// One of a command's calls to the disk, which is to fail.
+type DiskFault { call: Int, was_reached: Bool = false }
 
-    if not has_failed { break }
+fn DiskFault.run_command(edit self, command: Str, input: Str = "") -> CommandResult {
+  main_host().edit_disk(disk => disk.failing_calls = [@call])
+  result = run_command(command, input: input)
+  main_host().edit_disk(disk => @was_reached = replace(edit disk.failing_calls, []).is_empty())
+  result
+}
+
+// Runs a trial with a fault at each call in turn, until its command ends before the fault.
+fn for_each_disk_fault(trial: fn(edit DiskFault)) {
+  for call in 0..9999 {
+    var fault = DiskFault { call }
+    trial(edit fault)
+    if not fault.was_reached { return }
   }
+}
+
+test "if the disk fails at any of its calls, what `dump` printed changes no table" with scenarios {
+  command = each("dump t", "dump t --framed")
+  for_each_disk_fault((edit fault) => with_table(() => {
+    _ = apply_lines(puts(0, 12))
+    whole = run_command(command).stdout
+    dumped = fault.run_command(command)
+    expect dumped.exit_code == 0 or dumped.exit_code == 5
+    expect_whole_or_harmless(dumped, whole)
+  }))
 }
 
 test "a framed dump has its `end` only if it has every record" with scenarios {
@@ -1476,7 +1502,7 @@ test "a slow pipe holds up no other builder, and keeps no old edition" with scen
     slow.type_text("begin\n" + puts(0, 12, "slow").join(""))
     expect slow.wait_for_exit(1s) is none
     _ = apply_lines(puts(8, 16, "quick"))
-    expect_no_leftovers(2)
+    expect_files_of([2])
 
     slow.type_text("end\n")
     slow.close_input()
@@ -1498,20 +1524,6 @@ fn publish_days(first: Int, last: Int) {
 fn expect_kept(count: Int, editions: [Int]) {
   lines = editions.map(edition => "edition {edition} keys {if edition == 0 { 0 } else { 16 }}\n")
   expect run_command("editions t") == printed("keep {count}\n" + lines.join(""))
-}
-
-// Expects the folder to have all the files that these editions list, and no others.
-fn expect_files_of(editions: [Int]) {
-  var names = Set<Text>.of(["current"])
-  for edition in editions {
-    names.add("edition-{edition}")
-    for listing in saved_manifest(edition).shards {
-      names.add(layout.shard_name(listing))
-      if listing.patch is some(its) { names.add(layout.patch_name(its.file)) }
-    }
-  }
-
-  expect file_names() == names.keys().sorted()
 }
 
 test "a table keeps one edition until it's told to keep more, and edition 0 counts" with scenarios {
@@ -1889,22 +1901,15 @@ test "a diff reads no shard that both editions have, and is marked if another is
 }
 
 test "if the disk fails at any of its calls, what `diff` printed changes no table" with scenarios {
-  for call in 0..9999 {
-    var has_failed = true
-    with_table(() => {
-      keep_latest(2)
-      _ = apply_lines(puts(0, 8))
-      _ = apply_lines(puts(0, 8, "new"))
-      whole = expect_diff(1, 2, puts(0, 8, "new"))
-      main_host().edit_disk(disk => disk.failing_calls = [call])
-      result = run_command("diff t 1 2")
-      main_host().edit_disk(disk => has_failed = replace(edit disk.failing_calls, []).is_empty())
-      expect result.exit_code == 0 or result.exit_code == 5
-      expect_whole_or_harmless(result, whole)
-    })
-
-    if not has_failed { break }
-  }
+  for_each_disk_fault((edit fault) => with_table(() => {
+    keep_latest(2)
+    _ = apply_lines(puts(0, 8))
+    _ = apply_lines(puts(0, 8, "new"))
+    whole = expect_diff(1, 2, puts(0, 8, "new"))
+    result = fault.run_command("diff t 1 2")
+    expect result.exit_code == 0 or result.exit_code == 5
+    expect_whole_or_harmless(result, whole)
+  }))
 }
 
 // A slow model of a table, which has a whole copy of each kept edition's records, oldest first.
@@ -2115,7 +2120,7 @@ test "a replacement keeps the shards that stay the same, and drops those that it
 
     expect replace_with(["begin\n", "end\n"])[1..]
       == ["keys: 0 added, 0 replaced, 11 deleted", "shards: 0 kept, 3 retired, 0 built"]
-    expect_no_leftovers(4)
+    expect_files_of([4])
   })
 }
 
@@ -2124,7 +2129,8 @@ test "an export that's small enough to be a patch still deletes the other keys" 
     expect replace_with(puts(0, 1, "new") + puts(1, 400)) == ["edition 2 is unchanged"]
     expect replace_with(puts(0, 2, "new"))[1] == "keys: 0 added, 1 replaced, 398 deleted"
     expect_contents(puts(0, 2, "new"))
-    expect_no_leftovers(3)
+    expect patch_names().is_empty()
+    expect_files_of([3])
   })
 }
 
@@ -2252,7 +2258,7 @@ test "a damaged shard fails a replacement, even one that would leave none of its
     fill_with_junk(name)
     lines = each(dels(0, 1), puts(0, 16), puts(16, 400))
     expect run_command("apply t --replace", input: lines.join("")) == damaged(name)
-    expect_no_leftovers(1)
+    expect_files_of([1])
   })
 }
 
@@ -2262,7 +2268,7 @@ test "so does a hash that isn't found, unless its shard may be split" with scena
     feeble = "--replace --attempts 2 --tries 1"
     expect run_command("apply t {feeble} --no-split", input: puts(0, 40).join("")) == no_hash(40)
     expect_contents(puts(30, 50))
-    expect_no_leftovers(1)
+    expect_files_of([1])
 
     expect apply_lines(puts(0, 40), feeble)[1] == "keys: 30 added, 0 replaced, 10 deleted"
     expect_contents(puts(0, 40))
@@ -2354,24 +2360,18 @@ test "a batch after a restore harms no hard-linked copy, whichever folder a read
   })
 }
 
-test "nor does it if the disk fails at any of its calls, and so a sweep leaves the later files"
+// Some of these faults stop the sweep, which then leaves the later edition's files in the way.
+test "a batch after a restore harms no hard-linked copy, if the disk fails at any of its calls"
     with scenarios {
   set_time_limit(120s)
-  for call in 0..9999 {
-    var has_failed = true
-    with_backup(backup => {
-      link_copy("saved")
-      saved = files_in("saved")
-      restore(backup)
-      main_host().edit_disk(disk => disk.failing_calls = [call])
-      result = run_command("apply t", input: puts(0, 16, "new").join(""))
-      main_host().edit_disk(disk => has_failed = replace(edit disk.failing_calls, []).is_empty())
-      expect files_in("saved") == saved
-      if result.exit_code == 0 { expect_contents(puts(0, 16, "new")) }
-    })
-
-    if not has_failed { break }
-  }
+  for_each_disk_fault((edit fault) => with_backup(backup => {
+    link_copy("saved")
+    saved = files_in("saved")
+    restore(backup)
+    result = fault.run_command("apply t", puts(0, 16, "new").join(""))
+    expect files_in("saved") == saved
+    if result.exit_code == 0 { expect_contents(puts(0, 16, "new")) }
+  }))
 }
 
 fn still_in_use(edition: Int) -> CommandResult {
