@@ -17,7 +17,7 @@ test "keys get SipHash's routes, together or one at a time" (seed: u64, keys: Li
   expect_plain_routes(seed, keys)
 }
 
-test "that holds for each size of key, and however the last block ends" {
+test "keys of each size get SipHash's routes, however the last block ends" {
   expect_plain_routes(1, keys_of_sizes(each(0, 1, 63, 64, 65, 200)))
 }
 

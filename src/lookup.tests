@@ -74,7 +74,7 @@ test "however they're asked for, absent keys cost one read of the table and a li
   expect size <= records.values().sum(value => value.size) + 500 * 8000
 }
 
-test "and the keys that are there are still found after them" (
+test "the keys that are there are still found after many absent ones" (
   sizes: ValueSizes,
   is_one_shard: Bool,
   way: u8,

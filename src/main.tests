@@ -472,7 +472,7 @@ test "a sweep leaves other people's files alone" with scenarios {
   })
 }
 
-test "it removes a temporary file that a killed batch has left" with scenarios {
+test "a sweep removes a temporary file that a killed batch has left" with scenarios {
   with_table(() => {
     write_file("t/{layout.spill_name(each(0, u64.max_value()))}", "")
     expect run_command("clean t") == printed("removed 1 file\n")
@@ -583,7 +583,8 @@ test "a block from a shard's earlier edition is reported, and its old values don
   })
 }
 
-test "so is a bucket from a shard's earlier patch" with scenarios {
+test "a bucket from a shard's earlier patch is reported, and its old value doesn't come back"
+    with scenarios {
   with_patched_table(each(Pieces.all), () => {
     earlier = bytes_of(patch_names()[0])
     _ = apply_lines(puts(0, 1, "now"))
@@ -872,7 +873,7 @@ fn install(files: [(Str, [u8])]) {
 // Written by the first release. Tables outlive programs, so don't make it again to get a pass.
 const golden_table = embed "../test/golden/"
 
-test "a table that an earlier release wrote can still be read and changed" with scenarios {
+test "a table that the first release wrote can still be read and changed" with scenarios {
   on_new_machine_in(:tiny, () => {
     install(golden_table)
     expect run_command("verify t") == printed("edition 1 is sound\n")
@@ -930,7 +931,7 @@ test "a rebuild in bulk makes the same shards as a plain one" (batches: RunBatch
   expect transcript(:tiny, options, batches) == transcript(:usual, options, batches)
 }
 
-test "that holds for a first batch, and for one that overrides, deletes or changes nothing"
+test "bulk makes the same shards for a first batch, or one that overrides, deletes or does nothing"
     with scenarios {
   batches: RunBatches = [
     [:put(0, 120, 1)],
@@ -941,7 +942,8 @@ test "that holds for a first batch, and for one that overrides, deletes or chang
   expect transcript(:tiny, options, batches) == transcript(:usual, options, batches)
 }
 
-test "and for values so long that it's their bytes that divide the work" with scenarios {
+test "bulk makes the same shards for values so long that their bytes divide the work"
+    with scenarios {
   options = "--shard-keys {each(7, 999)} --shard-bytes {each(1, 700, 5000)}"
   batches = [
     puts(0, 90, "x".repeat(200)),
@@ -972,13 +974,14 @@ test "whatever fails, a batch that waits in temporary files is published whole o
   })
 }
 
-// Written by the release that brought in buckets and patches. Don't make this one again either.
+// Written by the second release, which brought in buckets and patches. Don't make this one again
+// either.
 const golden_patched_table = embed "../test/golden_patched/"
 
 // The same table, from the release whose headers first listed checksums. Nor this one.
 const golden_listed_table = embed "../test/golden_listed/"
 
-test "so can one that has buckets and a patch" with scenarios {
+test "a saved table that has buckets and a patch can still be read and changed" with scenarios {
   files = each(golden_patched_table, golden_listed_table)
   on_new_machine_in(:tiny, () => {
     install(files)
@@ -1427,7 +1430,8 @@ test "any lines are refused just where a plain loop would, in a frame or not" (
   })
 }
 
-test "so is every short batch, wherever its pieces are cut" with scenarios {
+test "every short batch is refused just where a plain loop would, wherever its pieces are cut"
+    with scenarios {
   set_time_limit(120s)
   kinds = [SomeLine.begin, :end, :long_put, :blank]
   (has_tail, is_from_file) = (each(false, true), each(false, true))
@@ -1540,7 +1544,8 @@ test "a table keeps one edition until it's told to keep more, and edition 0 coun
   })
 }
 
-test "so does a table from an earlier release" with scenarios {
+test "a table from an earlier release keeps one edition until it's told to keep more"
+    with scenarios {
   on_new_machine(() => {
     install(golden_table)
     expect_kept(1, [1])
@@ -1551,7 +1556,7 @@ test "so does a table from an earlier release" with scenarios {
   })
 }
 
-test "the count is from 1 to 1,000, and needs a table" with scenarios {
+test "`keep` takes a count from 1 to 1,000, and needs a table" with scenarios {
   with_table(() => {
     keep_latest(1000)
     for count in ["0", "1001", "-1", "x", ""] {
@@ -1771,7 +1776,7 @@ test "a rollback is stopped by damage to just the shards that it would bring bac
   })
 }
 
-test "it checks more than their checksums, as `verify` does" with scenarios {
+test "a rollback checks more than the shards' checksums, as `verify` does" with scenarios {
   with_table(() => {
     keep_latest(2)
     publish_days(1, 2)
@@ -1792,8 +1797,9 @@ test "whatever fails, a rollback is published whole or not at all" with scenario
   })
 }
 
-// Running this one again isn't the same, since its edition may have gone.
-test "so is one that pushes its own edition out" with scenarios {
+// `check_all_or_nothing` would run it again, which isn't the same once its edition has gone.
+test "whatever fails, a rollback that pushes its own edition out happens whole or not at all"
+    with scenarios {
   with_table(() => {
     keep_latest(2)
     publish_days(1, 2)
@@ -1869,7 +1875,7 @@ test "a diff has just the keys that differ, either way, however the shards were 
   })
 }
 
-test "it reads the shards of earlier releases" with scenarios {
+test "a diff reads the shards of earlier releases" with scenarios {
   (files, edition) = each((golden_table, 1), (golden_patched_table, 2))
   on_new_machine(() => {
     install(files)
@@ -2235,7 +2241,7 @@ test "after any batches, a replacement leaves what a new table would have, and c
   })
 }
 
-test "that holds in bulk, for an export that shrinks, shifts, grows or deletes all that it names"
+test "a replacement in bulk leaves what a new table would, if it shrinks, shifts, grows or deletes"
     with scenarios {
   export: FewRuns = each(
     [:put(0, 149, 1)],
@@ -2262,7 +2268,7 @@ test "a damaged shard fails a replacement, even one that would leave none of its
   })
 }
 
-test "so does a hash that isn't found, unless its shard may be split" with scenarios {
+test "a hash that isn't found fails a replacement, unless its shard may be split" with scenarios {
   with_table_in(:usual, "", () => {
     _ = apply_lines(puts(30, 50))
     feeble = "--replace --attempts 2 --tries 1"
@@ -2299,7 +2305,7 @@ test "a replacement spares open readers and kept editions, and can be undone" wi
   })
 }
 
-test "it replaces the records of earlier releases" with scenarios {
+test "an export replaces the records of earlier releases" with scenarios {
   (files, key_count) = each((golden_table, 16), (golden_patched_table, 399))
   on_new_machine(() => {
     install(files)
@@ -2665,7 +2671,7 @@ test "a log that's condensed as it arrives leaves what a Map would" (
   })
 }
 
-test "whatever fails, such a log is published whole or not at all" with scenarios {
+test "whatever fails, a log that's condensed is published whole or not at all" with scenarios {
   set_time_limit(120s)
   sizes = Sizes { ..tiny_sizes, batch_piece: 100, part_count: 2, job_changes: 99, job_bytes: 999 }
   on_machine_with(sizes, () => {

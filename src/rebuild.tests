@@ -48,7 +48,7 @@ test "a batch of a few long values needn't fit in memory" {
   expect draft_in_little_memory(empty, 8192, "a").keys == Tally { added: 1024 }
 }
 
-test "nor need any other, whatever its values' size and whatever the table has already" {
+test "no batch need fit in memory, whatever its values' size and whatever the table has already" {
   set_time_limit(120s)
   value_size = each(128, 512, 2048, 32_768)
   count = batch_bytes / value_size
@@ -61,7 +61,7 @@ test "nor need any other, whatever its values' size and whatever the table has a
     == Tally { added: count, replaced: count }
 }
 
-test "nor need a replacement, or the table that it replaces" {
+test "a replacement needn't fit in memory, and nor need the table that it replaces" {
   set_time_limit(120s)
   first = draft_in_little_memory(Manifest { edition: 0, settings, shards: [] }, 512, "a")
   value_size = each(256, 1024, 32_768)
@@ -108,7 +108,7 @@ fn log_of(shape: LogShape, key_count: Int, take records: Map<Int, Text>) -> (Tex
   (text, records)
 }
 
-test "nor need any log, whatever its lines leave and whatever the table has already" {
+test "no log need fit in memory, whatever its lines leave and whatever the table has already" {
   set_time_limit(120s)
   (shape, key_count) = (each(LogShape.all), each(3, 400))
   (stored_count, mode) = each((0, Mode.update), (50, :update), (50, :replace), (900, :update))
