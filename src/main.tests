@@ -1,15 +1,18 @@
 // These tests run the real main on a simulated machine. The table is in the folder t.
 import file_details
-import io
 import sim
 import system { FakeStdout }
+import server/scenarios {
+  CommandResult, HostProcess, becomes_true, check_all_or_nothing, check_concurrent, main_host,
+  power_loss, read_file, read_file_bytes, remove_file, run_command, start_command, write_file,
+}
 import ./bucket
+import ./end_to_end/helpers/results {
+  damage_to, damaged, no_end, no_hash, no_lines, no_table, not_a_change, not_kept, printed, refused,
+  still_in_use, unfinished, was_replaced,
+}
 import ./hashing { Hasher }
 import ./manifest { Listing, Manifest }
-import server/scenarios {
-  CommandResult, HostProcess, becomes_true, main_host, start_command, check_all_or_nothing,
-  check_concurrent, power_loss, read_file, read_file_bytes, remove_file, run_command, write_file,
-}
 
 fn on_new_machine(scene: fn()) { scenarios.run(main, autostart: false, scene) }
 
@@ -51,28 +54,6 @@ fn with_table_in(pieces: Pieces, options: Str, scene: fn()) {
     scene()
   })
 }
-
-fn printed(stdout: Str) -> CommandResult { CommandResult { stdout } }
-
-fn refused(exit_code: Int, message: Str) -> CommandResult {
-  CommandResult { exit_code, stderr: "sealed: {message}\n" }
-}
-
-fn no_table() -> CommandResult { refused(2, "there's no table in that folder") }
-
-fn no_hash(key_count: Int) -> CommandResult {
-  refused(3, "no hash was found for a shard of {key_count} keys")
-}
-
-fn damage_to(name: Str) -> Text { "the file {name} is damaged or missing" }
-
-fn damaged(name: Str) -> CommandResult { refused(4, damage_to(name)) }
-
-// What may be wrong with a line of a batch.
-const not_a_change = "expected put<TAB>KEY<TAB>VALUE or del<TAB>KEY"
-const unfinished = "the line has no ending, so the batch may have been cut short"
-const no_end = "expected end, so the batch may have been cut short"
-const no_lines = "expected begin or a change, so the batch may have been cut short"
 
 fn bytes_of(name: Str) -> List<u8> { read_file_bytes("t/{name}") else panic("t has no {name}") }
 
@@ -1618,8 +1599,6 @@ fn readings(options: Str = "") -> List<CommandResult> {
   reading_commands.map(command => run_command("{command} {options}", input: "k0\nk3\nk399\nx\n"))
 }
 
-fn not_kept(edition: Int) -> CommandResult { refused(2, "edition {edition} isn't kept") }
-
 test "a past edition reads just as it did when it was published" with scenarios {
   with_table_in(each(Pieces.all), "--shard-keys 402", () => {
     keep_latest(9)
@@ -2380,10 +2359,6 @@ test "a batch after a restore harms no hard-linked copy, if the disk fails at an
   }))
 }
 
-fn still_in_use(edition: Int) -> CommandResult {
-  refused(5, "edition {edition} is still in use, and is later than the published one")
-}
-
 test "after a restore, nothing is published until the readers of later editions have closed"
     with scenarios {
   with_table(() => {
@@ -2515,10 +2490,6 @@ test "whatever is restored and published, no open reader or hard-linked copy is 
     for i, files in around.copies { expect files_in("copy{i}") == files }
     expect run_command("verify t").exit_code == 0
   })
-}
-
-fn was_replaced() -> CommandResult {
-  refused(5, "the table was replaced while the batch was being read")
 }
 
 // Starts a batch, and waits until it has taken in some text and wants more.
