@@ -11,6 +11,10 @@ import ./end_to_end/helpers/results {
   damage_to, damaged, no_end, no_hash, no_lines, no_table, not_a_change, not_kept, printed, refused,
   still_in_use, unfinished, was_replaced,
 }
+import ./end_to_end/helpers/slow_model {
+  Change, FewRuns, KeyNumber, Records, Run, answers_up_to, changes_in, changes_to, dels, follow,
+  keys_up_to, lines_between, lines_for, lines_of, plain_report, puts,
+}
 import ./hashing { Hasher }
 import ./manifest { Listing, Manifest }
 
@@ -81,62 +85,6 @@ fn harm_each_part(name: Str, cut_size: Size) {
     "cut" => cut_short(name, cut_size)
     else => remove_file("t/{name}")
   }
-}
-
-// The slow model of a table's records. The key k7 is the number 7.
-type Records = Map<Int, Text>
-
-// A key's new value, or none if it's deleted.
-data Change { key: Int, value: Text? }
-
-// The same change to each of the keys from k`first` up to k`end`.
-fn changes_to(first: Int, end: Int, value: Text?) -> List<Change> {
-  List.filled_by(end - first, n => Change { key: first + n, value })
-}
-
-fn Change.line(self) -> Text {
-  if @value is some(value) { "put\tk{@key}\t{value}\n" } else { "del\tk{@key}\n" }
-}
-
-fn lines_for(changes: [Change]) -> List<Text> { changes.map(change => change.line()) }
-
-fn puts(first: Int, end: Int, value: Str = "v") -> List<Text> {
-  lines_for(changes_to(first, end, value))
-}
-
-fn dels(first: Int, end: Int) -> List<Text> { lines_for(changes_to(first, end, none)) }
-
-// Makes changes to a model, and returns the lines that make them to a table.
-fn follow(edit model: Records, changes: [Change]) -> List<Text> {
-  for change in changes {
-    if change.value is some(value) {
-      model[change.key] = value
-    } else {
-      _ = model.swap_remove(change.key)
-    }
-  }
-
-  lines_for(changes)
-}
-
-// The lines that turn one set of records into another.
-fn lines_between(before: Records, after: Records) -> List<Text> {
-  keys =
-    Set.of(after.keys() + before.keys()).keys().filter(key => before.get(key) != after.get(key))
-  lines_for(keys.map(key => Change { key, value: after.get(key) }))
-}
-
-// The lines that `dump` should print.
-fn lines_of(records: Records) -> List<Text> { lines_between(Records(), records) }
-
-// The input that asks `lookup` for the keys from k0 up to k`end`.
-fn keys_up_to(end: Int) -> Text { List.filled_by(end, key => "k{key}\n").join("") }
-
-// What it should answer.
-fn answers_up_to(end: Int, records: Records) -> Text {
-  List
-    .filled_by(end, key => records.get(key).map(value => "found\t{value}\n") else "absent\n")
-    .join("")
 }
 
 // Applies a batch that has to succeed, and returns the lines of its report.
@@ -357,7 +305,6 @@ test "lookup answers a flood of keys without waiting for more, even if it ends i
   })
 }
 
-type KeyNumber = Int where 0 <= it < 24
 type ValueSize = u8
 
 // `fill` stores a run of keys, so that tables grow large enough to split.
@@ -873,20 +820,6 @@ test "a bad line's number counts the lines of every piece before it" with scenar
     expect run_command("apply t batch") == refused(2, "line 21: {not_a_change}")
     expect run_command("apply t", input: puts(0, 20).join("") + "put\tk\tv")
       == refused(2, "line 21: {unfinished}")
-  })
-}
-
-type WideKey = Int where 0 <= it < 200
-
-// A change to some neighboring keys: the first, how many, and a choice of value.
-type Run = put(WideKey, WideKey, u8) | del(WideKey, WideKey)
-type FewRuns = List<Run> where it.size <= 3
-
-// The values are shorter than `size_limit`. With a low one, a key often gets the value that it has.
-fn changes_in(runs: [Run], size_limit: u8 = 3) -> List<Change> {
-  runs.flat_map(run => match run {
-    :put(first, count, size) => changes_to(first, first + count, "x".repeat(size % size_limit))
-    :del(first, count) => changes_to(first, first + count, none)
   })
 }
 
@@ -2169,15 +2102,6 @@ test "an empty export is refused by a table that was filled while it was awaited
     expect builder.wait_for_exit(1s) == 2 and builder.stderr() == "sealed: line 1: {no_lines}\n"
     expect_contents(puts(0, 9))
   })
-}
-
-// The start of the report for a batch that takes a table from one Map to another.
-fn plain_report(edition: Int, before: Records, after: Records) -> List<Text> {
-  if before == after { return ["edition {edition} is unchanged"] }
-  added = after.count((key, _) => not before.has(key))
-  replaced = after.count((key, value) => before.has(key) and before.get(key) != value)
-  deleted = before.count((key, _) => not after.has(key))
-  ["published edition {edition + 1}", "keys: {added} added, {replaced} replaced, {deleted} deleted"]
 }
 
 // Applies each batch, and checks the table against a Map. After a replacement, it also has to
