@@ -1,5 +1,4 @@
 // These tests run the real main on a simulated machine. The table is in the folder t.
-import file_details
 import sim
 import system { FakeStdout }
 import server/scenarios {
@@ -7,6 +6,11 @@ import server/scenarios {
   power_loss, read_file, read_file_bytes, remove_file, run_command, start_command, write_file,
 }
 import ./bucket
+import ./end_to_end/helpers/disk {
+  Files, bytes_of, file_names, files_in, fill_with_junk, flip_bits, for_each_disk_fault,
+  harm_each_part, install, link_copy, link_live_to, patch_names, remove_or_fill_with_junk,
+  remove_table, restore, saved_manifest,
+}
 import ./end_to_end/helpers/results {
   damage_to, damaged, no_end, no_hash, no_lines, no_table, not_a_change, not_kept, printed, refused,
   still_in_use, unfinished, was_replaced,
@@ -57,34 +61,6 @@ fn with_table_in(pieces: Pieces, options: Str, scene: fn()) {
     expect run_command("init t --seed 1 {options}") == CommandResult {}
     scene()
   })
-}
-
-fn bytes_of(name: Str) -> List<u8> { read_file_bytes("t/{name}") else panic("t has no {name}") }
-
-// Flips the bits of `mask` in one byte of a table's file. A position past the end wraps around.
-fn flip_bits(name: Str, position: Int, mask: u8 = 1) {
-  var contents = bytes_of(name)
-  contents[position % contents.size] ^= mask
-  write_file("t/{name}", contents)
-}
-
-fn cut_short(name: Str, size: Size) { write_file("t/{name}", bytes_of(name)[..size]) }
-
-fn fill_with_junk(name: Str) { write_file("t/{name}", "junk\n") }
-
-// The test runs once for each of these ways.
-fn remove_or_fill_with_junk(name: Str) {
-  if each("remove", "junk") == "remove" { remove_file("t/{name}") } else { fill_with_junk(name) }
-}
-
-// Harms a shard's file or a patch. The test runs once for each way, of which one cuts it to a size.
-fn harm_each_part(name: Str, cut_size: Size) {
-  match each("header", "bucket", "cut", "missing") {
-    "header" => flip_bits(name, 4)
-    "bucket" => flip_bits(name, bytes_of(name).size - 1)
-    "cut" => cut_short(name, cut_size)
-    else => remove_file("t/{name}")
-  }
 }
 
 // Applies a batch that has to succeed, and returns the lines of its report.
@@ -551,12 +527,6 @@ test "whatever fails, the next builder removes what was left, and nothing else" 
   })
 }
 
-fn file_names(folder: Path = "t") -> List<Text> {
-  main_host().run_function(() => io.list_names(folder) catch e { panic("{e}") })
-}
-
-fn patch_names() -> List<Text> { file_names().filter(name => name.starts_with("patch-")) }
-
 // Runs a scene on a table of one shard that's large enough to patch, and is two keys from full. The
 // first key has been changed since its file was written.
 fn with_patched_table(pieces: Pieces, scene: fn()) {
@@ -661,10 +631,6 @@ test "a shard is written whole if a patch's hash isn't found, and no change is l
     expect apply_lines(lines, "--attempts 1 --tries 1")[1] == "keys: 0 added, 3 replaced, 0 deleted"
     expect_contents(puts(0, 4, "new") + puts(4, 400))
   })
-}
-
-fn saved_manifest(edition: Int) -> Manifest {
-  manifest.decode<Manifest>(bytes_of("edition-{edition}")) else panic("it's sound")
 }
 
 // Returns the first number, from `start` on, whose key has a route of at most `highest`.
@@ -792,10 +758,6 @@ test "two commands at once act as if one ran after the other" with scenarios {
 
 test "of two inits at once, one makes the table" with scenarios {
   on_new_machine(() => check_concurrent("init t --seed 1", "init t --seed 2"))
-}
-
-fn install(files: [(Str, [u8])]) {
-  for (name, contents) in files { write_file("t/{name}", contents) }
 }
 
 // Written by the first release. Tables outlive programs, so don't make it again to get a pass.
@@ -954,14 +916,6 @@ fn with_linked_tables(pieces: Pieces, scene: fn()) {
     _ = run_command("apply u", input: puts(0, 16, "other").join(""))
     link_live_to("t")
     scene()
-  })
-}
-
-// Makes or replaces the link in one step, as a deployment would.
-fn link_live_to(folder: Path) {
-  main_host().run_function(() => {
-    file_details.make_symlink(folder, "next") catch e { panic("{e}") }
-    io.rename("next", "live") catch e { panic("{e}") }
   })
 }
 
@@ -1180,25 +1134,6 @@ test "whichever file is damaged or missing, what `dump` printed changes no table
   })
 }
 
-// One of a command's calls to the disk, which is to fail.
-type DiskFault { call: Int, was_reached: Bool = false }
-
-fn DiskFault.run_command(edit self, command: Str, input: Str = "") -> CommandResult {
-  main_host().edit_disk(disk => disk.failing_calls = [@call])
-  result = run_command(command, input: input)
-  main_host().edit_disk(disk => @was_reached = replace(edit disk.failing_calls, []).is_empty())
-  result
-}
-
-// Runs a trial with a fault at each call in turn, until its command ends before the fault.
-fn for_each_disk_fault(trial: fn(edit DiskFault)) {
-  for call in 0..9999 {
-    var fault = DiskFault { call }
-    trial(edit fault)
-    if not fault.was_reached { return }
-  }
-}
-
 test "if the disk fails at any of its calls, what `dump` printed changes no table" with scenarios {
   command = each("dump t", "dump t --framed")
   for_each_disk_fault((edit fault) => with_table(() => {
@@ -1407,10 +1342,6 @@ test "whatever keeps a table from opening, `apply` says so before it reads any o
     expect builder.wait_for_exit(1s) == complaint.exit_code and builder.stderr() == complaint.stderr
     expect run_command("apply t nothing") == complaint
   })
-}
-
-fn remove_table() {
-  main_host().run_function(() => io.remove_tree("t") catch e { panic("{e}") })
 }
 
 test "a slow pipe holds up no other builder, and keeps no old edition" with scenarios {
@@ -2215,35 +2146,6 @@ test "an export replaces the records of earlier releases" with scenarios {
     expect replace_with(puts(2, 4))[1] == "keys: 0 added, 0 replaced, {key_count - 2} deleted"
     expect_contents(puts(2, 4))
   })
-}
-
-type Files = List<(Text, List<u8>)>
-
-fn files_in(folder: Path) -> Files {
-  names = file_names(folder)
-  main_host().run_function(() => {
-    names.map(name => (name, io.read("{folder}/{name}"))) catch e { panic("{e}") }
-  })
-}
-
-// Does what `cp -al t FOLDER` does.
-fn link_copy(folder: Path) {
-  names = file_names()
-  main_host().run_function(() => {
-    io.make_folders(folder) catch e { panic("{e}") }
-    for name in names {
-      file_details.make_hard_link("t/{name}", "{folder}/{name}") catch e { panic("{e}") }
-    }
-  })
-}
-
-// Does what `cp -r --remove-destination backup/. t/` does.
-fn restore(backup: Files) {
-  main_host().run_function(
-    () => for (name, contents) in backup {
-      io.save("t/{name}", contents) catch e { panic("{e}") }
-    }
-  )
 }
 
 // Runs a scene on a table at edition 2, and passes it a backup of edition 1.
