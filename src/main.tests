@@ -6,6 +6,12 @@ import server/scenarios {
   power_loss, read_file, read_file_bytes, remove_file, run_command, start_command, write_file,
 }
 import ./bucket
+import ./end_to_end/helpers/commands {
+  ListedShard, apply_lines, apply_text, apply_to_new_table, expect_contents, expect_diff,
+  expect_files_of, expect_kept, expect_whole_or_harmless, finish_builder, finish_reader,
+  keep_latest, listed_shards, publish_days, readings, replace_with, roll_back, start_builder,
+  start_reader,
+}
 import ./end_to_end/helpers/disk {
   Files, bytes_of, file_names, files_in, fill_with_junk, flip_bits, for_each_disk_fault,
   harm_each_part, install, link_copy, link_live_to, patch_names, remove_or_fill_with_junk,
@@ -61,47 +67,6 @@ fn with_table_in(pieces: Pieces, options: Str, scene: fn()) {
     expect run_command("init t --seed 1 {options}") == CommandResult {}
     scene()
   })
-}
-
-// Applies a batch that has to succeed, and returns the lines of its report.
-fn apply_lines(lines: [Text], options: Str = "") -> List<Text> {
-  outcome = run_command("apply t {options}", input: lines.join(""))
-  expect outcome.exit_code == 0 and outcome.stderr == ""
-  outcome.stdout.lines().map(line => copy line)
-}
-
-// Expects a `dump` with these arguments to print just these lines, in any order.
-fn expect_contents(lines: [Text], arguments: Str = "t") {
-  dumped = run_command("dump {arguments}")
-  expect dumped.exit_code == 0
-  expect dumped.stdout.lines().map(line => "{line}\n").sorted() == lines.sorted()
-}
-
-data ListedShard { name: Text, key_count: Int }
-
-fn listed_shards() -> List<ListedShard> {
-  run_command("stat t --shards").stdout.lines()[3..].map(line => {
-    [name, "keys", count, ..] = line.words().list() else panic("not a shard's line")
-    ListedShard { name, key_count: count.to_int() else panic("not a number") }
-  })
-}
-
-// Expects the folder to have all the files that these editions list, and no others. The last of
-// them has to be the published one.
-fn expect_files_of(editions: [Int]) {
-  var names = Set<Text>.of(["current"])
-  for edition in editions {
-    names.add("edition-{edition}")
-    for listing in saved_manifest(edition).shards {
-      names.add(layout.shard_name(listing))
-      if listing.patch is some(its) { names.add(layout.patch_name(its.file)) }
-    }
-  }
-
-  expect file_names() == names.keys().sorted()
-  published = saved_manifest(editions[editions.size - 1])
-  expect listed_shards().map(listed => listed.name)
-    == published.shards.map(listing => layout.shard_name(listing))
 }
 
 test "a new table is empty" with scenarios {
@@ -314,22 +279,6 @@ test "after any batches, a table answers as a Map does" (
       expect shards.all(listed => 1 <= listed.key_count <= 4)
     }
   })
-}
-
-// Starts a `lookup`, and waits until it has opened the table. It hasn't opened most shards yet.
-fn start_reader(arguments: Str = "t") -> HostProcess {
-  reader = start_command("lookup {arguments}")
-  reader.type_text("nothing\n")
-  expect becomes_true(1s, () => reader.stdout() == "absent\n")
-  reader
-}
-
-// Expects the keys from k0 up to k16 to have this value, and then ends the reader.
-fn finish_reader(reader: HostProcess, value: Str) {
-  for n in 0..16 { reader.type_text("k{n}\n") }
-  reader.close_input()
-  expect reader.wait_for_exit(1s) == 0
-  expect reader.stdout() == "absent\n" + "found\t{value}\n".repeat(16)
 }
 
 test "each open reader finishes with the edition that it opened" with scenarios {
@@ -1090,13 +1039,6 @@ test "wherever the damage is, a round stops reading a shard once it has failed" 
   })
 }
 
-// Applies some text to a new table, and returns what happened and how many keys that then has.
-fn apply_to_new_table(text: Str) -> (CommandResult, Size) {
-  expect run_command("init copy") == CommandResult {}
-  result = run_command("apply copy", input: text)
-  (result, run_command("dump copy").stdout.count("\n"))
-}
-
 test "a table with a damaged shard isn't copied in part" with scenarios {
   with_table(() => {
     _ = apply_lines(puts(0, 16))
@@ -1105,20 +1047,6 @@ test "a table with a damaged shard isn't copied in part" with scenarios {
     expect dumped.exit_code == 4
     expect apply_to_new_table(dumped.stdout) == (refused(2, "line 9: {not_a_change}"), 0)
   })
-}
-
-// Checks what a `dump` printed against the whole dump, and what `apply` makes of it.
-fn expect_whole_or_harmless(dumped: CommandResult, whole: Str) {
-  if dumped.exit_code == 0 {
-    expect dumped == printed(whole)
-    return
-  }
-
-  expect apply_to_new_table(dumped.stdout).1 == 0
-  if not dumped.stdout.is_empty() {
-    start = dumped.stdout.strip_suffix("incomplete\n") else panic("the failure isn't marked")
-    expect start.ends_with("\n") and whole.starts_with(start)
-  }
 }
 
 test "whichever file is damaged or missing, what `dump` printed changes no table" with scenarios {
@@ -1191,13 +1119,6 @@ test "a frame may be empty, and a batch has only one" with scenarios {
     expect run_command("apply t two") == refused(2, "line 4: {not_a_change}")
     expect_contents(["put\tLHR\tHeathrow\n"])
   })
-}
-
-// Applies a batch from standard input or from a file.
-fn apply_text(text: [u8], is_from_file: Bool, options: Str = "") -> CommandResult {
-  if not is_from_file { return run_command("apply t {options}", input: text) }
-  write_file("batch", text)
-  run_command("apply t batch {options}")
 }
 
 test "a framed batch that's cut short at any byte changes nothing" with scenarios {
@@ -1360,21 +1281,6 @@ test "a slow pipe holds up no other builder, and keeps no old edition" with scen
   })
 }
 
-fn keep_latest(count: Int) { expect run_command("keep t {count}") == CommandResult {} }
-
-// Publishes these editions. In each, the keys from k0 up to k16 have a value that names it.
-fn publish_days(first: Int, last: Int) {
-  for day in first..=last {
-    expect apply_lines(puts(0, 16, "day {day}"))[0] == "published edition {day}"
-  }
-}
-
-// Expects just these editions to be kept, of those that `publish_days` made.
-fn expect_kept(count: Int, editions: [Int]) {
-  lines = editions.map(edition => "edition {edition} keys {if edition == 0 { 0 } else { 16 }}\n")
-  expect run_command("editions t") == printed("keep {count}\n" + lines.join(""))
-}
-
 test "a table keeps one edition until it's told to keep more, and edition 0 counts" with scenarios {
   with_table(() => {
     expect_kept(1, [0])
@@ -1454,15 +1360,6 @@ test "whatever fails, the count is set whole or not at all" with scenarios {
   })
 }
 
-const reading_commands: List<Text> = [
-  "get t k3", "lookup t", "dump t", "dump t --framed", "stat t --shards", "verify t",
-]
-
-// What each command that reads an edition does, with these options.
-fn readings(options: Str = "") -> List<CommandResult> {
-  reading_commands.map(command => run_command("{command} {options}", input: "k0\nk3\nk399\nx\n"))
-}
-
 test "a past edition reads just as it did when it was published" with scenarios {
   with_table_in(each(Pieces.all), "--shard-keys 402", () => {
     keep_latest(9)
@@ -1536,10 +1433,6 @@ test "a reader whose edition is being pushed out gets all of it, or is told that
     expect run_command("apply t renew").exit_code == 0
     check_concurrent(first, second, reads: ["editions t"])
   })
-}
-
-fn roll_back(target: Int, expected: Int) {
-  expect run_command("rollback t {target}") == printed("published edition {expected}\n")
 }
 
 test "a rollback writes only a manifest, and can be undone" with scenarios {
@@ -1671,15 +1564,6 @@ test "`keep` and `rollback` take turns with other builders" with scenarios {
     expect run_command("apply t renew").exit_code == 0
     check_concurrent(first, second, reads: ["editions t", "dump t"])
   })
-}
-
-// Expects a diff to have just these lines inside its frame, and returns all of it.
-fn expect_diff(source: Int, target: Int, lines: [Text]) -> Text {
-  result = run_command("diff t {source} {target}")
-  expect result.exit_code == 0 and result.stderr == ""
-  body = result.stdout.strip_prefix("begin\n")?.strip_suffix("end\n") else panic("it isn't framed")
-  expect body.lines().map(line => "{line}\n").sorted() == lines.sorted()
-  result.stdout
 }
 
 test "a bad batch can be seen and undone" with scenarios {
@@ -1920,8 +1804,6 @@ test "a table that keeps one edition has the `current` that earlier releases wro
     expect read_file_bytes("t/current") == golden_table.first_where(file => file.0 == "current")?.1
   })
 }
-
-fn replace_with(lines: [Text]) -> List<Text> { apply_lines(lines, "--replace") }
 
 test "a table can be made to match a whole export" with scenarios {
   with_table_in(each(Pieces.all), "", () => {
@@ -2316,21 +2198,6 @@ test "whatever is restored and published, no open reader or hard-linked copy is 
     for i, files in around.copies { expect files_in("copy{i}") == files }
     expect run_command("verify t").exit_code == 0
   })
-}
-
-// Starts a batch, and waits until it has taken in some text and wants more.
-fn start_builder(arguments: Str, text: Str) -> HostProcess {
-  builder = start_command("apply {arguments}")
-  builder.type_text(text)
-  expect builder.wait_for_exit(1s) is none
-  builder
-}
-
-fn finish_builder(builder: HostProcess, text: Str = "") -> CommandResult {
-  builder.type_text(text)
-  builder.close_input()
-  exit_code = builder.wait_for_exit(1s) else panic("it has all of its batch")
-  CommandResult { exit_code, stdout: builder.stdout(), stderr: builder.stderr() }
 }
 
 test "an export doesn't go to the table that its link has been switched to" with scenarios {
