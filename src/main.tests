@@ -25,13 +25,14 @@ import ./end_to_end/helpers/slow_model {
   Change, FewRuns, KeyNumber, Records, Run, answers_up_to, changes_in, changes_to, dels, follow,
   keys_up_to, lines_between, lines_for, lines_of, plain_report, puts,
 }
+import ./end_to_end/helpers/tables {
+  golden_listed_table, golden_patched_table, golden_table, with_batches, with_linked_tables,
+  with_patched_table, with_table, with_table_in,
+}
 import ./hashing { Hasher }
 import ./manifest { Listing, Manifest }
 
 fn on_new_machine(scene: fn()) { scenarios.run(main, autostart: false, scene) }
-
-// Runs a scene that starts with an empty table, whose shards hold up to four keys.
-fn with_table(scene: fn()) { with_table_in(:usual, "--shard-keys 4", scene) }
 
 // With these, a few keys take the paths that a few million would.
 const tiny_sizes = Sizes {
@@ -48,25 +49,17 @@ const tiny_sizes = Sizes {
 }
 
 // The size of the pieces that the program cuts its work into.
-type Pieces = usual | tiny
+pub type Pieces = usual | tiny
 
 fn on_machine_with(sizes: Sizes, scene: fn()) {
   scenarios.run(() => main_with(sizes), autostart: false, scene)
 }
 
-fn on_new_machine_in(pieces: Pieces, scene: fn()) {
+pub fn on_new_machine_in(pieces: Pieces, scene: fn()) {
   match pieces {
     :usual => on_new_machine(scene)
     :tiny => on_machine_with(tiny_sizes, scene)
   }
-}
-
-// Runs a scene that starts with an empty table, which `init` has made with these options.
-fn with_table_in(pieces: Pieces, options: Str, scene: fn()) {
-  on_new_machine_in(pieces, () => {
-    expect run_command("init t --seed 1 {options}") == CommandResult {}
-    scene()
-  })
 }
 
 test "a new table is empty" with scenarios {
@@ -447,17 +440,6 @@ test "a bucket from a shard's earlier patch is reported, and its old value doesn
   })
 }
 
-// Runs a scene on a table of two full shards. The file `grow` has a batch that splits one of them,
-// and `renew` has one that changes both.
-fn with_batches(scene: fn()) {
-  with_table(() => {
-    _ = apply_lines(puts(0, 8))
-    write_file("grow", puts(8, 9).join(""))
-    write_file("renew", (puts(0, 7, "new") + ["del\tk7\n"]).join(""))
-    scene()
-  })
-}
-
 test "whatever fails, a batch is published whole or not at all" with scenarios {
   set_time_limit(120s)
   batch_file = each("grow", "renew")
@@ -473,17 +455,6 @@ test "whatever fails, the next builder removes what was left, and nothing else" 
 
     power_loss()
     expect_contents(if is_published { puts(0, 7, "new") } else { puts(0, 8) })
-  })
-}
-
-// Runs a scene on a table of one shard that's large enough to patch, and is two keys from full. The
-// first key has been changed since its file was written.
-fn with_patched_table(pieces: Pieces, scene: fn()) {
-  with_table_in(pieces, "--shard-keys 402", () => {
-    _ = apply_lines(puts(0, 400))
-    expect apply_lines(puts(0, 1, "new"))[2] == "shards: 0 kept, 1 retired, 1 built"
-    expect patch_names().size == 1
-    scene()
   })
 }
 
@@ -709,9 +680,6 @@ test "of two inits at once, one makes the table" with scenarios {
   on_new_machine(() => check_concurrent("init t --seed 1", "init t --seed 2"))
 }
 
-// Written by the first release. Tables outlive programs, so don't make it again to get a pass.
-const golden_table = embed "../test/golden/"
-
 test "a table that the first release wrote can still be read and changed" with scenarios {
   on_new_machine_in(:tiny, () => {
     install(golden_table)
@@ -799,13 +767,6 @@ test "whatever fails, a batch that waits in temporary files is published whole o
   })
 }
 
-// Written by the second release, which brought in buckets and patches. Don't make this one again
-// either.
-const golden_patched_table = embed "../test/golden_patched/"
-
-// The same table, from the release whose headers first listed checksums. Nor this one.
-const golden_listed_table = embed "../test/golden_listed/"
-
 test "a saved table that has buckets and a patch can still be read and changed" with scenarios {
   files = each(golden_patched_table, golden_listed_table)
   on_new_machine_in(:tiny, () => {
@@ -855,17 +816,6 @@ fn give_other_values(edit bytes: List<u8>, listing: Listing, hasher: Hasher, key
   var other = List<u8>()
   expect bucket.write_all(edit other, number, others, hashes, perfect_hash.max_tries)
   bytes[extent.at..][..extent.size].copy_from(other)
-}
-
-// Runs a scene in which the link `live` leads to the table t, and u is another table.
-fn with_linked_tables(pieces: Pieces, scene: fn()) {
-  with_table_in(pieces, "--shard-keys 4", () => {
-    _ = apply_lines(puts(0, 16, "monday"))
-    _ = run_command("init u --seed 2 --shard-keys 4")
-    _ = run_command("apply u", input: puts(0, 16, "other").join(""))
-    link_live_to("t")
-    scene()
-  })
 }
 
 test "an open reader keeps its table when its link is pointed at another" with scenarios {
