@@ -3,7 +3,7 @@ import sim
 import system { FakeStdout }
 import server/scenarios {
   CommandResult, HostProcess, becomes_true, check_all_or_nothing, check_concurrent, main_host,
-  power_loss, read_file, read_file_bytes, remove_file, run_command, start_command, write_file,
+  power_loss, read_file_bytes, remove_file, run_command, start_command, write_file,
 }
 import ./bucket
 import ./end_to_end/helpers/commands {
@@ -32,7 +32,7 @@ import ./end_to_end/helpers/tables {
 import ./hashing { Hasher }
 import ./manifest { Listing, Manifest }
 
-fn on_new_machine(scene: fn()) { scenarios.run(main, autostart: false, scene) }
+pub fn on_new_machine(scene: fn()) { scenarios.run(main, autostart: false, scene) }
 
 // With these, a few keys take the paths that a few million would.
 const tiny_sizes = Sizes {
@@ -60,33 +60,6 @@ pub fn on_new_machine_in(pieces: Pieces, scene: fn()) {
     :usual => on_new_machine(scene)
     :tiny => on_machine_with(tiny_sizes, scene)
   }
-}
-
-test "a new table is empty" with scenarios {
-  with_table(() => {
-    expect run_command("stat t --shards") == printed("edition 0\nkeys 0\nshards 0\n")
-  })
-}
-
-test "init leaves a folder alone if it has anything in it" with scenarios {
-  with_table(() => {
-    expect run_command("init t") == refused(2, "a new table needs an empty folder")
-    write_file("other/letter", "dear")
-    expect run_command("init other") == refused(2, "a new table needs an empty folder")
-    expect read_file("other/letter") == "dear"
-  })
-}
-
-test "an init that's interrupted can be run again" with scenarios {
-  on_new_machine(() => check_all_or_nothing("init t --seed 1", reads: ["stat t"]))
-}
-
-test "options are checked" with scenarios {
-  on_new_machine(() => {
-    option = each("--shard-keys 0", "--shard-keys 32769", "--shard-bytes 0", "--seed x")
-    expect run_command("init t {option}").exit_code == 2
-    expect run_command("stat t") == no_table()
-  })
 }
 
 test "a damaged or missing manifest is reported" with scenarios {
@@ -674,10 +647,6 @@ test "two commands at once act as if one ran after the other" with scenarios {
   with_batches(() => check_concurrent(first.arguments, second.arguments, reads: [
     "dump t", "stat t",
   ]))
-}
-
-test "of two inits at once, one makes the table" with scenarios {
-  on_new_machine(() => check_concurrent("init t --seed 1", "init t --seed 2"))
 }
 
 test "a table that the first release wrote can still be read and changed" with scenarios {
