@@ -2,8 +2,8 @@
 import sim
 import system { FakeStdout }
 import server/scenarios {
-  CommandResult, HostProcess, becomes_true, check_all_or_nothing, check_concurrent, main_host,
-  power_loss, read_file_bytes, remove_file, run_command, start_command, write_file,
+  CommandResult, HostProcess, check_all_or_nothing, check_concurrent, main_host, power_loss,
+  read_file_bytes, remove_file, run_command, start_command, write_file,
 }
 import ./bucket
 import ./end_to_end/helpers/commands {
@@ -29,6 +29,7 @@ import ./end_to_end/helpers/tables {
   golden_listed_table, golden_patched_table, golden_table, with_batches, with_linked_tables,
   with_patched_table, with_table, with_table_in,
 }
+import ./end_to_end/lookups { expect_prompt_complaint }
 import ./hashing { Hasher }
 import ./manifest { Listing, Manifest }
 
@@ -68,70 +69,6 @@ test "a damaged or missing manifest is reported" with scenarios {
     expect run_command("stat t") == damaged("edition-0")
     write_file("t/current", "0\n")
     expect run_command("stat t") == damaged("current")
-  })
-}
-
-test "get prints a value, and exits with 1 for a key that's absent" with scenarios {
-  with_table(() => {
-    expect run_command("get t a") == CommandResult { exit_code: 1 }
-    _ = apply_lines(["put\ta\tone\ttwo\n", "put\t-b\t\n", "put\té\tacute\n"])
-    expect run_command("get t a") == printed("one\ttwo\n")
-    expect run_command("get t -- -b") == printed("\n")
-    expect run_command("get t é") == printed("acute\n")
-    expect run_command("get t A") == CommandResult { exit_code: 1 }
-  })
-}
-
-test "lookup answers each line, and takes its bytes as they are" with scenarios {
-  with_table_in(each(Pieces.all), "--shard-keys 4", () => {
-    _ = apply_lines(["put\ta\t1\n", "put\t\tblank\n"])
-    expect run_command("lookup t", input: "\u{feff}a\na\r\n\na \na")
-      == printed("absent\nfound\t1\nfound\tblank\nabsent\nfound\t1\n")
-  })
-}
-
-test "a round has room for long keys, and for a long value that's asked for again and again"
-    with scenarios {
-  with_table_in(:tiny, "--shard-keys 4", () => {
-    (key, value) = ("k".repeat(each(7, 8, 16, 17, 128, 200)), "x".repeat(500))
-    _ = apply_lines(puts(0, 40) + ["put\t{key}\t{value}\n"])
-    expect run_command("lookup t", input: "{key}\nk1\n{key}s\n".repeat(20))
-      == printed("found\t{value}\nfound\tv\nabsent\n".repeat(20))
-  })
-}
-
-test "a round stops at damage just where single lookups do" (which: u8, position: u16)
-    with scenarios {
-  with_table_in(:tiny, "--shard-keys 30", () => {
-    _ = apply_lines(puts(0, 50))
-    name = listed_shards()[Int(which) % 2].name
-    flip_bits(name, position)
-
-    var expected = CommandResult {}
-    for n in 0..50 {
-      single = run_command("get t k{n}")
-      if single != printed("v\n") {
-        expected = CommandResult { ..single, stdout: expected.stdout }
-        break
-      }
-
-      expected.stdout.add("found\tv\n")
-    }
-
-    expect expected.exit_code == 4 or expected.stdout.count("\n") == 50
-    expect run_command("lookup t", input: keys_up_to(50)) == expected
-  })
-}
-
-test "lookup answers a flood of keys without waiting for more, even if it ends in half a line"
-    with scenarios {
-  with_table_in(each(Pieces.all), "", () => {
-    _ = apply_lines(puts(0, 2))
-    reader = start_command("lookup t")
-    reader.type_text("k0\n".repeat(2000) + "k")
-    expect becomes_true(1s, () => reader.stdout() == "found\tv\n".repeat(2000))
-    reader.type_text("1\n")
-    expect becomes_true(1s, () => reader.stdout() == "found\tv\n".repeat(2001))
   })
 }
 
@@ -768,32 +705,12 @@ test "whichever file is missing, each command that needs it says so, and removes
   })
 }
 
-// Asks for the first 400 keys ten times over, in one round. That has to report a file, and to take
-// fewer file operations than it would to ask for each key twice.
-fn expect_prompt_complaint(name: Str) {
-  keys = "x".repeat(Sizes {}.min_round) + "\n" + keys_up_to(400).repeat(10)
-  (result, overran) =
-    sim.pause_at_file_operation(800, 1m, () => run_command("lookup t", input: keys), _ => true)
-  expect CommandResult { ..result, stdout: "" } == damaged(name)
-  expect overran is none
-}
-
 test "a round doesn't read a damaged shard of the second release again for each key"
     with scenarios {
   on_new_machine(() => {
     install(golden_patched_table)
     name = listed_shards()[0].name
     flip_bits(name, bytes_of(name).size / 2)
-    expect_prompt_complaint(name)
-  })
-}
-
-test "wherever the damage is, a round stops reading a shard once it has failed" with scenarios {
-  files = each(golden_patched_table, golden_listed_table)
-  on_new_machine(() => {
-    install(files)
-    name = each(listed_shards()[0].name, patch_names()[0])
-    harm_each_part(name, cut_size: bytes_of(name).size / 2)
     expect_prompt_complaint(name)
   })
 }
