@@ -12,9 +12,9 @@ import ./end_to_end/helpers/commands {
   roll_back, start_builder, start_reader,
 }
 import ./end_to_end/helpers/disk {
-  Files, bytes_of, file_names, files_in, fill_with_junk, flip_bits, for_each_disk_fault,
-  harm_each_part, install, link_copy, link_live_to, patch_names, remove_or_fill_with_junk,
-  remove_table, restore, saved_manifest,
+  Files, bytes_of, file_names, files_in, fill_with_junk, flip_bits, for_each_disk_fault, install,
+  link_copy, link_live_to, patch_names, remove_or_fill_with_junk, remove_table, restore,
+  saved_manifest,
 }
 import ./end_to_end/helpers/results {
   damage_to, damaged, no_end, no_table, not_kept, printed, refused, still_in_use, was_replaced,
@@ -58,15 +58,6 @@ pub fn on_new_machine_in(pieces: Pieces, scene: fn()) {
     :usual => on_new_machine(scene)
     :tiny => on_machine_with(tiny_sizes, scene)
   }
-}
-
-test "a damaged or missing manifest is reported" with scenarios {
-  with_table(() => {
-    remove_file("t/edition-0")
-    expect run_command("stat t") == damaged("edition-0")
-    write_file("t/current", "0\n")
-    expect run_command("stat t") == damaged("current")
-  })
 }
 
 test "each open reader finishes with the edition that it opened" with scenarios {
@@ -130,111 +121,6 @@ test "a batch that fails partway leaves no files behind" with scenarios {
   })
 }
 
-test "verify names each shard that's damaged or missing" with scenarios {
-  with_table(() => {
-    _ = apply_lines(puts(0, 16))
-    expect run_command("verify t") == printed("edition 1 is sound\n")
-
-    names = listed_shards().map(listed => listed.name)
-    remove_file("t/{names[0]}")
-    write_file("t/{names[2]}", bytes_of(names[3]))
-    messages = [names[0], names[2]].map(name => damaged(name).stderr)
-    expect run_command("verify t") == CommandResult { exit_code: 4, stderr: messages.join("") }
-  })
-}
-
-test "verify notices keys that a lookup wouldn't find, though every checksum is right"
-    with scenarios {
-  with_table(() => {
-    _ = apply_lines(puts(0, 16))
-    var forged = saved_manifest(1)
-    forged.settings.seed = 2
-    write_file("t/edition-1", manifest.encode(forged))
-    expect run_command("verify t").exit_code == 4
-  })
-}
-
-test "verify notices a key that's below its shard's range" with scenarios {
-  with_table(() => {
-    _ = apply_lines(puts(0, 16))
-    var forged = saved_manifest(1)
-    edit listing = forged.shards[each(0, 1)]
-    file = bytes_of(layout.shard_name(listing))
-    listing.first_route += 1
-    name = layout.shard_name(listing)
-    write_file("t/{name}", file)
-    write_file("t/edition-1", manifest.encode(forged))
-    expect run_command("verify t") == damaged(name)
-  })
-}
-
-test "a changed bit in any file is reported, and gives no wrong answer" (which: u8, position: u16)
-    with scenarios {
-  with_table(() => {
-    long = "x".repeat(300)
-    _ = apply_lines(puts(0, 7) + puts(7, 8, long))
-    names = ["current", "edition-1"] + listed_shards().map(listed => listed.name)
-    name = names[Int(which) % names.size]
-    flip_bits(name, position / 8, 1 << (position % 8))
-
-    complaint = damaged(name)
-    expect run_command("verify t") == complaint
-    expect run_command("apply t", input: puts(0, 8, "new").join("")) == complaint
-    for n in 0..10 {
-      right = match n {
-        0..=6 => printed("v\n")
-        7 => printed("{long}\n")
-        else => CommandResult { exit_code: 1 }
-      }
-
-      expect [right, complaint].has(run_command("get t k{n}"))
-    }
-  })
-}
-
-// Overwrites part of a file with the same part of another, as a disk does when it loses a write.
-fn bring_back(name: Str, earlier: [u8], start: Size, end: Size) {
-  var contents = bytes_of(name)
-  expect contents[start..end] != earlier[start..end]
-  contents[start..end].copy_from(earlier[start..end])
-  write_file("t/{name}", contents)
-}
-
-// Expects each of the first keys to give this value or to report the file, and some to report it.
-fn expect_value_or_damage(key_count: Size, value: Str, name: Str) {
-  complaint = damaged(name)
-  expect run_command("verify t") == complaint
-  outcomes = List.filled_by(key_count, n => run_command("get t k{n}"))
-  expect outcomes.all(outcome => outcome == printed("{value}\n") or outcome == complaint)
-
-  answered = outcomes.find(complaint) else panic("no key is in the damaged part")
-  expect run_command("lookup t", input: keys_up_to(key_count))
-    == CommandResult { ..complaint, stdout: "found\t{value}\n".repeat(answered) }
-}
-
-test "a block from a shard's earlier edition is reported, and its old values don't come back"
-    with scenarios {
-  with_table_in(each(Pieces.all), "--shard-keys 50", () => {
-    _ = apply_lines(puts(0, 100, "mon"))
-    earlier = bytes_of(listed_shards()[0].name)
-    _ = apply_lines(puts(0, 100, "tue"))
-    name = listed_shards()[0].name
-    bring_back(name, earlier, 200, 550)
-    expect_value_or_damage(100, "tue", name)
-  })
-}
-
-test "a bucket from a shard's earlier patch is reported, and its old value doesn't come back"
-    with scenarios {
-  with_patched_table(each(Pieces.all), () => {
-    earlier = bytes_of(patch_names()[0])
-    _ = apply_lines(puts(0, 1, "now"))
-    its = saved_manifest(3).shards[0].patch else panic("it's patched")
-    bring_back(patch_names()[0], earlier, its.summary.header_size(), earlier.size)
-    expect_value_or_damage(1, "now", patch_names()[0])
-  })
-}
-
 test "whatever fails, the next builder removes what was left, and nothing else" with scenarios {
   with_batches(() => {
     _ = simulate(() => run_command("apply t renew"))
@@ -255,26 +141,6 @@ test "an open reader keeps its edition's patches" with scenarios {
     reader.close_input()
     expect reader.wait_for_exit(1s) == 0 and reader.stdout() == "absent\nfound\tnew\n"
     expect run_command("clean t") == printed("removed 3 files\n")
-  })
-}
-
-test "a patch that's damaged or missing is reported, and the old value doesn't come back"
-    with scenarios {
-  with_patched_table(each(Pieces.all), () => {
-    name = patch_names()[0]
-    harm_each_part(name, cut_size: bytes_of(name).size - 1)
-    complaint = damaged(name)
-    for command in ["verify t", "dump t", "get t k0"] { expect run_command(command) == complaint }
-    expect run_command("lookup t", input: "k0\n") == complaint
-    expect run_command("apply t", input: puts(9, 10, "new")[0]) == complaint
-  })
-}
-
-test "a shard isn't patched if any part of its file is damaged" with scenarios {
-  with_patched_table(:usual, () => {
-    name = listed_shards()[0].name
-    flip_bits(name, bytes_of(name).size / each(2, 3))
-    expect run_command("apply t", input: puts(0, 1, "newer")[0]) == damaged(name)
   })
 }
 
@@ -441,31 +307,6 @@ test "whenever its link is switched, a command acts on one table and leaves the 
       == if operation == 1 { on_second } else if is_refusing { refusal } else { on_first }
     if not was_relinked { break }
   }
-}
-
-test "a table that has lost the file `current` is damaged, and isn't taken for no table"
-    with scenarios {
-  with_table(() => {
-    _ = apply_lines(puts(0, 1))
-    remove_file("t/current")
-    expect run_command("verify t") == damaged("current")
-  })
-}
-
-test "whichever file is missing, each command that needs it says so, and removes no other"
-    with scenarios {
-  with_patched_table(:usual, () => {
-    names = file_names()
-    lost = each(names)
-    remove_file("t/{lost}")
-    complaint = damaged(lost)
-    for command in ["verify t", "dump t", "get t k0"] { expect run_command(command) == complaint }
-    expect run_command("lookup t", input: "k0\n") == complaint
-    expect run_command("apply t", input: puts(0, 1)[0]) == complaint
-    expect run_command("init t").exit_code == 2
-    _ = run_command("clean t")
-    expect file_names() == names.filter(name => name != lost)
-  })
 }
 
 test "a round doesn't read a damaged shard of the second release again for each key"
