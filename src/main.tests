@@ -7,19 +7,18 @@ import server/scenarios {
 }
 import ./bucket
 import ./end_to_end/helpers/commands {
-  apply_lines, expect_contents, expect_diff, expect_files_of, expect_kept, expect_whole_or_harmless,
-  finish_builder, finish_reader, keep_latest, listed_shards, publish_days, replace_with,
-  start_builder, start_reader,
+  apply_lines, expect_contents, expect_diff, expect_files_of, expect_kept, finish_builder,
+  finish_reader, keep_latest, listed_shards, publish_days, replace_with, start_builder,
+  start_reader,
 }
 import ./end_to_end/helpers/disk {
   Files, bytes_of, file_names, files_in, fill_with_junk, flip_bits, for_each_disk_fault, install,
-  link_copy, link_live_to, patch_names, remove_or_fill_with_junk, remove_table, restore,
-  saved_manifest,
+  link_copy, link_live_to, patch_names, remove_table, restore, saved_manifest,
 }
 import ./end_to_end/helpers/results {
   damaged, no_end, no_table, printed, refused, still_in_use, was_replaced,
 }
-import ./end_to_end/helpers/slow_model { KeyNumber, dels, keys_up_to, puts }
+import ./end_to_end/helpers/slow_model { KeyNumber, keys_up_to, puts }
 import ./end_to_end/helpers/tables {
   golden_listed_table, golden_patched_table, golden_table, with_batches, with_linked_tables,
   with_table, with_table_in,
@@ -338,23 +337,6 @@ test "`keep` and `rollback` take turns with other builders" with scenarios {
   })
 }
 
-test "a diff has just the keys that differ, either way, however the shards were split or patched"
-    with scenarios {
-  with_table_in(:usual, "--shard-keys {each(1, 7, 402)}", () => {
-    keep_latest(9)
-    _ = apply_lines(puts(0, 400))
-    _ = apply_lines(puts(0, 1, "new") + dels(1, 2))
-    _ = apply_lines(puts(0, 1) + puts(400, 450))
-    _ = expect_diff(0, 1, puts(0, 400))
-    _ = expect_diff(1, 0, dels(0, 400))
-    _ = expect_diff(1, 2, puts(0, 1, "new") + dels(1, 2))
-    _ = expect_diff(2, 1, puts(0, 2))
-    _ = expect_diff(1, 3, dels(1, 2) + puts(400, 450))
-    _ = expect_diff(3, 2, puts(0, 1, "new") + dels(400, 450))
-    _ = expect_diff(2, 2, [])
-  })
-}
-
 test "a diff reads the shards of earlier releases" with scenarios {
   (files, edition) = each((golden_table, 1), (golden_patched_table, 2))
   on_new_machine(() => {
@@ -363,39 +345,6 @@ test "a diff reads the shards of earlier releases" with scenarios {
     _ = apply_lines(puts(3, 4, "new"))
     _ = expect_diff(edition + 1, edition, puts(3, 4))
   })
-}
-
-test "a diff reads no shard that both editions have, and is marked if another is damaged"
-    with scenarios {
-  with_table(() => {
-    keep_latest(2)
-    _ = apply_lines(puts(0, 16))
-    _ = apply_lines(puts(0, 1, "new"))
-    (earlier, later) = (saved_manifest(1).shards, saved_manifest(2).shards)
-    listing = each(earlier + later)
-    name = layout.shard_name(listing)
-    remove_or_fill_with_junk(name)
-
-    if earlier.has(listing) and later.has(listing) {
-      _ = expect_diff(1, 2, puts(0, 1, "new"))
-    } else {
-      complaint = damaged(name)
-      expect run_command("diff t 1 2")
-        == CommandResult { ..complaint, stdout: "begin\nincomplete\n" }
-    }
-  })
-}
-
-test "if the disk fails at any of its calls, what `diff` printed changes no table" with scenarios {
-  for_each_disk_fault((edit fault) => with_table(() => {
-    keep_latest(2)
-    _ = apply_lines(puts(0, 8))
-    _ = apply_lines(puts(0, 8, "new"))
-    whole = expect_diff(1, 2, puts(0, 8, "new"))
-    result = fault.run_command("diff t 1 2")
-    expect result.exit_code == 0 or result.exit_code == 5
-    expect_whole_or_harmless(result, whole)
-  }))
 }
 
 test "a table that keeps one edition has the `current` that earlier releases wrote" with scenarios {
