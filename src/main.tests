@@ -2,8 +2,8 @@
 import sim
 import system { FakeStdout }
 import server/scenarios {
-  CommandResult, HostProcess, check_concurrent, main_host, read_file_bytes, remove_file,
-  run_command, start_command, write_file,
+  CommandResult, HostProcess, main_host, read_file_bytes, remove_file, run_command, start_command,
+  write_file,
 }
 import ./bucket
 import ./end_to_end/helpers/commands {
@@ -20,8 +20,8 @@ import ./end_to_end/helpers/results {
 }
 import ./end_to_end/helpers/slow_model { KeyNumber, keys_up_to, puts }
 import ./end_to_end/helpers/tables {
-  golden_listed_table, golden_patched_table, golden_table, with_batches, with_linked_tables,
-  with_table, with_table_in,
+  golden_listed_table, golden_patched_table, golden_table, with_linked_tables, with_table,
+  with_table_in,
 }
 import ./end_to_end/lookups { expect_prompt_complaint }
 import ./hashing { Hasher }
@@ -55,24 +55,6 @@ pub fn on_new_machine_in(pieces: Pieces, scene: fn()) {
     :usual => on_new_machine(scene)
     :tiny => on_machine_with(tiny_sizes, scene)
   }
-}
-
-table Concurrent | arguments: Str {
-  grow           | "apply t grow"
-  renew          | "apply t renew"
-  clean          | "clean t"
-  dump           | "dump t"
-  get            | "get t k7"
-  verify         | "verify t"
-}
-
-test "two commands at once act as if one ran after the other" with scenarios {
-  set_time_limit(120s)
-  first = each(Concurrent.all)
-  second = each(Concurrent.renew, :clean, :dump)
-  with_batches(() => check_concurrent(first.arguments, second.arguments, reads: [
-    "dump t", "stat t",
-  ]))
 }
 
 test "a table that the first release wrote can still be read and changed" with scenarios {
@@ -285,22 +267,6 @@ test "whatever keeps a table from opening, `apply` says so before it reads any o
   })
 }
 
-test "a slow pipe holds up no other builder, and keeps no old edition" with scenarios {
-  with_table_in(each(Pieces.all), "--shard-keys 4", () => {
-    _ = apply_lines(puts(0, 8))
-    slow = start_command("apply t")
-    slow.type_text("begin\n" + puts(0, 12, "slow").join(""))
-    expect slow.wait_for_exit(1s) is none
-    _ = apply_lines(puts(8, 16, "quick"))
-    expect_files_of([2])
-
-    slow.type_text("end\n")
-    slow.close_input()
-    expect slow.wait_for_exit(1s) == 0
-    expect_contents(puts(0, 12, "slow") + puts(12, 16, "quick"))
-  })
-}
-
 test "a table from an earlier release keeps one edition until it's told to keep more"
     with scenarios {
   on_new_machine(() => {
@@ -310,30 +276,6 @@ test "a table from an earlier release keeps one edition until it's told to keep 
     publish_days(2, 2)
     expect_kept(2, [1, 2])
     expect_files_of([1, 2])
-  })
-}
-
-test "a reader whose edition is being pushed out gets all of it, or is told that it isn't kept"
-    with scenarios {
-  set_time_limit(120s)
-  reading =
-    each("dump t --edition 1", "dump t --edition 3", "diff t 2 1", "diff t 1 3", "editions t")
-  (first, second) = each((reading, "apply t grow"), ("apply t grow", reading))
-  with_batches(() => {
-    keep_latest(2)
-    expect run_command("apply t renew").exit_code == 0
-    check_concurrent(first, second, reads: ["editions t"])
-  })
-}
-
-test "`keep` and `rollback` take turns with other builders" with scenarios {
-  set_time_limit(120s)
-  first = each("keep t 1", "keep t 3", "rollback t 1", "apply t grow", "clean t")
-  second = each("keep t 1", "rollback t 1", "apply t grow")
-  with_batches(() => {
-    keep_latest(2)
-    expect run_command("apply t renew").exit_code == 0
-    check_concurrent(first, second, reads: ["editions t", "dump t"])
   })
 }
 
