@@ -1,11 +1,7 @@
 #!/bin/sh
 # Runs the built program on past editions: large ones, and as many as a table can keep.
 set -eu
-
-# Prints a batch that gives the keys from $1 to $2 a value that starts with $3.
-puts() { seq "$1" "$2" | awk -v day="$3" '{ print "put\tkey-" $1 "\t" day "-" $1 }'; }
-
-dels() { seq "$1" "$2" | sed 's/^/del\tkey-/'; }
+. "$(dirname "$0")/batches.sh"
 
 # Checks that a command prints the lines on standard input, in any order.
 prints() {

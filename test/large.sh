@@ -1,13 +1,11 @@
 #!/bin/sh
 # Runs the built program on a million keys, the largest shard and a very long record.
 set -eu
+. "$(dirname "$0")/batches.sh"
 
 fail() { echo "$1"; exit 1; }
 
-# Prints a batch that gives the keys from $1 to $2 a value that starts with $3.
-puts() { seq "$1" "$2" | awk -v day="$3" '{ print "put\tkey-" $1 "\t" day "-" $1 }'; }
-
-# Prints what a lookup of those keys should answer.
+# Prints what a lookup should answer for the keys that `puts` stores, given the same arguments.
 found() { seq "$1" "$2" | awk -v day="$3" '{ print "found\t" day "-" $1 }'; }
 
 keys() { seq "$1" "$2" | sed 's/^/key-/'; }
@@ -42,7 +40,7 @@ puts 1 1200000 wednesday | LC_ALL=C sort > expected
 "$PROGRAM" dump big | LC_ALL=C sort | cmp - expected
 
 # A batch that waits in temporary files gives the same table from a file as from a pipe.
-(puts 1 600000 monday; puts 300001 900000 tuesday; keys 1 1000 | sed 's/^/del\t/') > batch
+(puts 1 600000 monday; puts 300001 900000 tuesday; dels 1 1000) > batch
 "$PROGRAM" init filed --seed 1
 "$PROGRAM" init piped --seed 1
 "$PROGRAM" apply filed batch | grep -qx 'keys: 899000 added, 0 replaced, 0 deleted'

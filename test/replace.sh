@@ -1,9 +1,7 @@
 #!/bin/sh
 # Runs the built program on whole exports of a million keys.
 set -eu
-
-# Prints a batch that gives the keys from $1 to $2 a value that starts with $3.
-puts() { seq "$1" "$2" | awk -v day="$3" '{ print "put\tkey-" $1 "\t" day "-" $1 }'; }
+. "$(dirname "$0")/batches.sh"
 
 # Checks that the table has just the records in a file.
 holds() {
