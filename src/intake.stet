@@ -5,13 +5,13 @@
 // batch that has many lines for each key is condensed as it arrives, to the last line for each.
 import cores
 import io
-import ./batch { Batch, Entry, Mode, Span }
+import ./batch { Batch, Change, Entry, Mode, Span }
 import ./frame { Outline }
 import ./hashing { Hasher, Route }
 import ./piece { Mark, Piece }
 import ./sizes { Sizes }
 import ./source { Source }
-import ./spill { Spill }
+import ./spill { Place, Spill }
 
 // A batch is condensed once it has about this many lines for each key.
 const max_lines_per_key = 3
@@ -54,8 +54,8 @@ fn read_chunks(
   seed: u64,
   sizes: Sizes,
 ) -> Intake {
-  var (all, rest) = Intake.new(mode, seed, sizes.part_count)
-    .read_on(file, Feed { chunks, room: sizes.batch_memory }, sizes)
+  var all = Intake.new(mode, seed, sizes.part_count)
+  var rest = all.read_on(file, Feed { chunks, room: sizes.batch_memory }, sizes)
   if rest.room > 0 { return all }
 
   cores.use_huge_pages()
@@ -63,7 +63,7 @@ fn read_chunks(
   var condensed_size = 0
   loop {
     rest.room = max(sizes.batch_stage, all.size() / 4)
-    (all, rest) = all.read_on(file, rest, sizes)
+    rest = all.read_on(file, rest, sizes)
     if rest.room > 0 { return all }
 
     (line_count, key_count) = all.sample()
@@ -73,18 +73,16 @@ fn read_chunks(
     most_keys = (key_count + 1) * all.part_count()
     if all.count_in(all.all_parts()) >= max_lines_per_key * most_keys
         and all.size() >= 2 * condensed_size {
-      spill = rest.start_spill(file, folder, sizes)
-      all = all.condensed(spill, edit rest.ends, sizes)
+      all.condense(rest.start_spill(file, folder, sizes), sizes)
       condensed_size = all.size()
     }
   }
 }
 
-// Stops after `room` bytes. `ends` is for `Spill.reserve`.
-type Feed { chunks: Source, room: Int, ends: List<Size> = [] }
+// Stops after `room` bytes.
+type Feed { chunks: Source, room: Int }
 
 fn Feed.start_spill(edit self, file: read io.File?, folder: io.Folder, sizes: Sizes) -> Spill {
-  @ends.clear()
   Spill.in_folder(folder) else {
     // What's reported depends on what has the table's path when the batch ends.
     while @chunks.next(file, sizes.batch_piece) is not none {}
@@ -92,32 +90,37 @@ fn Feed.start_spill(edit self, file: read io.File?, folder: io.Folder, sizes: Si
   }
 }
 
-fn Intake.read_on(take self, file: read io.File?, take feed: Feed, sizes: Sizes) -> (Intake, Feed) {
-  hasher = @hasher()
-  spill = replace(edit @spill, Spill.nowhere())
-  var (longer, after) = cores.fold_stream(
-    feed,
-    (edit rest) => {
+fn Intake.read_on(edit self, file: read io.File?, take feed: Feed, sizes: Sizes) -> Feed {
+  (all_parsed, after) = cores.fold_stream(
+    (feed, @spill.free_space()),
+    (edit state) => {
+      edit rest = state.0
       if rest.room <= 0 { return none }
       chunk = try rest.chunks.next(file, sizes.batch_piece)
       rest.room -= chunk.size()
-      some((spill.reserve(edit rest.ends, chunk.size()), chunk))
+      some((state.1.reserve(chunk.size()), chunk))
     },
     :in_order,
-    self,
+    List<Parsed>(),
     (take job) => {
       (place, chunk) = take job
       text = source.text_of(chunk, file)
       (outline, changes) = frame.parse(text)
-      var made = Piece.of(changes, hasher, sizes.part_count)
-      if place is some(reserved) { made.move_to(spill, reserved) }
-      Parsed { outline, piece: made }
+      Parsed { outline, piece: @piece_of(changes, @spill, place) }
     },
-    (edit all, take parsed) => all.add(parsed),
+    (edit all, take parsed) => all.push(parsed),
   )
 
-  longer.spill = spill
-  (longer, after)
+  for parsed in take all_parsed { @add(parsed) }
+  take after.0
+}
+
+// Makes a piece for this batch, and moves it to its place in a spill, if it has one.
+fn Intake.piece_of(self, changes: [Change], spill: Spill, place: Place?) -> Piece {
+  var made = Piece.of(changes, @hasher(), @part_count())
+  if place is some(reserved) { made.move_to(spill, reserved) }
+  if not @has_tags { made.drop_tags() }
+  made
 }
 
 // Counts the lines and the keys in a part of middling size. Each part has about as many keys as any
@@ -135,27 +138,20 @@ fn Intake.drop_tags(edit self) {
   for edit one in @pieces { one.drop_tags() }
 }
 
-// Returns the same batch with just the last line for each key, in another spill.
-fn Intake.condensed(self, take spill: Spill, edit ends: List<Size>, sizes: Sizes) -> Intake {
-  jobs =
-    @divide(@all_parts(), sizes).map(parts => (parts, spill.reserve(edit ends, @bytes_in(parts))))
-  var shorter = cores.fold(
-    jobs,
-    :in_order,
-    Intake { ..Intake.new(@mode, @seed, @part_count()), outlines: @outlines, has_tags: @has_tags },
-    ((parts, place)) => {
-      loaded = @load(parts)
-      latest = @batch_of(loaded)
-      changes = latest.changes_in(Span { start: 0, end: latest.size() })
-      var made = Piece.of(changes, @hasher(), @part_count())
-      if place is some(reserved) { made.move_to(spill, reserved) }
-      made
-    },
-    (edit all, take made) => all.add_piece(made),
-  )
+// Leaves just the last line for each key, in a new spill.
+fn Intake.condense(edit self, take spill: Spill, sizes: Sizes) {
+  var space = spill.free_space()
+  jobs = @divide(@all_parts(), sizes).map(parts => (parts, space.reserve(@bytes_in(parts))))
+  pieces = cores.map(jobs, ((parts, place)) => {
+    loaded = @load(parts)
+    latest = @batch_of(loaded)
+    @piece_of(latest.changes_in(Span { start: 0, end: latest.size() }), spill, place)
+  })
 
-  shorter.spill = spill
-  shorter
+  @spill = spill
+  @pieces.clear()
+  for edit total in @totals { total = Mark {} }
+  for made in take pieces { @add_piece(made) }
 }
 
 fn Intake.add(edit self, take parsed: Parsed) {
@@ -166,7 +162,6 @@ fn Intake.add(edit self, take parsed: Parsed) {
 
 fn Intake.add_piece(edit self, take made: Piece) {
   for part, mark in made.marks { @totals[part].add(mark) }
-  if not @has_tags { made.drop_tags() }
   @pieces.push(made)
 }
 

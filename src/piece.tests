@@ -32,8 +32,8 @@ test "a piece comes back from a spill as it was, or fails if it was damaged ther
   spill = Spill.in_folder(io.Folder.open_or_create("t")) else panic("the folder is there")
   text = List.filled_by(20, n => "put\tk{n}\tvalue\n").join("")
   held = Piece.of(batch.parse(text), Hasher.new(1), 2)
-  var ends = List<Size>(), moved = copy held
-  place = spill.reserve(edit ends, text.size) else panic("there's no spill")
+  var space = spill.free_space(), moved = copy held
+  place = space.reserve(text.size) else panic("there's no spill")
   moved.move_to(spill, place)
   expect moved.bytes is :spilled(..)
   for part in 0..2 {
@@ -46,9 +46,10 @@ test "a piece comes back from a spill as it was, or fails if it was damaged ther
 
 test "a piece stays in memory if it can't be spilled" {
   spill = Spill.in_folder(io.Folder.open_or_create("t")) else panic("the folder is there")
-  var ends = List<Size>(), made = Piece.of(batch.parse("put\tkey\tvalue\n"), Hasher.new(1), 1)
+  var space = spill.free_space()
+  var made = Piece.of(batch.parse("put\tkey\tvalue\n"), Hasher.new(1), 1)
   is_full = each(false, true)
-  place = spill.reserve(edit ends, if is_full { 99 } else { 1 }) else panic("there's no spill")
+  place = space.reserve(if is_full { 99 } else { 1 }) else panic("there's no spill")
   if is_full { Disk.write_at.answer_next(:failed(:full)) }
   made.move_to(spill, place)
   expect made.bytes is :held(_)

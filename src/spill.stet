@@ -11,6 +11,10 @@ pub type Spill { files: List<io.File> }
 // Some room in one of the files.
 pub data Place { file: Size, at: Size, size: Size }
 
+// Where each file's free space starts. It's only good for one round of writes, in which one core at
+// a time reserves places from it, while the others write to theirs.
+pub type FreeSpace { starts: List<Size> }
+
 // Returns a spill that has no room.
 pub fn Spill.nowhere() -> Spill { Spill { files: [] } }
 
@@ -32,12 +36,16 @@ fn create_unnamed(folder: io.Folder) -> io.File {
   file
 }
 
-// Sets room aside in the shortest file. `ends` starts empty, and keeps track of what's taken.
-pub fn Spill.reserve(self, edit ends: List<Size>, size: Size) -> Place? {
-  ends.grow_to(@files.size, 0)
-  file = try ends.find_min_by(end => end)
-  ends[file] += size
-  Place { file, at: ends[file] - size, size }
+// All that follows what has been written is free. There's no room if that can't be found out.
+pub fn Spill.free_space(self) -> FreeSpace {
+  FreeSpace { starts: @files.map(file => file.size()) catch _ { [] } }
+}
+
+// Sets room aside in the shortest file.
+pub fn FreeSpace.reserve(edit self, size: Size) -> Place? {
+  file = try @starts.find_min_by(start => start)
+  @starts[file] += size
+  Place { file, at: @starts[file] - size, size }
 }
 
 // Returns false if the bytes don't fit, or can't be written.
