@@ -10,7 +10,7 @@ import ./frame { Outline }
 import ./hashing { Hasher, Route }
 import ./piece { Mark, Piece }
 import ./sizes { Sizes }
-import ./source { Source }
+import ./source { Source, Stage }
 import ./spill { Place, Spill }
 
 // A batch is condensed once it has about this many lines for each key.
@@ -39,80 +39,50 @@ fn Intake.new(mode: Mode, seed: u64, part_count: Size) -> Intake {
 
 // Reads a batch from a file or standard input, for the table in `folder`, which isn't locked yet.
 pub fn Intake.read(path: Path?, mode: Mode, folder: io.Folder, seed: u64, sizes: Sizes) -> Intake {
-  match take source.open(path, sizes.batch_piece) {
-    :plain(file) =>
-      file.fail_if_changed(() => read_chunks(file, :file(0), mode, folder, seed, sizes))
-    :in_order(chunks) => read_chunks(none, chunks, mode, folder, seed, sizes)
-  }
+  source.with_open(path, sizes.batch_piece, (take chunks) => {
+    var all = Intake.new(mode, seed, sizes.part_count)
+    all.read_chunks(chunks, folder, sizes)
+    all
+  })
 }
 
-fn read_chunks(
-  file: read io.File?,
-  take chunks: Source,
-  mode: Mode,
-  folder: io.Folder,
-  seed: u64,
-  sizes: Sizes,
-) -> Intake {
-  var all = Intake.new(mode, seed, sizes.part_count)
-  var rest = all.read_on(file, Feed { chunks, room: sizes.batch_memory }, sizes)
-  if rest.room > 0 { return all }
+fn Intake.read_chunks(edit self, take chunks: Source, folder: io.Folder, sizes: Sizes) {
+  var rest = @read_stage(chunks, sizes.batch_memory, sizes) else return
 
   cores.use_huge_pages()
-  all.spill = rest.start_spill(file, folder, sizes)
+  @spill = Spill.in_folder(folder) else return give_up(rest, sizes)
   var condensed_size = 0
   loop {
-    rest.room = max(sizes.batch_stage, all.size() / 4)
-    rest = all.read_on(file, rest, sizes)
-    if rest.room > 0 { return all }
+    rest = @read_stage(rest, max(sizes.batch_stage, @size() / 4), sizes) else return
 
-    (line_count, key_count) = all.sample()
-    if line_count - key_count > line_count / 16 { all.drop_tags() }
+    (line_count, key_count) = @sample()
+    if line_count - key_count > line_count / 16 { @drop_tags() }
 
     // It has to double in between, so that it can't take long to copy what's left each time.
-    most_keys = (key_count + 1) * all.part_count()
-    if all.count_in(all.all_parts()) >= max_lines_per_key * most_keys
-        and all.size() >= 2 * condensed_size {
-      all.condense(rest.start_spill(file, folder, sizes), sizes)
-      condensed_size = all.size()
+    most_keys = (key_count + 1) * @part_count()
+    if @count_in(@all_parts()) >= max_lines_per_key * most_keys and @size() >= 2 * condensed_size {
+      @condense(Spill.in_folder(folder) else return give_up(rest, sizes), sizes)
+      condensed_size = @size()
     }
   }
 }
 
-// Stops after `room` bytes.
-type Feed { chunks: Source, room: Int }
-
-fn Feed.start_spill(edit self, file: read io.File?, folder: io.Folder, sizes: Sizes) -> Spill {
-  Spill.in_folder(folder) else {
-    // What's reported depends on what has the table's path when the batch ends.
-    while @chunks.next(file, sizes.batch_piece) is not none {}
-    fail FolderRemoved {}
-  }
+// The folder has been removed. What's reported depends on what has its path when the batch ends.
+fn give_up(take rest: Source, sizes: Sizes) {
+  rest.skip_rest(sizes.batch_piece)
+  fail FolderRemoved {}
 }
 
-fn Intake.read_on(edit self, file: read io.File?, take feed: Feed, sizes: Sizes) -> Feed {
-  (all_parsed, after) = cores.fold_stream(
-    (feed, @spill.free_space()),
-    (edit state) => {
-      edit rest = state.0
-      if rest.room <= 0 { return none }
-      chunk = try rest.chunks.next(file, sizes.batch_piece)
-      rest.room -= chunk.size()
-      some((state.1.reserve(chunk.size()), chunk))
-    },
-    :in_order,
-    List<Parsed>(),
-    (take job) => {
-      (place, chunk) = take job
-      text = source.text_of(chunk, file)
-      (outline, changes) = frame.parse(text)
-      Parsed { outline, piece: @piece_of(changes, @spill, place) }
-    },
-    (edit all, take parsed) => all.push(parsed),
-  )
+// Takes in about `size` more bytes. Returns what's left of the source, unless it has ended.
+fn Intake.read_stage(edit self, take chunks: Source, size: Size, sizes: Sizes) -> Source? {
+  stage = Stage { room: size, space: @spill.free_space() }
+  (all_parsed, rest) = chunks.map_chunks(stage, sizes.batch_piece, (text, place) => {
+    (outline, changes) = frame.parse(text)
+    Parsed { outline, piece: @piece_of(changes, @spill, place) }
+  })
 
   for parsed in take all_parsed { @add(parsed) }
-  take after.0
+  rest
 }
 
 // Makes a piece for this batch, and moves it to its place in a spill, if it has one.
