@@ -1,8 +1,10 @@
-// Takes in a whole batch, on every core, as pieces. Its changes can then be loaded a few parts at a
-// time, with no need to sort them all. All but the first few pieces wait in temporary files.
+// A whole batch, held as pieces. Its changes can be loaded a few parts at a time, with no need to
+// sort them all. All but the first few pieces wait in temporary files.
 //
-// Each piece also costs a little memory, and the lines for one key can't be loaded apart. So a
-// batch that has many lines for each key is condensed as it arrives, to the last line for each.
+// This file holds the batch and loads it back. intake/reading.stet takes it in, and
+// intake/condensing.stet keeps a log of changes small as it arrives.
+part intake/reading, intake/condensing
+
 import cores
 import io
 import ./batch { Batch, Change, Entry, Mode, Span }
@@ -12,9 +14,6 @@ import ./piece { Mark, Piece }
 import ./sizes { Sizes }
 import ./source { Source, Stage }
 import ./spill { Place, Spill }
-
-// A batch is condensed once it has about this many lines for each key.
-const max_lines_per_key = 3
 
 // `totals` has the sums of the pieces' marks. A bad line is kept in `outlines` and not reported at
 // once, since a table that has gone or been damaged meanwhile is reported first.
@@ -26,63 +25,11 @@ pub type Intake {
   totals: List<Mark>,
   outlines: List<Outline> = [],
   has_tags: Bool = true,
+  condensed_size: Size = 0,  // its size when it was last condensed
 }
-
-// A batch can't be published, since its table's folder has been removed.
-pub data FolderRemoved {}
-
-type Parsed { outline: Outline, piece: Piece }
 
 fn Intake.new(mode: Mode, seed: u64, part_count: Size) -> Intake {
   Intake { mode, seed, totals: List.filled(part_count + 1, Mark {}) }
-}
-
-// Reads a batch from a file or standard input, for the table in `folder`, which isn't locked yet.
-pub fn Intake.read(path: Path?, mode: Mode, folder: io.Folder, seed: u64, sizes: Sizes) -> Intake {
-  source.with_open(path, sizes.batch_piece, (take chunks) => {
-    var all = Intake.new(mode, seed, sizes.part_count)
-    all.read_chunks(chunks, folder, sizes)
-    all
-  })
-}
-
-fn Intake.read_chunks(edit self, take chunks: Source, folder: io.Folder, sizes: Sizes) {
-  var rest = @read_stage(chunks, sizes.batch_memory, sizes) else return
-
-  cores.use_huge_pages()
-  @spill = Spill.in_folder(folder) else return give_up(rest, sizes)
-  var condensed_size = 0
-  loop {
-    rest = @read_stage(rest, max(sizes.batch_stage, @size() / 4), sizes) else return
-
-    (line_count, key_count) = @sample()
-    if line_count - key_count > line_count / 16 { @drop_tags() }
-
-    // It has to double in between, so that it can't take long to copy what's left each time.
-    most_keys = (key_count + 1) * @part_count()
-    if @count_in(@all_parts()) >= max_lines_per_key * most_keys and @size() >= 2 * condensed_size {
-      @condense(Spill.in_folder(folder) else return give_up(rest, sizes), sizes)
-      condensed_size = @size()
-    }
-  }
-}
-
-// The folder has been removed. What's reported depends on what has its path when the batch ends.
-fn give_up(take rest: Source, sizes: Sizes) {
-  rest.skip_rest(sizes.batch_piece)
-  fail FolderRemoved {}
-}
-
-// Takes in about `size` more bytes. Returns what's left of the source, unless it has ended.
-fn Intake.read_stage(edit self, take chunks: Source, size: Size, sizes: Sizes) -> Source? {
-  stage = Stage { room: size, space: @spill.free_space() }
-  (all_parsed, rest) = chunks.map_chunks(stage, sizes.batch_piece, (text, place) => {
-    (outline, changes) = frame.parse(text)
-    Parsed { outline, piece: @piece_of(changes, @spill, place) }
-  })
-
-  for parsed in take all_parsed { @add(parsed) }
-  rest
 }
 
 // Makes a piece for this batch, and moves it to its place in a spill, if it has one.
@@ -91,43 +38,6 @@ fn Intake.piece_of(self, changes: [Change], spill: Spill, place: Place?) -> Piec
   if place is some(reserved) { made.move_to(spill, reserved) }
   if not @has_tags { made.drop_tags() }
   made
-}
-
-// Counts the lines and the keys in a part of middling size. Each part has about as many keys as any
-// other, however many lines those have.
-fn Intake.sample(self) -> (Size, Size) {
-  var parts = List.filled_by(@part_count(), part => Span.only(part))
-  parts.sort_by_int(part => @count_in(part))
-  middling = parts[parts.size / 2]
-  (@count_in(middling), @batch_of(@load(middling)).size())
-}
-
-// Tags take most of a piece's memory, and are no use once most parts have a key that comes twice.
-fn Intake.drop_tags(edit self) {
-  @has_tags = false
-  for edit one in @pieces { one.drop_tags() }
-}
-
-// Leaves just the last line for each key, in a new spill.
-fn Intake.condense(edit self, take spill: Spill, sizes: Sizes) {
-  var space = spill.free_space()
-  jobs = @divide(@all_parts(), sizes).map(parts => (parts, space.reserve(@bytes_in(parts))))
-  pieces = cores.map(jobs, ((parts, place)) => {
-    loaded = @load(parts)
-    latest = @batch_of(loaded)
-    @piece_of(latest.changes_in(Span { start: 0, end: latest.size() }), spill, place)
-  })
-
-  @spill = spill
-  @pieces.clear()
-  for edit total in @totals { total = Mark {} }
-  for made in take pieces { @add_piece(made) }
-}
-
-fn Intake.add(edit self, take parsed: Parsed) {
-  if @outlines.last()?.body is some(:bad(_)) { return }  // Nothing after a bad line is needed.
-  @outlines.push(parsed.outline)
-  @add_piece(take parsed.piece)
 }
 
 fn Intake.add_piece(edit self, take made: Piece) {
@@ -168,6 +78,8 @@ pub fn Intake.bytes_in(self, parts: Span) -> Size {
 }
 
 // Divides some parts into spans that are each a small job to load and sort, or else a single part.
+// A span gets only a share of a job's limits, since what's left of its lines is copied while
+// they're still loaded.
 pub fn Intake.divide(self, parts: Span, sizes: Sizes) -> List<Span> {
   var spans = List<Span>(), start = parts.start
   for end in parts.start + 1..parts.end {
