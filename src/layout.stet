@@ -171,6 +171,15 @@ pub fn load_manifest(folder: io.Folder, edition: Edition) -> Manifest {
   read_manifest(open(folder, manifest_name(edition)), edition)
 }
 
+// This syncs the folder, which makes the names of the edition's new shards durable too.
+pub fn save_manifest(folder: io.Folder, next: Manifest) {
+  folder.save(manifest_name(next.edition), manifest.encode(next))
+}
+
+pub fn save_current(folder: io.Folder, current: Current) {
+  folder.save(current_name, current.to_bytes())
+}
+
 // Writes a file of a draft, which isn't durable until it's synced. No reader knows its name yet.
 pub fn write(folder: io.Folder, name: Str, bytes: [u8]) {
   // A file that a sweep has left may have another name, in a copy of the table.

@@ -16,10 +16,10 @@ import ./perfect_hash { SlotCount, Tries }
 import ./presence
 import ./probe { Probe }
 import ./reader { Reader, TwoEditions }
-import ./rebuild { Draft }
 import ./shard { Effort }
 import ./sizes { Sizes }
 import ./splitting { Search }
+import ./turns
 
 // A file that's already there may be in a hard-linked copy too, so none is ever written to. Of
 // these ways to reach a file, only `has_readers` opens such a one for writing, and just to try a
@@ -124,8 +124,8 @@ fn apply(folder: Path, batch_file: Path?, options: ApplyOptions, sizes: Sizes) {
 fn describe(applied: Applied) -> Text {
   match applied {
     :unchanged(edition) => "edition {edition} is unchanged"
-    :published(Draft { next, keys, shards }) => """
-      published edition {next.edition}
+    :published(edition, keys, shards) => """
+      published edition {edition}
       keys: {keys.added} added, {keys.replaced} replaced, {keys.deleted} deleted
       shards: {shards.kept} kept, {shards.retired} retired, {shards.built} built
       """
@@ -280,11 +280,11 @@ fn main_with(sizes: Sizes) -> u8 {
       splitting.NoHashFound(e) =>
         report(:no_hash, "no hash was found for a shard of {e.key_count} keys")
       Replaced(_) => report(:io_failed, "the table was replaced while the batch was being read")
-      builder.StillInUse(e) => report(
+      turns.StillInUse(e) => report(
         :io_failed,
         "edition {e.edition} is still in use, and is later than the published one",
       )
-      builder.Unconfirmed(e) =>
+      turns.Unconfirmed(e) =>
         report(:io_failed, "edition {e.edition} may not be published: {e.cause}")
       builder.CountUnconfirmed(e) => report(:io_failed, "the count may not be set: {e.cause}")
       layout.Damaged(e) => report(:damaged, "{e}")

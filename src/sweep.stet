@@ -10,20 +10,18 @@ import ./layout
 import ./manifest { Current, Edition, Manifest }
 import ./presence { has_readers }
 
-// `names` is what the folder had before the sweep.
-pub data Swept { removed_count: Int, editions_in_use: List<Edition>, names: List<Text> }
+pub data Swept { removed_count: Int, editions_in_use: List<Edition> }
 
 // The caller has to hold the folder's lock, and to have made `current` durable, or a power cut
 // could bring back an edition whose files are gone.
 //
-// Listing a folder with many editions takes about as long as a small batch. So a caller that knows
-// the names in it can pass them, and may leave out any that `published` needs.
+// `names` is what the folder has, and may leave out any files that `published` needs.
 pub fn sweep(
   folder: io.Folder,
   path: Path,
   current: Current,
   published: Manifest,
-  take known_names: List<Text>? = none,
+  names: [Text],
 ) -> Swept {
   proved require published.edition == current.edition
 
@@ -59,7 +57,6 @@ pub fn sweep(
     remove_temps,
   ]
 
-  names = take known_names else folder.list_names()
   var removed_count = remove_temps(path, names) + remove_spills(folder, names)
   var editions_in_use = List<Edition>(), needed = Set<Text>()
   add_shard_names(edit needed, published)
@@ -117,7 +114,7 @@ pub fn sweep(
   }
 
   if removed_count > 0 { folder.sync() }
-  Swept { removed_count, editions_in_use, names }
+  Swept { removed_count, editions_in_use }
 }
 
 // This can only go by the folder's path, which does no harm if that now leads elsewhere. It removes
