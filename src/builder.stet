@@ -2,7 +2,7 @@
 import file_trees
 import io
 import ./batch { BadLine, Tally }
-import ./destination { Destination, Replaced }
+import ./destination { Destination }
 import ./intake { Intake }
 import ./layout
 import ./manifest { Current, Edition, KeepCount, Manifest, Settings }
@@ -44,7 +44,6 @@ pub fn create(path: Path, settings: Settings) {
 // Publishes an edition with the changes in a batch, unless they change nothing.
 pub fn apply(
   destination: Destination,
-  path: Path,
   take changes: Intake,
   search: Search,
   sizes: Sizes,
@@ -54,7 +53,7 @@ pub fn apply(
   claim before save_draft(folder, base, _, _, _) {
     identical(folder, destination.folder)
       and base.settings.seed == destination.seed
-      and Destination.expect_at returned _
+      and Destination.expect_at_path returned _
   }
 
   // A batch that's refused, or whose hashes aren't found, or that can't be saved, isn't published.
@@ -89,10 +88,7 @@ pub fn apply(
     }
   }
 
-  lock = destination.folder.lock()
-  destination.expect_at(path)
-  var turn = Turn.begin(destination.folder, path, lock)
-  if turn.published.settings.seed != destination.seed { fail Replaced {} }
+  var turn = destination.wait_for_turn()
   changes.check()
 
   // No input at all is what's left of a framed batch that's cut at its first byte, or of a `dump`

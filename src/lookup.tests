@@ -2,7 +2,6 @@ import system { FakeDisk, FakeStdin, FakeStdout }
 import unix { FakeProcess }
 import ./builder
 import ./destination { Destination }
-import ./intake { Intake }
 import ./manifest { Settings }
 import ./shard { Effort }
 import ./splitting { Search }
@@ -18,9 +17,9 @@ fn create(max_shard_bytes: Int) {
 fn store(records: [(Int, Text)]) {
   Fs.files["batch"] = records.map(((key, value)) => "put\tk{key}\t{value}\n").join("").into_bytes()
   destination = Destination.open("t")
-  changes = Intake.read("batch", :update, destination.folder, destination.seed, Sizes {})
+  changes = destination.read_batch("batch", :update, Sizes {})
   search = Search { effort: Effort { attempts: 8, tries: 32_768 }, splits_on_failure: true }
-  _ = builder.apply(destination, "t", changes, search, Sizes {})
+  _ = builder.apply(destination, changes, search, Sizes {})
 }
 
 fn bytes_read() -> Int {

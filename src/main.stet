@@ -8,7 +8,6 @@ import ./builder { Applied }
 import ./destination { Destination, Replaced }
 import ./diff
 import ./hashing { Attempt }
-import ./intake { Intake }
 import ./layout { Snapshot }
 import ./lookup
 import ./manifest { KeepCount, Settings, ShardBytes }
@@ -111,14 +110,8 @@ fn apply(folder: Path, batch_file: Path?, options: ApplyOptions, sizes: Sizes) {
   search = Search { effort, splits_on_failure: not options.no_split }
   mode: Mode = if options.replace { :replace } else { :update }
   destination = Destination.open(folder)
-  changes = Intake.read(
-    batch_file, mode, destination.folder, destination.seed, sizes,
-  ) catch intake.FolderRemoved(_) {
-    destination.expect_at(folder)
-    fail Replaced {}
-  }
-
-  Console.print(describe(builder.apply(destination, folder, changes, search, sizes)))
+  changes = destination.read_batch(batch_file, mode, sizes)
+  Console.print(describe(builder.apply(destination, changes, search, sizes)))
 }
 
 fn describe(applied: Applied) -> Text {
