@@ -30,7 +30,7 @@ pub fn sweep(
     not current.keeps(edition) and last has_readers(_, edition) returned false
   }
 
-  claim before remove_shard(_, name) {
+  claim before remove_shard_or_patch(_, name) {
     not lists(published, name)
       and (every has_readers(_, edition) returned is_open {
         if is_open { layout.read_manifest(_, edition) returned _ }
@@ -40,7 +40,7 @@ pub fn sweep(
 
   // Nor is a file that was written for a kept edition, or that an unread root may list. That's
   // enough for all the past editions, by `past_files_are_spared`.
-  claim before remove_shard(_, name) {
+  claim before remove_shard_or_patch(_, name) {
     layout.built_in(name) is some(built_in)
       and not (current.oldest() < built_in < current.edition)
       and (built_in >= current.edition
@@ -52,14 +52,14 @@ pub fn sweep(
     io.Folder.sync,
     has_readers,
     remove_manifest,
-    remove_shard,
+    remove_shard_or_patch,
     remove_spills,
     remove_temps,
   ]
 
   var removed_count = remove_temps(path, names) + remove_spills(folder, names)
   var editions_in_use = List<Edition>(), needed = Set<Text>()
-  add_shard_names(edit needed, published)
+  add_shards_and_patches(edit needed, published)
 
   for name in names {
     invariant covers(needed, published)
@@ -69,7 +69,7 @@ pub fn sweep(
     if current.keeps(edition) { continue }
 
     if has_readers(folder, edition) {
-      add_shard_names(edit needed, layout.load_manifest(folder, edition))
+      add_shards_and_patches(edit needed, layout.load_manifest(folder, edition))
       editions_in_use.push(edition)
     } else {
       remove_manifest(folder, edition)
@@ -90,7 +90,7 @@ pub fn sweep(
     if built_in < current.edition {
       older.push(name)
     } else {
-      remove_shard(folder, name)
+      remove_shard_or_patch(folder, name)
       removed_count += 1
     }
   }
@@ -102,13 +102,13 @@ pub fn sweep(
       invariant every layout.read_manifest(_, _) returned in_use { covers(needed, in_use) }
       invariant every done in roots[..i] { layout.read_manifest(_, done) returned _ }
 
-      add_shard_names(edit needed, layout.load_manifest(folder, root))
+      add_shards_and_patches(edit needed, layout.load_manifest(folder, root))
     }
   }
 
   for name in older {
     if not needed.has(name) {
-      remove_shard(folder, name)
+      remove_shard_or_patch(folder, name)
       removed_count += 1
     }
   }
@@ -135,9 +135,9 @@ fn remove_manifest(folder: io.Folder, edition: Edition) {
   folder.remove(layout.manifest_name(edition), durable: false)
 }
 
-fn remove_shard(folder: io.Folder, name: Str) { folder.remove(name, durable: false) }
+fn remove_shard_or_patch(folder: io.Folder, name: Str) { folder.remove(name, durable: false) }
 
-fn add_shard_names(edit names: Set<Text>, edition: Manifest) {
+fn add_shards_and_patches(edit names: Set<Text>, edition: Manifest) {
   claim every name in old names { names.has(name) }
   claim covers(names, edition)
 
