@@ -169,19 +169,14 @@ pub fn Bulk.each_run<E>(
   }
 }
 
-// Merges some parts a few at a time. Returns each one's entries in order, as if they were its
-// lines.
+// Merges some parts a few at a time. An entry borrows from its line, and would keep all of its
+// part's lines in memory. So the entries are copied out, in order, as lines of their own.
 fn Bulk.load_merged(self, parts: Span, sizes: Sizes) -> List<List<u8>> {
   var merged = List<List<u8>>()
   for few in @changes.divide(parts, sizes) {
     loaded = @changes.load(few)
     for i in 0..few.size() {
-      var bytes = List<u8>()
-      for entry in @merge(few.start + i, loaded[i..][..1]).entries {
-        piece.write_record(edit bytes, entry.record)
-      }
-
-      merged.push(bytes)
+      merged.push(piece.part_with(@merge(few.start + i, loaded[i..][..1]).entries))
     }
   }
 

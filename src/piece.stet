@@ -3,8 +3,7 @@
 part proofs/piece
 
 import crc
-import leb128
-import ./batch { Change, Span }
+import ./batch { Change, Entry, Span }
 import ./bucket { Record }
 import ./fields
 import ./hashing { Hasher, Route }
@@ -89,7 +88,7 @@ inline fn marks_for(changes: [Change], routes: [Route], part_count: Size) -> Lis
     }
 
     edit after = marks[part_of(routes[i], part_count) + 1]
-    after.at += fields.size_of(change.key) + fields.size_of(change.value else deletion.bytes)
+    after.at += size_of(change)
     after.count += 1
   }
 
@@ -141,6 +140,18 @@ inline fn pack(changes: [Change], routes: [Route], marks: [Mark]) -> (List<u8>, 
   }
 
   (bytes, tags)
+}
+
+// Returns the bytes of a part that has a line to store each of these entries.
+pub fn part_with(entries: [Entry]) -> List<u8> {
+  changes = entries.map(entry => Change { key: entry.record.key, value: entry.record.value })
+  var bytes = List<u8>.filled(changes.sum(change => size_of(change)), 0), at = 0
+  for change in changes { at += store_change(edit bytes[at..], change) }
+  bytes
+}
+
+inline fn size_of(change: Change) -> Int {
+  fields.size_of(change.key) + fields.size_of(change.value else deletion.bytes)
 }
 
 // Writes a change at the start of `out`, and returns how many bytes that took.
@@ -225,11 +236,4 @@ pub inline fn read_record(bytes: [u8], edit at: Int) -> Record {
   key = fields.read(bytes, edit at)
   value = fields.read(bytes, edit at)
   Record { key, value }
-}
-
-pub fn write_record(edit out: List<u8>, record: Record) {
-  for field in [record.key, record.value] {
-    leb128.put(edit out, u64(field.size))
-    out.extend(field)
-  }
 }
