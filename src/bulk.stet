@@ -34,6 +34,12 @@ pub type Census {
 // be merged, after which some entries' routes may tie.
 type Kind = plain | merged | tied
 
+// The bytes of a part, and what it takes to get its entries in an order that can be cut into runs.
+type LoadedPart =
+  | unsorted(List<u8>)                    // Each line is an entry, in any order.
+  | sorted(List<u8>)                      // Each line is an entry, in order of route.
+  | unmerged(part: Size, List<List<u8>>)  // It has to be merged, which sorts it too.
+
 data PartCount { count: Size, min_bytes: Int, kind: Kind }
 
 pub fn Bulk.census(self) -> Census {
@@ -129,68 +135,114 @@ pub fn Bulk.each_run<E>(
   sizes: Sizes,
   use: fn(edit [Entry]) fails E,
 ) {
+  runs = census.halve(stretch, limit, Int.max_value())
+  edges = [stretch.start] + runs.map(run => run.end)
   (first, last) = (census.position_of(stretch.start), census.position_of(stretch.end - 1))
-  parts = Span { start: census.first_part + first, end: census.first_part + last + 1 }
-
-  // A stretch is cut to size by its entries, and any number of lines may have led to those.
-  is_merged_first = @changes.bytes_in(parts) > 2 * census.max_bytes_in(first, last)
-  loaded = if is_merged_first { @load_merged(parts, sizes) } else { @changes.load(parts) }
+  loaded = @load(census, first, last, limit, sizes)
 
   // These are the entries from `start` on, of the parts before `next`.
-  var entries = List<Entry>(), start = census.starts[first], next = first, is_sorted = true
-  for run in census.halve(stretch, limit, Int.max_value()) {
+  var entries = List<Entry>(), start = census.starts[first], next = first
+  for run in runs {
     while start + entries.size < run.end {
       passed = min(run.start - start, entries.size)
       entries.remove_range(0, passed)
       start += passed
 
-      is_sorted = is_merged_first
-        or census.kinds[next] != :plain
-        or census.starts[next + 1] - census.starts[next] > max_cuts_per_part * limit
-      if is_merged_first {
-        @changes.append_puts(loaded[next - first], edit entries)
-      } else if is_sorted {
-        entries.append(@merge(census.first_part + next, loaded[next - first..][..1]).entries)
-      } else {
-        @changes.append_puts(loaded[next - first], edit entries)
-        if next == first { cut(edit entries, stretch.start - start) }
-      }
-
+      @append_entries(loaded[next - first], census.starts[next], edges, edit entries)
       next += 1
       if start + entries.size != census.starts[next] { panic("the census is wrong") }
-    }
-
-    if not is_sorted {
-      uncut = max(run.start, census.starts[next - 1])
-      cut(edit entries[uncut - start..], run.end - uncut)
     }
 
     use(edit entries[run.start - start..run.end - start])
   }
 }
 
+// Appends a part's entries, whose numbers begin at `start`. At each of `edges`, those before it
+// have lower routes than those after.
+fn Bulk.append_entries(
+  self,
+  loaded: LoadedPart,
+  start: Size,
+  edges: [Size],
+  edit entries: List<Entry>,
+) {
+  from self, loaded
+
+  match loaded {
+    :unsorted(lines) => {
+      earlier_count = entries.size
+      @changes.append_puts(lines, edit entries)
+      cut_at(edges, edit entries[earlier_count..], start)
+    }
+    :sorted(lines) => @changes.append_puts(lines, edit entries)
+    :unmerged(part, lines) => entries.append(@merge(part, lines).entries)
+  }
+}
+
+// Loads the shard's parts from one position through another, for runs of up to `limit` entries.
+fn Bulk.load(
+  self,
+  census: Census,
+  first: Size,
+  last: Size,
+  limit: Size,
+  sizes: Sizes,
+) -> List<LoadedPart> {
+  parts = Span { start: census.first_part + first, end: census.first_part + last + 1 }
+
+  // A stretch is cut to size by its entries, but in a log any number of lines may have led to
+  // those. If most of the lines leave nothing, they may not all fit in memory at once.
+  if @changes.bytes_in(parts) > 2 * census.max_bytes_in(first, last) {
+    return @load_merged(parts, sizes)
+  }
+
+  var loaded = List<LoadedPart>()
+  for i, lines in take @changes.load(parts) {
+    loaded.push(
+      if census.is_quick_to_cut(first + i, limit) {
+        :unsorted(lines)
+      } else {
+        :unmerged(parts.start + i, [lines])
+      }
+    )
+  }
+
+  loaded
+}
+
 // Merges some parts a few at a time. An entry borrows from its line, and would keep all of its
 // part's lines in memory. So the entries are copied out, in order, as lines of their own.
-fn Bulk.load_merged(self, parts: Span, sizes: Sizes) -> List<List<u8>> {
-  var merged = List<List<u8>>()
+fn Bulk.load_merged(self, parts: Span, sizes: Sizes) -> List<LoadedPart> {
+  var merged = List<LoadedPart>()
   for few in @changes.divide(parts, sizes) {
     loaded = @changes.load(few)
     for i in 0..few.size() {
-      merged.push(piece.part_with(@merge(few.start + i, loaded[i..][..1]).entries))
+      merged.push(:sorted(piece.part_with(@merge(few.start + i, loaded[i..][..1]).entries)))
     }
   }
 
   merged
 }
 
-// Moves the `count` entries that have the lowest routes to the front.
-fn cut(edit entries: [Entry], count: Size) {
-  if 0 < count < entries.size {
-    sorted.select_nth(edit entries, count, (a, b) => a.route < b.route)
+// Moves the entries that have lower routes ahead of each edge that falls among them, which is
+// quicker than sorting them. Their numbers begin at `start`.
+fn cut_at(edges: [Size], edit entries: [Entry], start: Size) {
+  var done = 0
+  for edge in edges[edges.partition_point(edge => edge <= start)..] {
+    at = edge - start
+    if at >= entries.size { return }
+    sorted.select_nth(edit entries[done..], at - done, (a, b) => a.route < b.route)
+    done = at
   }
 }
 
 fn Census.size(self) -> Size { @starts[@starts.size - 1] }
+
+// Whether one of the shard's parts needs neither merging nor sorting, for runs of up to `limit`.
+fn Census.is_quick_to_cut(self, position: Size, limit: Size) -> Bool {
+  @kinds[position] == :plain
+    and @starts[position + 1] - @starts[position] <= max_cuts_per_part * limit
+}
 
 // Which of the shard's parts has an entry.
 fn Census.position_of(self, entry: Size) -> Size {
