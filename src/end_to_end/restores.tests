@@ -1,7 +1,9 @@
 // Backups that are put back, and the readers and hard-linked copies that mustn't be harmed.
+import sim
 import server/scenarios { HostProcess, remove_file, run_command, write_file }
 import ./helpers/commands {
-  expect_contents, expect_files_of, finish_reader, keep_latest, publish_days, start_reader,
+  expect_diff, expect_contents, expect_files_of, finish_reader, keep_latest, publish_days,
+  start_reader,
 }
 import ./helpers/disk { Files, file_names, files_in, for_each_disk_fault, link_copy, restore }
 import ./helpers/results { printed, still_in_use }
@@ -81,6 +83,31 @@ test "a reader keeps its edition even if a restore has replaced its manifest" wi
     restore(files_in("t"))
     publish_days(2, 2)
     finish_reader(reader, "day 1")
+  })
+}
+
+test "a diff keeps both its editions even if a restore has replaced their manifests"
+    with scenarios {
+  with_table(() => {
+    keep_latest(2)
+    publish_days(1, 2)
+    whole = expect_diff(1, 2, puts(0, 16, "day 2"))
+
+    // By this operation it has opened both editions, and has shards of each still to read.
+    (result, cleaned) = sim.pause_at_file_operation(
+      50,
+      1m,
+      () => run_command("diff t 1 2"),
+      _ => {
+        restore(files_in("t"))
+        publish_days(3, 4)
+        run_command("clean t")
+      },
+    )
+
+    expect cleaned
+      == printed("removed 0 files\nedition 1 is still in use\nedition 2 is still in use\n")
+    expect result == printed(whole)
   })
 }
 
