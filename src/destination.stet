@@ -3,9 +3,9 @@
 // folder has been removed or now holds a table with another seed.
 import io
 import ./batch { Mode }
+import ./holding
 import ./intake { Intake }
 import ./layout
-import ./reader
 import ./sizes { Sizes }
 import ./turns { Turn }
 
@@ -17,7 +17,7 @@ pub type Destination { path: Path, pub readonly folder: io.Folder, pub readonly 
 // Fails if the table won't open. It doesn't hold on to an edition, or lock the folder.
 pub fn Destination.open(path: Path) -> Destination {
   folder = layout.folder_to_edit(path)
-  seed = reader.published_in(folder).settings.seed
+  seed = holding.published_in(folder).settings.seed
   Destination { path, folder, seed }
 }
 

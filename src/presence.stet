@@ -8,6 +8,8 @@ import unix { Process }
 import ./layout
 import ./manifest { Current, Edition }
 
+// An Edition is a Size, which is at most 2^56. So a range of this many bytes, from any edition on,
+// takes in every later one.
 const all_editions = 1 << 57
 
 // Opens an edition's manifest, which stays locked until it's closed.

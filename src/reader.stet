@@ -3,14 +3,14 @@ import io
 import ./bucket { Corrupt, Record }
 import ./first_shard
 import ./hashing { Hasher }
+import ./holding { Hold }
 import ./layout { Snapshot }
 import ./manifest { Edition, KeepCount, Listing, Manifest }
 import ./meaning { Shard }
-import ./presence
 
 pub type Reader {
   pub readonly folder: io.Folder,
-  locked_manifest: io.File,  // While these two are open, no sweep removes the edition's files.
+  hold: Hold,
   pub readonly manifest: Manifest,
   pub readonly hasher: Hasher,
 }
@@ -56,27 +56,15 @@ pub fn Reader.open(path: Path, wanted: Int? = none) -> Reader {
   claim if succeeds and wanted is some(edition) { result.manifest.edition == edition }
 
   folder = layout.folder_to_read(path)
-  (edition, locked_manifest) = if wanted is some(number) {
-    lock_kept(folder, number)
-  } else {
-    lock_published(folder)
-  }
-
-  presence.mark(folder, edition)
-  manifest = layout.read_manifest(locked_manifest, edition)
-  Reader { folder, locked_manifest, hasher: manifest.hasher(), manifest }
-}
-
-// Reads the published edition's manifest, and doesn't keep that edition open.
-pub fn published_in(folder: io.Folder) -> Manifest {
-  (edition, file) = lock_published(folder)
-  layout.read_manifest(file, edition)
+  hold = Hold.open(folder, wanted)
+  manifest = hold.read_manifest()
+  Reader { folder, hold, hasher: manifest.hasher(), manifest }
 }
 
 // Two editions of one table, both held open.
 pub type TwoEditions {
   pub readonly folder: io.Folder,
-  locked_manifests: (io.File, io.File),
+  holds: (Hold, Hold),
   pub readonly source: Manifest,
   pub readonly target: Manifest,
 }
@@ -88,41 +76,8 @@ pub fn TwoEditions.open(path: Path, source: Int, target: Int) -> TwoEditions {
   current = layout.read_current(folder)
   for wanted in [source, target] { _ = current.expect_kept(wanted) }
 
-  (source_edition, source_file) = lock_kept(folder, source)
-  (target_edition, target_file) = lock_kept(folder, target)
-  for edition in [source_edition, target_edition] { presence.mark(folder, edition) }
-  TwoEditions {
-    source: layout.read_manifest(source_file, source_edition),
-    target: layout.read_manifest(target_file, target_edition),
-    locked_manifests: (source_file, target_file),
-    folder,
-  }
-}
-
-// A builder may replace an edition and sweep it away at any time before its manifest is locked. So
-// neither the lock nor a failure counts unless the edition is still the published one afterward.
-fn lock_published(folder: io.Folder) -> (Edition, io.File) {
-  loop {
-    edition = layout.read_current(folder).edition
-    file = presence.lock_manifest(folder, edition) catch e {
-      if layout.read_current(folder).edition == edition { fail e }
-      continue
-    }
-
-    if layout.read_current(folder).edition == edition { return (edition, file) }
-  }
-}
-
-// Likewise, neither counts unless the edition is still kept afterward. It has to be kept before
-// too, or the manifest could be that of a draft which another has since replaced.
-fn lock_kept(folder: io.Folder, wanted: Int) -> (Edition, io.File) {
-  edition = layout.read_current(folder).expect_kept(wanted)
-  file = presence.lock_manifest(folder, edition) catch e {
-    _ = layout.read_current(folder).expect_kept(edition)
-    fail e
-  }
-
-  (layout.read_current(folder).expect_kept(edition), file)
+  holds = (Hold.open(folder, source), Hold.open(folder, target))
+  TwoEditions { source: holds.0.read_manifest(), target: holds.1.read_manifest(), holds, folder }
 }
 
 // Passes on the records of each shard in turn.
