@@ -129,8 +129,8 @@ pub fn Probe.get(edit self, edition: Reader, key: [u8]) -> List<u8>? {
     @keep_header(edition, at)
     @keep_patch_header(edition, at)
     header = @headers.get(at) else panic("the header was just read")
-    edit known = @sieves.get_or_insert(at, Sieve.new())
-    get_in_shard(edit @files, edit known, edition, at, header, @patch_headers.get(at), key)
+    edit sieve = @sieves.get_or_insert(at, Sieve.new())
+    get_in_shard(edit @files, edit sieve, edition, at, header, @patch_headers.get(at), key)
   } catch Corrupt(_) {
     fail layout.damaged_shard(edition.manifest.shards[at])
   }
@@ -159,7 +159,7 @@ fn Probe.keep_patch_header(edit self, edition: Reader, at: Size) {
 
 fn get_in_shard(
   edit files: Files,
-  edit known: Sieve,
+  edit sieve: Sieve,
   edition: Reader,
   at: Size,
   header: Header,
@@ -172,10 +172,10 @@ fn get_in_shard(
   claim every disk: Snapshot {
     if disk.was_read()
         and (old files).are_for(edition)
-        and (old known).suits(edition.shard_at(disk, at))
+        and (old sieve).suits(edition.shard_at(disk, at))
         and header.agrees(edition, disk, at)
         and (if patched is some(its) { patch_agrees(its, edition, disk, at) }) {
-      known.suits(edition.shard_at(disk, at))
+      sieve.suits(edition.shard_at(disk, at))
         and if succeeds {
           listed.summary.is_first_format() or result == edition.shard(disk, listed).value_of(key)
         }
@@ -191,11 +191,11 @@ fn get_in_shard(
 
   hash = edition.hasher.slot_hash(present.attempt, key)
   number = present.bucket_for(hash)
-  if known.rules_out(number, hash) { return none }
+  if sieve.rules_out(number, hash) { return none }
 
   bytes = read_latest_bucket(edit files, edition, at, present, patched, number)
   value = value_in(bytes, key, hash)
-  if value is none { known.add(number, bytes, edition.hasher, present.attempt) }
+  if value is none { sieve.add(number, bytes, edition.hasher, present.attempt) }
   value
 }
 

@@ -29,16 +29,16 @@ type Scratch { file: List<u8> = [], answers: List<u8> = [], asked: List<Asked> =
 
 // Asks each shard its questions. An answer is deferred if there's no room for it, since one long
 // value may be asked for any number of times. So is one that fails, to fail again in its turn.
-// `known` lends each shard its sieve, and gets it back with whatever has been added.
+// `probe` lends each shard its sieve, and gets it back with whatever has been added.
 pub fn answer(
   edition: Reader,
-  edit known: Probe,
+  edit probe: Probe,
   edit pieces: [Questions],
   memory_limit: Size,
 ) -> List<Answers> {
   claim every disk: Snapshot {
-    if succeeds and disk.was_read() and (old known).agrees(edition, disk) {
-      are_right(result, old pieces, edition, disk) and known.agrees(edition, disk)
+    if succeeds and disk.was_read() and (old probe).agrees(edition, disk) {
+      are_right(result, old pieces, edition, disk) and probe.agrees(edition, disk)
     }
   }
 
@@ -55,11 +55,11 @@ pub fn answer(
   firsts = List.filled_by(sizes.size.ceil_div(job_size), job => job * job_size)
   results = cores.map(firsts, first => {
     shares = sizes[first..].first_items(job_size).map(size => F64(size) / F64(total))
-    answer_job(edition, known, first, shares, pieces, key_count, memory_limit)
+    answer_job(edition, probe, first, shares, pieces, key_count, memory_limit)
   })
 
   prove every disk: Snapshot {
-    if disk.was_read() and known.agrees(edition, disk) {
+    if disk.was_read() and probe.agrees(edition, disk) {
       every job, first in firsts { are_right_from(first, results[job], pieces, edition, disk) }
     }
   }
@@ -68,7 +68,7 @@ pub fn answer(
   for job, done in take results {
     invariant answers.size == min(job * job_size, sizes.size)
     invariant every disk: Snapshot {
-      if disk.was_read() and known.agrees(edition, disk) {
+      if disk.was_read() and probe.agrees(edition, disk) {
         are_right_from(0, answers, pieces, edition, disk)
       }
     }
@@ -77,27 +77,27 @@ pub fn answer(
     answers.append(done)
   }
 
-  keep_sieves(edition, edit known, answers)
+  keep_sieves(edition, edit probe, answers)
   for edit piece in pieces { piece.keys = [] }  // This makes room for the replies.
   answers
 }
 
-fn keep_sieves(edition: Reader, edit known: Probe, answers: [Answers]) {
+fn keep_sieves(edition: Reader, edit probe: Probe, answers: [Answers]) {
   claim every disk: Snapshot {
-    if (old known).agrees(edition, disk) and have_sound_sieves(answers, edition, disk) {
-      known.agrees(edition, disk)
+    if (old probe).agrees(edition, disk) and have_sound_sieves(answers, edition, disk) {
+      probe.agrees(edition, disk)
     }
   }
 
   for at, one in answers {
-    if one.sieve is some(its) { known.keep_sieve(edition, at, its) }
+    if one.sieve is some(its) { probe.keep_sieve(edition, at, its) }
   }
 }
 
 // Asks the shards from `first` on. `shares` has each one's part of the round's keys.
 fn answer_job(
   edition: Reader,
-  known: Probe,
+  probe: Probe,
   first: Size,
   shares: [F64],
   pieces: [Questions],
@@ -106,7 +106,7 @@ fn answer_job(
 ) -> List<Answers> {
   claim result.size == shares.size
   claim every disk: Snapshot {
-    if disk.was_read() and known.agrees(edition, disk) {
+    if disk.was_read() and probe.agrees(edition, disk) {
       are_right_from(first, result, pieces, edition, disk)
     }
   }
@@ -117,7 +117,7 @@ fn answer_job(
     size = edition.manifest.shards[first + i].size()
     is_worth_reading = share * F64(key_count) * bytes_per_read >= F64(size)
     answers.push(
-      answer_shard(edition, known, first + i, pieces, room, is_worth_reading, edit scratch)
+      answer_shard(edition, probe, first + i, pieces, room, is_worth_reading, edit scratch)
     )
   }
 
@@ -126,7 +126,7 @@ fn answer_job(
 
 fn answer_shard(
   edition: Reader,
-  known: Probe,
+  probe: Probe,
   at: Size,
   pieces: [Questions],
   room: Size,
@@ -134,7 +134,7 @@ fn answer_shard(
   edit scratch: Scratch,
 ) -> Answers {
   claim every disk: Snapshot {
-    if disk.was_read() and known.agrees(edition, disk) {
+    if disk.was_read() and probe.agrees(edition, disk) {
       result.are_right(at, pieces, edition, disk)
     }
   }
@@ -146,29 +146,29 @@ fn answer_shard(
     } catch _ {}
   }
 
-  answer_by_probing(edition, known, at, pieces, room)
+  answer_by_probing(edition, probe, at, pieces, room)
 }
 
 fn answer_by_probing(
   edition: Reader,
-  known: Probe,
+  probe: Probe,
   at: Size,
   pieces: [Questions],
   room: Size,
 ) -> Answers {
   claim every disk: Snapshot {
-    if disk.was_read() and known.agrees(edition, disk) {
+    if disk.was_read() and probe.agrees(edition, disk) {
       result.are_right(at, pieces, edition, disk)
     }
   }
 
-  var probe = known.for_shard(edition, at), has_failed = false
+  var own_probe = probe.for_shard(edition, at), has_failed = false
   var bytes = List<u8>(), starts: List<Size> = [0]
   for p, piece in pieces {
     invariant starts.last() == bytes.size
     invariant every disk: Snapshot {
-      if disk.was_read() and known.agrees(edition, disk) {
-        probe.agrees(edition, disk)
+      if disk.was_read() and probe.agrees(edition, disk) {
+        own_probe.agrees(edition, disk)
           and if can_all_ask(pieces, at, edition, disk) {
             cover(bytes, starts, pieces[..p], at, edition.shard_at(disk, at))
           }
@@ -176,10 +176,10 @@ fn answer_by_probing(
     }
 
     spec before = bytes
-    probe_keys(edit probe, edit has_failed, edition, at, piece.for_shard(at), room, edit bytes)
+    probe_keys(edit own_probe, edit has_failed, edition, at, piece.for_shard(at), room, edit bytes)
     prove every disk: Snapshot {
       if disk.was_read()
-          and known.agrees(edition, disk)
+          and probe.agrees(edition, disk)
           and can_all_ask(pieces, at, edition, disk) {
         cover(bytes, starts + [bytes.size], pieces[..p + 1], at, edition.shard_at(disk, at))
       }
@@ -190,7 +190,7 @@ fn answer_by_probing(
     starts.push(bytes.size)
   }
 
-  Answers { bytes, starts, sieve: probe.sieve_for(edition, at) }
+  Answers { bytes, starts, sieve: own_probe.sieve_for(edition, at) }
 }
 
 fn probe_keys(
