@@ -17,7 +17,7 @@ import cursor
 import ./bucket { Corrupt, Record }
 import ./hashing { Attempt, Hasher }
 import ./perfect_hash { SlotCount }
-import ./shard { Summary }
+import ./shard { Summary, checksum }
 
 const magic = "SEALSHD1"
 const attempt_at = 8
@@ -70,12 +70,13 @@ pub fn Header.slot_of(self, key: [u8], hasher: Hasher) -> Size {
   @function.slot(hasher.strong_hash(@attempt, key))
 }
 
-// Returns a key's value. `fetch(at, size)` reads part of the file, or none if the file ends first.
+// Returns a key's value. `fetch(at, size)` reads part of the file, and fails if the file ends
+// first.
 pub fn Header.look_up<E>(
   self,
   key: [u8],
   hasher: Hasher,
-  fetch: fn(Int, Int) -> List<u8>? fails E | Corrupt,
+  fetch: fn(Int, Int) -> List<u8> fails E | Corrupt,
 ) -> List<u8>? fails E | Corrupt {
   // A value only ever comes from a record that has exactly this key.
   claim if succeeds and result is some(value) {
@@ -83,12 +84,12 @@ pub fn Header.look_up<E>(
   }
 
   slot = @slot_of(key, hasher)
-  bytes = fetch(@slot_offset(slot), @slot_width) else fail Corrupt {}
+  bytes = fetch(@slot_offset(slot), @slot_width)
   if bytes.le32(0) != @slot_checksums[slot] { fail Corrupt {} }
   match decode_slot(bytes, slot) {
     :record(record) => value_for(record, key)
     :pointer(pointer) => {
-      encoded = fetch(pointer.at, pointer.size) else fail Corrupt {}
+      encoded = fetch(pointer.at, pointer.size)
       value_for(pointer.follow(encoded), key)
     }
   }
@@ -159,8 +160,6 @@ fn decode_record(encoded: [u8]) -> Record {
   value = fields.length_prefixed() catch _ { fail Corrupt {} }
   Record { key, value }
 }
-
-fn checksum(bytes: [u8]) -> u32 { crc.crc32c(0, bytes) }
 
 // Starting from the slot's number catches a good slot that's in the wrong place.
 fn slot_checksum(bytes: [u8], slot: Size) -> u32 { crc.crc32c(u32(slot), bytes[slot_kind_at..]) }

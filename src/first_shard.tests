@@ -252,7 +252,7 @@ fn get_with(header: Header, file: [u8], key: Str) -> (Text?, Int) {
   var reads = 0
   value = header.look_up(key, hasher, (at, size) => {
     reads += 1
-    file.slice(at, at + size).map(bytes => copy bytes)
+    copy (file.slice(at, at + size) else fail Corrupt {})
   })
 
   (value.map(bytes => bytes.utf8_lossy()), reads)
@@ -338,9 +338,5 @@ test "a sound slot from another edition is refused, even if it comes after the h
   expect Header.decode(damaged, good.summary) fails Corrupt {}
 
   header = Header.decode(good.file, good.summary)
-  expect header.look_up(
-    "a",
-    hasher,
-    (at, size) => some(copy damaged[at..][..size]),
-  ) fails Corrupt {}
+  expect header.look_up("a", hasher, (at, size) => copy damaged[at..][..size]) fails Corrupt {}
 }

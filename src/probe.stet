@@ -185,7 +185,7 @@ fn get_in_shard(
   present = match header {
     :present(present) => present
     :first(first) => return first.look_up(key, edition.hasher, (offset, size) => {
-      some(files.read(edition, :shard(at), offset, size))
+      files.read(edition, :shard(at), offset, size)
     })
   }
 
