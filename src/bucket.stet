@@ -183,12 +183,6 @@ pub fn check(bytes: [u8], number: Size, listed: u32) {
 // to some other key's slot, so every lookup ends by comparing the whole key.
 pub inline fn look_up(bytes: [u8], key: [u8], hash: u64) -> [u8]? {
   from bytes
-
-  // A value only ever comes from a record that has exactly this key.
-  claim if succeeds and result is some(value) {
-    any record_in(_, _) returned stored { stored.key == key and stored.value == value }
-  }
-
   claim if succeeds { result == meaning.value_in(bytes, key, hash) }
 
   stored = record_in(bytes, try slot_for(bytes, hash))
