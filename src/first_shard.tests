@@ -324,7 +324,8 @@ test "the present format gives the same answers" (pairs: Map<Text, Text>, others
   present = shard.seal(records_of(pairs), hasher, full_effort) else panic("no function was found")
   contents = shard.Contents.decode(present.file, present.summary)
   for key in pairs.keys() + others {
-    expect contents.look_up(key, hasher).map(value => value.utf8_lossy()) == get(first, key).0
+    expect shard.look_up(contents, key, hasher).map(value => value.utf8_lossy())
+      == get(first, key).0
   }
 
   expect contents.records().sorted_by(record => record.key)

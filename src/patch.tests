@@ -49,7 +49,7 @@ test "after any patches, a shard answers as a Map does" (batches: Batches) {
     contents.check_buckets(hasher)
     expect contents.records().size == model.size
     for n, key in keys {
-      expect contents.look_up(key, hasher) == model.get(n).map(value => values[value].bytes)
+      expect shard.look_up(contents, key, hasher) == model.get(n).map(value => values[value].bytes)
     }
   }
 }

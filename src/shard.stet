@@ -393,15 +393,6 @@ pub fn Contents.is_patched(self, number: Size) -> Bool { @buckets[number].at > @
 
 pub fn Contents.bucket_for(self, hash: u64) -> Size { perfect_hash.bucket_of(hash, @buckets.size) }
 
-// Returns a key's value, or none if it's absent.
-pub fn Contents.look_up(self, key: [u8], hasher: Hasher) -> [u8]? {
-  from self
-  claim if succeeds { result == @shard(hasher).value_of(key) }
-
-  hash = hasher.slot_hash(@attempt, key)
-  bucket.look_up(@buckets[@bucket_for(hash)].within(@file), key, hash)
-}
-
 // Returns the records in the order of their slots.
 pub fn Contents.records(self) -> List<Record> {
   claim if succeeds {

@@ -25,12 +25,26 @@ fn get(sealed: Sealed, key: Str) -> Text? {
   bucket.look_up(bytes, key, hash).map(value => value.utf8_lossy())
 }
 
+// Looks a key up in a whole shard, for other modules' tests.
+pub fn look_up(contents: Contents, key: [u8], its_hasher: Hasher) -> [u8]? {
+  from contents
+  tested claim if succeeds { result == contents.shard(its_hasher).value_of(key) }
+
+  hash = its_hasher.slot_hash(contents.attempt, key)
+  bucket.look_up(contents.buckets[contents.bucket_for(hash)].within(contents.file), key, hash)
+}
+
 test "a shard answers as a Map does" (pairs: Map<Text, Text>, others: List<Text>) {
   if pairs.is_empty() { return }
   sealed = seal_pairs(pairs)
   for key in pairs.keys() + others { expect get(sealed, key) == pairs.get(key) }
 
-  records = Contents.decode(sealed.file, sealed.summary).records()
+  contents = Contents.decode(sealed.file, sealed.summary)
+  for key in pairs.keys() + others {
+    expect look_up(contents, key, hasher).map(value => value.utf8_lossy()) == pairs.get(key)
+  }
+
+  records = contents.records()
   expect records.size == pairs.size and records_of(pairs).all(record => records.has(record))
 }
 
